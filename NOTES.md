@@ -1,0 +1,13 @@
+# Notes
+
+## Open questions
+- **What does a lamp that stands exactly on a wall light?** The spec doesn't say. It lights nothing, since a wall has no thickness, and the lamp would otherwise shine into the rooms on both sides.
+- **Is a pixel whose center is exactly on a wall behind it?** We say yes, so it's dark from both sides. So is a pixel whose line to the lamp only grazes a wall's end, which is what seals a corner.
+
+## Rules that must always hold
+1. A lamp adds nothing to a pixel whose center is behind a wall.
+2. Light never slips through a corner that two walls share.
+3. A pixel that a lamp can see gets that lamp's light exactly once, fading with distance. There are no seams or bright lines.
+4. Removing a lamp subtracts exactly what it added. The light depends on the walls and lamps that are there now, and never on how they got there.
+5. Brightness queries agree with the light buffer used for the picture.
+6. Only lamps affected by a change are redrawn.
