@@ -1,0 +1,69 @@
+// Points and walls. Positions are whole sixteenths of a pixel, so every test of what touches what
+// is exact, and a ray can't be rounded into a gap between two walls.
+
+// A pixel is this many fine units wide.
+internal const fine = 16
+
+// How many pixels a point may be from the origin, along each axis. It keeps a product of two
+// distances inside an Int.
+pub const max_pixels = 1 << 20
+
+internal type Position = Int where -max_pixels * fine <= it <= max_pixels * fine
+internal type Distance = Int where -4 * max_pixels * fine <= it <= 4 * max_pixels * fine
+
+// A spot in the world. Pixel (3, 5) is the square from (3, 5) to (4, 6).
+pub type Point { internal fine_x: Position, internal fine_y: Position }
+
+Point is Equal
+
+// Takes a position in pixels, and rounds it to the nearest sixteenth of one.
+pub fn Point.new(x: F64, y: F64) -> Point {
+  Point.of(x, y) else panic("a point has to be within {max_pixels} pixels of the origin")
+}
+
+// Like `new`, but returns none for a number that's out of range, or NaN.
+pub fn Point.of(x: F64, y: F64) -> Point? {
+  Point { fine_x: try to_position(x), fine_y: try to_position(y) }
+}
+
+fn to_position(pixels: F64) -> Position? { Position.of(try (pixels * F64(fine)).round().to_int()) }
+
+pub fn Point.x(self) -> F64 { F64(@fine_x) / F64(fine) }
+pub fn Point.y(self) -> F64 { F64(@fine_y) / F64(fine) }
+
+// The position of the center of a column or a row of pixels.
+internal fn center_of(pixel: Int) -> Int { pixel * fine + fine / 2 }
+
+// The first column or row whose center is at this position or past it.
+internal fn first_pixel_from(position: Int) -> Int { (position - fine / 2).ceil_div(fine) }
+
+// The step from one point to another.
+internal data Vector { x: Distance, y: Distance }
+
+internal fn Point.seen_from(self, origin: Point) -> Vector {
+  Vector { x: @fine_x - origin.fine_x, y: @fine_y - origin.fine_y }
+}
+
+internal fn Vector.dot(self, other: Vector) -> Int { @x * other.x + @y * other.y }
+internal fn Vector.cross(self, other: Vector) -> Int { @x * other.y - @y * other.x }
+
+// A line segment that stops light from either side. It has no thickness, and includes both ends.
+pub data Wall { from: Point, to: Point }
+
+internal fn Wall.touches(self, point: Point) -> Bool {
+  (a, b) = (@from.seen_from(point), @to.seen_from(point))
+  a.cross(b) == 0 and a.dot(b) <= 0
+}
+
+// Whether some part of the wall is less than `reach` fine units from the point.
+internal fn Wall.is_within(self, reach: Distance, point: Point) -> Bool {
+  (a, b) = (@from.seen_from(point), @to.seen_from(point))
+  if min(a.x, b.x) >= reach or max(a.x, b.x) <= -reach { return false }
+  if min(a.y, b.y) >= reach or max(a.y, b.y) <= -reach { return false }
+  if min(a.dot(a), b.dot(b)) < reach * reach { return true }
+
+  // Both ends are too far, so only the middle of the wall can come close enough.
+  along = @to.seen_from(@from)
+  area = i128(a.cross(b))
+  a.dot(along) < 0 < b.dot(along) and area * area < i128(reach * reach) * along.dot(along)
+}
