@@ -1,0 +1,38 @@
+// Lamps, and how their light fades. At distance d, a lamp of radius r gives (1 - d²/r²)² of its
+// color. That needs no square root, and splits into a loss for the column and a loss for the row,
+// so a pixel only costs a few 16-bit operations.
+import ./geometry { Distance, Point, fine, max_pixels }
+
+pub data Color { red: u8, green: u8, blue: u8 }
+
+pub const black = Color { red: 0, green: 0, blue: 0 }
+
+pub fn Color.new(red: u8, green: u8, blue: u8) -> Color { Color { red, green, blue } }
+
+// In pixels.
+pub type Radius = Int where 0 <= it <= max_pixels
+
+// `color` is what it adds at its own position, and it adds nothing at `radius` or beyond.
+pub data Lamp { at: Point, radius: Radius, color: Color }
+
+// The radius in fine units.
+internal fn Lamp.reach(self) -> Distance { @radius * fine }
+
+const total_loss: u16 = 0xffff
+
+// d²/r² in 65,536ths, for a distance along one axis. Rounding up keeps the light inside the radius.
+internal fn loss(distance: Distance, radius: Radius) -> u16 {
+  if distance.abs() >= radius * fine { return total_loss }
+  u16(min((distance * distance * 256).ceil_div(radius * radius), total_loss))
+}
+
+// How much of a lamp's color is left after both losses, in 65,536ths.
+internal inline fn strength(column_loss: u16, row_loss: u16) -> u16 {
+  left = (total_loss - row_loss).saturating_sub(column_loss)
+  u16((u32(left) * u32(left)) >> 16)
+}
+
+// One channel of a lamp's color at that strength. The + 1 lets the center have the whole color.
+internal inline fn faded(channel: u8, share: u16) -> u16 {
+  u16((u32(share) * (u32(channel) + 1)) >> 16)
+}
