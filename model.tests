@@ -1,0 +1,77 @@
+// A slow, plain version of the spec, which tests each pixel against each wall, and the scenes to
+// try it on. It uses the package's types, and none of its geometry.
+import random
+import ./geometry { Point, Wall }
+import ./lamp { Color, Lamp }
+
+pub fn center(x: Int, y: Int) -> Point { Point { fine_x: x * 16 + 8, fine_y: y * 16 + 8 } }
+
+fn side(a: Point, b: Point, p: Point) -> Int {
+  (
+    (b.fine_x - a.fine_x) * (p.fine_y - a.fine_y) - (b.fine_y - a.fine_y) * (p.fine_x - a.fine_x)
+  ).sign()
+}
+
+fn is_on(a: Point, b: Point, p: Point) -> Bool {
+  side(a, b, p) == 0
+    and min(a.fine_x, b.fine_x) <= p.fine_x <= max(a.fine_x, b.fine_x)
+    and min(a.fine_y, b.fine_y) <= p.fine_y <= max(a.fine_y, b.fine_y)
+}
+
+// Whether the segment from a to b has a point in common with the one from c to d.
+fn meet(a: Point, b: Point, c: Point, d: Point) -> Bool {
+  (side(a, b, c) * side(a, b, d) < 0 and side(c, d, a) * side(c, d, b) < 0)
+    or is_on(a, b, c)
+    or is_on(a, b, d)
+    or is_on(c, d, a)
+    or is_on(c, d, b)
+}
+
+pub fn sees(lamp: Lamp, walls: [Wall], x: Int, y: Int) -> Bool {
+  pixel = center(x, y)
+  (dx, dy) = (pixel.fine_x - lamp.at.fine_x, pixel.fine_y - lamp.at.fine_y)
+  dx * dx + dy * dy < (lamp.radius * 16).pow(2)
+    and not walls.any(wall => meet(lamp.at, pixel, wall.from, wall.to))
+}
+
+// How a scene's points are chosen. On a coarse grid, walls often share ends, overlap, point at the
+// lamp or run through pixels' centers. `vast` mixes in points at the limits of the range.
+pub type Grid = coarse | centers | halves | finest | vast
+
+// A point in or near a buffer of about `size` pixels each way.
+pub fn any_point(edit rng: random.Rng, grid: Grid, size: Int) -> Point {
+  Point { fine_x: any_position(edit rng, grid, size), fine_y: any_position(edit rng, grid, size) }
+}
+
+fn any_position(edit rng: random.Rng, grid: Grid, size: Int) -> Int {
+  near = rng.below((size + 6) * 16) - 3 * 16
+  match grid {
+    :coarse => near.round_down(64) + 8
+    :centers => near.round_down(16) + 8
+    :halves => near.round_down(8)
+    :finest => near
+    :vast => match rng.below(6) {
+      0 => (1 << 24) - rng.below(300)
+      1 => rng.below(300) - (1 << 24)
+      2 => rng.below(1 << 25) - (1 << 24)
+      else => near
+    }
+  }
+}
+
+// Short walls are favored, since a few long ones leave little to see.
+pub fn any_wall(edit rng: random.Rng, grid: Grid, size: Int) -> Wall {
+  from = any_point(edit rng, grid, size)
+  var ends = List<Point>()
+  for _ in 0..=rng.below(8) { ends.push(any_point(edit rng, grid, size)) }
+  to = ends.min_by(end => (end.fine_x - from.fine_x).abs() + (end.fine_y - from.fine_y).abs())
+  Wall { from, to: to else panic("there's at least one") }
+}
+
+pub fn any_lamp(edit rng: random.Rng, grid: Grid, size: Int) -> Lamp {
+  Lamp {
+    at: any_point(edit rng, grid, size),
+    radius: if grid is :vast { (1 << 20) - rng.below(3) } else { rng.below(2 * size) },
+    color: Color(u8(rng.below(256)), u8(rng.below(256)), u8(rng.below(256))),
+  }
+}
