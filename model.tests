@@ -1,6 +1,7 @@
 // A slow, plain version of the spec, which tests each pixel against each wall, and the scenes to
 // try it on. It uses the package's types, and none of its geometry.
 import random
+import ./buffer { Light }
 import ./geometry { Point, Wall }
 import ./lamp { Color, Lamp }
 
@@ -32,6 +33,15 @@ pub fn sees(lamp: Lamp, walls: [Wall], x: Int, y: Int) -> Bool {
   (dx, dy) = (pixel.fine_x - lamp.at.fine_x, pixel.fine_y - lamp.at.fine_y)
   dx * dx + dy * dy < (lamp.radius * 16).pow(2)
     and not walls.any(wall => meet(lamp.at, pixel, wall.from, wall.to))
+}
+
+pub fn shaded(pixel: u32, light: Light) -> Int {
+  var bytes = pixel.be_bytes()
+  for index, level in [light.red, light.green, light.blue] {
+    bytes[index + 1] = u8(min((2 * Int(bytes[index + 1]) * level + 255) / 510, 255))
+  }
+
+  bytes.load_be32(0)
 }
 
 // How a scene's points are chosen. On a coarse grid, walls often share ends, overlap, point at the
