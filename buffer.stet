@@ -36,7 +36,7 @@ pub data View { left: Extent, top: Extent, width: Extent, height: Extent }
 
 // The planes hold the lamps' sums. Nothing is clamped until a scene is shaded, which is what lets a
 // lamp be subtracted exactly.
-pub type LightBuffer {
+internal type LightBuffer {
   pub readonly width: Extent,
   pub readonly height: Extent,
   internal ambient: Color,
@@ -51,7 +51,7 @@ internal fn LightBuffer.new(width: Extent, height: Extent) -> LightBuffer {
 }
 
 // The light on a pixel, or none if it's outside the buffer.
-pub fn LightBuffer.pixel(self, x: Int, y: Int) -> Light? {
+internal fn LightBuffer.pixel(self, x: Int, y: Int) -> Light? {
   if not (0 <= x < @width and 0 <= y < @height) { return none }
   index = y * @width + x
   total(@red[index], @green[index], @blue[index], @ambient)
@@ -66,19 +66,12 @@ inline fn total(red: u32, green: u32, blue: u32, ambient: Color) -> Light {
 }
 
 // The light on the pixel that a spot is in, or none if it's outside the buffer.
-pub fn LightBuffer.at(self, spot: Point) -> Light? {
+internal fn LightBuffer.at(self, spot: Point) -> Light? {
   @pixel(spot.fine_x.floor_div(fine), spot.fine_y.floor_div(fine))
 }
 
-// Multiplies a scene by the light. It has a 0xAARRGGBB pixel for each of the buffer's, row by row.
-pub fn LightBuffer.shade(self, edit scene: [u32]) {
-  require scene.size == @width * @height
-
-  @shade_view(edit scene, View { left: 0, top: 0, width: @width, height: @height })
-}
-
-// Like `shade`, for a scene that shows just a part of the world.
-pub fn LightBuffer.shade_view(self, edit scene: [u32], view: View) {
+// Multiplies a scene by the light. It has a pixel for each of the view's, row by row.
+internal fn LightBuffer.shade(self, edit scene: [u32], view: View) {
   require view.left + view.width <= @width, view.top + view.height <= @height
   require scene.size == view.width * view.height
 

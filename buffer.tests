@@ -64,7 +64,7 @@ test "each pixel of a view is multiplied by the light that a query gives" (
   view = View { left, top, width: rng.below(42 - left), height: rng.below(10 - top) }
   scene = List.filled_by(view.width * view.height, _ => u32.wrap(rng.next()))
   var shaded = copy scene
-  buffer.shade_view(edit shaded, view)
+  buffer.shade(edit shaded, view)
   for index, pixel in scene {
     light =
       buffer.pixel(left + index % view.width, top + index / view.width) else panic("it's inside")

@@ -35,6 +35,24 @@ pub fn sees(lamp: Lamp, walls: [Wall], x: Int, y: Int) -> Bool {
     and not walls.any(wall => meet(lamp.at, pixel, wall.from, wall.to))
 }
 
+// What a lamp adds to one channel of a pixel that it sees, with the package's rounding.
+fn level(lamp: Lamp, channel: u8, x: Int, y: Int) -> Int {
+  pixel = center(x, y)
+  lost = [pixel.fine_x - lamp.at.fine_x, pixel.fine_y - lamp.at.fine_y].sum(
+    d => (d * d * 256).ceil_div(lamp.radius.pow(2))
+  )
+  max(65_535 - lost, 0).pow(2) / 65_536 * (Int(channel) + 1) / 65_536
+}
+
+pub fn light(lamps: [Lamp], walls: [Wall], ambient: Color, x: Int, y: Int) -> Light {
+  seen = lamps.filter(lamp => sees(lamp, walls, x, y))
+  Light {
+    red: u32(seen.sum(lamp => level(lamp, lamp.color.red, x, y)) + ambient.red),
+    green: u32(seen.sum(lamp => level(lamp, lamp.color.green, x, y)) + ambient.green),
+    blue: u32(seen.sum(lamp => level(lamp, lamp.color.blue, x, y)) + ambient.blue),
+  }
+}
+
 pub fn shaded(pixel: u32, light: Light) -> Int {
   var bytes = pixel.be_bytes()
   for index, level in [light.red, light.green, light.blue] {

@@ -1,0 +1,134 @@
+import random
+import ./model { Grid }
+
+const torch = Lamp { at: Point(5, 5), radius: 20, color: Color(255, 180, 90) }
+const shut = Wall { from: Point(10, 0), to: Point(10, 10) }
+const ajar = Wall { from: Point(10, 0), to: Point(19, 3) }
+
+fn World.is_lit(edit self, x: Int, y: Int) -> Bool {
+  (@light_at(model.center(x, y)) else panic("it's outside")).brightness() > 0
+}
+
+fn World.light(edit self) -> LightBuffer {
+  @update()
+  @buffer
+}
+
+test "opening a door lets the light through" {
+  var world = World(20, 10)
+  door = world.add_wall(shut)
+  _ = world.add_lamp(torch)
+  expect world.is_lit(9, 5) and not world.is_lit(10, 5)
+  world.set_wall(door, ajar)
+  expect world.is_lit(10, 5) and not world.is_lit(15, 0)
+  expect world.remove_wall(door) == ajar
+  expect world.is_lit(15, 0)
+}
+
+test "a removed lamp or wall isn't mistaken for the one that takes its place" {
+  var world = World(20, 10)
+  (lamp, door) = (world.add_lamp(torch), world.add_wall(shut))
+  expect world.remove_lamp(lamp) == torch and world.remove_wall(door) == shut
+  (new_lamp, new_door) = (world.add_lamp(torch), world.add_wall(ajar))
+  expect world.lamp(lamp) is none and world.wall(door) is none
+  expect world.remove_lamp(lamp) is none and world.remove_wall(door) is none
+  expect world.set_lamp(lamp, torch) fails Missing.lamp
+  expect world.set_wall(door, shut) fails Missing.wall
+  expect world.lamp(new_lamp) == torch and world.wall(new_door) == ajar
+}
+
+test "a lamp that's removed after its walls and color changed leaves the light as it was" {
+  var world = World(20, 10)
+  _ = world.add_lamp(Lamp { ..torch, at: Point(15, 2) })
+  before = world.light()
+  (lamp, door) = (world.add_lamp(torch), world.add_wall(shut))
+  expect world.light() != before
+  _ = world.remove_wall(door)
+  world.set_lamp(lamp, Lamp { ..torch, color: Color(1, 2, 3) })
+  _ = world.remove_lamp(lamp)
+  expect world.light() == before
+}
+
+test "a world with no pixels has no light" {
+  var world = World(each(0, 5), 0), scene = List<u32>()
+  _ = world.add_lamp(torch)
+  world.shade(edit scene)
+  expect world.light_at(Point(0, 0)) is none
+}
+
+type Step =
+  | add_lamp
+  | move_lamp
+  | resize_lamp
+  | recolor_lamp
+  | remove_lamp
+  | add_wall
+  | move_wall
+  | remove_wall
+  | set_ambient
+  | look
+
+const size = 20
+
+// A world, beside plain lists of what should be in it.
+type Trial {
+  world: World,
+  lamps: Map<LampId, Lamp> = Map(),
+  walls: Map<WallId, Wall> = Map(),
+  ambient: Color = black,
+}
+
+fn Trial.apply(edit self, step: Step, edit rng: random.Rng, grid: Grid) {
+  (lamp, wall) = (model.any_lamp(edit rng, grid, size), model.any_wall(edit rng, grid, size))
+  (lamp_id, wall_id) = (rng.choice(@lamps.keys()), rng.choice(@walls.keys()))
+  match step {
+    :add_lamp => @lamps.put(@world.add_lamp(lamp), lamp)
+    :move_lamp | :resize_lamp | :recolor_lamp => if lamp_id is some(id) {
+      edit changed = @lamps.get(id) else panic("it was just listed")
+      if step is :move_lamp { changed.at = lamp.at }
+      if step is :resize_lamp { changed.radius = lamp.radius }
+      if step is :recolor_lamp { changed.color = lamp.color }
+      @world.set_lamp(id, changed)
+    }
+    :remove_lamp => if lamp_id is some(id) {
+      expect @world.remove_lamp(id) == @lamps.swap_remove(id)
+    }
+    :add_wall => @walls.put(@world.add_wall(wall), wall)
+    :move_wall => if wall_id is some(id) {
+      @world.set_wall(id, wall)
+      @walls[id] = wall
+    }
+    :remove_wall => if wall_id is some(id) {
+      expect @world.remove_wall(id) == @walls.swap_remove(id)
+    }
+    :set_ambient => {
+      @world.set_ambient(lamp.color)
+      @ambient = lamp.color
+    }
+    :look => {
+      (lamps, walls) = (@lamps.values(), @walls.values())
+      var scene = List.filled(size * size, u32(0xff_ff_80_20))
+      @world.shade(edit scene)
+      for index, pixel in scene {
+        light = model.light(lamps, walls, @ambient, index % size, index / size)
+        expect @world.light_at(model.center(index % size, index / size)) == light
+        expect pixel == model.shaded(0xff_ff_80_20, light)
+      }
+    }
+  }
+}
+
+test "after any changes, the light is what the plain version gives" (steps: List<Step>, seed: u64) {
+  grid = each(Grid.all)
+  var rng = random.new(seed), trial = Trial { world: World(size, size) }
+  for step in [Step.add_lamp, :add_lamp, :add_wall, :add_wall, :look] {
+    trial.apply(step, edit rng, grid)
+  }
+
+  for step in steps { trial.apply(step, edit rng, grid) }
+  trial.apply(:look, edit rng, grid)
+
+  for id, _ in trial.lamps { _ = trial.world.remove_lamp(id) }
+  trial.world.set_ambient(black)
+  expect trial.world.light() == LightBuffer(size, size)
+}
