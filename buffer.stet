@@ -97,10 +97,16 @@ simd fn shade_row(edit scene: [u32], red: [u32], green: [u32], blue: [u32], ambi
 }
 
 // Changes a lamp's light on these spans from one color to another. From black, that adds the lamp,
-// and to black, it subtracts it.
-internal fn LightBuffer.repaint(edit self, spans: [Span], lamp: Lamp, before: Color, after: Color) {
-  left = spans.min_by(span => span.from)?.from else return
-  right = spans.max_by(span => span.to)?.to else return
+// and to black, it subtracts it. Returns how many pixels it painted.
+internal fn LightBuffer.repaint(
+  edit self,
+  spans: [Span],
+  lamp: Lamp,
+  before: Color,
+  after: Color,
+) -> Int {
+  left = spans.min_by(span => span.from)?.from else return 0
+  right = spans.max_by(span => span.to)?.to else return 0
   losses =
     List.filled_by(right - left, x => loss(center_of(left + x) - lamp.at.fine_x, lamp.radius))
   for span in spans {
@@ -115,6 +121,8 @@ internal fn LightBuffer.repaint(edit self, spans: [Span], lamp: Lamp, before: Co
       after,
     )
   }
+
+  spans.sum(span => span.to - span.from)
 }
 
 simd fn repaint_row(

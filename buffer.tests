@@ -7,7 +7,7 @@ const white = Color(255, 255, 255)
 fn gray(level: u32) -> Light { Light { red: level, green: level, blue: level } }
 
 fn paint(edit buffer: LightBuffer, lamp: Lamp, before: Color, after: Color) {
-  buffer.repaint(visible_spans(lamp, [], buffer.width, buffer.height), lamp, before, after)
+  _ = buffer.repaint(visible_spans(lamp, [], buffer.width, buffer.height), lamp, before, after)
 }
 
 test multiplied {

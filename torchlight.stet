@@ -11,7 +11,7 @@ import idmap { Id, IdMap }
 import ./buffer { LightBuffer }
 import ./geometry
 import ./lamp as lamps { black }
-import ./spans { Span }
+import ./spans { Span, without }
 import ./sweep { visible_spans }
 
 pub type Color = lamps.Color
@@ -83,7 +83,7 @@ pub fn World.set_lamp(edit self, id: LampId, lamp: Lamp) fails Missing {
 // Returns the lamp, or none if it had already been removed.
 pub fn World.remove_lamp(edit self, id: LampId) -> Lamp? {
   source = try @sources.remove(id.id)
-  @buffer.repaint(source.spans, source.drawn, source.drawn.color, black)
+  _ = @buffer.repaint(source.spans, source.drawn, source.drawn.color, black)
   source.lamp
 }
 
@@ -121,7 +121,7 @@ fn World.note_change(edit self, wall: Wall) {
 // The light on the pixel that a spot is in, or none if that's outside the buffer. It's the light
 // that `shade` multiplies that pixel by.
 pub fn World.light_at(edit self, spot: Point) -> Light? {
-  @update()
+  _ = @update()
   @buffer.at(spot)
 }
 
@@ -137,21 +137,44 @@ pub fn World.shade_view(edit self, edit scene: [u32], view: View) {
   require view.left + view.width <= @width(), view.top + view.height <= @height()
   require scene.size == view.width * view.height
 
-  @update()
+  _ = @update()
   @buffer.shade(edit scene, view)
 }
 
+// What an update had to do. A lamp is swept if it was added, moved or resized, or if a wall changed
+// inside its radius. It's redrawn only where that made a difference, or if its color changed.
+pub data Work { lamps_swept: Int = 0, lamps_redrawn: Int = 0, pixels_painted: Int = 0 }
+
 // Brings the light up to date. Queries and pictures call it themselves, so they're never stale.
-pub fn World.update(edit self) {
-  if not @is_stale { return }
-  @sources.each((_, edit source) => source.update(@walls.values, edit @buffer))
+pub fn World.update(edit self) -> Work {
+  var work = Work {}
+  if not @is_stale { return work }
+  @sources.each((_, edit source) => source.update(@walls.values, edit @buffer, edit work))
   @is_stale = false
+  work
 }
 
-fn Source.update(edit self, walls: [Wall], edit light: LightBuffer) {
-  if @lamp == @drawn and not @has_new_walls { return }
-  light.repaint(@spans, @drawn, @drawn.color, black)
-  @spans = visible_spans(@lamp, walls, light.width, light.height)
-  light.repaint(@spans, @lamp, black, @lamp.color)
+fn Source.update(edit self, walls: [Wall], edit light: LightBuffer, edit work: Work) {
+  var painted = 0
+  has_moved = @lamp.at != @drawn.at or @lamp.radius != @drawn.radius
+  if has_moved or @has_new_walls {
+    work.lamps_swept += 1
+    before = replace(edit @spans, visible_spans(@lamp, walls, light.width, light.height))
+    if has_moved {
+      painted += light.repaint(before, @drawn, @drawn.color, black)
+      painted += light.repaint(@spans, @lamp, black, @lamp.color)
+      @drawn = @lamp
+    } else {
+      painted += light.repaint(without(before, @spans), @drawn, @drawn.color, black)
+      painted += light.repaint(without(@spans, before), @drawn, black, @drawn.color)
+    }
+  }
+
+  if @lamp.color != @drawn.color {
+    painted += light.repaint(@spans, @lamp, @drawn.color, @lamp.color)
+  }
+
   (@drawn, @has_new_walls) = (@lamp, false)
+  work.lamps_redrawn += Int(painted > 0)
+  work.pixels_painted += painted
 }

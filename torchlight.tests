@@ -10,7 +10,7 @@ fn World.is_lit(edit self, x: Int, y: Int) -> Bool {
 }
 
 fn World.light(edit self) -> LightBuffer {
-  @update()
+  _ = @update()
   @buffer
 }
 
@@ -54,6 +54,49 @@ test "a world with no pixels has no light" {
   _ = world.add_lamp(torch)
   world.shade(edit scene)
   expect world.light_at(Point(0, 0)) is none
+}
+
+// Two rooms of 100 pixels. The first torch is in range of both, and the second only of its own.
+fn two_rooms() -> (World, LampId) {
+  var world = World(20, 10)
+  _ = world.add_wall(shut)
+  lamp = world.add_lamp(torch)
+  _ = world.add_lamp(Lamp { ..torch, at: Point(15.5, 5.5), radius: 2 })
+  expect world.update() == Work { lamps_swept: 2, lamps_redrawn: 2, pixels_painted: 109 }
+  (world, lamp)
+}
+
+test "nothing is redrawn if nothing has changed" {
+  var (world, lamp) = two_rooms()
+  expect world.update() == Work {}
+  world.set_lamp(lamp, Lamp { ..torch, at: Point(1, 1) })
+  world.set_lamp(lamp, torch)
+  _ = world.add_wall(Wall { from: Point(25, -50), to: Point(25, 50) })
+  expect world.update() == Work {}
+}
+
+test "a lamp that moves twice in a frame is redrawn once, and by itself" {
+  var (world, lamp) = two_rooms()
+  for x in [1.0, 2.0] { world.set_lamp(lamp, Lamp { ..torch, at: Point(x, 1) }) }
+  expect world.update() == Work { lamps_swept: 1, lamps_redrawn: 1, pixels_painted: 200 }
+}
+
+test "a flickering lamp isn't swept again" {
+  var (world, lamp) = two_rooms()
+  world.set_lamp(lamp, Lamp { ..torch, color: Color(200, 150, 80) })
+  expect world.update() == Work { lamps_redrawn: 1, pixels_painted: 100 }
+}
+
+test "a wall that a lamp can't see doesn't redraw it" {
+  var (world, _) = two_rooms()
+  _ = world.add_wall(Wall { from: Point(12, 0), to: Point(12, 10) })
+  expect world.update() == Work { lamps_swept: 1 }
+}
+
+test "a new wall only repaints its own shadow" {
+  var (world, _) = two_rooms()
+  _ = world.add_wall(Wall { from: Point(8, 0), to: Point(8, 10) })
+  expect world.update() == Work { lamps_swept: 1, lamps_redrawn: 1, pixels_painted: 20 }
 }
 
 type Step =
