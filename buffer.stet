@@ -34,35 +34,56 @@ pub type Extent = Int where 0 <= it <= max_pixels
 // The part of the world that a camera shows, in pixels.
 pub data View { left: Extent, top: Extent, width: Extent, height: Extent }
 
-// The planes hold the lamps' sums. Nothing is clamped until a scene is shaded, which is what lets a
-// lamp be subtracted exactly.
+const lanes = 16
+
+// The lamps' sums for 16 pixels of a row. Nothing is clamped until a scene is shaded, which is what
+// lets a lamp be subtracted exactly.
+type Block { red: [u32; lanes], green: [u32; lanes], blue: [u32; lanes] }
+
+// A sum has room for 2^24 lamps and the ambient light, and always includes what's taken from it. So
+// the sums here and in `repaint` never really wrap, and the vector code needn't test them.
+inline fn Block.light(self, lane: Int, ambient: Color) -> Light {
+  require 0 <= lane < lanes
+
+  Light {
+    red: @red[lane] +% u32(ambient.red),
+    green: @green[lane] +% u32(ambient.green),
+    blue: @blue[lane] +% u32(ambient.blue),
+  }
+}
+
+inline fn Block.repaint(edit self, shares: [u16; lanes], before: Color, after: Color) {
+  repaint_channel(edit @red, shares, before.red, after.red)
+  repaint_channel(edit @green, shares, before.green, after.green)
+  repaint_channel(edit @blue, shares, before.blue, after.blue)
+}
+
+inline fn repaint_channel(edit sums: [u32; lanes], shares: [u16; lanes], before: u8, after: u8) {
+  for k in 0..lanes {
+    sums[k] = sums[k] +% u32(faded(after, shares[k])) -% u32(faded(before, shares[k]))
+  }
+}
+
+// Each row is padded to a whole number of blocks.
 internal type LightBuffer {
   pub readonly width: Extent,
   pub readonly height: Extent,
   internal ambient: Color,
-  red: List<u32>,
-  green: List<u32>,
-  blue: List<u32>,
+  blocks: List<Block>,
 }
 
 internal fn LightBuffer.new(width: Extent, height: Extent) -> LightBuffer {
-  plane = List.filled(width * height, u32(0))
-  LightBuffer { width, height, ambient: black, red: plane, green: plane, blue: plane }
+  dark = Block { red: [0; lanes], green: [0; lanes], blue: [0; lanes] }
+  blocks = List.filled(width.ceil_div(lanes) * height, dark)
+  LightBuffer { width, height, ambient: black, blocks }
 }
+
+fn LightBuffer.stride(self) -> Extent { @width.ceil_div(lanes) }
 
 // The light on a pixel, or none if it's outside the buffer.
 internal fn LightBuffer.pixel(self, x: Int, y: Int) -> Light? {
   if not (0 <= x < @width and 0 <= y < @height) { return none }
-  index = y * @width + x
-  total(@red[index], @green[index], @blue[index], @ambient)
-}
-
-inline fn total(red: u32, green: u32, blue: u32, ambient: Color) -> Light {
-  Light {
-    red: red +% u32(ambient.red),
-    green: green +% u32(ambient.green),
-    blue: blue +% u32(ambient.blue),
-  }
+  @blocks[y * @stride() + x / lanes].light(x % lanes, @ambient)
 }
 
 // The light on the pixel that a spot is in, or none if it's outside the buffer.
@@ -76,23 +97,26 @@ internal fn LightBuffer.shade(self, edit scene: [u32], view: View) {
   require scene.size == view.width * view.height
 
   for y in 0..view.height {
-    from = (view.top + y) * @width + view.left
-    to = from + view.width
-    shade_row(
-      edit scene[y * view.width..(y + 1) * view.width],
-      @red[from..to],
-      @green[from..to],
-      @blue[from..to],
-      @ambient,
-    )
+    row = @blocks[(view.top + y) * @stride()..(view.top + y + 1) * @stride()]
+    shade_row(edit scene[y * view.width..(y + 1) * view.width], row, view.left, @ambient)
   }
 }
 
-simd fn shade_row(edit scene: [u32], red: [u32], green: [u32], blue: [u32], ambient: Color) {
-  require red.size == scene.size, green.size == scene.size, blue.size == scene.size
+simd fn shade_row(edit scene: [u32], row: [Block], left: Extent, ambient: Color) {
+  require left + scene.size <= row.size * lanes
 
-  for x in 0..scene.size {
-    scene[x] = total(red[x], green[x], blue[x], ambient).shade(scene[x])
+  var x: Size = 0
+  while x < scene.size {
+    (block, lane) = ((left + x) / lanes, (left + x) % lanes)
+    if lane == 0 and x + lanes <= scene.size {
+      var pixels = [u32(0); lanes]
+      for k in 0..lanes { pixels[k] = row[block].light(k, ambient).shade(scene[x + k]) }
+      for k in 0..lanes { scene[x + k] = pixels[k] }
+      x += lanes
+    } else {
+      scene[x] = row[block].light(lane, ambient).shade(scene[x])
+      x += 1
+    }
   }
 }
 
@@ -105,18 +129,22 @@ internal fn LightBuffer.repaint(
   before: Color,
   after: Color,
 ) -> Int {
-  left = spans.min_by(span => span.from)?.from else return 0
-  right = spans.max_by(span => span.to)?.to else return 0
-  losses =
-    List.filled_by(right - left, x => loss(center_of(left + x) - lamp.at.fine_x, lamp.radius))
+  first = (spans.min_by(span => span.from)?.from else return 0) / lanes
+  end = (spans.max_by(span => span.to)?.to else return 0).ceil_div(lanes)
+  losses = List.filled_by((end - first) * lanes, x => {
+    loss(center_of(first * lanes + x) - lamp.at.fine_x, lamp.radius)
+  })
+
   for span in spans {
-    (from, to) = (span.row * @width + span.from, span.row * @width + span.to)
-    repaint_row(
-      edit @red[from..to],
-      edit @green[from..to],
-      edit @blue[from..to],
-      losses[span.from - left..span.to - left],
-      loss(center_of(span.row) - lamp.at.fine_y, lamp.radius),
+    start = span.row * @stride()
+    row_loss = loss(center_of(span.row) - lamp.at.fine_y, lamp.radius)
+    (from, to) = (span.from - first * lanes, span.to - first * lanes)
+    repaint_span(
+      edit @blocks[start + first..start + end],
+      losses,
+      from,
+      to,
+      row_loss,
       before,
       after,
     )
@@ -125,27 +153,27 @@ internal fn LightBuffer.repaint(
   spans.sum(span => span.to - span.from)
 }
 
-simd fn repaint_row(
-  edit red: [u32],
-  edit green: [u32],
-  edit blue: [u32],
+// Paints whole blocks, and gives the pixels that are outside the span a share of 0.
+simd fn repaint_span(
+  edit row: [Block],
   losses: [u16],
+  from: Extent,
+  to: Extent,
   row_loss: u16,
   before: Color,
   after: Color,
 ) {
-  require red.size == losses.size, green.size == losses.size, blue.size == losses.size
+  require losses.size == row.size * lanes, to <= losses.size
 
-  for x, column_loss in losses {
-    share = strength(column_loss, row_loss)
-    red[x] = repainted(red[x], share, before.red, after.red)
-    green[x] = repainted(green[x], share, before.green, after.green)
-    blue[x] = repainted(blue[x], share, before.blue, after.blue)
+  for block in from / lanes..to.ceil_div(lanes) {
+    start = block * lanes
+    (low, high) = (i16(max(from - start, 0)), i16(min(to - start, lanes)))
+    var shares = [u16(0); lanes]
+    for k in 0..lanes {
+      share = strength(losses[start + k], row_loss)
+      shares[k] = if (low <= i16(k)) & (i16(k) < high) { share } else { 0 }
+    }
+
+    row[block].repaint(shares, before, after)
   }
-}
-
-// A sum always includes what's taken from it, and has room for 2^24 lamps and the ambient light.
-// So the sums here and in `total` never really wrap, and the vector code needn't test them.
-inline fn repainted(sum: u32, share: u16, before: u8, after: u8) -> u32 {
-  sum +% u32(faded(after, share)) -% u32(faded(before, share))
 }
