@@ -120,41 +120,68 @@ simd fn shade_row(edit scene: [u32], row: [Block], left: Extent, ambient: Color)
   }
 }
 
-// Changes a lamp's light on these spans from one color to another. From black, that adds the lamp,
-// and to black, it subtracts it. Returns how many pixels it painted.
-internal fn LightBuffer.repaint(
-  edit self,
-  spans: [Span],
-  lamp: Lamp,
-  before: Color,
-  after: Color,
-) -> Int {
-  first = (spans.min_by(span => span.from)?.from else return 0) / lanes
-  end = (spans.max_by(span => span.to)?.to else return 0).ceil_div(lanes)
-  losses = List.filled_by((end - first) * lanes, x => {
-    loss(center_of(first * lanes + x) - lamp.at.fine_x, lamp.radius)
+// A change of a lamp's light on some spans, from one color to another. From black, that adds the
+// lamp, and to black, it subtracts it. The spans are in reading order.
+internal data Stroke { spans: List<Span>, lamp: Lamp, before: Color, after: Color }
+
+// A stroke that's being painted. `losses` has an item for each column of the blocks that it
+// touches.
+type Brush { stroke: read Stroke, next_span: Size, first_block: Int, losses: List<u16> }
+
+fn Brush.new(stroke: Stroke) -> Brush {
+  var left = stroke.spans[0].from, right = 0
+  for span in stroke.spans { (left, right) = (min(left, span.from), max(right, span.to)) }
+  start = left.round_down(lanes)
+  losses = List.filled_by(right.round_up(lanes) - start, x => {
+    loss(center_of(start + x) - stroke.lamp.at.fine_x, stroke.lamp.radius)
   })
 
-  for span in spans {
-    start = span.row * @stride()
+  Brush { stroke, next_span: 0, first_block: start / lanes, losses }
+}
+
+// Painting one lamp after another mostly waits for memory. So all the strokes go down the buffer
+// together, in bands of this many rows, and each band is only brought into the cache once.
+const band_height = 8
+
+internal fn LightBuffer.paint(edit self, take strokes: List<Stroke>) {
+  strokes.retain(stroke => not stroke.spans.is_empty())
+  strokes.sort_by_int(stroke => stroke.spans[0].row)
+  var brushes = List<Brush>(), next = 0
+  for top in 0..@height by band_height {
+    while strokes.get(next) is some(stroke) and stroke.spans[0].row < top + band_height {
+      brushes.push(Brush(stroke))
+      next += 1
+    }
+
+    for edit brush in brushes {
+      brush.paint_above(top + band_height, edit @blocks, @stride())
+    }
+
+    brushes.retain(brush => brush.next_span < brush.stroke.spans.size)
+  }
+}
+
+simd fn Brush.paint_above(edit self, bottom: Int, edit blocks: [Block], stride: Extent) {
+  (lamp, before, after) = (@stroke.lamp, @stroke.before, @stroke.after)
+  while @stroke.spans.get(@next_span) is some(span) and span.row < bottom {
+    start = span.row * stride + @first_block
     row_loss = loss(center_of(span.row) - lamp.at.fine_y, lamp.radius)
-    (from, to) = (span.from - first * lanes, span.to - first * lanes)
+    (from, to) = (span.from - @first_block * lanes, span.to - @first_block * lanes)
     repaint_span(
-      edit @blocks[start + first..start + end],
-      losses,
+      edit blocks[start..start + @losses.size / lanes],
+      @losses,
       from,
       to,
       row_loss,
       before,
       after,
     )
+    @next_span += 1
   }
-
-  spans.sum(span => span.to - span.from)
 }
 
 // Paints whole blocks, and gives the pixels that are outside the span a share of 0.
-simd fn repaint_span(
+inline fn repaint_span(
   edit row: [Block],
   losses: [u16],
   from: Extent,

@@ -7,7 +7,8 @@ const white = Color(255, 255, 255)
 fn gray(level: u32) -> Light { Light { red: level, green: level, blue: level } }
 
 fn paint(edit buffer: LightBuffer, lamp: Lamp, before: Color, after: Color) {
-  _ = buffer.repaint(visible_spans(lamp, [], buffer.width, buffer.height), lamp, before, after)
+  spans = visible_spans(lamp, [], buffer.width, buffer.height)
+  buffer.paint([Stroke { spans, lamp, before, after }])
 }
 
 test multiplied {

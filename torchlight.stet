@@ -8,7 +8,7 @@
 pub module
 
 import idmap { Id, IdMap }
-import ./buffer { LightBuffer }
+import ./buffer { LightBuffer, Stroke }
 import ./geometry
 import ./lamp as lamps { black }
 import ./spans { Span, without }
@@ -49,6 +49,7 @@ pub type World {
   walls: IdMap<Wall>,
   sources: IdMap<Source>,
   buffer: LightBuffer,
+  erasures: List<Stroke> = [],  // For lamps that were removed since the last update.
   is_stale: Bool = false,
 }
 
@@ -83,7 +84,8 @@ pub fn World.set_lamp(edit self, id: LampId, lamp: Lamp) fails Missing {
 // Returns the lamp, or none if it had already been removed.
 pub fn World.remove_lamp(edit self, id: LampId) -> Lamp? {
   source = try @sources.remove(id.id)
-  _ = @buffer.repaint(source.spans, source.drawn, source.drawn.color, black)
+  if not source.spans.is_empty() { @erasures.push(erasing(source.drawn, source.spans)) }
+  @is_stale = true
   source.lamp
 }
 
@@ -149,32 +151,54 @@ pub data Work { lamps_swept: Int = 0, lamps_redrawn: Int = 0, pixels_painted: In
 pub fn World.update(edit self) -> Work {
   var work = Work {}
   if not @is_stale { return work }
-  @sources.each((_, edit source) => source.update(@walls.values, edit @buffer, edit work))
+  var strokes = replace(edit @erasures, [])
+  @sources.each((_, edit source) => {
+    count = strokes.size
+    if source.has_moved() or source.has_new_walls {
+      source.set_spans(
+        visible_spans(source.lamp, @walls.values, @buffer.width, @buffer.height),
+        edit strokes,
+      )
+      work.lamps_swept += 1
+    }
+
+    source.recolor(edit strokes)
+    work.lamps_redrawn += Int(strokes[count..].any(stroke => not stroke.spans.is_empty()))
+  })
+
+  work.pixels_painted = strokes.sum(stroke => stroke.spans.sum(span => span.to - span.from))
+  @buffer.paint(strokes)
   @is_stale = false
   work
 }
 
-fn Source.update(edit self, walls: [Wall], edit light: LightBuffer, edit work: Work) {
-  var painted = 0
-  has_moved = @lamp.at != @drawn.at or @lamp.radius != @drawn.radius
-  if has_moved or @has_new_walls {
-    work.lamps_swept += 1
-    before = replace(edit @spans, visible_spans(@lamp, walls, light.width, light.height))
-    if has_moved {
-      painted += light.repaint(before, @drawn, @drawn.color, black)
-      painted += light.repaint(@spans, @lamp, black, @lamp.color)
-      @drawn = @lamp
-    } else {
-      painted += light.repaint(without(before, @spans), @drawn, @drawn.color, black)
-      painted += light.repaint(without(@spans, before), @drawn, black, @drawn.color)
-    }
+fn Source.has_moved(self) -> Bool { @lamp.at != @drawn.at or @lamp.radius != @drawn.radius }
+
+// A lamp that has stayed put only has to paint the pixels that it gained or lost.
+fn Source.set_spans(edit self, take spans: List<Span>, edit strokes: List<Stroke>) {
+  before = replace(edit @spans, spans)
+  if @has_moved() {
+    strokes.push(erasing(@drawn, before))
+    strokes.push(adding(@lamp, @spans))
+    @drawn = @lamp
+  } else {
+    strokes.push(erasing(@drawn, without(before, @spans)))
+    strokes.push(adding(@drawn, without(@spans, before)))
   }
 
-  if @lamp.color != @drawn.color {
-    painted += light.repaint(@spans, @lamp, @drawn.color, @lamp.color)
-  }
+  @has_new_walls = false
+}
 
-  (@drawn, @has_new_walls) = (@lamp, false)
-  work.lamps_redrawn += Int(painted > 0)
-  work.pixels_painted += painted
+fn Source.recolor(edit self, edit strokes: List<Stroke>) {
+  if @lamp.color == @drawn.color { return }
+  strokes.push(Stroke { spans: @spans, lamp: @drawn, before: @drawn.color, after: @lamp.color })
+  @drawn.color = @lamp.color
+}
+
+fn adding(lamp: Lamp, take spans: List<Span>) -> Stroke {
+  Stroke { spans, lamp, before: black, after: lamp.color }
+}
+
+fn erasing(lamp: Lamp, take spans: List<Span>) -> Stroke {
+  Stroke { spans, lamp, before: lamp.color, after: black }
 }
