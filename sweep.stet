@@ -13,7 +13,6 @@ import ./spans { HalfPlane, Rows, Span }
 internal fn visible_spans(lamp: Lamp, walls: [Wall], width: Int, height: Int) -> List<Span> {
   var near = List<(Vector, Vector)>(), spans = List<Span>()
   for wall in walls {
-    if not wall.is_within(lamp.reach(), lamp.at) { continue }
     if wall.touches(lamp.at) { return [] }
     near.push((wall.from.seen_from(lamp.at), wall.to.seen_from(lamp.at)))
   }

@@ -8,6 +8,7 @@
 pub module
 
 import idmap { Id, IdMap }
+import ./wall_index { WallIndex }
 import ./buffer { LightBuffer, Stroke }
 import ./geometry
 import ./lamp as lamps { black }
@@ -47,6 +48,7 @@ type Source { lamp: Lamp, drawn: Lamp, spans: List<Span>, has_new_walls: Bool }
 // each lamp is redrawn at most once for a frame's changes.
 pub type World {
   walls: IdMap<Wall>,
+  index: WallIndex,
   sources: IdMap<Source>,
   buffer: LightBuffer,
   erasures: List<Stroke> = [],  // For lamps that were removed since the last update.
@@ -56,7 +58,12 @@ pub type World {
 // A dark, empty world, whose light buffer covers the pixels from (0, 0) to (width, height). Lamps
 // and walls outside that still light it and shade it.
 pub fn World.new(width: Extent, height: Extent) -> World {
-  World { walls: IdMap.new(), sources: IdMap.new(), buffer: LightBuffer(width, height) }
+  World {
+    walls: IdMap.new(),
+    index: WallIndex(width, height),
+    sources: IdMap.new(),
+    buffer: LightBuffer(width, height),
+  }
 }
 
 pub fn World.width(self) -> Extent { @buffer.width }
@@ -91,6 +98,7 @@ pub fn World.remove_lamp(edit self, id: LampId) -> Lamp? {
 
 pub fn World.add_wall(edit self, wall: Wall) -> WallId {
   @note_change(wall)
+  @index.add(wall)
   WallId { id: @walls.add(wall) }
 }
 
@@ -102,12 +110,15 @@ pub fn World.set_wall(edit self, id: WallId, wall: Wall) fails Missing {
   if wall == before { return }
   @note_change(before)
   @note_change(wall)
+  @index.remove(before)
+  @index.add(wall)
   @walls.at(id.id) = wall
 }
 
 // Returns the wall, or none if it had already been removed.
 pub fn World.remove_wall(edit self, id: WallId) -> Wall? {
   wall = try @walls.remove(id.id)
+  @index.remove(wall)
   @note_change(wall)
   wall
 }
@@ -155,10 +166,9 @@ pub fn World.update(edit self) -> Work {
   @sources.each((_, edit source) => {
     count = strokes.size
     if source.has_moved() or source.has_new_walls {
-      source.set_spans(
-        visible_spans(source.lamp, @walls.values, @buffer.width, @buffer.height),
-        edit strokes,
-      )
+      walls = @index.within(source.lamp.reach(), source.lamp.at)
+      spans = visible_spans(source.lamp, walls, @buffer.width, @buffer.height)
+      source.set_spans(spans, edit strokes)
       work.lamps_swept += 1
     }
 

@@ -175,3 +175,29 @@ test "after any changes, the light is what the plain version gives" (steps: List
   trial.world.set_ambient(black)
   expect trial.world.light() == LightBuffer(size, size)
 }
+
+// This is large enough for many cells of the index, and many bands and blocks of the buffer.
+test "in a large level, sampled pixels have the plain version's light" (seed: u64) {
+  var rng = random.new(seed), trial = Trial { world: World(300, 200) }
+  for _ in 0..3 {
+    for _ in 0..20 {
+      wall = model.any_wall(edit rng, :halves, 300)
+      trial.walls.put(trial.world.add_wall(wall), wall)
+    }
+
+    for _ in 0..4 {
+      lamp = Lamp { ..model.any_lamp(edit rng, :halves, 300), radius: rng.below(120) }
+      trial.lamps.put(trial.world.add_lamp(lamp), lamp)
+    }
+
+    for step in [Step.remove_wall, :move_wall, :remove_lamp] {
+      trial.apply(step, edit rng, :halves)
+    }
+
+    (lamps, walls) = (trial.lamps.values(), trial.walls.values())
+    for _ in 0..500 {
+      (x, y) = (rng.below(300), rng.below(200))
+      expect trial.world.light_at(model.center(x, y)) == model.light(lamps, walls, black, x, y)
+    }
+  }
+}
