@@ -23,6 +23,8 @@ pub inline fn Light.shade(self, pixel: u32) -> u32 {
 inline fn multiplied(channel: u32, light: u32) -> u32 {
   require channel <= 255
 
+  claim result == min((2 * channel * light + 255) / 510, 255)
+
   // This much light already takes a channel of 1 to 255.
   product = channel * min(light, 255 * 255)
   (min(product, 255 * 255) + 127) / 255
@@ -71,6 +73,7 @@ internal type LightBuffer {
   internal ambient: Color,
   blocks: List<Block>,
 }
+  claim @blocks.size == @width.ceil_div(lanes) * @height
 
 internal fn LightBuffer.new(width: Extent, height: Extent) -> LightBuffer {
   dark = Block { red: [0; lanes], green: [0; lanes], blue: [0; lanes] }
@@ -96,6 +99,14 @@ internal fn LightBuffer.shade(self, edit scene: [u32], view: View) {
   require view.left + view.width <= @width, view.top + view.height <= @height
   require scene.size == view.width * view.height
 
+  // The picture and the queries agree.
+  claim every y in 0..view.height {
+    every x in 0..view.width {
+      @pixel(view.left + x, view.top + y) is some(light)
+        and scene[y * view.width + x] == light.shade((old scene)[y * view.width + x])
+    }
+  }
+
   for y in 0..view.height {
     row = @blocks[(view.top + y) * @stride()..(view.top + y + 1) * @stride()]
     shade_row(edit scene[y * view.width..(y + 1) * view.width], row, view.left, @ambient)
@@ -105,8 +116,18 @@ internal fn LightBuffer.shade(self, edit scene: [u32], view: View) {
 simd fn shade_row(edit scene: [u32], row: [Block], left: Extent, ambient: Color) {
   require left + scene.size <= row.size * lanes
 
+  claim every x in 0..scene.size {
+    scene[x] == row[(left + x) / lanes].light((left + x) % lanes, ambient).shade((old scene)[x])
+  }
+
   var x: Size = 0
   while x < scene.size {
+    invariant x <= scene.size
+    invariant every i in x..scene.size { scene[i] == (old scene)[i] }
+    invariant every i in 0..x {
+      scene[i] == row[(left + i) / lanes].light((left + i) % lanes, ambient).shade((old scene)[i])
+    }
+
     (block, lane) = ((left + x) / lanes, (left + x) % lanes)
     if lane == 0 and x + lanes <= scene.size {
       var pixels = [u32(0); lanes]
@@ -192,6 +213,14 @@ inline fn repaint_span(
 ) {
   require losses.size == row.size * lanes, to <= losses.size
 
+  claim every block in 0..row.size {
+    every k in 0..lanes {
+      x = block * lanes + k
+      share = if from <= x < to { strength(losses[x], row_loss) } else { 0 }
+      is_repainted((old row)[block], row[block], k, share, before, after)
+    }
+  }
+
   for block in from / lanes..to.ceil_div(lanes) {
     start = block * lanes
     (low, high) = (i16(max(from - start, 0)), i16(min(to - start, lanes)))
@@ -203,4 +232,26 @@ inline fn repaint_span(
 
     row[block].repaint(shares, before, after)
   }
+}
+
+// One pixel of a block has lost that share of one color, and gained that share of another.
+spec fn is_repainted(
+  was: Block,
+  now: Block,
+  k: Int,
+  share: u16,
+  before: Color,
+  after: Color,
+) -> Bool {
+  0 <= k < lanes
+    and now.red[k]
+      == (Int(was.red[k]) + faded(after.red, share) - faded(before.red, share)).floor_mod(1 << 32)
+    and now.green[k]
+      == (Int(was.green[k]) + faded(after.green, share) - faded(before.green, share)).floor_mod(
+        1 << 32
+      )
+    and now.blue[k]
+      == (Int(was.blue[k]) + faded(after.blue, share) - faded(before.blue, share)).floor_mod(
+        1 << 32
+      )
 }

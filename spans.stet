@@ -29,6 +29,8 @@ internal fn without(spans: [Span], others: [Span]) -> List<Span> {
 // The points p, relative to the lamp, for which x * p.x + y * p.y < limit.
 internal data HalfPlane { x: Distance, y: Distance, limit: Int }
 
+spec fn HalfPlane.has(self, x: Int, y: Int) -> Bool { @x * x + @y * y < @limit }
+
 // Rows of pixels on one side of a lamp, nearest first, each cut to the lamp's circle and the
 // buffer's width. The side above the lamp is mirrored, so y always grows from one row to the next.
 internal data Rows {
@@ -62,6 +64,14 @@ internal fn Rows.new(lamp: Lamp, side: Int, width: Int, height: Int) -> Rows {
 // Cuts from each span the pixels that are outside the half-plane. `spans` start at the first of
 // these rows. One that's cut away altogether is left with `from >= to`.
 internal fn Rows.clip(self, edit spans: [Span], plane: HalfPlane) {
+  claim every index, span in spans {
+    was = (old spans)[index]
+    span.row == was.row and every column: Int {
+      (span.from <= column < span.to)
+        == (was.from <= column < was.to and plane.has(@x + column * fine, @y + index * fine))
+    }
+  }
+
   // Column c of the first row is inside if plane.x * fine * c < room.
   room = plane.limit - plane.x * @x - plane.y * @y
   step = -plane.y * fine
@@ -75,15 +85,31 @@ internal fn Rows.clip(self, edit spans: [Span], plane: HalfPlane) {
 
   var edge = Edge(room, step, plane.x.abs() * fine)
   if plane.x > 0 {
-    for edit span in spans { span.to = min(span.to, edge.next()) }
+    for index, edit span in spans {
+      invariant edge.is_at(room + index * step, step, plane.x * fine)
+
+      span.to = min(span.to, edge.next())
+    }
   } else {
-    for edit span in spans { span.from = max(span.from, 1 - edge.next()) }
+    for index, edit span in spans {
+      invariant edge.is_at(room + index * step, step, -plane.x * fine)
+
+      span.from = max(span.from, 1 - edge.next())
+    }
   }
 }
 
 // Yields (start + n * step) / divisor, rounded up, for n = 0, 1, 2 and so on. It carries the
 // remainder as Bresenham's line does, so it never drifts, and doesn't divide for each row.
 type Edge { value: Int, excess: Int, step: Int, step_rest: Int, divisor: Int }
+
+spec fn Edge.is_at(self, start: Int, step: Int, divisor: Int) -> Bool {
+  @divisor == divisor
+    and 0 <= @excess < divisor
+    and @value * divisor - @excess == start
+    and 0 <= @step_rest < divisor
+    and @step * divisor + @step_rest == step
+}
 
 fn Edge.new(start: Int, step: Int, divisor: Int) -> Edge {
   require divisor > 0
