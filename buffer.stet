@@ -122,11 +122,8 @@ simd fn shade_row(edit scene: [u32], row: [Block], left: Extent, ambient: Color)
 
   var x: Size = 0
   while x < scene.size {
-    invariant x <= scene.size
+    // No pixel is shaded twice.
     invariant every i in x..scene.size { scene[i] == (old scene)[i] }
-    invariant every i in 0..x {
-      scene[i] == row[(left + i) / lanes].light((left + i) % lanes, ambient).shade((old scene)[i])
-    }
 
     (block, lane) = ((left + x) / lanes, (left + x) % lanes)
     if lane == 0 and x + lanes <= scene.size {

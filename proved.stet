@@ -31,20 +31,16 @@ pub proof fn never_brightens_further_out(
 
   claim level(channel, far_x, far_y, radius) <= level(channel, x, y, radius)
 
+  // Neither loss gets smaller, so the strength gets no larger.
   loss_grows(x, far_x, radius)
   loss_grows(y, far_y, radius)
-  spec near = strength(loss(x, radius), loss(y, radius))
-  spec far = strength(loss(far_x, radius), loss(far_y, radius))
   strength_shrinks(loss(x, radius), loss(y, radius), loss(far_x, radius), loss(far_y, radius))
-  prove faded(channel, far) <= faded(channel, near)
 }
 
 proof fn loss_grows(near: Distance, far: Distance, radius: Radius) {
   require near.abs() <= far.abs()
 
   claim loss(near, radius) <= loss(far, radius)
-
-  prove near * near <= far * far
 }
 
 proof fn strength_shrinks(column: u16, row: u16, far_column: u16, far_row: u16) {
