@@ -201,3 +201,26 @@ test "in a large level, sampled pixels have the plain version's light" (seed: u6
     }
   }
 }
+
+test "the widest and tallest worlds are lit from their far end" {
+  set_time_limit(120s)
+  (far, is_wide) = (F64(1 << 20), each(true, false))
+  var world = if is_wide { World(1 << 20, 2) } else { World(2, 1 << 20) }
+  at = if is_wide { Point(far, 0) } else { Point(0, far) }
+  lamp = Lamp { at, radius: 1 << 20, color: torch.color }
+
+  // This crosses the world a quarter of the way along.
+  (from, to) = if is_wide {
+    (Point(far, far), Point(-far / 2.0, -far))
+  } else {
+    (Point(far, far), Point(-far, -far / 2.0))
+  }
+
+  wall = Wall { from, to }
+  _ = world.add_lamp(lamp)
+  _ = world.add_wall(wall)
+  for along in 0..1 << 20 by 4099 {
+    (x, y) = if is_wide { (along, 1) } else { (1, along) }
+    expect world.light_at(model.center(x, y)) == model.light([lamp], [wall], black, x, y)
+  }
+}
