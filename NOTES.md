@@ -11,3 +11,9 @@
 4. Removing a lamp subtracts exactly what it added. The light depends on the walls and lamps that are there now, and never on how they got there.
 5. Brightness queries agree with the light buffer used for the picture.
 6. Only lamps affected by a change are redrawn.
+
+## Other rules
+- A wall whose two ends are the same point is allowed, and stops only the ray that passes exactly through it.
+- `brightness()` weighs red, green and blue as 77, 150 and 29 in 256, and rounds down. It includes the ambient light.
+- A query answers for the whole pixel, so a spot that's less than a pixel from a wall may get the light of the other side.
+- A removed lamp's pixels count in the next update's `pixels_painted`, but it isn't one of the `lamps_redrawn`.
