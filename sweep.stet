@@ -3,7 +3,6 @@
 // The sides above and below the lamp are each swept from west to east, and cut into wedges. Every
 // wall that matters to a wedge runs right across it, so its lit part is just what's in front of all
 // of them. That's why walls may cross, though no crossing point is ever worked out or rounded.
-import arrays
 import ./geometry { Distance, Vector, Wall, fine, max_pixels }
 import ./lamp { Lamp }
 import ./spans { HalfPlane, Rows, Span }
@@ -90,6 +89,9 @@ fn shadow_of(a: Vector, b: Vector) -> Shadow? {
 // A ray that the shadow covers meets the wall at `front.limit / approach(ray)` times its length.
 fn Shadow.approach(self, ray: Vector) -> Int { @front.x * ray.x + @front.y * ray.y }
 
+// The y at which the ray meets the wall, rounded down.
+fn Shadow.y_at(self, ray: Vector) -> i128 { i128(@front.limit) * ray.y / @approach(ray) }
+
 fn Shadow.is_nearer(self, other: Shadow, ray: Vector) -> Bool {
   i128(@front.limit) * other.approach(ray) < i128(other.front.limit) * @approach(ray)
 }
@@ -158,8 +160,7 @@ fn depth_of(from: Vector, to: Vector, shadows: [Shadow], reach: Distance) -> Int
   }
 
   for shadow in shadows {
-    ends = arrays.map([from, to], ray => i128(shadow.front.limit) * ray.y / shadow.approach(ray))
-    depth = Int(min(max(ends[0], ends[1]), depth))
+    depth = Int(min(max(shadow.y_at(from), shadow.y_at(to)), depth))
   }
 
   depth
