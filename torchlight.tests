@@ -110,6 +110,9 @@ type Step =
   | remove_wall
   | set_ambient
   | look
+  | glance
+  | ask
+  | update
 
 const size = 20
 
@@ -119,13 +122,49 @@ type Trial {
   lamps: Map<LampId, Lamp> = Map(),
   walls: Map<WallId, Wall> = Map(),
   ambient: Color = black,
+  // What was there when the light was last asked for, and each wall that has come or gone since.
+  old_lamps: Map<LampId, Lamp> = Map(),
+  old_walls: List<Wall> = [],
+  changed_walls: List<Wall> = [],
+}
+
+// What `update` should report, counted pixel by pixel.
+fn Trial.plain_work(self) -> Work {
+  var work = Work {}
+  walls = @walls.values()
+  for id, before in @old_lamps {
+    now = @lamps.get(id) else Lamp { ..before, radius: 0 }
+    has_moved = (now.at, now.radius) != (before.at, before.radius)
+    var painted = 0
+    for index in 0..size * size {
+      was_lit = model.sees(before, @old_walls, index % size, index / size)
+      is_lit = model.sees(now, walls, index % size, index / size)
+      painted += if has_moved {
+        Int(was_lit) + Int(is_lit)
+      } else {
+        Int(was_lit != is_lit) + Int(is_lit and now.color != before.color)
+      }
+    }
+
+    work.pixels_painted += painted
+    if not @lamps.has(id) { continue }
+    has_new_walls = @changed_walls.any(wall => wall.is_within(before.radius * 16, before.at))
+    work.lamps_swept += Int(has_moved or has_new_walls)
+    work.lamps_redrawn += Int(painted > 0)
+  }
+
+  work
 }
 
 fn Trial.apply(edit self, step: Step, edit rng: random.Rng, grid: Grid) {
   (lamp, wall) = (model.any_lamp(edit rng, grid, size), model.any_wall(edit rng, grid, size))
   (lamp_id, wall_id) = (rng.choice(@lamps.keys()), rng.choice(@walls.keys()))
   match step {
-    :add_lamp => @lamps.put(@world.add_lamp(lamp), lamp)
+    :add_lamp => {
+      id = @world.add_lamp(lamp)
+      @lamps.put(id, lamp)
+      @old_lamps.put(id, Lamp { ..lamp, radius: 0 })
+    }
     :move_lamp | :resize_lamp | :recolor_lamp => if lamp_id is some(id) {
       edit changed = @lamps.get(id) else panic("it was just listed")
       if step is :move_lamp { changed.at = lamp.at }
@@ -136,12 +175,17 @@ fn Trial.apply(edit self, step: Step, edit rng: random.Rng, grid: Grid) {
     :remove_lamp => if lamp_id is some(id) {
       expect @world.remove_lamp(id) == @lamps.swap_remove(id)
     }
-    :add_wall => @walls.put(@world.add_wall(wall), wall)
+    :add_wall => {
+      @walls.put(@world.add_wall(wall), wall)
+      @changed_walls.push(wall)
+    }
     :move_wall => if wall_id is some(id) {
       @world.set_wall(id, wall)
+      if @walls[id] != wall { @changed_walls.extend([@walls[id], wall]) }
       @walls[id] = wall
     }
     :remove_wall => if wall_id is some(id) {
+      @changed_walls.push(@walls[id])
       expect @world.remove_wall(id) == @walls.swap_remove(id)
     }
     :set_ambient => {
@@ -158,6 +202,33 @@ fn Trial.apply(edit self, step: Step, edit rng: random.Rng, grid: Grid) {
         expect pixel == model.shaded(0xff_ff_80_20, light)
       }
     }
+    :glance => {
+      (left, top) = (rng.below(size - 2), rng.below(size - 2))
+      @check_view(View { left, top, width: 3, height: 3 })
+    }
+    :ask => {
+      (x, y) = (rng.below(size), rng.below(size))
+      expect @world.light_at(model.center(x, y))
+        == model.light(@lamps.values(), @walls.values(), @ambient, x, y)
+    }
+    :update => {
+      expected = @plain_work()
+      expect @world.update() == expected
+    }
+  }
+
+  if step is :look | :glance | :ask | :update {
+    (@old_lamps, @old_walls, @changed_walls) = (@lamps, @walls.values(), [])
+  }
+}
+
+fn Trial.check_view(edit self, view: View) {
+  (lamps, walls) = (@lamps.values(), @walls.values())
+  var scene = List.filled(view.width * view.height, u32(0x7f_20_ff_80))
+  @world.shade_view(edit scene, view)
+  for index, pixel in scene {
+    (x, y) = (view.left + index % view.width, view.top + index / view.width)
+    expect pixel == model.shaded(0x7f_20_ff_80, model.light(lamps, walls, @ambient, x, y))
   }
 }
 
@@ -174,6 +245,20 @@ test "after any changes, the light is what the plain version gives" (steps: List
   for id, _ in trial.lamps { _ = trial.world.remove_lamp(id) }
   trial.world.set_ambient(black)
   expect trial.world.light() == LightBuffer(size, size)
+}
+
+test "an update counts just the changes since the light was last asked for" (seed: u64) {
+  grid = each(Grid.coarse, :finest, :vast)
+  var rng = random.new(seed), trial = Trial { world: World(size, size) }
+  for _ in 0..4 {
+    for step in [Step.add_lamp, :add_wall] { trial.apply(step, edit rng, grid) }
+    trial.apply([Step.ask, :glance, :update][rng.below(3)], edit rng, grid)
+    for _ in 0..3 {
+      trial.apply(Step.all[rng.below(Int(Step.look))], edit rng, grid)
+    }
+
+    trial.apply(:update, edit rng, grid)
+  }
 }
 
 // This is large enough for many cells of the index, and many bands and blocks of the buffer.
