@@ -1,0 +1,36 @@
+// A rectangle of pixels, tiles, cells or fine units. It stops just short of `right` and `bottom`.
+internal data Rect { left: Int, top: Int, right: Int, bottom: Int }
+
+internal const nowhere = Rect { left: 0, top: 0, right: 0, bottom: 0 }
+
+internal fn Rect.width(self) -> Int { @right - @left }
+internal fn Rect.height(self) -> Int { @bottom - @top }
+internal fn Rect.area(self) -> Int { @width() * @height() }
+internal fn Rect.is_empty(self) -> Bool { @left >= @right or @top >= @bottom }
+
+internal fn Rect.has(self, x: Int, y: Int) -> Bool { @left <= x < @right and @top <= y < @bottom }
+
+// The part that's in both. If there's none, its width or height may be negative.
+internal fn Rect.overlap(self, other: Rect) -> Rect {
+  Rect {
+    left: max(@left, other.left),
+    top: max(@top, other.top),
+    right: min(@right, other.right),
+    bottom: min(@bottom, other.bottom),
+  }
+}
+
+// Light is stored and painted a tile at a time. A row of a tile fills a vector, and a row of tiles
+// is called a band.
+internal const tile_width = 32
+internal const tile_height = 16
+
+// The tiles that hold these pixels, which are inside the world.
+internal fn Rect.tiles(self) -> Rect {
+  Rect {
+    left: @left / tile_width,
+    top: @top / tile_height,
+    right: @right.ceil_div(tile_width),
+    bottom: @bottom.ceil_div(tile_height),
+  }
+}
