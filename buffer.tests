@@ -1,35 +1,20 @@
 import random
+import ./lamp { Lamp }
 import ./model
-import ./sweep { visible_spans }
+import ./sweep { visible_area }
 
 const white = Color(255, 255, 255)
 
 fn gray(level: u32) -> Light { Light { red: level, green: level, blue: level } }
 
-fn paint(edit buffer: LightBuffer, lamp: Lamp, before: Color, after: Color) {
-  spans = visible_spans(lamp, [], buffer.width, buffer.height)
-  buffer.paint([Stroke { spans, lamp, before, after }])
+fn paint(edit buffer: LightBuffer, lamp: Lamp, action: Action) {
+  glow = Glow(lamp, visible_area(lamp, [], buffer.width, buffer.height))
+  buffer.paint([Stroke { glow, color: lamp.color, action }])
 }
-
-test multiplied {
-  200, 0         => 0
-  200, 255       => 200
-  200, 128       => 100
-  100, 510       => 200
-  200, 510       => 255
-  1, 127         => 0
-  1, 128         => 1
-  1, 0xffff_ffff => 255
-  0, 0xffff_ffff => 0
-}
-
-expect Light { red: 255, green: 128, blue: 0 }.shade(0x80_c8_c8_c8) == 0x80_c8_64_00
-expect gray(100).brightness() == 100
-expect Light { red: 0, green: 256, blue: 0 }.brightness() == 150
 
 test "a lamp has its whole color at its center, and fades to nothing at its radius" {
   var buffer = LightBuffer(12, 1)
-  paint(edit buffer, Lamp { at: Point(0.5, 0.5), radius: 10, color: white }, black, white)
+  paint(edit buffer, Lamp { at: Point(0.5, 0.5), radius: 10, color: white }, :add)
   expect List.filled_by(12, x => buffer.pixel(x, 0)?.red else panic("it's inside"))
     == [255, 250, 235, 211, 180, 143, 104, 66, 33, 9, 0, 0]
 }
@@ -37,15 +22,15 @@ test "a lamp has its whole color at its center, and fades to nothing at its radi
 test "lamps add up past white, and come off again" {
   var buffer = LightBuffer(3, 3)
   lamp = Lamp { at: Point(1.5, 1.5), radius: 10, color: white }
-  for _ in 0..300 { paint(edit buffer, lamp, black, white) }
+  for _ in 0..300 { paint(edit buffer, lamp, :add) }
   expect buffer.pixel(1, 1) == gray(300 * 255)
-  for _ in 0..300 { paint(edit buffer, lamp, white, black) }
+  for _ in 0..300 { paint(edit buffer, lamp, :subtract) }
   expect buffer == LightBuffer(3, 3)
 }
 
 test "a spot has its pixel's light, and one outside has none" {
   var buffer = LightBuffer(4, 3)
-  paint(edit buffer, Lamp { at: Point(0.5, 0.5), radius: 6, color: white }, black, white)
+  paint(edit buffer, Lamp { at: Point(0.5, 0.5), radius: 6, color: white }, :add)
   expect buffer.at(each(Point(3, 2), Point(3.9375, 2.9375))) == buffer.pixel(3, 2)
   expect buffer.at(each(Point(-0.0625, 0), Point(0, -0.0625), Point(4, 0), Point(0, 3))) is none
 }
@@ -58,7 +43,7 @@ test "each pixel of a view is multiplied by the light that a query gives" (
   buffer.ambient = ambient
   for _ in 0..4 {
     lamp = model.any_lamp(edit rng, :finest, 30)
-    paint(edit buffer, lamp, black, lamp.color)
+    paint(edit buffer, lamp, :add)
   }
 
   (left, top) = (rng.below(42), rng.below(10))

@@ -1,7 +1,8 @@
 // Lamps, and how their light fades. At distance d, a lamp of radius r gives (1 - d²/r²)² of its
 // color. That needs no square root, and splits into a loss for the column and a loss for the row,
 // so a pixel only costs a few 16-bit operations.
-import ./geometry { Distance, Point, fine, max_pixels }
+import ./geometry { Distance, Point, fine, first_pixel_from, max_pixels }
+import ./rect { Rect }
 
 pub data Color { red: u8, green: u8, blue: u8 }
 
@@ -17,6 +18,16 @@ pub data Lamp { at: Point, radius: Radius, color: Color }
 
 // The radius in fine units.
 internal fn Lamp.reach(self) -> Distance { @radius * fine }
+
+// The pixels whose centers are inside the square around the lamp's circle.
+internal fn Lamp.pixels(self) -> Rect {
+  Rect {
+    left: first_pixel_from(@at.fine_x - @reach() + 1),
+    top: first_pixel_from(@at.fine_y - @reach() + 1),
+    right: first_pixel_from(@at.fine_x + @reach()),
+    bottom: first_pixel_from(@at.fine_y + @reach()),
+  }
+}
 
 const total_loss: u16 = 0xffff
 

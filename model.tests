@@ -1,7 +1,7 @@
 // A slow, plain version of the spec, which tests each pixel against each wall, and the scenes to
 // try it on. It uses the package's types, and none of its geometry.
 import random
-import ./buffer { Light }
+import ./light as lights { Light }
 import ./geometry { Point, Wall }
 import ./lamp { Color, Lamp }
 

@@ -5,27 +5,6 @@ import ./lamp { Lamp }
 // The pixels of one row, from column `from` up to but not including `to`.
 internal data Span { row: Int, from: Int, to: Int }
 
-// The pixels of `spans` that aren't in `others`. All three lists are in reading order.
-internal fn without(spans: [Span], others: [Span]) -> List<Span> {
-  var rest = List<Span>(), next = 0
-  for span in spans {
-    var from = span.from
-    while others.get(next) is some(other) and (other.row, other.from) < (span.row, span.to) {
-      if other.row == span.row {
-        if from < other.from { rest.push(Span { row: span.row, from, to: other.from }) }
-        from = max(from, other.to)
-        if other.to > span.to { break }  // It may cover part of the next span too.
-      }
-
-      next += 1
-    }
-
-    if from < span.to { rest.push(Span { ..span, from }) }
-  }
-
-  rest
-}
-
 // The points p, relative to the lamp, for which x * p.x + y * p.y < limit.
 internal data HalfPlane { x: Distance, y: Distance, limit: Int }
 

@@ -42,23 +42,3 @@ test "an edge steps to what dividing would give" (start: i32, step: i32, divisor
     expect edge.next() == (n * step + start).ceil_div(Int(divisor) + 1)
   }
 }
-
-// The runs of set bits, in four rows of 16.
-fn spans_of(bits: u64) -> List<Span> {
-  var spans = List<Span>()
-  for bit in 0..64 {
-    if ((bits >> bit) & 1) == 0 { continue }
-    (row, x) = (bit / 16, bit % 16)
-    if edit spans.last() is some(span) and span.row == row and span.to == x {
-      span.to += 1
-    } else {
-      spans.push(Span { row, from: x, to: x + 1 })
-    }
-  }
-
-  spans
-}
-
-test "taking spans from spans is like clearing bits" (a: u64, b: u64) {
-  expect without(spans_of(a), spans_of(b)) == spans_of(a & ~b)
-}

@@ -5,7 +5,20 @@
 // of them. That's why walls may cross, though no crossing point is ever worked out or rounded.
 import ./geometry { Distance, Vector, Wall, fine, max_pixels }
 import ./lamp { Lamp }
+import ./rect { Rect }
 import ./spans { HalfPlane, Rows, Span }
+import ./stencil { Outline, Stencil }
+
+internal fn visible_area(lamp: Lamp, walls: [Wall], width: Int, height: Int) -> Stencil {
+  pixels = lamp.pixels().overlap(Rect { left: 0, top: 0, right: width, bottom: height })
+  if pixels.is_empty() { return Stencil.empty() }
+  var outline = Outline(pixels)
+  for span in visible_spans(lamp, walls, width, height) {
+    outline.add_span(span.row, span.from, span.to)
+  }
+
+  outline.fill(lamp)
+}
 
 // The pixels of a buffer of this size that are inside the lamp's radius, and whose line to the lamp
 // touches no wall. They're in reading order, and no two spans touch.

@@ -12,13 +12,16 @@ import ./wall_index { WallIndex }
 import ./buffer { LightBuffer, Stroke }
 import ./geometry
 import ./lamp as lamps { black }
-import ./spans { Span, without }
-import ./sweep { visible_spans }
+import ./glow { Glow }
+import ./light
+import ./stencil { Stencil }
+import ./sweep { visible_area }
+import ./tile { Action }
 
 pub type Color = lamps.Color
 pub type Extent = buffer.Extent
 pub type Lamp = lamps.Lamp
-pub type Light = buffer.Light
+pub type Light = light.Light
 pub type Point = geometry.Point
 pub type Radius = lamps.Radius
 pub type View = buffer.View
@@ -41,8 +44,8 @@ Missing is Shown {
   fn text(self) -> Text { "that {@name} isn't in the world" }
 }
 
-// A lamp, and what it has added to the buffer, which is `drawn`'s light on `spans`.
-type Source { lamp: Lamp, drawn: Lamp, spans: List<Span>, has_new_walls: Bool }
+// A lamp, and what it has added to the buffer, which is `drawn`'s light on `area`.
+type Source { lamp: Lamp, drawn: Lamp, area: Stencil, has_new_walls: Bool }
 
 // Changes are only noted as they're made. The work is done when the light is next asked for, so
 // each lamp is redrawn at most once for a frame's changes.
@@ -51,7 +54,7 @@ pub type World {
   index: WallIndex,
   sources: IdMap<Source>,
   buffer: LightBuffer,
-  erasures: List<Stroke> = [],  // For lamps that were removed since the last update.
+  erasures: Painting = Painting {},  // For lamps that were removed since the last update.
   is_stale: Bool = false,
 }
 
@@ -76,7 +79,7 @@ pub fn World.add_lamp(edit self, lamp: Lamp) -> LampId {
   if @sources.size() >= max_lamps { panic("a world can't have more than {max_lamps} lamps") }
   @is_stale = true
   drawn = Lamp { ..lamp, radius: 0, color: black }
-  LampId { id: @sources.add(Source { lamp, drawn, spans: [], has_new_walls: false }) }
+  LampId { id: @sources.add(Source { lamp, drawn, area: Stencil.empty(), has_new_walls: false }) }
 }
 
 pub fn World.lamp(self, id: LampId) -> Lamp? { @sources.get(id.id)?.lamp }
@@ -91,7 +94,7 @@ pub fn World.set_lamp(edit self, id: LampId, lamp: Lamp) fails Missing {
 // Returns the lamp, or none if it had already been removed.
 pub fn World.remove_lamp(edit self, id: LampId) -> Lamp? {
   source = try @sources.remove(id.id)
-  if not source.spans.is_empty() { @erasures.push(erasing(source.drawn, source.spans)) }
+  @erasures.add(source.drawn, source.area, :subtract)
   @is_stale = true
   source.lamp
 }
@@ -162,22 +165,24 @@ pub data Work { lamps_swept: Int = 0, lamps_redrawn: Int = 0, pixels_painted: In
 pub fn World.update(edit self) -> Work {
   var work = Work {}
   if not @is_stale { return work }
-  var strokes = replace(edit @erasures, [])
+  var painting = replace(edit @erasures, Painting {})
   @sources.each((_, edit source) => {
-    count = strokes.size
+    count = painting.pixels
     if source.has_moved() or source.has_new_walls {
       walls = @index.within(source.lamp.reach(), source.lamp.at)
-      spans = visible_spans(source.lamp, walls, @buffer.width, @buffer.height)
-      source.set_spans(spans, edit strokes)
+      source.set_area(
+        visible_area(source.lamp, walls, @buffer.width, @buffer.height),
+        edit painting,
+      )
       work.lamps_swept += 1
     }
 
-    source.recolor(edit strokes)
-    work.lamps_redrawn += Int(strokes[count..].any(stroke => not stroke.spans.is_empty()))
+    source.recolor(edit painting)
+    work.lamps_redrawn += Int(painting.pixels > count)
   })
 
-  work.pixels_painted = strokes.sum(stroke => stroke.spans.sum(span => span.to - span.from))
-  @buffer.paint(strokes)
+  work.pixels_painted = painting.pixels
+  @buffer.paint(painting.strokes)
   @is_stale = false
   work
 }
@@ -185,30 +190,35 @@ pub fn World.update(edit self) -> Work {
 fn Source.has_moved(self) -> Bool { @lamp.at != @drawn.at or @lamp.radius != @drawn.radius }
 
 // A lamp that has stayed put only has to paint the pixels that it gained or lost.
-fn Source.set_spans(edit self, take spans: List<Span>, edit strokes: List<Stroke>) {
-  before = replace(edit @spans, spans)
+fn Source.set_area(edit self, take area: Stencil, edit painting: Painting) {
+  before = replace(edit @area, area)
   if @has_moved() {
-    strokes.push(erasing(@drawn, before))
-    strokes.push(adding(@lamp, @spans))
+    painting.add(@drawn, before, :subtract)
+    painting.add(@lamp, @area, :add)
     @drawn = @lamp
   } else {
-    strokes.push(erasing(@drawn, without(before, @spans)))
-    strokes.push(adding(@drawn, without(@spans, before)))
+    painting.add(@drawn, before.without(@area), :subtract)
+    painting.add(@drawn, @area.without(before), :add)
   }
 
   @has_new_walls = false
 }
 
-fn Source.recolor(edit self, edit strokes: List<Stroke>) {
+fn Source.recolor(edit self, edit painting: Painting) {
   if @lamp.color == @drawn.color { return }
-  strokes.push(Stroke { spans: @spans, lamp: @drawn, before: @drawn.color, after: @lamp.color })
+  painting.strokes.push(Stroke {
+    glow: Glow(@drawn, @area),
+    color: @drawn.color,
+    action: :subtract,
+  })
+
+  painting.add(@lamp, @area, :add)
   @drawn.color = @lamp.color
 }
 
-fn adding(lamp: Lamp, take spans: List<Span>) -> Stroke {
-  Stroke { spans, lamp, before: black, after: lamp.color }
-}
+type Painting { strokes: List<Stroke> = [], pixels: Int = 0 }
 
-fn erasing(lamp: Lamp, take spans: List<Span>) -> Stroke {
-  Stroke { spans, lamp, before: lamp.color, after: black }
+fn Painting.add(edit self, lamp: Lamp, take area: Stencil, action: Action) {
+  @pixels += area.count_near(lamp)
+  @strokes.push(Stroke { glow: Glow(lamp, area), color: lamp.color, action })
 }
