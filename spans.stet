@@ -1,6 +1,8 @@
 // Turns areas around a lamp into spans of pixels. A pixel is in an area exactly when its center is.
 import ./geometry { Distance, center_of, fine, first_pixel_from }
 import ./lamp { Lamp }
+import ./rect { Rect }
+import ./stencil { Outline }
 
 // The pixels of one row, from column `from` up to but not including `to`.
 internal data Span { row: Int, from: Int, to: Int }
@@ -10,34 +12,66 @@ internal data HalfPlane { x: Distance, y: Distance, limit: Int }
 
 spec fn HalfPlane.has(self, x: Int, y: Int) -> Bool { @x * x + @y * y < @limit }
 
-// Rows of pixels on one side of a lamp, nearest first, each cut to the lamp's circle and the
-// buffer's width. The side above the lamp is mirrored, so y always grows from one row to the next.
+// Below a lamp is 1, above it is -1, and level with it is 0.
+internal type Side = Int where -1 <= it <= 1
+
+// Rows of pixels on one side of a lamp, nearest first. The side above the lamp is mirrored, so y
+// always grows from one row to the next.
 internal data Rows {
   x: Int,  // Where column 0's center is, relative to the lamp.
   y: Int,  // The same for the first row.
-  spans: List<Span>,
+  first: Span,
+  side: Side,
+  count: Size,
 }
 
-// The rows below the lamp if `side` is 1, above it if that's -1, and level with it if that's 0.
-internal fn Rows.new(lamp: Lamp, side: Int, width: Int, height: Int) -> Rows {
-  (x, y, reach) = (lamp.at.fine_x, lamp.at.fine_y, lamp.reach())
+internal fn Rows.new(lamp: Lamp, side: Side, pixels: Rect) -> Rows {
+  (level, below) = (first_pixel_from(lamp.at.fine_y), first_pixel_from(lamp.at.fine_y + 1))
   (top, bottom) = match side {
-    1 => (y + 1, y + reach)
-    -1 => (y - reach + 1, y)
-    else => (y, y + min(reach, 1))
+    1 => (max(below, pixels.top), pixels.bottom)
+    -1 => (pixels.top, min(level, pixels.bottom))
+    else => (max(level, pixels.top), min(below, pixels.bottom))
   }
 
-  var spans = List<Span>()
-  for row in max(first_pixel_from(top), 0)..min(first_pixel_from(bottom), height) {
-    rise = center_of(row) - y
-    half = (reach * reach - rise * rise - 1).isqrt()
-    from = max(first_pixel_from(x - half), 0)
-    spans.push(Span { row, from, to: min(first_pixel_from(x + half + 1), width) })
+  row = if side < 0 { bottom - 1 } else { top }
+  Rows {
+    x: center_of(0) - lamp.at.fine_x,
+    y: (center_of(row) - lamp.at.fine_y).abs(),
+    first: Span { row, from: pixels.left, to: pixels.right },
+    side,
+    count: max(bottom - top, 0),
+  }
+}
+
+internal fn Rows.span(self, index: Int) -> Span {
+  Span { ..@first, row: @first.row + index * @side }
+}
+
+// How many of the rows have a smaller y.
+internal fn Rows.count_before(self, y: Int) -> Int { min(max(y - @y, 0).ceil_div(fine), @count) }
+
+// Marks where the half-plane's edge crosses the rows between two depths, which come in either
+// order.
+internal simd fn Rows.mark(
+  self,
+  edit outline: Outline,
+  plane: HalfPlane,
+  depth: Int,
+  other_depth: Int,
+) {
+  require plane.x != 0, depth != other_depth
+
+  // A half-plane and the rest of the plane have the same edge. This picks the one on the left.
+  left = if plane.x > 0 {
+    plane
+  } else {
+    HalfPlane { x: -plane.x, y: -plane.y, limit: 1 - plane.limit }
   }
 
-  if side < 0 { spans.reverse() }
-  first_y = if spans.first() is some(first) { (center_of(first.row) - y).abs() } else { 0 }
-  Rows { x: center_of(0) - x, y: first_y, spans }
+  start = min(depth, other_depth)
+  room = left.limit - left.x * @x - left.y * (@y + start * fine)
+  var edge = Edge(room, -left.y * fine, left.x * fine)
+  outline.mark(@span(start).row, @side, (depth - other_depth).abs(), () => edge.next())
 }
 
 // Cuts from each span the pixels that are outside the half-plane. `spans` start at the first of

@@ -4,31 +4,35 @@ import ./lamp { black }
 type Near = Int where -60 <= it <= 260
 type Small = Int where -9 <= it <= 9
 
+const buffer = Rect { left: 0, top: 0, right: 12, bottom: 10 }
+
+fn Rows.spans(self) -> List<Span> { List.filled_by(@count, index => @span(index)) }
+
 fn has(spans: [Span], x: Int, y: Int) -> Bool {
   spans.any(span => span.row == y and span.from <= x < span.to)
 }
 
-test "the three sides hold each pixel of the circle once" (x: Near, y: Near, size: u8) {
+test "the three sides hold each pixel of the lamp's square once" (x: Near, y: Near, size: u8) {
   lamp = Lamp { at: Point { fine_x: x, fine_y: y }, radius: size % 12, color: black }
-  sides = [-1, 0, 1].map(side => Rows(lamp, side, 12, 10))
+  sides = [-1, 0, 1].map(side => Rows(lamp, side, lamp.pixels().overlap(buffer)))
   for row in -1..=10 {
     for column in -1..=12 {
       (dx, dy) = (column * 16 + 8 - x, row * 16 + 8 - y)
-      is_in = 0 <= column < 12 and 0 <= row < 10 and dx * dx + dy * dy < (lamp.radius * 16).pow(2)
-      expect sides.count(rows => has(rows.spans, column, row)) == Int(is_in)
+      is_in = 0 <= column < 12 and 0 <= row < 10 and max(dx.abs(), dy.abs()) < lamp.radius * 16
+      expect sides.count(rows => has(rows.spans(), column, row)) == Int(is_in)
     }
   }
 }
 
 test "clipping keeps just the centers in the half-plane" (x: Small, y: Small, limit: Small) {
   side = each(-1, 0, 1)
-  rows = Rows(Lamp { at: Point(5.5, 4.5), radius: 99, color: black }, side, 12, 10)
+  rows = Rows(Lamp { at: Point(5.5, 4.5), radius: 99, color: black }, side, buffer)
 
   // With a multiple of 16, many centers are exactly on the line.
   plane = HalfPlane { x, y, limit: limit * 16 + each(0, 1) }
-  var spans = copy rows.spans
+  var spans = rows.spans()
   rows.clip(edit spans, plane)
-  for span in rows.spans {
+  for span in rows.spans() {
     for column in 0..12 {
       is_in = x * (column - 5) * 16 + y * (span.row - 4).abs() * 16 < plane.limit
       expect has(spans, column, span.row) == is_in

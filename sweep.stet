@@ -3,75 +3,67 @@
 // The sides above and below the lamp are each swept from west to east, and cut into wedges. Every
 // wall that matters to a wedge runs right across it, so its lit part is just what's in front of all
 // of them. That's why walls may cross, though no crossing point is ever worked out or rounded.
-import ./geometry { Distance, Vector, Wall, fine, max_pixels }
+import masks
+import ./geometry { Vector, Wall, fine, max_pixels }
 import ./lamp { Lamp }
 import ./rect { Rect }
-import ./spans { HalfPlane, Rows, Span }
+import ./spans { HalfPlane, Rows, Side }
 import ./stencil { Outline, Stencil }
 
+// The pixels of a buffer of this size whose line to the lamp touches no wall. It says nothing about
+// those outside the lamp's radius.
 internal fn visible_area(lamp: Lamp, walls: [Wall], width: Int, height: Int) -> Stencil {
   pixels = lamp.pixels().overlap(Rect { left: 0, top: 0, right: width, bottom: height })
-  if pixels.is_empty() { return Stencil.empty() }
+  if pixels.is_empty() or walls.any(wall => wall.touches(lamp.at)) { return Stencil.empty() }
   var outline = Outline(pixels)
-  for span in visible_spans(lamp, walls, width, height) {
-    outline.add_span(span.row, span.from, span.to)
-  }
-
+  add_level_row(edit outline, lamp, walls)
+  for side in [-1, 1] { add_side(edit outline, lamp, walls, side) }
   outline.fill(lamp)
 }
 
-// The pixels of a buffer of this size that are inside the lamp's radius, and whose line to the lamp
-// touches no wall. They're in reading order, and no two spans touch.
-internal fn visible_spans(lamp: Lamp, walls: [Wall], width: Int, height: Int) -> List<Span> {
-  var near = List<(Vector, Vector)>(), spans = List<Span>()
+// A row that's level with the lamp is two rays, and only needs the walls that reach that level.
+fn add_level_row(edit outline: Outline, lamp: Lamp, walls: [Wall]) {
+  rows = Rows(lamp, 0, outline.pixels)
+  if rows.count == 0 { return }
+  var lit = [rows.span(0)]
   for wall in walls {
-    if wall.touches(lamp.at) { return [] }
-    near.push((wall.from.seen_from(lamp.at), wall.to.seen_from(lamp.at)))
+    (a, b) = (wall.from.seen_from(lamp.at), wall.to.seen_from(lamp.at))
+    if min(a.y, b.y) <= 0 <= max(a.y, b.y) { rows.clip(edit lit, front_of(a, b)) }
   }
 
-  // A row that's level with the lamp is two rays, and only needs the walls that reach that level.
-  level = Rows(lamp, 0, width, height)
-  for span in level.spans {
-    var lit = [span]
-    for (a, b) in near {
-      if min(a.y, b.y) <= 0 <= max(a.y, b.y) { level.clip(edit lit, front_of(a, b)) }
-    }
-
-    if lit[0].from < lit[0].to { spans.push(lit[0]) }
-  }
-
-  for side in [-1, 1] {
-    add_side(edit spans, Rows(lamp, side, width, height), near, side, lamp)
-  }
-
-  spans.sort_by_int(span => span.row)
-  spans
+  outline.add_span(lit[0].row, lit[0].from, lit[0].to)
 }
 
 // A place in the sweep, infinitely close to one side of a ray. No pixel is on a cut, so each is in
 // exactly one wedge. A wall's shadow runs from just before its first end to just after its last, so
 // the shadows of two walls that share a corner overlap.
-type Cut { ray: Vector, is_after: Bool }
+//
+// `order` grows from west to east, and is odd for a cut that's after its ray.
+type Cut { ray: Vector, order: u64 }
 
-// These rays are flatter than the ray to any pixel or any end of a wall.
-const west = Cut { ray: Vector { x: -4 * max_pixels * fine, y: 1 }, is_after: false }
-const east = Cut { ray: Vector { x: 4 * max_pixels * fine, y: 1 }, is_after: true }
-
-fn Cut.precedes(self, other: Cut) -> Bool {
-  turn = @ray.cross(other.ray)
-  turn < 0 or (turn == 0 and other.is_after and not @is_after)
+// The float makes no mistakes. Equal slopes round alike, and since x and y are at most 2^25,
+// different ones are at least four floats apart before they're rounded. That leaves a bit to spare.
+fn Cut.new(ray: Vector, is_after: Bool) -> Cut {
+  slope = (F64(ray.x) / F64(ray.y)).ordered_bits()
+  Cut { ray, order: if is_after { slope | 1 } else { slope & ~u64(1) } }
 }
 
-fn earlier(a: Cut, b: Cut) -> Cut {
+// These rays are flatter than the ray to any pixel or any end of a wall.
+const west = Cut { ray: Vector { x: -4 * max_pixels * fine, y: 1 }, order: 0 }
+const east = Cut { ray: Vector { x: 4 * max_pixels * fine, y: 1 }, order: u64.max_value() }
+
+fn Cut.precedes(self, other: Cut) -> Bool { @order < other.order }
+
+fn earlier(a: Cut, b: Cut) -> read Cut {
   if a.precedes(b) { a } else { b }
 }
 
 fn Cut.what_precedes(self) -> HalfPlane {
-  HalfPlane { x: @ray.y, y: -@ray.x, limit: Int(@is_after) }
+  HalfPlane { x: @ray.y, y: -@ray.x, limit: Int(@order & 1) }
 }
 
 fn Cut.what_follows(self) -> HalfPlane {
-  HalfPlane { x: -@ray.y, y: @ray.x, limit: Int(not @is_after) }
+  HalfPlane { x: -@ray.y, y: @ray.x, limit: 1 - Int(@order & 1) }
 }
 
 // Between its two cuts, a wall stops the light wherever a ray leaves `front`.
@@ -89,12 +81,12 @@ fn front_of(a: Vector, b: Vector) -> HalfPlane {
 }
 
 // The shadow that the wall from a to b casts where y is positive.
-fn shadow_of(a: Vector, b: Vector) -> Shadow? {
-  if a.y <= 0 and b.y <= 0 { return none }
+inline fn shadow_of(a: Vector, b: Vector) -> Shadow? {
+  if max(a.y, b.y) <= 0 { return none }
   (first, last) = if a.cross(b) < 0 { (a, b) } else { (b, a) }
   Shadow {
-    from: if first.y > 0 { Cut { ray: first, is_after: false } } else { west },
-    to: if last.y > 0 { Cut { ray: last, is_after: true } } else { east },
+    from: if first.y > 0 { Cut(first, false) } else { west },
+    to: if last.y > 0 { Cut(last, true) } else { east },
     front: front_of(a, b),
   }
 }
@@ -102,41 +94,75 @@ fn shadow_of(a: Vector, b: Vector) -> Shadow? {
 // A ray that the shadow covers meets the wall at `front.limit / approach(ray)` times its length.
 fn Shadow.approach(self, ray: Vector) -> Int { @front.x * ray.x + @front.y * ray.y }
 
-// The y at which the ray meets the wall, rounded down.
-fn Shadow.y_at(self, ray: Vector) -> i128 { i128(@front.limit) * ray.y / @approach(ray) }
+// The y at which the ray meets the wall, rounded up.
+fn Shadow.y_at(self, ray: Vector) -> Int {
+  approach = @approach(ray)
+  if approach == @front.limit { return ray.y }
+  if @front.limit.checked_mul(ray.y) is some(product) { return product.ceil_div(approach) }
+  Int((i128(@front.limit) * ray.y + approach - 1) / approach)
+}
 
-fn Shadow.is_nearer(self, other: Shadow, ray: Vector) -> Bool {
-  i128(@front.limit) * other.approach(ray) < i128(other.front.limit) * @approach(ray)
+// This is negative if the ray meets this wall before the other, and 0 if it meets both at once.
+inline fn Shadow.lag(self, other: Shadow, ray: Vector) -> i128 {
+  i128(@front.limit) * other.approach(ray) - i128(other.front.limit) * @approach(ray)
 }
 
 // Whether this wall is in front of the other anywhere between two cuts that both shadows cover.
 // Walls are straight, so it's enough to look at each end.
-fn Shadow.shows_before(self, other: Shadow, from: Cut, to: Cut) -> Bool {
-  @is_nearer(other, from.ray) or @is_nearer(other, to.ray)
+inline fn Shadow.shows_before(self, other: Shadow, from: Cut, to: Cut) -> Bool {
+  @lag(other, from.ray) < 0 or @lag(other, to.ray) < 0
+}
+
+// Up to this many, it's quicker to count what precedes each shadow, in vectors, than to sort.
+const few_shadows = 256
+
+// The shadows in the order that they begin.
+simd fn in_order(shadows: [Shadow]) -> List<read Shadow> {
+  var sorted = List<read Shadow>()
+  sorted.reserve(shadows.size)
+  for shadow in shadows { sorted.push(shadow) }
+  if shadows.size > few_shadows {
+    sorted.sort_by_int(shadow => Int(shadow.from.order >> 1))
+    return sorted
+  }
+
+  var starts = List.filled(shadows.size.ceil_div(16), [east.order; 16])
+  var ties = [u16(0); few_shadows]
+  for index, shadow in shadows { starts[index / 16][index % 16] = shadow.from.order }
+  for shadow in shadows {
+    var rank = 0
+    for group in starts {
+      rank += masks.bitmask_x16(k => group[k] < shadow.from.order).count_ones()
+    }
+
+    sorted[rank + ties[rank]] = shadow
+    ties[rank] += 1
+  }
+
+  sorted
 }
 
 // Calls `visit` with each wedge from west to east, and the shadows that may end its light. That's
 // usually just the nearest. Walls that stay behind the nearest don't start a new wedge.
-fn sweep(edit shadows: [Shadow], visit: fn(Cut, Cut, [Shadow])) {
-  shadows.sort_with((a, b) => a.from.precedes(b.from))
-  var from = west, next = 0, active = List<Shadow>(), showing = List<Shadow>()
+fn sweep(shadows: [read Shadow], visit: fn(Cut, Cut, [read Shadow])) {
+  var from = west, next = 0, active = List<read Shadow>(), showing = List<read Shadow>()
+  active.reserve(shadows.size)
   while from.precedes(east) {
     while next < shadows.size and not from.precedes(shadows[next].from) {
       active.push(shadows[next])
       next += 1
     }
 
-    active.retain(shadow => from.precedes(shadow.to))
+    drop_ended(edit active, from)
     showing.clear()
     var to = if next < shadows.size { shadows[next].from } else { east }
     if nearest(active, from.ray) is some(front) {
       showing.push(front)
       to = front.to
       for shadow in active {
-        end = earlier(shadow.to, to)
-        if shadow.shows_before(front, from, end) {
+        if shadow.lag(front, earlier(shadow.to, to).ray) < 0 {
           showing.push(shadow)
-          to = end
+          if shadow.to.precedes(to) { to = shadow.to }
         }
       }
 
@@ -155,59 +181,72 @@ fn sweep(edit shadows: [Shadow], visit: fn(Cut, Cut, [Shadow])) {
   }
 }
 
-fn nearest(shadows: [Shadow], ray: Vector) -> Shadow? {
-  var best = try shadows.first()
+// This is `retain`, without a branch that can't be predicted.
+inline fn drop_ended(edit active: List<read Shadow>, cut: Cut) {
+  var count = 0
+  for index in 0..active.size {
+    active[count] = active[index]
+    count += Int(cut.precedes(active[index].to))
+  }
+
+  active.truncate(count)
+}
+
+// Of two walls that meet on the ray, it picks the one that's nearer to the east of it.
+inline fn nearest(shadows: [read Shadow], ray: Vector) -> read Shadow? {
+  var best: read Shadow = try shadows.first()
   for shadow in shadows[1..] {
-    if shadow.is_nearer(best, ray) { best = shadow }
+    lag = shadow.lag(best, ray)
+    if lag < 0 or (lag == 0 and shadow.lag(best, Vector { x: 1, y: 0 }) < 0) { best = shadow }
   }
 
   best
 }
 
-// A y that no lit point of the wedge is past, so that the rows beyond it can be skipped.
-fn depth_of(from: Vector, to: Vector, shadows: [Shadow], reach: Distance) -> Int {
-  var depth: Int = reach
-  if from.x > 0 or to.x < 0 {
-    steepest = if from.x > 0 { from } else { to }
-    depth = reach * steepest.y / steepest.dot(steepest).isqrt()
+// Marks the ends of the lit spans above or below a lamp, by following the edge of its light.
+fn add_side(edit outline: Outline, lamp: Lamp, walls: [Wall], side: Side) {
+  rows = Rows(lamp, side, outline.pixels)
+  if rows.count == 0 { return }
+  var shadows = List<Shadow>()
+  shadows.reserve(walls.size)
+  for wall in walls {
+    (a, b) = (wall.from.seen_from(lamp.at), wall.to.seen_from(lamp.at))
+    shadows.push(
+      shadow_of(Vector { x: a.x, y: a.y * side }, Vector { x: b.x, y: b.y * side }) else continue
+    )
   }
 
-  for shadow in shadows {
-    depth = Int(min(max(shadow.y_at(from), shadow.y_at(to)), depth))
-  }
+  // `depth` is how many rows were lit just before the cut. Where they're also lit just after it,
+  // the spans carry on, so only the difference is marked.
+  var depth = 0
+  sweep(in_order(shadows), (from, to, showing) => {
+    (first, last) = match showing {
+      [] => (rows.count, rows.count)
+      [wall] => (rows.count_before(wall.y_at(from.ray)), rows.count_before(wall.y_at(to.ray)))
+      else => {
+        add_crossed_wedge(edit outline, rows, from, to, showing)
+        (0, 0)
+      }
+    }
 
-  depth
+    if depth != first { rows.mark(edit outline, from.what_precedes(), depth, first) }
+    if first != last { rows.mark(edit outline, showing[0].front, first, last) }
+    depth = last
+  })
+
+  if depth != 0 { rows.mark(edit outline, east.what_precedes(), depth, 0) }
 }
 
-// Adds the lit spans of the rows above or below a lamp. Each row's are added from left to right.
-fn add_side(edit spans: List<Span>, rows: Rows, walls: [(Vector, Vector)], side: Int, lamp: Lamp) {
-  if rows.spans.is_empty() { return }
-  var shadows = walls.filter_map(((a, b)) => {
-    shadow_of(Vector { x: a.x, y: a.y * side }, Vector { x: b.x, y: b.y * side })
-  })
-
-  // Each row's latest span is held back, since the next wedge may continue it.
-  var growing = rows.spans.map(span => Span { ..span, to: span.from }), wedge = List<Span>()
-  sweep(edit shadows, (from, to, showing) => {
-    count = (depth_of(from.ray, to.ray, showing, lamp.reach()) - rows.y).floor_div(fine) + 1
-    wedge.clear()
-    wedge.extend(rows.spans[..count.clamp(0, rows.spans.size)])
-    rows.clip(edit wedge, from.what_follows())
-    rows.clip(edit wedge, to.what_precedes())
-    for shadow in showing { rows.clip(edit wedge, shadow.front) }
-    for index, piece in wedge {
-      if piece.from >= piece.to { continue }
-      edit span = growing[index]
-      if piece.from != span.to {
-        if span.from < span.to { spans.push(span) }
-        span.from = piece.from
-      }
-
-      span.to = piece.to
-    }
-  })
-
-  for span in growing {
-    if span.from < span.to { spans.push(span) }
+// Where walls cross, each row is cut by every one of them.
+fn add_crossed_wedge(edit outline: Outline, rows: Rows, from: Cut, to: Cut, walls: [read Shadow]) {
+  var count = rows.count
+  for wall in walls {
+    count = min(count, rows.count_before(max(wall.y_at(from.ray), wall.y_at(to.ray))))
   }
+
+  var spans = List.filled_by(count, index => rows.span(index))
+  rows.clip(edit spans, from.what_follows())
+  rows.clip(edit spans, to.what_precedes())
+  for wall in walls { rows.clip(edit spans, wall.front) }
+  for span in spans { outline.add_span(span.row, span.from, span.to) }
 }

@@ -3,11 +3,37 @@ import random
 import ./geometry { Point }
 import ./lamp { black }
 import ./model { Grid }
+import ./spans { Span }
 
 fn lamp_at(x: F64, y: F64) -> Lamp { Lamp { at: Point(x, y), radius: 99, color: black } }
 
 fn wall(x1: F64, y1: F64, x2: F64, y2: F64) -> Wall {
   Wall { from: Point(x1, y1), to: Point(x2, y2) }
+}
+
+fn spans_where(width: Int, height: Int, is_lit: fn(Int, Int) -> Bool) -> List<Span> {
+  var spans = List<Span>()
+  for row in 0..height {
+    for x in 0..width {
+      if not is_lit(x, row) { continue }
+      if edit spans.last() is some(span) and span.row == row and span.to == x {
+        span.to += 1
+      } else {
+        spans.push(Span { row, from: x, to: x + 1 })
+      }
+    }
+  }
+
+  spans
+}
+
+fn visible_spans(lamp: Lamp, walls: [Wall], width: Int, height: Int) -> List<Span> {
+  area = visible_area(lamp, walls, width, height)
+  spans_where(width, height, (x, y) => area.has(x, y) and model.sees(lamp, [], x, y))
+}
+
+fn plain_spans(lamp: Lamp, walls: [Wall], width: Int, height: Int) -> List<Span> {
+  spans_where(width, height, (x, y) => model.sees(lamp, walls, x, y))
 }
 
 // Seven columns and five rows, with a # for each pixel that's lit.
@@ -48,22 +74,6 @@ test "a lamp on a wall lights neither side" {
   expect visible_spans(lamp_at(3, each(0.0, 2.5, 5.0)), [wall(3, 0, 3, 5)], 7, 5).is_empty()
 }
 
-fn plain_spans(lamp: Lamp, walls: [Wall], width: Int, height: Int) -> List<Span> {
-  var spans = List<Span>()
-  for row in 0..height {
-    for x in 0..width {
-      if not model.sees(lamp, walls, x, row) { continue }
-      if edit spans.last() is some(span) and span.row == row and span.to == x {
-        span.to += 1
-      } else {
-        spans.push(Span { row, from: x, to: x + 1 })
-      }
-    }
-  }
-
-  spans
-}
-
 test "the sweep finds what testing each pixel against each wall finds" (seed: u64) {
   grid = each(Grid.all)
   var rng = random.stream(seed, Int(grid))
@@ -98,4 +108,24 @@ test "a closed room keeps its light in, and other light out" (seed: u64, is_snap
   for span in outside {
     if 28 <= span.row <= 32 { expect span.to <= 28 or span.from > 32 }
   }
+}
+
+test "cuts keep their order for the closest rays that there can be" (inset: u8) {
+  (far, sign) = (2 * max_pixels * fine - Int(inset), each(-1, 1))
+  (a, b) = each(((far, far - 1), (far - 1, far - 2)), ((far - 1, far), (far - 2, far - 1)))
+  (one, other) = (Vector { x: sign * a.0, y: a.1 }, Vector { x: sign * b.0, y: b.1 })
+  (first, last) = if one.cross(other) < 0 { (one, other) } else { (other, one) }
+  expect Cut(first, false).precedes(Cut(first, true))
+  expect Cut(first, true).precedes(Cut(last, false))
+}
+
+test "a lamp with hundreds of walls on each side sees what the plain version does" {
+  var rng = random.new(each(1, 2))
+  walls = List.filled_by(3 * few_shadows, _ => {
+    (x, y) = (40.0 * rng.float(), 40.0 * rng.float())
+    wall(x, y, x + rng.float() / 3.0, y + rng.float() / 3.0)
+  })
+
+  lamp = lamp_at(20.25, 20.25)
+  expect visible_spans(lamp, walls, 40, 40) == plain_spans(lamp, walls, 40, 40)
 }
