@@ -1,5 +1,6 @@
 // Points and walls. Positions are whole sixteenths of a pixel, so every test of what touches what
 // is exact, and a ray can't be rounded into a gap between two walls.
+import ./rect { Rect }
 
 // A pixel is this many fine units wide.
 internal const fine = 16
@@ -37,6 +38,16 @@ internal fn center_of(pixel: Int) -> Int { pixel * fine + fine / 2 }
 // The first column or row whose center is at this position or past it.
 internal fn first_pixel_from(position: Int) -> Int { (position - fine / 2).ceil_div(fine) }
 
+// The positions that are at most `reach` from this one along each axis.
+internal fn Point.square(self, reach: Distance) -> Rect {
+  Rect {
+    left: @fine_x - reach,
+    top: @fine_y - reach,
+    right: @fine_x + reach + 1,
+    bottom: @fine_y + reach + 1,
+  }
+}
+
 // The step from one point to another.
 internal data Vector { x: Distance, y: Distance }
 
@@ -55,11 +66,41 @@ internal fn Wall.touches(self, point: Point) -> Bool {
   a.cross(b) == 0 and a.dot(b) <= 0
 }
 
+internal inline fn Wall.bounds(self) -> Rect {
+  Rect {
+    left: min(@from.fine_x, @to.fine_x),
+    top: min(@from.fine_y, @to.fine_y),
+    right: max(@from.fine_x, @to.fine_x) + 1,
+    bottom: max(@from.fine_y, @to.fine_y) + 1,
+  }
+}
+
+// Whether the two have a point in common. Their bounds only matter if they're on the same line.
+internal inline fn Wall.meets(self, other: Wall) -> Bool {
+  (a, b) = (@from.seen_from(other.from), @to.seen_from(other.from))
+  along = other.to.seen_from(other.from)
+  (a_side, b_side, turn) = (along.cross(a), along.cross(b), a.cross(b))
+  (straddle(a_side, b_side) & straddle(turn, turn + a_side - b_side))
+    and not @bounds().overlap(other.bounds()).is_empty()
+}
+
+inline fn straddle(a: Int, b: Int) -> Bool { (min(a, b) <= 0) & (max(a, b) >= 0) }
+
+// A quick test that's true whenever `is_within` is.
+internal inline fn Wall.has_bounds_within(self, reach: Distance, point: Point) -> Bool {
+  (a, b) = (@from.seen_from(point), @to.seen_from(point))
+  nearest = Vector {
+    x: max(min(a.x, b.x), min(max(a.x, b.x), 0)),
+    y: max(min(a.y, b.y), min(max(a.y, b.y), 0)),
+  }
+
+  nearest.dot(nearest) < reach * reach
+}
+
 // Whether some part of the wall is less than `reach` fine units from the point.
 internal fn Wall.is_within(self, reach: Distance, point: Point) -> Bool {
+  if not @has_bounds_within(reach, point) { return false }
   (a, b) = (@from.seen_from(point), @to.seen_from(point))
-  if min(a.x, b.x) >= reach or max(a.x, b.x) <= -reach { return false }
-  if min(a.y, b.y) >= reach or max(a.y, b.y) <= -reach { return false }
   if min(a.dot(a), b.dot(b)) < reach * reach { return true }
 
   // Both ends are too far, so only the middle of the wall can come close enough.

@@ -1,3 +1,5 @@
+import ./model
+
 test "a point is rounded to a sixteenth of a pixel" {
   point = Point(3.53, -0.26)
   expect (point.x(), point.y()) == (3.5, -0.25)
@@ -34,4 +36,12 @@ test "a wall's distance is that of its nearest part" {
   wall = each(Wall { from, to }, Wall { from: to, to: from })
   expect not wall.is_within(5 * fine, Point(0, 0))
   expect wall.is_within(5 * fine + 1, Point(0, 0))
+}
+
+test "any two walls on a small grid meet just when the plain version says so" {
+  points = List.filled_by(12, n => model.center(n % 4, n / 4))
+  walls = List.filled_by(144, n => Wall { from: points[n % 12], to: points[n / 12] })
+  for a in walls {
+    for b in walls { expect a.meets(b) == model.meet(a.from, a.to, b.from, b.to) }
+  }
 }

@@ -20,7 +20,7 @@ fn is_on(a: Point, b: Point, p: Point) -> Bool {
 }
 
 // Whether the segment from a to b has a point in common with the one from c to d.
-fn meet(a: Point, b: Point, c: Point, d: Point) -> Bool {
+pub fn meet(a: Point, b: Point, c: Point, d: Point) -> Bool {
   (side(a, b, c) * side(a, b, d) < 0 and side(c, d, a) * side(c, d, b) < 0)
     or is_on(a, b, c)
     or is_on(a, b, d)

@@ -169,7 +169,7 @@ pub fn World.update(edit self) -> Work {
   @sources.each((_, edit source) => {
     count = painting.pixels
     if source.has_moved() or source.has_new_walls {
-      walls = @index.within(source.lamp.reach(), source.lamp.at)
+      walls = @index.near(source.lamp.reach(), source.lamp.at)
       source.set_area(
         visible_area(source.lamp, walls, @buffer.width, @buffer.height),
         edit painting,

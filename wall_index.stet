@@ -1,61 +1,64 @@
-// Finds the walls near a lamp without looking at all of them.
-//
-// It's a stack of grids, each with cells twice as wide as the last. A wall is filed once, under the
-// cell of its first end, in the finest grid whose cells are as long as it is. So a search only has
-// to look one cell further than it was asked to.
-import ./geometry { Distance, Point, Wall, fine }
+// Finds the walls near a lamp, or across a ray.
+import ./geometry { Distance, Point, Vector, Wall, fine, max_pixels }
+import ./grid { Grid }
 
-const finest_cell = 32 * fine
+const finest_cell = 128
 
-// The outermost cells also hold everything that's beyond them.
-type Grid { cell_size: Int, columns: Int, rows: Int, cells: List<List<Wall>> }
+// A wall in half the memory, since searches mostly wait for that.
+type Packed { from_x: Narrow, from_y: Narrow, to_x: Narrow, to_y: Narrow }
+type Narrow = i32 where -max_pixels * fine <= it <= max_pixels * fine
 
-fn Grid.column(self, x: Int) -> Int { (x / @cell_size).clamp(0, @columns - 1) }
-fn Grid.row(self, y: Int) -> Int { (y / @cell_size).clamp(0, @rows - 1) }
+fn Packed.new(wall: Wall) -> Packed {
+  Packed {
+    from_x: i32(wall.from.fine_x),
+    from_y: i32(wall.from.fine_y),
+    to_x: i32(wall.to.fine_x),
+    to_y: i32(wall.to.fine_y),
+  }
+}
 
-// The last grid has a single cell, so it can take a wall of any length.
-internal type WallIndex { grids: List<Grid> }
+inline fn Packed.wall(self) -> Wall {
+  Wall {
+    from: Point { fine_x: @from_x, fine_y: @from_y },
+    to: Point { fine_x: @to_x, fine_y: @to_y },
+  }
+}
+
+internal type WallIndex { grid: Grid<Packed> }
 
 // The size, in pixels, is where most walls are expected. It only affects the speed.
 internal fn WallIndex.new(width: Int, height: Int) -> WallIndex {
-  var grids = List<Grid>(), cell_size = finest_cell
-  loop {
-    (columns, rows) = (width * fine / cell_size + 1, height * fine / cell_size + 1)
-    grids.push(Grid { cell_size, columns, rows, cells: List.filled(columns * rows, List<Wall>()) })
-    if columns * rows == 1 { return WallIndex { grids } }
-    cell_size *= 2
-  }
+  WallIndex { grid: Grid<Packed>.new(width, height, finest_cell) }
 }
 
-fn WallIndex.cell_of(self, wall: Wall) -> edit List<Wall> {
-  along = wall.to.seen_from(wall.from)
-  size = max(along.x.abs(), along.y.abs())
-  edit grid = @grids[@grids.find_where(grid => size <= grid.cell_size) else (@grids.size - 1)]
-  grid.cells[grid.row(wall.from.fine_y) * grid.columns + grid.column(wall.from.fine_x)]
-}
-
-internal fn WallIndex.add(edit self, wall: Wall) { @cell_of(wall).push(wall) }
+internal fn WallIndex.add(edit self, wall: Wall) { @grid.add(Packed(wall), wall.bounds()) }
 
 // If several walls are in the same place, this removes one of them.
-internal fn WallIndex.remove(edit self, wall: Wall) {
-  edit cell = @cell_of(wall)
-  _ = cell.swap_remove(cell.find(wall) else panic("only a wall that was added is removed"))
+internal fn WallIndex.remove(edit self, wall: Wall) { @grid.remove(Packed(wall), wall.bounds()) }
+
+// The walls whose bounds come within `reach` of a point, in no particular order.
+internal fn WallIndex.near(self, reach: Distance, point: Point) -> List<Wall> {
+  var most = 0, count = 0
+  @grid.each_cell(point.square(reach), cell => {
+    cell.items.prefetch(0)
+    most += cell.items.size
+  })
+
+  var found = List.filled(most, Wall { from: point, to: point })
+  @grid.each_cell(point.square(reach), cell => {
+    for packed in cell.items {
+      wall = packed.wall()
+      found[count] = wall
+      count += Int(cell.owns(wall.bounds()) & wall.has_bounds_within(reach, point))
+    }
+  })
+
+  found.truncate(count)
+  found
 }
 
-// The walls that come within `reach` of a point, in no particular order.
-internal fn WallIndex.within(self, reach: Distance, point: Point) -> List<Wall> {
-  var found = List<Wall>()
-  for grid in @grids {
-    margin = reach + grid.cell_size
-    (left, right) = (grid.column(point.fine_x - margin), grid.column(point.fine_x + margin))
-    for row in grid.row(point.fine_y - margin)..=grid.row(point.fine_y + margin) {
-      for cell in grid.cells[row * grid.columns + left..=row * grid.columns + right] {
-        for wall in cell {
-          if wall.is_within(reach, point) { found.push(wall) }
-        }
-      }
-    }
-  }
-
-  found
+// Whether any wall touches the line between two points.
+internal fn WallIndex.blocks(self, from: Point, to: Point) -> Bool {
+  ray = Wall { from, to }
+  @grid.search(ray.bounds(), cell => cell.items.any(packed => packed.wall().meets(ray)))
 }

@@ -21,7 +21,13 @@ test "the index finds what a search of every wall finds" (seed: u64) {
 
   for _ in 0..20 {
     (point, reach) = (model.any_point(edit rng, spacing, 300), rng.below(1 << rng.below(14)))
-    expect in_order(index.within(reach, point))
+    found = in_order(index.near(reach, point))
+    expect found == in_order(walls.filter(wall => wall.has_bounds_within(reach, point)))
+    expect found.filter(wall => wall.is_within(reach, point))
       == in_order(walls.filter(wall => wall.is_within(reach, point)))
+
+    ray = model.any_wall(edit rng, spacing, 300)
+    expect index.blocks(ray.from, ray.to)
+      == walls.any(wall => model.meet(ray.from, ray.to, wall.from, wall.to))
   }
 }
