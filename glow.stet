@@ -14,6 +14,10 @@ internal type Glow {
   row_losses: List<RowLosses>,
 }
 
+internal fn Glow.dark() -> Glow {
+  Glow { area: Stencil.empty(), column_losses: [], row_losses: [] }
+}
+
 internal fn Glow.new(lamp: Lamp, take area: Stencil) -> Glow {
   tiles = area.tiles
   Glow {

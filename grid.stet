@@ -9,6 +9,9 @@ import ./rect { Rect }
 // An item can be this many cells long.
 const most_cells = 4
 
+// A cell with fewer items is cheaper to filter again than to keep track of.
+const crowded = 32
+
 type Shift = Int where 0 <= it < 32
 
 // A cell is 1 << shift wide. The outermost cells also hold everything that's beyond them.
@@ -40,25 +43,45 @@ fn Grid.level_for<T: Plain>(edit self, bounds: Rect) -> Size {
   @levels.size - 1
 }
 
-// Calls `change` with each cell that an item with these bounds is filed under.
-fn Grid.edit_cells<T: Plain>(edit self, bounds: Rect, change: fn(edit List<T>)) {
+// Whether an item can move from one place to the other without being filed again.
+internal fn Grid.has_same_cells<T: Plain>(edit self, before: Rect, after: Rect) -> Bool {
+  if (before.width(), before.height()) != (after.width(), after.height()) { return false }
+  index = @level_for(before)
+  @levels[index].cells_under(before) == @levels[index].cells_under(after)
+}
+
+// Calls `change` with each cell that an item with these bounds is filed under, and its place.
+fn Grid.edit_cells<T: Plain>(edit self, bounds: Rect, change: fn((Int, Int), edit List<T>)) {
   index = @level_for(bounds)
   edit level = @levels[index]
   cells = level.cells_under(bounds)
   for row in cells.top..cells.bottom {
-    for column in cells.left..cells.right { change(edit level.cells[row * level.columns + column]) }
+    for column in cells.left..cells.right {
+      at = row * level.columns + column
+      change((index, at), edit level.cells[at])
+    }
   }
 }
 
 internal fn Grid.add<T: Plain>(edit self, item: T, bounds: Rect) {
-  @edit_cells(bounds, (edit cell) => cell.push(item))
+  @edit_cells(bounds, (_, edit cell) => cell.push(item))
 }
 
 // If the item was added several times, this removes one of them.
 internal fn Grid.remove<T: Plain + Equal>(edit self, item: T, bounds: Rect) {
-  @edit_cells(bounds, (edit cell) => {
+  @edit_cells(bounds, (_, edit cell) => {
     cell.swap_remove(cell.find(item) else panic("only an item that was added is removed"))
   })
+}
+
+// Removes many items, which had these bounds. A crowded cell is only filtered once.
+internal fn Grid.remove_all<T: Plain>(edit self, all_bounds: [Rect], is_gone: fn(T) -> Bool) {
+  var filtered = Set<(Int, Int)>()
+  for bounds in all_bounds {
+    @edit_cells(bounds, (place, edit cell) => {
+      if cell.size < crowded or filtered.add(place) { cell.retain(item => not is_gone(item)) }
+    })
+  }
 }
 
 // An item can be in several of the cells that a search visits. Just one of them `owns` it.

@@ -19,6 +19,12 @@ pub data Lamp { at: Point, radius: Radius, color: Color }
 // The radius in fine units.
 internal fn Lamp.reach(self) -> Distance { @radius * fine }
 
+internal fn Lamp.bounds(self) -> Rect { @at.square(@reach()) }
+
+internal fn Lamp.has_same_circle(self, other: Lamp) -> Bool {
+  @at == other.at and @radius == other.radius
+}
+
 // The pixels whose centers are inside the square around the lamp's circle.
 internal fn Lamp.pixels(self) -> Rect {
   Rect {

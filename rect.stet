@@ -20,6 +20,18 @@ internal fn Rect.overlap(self, other: Rect) -> Rect {
   }
 }
 
+// The smallest rectangle that has all of both.
+internal fn Rect.around(self, other: Rect) -> Rect {
+  if other.is_empty() { return self }
+  if @is_empty() { return other }
+  Rect {
+    left: min(@left, other.left),
+    top: min(@top, other.top),
+    right: max(@right, other.right),
+    bottom: max(@bottom, other.bottom),
+  }
+}
+
 // Light is stored and painted a tile at a time. A row of a tile fills a vector, and a row of tiles
 // is called a band.
 internal const tile_width = 32

@@ -1,4 +1,5 @@
 import random
+import ./lamp as lamps { black }
 import ./model { Grid }
 
 const torch = Lamp { at: Point(5, 5), radius: 20, color: Color(255, 180, 90) }
@@ -9,9 +10,11 @@ fn World.is_lit(edit self, x: Int, y: Int) -> Bool {
   (@light_at(model.center(x, y)) else panic("it's outside")).brightness() > 0
 }
 
-fn World.light(edit self) -> LightBuffer {
-  _ = @update()
-  @buffer
+// Every pixel of the light buffer, once all the lamps are in it.
+fn World.light(edit self) -> List<Light?> {
+  var scene = List.filled(@width() * @height(), u32(0))
+  @shade(edit scene)
+  List.filled_by(scene.size, index => @lighting.buffer.pixel(index % @width(), index / @width()))
 }
 
 test "opening a door lets the light through" {
@@ -47,6 +50,14 @@ test "a lamp that's removed after its walls and color changed leaves the light a
   world.set_lamp(lamp, Lamp { ..torch, color: Color(1, 2, 3) })
   _ = world.remove_lamp(lamp)
   expect world.light() == before
+}
+
+test "a spot has its pixel's light, and one outside has none" {
+  var world = World(4, 3)
+  _ = world.add_lamp(Lamp { ..torch, at: Point(0.5, 0.5), radius: 6 })
+  expect world.light_at(each(Point(3, 2), Point(3.9375, 2.9375))) == world.light()[11]
+  expect world.light_at(each(Point(-0.0625, 0), Point(0, -0.0625), Point(4, 0), Point(0, 3)))
+    is none
 }
 
 test "a world with no pixels has no light" {
@@ -244,7 +255,8 @@ test "after any changes, the light is what the plain version gives" (steps: List
 
   for id, _ in trial.lamps { _ = trial.world.remove_lamp(id) }
   trial.world.set_ambient(black)
-  expect trial.world.light() == LightBuffer(size, size)
+  expect trial.world.light()
+    == List<Light?>.filled(size * size, Light { red: 0, green: 0, blue: 0 })
 }
 
 test "an update counts just the changes since the light was last asked for" (seed: u64) {

@@ -1,0 +1,238 @@
+// Works out the light where it's asked for, and keeps each lamp's results until it changes.
+//
+// A lamp isn't swept until a picture shows it or queries keep asking about it. Until then, a query
+// just follows the one ray to its pixel.
+import parallel
+import ./buffer { Extent, LightBuffer, Stroke, View }
+import ./geometry { Point, Wall, center_of, fine }
+import ./glow { Glow }
+import ./grid { Grid }
+import ./lamp as lamps { Color, Lamp, black, faded, loss, strength }
+import ./layers { Layer }
+import ./light { Light }
+import ./rect { Rect, tile_height, tile_width }
+import ./stencil { Stencil }
+import ./sweep { visible_area }
+import ./wall_index { WallIndex }
+
+// Where a lamp is in the lists.
+internal type Slot = u32
+
+// A `settled` lamp's glow is in every tile that the buffer holds, and other lamps' are in none.
+type Stage = changed | settled
+
+// Unless `is_swept`, a lamp's glow is out of date, and `rays` counts the queries since it wasn't.
+type Source { lamp: Lamp, stage: Stage = :changed, is_swept: Bool = false, rays: u8 = 0 }
+
+// About this many rays cost as much as a sweep.
+const rays_for_a_sweep = 48
+
+const finest_cell = 32
+
+// `grid` has the lamps whose radius isn't 0.
+internal type Lighting {
+  pub readonly buffer: LightBuffer,
+  walls: WallIndex,
+  grid: Grid<Slot>,
+  sources: List<Source> = [],
+  glows: List<Glow> = [],
+}
+
+internal fn Lighting.new(width: Extent, height: Extent) -> Lighting {
+  Lighting {
+    buffer: LightBuffer(width, height),
+    walls: WallIndex(width, height),
+    grid: Grid<Slot>.new(width, height, finest_cell),
+  }
+}
+
+internal fn Lighting.set_ambient(edit self, color: Color) { @buffer.ambient = color }
+
+internal fn Lighting.lamp(self, slot: Slot) -> Lamp { @sources[slot].lamp }
+
+internal fn Lighting.area(self, slot: Slot) -> read Stencil {
+  require @sources[slot].is_swept
+
+  @glows[slot].area
+}
+
+// Puts a lamp of radius 0 in a slot that's new, or whose last lamp has gone dark.
+internal fn Lighting.open(edit self, slot: Slot, at: Point) {
+  source = Source { lamp: Lamp { at, radius: 0, color: black } }
+  @sources.grow_to(Int(slot) + 1, source)
+  @glows.grow_to(Int(slot) + 1, Glow.dark())
+  @sources[slot] = source
+}
+
+// The lamps near either wall have to be told, by `change`.
+internal fn Lighting.replace_wall(edit self, before: Wall?, after: Wall?) {
+  if before is some(wall) { @walls.remove(wall) }
+  if after is some(wall) { @walls.add(wall) }
+}
+
+// Visits each lamp that has some of the wall inside its radius, at least once.
+internal fn Lighting.each_lamp_near(self, wall: Wall, visit: fn(Slot)) {
+  @grid.each_cell(wall.bounds(), cell => {
+    for slot in cell.items {
+      lamp = @sources[slot].lamp
+      if wall.is_within(lamp.reach(), lamp.at) { visit(slot) }
+    }
+  })
+}
+
+internal data Change { slot: Slot, lamp: Lamp, has_new_walls: Bool }
+
+// No two of the changes are for the same slot.
+internal fn Lighting.change(edit self, changes: [Change]) {
+  @refile(changes)
+  var erasures = List<Stroke>()
+  for change in changes {
+    edit source = @sources[change.slot]
+    edit glow = @glows[change.slot]
+    if change.lamp != source.lamp {
+      if source.stage is :settled and @buffer.may_hold(glow.area.tiles) {
+        erasures.push(Stroke { glow, color: source.lamp.color, action: :subtract })
+      }
+
+      source.stage = :changed
+    }
+
+    if change.has_new_walls or not change.lamp.has_same_circle(source.lamp) {
+      (source.is_swept, source.rays) = (false, 0)
+      if change.lamp.radius == 0 { glow = Glow.dark() }
+    }
+
+    source.lamp = change.lamp
+  }
+
+  @buffer.paint(erasures)
+}
+
+fn Lighting.refile(edit self, changes: [Change]) {
+  var leaving = Set<Slot>(), left = List<Rect>(), arriving = List<(Slot, Rect)>()
+  for change in changes {
+    (before, after) = (@sources[change.slot].lamp, change.lamp)
+    if before.radius > 0 {
+      if after.has_same_circle(before) or @grid.has_same_cells(before.bounds(), after.bounds()) {
+        continue
+      }
+
+      leaving.add(change.slot)
+      left.push(before.bounds())
+    }
+
+    if after.radius > 0 { arriving.push((change.slot, after.bounds())) }
+  }
+
+  @grid.remove_all(left, slot => leaving.has(slot))
+  for (slot, bounds) in arriving { @grid.add(slot, bounds) }
+}
+
+// Lamps are swept this many at a time, so that their old and new glows aren't all alive together.
+const batch_size = 512
+
+// Brings these lamps' glows up to date. A settled one only paints the pixels that it gains or
+// loses.
+internal fn Lighting.sweep(edit self, slots: [Slot]) {
+  stale = slots.filter(slot => not @sources[slot].is_swept)
+  for batch in stale.chunks(batch_size) {
+    var strokes = List<Stroke>()
+    var results = parallel.map(batch, slot => @swept(slot))
+    for index, edit result in results {
+      swap(edit @glows[batch[index]], edit result.0)
+      @sources[batch[index]].is_swept = true
+      strokes.append(result.1.take())
+    }
+
+    @buffer.paint(strokes)
+  }
+}
+
+fn Lighting.swept(self, slot: Slot) -> (Glow, List<Stroke>) {
+  lamp = @sources[slot].lamp
+  area = visible_area(lamp, @walls.near(lamp.reach(), lamp.at), @buffer.width, @buffer.height)
+  var strokes = List<Stroke>()
+  if @sources[slot].stage is :settled {
+    before = @glows[slot].area
+    strokes = [
+      Stroke { glow: Glow(lamp, before.without(area)), color: lamp.color, action: :subtract },
+      Stroke { glow: Glow(lamp, area.without(before)), color: lamp.color, action: :add },
+    ]
+  }
+
+  (Glow(lamp, area), strokes)
+}
+
+// The light on the pixel that a spot is in, or none if it's outside the buffer.
+internal fn Lighting.light_at(edit self, spot: Point) -> Light? {
+  (x, y) = (spot.fine_x.floor_div(fine), spot.fine_y.floor_div(fine))
+  if not (0 <= x < @buffer.width and 0 <= y < @buffer.height) { return none }
+  center = Point { fine_x: center_of(x), fine_y: center_of(y) }
+  ambient = @buffer.ambient
+  var light = Light { red: ambient.red, green: ambient.green, blue: ambient.blue }
+  var popular = List<Slot>()
+  @grid.each_cell(center.square(0), cell => {
+    for slot in cell.items {
+      edit source = @sources[slot]
+      (lamp, offset) = (source.lamp, center.seen_from(source.lamp.at))
+      if offset.dot(offset) >= lamp.reach() * lamp.reach() { continue }
+      if source.is_swept {
+        if not @glows[slot].area.has(x, y) { continue }
+      } else {
+        source.rays += 1
+        if source.rays == rays_for_a_sweep { popular.push(slot) }
+        if @walls.blocks(lamp.at, center) { continue }
+      }
+
+      share = strength(loss(offset.x, lamp.radius), loss(offset.y, lamp.radius))
+      light.red += faded(lamp.color.red, share)
+      light.green += faded(lamp.color.green, share)
+      light.blue += faded(lamp.color.blue, share)
+    }
+  })
+
+  if not popular.is_empty() { @sweep(popular) }
+  light
+}
+
+internal fn Lighting.shade(edit self, edit scene: [u32], view: View) {
+  if scene.is_empty() { return }
+  tiles = view.pixels().tiles()
+  near = @lamps_near(tiles)
+  @sweep(near)
+
+  var settling = List<Stroke>(), settled = List<Layer>()
+  for slot in near {
+    edit source = @sources[slot]
+    if replace(edit source.stage, :settled) is :changed {
+      settling.push(Stroke { glow: @glows[slot], color: source.lamp.color, action: :add })
+    }
+
+    settled.push(Layer { glow: @glows[slot], color: source.lamp.color })
+  }
+
+  @buffer.paint(settling)
+  @buffer.show(tiles, settled)
+  @buffer.shade(edit scene, view)
+}
+
+// The lamps whose circles may reach these tiles.
+fn Lighting.lamps_near(self, tiles: Rect) -> List<Slot> {
+  (right, bottom) = (tiles.right * tile_width, tiles.bottom * tile_height)
+  diagonal = Wall {
+    from: Point { fine_x: tiles.left * tile_width * fine, fine_y: tiles.top * tile_height * fine },
+    to: Point { fine_x: right * fine, fine_y: bottom * fine },
+  }
+
+  var near = List<Slot>()
+  @grid.each_cell(diagonal.bounds(), cell => {
+    for slot in cell.items {
+      lamp = @sources[slot].lamp
+      if cell.owns(lamp.bounds()) and diagonal.has_bounds_within(lamp.reach(), lamp.at) {
+        near.push(slot)
+      }
+    }
+  })
+
+  near
+}
