@@ -1,9 +1,9 @@
 // The light buffer, which adds up the lamps' light for each pixel, and multiplies a scene by it.
 import parallel
 import ./geometry { max_pixels }
-import ./glow { Glow }
+import ./glow { Dab, Glow }
 import ./lamp { Color, black }
-import ./layers { Bands, Layer }
+import ./layers { Bands, Layer, Stacks }
 import ./light { Light }
 import ./rect { Rect, nowhere, tile_height, tile_width }
 import ./tile { Action, Tile }
@@ -115,29 +115,95 @@ fn LightBuffer.tidy(edit self) {
   }
 }
 
-// Multiplies a scene by the light. It has a pixel for each of the view's, row by row.
-internal simd fn LightBuffer.shade(self, edit scene: [u32], view: View) {
+// Multiplies a scene by the buffer's light, with the layers on top. The scene has a pixel for each
+// of the view's, row by row, and the view's tiles have been shown.
+internal fn LightBuffer.shade(self, edit scene: [u32], view: View, layers: [Layer]) {
   require view.left + view.width <= @width, view.top + view.height <= @height
   require scene.size == view.width * view.height
 
-  // The picture and the queries agree.
   tested claim every y in 0..view.height {
     every x in 0..view.width {
-      if @pixel(view.left + x, view.top + y) is some(light) {
+      if @pixel(view.left + x, view.top + y) is some(held) {
+        light = with_layers(held, layers, view.left + x, view.top + y)
         scene[y * view.width + x] == light.shade((old scene)[y * view.width + x])
       }
     }
   }
 
-  for y in view.top..view.top + view.height {
-    edit line = scene.chunk(y - view.top, view.width)
-    for column in view.left / tile_width..(view.left + view.width).ceil_div(tile_width) {
-      start = column * tile_width - view.left
-      (from, to) = (max(start, 0), min(start + tile_width, view.width))
-      var pixels = [u32(0); tile_width]
-      pixels[from - start..to - start].copy_from(line[from..to])
-      @bands[y / tile_height][column].tile.shade_row(edit pixels, y % tile_height, @ambient)
-      line[from..to].copy_from(pixels[from - start..to - start])
+  if scene.is_empty() { return }
+  tiles = view.pixels().tiles()
+  bands = Bands(tiles, layers.size, index => layers[index].glow.area.tiles)
+  rows = List.filled_by(tiles.height() + 1, offset => {
+    ((tiles.top + offset) * tile_height).clamp(view.top, view.top + view.height)
+  })
+
+  parallel.parts(
+    edit scene,
+    rows.map(row => (row - view.top) * view.width),
+    (offset, edit strip) => {
+      pixels = Rect { ..view.pixels(), top: rows[offset], bottom: rows[offset + 1] }
+      stacks = Stacks(pixels.tiles(), layers, bands.at(tiles.top + offset))
+      shade_band(edit strip, pixels, @bands[tiles.top + offset], stacks, @ambient)
+    },
+  )
+}
+
+// The plain version of what shading adds to a pixel of the buffer.
+fn with_layers(held: Light, layers: [Layer], x: Size, y: Size) -> Light {
+  var light = held
+  for layer in layers {
+    dab = layer.glow.dab(x / tile_width, y / tile_height, layer.color) else continue
+    light.add(layer.color, dab.shares(y % tile_height)[x % tile_width])
+  }
+
+  light
+}
+
+// How many tiles ahead to ask for memory.
+const lookahead = 2
+
+simd fn shade_band(
+  edit scene: [u32],
+  pixels: Rect,
+  places: [Place],
+  stacks: Stacks,
+  ambient: Color,
+) {
+  (tiles, width) = (pixels.tiles(), pixels.width())
+  (first_row, count) = (pixels.top % tile_height, pixels.height())
+  var spare = [u32(0); tile_width * tile_height], dabs = List<Dab>()
+  for column in tiles.left..tiles.right {
+    dabs.clear()
+    stacks.gather(column, edit dabs)
+    tile = places[column].tile
+    coming = places[min(column + lookahead, tiles.right - 1)].tile
+    start = column * tile_width - pixels.left
+    (from, to) = (max(start, 0), min(start + tile_width, width))
+    if to - from == tile_width {
+      for n in 0..count {
+        at = n * width + start
+        scene.prefetch(at + lookahead * tile_width)
+        scene.prefetch(at + lookahead * tile_width + tile_width / 2)
+        coming.prefetch(first_row + n)
+        tile.shade_row(edit scene[at..at + tile_width], first_row + n, dabs, ambient)
+      }
+
+      continue
+    }
+
+    // The view's edge cuts this tile, so it's shaded in a copy.
+    for n in 0..count {
+      spare.chunk(n, tile_width)[from - start..to - start]
+        .copy_from(scene.chunk(n, width)[from..to])
+    }
+
+    for n in 0..count {
+      tile.shade_row(edit spare.chunk(n, tile_width), first_row + n, dabs, ambient)
+    }
+
+    for n in 0..count {
+      scene.chunk(n, width)[from..to]
+        .copy_from(spare.chunk(n, tile_width)[from - start..to - start])
     }
   }
 }

@@ -47,7 +47,7 @@ test "tiles that are out of view are dropped, but not those of cameras that take
   expect buffer.pixel(0, 70 * 16) is none and buffer.held_count == 2 * 60 * 68
 }
 
-test "each pixel of a view is multiplied by the light that a query gives" (
+test "each pixel of a view is multiplied by the light that the buffer holds" (
   seed: u64,
   ambient: Color,
 ) {
@@ -62,7 +62,7 @@ test "each pixel of a view is multiplied by the light that a query gives" (
   view = View { left, top, width: rng.below(42 - left), height: rng.below(10 - top) }
   scene = List.filled_by(view.width * view.height, _ => u32.wrap(rng.next()))
   var shaded = copy scene
-  buffer.shade(edit shaded, view)
+  buffer.shade(edit shaded, view, [])
   for index, pixel in scene {
     light =
       buffer.pixel(left + index % view.width, top + index / view.width) else panic("it's inside")

@@ -1,5 +1,5 @@
 // Sorts lamps' light by where it falls, so that each band can be painted by itself.
-import ./glow { Glow }
+import ./glow { Dab, Glow }
 import ./lamp { Color }
 import ./rect { Rect }
 
@@ -34,4 +34,35 @@ internal fn Bands.new(within: Rect, count: Size, tiles_of: fn(Int) -> Rect) -> B
 
 internal fn Bands.at(self, band: Int) -> [u32] {
   @indexes[@starts[band - @top]..@starts[band - @top + 1]]
+}
+
+// The dabs on each tile of one band, as linked lists. A link is an index plus 1, or 0 at the end.
+internal type Stacks { left: Int, tops: List<u32>, dabs: List<(Dab, u32)> }
+
+internal fn Stacks.new(band: Rect, layers: [Layer], indexes: [u32]) -> Stacks {
+  from layers
+
+  var tops = List.filled(band.width(), u32(0)), dabs = List<(Dab, u32)>()
+  dabs.reserve(band.width() * min(indexes.size, 2))
+  for index in indexes {
+    layer = layers[index]
+    tiles = layer.glow.area.tiles.overlap(band)
+    for column in tiles.left..tiles.right {
+      dab = layer.glow.dab(column, band.top, layer.color) else continue
+      dabs.push((dab, tops[column - band.left]))
+      tops[column - band.left] = u32(dabs.size)
+    }
+  }
+
+  Stacks { left: band.left, tops, dabs }
+}
+
+internal inline fn Stacks.gather(self, column: Int, edit dabs: List<Dab>) {
+  from self
+
+  var link = @tops[column - @left]
+  while link != 0 {
+    dabs.push(@dabs[link - 1].0)
+    link = @dabs[link - 1].1
+  }
 }

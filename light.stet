@@ -1,4 +1,5 @@
 // What light does to a pixel of a scene.
+import ./lamp { Color, faded }
 
 // The light on a pixel. At 255 a channel shows the scene as it is, and more than that brightens it.
 pub data Light { red: u32, green: u32, blue: u32 }
@@ -6,6 +7,13 @@ pub data Light { red: u32, green: u32, blue: u32 }
 // One number for how bright the light looks, on the same scale. White light of 100 gives 100.
 pub fn Light.brightness(self) -> Int {
   (77 * Int(@red) + 150 * Int(@green) + 29 * Int(@blue)) / 256
+}
+
+// Adds a share of a color, in 65,536ths.
+internal fn Light.add(edit self, color: Color, share: u16) {
+  @red += faded(color.red, share)
+  @green += faded(color.green, share)
+  @blue += faded(color.blue, share)
 }
 
 // Multiplies a 0xAARRGGBB pixel by this light, and leaves its alpha as it is.

@@ -7,7 +7,7 @@ import ./buffer { Extent, LightBuffer, Stroke, View }
 import ./geometry { Point, Wall, center_of, fine }
 import ./glow { Glow }
 import ./grid { Grid }
-import ./lamp as lamps { Color, Lamp, black, faded, loss, strength }
+import ./lamp as lamps { Color, Lamp, black, loss, strength }
 import ./layers { Layer }
 import ./light { Light }
 import ./rect { Rect, tile_height, tile_width }
@@ -18,8 +18,10 @@ import ./wall_index { WallIndex }
 // Where a lamp is in the lists.
 internal type Slot = u32
 
-// A `settled` lamp's glow is in every tile that the buffer holds, and other lamps' are in none.
-type Stage = changed | settled
+// A lamp that has just `changed` is likely to change again, so its next picture adds its light on
+// top of the buffer's, which leaves nothing to subtract. If it's still the same for the picture
+// after that, it's `settled`, and its glow is in every tile that the buffer holds.
+type Stage = changed | shown | settled
 
 // Unless `is_swept`, a lamp's glow is out of date, and `rays` counts the queries since it wasn't.
 type Source { lamp: Lamp, stage: Stage = :changed, is_swept: Bool = false, rays: u8 = 0 }
@@ -184,10 +186,7 @@ internal fn Lighting.light_at(edit self, spot: Point) -> Light? {
         if @walls.blocks(lamp.at, center) { continue }
       }
 
-      share = strength(loss(offset.x, lamp.radius), loss(offset.y, lamp.radius))
-      light.red += faded(lamp.color.red, share)
-      light.green += faded(lamp.color.green, share)
-      light.blue += faded(lamp.color.blue, share)
+      light.add(lamp.color, strength(loss(offset.x, lamp.radius), loss(offset.y, lamp.radius)))
     }
   })
 
@@ -201,19 +200,25 @@ internal fn Lighting.shade(edit self, edit scene: [u32], view: View) {
   near = @lamps_near(tiles)
   @sweep(near)
 
-  var settling = List<Stroke>(), settled = List<Layer>()
+  var settling = List<Stroke>(), settled = List<Layer>(), on_top = List<Layer>()
   for slot in near {
     edit source = @sources[slot]
-    if replace(edit source.stage, :settled) is :changed {
-      settling.push(Stroke { glow: @glows[slot], color: source.lamp.color, action: :add })
+    layer = Layer { glow: @glows[slot], color: source.lamp.color }
+    match source.stage {
+      :changed => on_top.push(layer)
+      :shown => {
+        settling.push(Stroke { glow: layer.glow, color: layer.color, action: :add })
+        settled.push(layer)
+      }
+      :settled => settled.push(layer)
     }
 
-    settled.push(Layer { glow: @glows[slot], color: source.lamp.color })
+    source.stage = if source.stage is :changed { :shown } else { :settled }
   }
 
   @buffer.paint(settling)
   @buffer.show(tiles, settled)
-  @buffer.shade(edit scene, view)
+  @buffer.shade(edit scene, view, on_top)
 }
 
 // The lamps whose circles may reach these tiles.

@@ -83,6 +83,12 @@ fn Tile.sum(self, at: Int) -> u32 {
   sum
 }
 
+internal inline fn Tile.prefetch(self, row: Row) {
+  digit = @digits.first() else return
+  digit.prefetch(start_of(row, 0))
+  digit.prefetch(start_of(row, 2))
+}
+
 // The light on a row of a tile. It stops at 65,535, which is past where more light shows.
 type RowLight { red: [u16; tile_width], green: [u16; tile_width], blue: [u16; tile_width] }
 
@@ -102,13 +108,22 @@ inline fn Tile.levels(self, row: Row, channel: Channel, ambient: u8) -> [u16; ti
   levels
 }
 
-internal inline fn Tile.shade_row(self, edit pixels: [u32], row: Row, ambient: Color) {
+internal inline fn Tile.shade_row(self, edit pixels: [u32], row: Row, dabs: [Dab], ambient: Color) {
   require pixels.size == tile_width
 
-  light = RowLight {
+  var light = RowLight {
     red: @levels(row, 0, ambient.red),
     green: @levels(row, 1, ambient.green),
     blue: @levels(row, 2, ambient.blue),
+  }
+
+  for dab in dabs {
+    shares = dab.shares(row)
+    for k in 0..tile_width {
+      light.red[k] = light.red[k].saturating_add(faded(dab.color.red, shares[k]))
+      light.green[k] = light.green[k].saturating_add(faded(dab.color.green, shares[k]))
+      light.blue[k] = light.blue[k].saturating_add(faded(dab.color.blue, shares[k]))
+    }
   }
 
   light.shade(edit pixels)

@@ -13,7 +13,7 @@ fn World.is_lit(edit self, x: Int, y: Int) -> Bool {
 // Every pixel of the light buffer, once all the lamps are in it.
 fn World.light(edit self) -> List<Light?> {
   var scene = List.filled(@width() * @height(), u32(0))
-  @shade(edit scene)
+  for _ in 0..2 { @shade(edit scene) }
   List.filled_by(scene.size, index => @lighting.buffer.pixel(index % @width(), index / @width()))
 }
 
