@@ -1,6 +1,7 @@
 // A lamp's light in a form that's ready to paint, in any color.
 import ./geometry { center_of }
-import ./lamp { Color, Lamp, loss, strength }
+import ./lamp { Color, Lamp, black, high_half, loss, scale_of, strength }
+import ./light { RowLight }
 import ./rect { tile_height, tile_width }
 import ./stencil { Patch, Stencil }
 
@@ -44,7 +45,7 @@ internal type Dab {
   patch: read Patch,
   column_losses: read ColumnLosses,
   row_losses: read RowLosses,
-  pub readonly color: Color,
+  color: Color,
 }
 
 // Returns none if the lamp lights no pixel of the tile.
@@ -61,13 +62,46 @@ internal inline fn Glow.dab(self, column: Int, band: Int, color: Color) -> Dab? 
 
 internal type Row = Int where 0 <= it < tile_height
 
-// How much of the color each pixel of a row gets, in 65,536ths.
-internal inline fn Dab.shares(self, row: Row) -> [u16; tile_width] {
+// How much of the color a pixel gets, in 65,536ths. This is the plain version of a Brush.
+internal fn Dab.share(self, x: Int, row: Row) -> u16 {
+  if ((@patch[row] >> x) & 1) == 0 { 0 } else { strength(@column_losses[x], @row_losses[row]) }
+}
+
+// A dab that's laid out for vectors.
+internal type Brush {
+  patch: Patch,
+  column_losses: ColumnLosses,
+  scales: [[u16; tile_width]; 3],
+  row_losses: RowLosses,
+}
+
+internal inline fn Brush.new(dab: Dab) -> Brush {
+  color = dab.color
+  Brush {
+    patch: dab.patch,
+    column_losses: dab.column_losses,
+    scales: [
+      [scale_of(color.red); tile_width],
+      [scale_of(color.green); tile_width],
+      [scale_of(color.blue); tile_width],
+    ],
+    row_losses: dab.row_losses,
+  }
+}
+
+internal inline fn Brush.light(self, row: Row) -> RowLight {
   (bits, row_loss) = (@patch[row], @row_losses[row])
-  var shares = [u16(0); tile_width]
+  var shares = [u16(0); tile_width], light = RowLight.all(black)
   for k in 0..tile_width {
-    shares[k] = if ((bits >> k) & 1) != 0 { strength(@column_losses[k], row_loss) } else { 0 }
+    share = strength(@column_losses[k], row_loss)
+    shares[k] = if ((bits >> k) & 1) != 0 { share } else { 0 }
   }
 
-  shares
+  for channel in 0..3 {
+    for k in 0..tile_width {
+      light.levels[channel][k] = high_half(shares[k], @scales[channel][k])
+    }
+  }
+
+  light
 }

@@ -46,10 +46,13 @@ internal fn loss(distance: Distance, radius: Radius) -> u16 {
 // How much of a lamp's color is left after both losses, in 65,536ths.
 internal inline fn strength(column_loss: u16, row_loss: u16) -> u16 {
   left = (total_loss - row_loss).saturating_sub(column_loss)
-  u16((u32(left) * u32(left)) >> 16)
+  high_half(left, left)
 }
 
-// One channel of a lamp's color at that strength. The + 1 lets the center have the whole color.
-internal inline fn faded(channel: u8, share: u16) -> u16 {
-  u16((u32(share) * (u32(channel) + 1)) >> 16)
-}
+// One channel of a lamp's color at that strength.
+internal inline fn faded(channel: u8, share: u16) -> u16 { high_half(share, scale_of(channel)) }
+
+// The + 1 lets the center have the whole color.
+internal inline fn scale_of(channel: u8) -> u16 { u16(channel) + 1 }
+
+internal inline fn high_half(a: u16, b: u16) -> u16 { u16((u32(a) * u32(b)) >> 16) }

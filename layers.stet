@@ -1,5 +1,5 @@
 // Sorts lamps' light by where it falls, so that each band can be painted by itself.
-import ./glow { Dab, Glow }
+import ./glow { Brush, Dab, Glow }
 import ./lamp { Color }
 import ./rect { Rect }
 
@@ -57,12 +57,12 @@ internal fn Stacks.new(band: Rect, layers: [Layer], indexes: [u32]) -> Stacks {
   Stacks { left: band.left, tops, dabs }
 }
 
-internal inline fn Stacks.gather(self, column: Int, edit dabs: List<Dab>) {
-  from self
-
+// Replaces the brushes with those for a column's tile.
+internal simd fn Stacks.load(self, column: Int, edit brushes: List<Brush>) {
+  brushes.clear()
   var link = @tops[column - @left]
   while link != 0 {
-    dabs.push(@dabs[link - 1].0)
+    brushes.push(Brush(@dabs[link - 1].0))
     link = @dabs[link - 1].1
   }
 }

@@ -1,5 +1,6 @@
 // What light does to a pixel of a scene.
-import ./lamp { Color, faded }
+import ./lamp { Color, faded, high_half }
+import ./rect { tile_width }
 
 // The light on a pixel. At 255 a channel shows the scene as it is, and more than that brightens it.
 pub data Light { red: u32, green: u32, blue: u32 }
@@ -36,7 +37,7 @@ inline fn multiplied(channel: u32, light: u32) -> u32 {
 }
 
 // `multiplied` in 16 bits, so that a vector holds twice as many pixels.
-internal inline fn multiplied_narrow(channel: u16, light: u16) -> u16 {
+inline fn multiplied_narrow(channel: u16, light: u16) -> u16 {
   require channel <= 255
 
   tested claim result == min((2 * channel * light + 255) / 510, 255)
@@ -45,4 +46,42 @@ internal inline fn multiplied_narrow(channel: u16, light: u16) -> u16 {
   min(high_half(product.saturating_add(128), 257), 255)
 }
 
-inline fn high_half(a: u16, b: u16) -> u16 { u16((u32(a) * u32(b)) >> 16) }
+// The red, green and blue light on a row of a tile. It stops at 65,535, and a scene looks no
+// different under more.
+internal data RowLight { levels: [[u16; tile_width]; 3] }
+
+internal inline fn RowLight.all(color: Color) -> RowLight {
+  RowLight {
+    levels: [
+      [u16(color.red); tile_width],
+      [u16(color.green); tile_width],
+      [u16(color.blue); tile_width],
+    ],
+  }
+}
+
+internal inline fn RowLight.plus(self, other: RowLight) -> RowLight {
+  var sum = self
+  for channel in 0..3 {
+    for k in 0..tile_width {
+      sum.levels[channel][k] = @levels[channel][k].saturating_add(other.levels[channel][k])
+    }
+  }
+
+  sum
+}
+
+internal inline fn RowLight.shade(self, edit pixels: [u32]) {
+  require pixels.size == tile_width
+
+  var low = [u16(0); tile_width], high = [u16(0); tile_width]
+  for k in 0..tile_width { low[k] = u16.wrap(pixels[k]) }
+  for k in 0..tile_width { high[k] = u16(pixels[k] >> 16) }
+  for k in 0..tile_width {
+    green = multiplied_narrow(low[k] >> 8, @levels[1][k])
+    low[k] = (green << 8) | multiplied_narrow(low[k] & 255, @levels[2][k])
+    high[k] = (high[k] & 0xff00) | multiplied_narrow(high[k] & 255, @levels[0][k])
+  }
+
+  for k in 0..tile_width { pixels[k] = u32(low[k]) | (u32(high[k]) << 16) }
+}

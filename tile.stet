@@ -1,12 +1,12 @@
-// One tile of the light buffer, and the vector loops that paint it and shade by it.
-import ./glow { Dab, Row }
-import ./lamp { Color, faded }
-import ./light { Light, multiplied_narrow }
+// One tile of the light buffer.
+import ./glow { Brush, Dab, Row }
+import ./lamp { Color, black }
+import ./light { Light, RowLight }
 import ./rect { tile_height, tile_width }
 
 // A byte for each channel of each pixel. Each row has its reds, then its greens, then its blues.
 const digit_size = tile_height * 3 * tile_width
-type Digit = [u8; digit_size]
+internal type Digit = [u8; digit_size]
 
 type Channel = Int where 0 <= it < 3
 
@@ -23,11 +23,12 @@ internal type Action = add | subtract
 
 internal simd fn Tile.paint(edit self, dab: Dab, action: Action) {
   var carries = [u8(0); digit_size]
+  brush = Brush(dab)
   for row in 0..tile_height {
-    shares = dab.shares(row)
-    for channel, level in [dab.color.red, dab.color.green, dab.color.blue] {
+    light = brush.light(row)
+    for channel in 0..3 {
       for k in 0..tile_width {
-        carries[start_of(row, channel) + k] = u8(faded(level, shares[k]))
+        carries[start_of(row, channel) + k] = u8(light.levels[channel][k])
       }
     }
   }
@@ -83,63 +84,36 @@ fn Tile.sum(self, at: Int) -> u32 {
   sum
 }
 
-internal inline fn Tile.prefetch(self, row: Row) {
-  digit = @digits.first() else return
+internal fn Tile.is_bright(self) -> Bool { @digits.size > 1 }
+
+const dark_digit: Digit = [0; digit_size]
+
+internal inline fn Tile.low_digit(self) -> read Digit { @digits.first() else dark_digit }
+
+internal inline fn prefetch_row(digit: Digit, row: Row) {
   digit.prefetch(start_of(row, 0))
   digit.prefetch(start_of(row, 2))
 }
 
-// The light on a row of a tile. It stops at 65,535, which is past where more light shows.
-type RowLight { red: [u16; tile_width], green: [u16; tile_width], blue: [u16; tile_width] }
+internal inline fn digit_light(digit: Digit, row: Row) -> RowLight {
+  var light = RowLight.all(black)
+  for channel in 0..3 {
+    for k in 0..tile_width { light.levels[channel][k] = digit[start_of(row, channel) + k] }
+  }
 
-inline fn Tile.levels(self, row: Row, channel: Channel, ambient: u8) -> [u16; tile_width] {
-  var levels = [u16(ambient); tile_width]
-  start = start_of(row, channel)
-  if @digits.size == 0 { return levels }
-  for k in 0..tile_width { levels[k] = u16(ambient) + @digits[0][start + k] }
-  for index in 1..@digits.size {
-    for k in 0..tile_width {
-      byte = u16(@digits[index][start + k])
-      levels[k] =
-        levels[k].saturating_add(if (index == 1) | (byte == 0) { byte << 8 } else { 0xffff })
+  light
+}
+
+internal inline fn Tile.row_light(self, row: Row) -> RowLight {
+  var light = RowLight.all(black)
+  for digit in reverse @digits {
+    for channel in 0..3 {
+      for k in 0..tile_width {
+        (high, low) = (light.levels[channel][k], u16(digit[start_of(row, channel) + k]))
+        light.levels[channel][k] = if high > 255 { 0xffff } else { (high << 8) | low }
+      }
     }
   }
 
-  levels
-}
-
-internal inline fn Tile.shade_row(self, edit pixels: [u32], row: Row, dabs: [Dab], ambient: Color) {
-  require pixels.size == tile_width
-
-  var light = RowLight {
-    red: @levels(row, 0, ambient.red),
-    green: @levels(row, 1, ambient.green),
-    blue: @levels(row, 2, ambient.blue),
-  }
-
-  for dab in dabs {
-    shares = dab.shares(row)
-    for k in 0..tile_width {
-      light.red[k] = light.red[k].saturating_add(faded(dab.color.red, shares[k]))
-      light.green[k] = light.green[k].saturating_add(faded(dab.color.green, shares[k]))
-      light.blue[k] = light.blue[k].saturating_add(faded(dab.color.blue, shares[k]))
-    }
-  }
-
-  light.shade(edit pixels)
-}
-
-inline fn RowLight.shade(self, edit pixels: [u32]) {
-  require pixels.size == tile_width
-
-  var low = [u16(0); tile_width], high = [u16(0); tile_width]
-  for k in 0..tile_width { low[k] = u16.wrap(pixels[k]) }
-  for k in 0..tile_width { high[k] = u16(pixels[k] >> 16) }
-  for k in 0..tile_width {
-    green = multiplied_narrow(low[k] >> 8, @green[k])
-    low[k] = (green << 8) | multiplied_narrow(low[k] & 255, @blue[k])
-    high[k] = (high[k] & 0xff00) | multiplied_narrow(high[k] & 255, @red[k])
-  }
-
-  for k in 0..tile_width { pixels[k] = u32(low[k]) | (u32(high[k]) << 16) }
+  light
 }
