@@ -1,6 +1,6 @@
 // The light buffer, which adds up the lamps' light for each pixel, and multiplies a scene by it.
 import parallel
-import ./geometry { max_pixels }
+import ./geometry { Extent }
 import ./glow { Glow }
 import ./lamp { Color, black }
 import ./layers { Bands, Layer, Stacks }
@@ -8,9 +8,6 @@ import ./light { Light }
 import ./rect { Rect, nowhere, tile_height, tile_width }
 import ./shading { shade_band }
 import ./tile { Action, Tile }
-
-// A width or a height, in pixels.
-pub type Extent = Int where 0 <= it <= max_pixels
 
 // The part of the world that a camera shows, in pixels.
 pub data View { left: Extent, top: Extent, width: Extent, height: Extent }

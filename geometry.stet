@@ -9,6 +9,9 @@ internal const fine = 16
 // distances inside an Int.
 pub const max_pixels = 1 << 20
 
+// A width or a height, in pixels.
+pub type Extent = Int where 0 <= it <= max_pixels
+
 internal type Position = Int where -max_pixels * fine <= it <= max_pixels * fine
 internal type Distance = Int where -4 * max_pixels * fine <= it <= 4 * max_pixels * fine
 

@@ -1,6 +1,6 @@
 // A lamp's light in a form that's ready to paint, in any color.
-import ./geometry { center_of }
-import ./lamp { Color, Lamp, black, high_half, loss, scale_of, strength }
+import ./geometry { Extent, Position, center_of, fine }
+import ./lamp { Color, Lamp, Radius, black, high_half, loss, scale_of, strength }
 import ./light { RowLight }
 import ./rect { tile_height, tile_width }
 import ./stencil { Patch, Stencil }
@@ -23,21 +23,33 @@ internal fn Glow.new(lamp: Lamp, take area: Stencil) -> Glow {
   tiles = area.tiles
   Glow {
     area,
-    column_losses: losses<tile_width>(tiles.left, tiles.right, lamp.at.fine_x, lamp),
-    row_losses: losses<tile_height>(tiles.top, tiles.bottom, lamp.at.fine_y, lamp),
+    column_losses: losses<tile_width>(tiles.left, tiles.right, lamp.at.fine_x, lamp.radius),
+    row_losses: losses<tile_height>(tiles.top, tiles.bottom, lamp.at.fine_y, lamp.radius),
   }
 }
 
+// Up to this radius, floats give exactly what `loss` does. The half keeps each quotient at least
+// 2^-33 from a whole number, and one that matters is out by less than 2^-35.
+const max_quick_radius = 1 << 16
+
 // The losses along one axis, for tiles of n pixels.
-fn losses<n>(from: Int, to: Int, position: Int, lamp: Lamp) -> List<[u16; n]> {
-  List.filled_by(to - from, index => {
-    var tile = [u16(0); n]
-    for k in 0..n {
-      tile[k] = loss(center_of((from + index) * n + k) - position, lamp.radius)
+simd fn losses<n>(from: Extent, to: Extent, position: Position, radius: Radius) -> List<[u16; n]> {
+  var tiles = List.filled(to - from, [u16(0); n])
+  (bias, scale) = (F64(radius * radius) - 0.5, 1.0 / F64(radius * radius))
+  for index, edit tile in tiles {
+    first = center_of((from + index) * n) - position
+    if radius > max_quick_radius {
+      for k in 0..n { tile[k] = loss(first + k * fine, radius) }
+      continue
     }
 
-    tile
-  })
+    for k in 0..n {
+      distance = F64(first) + F64(i32(k * fine))
+      tile[k] = u16(((distance * distance * 256.0 + bias) * scale).to_int_clamped(0, 0xffff))
+    }
+  }
+
+  tiles
 }
 
 // One lamp's light on one tile.
@@ -58,6 +70,12 @@ internal inline fn Glow.dab(self, column: Int, band: Int, color: Color) -> Dab? 
     row_losses: @row_losses[band - @area.tiles.top],
     color,
   }
+}
+
+internal inline fn Dab.prefetch(self) {
+  @patch.prefetch(0)
+  @column_losses.prefetch(0)
+  @row_losses.prefetch(0)
 }
 
 internal type Row = Int where 0 <= it < tile_height

@@ -44,11 +44,13 @@ internal fn Stacks.new(band: Rect, layers: [Layer], indexes: [u32]) -> Stacks {
 
   var tops = List.filled(band.width(), u32(0)), dabs = List<(Dab, u32)>()
   dabs.reserve(band.width() * min(indexes.size, 2))
+  for index in indexes { layers[index].glow.area.prefetch(band.top) }
   for index in indexes {
     layer = layers[index]
     tiles = layer.glow.area.tiles.overlap(band)
     for column in tiles.left..tiles.right {
       dab = layer.glow.dab(column, band.top, layer.color) else continue
+      dab.prefetch()
       dabs.push((dab, tops[column - band.left]))
       tops[column - band.left] = u32(dabs.size)
     }

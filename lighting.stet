@@ -3,8 +3,8 @@
 // A lamp isn't swept until a picture shows it or queries keep asking about it. Until then, a query
 // just follows the one ray to its pixel.
 import parallel
-import ./buffer { Extent, LightBuffer, Stroke, View }
-import ./geometry { Point, Wall, center_of, fine }
+import ./buffer { LightBuffer, Stroke, View }
+import ./geometry { Extent, Point, Wall, center_of, fine }
 import ./glow { Glow }
 import ./grid { Grid }
 import ./lamp as lamps { Color, Lamp, black, loss, strength }
@@ -140,22 +140,25 @@ internal fn Lighting.sweep(edit self, slots: [Slot]) {
   for batch in stale.chunks(batch_size) {
     var strokes = List<Stroke>()
     var results = parallel.map(batch, slot => @swept(slot))
-    for index, edit result in results {
-      swap(edit @glows[batch[index]], edit result.0)
-      @sources[batch[index]].is_swept = true
-      strokes.append(result.1.take())
+    for index, slot in batch {
+      @sources[slot].is_swept = true
+      (glow, differences) = results[index].take() else continue
+      @glows[slot] = glow
+      strokes.append(differences)
     }
 
     @buffer.paint(strokes)
   }
 }
 
-fn Lighting.swept(self, slot: Slot) -> (Glow, List<Stroke>) {
+// A lamp's new glow, and what the buffer needs. Returns none if it's settled, and sees what it did.
+fn Lighting.swept(self, slot: Slot) -> (Glow, List<Stroke>)? {
   lamp = @sources[slot].lamp
   area = visible_area(lamp, @walls.near(lamp.reach(), lamp.at), @buffer.width, @buffer.height)
   var strokes = List<Stroke>()
   if @sources[slot].stage is :settled {
     before = @glows[slot].area
+    if area == before { return none }
     strokes = [
       Stroke { glow: Glow(lamp, before.without(area)), color: lamp.color, action: :subtract },
       Stroke { glow: Glow(lamp, area.without(before)), color: lamp.color, action: :add },

@@ -1,6 +1,6 @@
 // The vector loops that multiply a scene by the light, a tile at a time.
 import hint
-import ./geometry { max_pixels }
+import ./geometry { Extent }
 import ./glow { Brush, Row }
 import ./lamp { Color }
 import ./layers { Stacks }
@@ -60,7 +60,7 @@ internal fn shade_band(
 }
 
 // Which of a tile's rows are in the scene, and how far apart they are there.
-data Rows { first: Row, last: Row, stride: Int where 0 <= it <= max_pixels }
+data Rows { first: Row, last: Row, stride: Extent }
 
 // The scene starts at the tile's first pixel. `coming` is only fetched, for a later call.
 simd fn shade_tile(

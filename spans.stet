@@ -68,10 +68,15 @@ internal simd fn Rows.mark(
     HalfPlane { x: -plane.x, y: -plane.y, limit: 1 - plane.limit }
   }
 
-  start = min(depth, other_depth)
-  room = left.limit - left.x * @x - left.y * (@y + start * fine)
-  var edge = Edge(room, -left.y * fine, left.x * fine)
-  outline.mark(@span(start).row, @side, (depth - other_depth).abs(), () => edge.next())
+  // On the first row, the edge is at room / left.x, rounded up. That's the quotient below, rounded
+  // down. Its dividend is exact, and the half keeps it at least 2^-27 from a whole number, while
+  // inside the world it's out by less than 2^-31.
+  room = (left.limit - left.x * @x - left.y * @y).ceil_div(fine)
+  step = -left.y * @side
+  (start, slope) = (F64(room + left.x - step * @first.row) - 0.5, F64(step))
+  scale = 1.0 / F64(left.x)
+  (near, far) = (@span(min(depth, other_depth)).row, @span(max(depth, other_depth) - 1).row)
+  outline.mark(min(near, far), max(near, far) + 1, row => (start + slope * row) * scale)
 }
 
 // Cuts from each span the pixels that are outside the half-plane. `spans` start at the first of

@@ -1,7 +1,7 @@
 // The spans that a lamp can see, kept as runs of bits and cut into tiles. In that form they're
 // filled, compared and painted without a branch for each span.
 import masks
-import ./geometry { Distance, center_of, fine, first_pixel_from }
+import ./geometry { Distance, Extent, center_of, fine, first_pixel_from, max_pixels }
 import ./lamp { Lamp }
 import ./rect { Rect, nowhere, tile_height, tile_width }
 
@@ -9,11 +9,12 @@ import ./rect { Rect, nowhere, tile_height, tile_width }
 internal type Patch = [u32; tile_height]
 
 const whole_row: u32 = 0xffff_ffff
+const dark_patch: Patch = [0; tile_height]
 
 // Tiles that are all dark or all lit share the first two patches.
 const dark_place: u32 = 0
 const lit_place: u32 = 1
-const shared_patches: [Patch; 2] = [[0; tile_height], [whole_row; tile_height]]
+const shared_patches: [Patch; 2] = [dark_patch, [whole_row; tile_height]]
 
 // `places` says which patch each tile has, in reading order. The spans aren't trimmed to the lamp's
 // circle, since its light is zero outside that anyway.
@@ -21,29 +22,25 @@ internal type Stencil { pub readonly tiles: Rect, places: List<u32>, patches: Li
 
 internal fn Stencil.empty() -> Stencil { Stencil { tiles: nowhere, places: [], patches: [] } }
 
-// Asks for each tile's patch in reading order.
-inline fn Stencil.of(tiles: Rect, patch_at: fn(Int, Int) -> Patch) -> Stencil {
-  var places = List.filled(tiles.area(), dark_place), patches = List<Patch>()
-  var count = shared_patches.size, next = 0, used = dark_place
-  patches.reserve(4 * (tiles.width() + tiles.height()))
-  patches.extend(shared_patches)
-  for band in tiles.top..tiles.bottom {
-    patches.grow_to(count + tiles.width(), shared_patches[0])
-    for column in tiles.left..tiles.right {
-      patch = patch_at(column, band)
-      has_light = masks.bitmask_x16(row => patch[row] != 0) != 0
-      has_shadow = masks.bitmask_x16(row => patch[row] != whole_row) != 0
-      place = u32(Int(has_light) * (lit_place + Int(has_shadow) * (count - lit_place)))
-      patches[count] = patch
-      places[next] = place
-      used |= place
-      count += Int(has_light & has_shadow)
-      next += 1
-    }
+// Takes a patch for each tile in reading order, and uses them as scratch space.
+inline fn Stencil.of(tiles: Rect, edit all: [Patch]) -> Stencil {
+  var places = List.filled(all.size, dark_place), count: Size = 0, used = dark_place
+  for index, edit place in places {
+    patch = copy all[index]
+    has_light = masks.bitmask_x16(row => patch[row] != 0) != 0
+    has_shadow = masks.bitmask_x16(row => patch[row] != whole_row) != 0
+    place = u32(Int(has_light) * (1 + Int(has_shadow) * (count + 1)))
+    all[count] = patch
+    used |= place
+    count += Int(has_light & has_shadow)
   }
 
   if used == dark_place { return Stencil.empty() }
-  Stencil { tiles, places, patches: copy patches[..count] }
+  var patches = List<Patch>()
+  patches.reserve_exact(shared_patches.size + count)
+  patches.extend(shared_patches)
+  patches.extend(all[..count])
+  Stencil { tiles, places, patches }
 }
 
 internal fn Stencil.is_empty(self) -> Bool { @places.is_empty() }
@@ -56,6 +53,10 @@ internal inline fn Stencil.patch(self, column: Int, band: Int) -> read Patch? {
   @patches[place]
 }
 
+internal inline fn Stencil.prefetch(self, band: Int) {
+  @places.prefetch((band - @tiles.top) * @tiles.width())
+}
+
 internal fn Stencil.has(self, x: Size, y: Size) -> Bool {
   @patch(x / tile_width, y / tile_height) is some(patch)
     and ((patch[y % tile_height] >> (x % tile_width)) & 1) != 0
@@ -63,17 +64,30 @@ internal fn Stencil.has(self, x: Size, y: Size) -> Bool {
 
 // The pixels that aren't in the other stencil.
 internal simd fn Stencil.without(self, other: Stencil) -> Stencil {
-  Stencil.of(@tiles, (column, band) => {
-    var rest = shared_patches[0]
-    if @patch(column, band) is some(patch) {
-      rest = patch
-      if other.patch(column, band) is some(taken) {
-        for row in 0..tile_height { rest[row] &= ~taken[row] }
-      }
+  var tiles = nowhere
+  for band in @tiles.top..@tiles.bottom {
+    for column in @tiles.left..@tiles.right {
+      rest = @patch_without(other, column, band)
+      if masks.bitmask_x16(row => rest[row] != 0) == 0 { continue }
+      tiles = tiles.around(Rect { left: column, top: band, right: column + 1, bottom: band + 1 })
     }
+  }
 
-    rest
-  })
+  var all = List<Patch>()
+  all.reserve(tiles.area())
+  for band in tiles.top..tiles.bottom {
+    for column in tiles.left..tiles.right { all.push(@patch_without(other, column, band)) }
+  }
+
+  Stencil.of(tiles, edit all)
+}
+
+inline fn Stencil.patch_without(self, other: Stencil, column: Int, band: Int) -> Patch {
+  var rest = dark_patch
+  patch = @patch(column, band) else return rest
+  taken = other.patch(column, band) else dark_patch
+  for row in 0..tile_height { rest[row] = patch[row] & ~taken[row] }
+  rest
 }
 
 // How many of the pixels are inside the lamp's circle.
@@ -116,80 +130,104 @@ inline fn count_in_room(patch: Patch, first: Distance, room: [Int; tile_height])
 // The ends of some spans, which can be marked in any order. Each mark flips the rest of its row, so
 // two spans that touch become one.
 //
-// `flips` has a word for each row of each tile, a column of tiles at a time. A mark only flips its
-// own word, and `fill` carries that on to the right. `marked` is around all the marks.
-internal type Outline { pub readonly pixels: Rect, tiles: Rect, marked: Rect, flips: List<u32> }
+// `flips` has a patch for each tile. A mark only flips bits in its own tile, and `fill` carries
+// that on to the right. `marked` is around all the tiles that have marks.
+internal type Outline { pub readonly pixels: Rect, tiles: Rect, marked: Rect, flips: List<Patch> }
 
 // The spans will be cut to these pixels.
 internal fn Outline.new(pixels: Rect) -> Outline {
   require not pixels.is_empty()
 
   tiles = Rect { ..pixels, right: pixels.right + 1 }.tiles()
-  marked = Rect { left: pixels.right, top: pixels.bottom, right: pixels.left, bottom: pixels.top }
-  Outline { pixels, tiles, marked, flips: List.filled(tiles.area() * tile_height, 0) }
+  Outline { pixels, tiles, marked: nowhere, flips: List.filled(tiles.area(), [0; tile_height]) }
 }
 
-// Marks `count` rows, going down from `row` if `step` is 1 and up if it's -1. On each, a span
-// starts or stops just left of the next column. Those columns have to be along a straight line.
-internal inline fn Outline.mark(
-  edit self,
-  row: Int,
-  step: Int,
-  count: Int,
-  next_column: fn() -> Int,
-) {
-  require count > 0
+// On each row from `top` to just above `bottom`, a span starts or stops left of the column
+// `column_at(row)`, rounded down. Those have to be along a straight line.
+internal inline fn Outline.mark(edit self, top: Extent, bottom: Extent, column_at: fn(F64) -> F64) {
+  require top < bottom
 
-  (left, right) = (@pixels.left, @pixels.right)
-  stride = u32(@tiles.height() * tile_height)
-  first = max(min(next_column(), right), left)
-  var at = row - @tiles.top * tile_height - @tiles.left * stride, x = u32(first)
-  edit flips = @flips[..]
-  for done in 1..=count {
-    flips[at + Int(x / tile_width) * stride] ^= whole_row <<% Int(x % tile_width)
-    if done == count { break }
-    at += step
-    x = u32(max(min(next_column(), right), left))
+  (left, right) = (i32(@pixels.left), i32(@pixels.right))
+  var tiles = Rect {
+    left: @tiles.right,
+    top: top / tile_height,
+    right: 0,
+    bottom: bottom.ceil_div(tile_height),
   }
 
-  last_row = row + step * (count - 1)
-  @marked = Rect {
-    left: min(@marked.left, min(first, x)),
-    top: min(@marked.top, min(row, last_row)),
-    right: max(@marked.right, max(first, x)),
-    bottom: max(@marked.bottom, max(row, last_row) + 1),
+  for band in tiles.top..tiles.bottom {
+    start = band * tile_height
+    var columns = [i32(0); tile_height], bits = dark_patch
+    for row in 0..tile_height {
+      column = column_at(F64(start) + row_numbers[row])
+      columns[row] = i32(column.to_int_clamped(0, max_pixels))
+    }
+
+    (first, last) = (max(top - start, 0), min(bottom - start, tile_height) - 1)
+    rows = (u32(2) << last) - (u32(1) << first)
+    for row in 0..tile_height {
+      columns[row] = max(min(columns[row], right), left)
+      from_column = whole_row <<% Int(columns[row] & (tile_width - 1))
+      bits[row] = if ((rows >> row) & 1) != 0 { from_column } else { 0 }
+    }
+
+    (a, b) = (Int(columns[first]) / tile_width, Int(columns[last]) / tile_width)
+    (tiles.left, tiles.right) = (min(tiles.left, min(a, b)), max(tiles.right, max(a, b) + 1))
+    for column in min(a, b)..max(a, b) + 1 {
+      edit flips = @flips[(band - @tiles.top) * @tiles.width() + column - @tiles.left]
+      edge = i32(column * tile_width)
+      for row in 0..tile_height {
+        flips[row] ^= if (columns[row] & -tile_width) == edge { bits[row] } else { 0 }
+      }
+    }
   }
+
+  @marked = @marked.around(tiles)
 }
+
+const row_numbers: [F64; tile_height] = [0, 1, 2, 3, 4, 5, 6, 7, 8, 9, 10, 11, 12, 13, 14, 15]
 
 // The pixels of one row, from column `from` up to but not including `to`.
-internal fn Outline.add_span(edit self, row: Int, from: Int, to: Int) {
-  if from >= to { return }
-  for column in [from, to] { @mark(row, 1, 1, () => column) }
+internal fn Outline.add_span(edit self, row: Extent, from: Int, to: Int) {
+  (left, right) = (max(from, @pixels.left), min(to, @pixels.right))
+  if left >= right { return }
+  start = (row / tile_height - @tiles.top) * @tiles.width() - @tiles.left
+  for x in [left, right] {
+    @flips[start + x / tile_width][row % tile_height] ^= whole_row <<% (x % tile_width)
+  }
+
+  @marked = @marked.around(Rect { left, top: row, right, bottom: row + 1 }.tiles())
 }
 
 // Fills the spans between the marks, and leaves out tiles that the lamp's circle doesn't reach.
-internal simd fn Outline.fill(self, lamp: Lamp) -> Stencil {
-  if @marked.is_empty() { return Stencil.empty() }
-  tiles = @marked.tiles()
-  var carry = shared_patches[0], from = 0, to = 0
-  Stencil.of(tiles, (column, band) => {
-    if column == tiles.left {
-      carry = shared_patches[0]
-      (from, to) = columns_near(lamp, band)
+internal simd fn Outline.fill(take self, lamp: Lamp) -> Stencil {
+  tiles = @marked.overlap(@pixels.tiles())
+  if tiles.is_empty() { return Stencil.empty() }
+
+  // The filled patches are packed at the start of the same list.
+  edit flips = @flips[..]
+  var count: Size = 0
+  for band in tiles.top..tiles.bottom {
+    start: Size = (band - @tiles.top) * @tiles.width() + tiles.left - @tiles.left
+    width: Extent = tiles.width()
+    var carry = dark_patch
+    for offset in 0..width {
+      var patch = copy flips[start + offset]
+      for row in 0..tile_height {
+        patch[row] ^= carry[row]
+        carry[row] = u32.wrap(i32.wrap(patch[row]) >> 31)
+      }
+
+      flips[count + offset] = patch
     }
 
-    start = ((column - @tiles.left) * @tiles.height() + band - @tiles.top) * tile_height
-    flips = @flips[start..start + tile_height]
-    kept = whole_row * u32(Int((from <= column) & (column < to)))
-    var patch = [u32(0); tile_height]
-    for row in 0..tile_height {
-      bits = flips[row] ^ carry[row]
-      carry[row] = u32.wrap(i32.wrap(bits) >> 31)
-      patch[row] = bits & kept
-    }
+    (from, to) = columns_near(lamp, band)
+    for offset in 0..min(from - tiles.left, width) { flips[count + offset] = dark_patch }
+    for offset in max(to - tiles.left, 0)..width { flips[count + offset] = dark_patch }
+    count += width
+  }
 
-    patch
-  })
+  Stencil.of(tiles, edit flips[..count])
 }
 
 // The columns of tiles in a band that the lamp's circle may reach.

@@ -14,8 +14,10 @@ fn any_outline(edit rng: random.Rng) -> (Outline, List<Bool>) {
     (step, count) = (if first < last { 1 } else { -1 }, (last - first).abs() + 1)
     for _ in 0..2 {
       (start, slope) = (rng.below(170), rng.below(7) - 3)
-      var column = start
-      outline.mark(window.top + first, step, count, () => replace(edit column, column + slope))
+      outline.mark(window.top + min(first, last), window.top + max(first, last) + 1, row => {
+        F64(start) + F64(slope * step) * (row - F64(window.top + first))
+      })
+
       for n in 0..count {
         for x in max(start + n * slope - window.left, 0)..window.width() {
           edit is_lit = lit[(first + n * step) * window.width() + x]

@@ -17,7 +17,7 @@ import ./lighting { Change, Lighting, Slot }
 import ./stencil { Stencil }
 
 pub type Color = lamps.Color
-pub type Extent = buffer.Extent
+pub type Extent = geometry.Extent
 pub type Lamp = lamps.Lamp
 pub type Light = light.Light
 pub type Point = geometry.Point
