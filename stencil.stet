@@ -29,7 +29,7 @@ inline fn Stencil.of(tiles: Rect, edit all: [Patch]) -> Stencil {
     patch = copy all[index]
     has_light = masks.bitmask_x16(row => patch[row] != 0) != 0
     has_shadow = masks.bitmask_x16(row => patch[row] != whole_row) != 0
-    place = u32(Int(has_light) * (1 + Int(has_shadow) * (count + 1)))
+    place = u32(Int(has_light) * (Int(lit_place) + Int(has_shadow) * (count + 1)))
     all[count] = patch
     used |= place
     count += Int(has_light & has_shadow)
@@ -130,8 +130,8 @@ inline fn count_in_room(patch: Patch, first: Distance, room: [Int; tile_height])
 // The ends of some spans, which can be marked in any order. Each mark flips the rest of its row, so
 // two spans that touch become one.
 //
-// `flips` has a patch for each tile. A mark only flips bits in its own tile, and `fill` carries
-// that on to the right. `marked` is around all the tiles that have marks.
+// `flips` has a patch for each tile, and a spare. A mark only flips bits in its own tile, and
+// `fill` carries that on to the right. `marked` is around all the tiles that have marks.
 internal type Outline { pub readonly pixels: Rect, tiles: Rect, marked: Rect, flips: List<Patch> }
 
 // The spans will be cut to these pixels.
@@ -139,7 +139,7 @@ internal fn Outline.new(pixels: Rect) -> Outline {
   require not pixels.is_empty()
 
   tiles = Rect { ..pixels, right: pixels.right + 1 }.tiles()
-  Outline { pixels, tiles, marked: nowhere, flips: List.filled(tiles.area(), [0; tile_height]) }
+  Outline { pixels, tiles, marked: nowhere, flips: List.filled(tiles.area() + 1, [0; tile_height]) }
 }
 
 // On each row from `top` to just above `bottom`, a span starts or stops left of the column
@@ -147,7 +147,7 @@ internal fn Outline.new(pixels: Rect) -> Outline {
 internal inline fn Outline.mark(edit self, top: Extent, bottom: Extent, column_at: fn(F64) -> F64) {
   require top < bottom
 
-  (left, right) = (i32(@pixels.left), i32(@pixels.right))
+  (left, right) = (u32(@pixels.left), u32(@pixels.right))
   var tiles = Rect {
     left: @tiles.right,
     top: top / tile_height,
@@ -155,12 +155,15 @@ internal inline fn Outline.mark(edit self, top: Extent, bottom: Extent, column_a
     bottom: bottom.ceil_div(tile_height),
   }
 
+  edit flips = @flips[..]
+  stride: Extent = @tiles.width()
+  var origin = (tiles.top - @tiles.top) * stride - @tiles.left
   for band in tiles.top..tiles.bottom {
     start = band * tile_height
-    var columns = [i32(0); tile_height], bits = dark_patch
+    var columns = [u32(0); tile_height], bits = dark_patch
     for row in 0..tile_height {
       column = column_at(F64(start) + row_numbers[row])
-      columns[row] = i32(column.to_int_clamped(0, max_pixels))
+      columns[row] = u32(column.to_int_clamped(0, max_pixels))
     }
 
     (first, last) = (max(top - start, 0), min(bottom - start, tile_height) - 1)
@@ -171,18 +174,24 @@ internal inline fn Outline.mark(edit self, top: Extent, bottom: Extent, column_a
       bits[row] = if ((rows >> row) & 1) != 0 { from_column } else { 0 }
     }
 
-    (a, b) = (Int(columns[first]) / tile_width, Int(columns[last]) / tile_width)
-    (tiles.left, tiles.right) = (min(tiles.left, min(a, b)), max(tiles.right, max(a, b) + 1))
-    for column in min(a, b)..max(a, b) + 1 {
-      edit flips = @flips[(band - @tiles.top) * @tiles.width() + column - @tiles.left]
-      edge = i32(column * tile_width)
-      for row in 0..tile_height {
-        flips[row] ^= if (columns[row] & -tile_width) == edge { bits[row] } else { 0 }
-      }
-    }
+    // A steep line crosses one tile or two. Always doing two saves a branch that can't be
+    // predicted.
+    (a, b) = (Int(columns[first] / tile_width), Int(columns[last] / tile_width))
+    (from, to) = (min(a, b), max(a, b) + 1)
+    for column in [from, from + 1] { flip(edit flips[origin + column], column, columns, bits) }
+    for column in from + 2..to { flip(edit flips[origin + column], column, columns, bits) }
+    (tiles.left, tiles.right) = (min(tiles.left, from), max(tiles.right, to))
+    origin += stride
   }
 
   @marked = @marked.around(tiles)
+}
+
+// Flips the bits of those rows whose marks are in this column of tiles.
+inline fn flip(edit patch: Patch, column: Int, marks: [u32; tile_height], bits: Patch) {
+  for row in 0..tile_height {
+    patch[row] ^= if marks[row] / tile_width == u32(column) { bits[row] } else { 0 }
+  }
 }
 
 const row_numbers: [F64; tile_height] = [0, 1, 2, 3, 4, 5, 6, 7, 8, 9, 10, 11, 12, 13, 14, 15]
