@@ -11,6 +11,7 @@ import ./lamp as lamps { Color, Lamp, black, loss, strength }
 import ./layers { Layer }
 import ./light { Light }
 import ./rect { Rect, tile_height, tile_width }
+import ./runs
 import ./stencil { Stencil }
 import ./sweep { visible_area }
 import ./wall_index { WallIndex }
@@ -68,8 +69,8 @@ internal fn Lighting.open(edit self, slot: Slot, at: Point) {
 
 // The lamps near either wall have to be told, by `change`.
 internal fn Lighting.replace_wall(edit self, before: Wall?, after: Wall?) {
-  if before is some(wall) { @walls.remove(wall) }
-  if after is some(wall) { @walls.add(wall) }
+  if before is some(wall) { runs.remove(edit @walls, wall) }
+  if after is some(wall) { runs.add(edit @walls, wall) }
 }
 
 // Visits each lamp that has some of the wall inside its radius, at least once.

@@ -57,6 +57,19 @@ internal fn WallIndex.near(self, reach: Distance, point: Point) -> List<Wall> {
   found
 }
 
+// Any wall that passes the test, of those whose bounds have the point.
+internal fn WallIndex.find_at(self, point: Point, fits: fn(Wall) -> Bool) -> Wall? {
+  var found: Wall? = none
+  @grid.each_cell(point.square(0), cell => {
+    for packed in cell.items {
+      wall = packed.wall()
+      if wall.bounds().has(point.fine_x, point.fine_y) and fits(wall) { found = wall }
+    }
+  })
+
+  found
+}
+
 // Whether any wall touches the line between two points.
 internal fn WallIndex.blocks(self, from: Point, to: Point) -> Bool {
   ray = Wall { from, to }

@@ -1,0 +1,67 @@
+// Levels are often built of short walls, end to end along a row or a column. Those cast the same
+// shadow as one long wall, which is less work for every sweep and ray, so the index is given runs.
+//
+// The runs cover each stretch of a line as many times as the walls do. So a wall can be cut out of
+// any run that covers it, whichever it was joined to.
+import ./geometry { Point, Wall, fine }
+import ./wall_index { WallIndex }
+
+// A run doesn't cross a multiple of this, so that it stays in the index's finest cells.
+const section = 256 * fine
+
+// The wall with its ends in reading order, or none if it can't be part of a run.
+fn as_run(wall: Wall) -> Wall? {
+  along = wall.to.seen_from(wall.from)
+  if (along.x == 0) == (along.y == 0) { return none }
+  run = if along.x + along.y > 0 { wall } else { Wall { from: wall.to, to: wall.from } }
+  start = if along.y == 0 { run.from.fine_x } else { run.from.fine_y }
+  if start.floor_mod(section) + (along.x + along.y).abs() > section { return none }
+  run
+}
+
+fn is_level(run: Wall) -> Bool { run.from.fine_y == run.to.fine_y }
+
+// For two points on the same row or column.
+fn is_before(a: Point, b: Point) -> Bool { a.fine_x + a.fine_y < b.fine_x + b.fine_y }
+
+// A run through the point that's in line with the given one, and passes the test.
+fn run_at(index: WallIndex, point: Point, line: Wall, fits: fn(Wall) -> Bool) -> Wall? {
+  index.find_at(
+    point,
+    wall => as_run(wall) == wall and is_level(wall) == is_level(line) and fits(wall),
+  )
+}
+
+internal fn add(edit index: WallIndex, wall: Wall) {
+  var run = as_run(wall) else return index.add(wall)
+  if run_at(index, run.from, run, other => can_join(other, run)) is some(before) {
+    index.remove(before)
+    run.from = before.from
+  }
+
+  if run_at(index, run.to, run, other => can_join(run, other)) is some(after) {
+    index.remove(after)
+    run.to = after.to
+  }
+
+  index.add(run)
+}
+
+fn can_join(first: Wall, second: Wall) -> Bool {
+  first.to == second.from and as_run(Wall { from: first.from, to: second.to }) is not none
+}
+
+internal fn remove(edit index: WallIndex, wall: Wall) {
+  var rest = as_run(wall) else return index.remove(wall)
+  loop {
+    run = run_at(index, rest.from, rest, other => other.to != rest.from) else {
+      panic("only a wall that was added is removed")
+    }
+
+    index.remove(run)
+    if is_before(run.from, rest.from) { index.add(Wall { from: run.from, to: rest.from }) }
+    if is_before(rest.to, run.to) { index.add(Wall { from: rest.to, to: run.to }) }
+    if not is_before(run.to, rest.to) { return }
+    rest.from = run.to
+  }
+}
