@@ -115,3 +115,10 @@ internal inline fn Grid.each_cell(self, bounds: Rect, visit: fn(Cell<T>)) {
     false
   })
 }
+
+internal inline fn Grid.prefetch(self, bounds: Rect) {
+  @each_cell(bounds, cell => {
+    cell.items.prefetch(0)
+    cell.items.prefetch(cell.items.size - 1)
+  })
+}

@@ -49,6 +49,12 @@ internal inline fn strength(column_loss: u16, row_loss: u16) -> u16 {
   high_half(left, left)
 }
 
+// The lamp's strength at a point that it can see.
+internal fn Lamp.share_at(self, point: Point) -> u16 {
+  offset = point.seen_from(@at)
+  strength(loss(offset.x, @radius), loss(offset.y, @radius))
+}
+
 // One channel of a lamp's color at that strength.
 internal inline fn faded(channel: u8, share: u16) -> u16 { high_half(share, scale_of(channel)) }
 

@@ -44,7 +44,11 @@ internal fn Stacks.new(band: Rect, layers: [Layer], indexes: [u32]) -> Stacks {
 
   var tops = List.filled(band.width(), u32(0)), dabs = List<(Dab, u32)>()
   dabs.reserve(band.width() * min(indexes.size, 2))
-  for index in indexes { layers[index].glow.area.prefetch(band.top) }
+  for index in indexes {
+    area = layers[index].glow.area
+    area.prefetch(area.tiles.left, band.top)
+  }
+
   for index in indexes {
     layer = layers[index]
     tiles = layer.glow.area.tiles.overlap(band)

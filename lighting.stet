@@ -7,10 +7,10 @@ import ./buffer { LightBuffer, Stroke, View }
 import ./geometry { Extent, Point, Wall, center_of, fine }
 import ./glow { Glow }
 import ./grid { Grid }
-import ./lamp as lamps { Color, Lamp, black, loss, strength }
+import ./lamp as lamps { Color, Lamp, black }
 import ./layers { Layer }
 import ./light { Light }
-import ./rect { Rect, tile_height, tile_width }
+import ./rect { Rect, nowhere, tile_height, tile_width }
 import ./runs
 import ./stencil { Stencil }
 import ./sweep { visible_area }
@@ -39,6 +39,9 @@ internal type Lighting {
   grid: Grid<Slot>,
   sources: List<Source> = [],
   glows: List<Glow> = [],
+  // These two are scratch space for a query.
+  swept_lamps: List<Slot> = [],
+  unswept_lamps: List<Slot> = [],
 }
 
 internal fn Lighting.new(width: Extent, height: Extent) -> Lighting {
@@ -176,26 +179,54 @@ internal fn Lighting.light_at(edit self, spot: Point) -> Light? {
   center = Point { fine_x: center_of(x), fine_y: center_of(y) }
   ambient = @buffer.ambient
   var light = Light { red: ambient.red, green: ambient.green, blue: ambient.blue }
-  var popular = List<Slot>()
-  @grid.each_cell(center.square(0), cell => {
-    for slot in cell.items {
-      edit source = @sources[slot]
-      (lamp, offset) = (source.lamp, center.seen_from(source.lamp.at))
-      if offset.dot(offset) >= lamp.reach() * lamp.reach() { continue }
-      if source.is_swept {
-        if not @glows[slot].area.has(x, y) { continue }
-      } else {
-        source.rays += 1
-        if source.rays == rays_for_a_sweep { popular.push(slot) }
-        if @walls.blocks(lamp.at, center) { continue }
-      }
+  @grid.prefetch(center.square(0))
+  @walls.prefetch(center.square(0))
+  (swept, unswept) = @list_lamps_on(center)
 
-      light.add(lamp.color, strength(loss(offset.x, lamp.radius), loss(offset.y, lamp.radius)))
-    }
-  })
+  // A query mostly waits for memory, so it asks for all that it can before it reads any.
+  for slot in @swept_lamps[..swept] { @glows[slot].area.prefetch(x / tile_width, y / tile_height) }
+  var rays = nowhere
+  for slot in @unswept_lamps[..unswept] {
+    rays = rays.around(Wall { from: @sources[slot].lamp.at, to: center }.bounds())
+  }
+
+  if unswept > 0 { @walls.prefetch(rays) }
+  for slot in @swept_lamps[..swept] {
+    lamp = @sources[slot].lamp
+    light.add(lamp.color, lamp.share_at(center) * u16(Int(@glows[slot].area.has(x, y))))
+  }
+
+  var popular = List<Slot>()
+  for slot in @unswept_lamps[..unswept] {
+    edit source = @sources[slot]
+    source.rays += 1
+    if source.rays == rays_for_a_sweep { popular.push(slot) }
+    lamp = source.lamp
+    if not @walls.blocks(lamp.at, center) { light.add(lamp.color, lamp.share_at(center)) }
+  }
 
   if not popular.is_empty() { @sweep(popular) }
   light
+}
+
+// Puts the lamps whose circles have the point at the start of `swept_lamps` and `unswept_lamps`,
+// and returns how many are in each. It counts where it might branch, since that can't be predicted.
+fn Lighting.list_lamps_on(edit self, point: Point) -> (Size, Size) {
+  var swept: Size = 0, unswept: Size = 0
+  @grid.each_cell(point.square(0), cell => {
+    @swept_lamps.grow_to(swept + cell.items.size, 0)
+    @unswept_lamps.grow_to(unswept + cell.items.size, 0)
+    for slot in cell.items {
+      source = @sources[slot]
+      offset = point.seen_from(source.lamp.at)
+      is_near = offset.dot(offset) < source.lamp.reach() * source.lamp.reach()
+      (@swept_lamps[swept], @unswept_lamps[unswept]) = (slot, slot)
+      swept += Int(is_near & source.is_swept)
+      unswept += Int(is_near & (not source.is_swept))
+    }
+  })
+
+  (swept, unswept)
 }
 
 internal fn Lighting.shade(edit self, edit scene: [u32], view: View) {
@@ -234,6 +265,7 @@ fn Lighting.lamps_near(self, tiles: Rect) -> List<Slot> {
   }
 
   var near = List<Slot>()
+  @grid.prefetch(diagonal.bounds())
   @grid.each_cell(diagonal.bounds(), cell => {
     for slot in cell.items {
       lamp = @sources[slot].lamp

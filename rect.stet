@@ -10,6 +10,9 @@ internal fn Rect.is_empty(self) -> Bool { @left >= @right or @top >= @bottom }
 
 internal fn Rect.has(self, x: Int, y: Int) -> Bool { @left <= x < @right and @top <= y < @bottom }
 
+// Where a place comes in reading order.
+internal fn Rect.index_of(self, x: Int, y: Int) -> Int { (y - @top) * @width() + x - @left }
+
 // The part that's in both. If there's none, its width or height may be negative.
 internal fn Rect.overlap(self, other: Rect) -> Rect {
   Rect {

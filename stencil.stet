@@ -48,18 +48,21 @@ internal fn Stencil.is_empty(self) -> Bool { @places.is_empty() }
 // A tile's patch, or none if it's dark.
 internal inline fn Stencil.patch(self, column: Int, band: Int) -> read Patch? {
   if not @tiles.has(column, band) { return none }
-  place = @places[(band - @tiles.top) * @tiles.width() + column - @tiles.left]
+  place = @places[@tiles.index_of(column, band)]
   if place == dark_place { return none }
   @patches[place]
 }
 
-internal inline fn Stencil.prefetch(self, band: Int) {
-  @places.prefetch((band - @tiles.top) * @tiles.width())
+internal inline fn Stencil.prefetch(self, column: Int, band: Int) {
+  @places.prefetch(@tiles.index_of(column, band))
 }
 
-internal fn Stencil.has(self, x: Size, y: Size) -> Bool {
-  @patch(x / tile_width, y / tile_height) is some(patch)
-    and ((patch[y % tile_height] >> (x % tile_width)) & 1) != 0
+// This doesn't branch on what it reads, so its caller needn't wait for that.
+internal inline fn Stencil.has(self, x: Size, y: Size) -> Bool {
+  (column, band) = (x / tile_width, y / tile_height)
+  if not @tiles.has(column, band) { return false }
+  patch = @patches[@places[@tiles.index_of(column, band)]]
+  ((patch[y % tile_height] >> (x % tile_width)) & 1) != 0
 }
 
 // The pixels that aren't in the other stencil.
@@ -157,7 +160,7 @@ internal inline fn Outline.mark(edit self, top: Extent, bottom: Extent, column_a
 
   edit flips = @flips[..]
   stride: Extent = @tiles.width()
-  var origin = (tiles.top - @tiles.top) * stride - @tiles.left
+  var origin = @tiles.index_of(0, tiles.top)
   for band in tiles.top..tiles.bottom {
     start = band * tile_height
     var columns = [u32(0); tile_height], bits = dark_patch
@@ -200,7 +203,7 @@ const row_numbers: [F64; tile_height] = [0, 1, 2, 3, 4, 5, 6, 7, 8, 9, 10, 11, 1
 internal fn Outline.add_span(edit self, row: Extent, from: Int, to: Int) {
   (left, right) = (max(from, @pixels.left), min(to, @pixels.right))
   if left >= right { return }
-  start = (row / tile_height - @tiles.top) * @tiles.width() - @tiles.left
+  start = @tiles.index_of(0, row / tile_height)
   for x in [left, right] {
     @flips[start + x / tile_width][row % tile_height] ^= whole_row <<% (x % tile_width)
   }
@@ -217,7 +220,7 @@ internal simd fn Outline.fill(take self, lamp: Lamp) -> Stencil {
   edit flips = @flips[..]
   var count: Size = 0
   for band in tiles.top..tiles.bottom {
-    start: Size = (band - @tiles.top) * @tiles.width() + tiles.left - @tiles.left
+    start: Size = @tiles.index_of(tiles.left, band)
     width: Extent = tiles.width()
     var carry = dark_patch
     for offset in 0..width {

@@ -1,6 +1,7 @@
 // Finds the walls near a lamp, or across a ray.
 import ./geometry { Distance, Point, Vector, Wall, fine, max_pixels }
 import ./grid { Grid }
+import ./rect { Rect }
 
 const finest_cell = 128
 
@@ -69,6 +70,8 @@ internal fn WallIndex.find_at(self, point: Point, fits: fn(Wall) -> Bool) -> Wal
 
   found
 }
+
+internal inline fn WallIndex.prefetch(self, bounds: Rect) { @grid.prefetch(bounds) }
 
 // Whether any wall touches the line between two points.
 internal fn WallIndex.blocks(self, from: Point, to: Point) -> Bool {
