@@ -3,7 +3,7 @@ import parallel
 import ./geometry { Extent }
 import ./glow { Glow }
 import ./lamp { Color, black }
-import ./layers { Bands, Layer, Stacks }
+import ./layers { Bands, Layer }
 import ./light { Light }
 import ./rect { Rect, nowhere, tile_height, tile_width }
 import ./shading { shade_band }
@@ -141,8 +141,8 @@ internal fn LightBuffer.shade(self, edit scene: [u32], view: View, layers: [Laye
     rows.map(row => (row - view.top) * view.width),
     (offset, edit strip) => {
       pixels = Rect { ..view.pixels(), top: rows[offset], bottom: rows[offset + 1] }
-      stacks = Stacks(pixels.tiles(), layers, bands.at(tiles.top + offset))
-      shade_band(edit strip, pixels, @bands[tiles.top + offset].tiles, stacks, @ambient)
+      band = tiles.top + offset
+      shade_band(edit strip, pixels, @bands[band].tiles, layers, bands.at(band), @ambient)
     },
   )
 }

@@ -3,7 +3,7 @@ import hint
 import ./geometry { Extent }
 import ./glow { Brush, Row }
 import ./lamp { Color }
-import ./layers { Stacks }
+import ./layers { Layer, Stacks }
 import ./light { RowLight }
 import ./rect { Rect, tile_height, tile_width }
 import ./tile { Digit, Tile, digit_light, prefetch_row }
@@ -11,12 +11,13 @@ import ./tile { Digit, Tile, digit_light, prefetch_row }
 // How many tiles ahead to ask for memory.
 const lookahead = 2
 
-// Shades some pixels of one band, by its tiles and the dabs on top of them.
+// Shades some pixels of one band, by its tiles with the layers at these indexes on top.
 internal fn shade_band(
   edit scene: [u32],
   pixels: Rect,
   tiles: [Tile],
-  stacks: Stacks,
+  layers: [Layer],
+  indexes: [u32],
   ambient: Color,
 ) {
   (columns, width) = (pixels.tiles(), pixels.width())
@@ -26,10 +27,18 @@ internal fn shade_band(
     stride: width,
   }
 
+  for n in 0..pixels.height() {
+    for at in 0..=lookahead * tile_width by tile_width / 2 { scene.prefetch(n * width + at) }
+  }
+
+  stacks = Stacks(columns, layers, indexes)
   var brushes = List<Brush>()
+  brushes.reserve(4)
   for column in columns.left..columns.right {
     stacks.load(column, edit brushes)
-    coming = tiles[min(column + lookahead, columns.right - 1)].low_digit()
+    ahead = tiles[min(column + lookahead, columns.right - 1)]
+    ahead.prefetch_high_digits()
+    coming = ahead.low_digit()
     start = column * tile_width - pixels.left
     (from, to) = (max(start, 0), min(start + tile_width, width))
     if to - from == tile_width {

@@ -95,6 +95,12 @@ internal inline fn prefetch_row(digit: Digit, row: Row) {
   digit.prefetch(start_of(row, 2))
 }
 
+internal inline fn Tile.prefetch_high_digits(self) {
+  for index in 1..@digits.size {
+    for at in 0..digit_size by 64 { @digits[index].prefetch(at) }
+  }
+}
+
 internal inline fn digit_light(digit: Digit, row: Row) -> RowLight {
   var light = RowLight.all(black)
   for channel in 0..3 {
