@@ -53,7 +53,7 @@ const levels = [
 
 const frames = 40
 
-// Prints the median time of a frame.
+// Prints the median time of a frame. Each ends with a picture, since that's when the work is done.
 fn time<E>(what: Str, frame: fn(Int) fails E) fails E {
   var times = List<Duration>()
   for index in 0..frames {
@@ -86,12 +86,14 @@ fn run(level: Level) {
     lamps.push((world.add_lamp(lamp), lamp))
   }
 
+  view = View { left: 0, top: 0, width: min(level.width, 1920), height: min(level.height, 1080) }
+  var scene = List.filled(view.width * view.height, u32(0xff_c0_c0_c0))
   time("every lamp moves", frame => {
     for (id, lamp) in lamps {
       world.set_lamp(id, Lamp { ..lamp, at: Point(lamp.at.x() + F64(frame) / 4.0, lamp.at.y()) })
     }
 
-    _ = world.update()
+    world.shade_view(edit scene, view)
   })
 
   time("every lamp flickers", frame => {
@@ -100,7 +102,7 @@ fn run(level: Level) {
       world.set_lamp(id, Lamp { ..lamp, color: Color(u8(200 + frame), 150, 80) })
     }
 
-    _ = world.update()
+    world.shade_view(edit scene, view)
   })
 
   time("ten doors swing", frame => {
@@ -108,12 +110,10 @@ fn run(level: Level) {
       world.set_wall(id, swung(door.from, 30.0, F64(frame) / 20.0))
     }
 
-    _ = world.update()
+    world.shade_view(edit scene, view)
   })
 
-  view = View { left: 0, top: 0, width: min(level.width, 1920), height: min(level.height, 1080) }
-  var scene = List.filled(view.width * view.height, u32(0xff_c0_c0_c0))
-  time("shade {view.width}x{view.height}", _ => world.shade_view(edit scene, view))
+  time("nothing changes", _ => world.shade_view(edit scene, view))
 }
 
 fn swung(hinge: Point, size: F64, angle: F64) -> Wall {
