@@ -38,14 +38,26 @@ internal fn LightBuffer.new(width: Extent, height: Extent) -> LightBuffer {
   LightBuffer { width, height, bands: List.filled(height.ceil_div(tile_height), Band {}) }
 }
 
-// The light on a pixel, or none if the buffer doesn't hold it.
-internal fn LightBuffer.pixel(self, x: Int, y: Int) -> Light? {
-  if not (0 <= x < @width and 0 <= y < @height) { return none }
-  band = @bands[y / tile_height]
-  if (try band.statuses.get(x / tile_width)) is :absent { return none }
-  band.tiles[x / tile_width].light(x % tile_width, y % tile_height, @ambient)
+internal fn LightBuffer.has_pixel(self, x: Int, y: Int) -> Bool {
+  0 <= x < @width
+    and 0 <= y < @height
+    and @bands[y / tile_height].statuses.get(x / tile_width) is some(status)
+    and status is not :absent
 }
 
+// The light on a pixel, or none if the buffer doesn't hold it.
+internal fn LightBuffer.pixel(self, x: Int, y: Int) -> Light? {
+  if not @has_pixel(x, y) { return none }
+  @bands[y / tile_height].tiles[x / tile_width].light(x % tile_width, y % tile_height, @ambient)
+}
+
+internal fn LightBuffer.holds(self, tiles: Rect) -> Bool {
+  tiles.overlap(@last_shown) == tiles or @bands[tiles.top..tiles.bottom].all(band => {
+    not band.statuses.is_empty() and not band.statuses[tiles.left..tiles.right].has(:absent)
+  })
+}
+
+// This is false only if it holds none of the tiles.
 internal fn LightBuffer.may_hold(self, tiles: Rect) -> Bool { not @held.overlap(tiles).is_empty() }
 
 // Tiles that aren't shown are dropped once the pictures add up to this many times what's held, or

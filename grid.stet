@@ -3,7 +3,7 @@
 // It's a stack of levels, each with cells twice as wide as the last. An item is filed under every
 // cell that its bounds touch, in the finest level where that's only a few. Bounds are in fine
 // units.
-import ./geometry { fine }
+import ./geometry { Point, fine }
 import ./rect { Rect }
 
 // An item can be this many cells long.
@@ -121,4 +121,11 @@ internal inline fn Grid.prefetch(self, bounds: Rect) {
     cell.items.prefetch(0)
     cell.items.prefetch(cell.items.size - 1)
   })
+}
+
+// How many items a search at this point would look at.
+internal inline fn Grid.count_at(self, point: Point) -> Int {
+  var count = 0
+  @each_cell(point.square(0), cell => { count += cell.items.size })
+  count
 }

@@ -21,6 +21,11 @@ internal fn Lamp.reach(self) -> Distance { @radius * fine }
 
 internal fn Lamp.bounds(self) -> Rect { @at.square(@reach()) }
 
+internal inline fn Lamp.reaches(self, point: Point) -> Bool {
+  offset = point.seen_from(@at)
+  offset.dot(offset) < @reach() * @reach()
+}
+
 internal fn Lamp.has_same_circle(self, other: Lamp) -> Bool {
   @at == other.at and @radius == other.radius
 }

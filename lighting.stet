@@ -25,20 +25,36 @@ internal type Slot = u32
 type Stage = changed | shown | settled
 
 // Unless `is_swept`, a lamp's glow is out of date, and `rays` counts the queries since it wasn't.
-type Source { lamp: Lamp, stage: Stage = :changed, is_swept: Bool = false, rays: u8 = 0 }
+type Source {
+  lamp: Lamp,
+  stage: Stage = :changed,
+  is_swept: Bool = false,
+  rays: u8 = 0,
+  is_listed: Bool = false,
+}
+
+// Whether the buffer has all that this lamp gives, and nothing else.
+fn Source.is_at_rest(self) -> Bool { @lamp.radius == 0 or (@stage is :settled and @is_swept) }
 
 // About this many rays cost as much as a sweep.
 const rays_for_a_sweep = 48
 
+// Among this many lamps, it pays to paint a tile just for queries, once in so many of them.
+const crowd = 64
+const queries_for_a_tile = 8
+
 const finest_cell = 32
 
-// `grid` has the lamps whose radius isn't 0.
+// `grid` has the lamps whose radius isn't 0. `restless` has those with `is_listed`, which include
+// all that aren't at rest.
 internal type Lighting {
   pub readonly buffer: LightBuffer,
   walls: WallIndex,
   grid: Grid<Slot>,
   sources: List<Source> = [],
   glows: List<Glow> = [],
+  restless: List<Slot> = [],
+  crowded_queries: Int = 0,
   // These two are scratch space for a query.
   swept_lamps: List<Slot> = [],
   unswept_lamps: List<Slot> = [],
@@ -67,7 +83,7 @@ internal fn Lighting.open(edit self, slot: Slot, at: Point) {
   source = Source { lamp: Lamp { at, radius: 0, color: black } }
   @sources.grow_to(Int(slot) + 1, source)
   @glows.grow_to(Int(slot) + 1, Glow.dark())
-  @sources[slot] = source
+  @sources[slot] = Source { ..source, is_listed: @sources[slot].is_listed }
 }
 
 // The lamps near either wall have to be told, by `change`.
@@ -109,6 +125,7 @@ internal fn Lighting.change(edit self, changes: [Change]) {
     }
 
     source.lamp = change.lamp
+    if not replace(edit source.is_listed, true) { @restless.push(change.slot) }
   }
 
   @buffer.paint(erasures)
@@ -177,6 +194,33 @@ internal fn Lighting.light_at(edit self, spot: Point) -> Light? {
   (x, y) = (spot.fine_x.floor_div(fine), spot.fine_y.floor_div(fine))
   if not (0 <= x < @buffer.width and 0 <= y < @buffer.height) { return none }
   center = Point { fine_x: center_of(x), fine_y: center_of(y) }
+  count = @grid.count_at(center)
+  if @restless.size < count and @buffer.has_pixel(x, y) { return @light_from_buffer(x, y, center) }
+  if count >= crowd and not @buffer.has_pixel(x, y) {
+    @crowded_queries += 1
+    if @crowded_queries % queries_for_a_tile == 0 {
+      _ = @prepare(Rect { left: x, top: y, right: x + 1, bottom: y + 1 }.tiles())
+    }
+  }
+
+  @light_from_lamps(x, y, center)
+}
+
+fn Lighting.light_from_buffer(edit self, x: Size, y: Size, center: Point) -> Light {
+  near = @restless.filter(slot => @sources[slot].lamp.reaches(center))
+  if not near.is_empty() { @sweep(near) }
+  var light = @buffer.pixel(x, y) else panic("sweeping drops no tiles")
+  for slot in near {
+    source = @sources[slot]
+    if source.stage is not :settled and @glows[slot].area.has(x, y) {
+      light.add(source.lamp.color, source.lamp.share_at(center))
+    }
+  }
+
+  light
+}
+
+fn Lighting.light_from_lamps(edit self, x: Size, y: Size, center: Point) -> Light {
   ambient = @buffer.ambient
   var light = Light { red: ambient.red, green: ambient.green, blue: ambient.blue }
   @grid.prefetch(center.square(0))
@@ -218,8 +262,7 @@ fn Lighting.list_lamps_on(edit self, point: Point) -> (Size, Size) {
     @unswept_lamps.grow_to(unswept + cell.items.size, 0)
     for slot in cell.items {
       source = @sources[slot]
-      offset = point.seen_from(source.lamp.at)
-      is_near = offset.dot(offset) < source.lamp.reach() * source.lamp.reach()
+      is_near = source.lamp.reaches(point)
       (@swept_lamps[swept], @unswept_lamps[unswept]) = (slot, slot)
       swept += Int(is_near & source.is_swept)
       unswept += Int(is_near & (not source.is_swept))
@@ -231,49 +274,89 @@ fn Lighting.list_lamps_on(edit self, point: Point) -> (Size, Size) {
 
 internal fn Lighting.shade(edit self, edit scene: [u32], view: View) {
   if scene.is_empty() { return }
-  tiles = view.pixels().tiles()
-  near = @lamps_near(tiles)
-  @sweep(near)
+  on_top = @prepare(view.pixels().tiles())
+  @buffer.shade(edit scene, view, layers_of(on_top, @sources, @glows))
+}
 
-  var settling = List<Stroke>(), settled = List<Layer>(), on_top = List<Layer>()
+// Has the buffer hold these tiles, up to date. Returns the lamps that go on top of it there.
+fn Lighting.prepare(edit self, tiles: Rect) -> List<Slot> {
+  near = @restless_near(tiles)
+  @sweep(near)
+  var settling = List<Stroke>(), on_top = List<Slot>()
   for slot in near {
     edit source = @sources[slot]
-    layer = Layer { glow: @glows[slot], color: source.lamp.color }
     match source.stage {
-      :changed => on_top.push(layer)
-      :shown => {
-        settling.push(Stroke { glow: layer.glow, color: layer.color, action: :add })
-        settled.push(layer)
+      :changed => {
+        on_top.push(slot)
+        source.stage = :shown
       }
-      :settled => settled.push(layer)
+      :shown => {
+        settling.push(Stroke { glow: @glows[slot], color: source.lamp.color, action: :add })
+        source.stage = :settled
+      }
+      :settled => {}
     }
-
-    source.stage = if source.stage is :changed { :shown } else { :settled }
   }
 
   @buffer.paint(settling)
-  @buffer.show(tiles, settled)
-  @buffer.shade(edit scene, view, on_top)
+  if on_top.size < near.size or @restless.size <= tiles.area() { @unlist_resting() }
+  var settled = if @buffer.holds(tiles) { List<Slot>() } else { @lamps_near(tiles) }
+  settled.retain(slot => @sources[slot].stage is :settled)
+  @buffer.show(tiles, layers_of(settled, @sources, @glows))
+  on_top
+}
+
+fn layers_of(slots: [Slot], sources: [Source], glows: [Glow]) -> List<Layer> {
+  from glows
+
+  var layers = List<Layer>()
+  for slot in slots {
+    layers.push(Layer { glow: glows[slot], color: sources[slot].lamp.color })
+  }
+
+  layers
+}
+
+fn Lighting.unlist_resting(edit self) {
+  @restless.retain(slot => {
+    edit source = @sources[slot]
+    source.is_listed = not source.is_at_rest()
+    source.is_listed
+  })
+}
+
+// The listed lamps whose circles may reach these tiles. A short list is quicker than the grid.
+fn Lighting.restless_near(self, tiles: Rect) -> List<Slot> {
+  if @restless.size > tiles.area() {
+    return @lamps_near(tiles).filter(slot => @sources[slot].is_listed)
+  }
+
+  @restless.filter(slot => may_reach(@sources[slot].lamp, diagonal_of(tiles)))
 }
 
 // The lamps whose circles may reach these tiles.
 fn Lighting.lamps_near(self, tiles: Rect) -> List<Slot> {
-  (right, bottom) = (tiles.right * tile_width, tiles.bottom * tile_height)
-  diagonal = Wall {
-    from: Point { fine_x: tiles.left * tile_width * fine, fine_y: tiles.top * tile_height * fine },
-    to: Point { fine_x: right * fine, fine_y: bottom * fine },
-  }
-
   var near = List<Slot>()
+  diagonal = diagonal_of(tiles)
   @grid.prefetch(diagonal.bounds())
   @grid.each_cell(diagonal.bounds(), cell => {
     for slot in cell.items {
       lamp = @sources[slot].lamp
-      if cell.owns(lamp.bounds()) and diagonal.has_bounds_within(lamp.reach(), lamp.at) {
-        near.push(slot)
-      }
+      if cell.owns(lamp.bounds()) and may_reach(lamp, diagonal) { near.push(slot) }
     }
   })
 
   near
+}
+
+fn may_reach(lamp: Lamp, diagonal: Wall) -> Bool {
+  diagonal.has_bounds_within(lamp.reach(), lamp.at)
+}
+
+fn diagonal_of(tiles: Rect) -> Wall {
+  (across, down) = (tile_width * fine, tile_height * fine)
+  Wall {
+    from: Point { fine_x: tiles.left * across, fine_y: tiles.top * down },
+    to: Point { fine_x: tiles.right * across, fine_y: tiles.bottom * down },
+  }
 }

@@ -1,0 +1,148 @@
+import random
+import ./model
+
+const width = 100
+const height = 50
+const whole = View { left: 0, top: 0, width, height }
+const torch = Lamp { at: Point(10, 8), radius: 12, color: Color(255, 180, 90) }
+
+fn Lighting.put(edit self, slot: Slot, lamp: Lamp) {
+  if slot >= @sources.size { @open(slot, lamp.at) }
+  @change([Change { slot, lamp, has_new_walls: false }])
+}
+
+fn Lighting.move_wall(edit self, before: Wall?, after: Wall) {
+  var near = Set<Slot>()
+  for wall in [before else after, after] {
+    @each_lamp_near(wall, slot => { _ = near.add(slot) })
+  }
+
+  @replace_wall(before, after)
+  @change(near.keys().map(slot => Change { slot, lamp: @lamp(slot), has_new_walls: true }))
+}
+
+fn Lighting.picture(edit self, view: View) -> List<u32> {
+  var scene = List.filled(view.width * view.height, u32(0x80_01_40_ff))
+  @shade(edit scene, view)
+  scene
+}
+
+test "only the lamps that a change affects are swept or painted again" {
+  var lighting = Lighting(width, height)
+  for slot, x in [10.0, 50.0, 90.0] { lighting.put(u32(slot), Lamp { ..torch, at: Point(x, 8) }) }
+  for _ in 0..2 { _ = lighting.picture(whole) }
+  expect lighting.restless.is_empty()
+
+  lighting.put(0, Lamp { ..torch, color: Color(9, 9, 9) })
+  lighting.move_wall(none, Wall { from: Point(55, 0), to: Point(56, 9) })
+  expect lighting.sources.map(source => (source.stage, source.is_swept))
+    == [(:changed, true), (:settled, false), (:settled, true)]
+  expect lighting.prepare(whole.pixels().tiles()) == [0]
+  expect lighting.prepare(whole.pixels().tiles()).is_empty() and lighting.restless.is_empty()
+}
+
+test "a lamp that's out of view is only swept once queries keep asking about it" {
+  var lighting = Lighting(width, height)
+  lighting.put(0, torch)
+  _ = lighting.picture(View { left: 70, top: 0, width: 9, height: 9 })
+  for count in 0..rays_for_a_sweep + 2 {
+    expect lighting.sources[0].is_swept == (count >= rays_for_a_sweep)
+    expect lighting.light_at(model.center(9, 9)) == model.light([torch], [], black, 9, 9)
+  }
+}
+
+test "queries among a crowd of lamps come to read the buffer, and still see each change" {
+  var lighting = Lighting(width, height)
+  var lamps = List.filled_by(crowd + 6, n => Lamp { ..torch, at: Point(F64(n), 9), radius: 99 })
+  for slot, lamp in lamps { lighting.put(u32(slot), lamp) }
+  var walls = List<Wall>()
+  for count in 0..60 {
+    if count == 40 {
+      expect lighting.restless.is_empty() and lighting.buffer.has_pixel(0, 0)
+      lamps[3].at = Point(30, 3)
+      lighting.put(3, lamps[3])
+    }
+
+    if count == 50 {
+      walls.push(Wall { from: Point(20.5, 0), to: Point(21, 30) })
+      lighting.move_wall(none, walls[0])
+    }
+
+    x = count % 3 * 32 + count / 3
+    expect lighting.light_at(model.center(x, 5)) == model.light(lamps, walls, black, x, 5)
+  }
+}
+
+test "lamps that change while their tiles are dropped are right when the camera comes back" {
+  var lighting = Lighting(2200, 1100), fresh = Lighting(width, height)
+  lighting.put(0, torch)
+  lighting.put(1, torch)
+  for _ in 0..2 { _ = lighting.picture(whole) }
+  for _ in 0..16 {
+    _ = lighting.prepare(Rect { left: 5, top: 0, right: 68, bottom: 68 })
+  }
+
+  expect not lighting.buffer.has_pixel(10, 8)
+
+  (wall, moved) =
+    (Wall { from: Point(12, 2), to: Point(14, 9) }, Lamp { ..torch, at: Point(20, 9) })
+  lighting.put(1, moved)
+  lighting.move_wall(none, wall)
+  fresh.move_wall(none, wall)
+  for slot, lamp in [torch, moved] { fresh.put(u32(slot), lamp) }
+  for _ in 0..2 { expect lighting.picture(whole) == fresh.picture(whole) }
+}
+
+test "as a camera roams a changing level, pictures and queries are the plain version's" (
+  seed: u64,
+) {
+  var rng = random.new(seed), lighting = Lighting(width, width)
+  var lamps = List.filled_by(5, _ => model.any_lamp(edit rng, :halves, width))
+  var walls = List.filled_by(5, _ => model.any_wall(edit rng, :halves, width))
+  for slot, edit lamp in lamps {
+    lamp.radius /= 3
+    lighting.put(u32(slot), lamp)
+  }
+
+  for wall in walls { lighting.move_wall(none, wall) }
+  for _ in 0..12 {
+    (index, other) = (rng.below(5), model.any_lamp(edit rng, :halves, width))
+    match rng.below(4) {
+      0 => lamps[index].at = other.at
+      1 => lamps[index].color = other.color
+      2 => {
+        wall = model.any_wall(edit rng, :halves, width)
+        lighting.move_wall(replace(edit walls[index], wall), wall)
+      }
+      else => {}
+    }
+
+    lighting.put(u32(index), lamps[index])
+    (left, top) = (rng.below(width), rng.below(width - 20))
+    view = View { left, top, width: 1 + rng.below(width - left), height: 1 + rng.below(20) }
+    (x, y) = (rng.below(width), rng.below(width))
+    expect lighting.light_at(model.center(x, y)) == model.light(lamps, walls, black, x, y)
+
+    scene = lighting.picture(view)
+    for _ in 0..20 {
+      at = rng.below(scene.size)
+      (column, row) = (left + at % view.width, top + at / view.width)
+      light = model.light(lamps, walls, black, column, row)
+      expect scene[at] == model.shaded(0x80_01_40_ff, light)
+      expect lighting.light_at(model.center(column, row)) == light
+    }
+  }
+}
+
+test "light far past white is shaded alike on top of the buffer and in it" {
+  var lighting = Lighting(20, 16)
+  lamps = List.filled(each(2, 40, 300), Lamp { ..torch, color: Color(255, 9, 1) })
+  for slot, lamp in lamps { lighting.put(u32(slot), lamp) }
+  expected = List.filled_by(20, x => {
+    u32(model.shaded(0x80_01_40_ff, model.light(lamps, [], black, x, 8)))
+  })
+
+  for _ in 0..2 {
+    expect lighting.picture(View { left: 0, top: 8, width: 20, height: 1 }) == expected
+  }
+}
