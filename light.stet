@@ -40,7 +40,7 @@ inline fn multiplied(channel: u32, light: u32) -> u32 {
 inline fn multiplied_narrow(channel: u16, light: u16) -> u16 {
   require channel <= 255
 
-  tested claim result == min((2 * channel * light + 255) / 510, 255)
+  claim result == min((2 * channel * light + 255) / 510, 255)
 
   product = if high_half(channel, light) == 0 { channel *% light } else { 0xffff }
   min(high_half(product.saturating_add(128), 257), 255)

@@ -1,3 +1,4 @@
+import random
 import ./geometry { Point }
 import ./lamp { black }
 
@@ -44,5 +45,32 @@ test "an edge steps to what dividing would give" (start: i32, step: i32, divisor
   var edge = Edge(start, step, Int(divisor) + 1)
   for n in 0..50 {
     expect edge.next() == (n * step + start).ceil_div(Int(divisor) + 1)
+  }
+}
+
+// The edge passes through a pixel's center, or misses it by the least that it can.
+test "marking an edge with floats agrees with clipping, at the world's far corner" (seed: u64) {
+  var rng = random.new(seed)
+  (far, side) = (1 << 20, each(-1, 1))
+  corner = Rect { left: far - 100, top: far - 40, right: far, bottom: far }
+  x = rng.below(1 << 25) - (1 << 24)
+  at = Point { fine_x: x, fine_y: if side < 0 { 1 << 24 } else { -rng.below(1 << 24) } }
+  rows = Rows(Lamp { at, radius: far, color: black }, side, corner)
+
+  across = (1 + rng.below(1 << rng.below(26))) * each(-1, 1)
+  down = (rng.below(1 << rng.below(26))) * each(-1, 1)
+  limit =
+    across * (rows.x + (far - 1 - rng.below(100)) * fine) + down * (rows.y + rng.below(40) * fine)
+  plane = HalfPlane { x: across, y: down, limit: limit + rng.below(2) }
+  var marked = Outline(corner), spans = rows.spans()
+  rows.mark(edit marked, plane, 0, rows.count)
+  marked.mark(corner.top, corner.bottom, _ => if across > 0 { 0.0 } else { F64(far) })
+  rows.clip(edit spans, plane)
+
+  area = marked.fill(Lamp { at: Point(F64(far), F64(far)), radius: 999, color: black })
+  for span in spans {
+    for column in corner.left..corner.right {
+      expect area.has(column, span.row) == (span.from <= column < span.to)
+    }
   }
 }
