@@ -69,10 +69,14 @@ const large_screen = 4096
 internal fn LightBuffer.show(edit self, tiles: Rect, layers: [Layer]) {
   require not tiles.is_empty()
 
-  if @shown_count >= patience * max(@held_count, large_screen) { @tidy() }
+  if tiles.overlap(@last_shown) != tiles { @take_in(tiles, layers) }
   @shown_count += tiles.area()
-  if tiles.overlap(@last_shown) == tiles { return }
 
+  // This has to come last. A caller that found its tiles held gives no layers to repaint them with.
+  if @shown_count >= patience * max(@held_count, large_screen) { @tidy() }
+}
+
+fn LightBuffer.take_in(edit self, tiles: Rect, layers: [Layer]) {
   columns = @width.ceil_div(tile_width)
   edit shown = @bands[tiles.top..tiles.bottom]
   var added = 0

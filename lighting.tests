@@ -146,3 +146,18 @@ test "light far past white is shaded alike on top of the buffer and in it" {
     expect lighting.picture(View { left: 0, top: 8, width: 20, height: 1 }) == expected
   }
 }
+
+test "a camera that comes back just as its tiles are due to be dropped still has their light" {
+  for frames_away in 0..2 * 8 {
+    var lighting = Lighting(2200, 1100)
+    lighting.put(0, torch)
+    home = Rect { left: 0, top: 0, right: 1, bottom: 1 }
+    for _ in 0..2 { _ = lighting.prepare(home) }
+    for _ in 0..frames_away {
+      _ = lighting.prepare(Rect { left: 5, top: 0, right: 68, bottom: 68 })
+    }
+
+    _ = lighting.prepare(home)
+    expect lighting.buffer.pixel(10, 8) == model.light([torch], [], black, 10, 8)
+  }
+}
