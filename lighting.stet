@@ -278,6 +278,9 @@ internal fn Lighting.shade(edit self, edit scene: [u32], view: View) {
   @buffer.shade(edit scene, view, layers_of(on_top, @sources, @glows))
 }
 
+// Each lamp on top of a picture takes scratch space, so any more than this are settled at once.
+const most_on_top = 8192
+
 // Has the buffer hold these tiles, up to date. Returns the lamps that go on top of it there.
 fn Lighting.prepare(edit self, tiles: Rect) -> List<Slot> {
   near = @restless_near(tiles)
@@ -285,16 +288,13 @@ fn Lighting.prepare(edit self, tiles: Rect) -> List<Slot> {
   var settling = List<Stroke>(), on_top = List<Slot>()
   for slot in near {
     edit source = @sources[slot]
-    match source.stage {
-      :changed => {
-        on_top.push(slot)
-        source.stage = :shown
-      }
-      :shown => {
-        settling.push(Stroke { glow: @glows[slot], color: source.lamp.color, action: :add })
-        source.stage = :settled
-      }
-      :settled => {}
+    if source.stage is :changed and on_top.size < most_on_top {
+      on_top.push(slot)
+      source.stage = :shown
+    } else if source.stage is not :settled {
+      settling.push(Stroke { glow: @glows[slot], color: source.lamp.color, action: :add })
+      source.stage = :settled
+      if settling.size == batch_size { @buffer.paint(settling.take()) }
     }
   }
 

@@ -161,3 +161,13 @@ test "a camera that comes back just as its tiles are due to be dropped still has
     expect lighting.buffer.pixel(10, 8) == model.light([torch], [], black, 10, 8)
   }
 }
+
+test "lamps that don't fit on top of a picture are still in it" {
+  var lighting = Lighting(1, 1)
+  spark = Lamp { at: Point(0.5, 0.5), radius: 1, color: black }
+  for slot in 0..most_on_top + batch_size + 100 {
+    lighting.put(u32(slot), Lamp { ..spark, color: Color(0, 0, u8(Int(slot % 100 == 0))) })
+  }
+
+  expect lighting.picture(View { left: 0, top: 0, width: 1, height: 1 }) == [0x80_00_00_00 + 89]
+}
