@@ -1,5 +1,4 @@
 // The vector loops that multiply a scene by the light, a tile at a time.
-import hint
 import ./geometry { Extent }
 import ./glow { Brush, Row }
 import ./lamp { Color }
@@ -80,7 +79,6 @@ simd fn shade_tile(
   brushes: [Brush],
   ambient: Color,
 ) {
-  hint.no_inline()
   base = RowLight.all(ambient)
   digit = tile.low_digit()
   if tile.is_bright() {
