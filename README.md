@@ -1,5 +1,5 @@
 # torchlight
-Torches, swinging doors and dark corners for a flat game world, with no graphics card. You give it walls and colored lamps. It sweeps around each lamp to find what the lamp can reach, fills that into an integer light buffer, and multiplies your scene by the result. It keeps each lamp's work, so a frame only pays for what changed.
+Torches, swinging doors and dark corners for a flat game world, with no graphics card. You give it walls and colored lamps. It sweeps around each lamp to find what the lamp can reach, fills that into an integer light buffer, and multiplies your scene by the result. It keeps each lamp's work, so a frame only pays for what changed, and only where the game looks.
 
 ## Start here
 In your program's folder, add the package with `stet add PATH/TO/THIS/FOLDER games/torchlight`.
@@ -33,7 +33,7 @@ demo/main.stet is a longer example, in which a door swings open on a hiding thie
 ## A World's calls
 | Call | What it does |
 |-|-|
-| `World(width, height)` | Makes a dark world. Its buffer takes 12 bytes for each pixel. |
+| `World(width, height)` | Makes a dark world. Its buffer only covers what you've shaded lately, usually at 3 bytes a pixel. |
 | `add_lamp(lamp)`, `add_wall(wall)` | Returns an id, which is never used again. |
 | `set_lamp(id, lamp)`, `set_wall(id, wall)` | Moves or changes one. It fails with `Missing` if that was removed. |
 | `lamp(id)`, `wall(id)`, `remove_lamp(id)`, `remove_wall(id)` | Returns it, or none if it was already removed. |
@@ -41,7 +41,7 @@ demo/main.stet is a longer example, in which a door swings open on a hiding thie
 | `light_at(point)` | Returns the `red`, `green` and `blue` light on that point's pixel, or none outside the world. Its `brightness()` is one number, for stealth. |
 | `shade(edit scene)` | Multiplies 0xAARRGGBB pixels by the light, in place. Alpha is left alone. |
 | `shade_view(edit scene, view)` | The same for a scrolling camera. The `View` has to be inside the world. |
-| `update()` | Redraws now, and returns counts of the work. You needn't call it, since `light_at` and `shade` do. That's why they take the world by `edit`. |
+| `update()` | Counts the lamps and pixels that have changed since the light was last asked for, all over the world. Only call it for the counts, since it has to sweep lamps that are out of view. `light_at` and `shade` are always up to date, which is why they take the world by `edit`. |
 
 ## How the light behaves
 - **Positions** are in pixels, and are rounded to a sixteenth. Pixel (3, 5) has its center at (3.5, 5.5). Lamps and walls may be outside the world.
@@ -53,29 +53,51 @@ demo/main.stet is a longer example, in which a door swings open on a hiding thie
 - **Limits.** A coordinate, a radius, a width or a height can be up to 1,048,576 pixels, and a world can have 16,777,216 lamps.
 
 ## Speed
-These are milliseconds for a frame, on one core of an AMD EPYC with AVX-512, among randomly placed walls. To time your own machine, run `stet build bench/main.stet -o tmp/bench && tmp/bench`.
+These times are from four shared cores of an Intel Xeon with AVX-512, and vary by a quarter from run to run. To time your own machine, build one of the programs in bench/:
 
-| World | Walls | Lamps | Every lamp moves | Every lamp flickers | Ten doors swing | Shading |
+    stet build bench/stealth.stet -o tmp/stealth && tmp/stealth
+
+**bench/stealth.stet** plays a level of 4096 x 4096 pixels with about 8,000 walls. In each frame 64 lanterns move, 32 doors swing, 256 of 512 torches flicker, and the game makes 200 queries and shades a scrolling 1920 x 1080 view. The package takes about 0.7 ms a frame, or 1.5 to 2 ms on one core. Calling `update` adds about 1 ms. The whole program peaks at 27 MB, of which 8 MB is its own scene.
+
+**bench/main.stet** has randomly placed walls. These are milliseconds for a frame, including a picture of up to 1920 x 1080.
+
+| World | Walls | Lamps | Every lamp moves | Every lamp flickers | Ten doors swing | Nothing changes |
 |-|-:|-|-:|-:|-:|-:|
-| 640 x 360 | 200 | 16 of radius 120 | 0.6 | 0.1 | 0.3 | 0.05 |
-| 1920 x 1080 | 1,000 | 100 of radius 250 | 14 | 5 | 5 | 1 |
-| 4096 x 4096 | 50,000 | 2,000 of radius 100 | 130 | 35 | 2 | 2, for a 1920 x 1080 view |
+| 640 x 360 | 200 | 16 of radius 120 | 0.13 | 0.06 | 0.14 | 0.04 |
+| 1920 x 1080 | 1,000 | 100 of radius 250 | 1.4 | 0.6 | 1.1 | 0.3 |
+| 4096 x 4096 | 50,000 | 2,000 of radius 100 | 2.2 | 0.5 | 0.4 | 0.3 |
 
-A lamp whose color changes isn't swept again. A wall that changes has the lamps in range swept, and only the pixels that they gain or lose are painted. The slow case is thousands of long walls that all cross each other around one lamp: 2,000 of those took half a second.
+What a frame pays for:
+- **A lamp is swept when it's in view,** or when queries keep asking about it. One whose color changes isn't swept again.
+- **A lamp that has just changed** is added on top of the buffer as the picture is shaded. If it's the same in the next picture, it goes into the buffer, and is then only painted where the camera uncovers new ground.
+- **A wall that changes** has the lamps in range swept again. Those in the buffer only paint the pixels that they gain or lose.
+- **A query** reads the buffer, or asks each lamp in range, whichever is less work. So it's slower among hundreds of overlapping lamps, if hundreds have changed or are out of view.
+- **Sweeping and shading use every core.** Set `STET_CORES=1` to keep them on one. The answers are the same.
+
+The slow case is thousands of long walls that all cross each other around one lamp: 2,000 of those take 0.2 s. **bench/odd.stet** times that, and other unusual loads.
 
 ## What's proved, and what's tested
 Proved, for every call that returns:
-- Each pixel that's shaded is changed by just the light that the buffer gives a query for that pixel. A channel becomes channel × light / 255, to the nearest level and at most 255.
-- The fading curve gives the lamp's whole color at its center and nothing from its radius on, and never gets brighter further out along either axis.
-- Cutting spans by a straight edge keeps exactly the pixels whose centers are on the lit side.
-- Painting one span takes away the old color's share and adds the new one's, modulo 2³², and leaves the rest of the row alone.
+- The arithmetic that shades one channel gives channel × light / 255, to the nearest level and at most 255.
+- The fading curve gives the lamp's whole color at its center and nothing from its radius on, and never gets brighter further out along either axis. Pictures use tables of that curve, which are only tested to match it.
+- Cutting spans by a straight edge keeps exactly the pixels whose centers are on the lit side. The sweep uses that where walls cross, and on the lamp's own row. Elsewhere it marks edges in a faster way, which is only tested to match.
 
 Only tested, mostly against a slow version that checks every pixel against every wall (model.tests):
-- That the sweep picks the right edges, and so that no light gets behind a wall or through a corner.
+- That each pixel is shaded by just its own light, and that queries agree with the picture.
+- That the sweep picks the right edges and a query's ray meets the right walls, and so that no light gets behind a wall or through a corner.
 - That the right spans are painted, and so that removing a lamp subtracts exactly what it added, and only affected lamps are redrawn.
-- Finding a point's pixel, unpacking a pixel's channels, finding the walls near a lamp, and that the buffer is up to date when it's read.
+- Finding a point's pixel, finding the walls and lamps near a place, `update`'s counts, and that the buffer is up to date when it's read.
 
-Checked at run time, with a panic: the limits above, and that a scene has the size of its view. `Point.of(x, y)` returns none instead of panicking. The package isn't proved free of other panics.
+Checked at run time, with a panic: the limits above, that a scene has the size of its view, and that no pixel of the buffer goes below zero. `Point.of(x, y)` returns none instead of panicking. The package isn't proved free of other panics.
 
 ## Where things are
-torchlight.stet has the World, and decides what to redraw. sweep.stet finds a lamp's wedges of light, spans.stet turns them into pixels, and buffer.stet paints and shades. geometry.stet, lamp.stet and wall_index.stet have the points, the fading curve and the search for nearby walls.
+| Files | What they do |
+|-|-|
+| torchlight.stet | Has the World, which notes changes and counts them. |
+| lighting.stet | Decides what to sweep and paint, and answers queries. |
+| sweep.stet, spans.stet, stencil.stet | Find a lamp's wedges of light, mark the ends of their spans, and fill those as runs of bits. |
+| lamp.stet, glow.stet, layers.stet | Have the fading curve, and get a lamp's light ready to paint. |
+| buffer.stet, tile.stet | Keep the light buffer. |
+| shading.stet, light.stet | Multiply a scene by the light. |
+| grid.stet, wall_index.stet, runs.stet | Find nearby lamps and walls. |
+| geometry.stet, rect.stet | Have the points, walls and rectangles. |
