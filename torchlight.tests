@@ -321,3 +321,75 @@ test "the widest and tallest worlds are lit from their far end" {
     expect world.light_at(model.center(x, y)) == model.light([lamp], [wall], black, x, y)
   }
 }
+
+const spark = Lamp { at: Point(0.5, 0.5), radius: 1, color: Color(1, 1, 1) }
+
+fn gray(level: u32) -> Light { Light { red: level, green: level, blue: level } }
+
+// Lamps are swept and settled 512 at a time. Each adds 1, so a lost one shows in the count.
+test "every lamp of a crowd goes into the buffer, and comes out of it" {
+  count = each(511, 512, 513, 600, 1100)
+  var world = World(1, 1)
+  ids = List.filled_by(count, _ => world.add_lamp(spark))
+  expect world.light() == [gray(u32(count))]
+  expect world.light_at(spark.at) == gray(u32(count))
+  for id in ids[1..] { _ = world.remove_lamp(id) }
+  expect world.light_at(spark.at) == gray(1)
+  expect world.light() == [gray(1)]
+}
+
+// A cell of the grid with 32 lamps or more is cleared in another way.
+test "lamps that leave a crowd and come back are each counted once" {
+  (count, movers) = (each(31, 32, 33, 40), each(1, 3))
+  var world = World(400, 1)
+  ids = List.filled_by(count, _ => world.add_lamp(spark))
+  expect world.light_at(spark.at) == gray(u32(count))
+  for id in ids[..movers] { world.set_lamp(id, Lamp { ..spark, at: Point(390.5, 0.5) }) }
+  expect world.light_at(spark.at) == gray(u32(count - movers))
+  for id in ids[..movers] { world.set_lamp(id, spark) }
+  expect world.light_at(spark.at) == gray(u32(count))
+  expect world.light_at(Point(390.5, 0.5)) == gray(0)
+}
+
+// The pixels of a view that have any light, by a picture and then by queries, which have to agree.
+fn World.lit_pixels(edit self, view: View, asks_first: Bool) -> List<(Int, Int)> {
+  pixels = List.filled_by(view.width * view.height, n => {
+    (view.left + n % view.width, view.top + n / view.width)
+  })
+
+  var lit = if asks_first { pixels.filter(((x, y)) => @is_lit(x, y)) } else { List<(Int, Int)>() }
+  var scene = List.filled(pixels.size, u32(0xff_ff_ff))
+  @shade_view(edit scene, view)
+  if not asks_first { lit = pixels.filter(((x, y)) => @is_lit(x, y)) }
+  for n, pixel in pixels { expect (scene[n] != 0) == lit.has(pixel) }
+  lit
+}
+
+// This doesn't use the model. Rays through the diamond's corners run along rows and columns of
+// pixels' centers, and those through the square's run along diagonals.
+test "no light gets through a room's corners, whichever way it's asked for" {
+  steps = each([(4, 0), (0, 4), (-4, 0), (0, -4)], [(4, 4), (-4, 4), (-4, -4), (4, -4)])
+  corners = steps.map(((x, y)) => model.center(30 + x, 14 + y))
+  var world = World(50, 30)
+  doors = List.filled_by(4, n => {
+    world.add_wall(Wall { from: corners[n], to: corners[(n + 1) % 4] })
+  })
+
+  lamp = Lamp { at: model.center(30, 14), radius: 99, color: Color(255, 255, 255) }
+  id = world.add_lamp(lamp)
+  for (x, y) in steps {
+    // Each query here is one of the first since the lamp moved, so it follows a ray.
+    world.set_lamp(id, Lamp { ..lamp, radius: 99 + x + 2 * y })
+    expect world.is_lit(30 + x / 2, 14 + y / 2) and not world.is_lit(30 + 2 * x, 14 + 2 * y)
+  }
+
+  (view, asks_first) = (View { left: 22, top: 6, width: 17, height: 17 }, each(true, false))
+  for _ in 0..3 {
+    lit = world.lit_pixels(view, asks_first)
+    expect lit.size == if steps[0] == (4, 0) { 25 } else { 49 }
+    expect lit.all(((x, y)) => max((x - 30).abs(), (y - 14).abs()) < 4)
+  }
+
+  _ = world.remove_wall(doors[0])
+  expect world.lit_pixels(view, asks_first).has((33, 21))
+}
