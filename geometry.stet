@@ -2,6 +2,8 @@
 // is exact, and a ray can't be rounded into a gap between two walls.
 import ./rect { Rect }
 
+part proofs/geometry
+
 // A pixel is this many fine units wide.
 internal const fine = 16
 
@@ -64,7 +66,37 @@ internal fn Vector.cross(self, other: Vector) -> Int { @x * other.y - @y * other
 // A line segment that stops light from either side. It has no thickness, and includes both ends.
 pub data Wall { from: Point, to: Point }
 
+// Twice the area of a triangle. Its sign says which side of the line from a to b the point is on.
+internal spec fn side_of(a: Point, b: Point, point: Point) -> Int {
+  (b.fine_x - a.fine_x) * (point.fine_y - a.fine_y)
+    - (b.fine_y - a.fine_y) * (point.fine_x - a.fine_x)
+}
+
+// Whether the point is on the wall: in line with its ends, and between them.
+internal spec fn Wall.has(self, point: Point) -> Bool {
+  side_of(@from, @to, point) == 0
+    and min(@from.fine_x, @to.fine_x) <= point.fine_x <= max(@from.fine_x, @to.fine_x)
+    and min(@from.fine_y, @to.fine_y) <= point.fine_y <= max(@from.fine_y, @to.fine_y)
+}
+
+// Whether the other's ends are on opposite sides of this wall's line.
+internal spec fn Wall.parts(self, other: Wall) -> Bool {
+  (first, last) = (side_of(@from, @to, other.from), side_of(@from, @to, other.to))
+  first < 0 < last or last < 0 < first
+}
+
+// Two segments have a point in common if they cross, or if an end of one is on the other.
+internal spec fn Wall.stops(self, ray: Wall) -> Bool {
+  (@parts(ray) and ray.parts(self))
+    or @has(ray.from)
+    or @has(ray.to)
+    or ray.has(@from)
+    or ray.has(@to)
+}
+
 internal fn Wall.touches(self, point: Point) -> Bool {
+  claim result == @has(point)
+
   (a, b) = (@from.seen_from(point), @to.seen_from(point))
   a.cross(b) == 0 and a.dot(b) <= 0
 }
@@ -80,6 +112,8 @@ internal inline fn Wall.bounds(self) -> Rect {
 
 // Whether the two have a point in common. Their bounds only matter if they're on the same line.
 internal inline fn Wall.meets(self, other: Wall) -> Bool {
+  claim result == @stops(other) by { meeting(self, other) }
+
   (a, b) = (@from.seen_from(other.from), @to.seen_from(other.from))
   along = other.to.seen_from(other.from)
   (a_side, b_side, turn) = (along.cross(a), along.cross(b), a.cross(b))

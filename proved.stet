@@ -1,6 +1,19 @@
 // Laws about several calls. This file is only here for its proofs, and users can't import it.
-import ./geometry { Distance, fine }
+import ./geometry { Distance, Point, Wall, crossing_stops, fine, side_of }
 import ./lamp { Radius, faded, loss, strength }
+
+// Two walls share a corner, and a ray passes between their far ends, from in front of both to
+// behind both. It meets one of them, however close to the corner it goes.
+pub proof fn no_ray_slips_through_a_corner(first: Point, corner: Point, last: Point, ray: Wall) {
+  require side_of(ray.from, ray.to, first) <= 0 <= side_of(ray.from, ray.to, last)
+  require side_of(first, corner, ray.to) <= 0 < side_of(first, corner, ray.from)
+  require side_of(corner, last, ray.to) <= 0 < side_of(corner, last, ray.from)
+
+  claim Wall { from: first, to: corner }.meets(ray) or Wall { from: corner, to: last }.meets(ray)
+
+  crossing_stops(Wall { from: first, to: corner }, ray)
+  crossing_stops(Wall { from: corner, to: last }, ray)
+}
 
 // What a lamp adds to one channel of a pixel that it can see, x and y fine units away.
 fn level(channel: u8, x: Distance, y: Distance, radius: Radius) -> u16 {
