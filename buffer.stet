@@ -32,7 +32,7 @@ internal type LightBuffer {
   held_count: Int = 0,
   last_shown: Rect = nowhere,
   shown_count: Int = 0,  // Since the last tidying.
-}
+} where bands.size == height.ceil_div(tile_height)
 
 internal fn LightBuffer.new(width: Extent, height: Extent) -> LightBuffer {
   LightBuffer { width, height, bands: List.filled(height.ceil_div(tile_height), Band {}) }

@@ -1,6 +1,6 @@
 // Points and walls. Positions are whole sixteenths of a pixel, so every test of what touches what
 // is exact, and a ray can't be rounded into a gap between two walls.
-import ./rect { Rect }
+import ./rect { Coordinate, Rect }
 
 part proofs/geometry
 
@@ -38,10 +38,10 @@ pub fn Point.x(self) -> F64 { F64(@fine_x) / F64(fine) }
 pub fn Point.y(self) -> F64 { F64(@fine_y) / F64(fine) }
 
 // The position of the center of a column or a row of pixels.
-internal fn center_of(pixel: Int) -> Int { pixel * fine + fine / 2 }
+internal fn center_of(pixel: Coordinate) -> Int { pixel * fine + fine / 2 }
 
 // The first column or row whose center is at this position or past it.
-internal fn first_pixel_from(position: Int) -> Int { (position - fine / 2).ceil_div(fine) }
+internal fn first_pixel_from(position: Coordinate) -> Int { (position - fine / 2).ceil_div(fine) }
 
 // The positions that are at most `reach` from this one along each axis.
 internal fn Point.square(self, reach: Distance) -> Rect {

@@ -1,5 +1,5 @@
 // A lamp's light in a form that's ready to paint, in any color.
-import ./geometry { Extent, Position, center_of, fine }
+import ./geometry { Extent, Position, center_of, fine, max_pixels }
 import ./lamp { Color, Lamp, Radius, black, high_half, loss, scale_of, strength }
 import ./light { RowLight }
 import ./rect { tile_height, tile_width }
@@ -13,7 +13,7 @@ internal type Glow {
   pub readonly area: Stencil,
   column_losses: List<ColumnLosses>,
   row_losses: List<RowLosses>,
-}
+} where column_losses.size == area.tiles.width() and row_losses.size == area.tiles.height()
 
 internal fn Glow.dark() -> Glow {
   Glow { area: Stencil.empty(), column_losses: [], row_losses: [] }
@@ -34,6 +34,10 @@ const max_quick_radius = 1 << 16
 
 // The losses along one axis, for tiles of n pixels.
 simd fn losses<n>(from: Extent, to: Extent, position: Position, radius: Radius) -> List<[u16; n]> {
+  require from <= to, to * n <= max_pixels
+
+  claim result.size == to - from
+
   var tiles = List.filled(to - from, [u16(0); n])
   (bias, scale) = (F64(radius * radius) - 0.5, 1.0 / F64(radius * radius))
   for index, edit tile in tiles {
@@ -78,10 +82,11 @@ internal inline fn Dab.prefetch(self) {
   @row_losses.prefetch(0)
 }
 
+internal type Lane = Int where 0 <= it < tile_width
 internal type Row = Int where 0 <= it < tile_height
 
 // How much of the color a pixel gets, in 65,536ths. This is the plain version of a Brush.
-internal fn Dab.share(self, x: Int, row: Row) -> u16 {
+internal fn Dab.share(self, x: Lane, row: Row) -> u16 {
   if ((@patch[row] >> x) & 1) == 0 { 0 } else { strength(@column_losses[x], @row_losses[row]) }
 }
 

@@ -3,7 +3,7 @@
 // It's a stack of levels, each with cells twice as wide as the last. An item is filed under every
 // cell that its bounds touch, in the finest level where that's only a few. Bounds are in fine
 // units.
-import ./geometry { Point, fine }
+import ./geometry { Extent, Point, fine, max_pixels }
 import ./rect { Rect }
 
 // An item can be this many cells long.
@@ -13,9 +13,12 @@ const most_cells = 4
 const crowded = 32
 
 type Shift = Int where 0 <= it < 32
+type CellCount = Int where 1 <= it <= max_pixels * fine + 1
+type Length = Int where 0 <= it <= max_pixels * fine
 
 // A cell is 1 << shift wide. The outermost cells also hold everything that's beyond them.
-type Level<T> { shift: Shift, columns: Int, rows: Int, cells: List<List<T>> }
+type Level<T> { shift: Shift, columns: CellCount, rows: CellCount, cells: List<List<T>> }
+  where cells.size == columns * rows
 
 inline fn Level.cells_under(self, bounds: Rect) -> Rect {
   Rect {
@@ -27,14 +30,23 @@ inline fn Level.cells_under(self, bounds: Rect) -> Rect {
 }
 
 // A level is only made when it's first needed.
-internal type Grid<T> { width: Int, height: Int, finest_cell: Int, levels: List<Level<T>> }
+internal type Grid<T> {
+  width: Length,
+  height: Length,
+  finest_cell: Length where it > 0,
+  levels: List<Level<T>>,
+}
 
 // These are in pixels, and only affect the speed. The size is where most items are expected.
-internal fn Grid.new(width: Int, height: Int, finest_cell: Int) -> Grid<T> {
+internal fn Grid.new(width: Extent, height: Extent, finest_cell: Extent) -> Grid<T> {
+  require finest_cell > 0
+
   Grid { width: width * fine, height: height * fine, finest_cell: finest_cell * fine, levels: [] }
 }
 
 fn Grid.level_for<T: Plain>(edit self, bounds: Rect) -> Size {
+  claim result < @levels.size
+
   cell = max(max(bounds.width(), bounds.height()) / most_cells, @finest_cell)
   shift = (cell - 1).bit_width()
   if @levels.find_where(level => level.shift == shift) is some(index) { return index }

@@ -1,15 +1,15 @@
 // Sorts lamps' light by where it falls, so that each band can be painted by itself.
 import ./glow { Brush, Dab, Glow }
 import ./lamp { Color }
-import ./rect { Rect }
+import ./rect { Coordinate, Rect, Tiles }
 
 internal data Layer { glow: read Glow, color: Color }
 
 // The layers that reach each band of some tiles. They stay in the order that they were given.
-internal type Bands { top: Int, starts: List<Int>, indexes: List<u32> }
+internal type Bands { top: Coordinate, starts: List<Int>, indexes: List<u32> }
 
 // `tiles_of` gives the tiles of each of the `count` layers.
-internal fn Bands.new(within: Rect, count: Size, tiles_of: fn(Int) -> Rect) -> Bands {
+internal inline fn Bands.new(within: Tiles, count: Size, tiles_of: fn(Int) -> Rect) -> Bands {
   var starts = List.filled(within.height() + 1, 0)
   for index in 0..count {
     tiles = tiles_of(index).overlap(within)
@@ -32,14 +32,14 @@ internal fn Bands.new(within: Rect, count: Size, tiles_of: fn(Int) -> Rect) -> B
   Bands { top: within.top, starts, indexes }
 }
 
-internal fn Bands.at(self, band: Int) -> [u32] {
+internal fn Bands.at(self, band: Coordinate) -> [u32] {
   @indexes[@starts[band - @top]..@starts[band - @top + 1]]
 }
 
 // The dabs on each tile of one band, as linked lists. A link is an index plus 1, or 0 at the end.
-internal type Stacks { left: Int, tops: List<u32>, dabs: List<(Dab, u32)> }
+internal type Stacks { left: Coordinate, tops: List<u32>, dabs: List<(Dab, u32)> }
 
-internal fn Stacks.new(band: Rect, layers: [Layer], indexes: [u32]) -> Stacks {
+internal fn Stacks.new(band: Tiles, layers: [Layer], indexes: [u32]) -> Stacks {
   from layers
 
   var tops = List.filled(band.width(), u32(0)), dabs = List<(Dab, u32)>()
@@ -64,7 +64,7 @@ internal fn Stacks.new(band: Rect, layers: [Layer], indexes: [u32]) -> Stacks {
 }
 
 // Replaces the brushes with those for a column's tile.
-internal simd fn Stacks.load(self, column: Int, edit brushes: List<Brush>) {
+internal simd fn Stacks.load(self, column: Coordinate, edit brushes: List<Brush>) {
   brushes.clear()
   var link = @tops[column - @left]
   while link != 0 {

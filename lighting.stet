@@ -10,7 +10,7 @@ import ./grid { Grid }
 import ./lamp as lamps { Color, Lamp, black }
 import ./layers { Layer }
 import ./light { Light }
-import ./rect { Rect, nowhere, tile_height, tile_width }
+import ./rect { Rect, Tiles, nowhere, tile_height, tile_width }
 import ./runs
 import ./stencil { Stencil }
 import ./sweep { visible_area }
@@ -273,6 +273,9 @@ fn Lighting.list_lamps_on(edit self, point: Point) -> (Size, Size) {
 }
 
 internal fn Lighting.shade(edit self, edit scene: [u32], view: View) {
+  require view.left + view.width <= @buffer.width, view.top + view.height <= @buffer.height
+  require scene.size == view.width * view.height
+
   if scene.is_empty() { return }
   on_top = @prepare(view.pixels().tiles())
   @buffer.shade(edit scene, view, layers_of(on_top, @sources, @glows))
@@ -282,7 +285,7 @@ internal fn Lighting.shade(edit self, edit scene: [u32], view: View) {
 const most_on_top = 8192
 
 // Has the buffer hold these tiles, up to date. Returns the lamps that go on top of it there.
-fn Lighting.prepare(edit self, tiles: Rect) -> List<Slot> {
+fn Lighting.prepare(edit self, tiles: Tiles) -> List<Slot> {
   near = @restless_near(tiles)
   @sweep(near)
   var settling = List<Stroke>(), on_top = List<Slot>()
@@ -326,7 +329,7 @@ fn Lighting.unlist_resting(edit self) {
 }
 
 // The listed lamps whose circles may reach these tiles. A short list is quicker than the grid.
-fn Lighting.restless_near(self, tiles: Rect) -> List<Slot> {
+fn Lighting.restless_near(self, tiles: Tiles) -> List<Slot> {
   if @restless.size > tiles.area() {
     return @lamps_near(tiles).filter(slot => @sources[slot].is_listed)
   }
@@ -335,7 +338,7 @@ fn Lighting.restless_near(self, tiles: Rect) -> List<Slot> {
 }
 
 // The lamps whose circles may reach these tiles.
-fn Lighting.lamps_near(self, tiles: Rect) -> List<Slot> {
+fn Lighting.lamps_near(self, tiles: Tiles) -> List<Slot> {
   var near = List<Slot>()
   diagonal = diagonal_of(tiles)
   @grid.prefetch(diagonal.bounds())
@@ -353,7 +356,7 @@ fn may_reach(lamp: Lamp, diagonal: Wall) -> Bool {
   diagonal.has_bounds_within(lamp.reach(), lamp.at)
 }
 
-fn diagonal_of(tiles: Rect) -> Wall {
+fn diagonal_of(tiles: Tiles) -> Wall {
   (across, down) = (tile_width * fine, tile_height * fine)
   Wall {
     from: Point { fine_x: tiles.left * across, fine_y: tiles.top * down },

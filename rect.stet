@@ -1,5 +1,8 @@
+// This has room for the square around the largest lamp, at the world's edge, in fine units.
+internal type Coordinate = Int where -(1 << 27) <= it <= 1 << 27
+
 // A rectangle of pixels, tiles, cells or fine units. It stops just short of `right` and `bottom`.
-internal data Rect { left: Int, top: Int, right: Int, bottom: Int }
+internal data Rect { left: Coordinate, top: Coordinate, right: Coordinate, bottom: Coordinate }
 
 internal const nowhere = Rect { left: 0, top: 0, right: 0, bottom: 0 }
 
@@ -11,7 +14,9 @@ internal fn Rect.is_empty(self) -> Bool { @left >= @right or @top >= @bottom }
 internal fn Rect.has(self, x: Int, y: Int) -> Bool { @left <= x < @right and @top <= y < @bottom }
 
 // Where a place comes in reading order.
-internal fn Rect.index_of(self, x: Int, y: Int) -> Int { (y - @top) * @width() + x - @left }
+internal fn Rect.index_of(self, x: Coordinate, y: Coordinate) -> Int {
+  (y - @top) * @width() + x - @left
+}
 
 // The part that's in both. If there's none, its width or height may be negative.
 internal fn Rect.overlap(self, other: Rect) -> Rect {
@@ -39,6 +44,14 @@ internal fn Rect.around(self, other: Rect) -> Rect {
 // is called a band.
 internal const tile_width = 32
 internal const tile_height = 16
+
+// Rectangles that are inside the largest world.
+internal type Pixels = Rect where it.is_inside(1 << 20, 1 << 20)
+internal type Tiles = Rect where it.is_inside((1 << 20) / tile_width, (1 << 20) / tile_height)
+
+internal fn Rect.is_inside(self, width: Int, height: Int) -> Bool {
+  0 <= @left <= @right <= width and 0 <= @top <= @bottom <= height
+}
 
 // The tiles that hold these pixels, which are inside the world.
 internal fn Rect.tiles(self) -> Rect {

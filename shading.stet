@@ -4,7 +4,7 @@ import ./glow { Brush, Row }
 import ./lamp { Color }
 import ./layers { Layer, Stacks }
 import ./light { RowLight }
-import ./rect { Rect, tile_height, tile_width }
+import ./rect { Pixels, tile_height, tile_width }
 import ./tile { Digit, Tile, digit_light, prefetch_row }
 
 // How many tiles ahead to ask for memory.
@@ -13,12 +13,15 @@ const lookahead = 2
 // Shades some pixels of one band, by its tiles with the layers at these indexes on top.
 internal fn shade_band(
   edit scene: [u32],
-  pixels: Rect,
+  pixels: Pixels,
   tiles: [Tile],
   layers: [Layer],
   indexes: [u32],
   ambient: Color,
 ) {
+  require not pixels.is_empty(), pixels.height() <= tile_height, scene.size == pixels.area()
+  require pixels.tiles().right <= tiles.size
+
   (columns, width) = (pixels.tiles(), pixels.width())
   rows = Rows {
     first: pixels.top % tile_height,

@@ -1,14 +1,17 @@
 // Turns areas around a lamp into spans of pixels. A pixel is in an area exactly when its center is.
 import ./geometry { Distance, center_of, fine, first_pixel_from }
 import ./lamp { Lamp }
-import ./rect { Rect }
+import ./rect { Coordinate, Rect }
 import ./stencil { Outline }
 
 // The pixels of one row, from column `from` up to but not including `to`.
-internal data Span { row: Int, from: Int, to: Int }
+internal data Span { row: Coordinate, from: Int, to: Int }
 
 // The points p, relative to the lamp, for which x * p.x + y * p.y < limit.
-internal data HalfPlane { x: Distance, y: Distance, limit: Int }
+internal data HalfPlane { x: Distance, y: Distance, limit: Limit }
+
+// This has room for the product of two distances.
+type Limit = Int where -(1 << 54) < it <= 1 << 54
 
 spec fn HalfPlane.has(self, x: Int, y: Int) -> Bool { @x * x + @y * y < @limit }
 
@@ -18,11 +21,11 @@ internal type Side = Int where -1 <= it <= 1
 // Rows of pixels on one side of a lamp, nearest first. The side above the lamp is mirrored, so y
 // always grows from one row to the next.
 internal data Rows {
-  x: Int,  // Where column 0's center is, relative to the lamp.
-  y: Int,  // The same for the first row.
+  x: Distance,                      // Where column 0's center is, relative to the lamp.
+  y: Int where 0 <= it <= 1 << 32,  // The same for the first row.
   first: Span,
   side: Side,
-  count: Size,
+  count: Coordinate where it >= 0,
 }
 
 internal fn Rows.new(lamp: Lamp, side: Side, pixels: Rect) -> Rows {
@@ -43,7 +46,7 @@ internal fn Rows.new(lamp: Lamp, side: Side, pixels: Rect) -> Rows {
   }
 }
 
-internal fn Rows.span(self, index: Int) -> Span {
+internal fn Rows.span(self, index: Coordinate) -> Span {
   Span { ..@first, row: @first.row + index * @side }
 }
 

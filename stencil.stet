@@ -3,7 +3,7 @@
 import masks
 import ./geometry { Distance, Extent, center_of, fine, first_pixel_from, max_pixels }
 import ./lamp { Lamp }
-import ./rect { Rect, nowhere, tile_height, tile_width }
+import ./rect { Coordinate, Pixels, Rect, Tiles, nowhere, tile_height, tile_width }
 
 // A bit for each pixel of a tile.
 internal type Patch = [u32; tile_height]
@@ -18,12 +18,13 @@ const shared_patches: [Patch; 2] = [dark_patch, [whole_row; tile_height]]
 
 // `places` says which patch each tile has, in reading order. The spans aren't trimmed to the lamp's
 // circle, since its light is zero outside that anyway.
-internal type Stencil { pub readonly tiles: Rect, places: List<u32>, patches: List<Patch> }
+internal type Stencil { pub readonly tiles: Tiles, places: List<u32>, patches: List<Patch> }
+  where places.size == tiles.area()
 
 internal fn Stencil.empty() -> Stencil { Stencil { tiles: nowhere, places: [], patches: [] } }
 
 // Takes a patch for each tile in reading order, and uses them as scratch space.
-inline fn Stencil.of(tiles: Rect, edit all: [Patch]) -> Stencil {
+inline fn Stencil.of(tiles: Tiles, edit all: [Patch]) -> Stencil {
   var places = List.filled(all.size, dark_place), count: Size = 0, used = dark_place
   for index, edit place in places {
     patch = copy all[index]
@@ -53,7 +54,7 @@ internal inline fn Stencil.patch(self, column: Int, band: Int) -> read Patch? {
   @patches[place]
 }
 
-internal inline fn Stencil.prefetch(self, column: Int, band: Int) {
+internal inline fn Stencil.prefetch(self, column: Coordinate, band: Coordinate) {
   @places.prefetch(@tiles.index_of(column, band))
 }
 
@@ -135,10 +136,11 @@ inline fn count_in_room(patch: Patch, first: Distance, room: [Int; tile_height])
 //
 // `flips` has a patch for each tile, and a spare. A mark only flips bits in its own tile, and
 // `fill` carries that on to the right. `marked` is around all the tiles that have marks.
-internal type Outline { pub readonly pixels: Rect, tiles: Rect, marked: Rect, flips: List<Patch> }
+internal type Outline { pub readonly pixels: Pixels, tiles: Rect, marked: Rect, flips: List<Patch> }
+  where tiles.is_inside(max_pixels, max_pixels)
 
 // The spans will be cut to these pixels.
-internal fn Outline.new(pixels: Rect) -> Outline {
+internal fn Outline.new(pixels: Pixels) -> Outline {
   require not pixels.is_empty()
 
   tiles = Rect { ..pixels, right: pixels.right + 1 }.tiles()
@@ -243,7 +245,7 @@ internal simd fn Outline.fill(take self, lamp: Lamp) -> Stencil {
 }
 
 // The columns of tiles in a band that the lamp's circle may reach.
-fn columns_near(lamp: Lamp, band: Int) -> (Int, Int) {
+fn columns_near(lamp: Lamp, band: Extent) -> (Int, Int) {
   (top, bottom) = (center_of(band * tile_height), center_of((band + 1) * tile_height - 1))
   down = lamp.at.fine_y.clamp(top, bottom) - lamp.at.fine_y
   half = max(lamp.reach() * lamp.reach() - down * down, 0).isqrt()

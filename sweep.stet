@@ -4,7 +4,7 @@
 // wall that matters to a wedge runs right across it, so its lit part is just what's in front of all
 // of them. That's why walls may cross, though no crossing point is ever worked out or rounded.
 import masks
-import ./geometry { Vector, Wall, fine, max_pixels }
+import ./geometry { Extent, Vector, Wall, fine, max_pixels }
 import ./lamp { Lamp }
 import ./rect { Rect }
 import ./spans { HalfPlane, Rows, Side }
@@ -12,7 +12,7 @@ import ./stencil { Outline, Stencil }
 
 // The pixels of a buffer of this size whose line to the lamp touches no wall. It says nothing about
 // those outside the lamp's radius.
-internal fn visible_area(lamp: Lamp, walls: [Wall], width: Int, height: Int) -> Stencil {
+internal fn visible_area(lamp: Lamp, walls: [Wall], width: Extent, height: Extent) -> Stencil {
   pixels = lamp.pixels().overlap(Rect { left: 0, top: 0, right: width, bottom: height })
   if pixels.is_empty() or walls.any(wall => wall.touches(lamp.at)) { return Stencil.empty() }
   var outline = Outline(pixels)

@@ -1,5 +1,5 @@
 // One tile of the light buffer.
-import ./glow { Brush, Dab, Row }
+import ./glow { Brush, Dab, Lane, Row }
 import ./lamp { Color, black }
 import ./light { Light, RowLight }
 import ./rect { tile_height, tile_width }
@@ -8,6 +8,7 @@ import ./rect { tile_height, tile_width }
 const digit_size = tile_height * 3 * tile_width
 internal type Digit = [u8; digit_size]
 
+type Place = Int where 0 <= it < digit_size
 type Channel = Int where 0 <= it < 3
 
 fn start_of(row: Row, channel: Channel) -> Int { (row * 3 + channel) * tile_width }
@@ -70,7 +71,7 @@ inline fn is_zero(digit: Digit) -> Bool {
   bits == 0
 }
 
-internal fn Tile.light(self, x: Int, row: Row, ambient: Color) -> Light {
+internal fn Tile.light(self, x: Lane, row: Row, ambient: Color) -> Light {
   Light {
     red: @sum(start_of(row, 0) + x) + ambient.red,
     green: @sum(start_of(row, 1) + x) + ambient.green,
@@ -78,7 +79,7 @@ internal fn Tile.light(self, x: Int, row: Row, ambient: Color) -> Light {
   }
 }
 
-fn Tile.sum(self, at: Int) -> u32 {
+fn Tile.sum(self, at: Place) -> u32 {
   var sum: u32 = 0
   for digit in reverse @digits { sum = sum * 256 + digit[at] }
   sum

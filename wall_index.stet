@@ -1,5 +1,5 @@
 // Finds the walls near a lamp, or across a ray.
-import ./geometry { Distance, Point, Vector, Wall, fine, max_pixels }
+import ./geometry { Distance, Extent, Point, Vector, Wall, fine, max_pixels }
 import ./grid { Grid }
 import ./rect { Rect }
 
@@ -28,7 +28,7 @@ inline fn Packed.wall(self) -> Wall {
 internal type WallIndex { grid: Grid<Packed> }
 
 // The size, in pixels, is where most walls are expected. It only affects the speed.
-internal fn WallIndex.new(width: Int, height: Int) -> WallIndex {
+internal fn WallIndex.new(width: Extent, height: Extent) -> WallIndex {
   WallIndex { grid: Grid<Packed>.new(width, height, finest_cell) }
 }
 
