@@ -2,6 +2,7 @@
 import ./geometry { Extent, Position, center_of, fine, max_pixels }
 import ./lamp { Color, Lamp, Radius, black, high_half, loss, scale_of, strength }
 import ./light { RowLight }
+import ./probe { Channel }
 import ./rect { tile_height, tile_width }
 import ./stencil { Patch, Stencil }
 
@@ -90,6 +91,14 @@ internal fn Dab.share(self, x: Lane, row: Row) -> u16 {
   if ((@patch[row] >> x) & 1) == 0 { 0 } else { strength(@column_losses[x], @row_losses[row]) }
 }
 
+internal spec fn Dab.level(self, x: Lane, row: Row, channel: Channel) -> Int {
+  opaque
+
+  claim 0 <= result <= 255
+
+  @color.faded(channel, @share(x, row))
+}
+
 // A dab that's laid out for vectors.
 internal type Brush {
   patch: Patch,
@@ -98,7 +107,23 @@ internal type Brush {
   row_losses: RowLosses,
 }
 
+spec fn Brush.share(self, x: Lane, row: Row) -> u16 {
+  if ((@patch[row] >> x) & 1) != 0 { strength(@column_losses[x], @row_losses[row]) } else { 0 }
+}
+
+internal spec fn Brush.level(self, x: Lane, row: Row, channel: Channel) -> Int {
+  opaque
+
+  claim result >= 0
+
+  high_half(@share(x, row), @scales[channel][x])
+}
+
 internal inline fn Brush.new(dab: Dab) -> Brush {
+  claim every x: Lane, row: Row, channel: Channel {
+    result.level(x, row, channel) == dab.level(x, row, channel)
+  }
+
   color = dab.color
   Brush {
     patch: dab.patch,
@@ -113,15 +138,29 @@ internal inline fn Brush.new(dab: Dab) -> Brush {
 }
 
 internal inline fn Brush.light(self, row: Row) -> RowLight {
+  claim every x: Lane, channel: Channel { result.levels[channel][x] == @level(x, row, channel) }
+
   (bits, row_loss) = (@patch[row], @row_losses[row])
   var shares = [u16(0); tile_width], light = RowLight.all(black)
   for k in 0..tile_width {
+    invariant every x in 0..k { shares[x] == @share(x, row) }
+
     share = strength(@column_losses[k], row_loss)
     shares[k] = if ((bits >> k) & 1) != 0 { share } else { 0 }
   }
 
   for channel in 0..3 {
+    invariant every done in 0..channel {
+      every x: Lane { light.levels[done][x] == @level(x, row, done) }
+    }
+
     for k in 0..tile_width {
+      invariant every done in 0..channel {
+        every x: Lane { light.levels[done][x] == @level(x, row, done) }
+      }
+
+      invariant every x in 0..k { light.levels[channel][x] == @level(x, row, channel) }
+
       light.levels[channel][k] = high_half(shares[k], @scales[channel][k])
     }
   }

@@ -2,6 +2,7 @@
 // color. That needs no square root, and splits into a loss for the column and a loss for the row,
 // so a pixel only costs a few 16-bit operations.
 import ./geometry { Distance, Point, fine, first_pixel_from, max_pixels }
+import ./probe { Channel }
 import ./rect { Rect }
 
 pub data Color { red: u8, green: u8, blue: u8 }
@@ -9,6 +10,20 @@ pub data Color { red: u8, green: u8, blue: u8 }
 pub const black = Color { red: 0, green: 0, blue: 0 }
 
 pub fn Color.new(red: u8, green: u8, blue: u8) -> Color { Color { red, green, blue } }
+
+internal spec fn Color.level(self, channel: Channel) -> u8 {
+  if channel == 0 { @red } else if channel == 1 { @green } else { @blue }
+}
+
+// One channel of the color at a strength.
+internal spec fn Color.faded(self, channel: Channel, share: u16) -> Int {
+  opaque
+
+  claim 0 <= result <= 255
+  claim if share == 0 { result == 0 }
+
+  faded(@level(channel), share)
+}
 
 // In pixels.
 pub type Radius = Int where 0 <= it <= max_pixels

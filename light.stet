@@ -1,9 +1,14 @@
 // What light does to a pixel of a scene.
 import ./lamp { Color, faded, high_half }
+import ./probe { Channel }
 import ./rect { tile_width }
 
 // The light on a pixel. At 255 a channel shows the scene as it is, and more than that brightens it.
 pub data Light { red: u32, green: u32, blue: u32 }
+
+internal spec fn Light.level(self, channel: Channel) -> Int {
+  if channel == 0 { @red } else if channel == 1 { @green } else { @blue }
+}
 
 // One number for how bright the light looks, on the same scale. White light of 100 gives 100.
 pub fn Light.brightness(self) -> Int {

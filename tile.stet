@@ -2,14 +2,16 @@
 import ./glow { Brush, Dab, Lane, Row }
 import ./lamp { Color, black }
 import ./light { Light, RowLight }
+import ./probe { Channel }
 import ./rect { tile_height, tile_width }
+
+part proofs/tile
 
 // A byte for each channel of each pixel. Each row has its reds, then its greens, then its blues.
 const digit_size = tile_height * 3 * tile_width
 internal type Digit = [u8; digit_size]
 
 type Place = Int where 0 <= it < digit_size
-type Channel = Int where 0 <= it < 3
 
 fn start_of(row: Row, channel: Channel) -> Int { (row * 3 + channel) * tile_width }
 
@@ -18,37 +20,128 @@ fn start_of(row: Row, channel: Channel) -> Int { (row * 3 + channel) * tile_widt
 // Nothing is clamped until a scene is shaded, which is what lets a lamp be subtracted exactly.
 internal type Tile { digits: List<Digit> }
 
+// The number at one place in the digits from `first` up.
+spec fn number_from(digits: [Digit], first: Int, at: Place) -> Int {
+  require 0 <= first <= digits.size
+  decreases digits.size - first
+  claim result >= 0
+
+  if first == digits.size {
+    0
+  } else {
+    digits[first][at] + 256 * number_from(digits, first + 1, at)
+  }
+}
+
+internal spec fn Tile.level(self, x: Lane, row: Row, channel: Channel) -> Int {
+  claim result >= 0
+
+  number_from(@digits, 0, start_of(row, channel) + x)
+}
+
 internal fn Tile.dark() -> Tile { Tile { digits: [] } }
 
 internal type Action = add | subtract
 
+internal spec fn Action.signed(self, level: Int) -> Int {
+  if self is :add { level } else { -level }
+}
+
 internal simd fn Tile.paint(edit self, dab: Dab, action: Action) {
+  claim every x: Lane, row: Row, channel: Channel {
+    @level(x, row, channel)
+      == (old self).level(x, row, channel) + action.signed(dab.level(x, row, channel))
+  }
+
   var carries = [u8(0); digit_size]
   brush = Brush(dab)
   for row in 0..tile_height {
+    invariant every at in 0..row * 3 * tile_width { carries[at] == level_at(dab, at) }
+
     light = brush.light(row)
     for channel in 0..3 {
+      invariant every at in 0..(row * 3 + channel) * tile_width { carries[at] == level_at(dab, at) }
+
       for k in 0..tile_width {
+        invariant every at in 0..start_of(row, channel) + k { carries[at] == level_at(dab, at) }
+
+        proof place_parts(dab, k, row, channel)
         carries[start_of(row, channel) + k] = u8(light.levels[channel][k])
       }
     }
   }
 
+  spec amounts = carries
+  prove every x: Lane, row: Row, channel: Channel {
+    amounts[start_of(row, channel) + x] == dab.level(x, row, channel)
+  } by {
+    place_parts(dab, x, row, channel)
+  }
+
+  @carry(edit carries, action)
+}
+
+// Adds or subtracts a number under 256 at each place.
+inline fn Tile.carry(edit self, edit carries: Digit, action: Action) {
+  claim every at: Place {
+    number_from(@digits, 0, at)
+      == number_from(old @digits, 0, at) + action.signed((old carries)[at])
+  }
+
   for index in 0..@digits.size {
-    if carry_through(edit @digits[index], edit carries, action) { continue }
-    while action is :subtract and @digits.last() is some(top) and is_zero(top) { @digits.pop() }
+    invariant @digits.size == old @digits.size
+    invariant every at: Place {
+      number_from(@digits, 0, at) + action.signed(weight(index) * carries[at])
+        == number_from(old @digits, 0, at) + action.signed((old carries)[at])
+    }
+
+    spec before = @digits
+    spec owed = carries
+    has_more = carry_through(edit @digits[index], edit carries, action)
+    prove every at: Place {
+      number_from(@digits, 0, at) + action.signed(weight(index + 1) * carries[at])
+        == number_from(before, 0, at) + action.signed(weight(index) * owed[at])
+    } by {
+      digit_changes(before, @digits, index, 0, at)
+    }
+
+    if has_more { continue }
+    spec exact = @digits
+    while action is :subtract and @digits.last() is some(top) and is_zero(top) {
+      invariant every at: Place { number_from(@digits, 0, at) == number_from(exact, 0, at) }
+
+      spec longer = @digits
+      @digits.pop()
+      prove every at: Place { number_from(@digits, 0, at) == number_from(longer, 0, at) } by {
+        digit_on_top(@digits, longer, 0, at)
+      }
+    }
+
     return
   }
 
   if is_zero(carries) { return }
   if action is :subtract { panic("only light that was added is subtracted") }
+  spec shorter = @digits
   @digits.reserve_exact(1)
   @digits.push(carries)
+  prove every at: Place {
+    number_from(@digits, 0, at) == number_from(shorter, 0, at) + weight(shorter.size) * carries[at]
+  } by {
+    digit_on_top(shorter, @digits, 0, at)
+  }
 }
 
 // Adds or subtracts `carries`, and leaves in it what's owed to the next digit. Returns whether
 // anything is.
 inline fn carry_through(edit digit: Digit, edit carries: Digit, action: Action) -> Bool {
+  claim every at: Place {
+    digit[at] + action.signed(256 * carries[at])
+      == (old digit)[at] + action.signed((old carries)[at])
+  }
+
+  claim result or every at: Place { carries[at] == 0 }
+
   var owed: u8 = 0
   match action {
     :add => for k in 0..digit_size {
@@ -66,12 +159,18 @@ inline fn carry_through(edit digit: Digit, edit carries: Digit, action: Action) 
 }
 
 inline fn is_zero(digit: Digit) -> Bool {
+  claim result == every at: Place { digit[at] == 0 }
+
   var bits: u8 = 0
   for byte in digit { bits |= byte }
   bits == 0
 }
 
 internal fn Tile.light(self, x: Lane, row: Row, ambient: Color) -> Light {
+  claim every channel: Channel {
+    result.level(channel) == @level(x, row, channel) + ambient.level(channel)
+  }
+
   Light {
     red: @sum(start_of(row, 0) + x) + ambient.red,
     green: @sum(start_of(row, 1) + x) + ambient.green,
@@ -80,6 +179,8 @@ internal fn Tile.light(self, x: Lane, row: Row, ambient: Color) -> Light {
 }
 
 fn Tile.sum(self, at: Place) -> u32 {
+  claim result == number_from(@digits, 0, at)
+
   var sum: u32 = 0
   for digit in reverse @digits { sum = sum * 256 + digit[at] }
   sum

@@ -1,0 +1,26 @@
+// Claims about light are made for every probe, which is one channel of one pixel.
+import ./geometry { Point, fine, max_pixels }
+import ./rect { Rect, tile_height, tile_width }
+
+// Red is 0, green is 1 and blue is 2.
+internal type Channel = Int where 0 <= it < 3
+
+type Pixel = Int where 0 <= it < max_pixels
+
+internal data Probe { x: Pixel, y: Pixel, channel: Channel }
+
+// Which tile it's in.
+internal spec fn Probe.column(self) -> Int { @x / tile_width }
+internal spec fn Probe.band(self) -> Int { @y / tile_height }
+
+internal spec fn Probe.is_in(self, tiles: Rect) -> Bool {
+  tiles.left <= @column() < tiles.right and tiles.top <= @band() < tiles.bottom
+}
+
+// Where it is in that tile.
+internal spec fn Probe.lane(self) -> Int { @x % tile_width }
+internal spec fn Probe.row(self) -> Int { @y % tile_height }
+
+internal spec fn Probe.center(self) -> Point {
+  Point { fine_x: @x * fine + fine / 2, fine_y: @y * fine + fine / 2 }
+}
