@@ -1,10 +1,12 @@
 // A lamp's light in a form that's ready to paint, in any color.
-import ./geometry { Extent, Position, center_of, fine, max_pixels }
+import ./geometry { Distance, Extent, Position, center_of, fine, max_pixels }
 import ./lamp { Color, Lamp, Radius, black, high_half, loss, scale_of, strength }
 import ./light { RowLight }
 import ./probe { Channel }
 import ./rect { tile_height, tile_width }
 import ./stencil { Patch, Stencil }
+
+part proofs/glow
 
 type ColumnLosses = [u16; tile_width]
 type RowLosses = [u16; tile_height]
@@ -33,14 +35,39 @@ internal fn Glow.new(lamp: Lamp, take area: Stencil) -> Glow {
 // 2^-33 from a whole number, and one that matters is out by less than 2^-35.
 const max_quick_radius = 1 << 16
 
+// The loss at `first + step`. Only the step differs from one lane of a vector to the next.
+inline fn quick_loss(first: Distance, step: i32, radius: Radius) -> u16 {
+  claim if 0 < radius <= max_quick_radius and 0 <= step <= 512 and (first + step).abs() <= 1 << 26 {
+    result == loss(first + step, radius)
+  }
+
+  distance = F64(first) + F64(step)
+  prove if 0 <= step <= 512 { distance == F64(first + step) }
+  proof if 0 < radius <= max_quick_radius and (first + step).abs() <= 1 << 26 {
+    quotient_is_loss(distance, first + step, radius)
+  }
+
+  u16(quotient(distance, radius).to_int_clamped(0, 0xffff))
+}
+
+inline fn quotient(distance: F64, radius: Radius) -> F64 {
+  (distance * distance * 256.0 + (F64(radius * radius) - 0.5)) * (1.0 / F64(radius * radius))
+}
+
 // The losses along one axis, for tiles of n pixels.
 simd fn losses<n>(from: Extent, to: Extent, position: Position, radius: Radius) -> List<[u16; n]> {
   require from <= to, to * n <= max_pixels
 
   claim result.size == to - from
+  claim if radius > 0 {
+    every index, tile in result {
+      every k in 0..n {
+        tile[k] == loss(center_of((from + index) * n + k) - position, radius)
+      }
+    }
+  }
 
   var tiles = List.filled(to - from, [u16(0); n])
-  (bias, scale) = (F64(radius * radius) - 0.5, 1.0 / F64(radius * radius))
   for index, edit tile in tiles {
     first = center_of((from + index) * n) - position
     if radius > max_quick_radius {
@@ -48,10 +75,7 @@ simd fn losses<n>(from: Extent, to: Extent, position: Position, radius: Radius) 
       continue
     }
 
-    for k in 0..n {
-      distance = F64(first) + F64(i32(k * fine))
-      tile[k] = u16(((distance * distance * 256.0 + bias) * scale).to_int_clamped(0, 0xffff))
-    }
+    for k in 0..n { tile[k] = quick_loss(first, i32(k * fine), radius) }
   }
 
   tiles
