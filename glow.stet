@@ -1,10 +1,10 @@
 // A lamp's light in a form that's ready to paint, in any color.
-import ./geometry { Distance, Extent, Position, center_of, fine, max_pixels }
-import ./lamp { Color, Lamp, Radius, black, high_half, loss, scale_of, strength }
+import ./geometry { Distance, Extent, Point, Position, center_of, fine, max_pixels }
+import ./lamp { Color, Lamp, Radius, black, high_half, loss, scale_of, share_of, strength }
 import ./light { RowLight }
-import ./probe { Channel }
+import ./probe { Channel, Probe }
 import ./rect { tile_height, tile_width }
-import ./stencil { Patch, Stencil }
+import ./stencil { Patch, Stencil, is_lit }
 
 part proofs/glow
 
@@ -18,17 +18,61 @@ internal type Glow {
   row_losses: List<RowLosses>,
 } where column_losses.size == area.tiles.width() and row_losses.size == area.tiles.height()
 
+// How much of its lamp's color a probe gets, in 65,536ths.
+internal spec fn Glow.share(self, probe: Probe) -> u16 {
+  opaque
+
+  claim @area.covers(probe) or result == 0
+
+  if not @area.covers(probe) { return 0 }
+  strength(
+    @column_losses[probe.column() - @area.tiles.left][probe.lane()],
+    @row_losses[probe.band() - @area.tiles.top][probe.row()],
+  )
+}
+
+internal spec fn Glow.light(self, color: Color, probe: Probe) -> Int {
+  color.faded(probe.channel, @share(probe))
+}
+
+// Whether its light follows the fading curve of a lamp with this circle.
+internal spec fn Glow.fades_like(self, at: Point, radius: Radius) -> Bool {
+  opaque
+
+  every probe: Probe {
+    if @area.covers(probe) { @share(probe) == share_of(at, radius, probe) }
+  }
+}
+
 internal fn Glow.dark() -> Glow {
+  claim every probe: Probe { not result.area.covers(probe) }
+
   Glow { area: Stencil.empty(), column_losses: [], row_losses: [] }
 }
 
 internal fn Glow.new(lamp: Lamp, take area: Stencil) -> Glow {
+  claim result.area == area
+  claim if lamp.radius > 0 { result.fades_like(lamp.at, lamp.radius) }
+
   tiles = area.tiles
-  Glow {
+  glow = Glow {
     area,
     column_losses: losses<tile_width>(tiles.left, tiles.right, lamp.at.fine_x, lamp.radius),
     row_losses: losses<tile_height>(tiles.top, tiles.bottom, lamp.at.fine_y, lamp.radius),
   }
+
+  prove every probe: Probe {
+    if lamp.radius > 0 and glow.area.covers(probe) {
+      glow.share(probe) == share_of(lamp.at, lamp.radius, probe)
+    }
+  } by {
+    prove glow.column_losses[probe.column() - tiles.left][probe.lane()]
+      == loss(probe.center().fine_x - lamp.at.fine_x, lamp.radius)
+    prove glow.row_losses[probe.band() - tiles.top][probe.row()]
+      == loss(probe.center().fine_y - lamp.at.fine_y, lamp.radius)
+  }
+
+  glow
 }
 
 // Up to this radius, floats give exactly what `loss` does. The half keeps each quotient at least
@@ -93,6 +137,12 @@ internal type Dab {
 internal inline fn Glow.dab(self, column: Int, band: Int, color: Color) -> Dab? {
   from self
 
+  claim every probe: Probe {
+    if probe.column() == column and probe.band() == band {
+      @light(color, probe) == if result is some(dab) { dab.light(probe) } else { 0 }
+    }
+  }
+
   Dab {
     patch: try @area.patch(column, band),
     column_losses: @column_losses[column - @area.tiles.left],
@@ -121,6 +171,10 @@ internal spec fn Dab.level(self, x: Lane, row: Row, channel: Channel) -> Int {
   claim 0 <= result <= 255
 
   @color.faded(channel, @share(x, row))
+}
+
+internal spec fn Dab.light(self, probe: Probe) -> Int {
+  @level(probe.lane(), probe.row(), probe.channel)
 }
 
 // A dab that's laid out for vectors.

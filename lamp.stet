@@ -2,7 +2,7 @@
 // color. That needs no square root, and splits into a loss for the column and a loss for the row,
 // so a pixel only costs a few 16-bit operations.
 import ./geometry { Distance, Point, fine, first_pixel_from, max_pixels }
-import ./probe { Channel }
+import ./probe { Channel, Probe }
 import ./rect { Rect }
 
 pub data Color { red: u8, green: u8, blue: u8 }
@@ -73,6 +73,14 @@ internal inline fn strength(column_loss: u16, row_loss: u16) -> u16 {
 internal fn Lamp.share_at(self, point: Point) -> u16 {
   offset = point.seen_from(@at)
   strength(loss(offset.x, @radius), loss(offset.y, @radius))
+}
+
+// The same for a probe. It doesn't depend on the lamp's color.
+internal spec fn share_of(at: Point, radius: Radius, probe: Probe) -> u16 {
+  opaque
+
+  offset = probe.center().seen_from(at)
+  strength(loss(offset.x, radius), loss(offset.y, radius))
 }
 
 // One channel of a lamp's color at that strength.
