@@ -87,7 +87,7 @@ fn LightBuffer.take_in(edit self, tiles: Rect, layers: [Layer]) {
   }
 
   if added > 0 {
-    bands = Bands(tiles, layers.size, index => layers[index].glow.area.tiles)
+    bands = Bands(tiles, layers, layer => layer.glow.area.tiles)
     shown.parallel_each((offset, edit band) => {
       for index in bands.at(tiles.top + offset) {
         band.paint_absent(tiles, tiles.top + offset, layers[index])
@@ -147,7 +147,7 @@ internal fn LightBuffer.shade(self, edit scene: [u32], view: View, layers: [Laye
 
   if scene.is_empty() { return }
   tiles = view.pixels().tiles()
-  bands = Bands(tiles, layers.size, index => layers[index].glow.area.tiles)
+  bands = Bands(tiles, layers, layer => layer.glow.area.tiles)
   rows = List.filled_by(tiles.height() + 1, offset => {
     ((tiles.top + offset) * tile_height).clamp(view.top, view.top + view.height)
   })
@@ -182,7 +182,7 @@ internal fn LightBuffer.paint(edit self, strokes: [Stroke]) {
   var tiles = nowhere
   for stroke in strokes { tiles = tiles.around(stroke.glow.area.tiles.overlap(@held)) }
   if tiles.is_empty() { return }
-  bands = Bands(tiles, strokes.size, index => strokes[index].glow.area.tiles)
+  bands = Bands(tiles, strokes, stroke => stroke.glow.area.tiles)
   @bands[tiles.top..tiles.bottom].parallel_each((offset, edit band) => {
     if band.tiles.is_empty() { return }
     for index in bands.at(tiles.top + offset) {

@@ -1,38 +1,154 @@
 // Sorts lamps' light by where it falls, so that each band can be painted by itself.
 import ./glow { Brush, Dab, Glow }
 import ./lamp { Color }
+import ./probe { Probe }
 import ./rect { Coordinate, Rect, Tiles }
 
+part proofs/layers
+
 internal data Layer { glow: read Glow, color: Color }
+
+internal spec fn light_of(layers: [Layer], probe: Probe) -> Int {
+  layers.sum(layer => layer.glow.light(layer.color, probe))
+}
 
 // The layers that reach each band of some tiles. They stay in the order that they were given.
 internal type Bands { top: Coordinate, starts: List<Int>, indexes: List<u32> }
 
-// `tiles_of` gives the tiles of each of the `count` layers.
-internal inline fn Bands.new(within: Tiles, count: Size, tiles_of: fn(Int) -> Rect) -> Bands {
+// Whether some of the tiles are in this band of `within`.
+internal spec fn reaches_band(tiles: Rect, within: Rect, band: Int) -> Bool {
+  max(tiles.left, within.left) < min(tiles.right, within.right)
+    and max(tiles.top, within.top) <= band < min(tiles.bottom, within.bottom)
+}
+
+// The indexes, from `first` on, of the rectangles that reach the band.
+internal spec fn reaching(all: [Rect], within: Rect, band: Int, first: Int) -> [Int] {
+  require 0 <= first <= all.size
+  decreases all.size - first
+
+  claim every index in result { first <= index < all.size }
+
+  if first == all.size { return [] }
+  rest = reaching(all, within, band, first + 1)
+  if reaches_band(all[first], within, band) { [first] + rest } else { rest }
+}
+
+internal spec fn Bands.list(self, band: Int) -> [u32] {
+  opaque
+
+  (from, to) = (@starts.get(band - @top) else 0, @starts.get(band - @top + 1) else 0)
+  if 0 <= from <= to <= @indexes.size { @indexes[from..to] } else { [] }
+}
+
+internal inline fn Bands.new<T>(within: Tiles, items: [T], tiles_of: fn(T) -> Rect) -> Bands {
+  spec all = items.map(item => tiles_of(item))
+
+  claim every band in within.top..within.bottom {
+    result.list(band) == reaching(all, within, band, 0)
+  }
+
   var starts = List.filled(within.height() + 1, 0)
-  for index in 0..count {
-    tiles = tiles_of(index).overlap(within)
+  for index in 0..items.size {
+    invariant starts.size == within.height() + 1
+    invariant every b in 0..starts.size {
+      starts[b] == size_at(all, within, b, 0) - size_at(all, within, b, index)
+    }
+
+    tiles = tiles_of(items[index]).overlap(within)
     if tiles.is_empty() { continue }
     for edit size in starts[tiles.top - within.top..tiles.bottom - within.top] { size += 1 }
   }
 
   // Each is first set to its band's end, and moves back as the band is filled.
-  for band in 1..starts.size { starts[band] += starts[band - 1] }
-  var indexes = List.filled(starts[within.height()], u32(0))
-  for index in reverse 0..count {
-    tiles = tiles_of(index).overlap(within)
-    if tiles.is_empty() { continue }
-    for edit start in starts[tiles.top - within.top..tiles.bottom - within.top] {
-      start -= 1
-      indexes[start] = u32(index)
+  for band in 1..starts.size {
+    invariant starts.size == within.height() + 1
+    invariant every b in 0..starts.size {
+      starts[b] == if b < band { end_of(all, within, b) } else { size_at(all, within, b, 0) }
     }
+
+    starts[band] += starts[band - 1]
+  }
+
+  var indexes = List.filled(starts[within.height()], u32(0))
+  prove every b in 0..starts.size { is_filled(all, within, b, items.size, starts[b], indexes) } by {
+    ends_grow(all, within, b, within.height())
+  }
+
+  for index in reverse 0..items.size {
+    invariant starts.size == within.height() + 1
+      and indexes.size == end_of(all, within, within.height())
+    invariant every b in 0..starts.size { is_filled(all, within, b, index, starts[b], indexes) }
+
+    tiles = tiles_of(items[index]).overlap(within)
+    prove every b in 0..starts.size {
+      if not reaches_band(all[index], within, within.top + b) {
+        is_filled(all, within, b, index, starts[b], indexes)
+      }
+    } by {
+      skips(all, within, b, index, starts[b], indexes)
+    }
+
+    if tiles.is_empty() { continue }
+    for band in tiles.top - within.top..tiles.bottom - within.top {
+      invariant starts.size == within.height() + 1
+        and indexes.size == end_of(all, within, within.height())
+      invariant every b in 0..starts.size {
+        is_filled(
+          all,
+          within,
+          b,
+          index + Int(band <= b < tiles.bottom - within.top),
+          starts[b],
+          indexes,
+        )
+      }
+
+      spec before = indexes
+      spec old_starts = starts
+      starts[band] -= 1
+      indexes[starts[band]] = u32(index)
+      proof fills(all, within, band, index, old_starts[band], before, indexes)
+      prove every b in 0..starts.size {
+        if b != band {
+          is_filled(
+            all,
+            within,
+            b,
+            index + Int(band <= b < tiles.bottom - within.top),
+            starts[b],
+            indexes,
+          )
+        }
+      } by {
+        leaves(
+          all,
+          within,
+          b,
+          index + Int(band <= b < tiles.bottom - within.top),
+          starts[b],
+          before,
+          indexes,
+          band,
+          starts[band],
+        )
+      }
+    }
+  }
+
+  prove every band in within.top..within.bottom {
+    Bands { top: within.top, starts, indexes }.list(band) == reaching(all, within, band, 0)
+  } by {
+    b = band - within.top
+    prove is_filled(all, within, b, 0, starts[b], indexes)
+    prove is_filled(all, within, b + 1, 0, starts[b + 1], indexes)
   }
 
   Bands { top: within.top, starts, indexes }
 }
 
 internal fn Bands.at(self, band: Coordinate) -> [u32] {
+  claim result == @list(band)
+
   @indexes[@starts[band - @top]..@starts[band - @top + 1]]
 }
 
