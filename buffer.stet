@@ -3,11 +3,16 @@ import parallel
 import ./geometry { Extent }
 import ./glow { Glow }
 import ./lamp { Color, black }
-import ./layers { Bands, Layer }
+import ./layers {
+  Bands, Layer, band_has_all_light, light_at_indexes, light_of, reaching, sum_of_reaching,
+}
 import ./light { Light }
-import ./rect { Rect, nowhere, tile_height, tile_width }
+import ./probe { Probe }
+import ./rect { Rect, Tiles, nowhere, tile_height, tile_width }
 import ./shading { shade_band }
 import ./tile { Action, Tile }
+
+part band
 
 // The part of the world that a camera shows, in pixels.
 pub data View { left: Extent, top: Extent, width: Extent, height: Extent }
@@ -16,29 +21,71 @@ internal fn View.pixels(self) -> Rect {
   Rect { left: @left, top: @top, right: @left + @width, bottom: @top + @height }
 }
 
-// An `idle` tile hasn't been shown since the last tidying.
-type Status = absent | idle | shown
-
-// Both lists are empty if all of the band's tiles are absent.
-type Band { tiles: List<Tile> = [], statuses: List<Status> = [] }
-
 // The buffer only holds the tiles that have been shown lately.
 internal type LightBuffer {
   pub readonly width: Extent,
   pub readonly height: Extent,
-  internal ambient: Color = black,
+  pub readonly ambient: Color = black,
   bands: List<Band>,
   held: Rect = nowhere,  // This is around all the tiles that it holds.
   held_count: Int = 0,
   last_shown: Rect = nowhere,
   shown_count: Int = 0,  // Since the last tidying.
 } where bands.size == height.ceil_div(tile_height)
+  claim @is_valid()
+
+spec fn LightBuffer.status(self, probe: Probe) -> Status {
+  band = @bands.get(probe.band()) else return :absent
+  band.status(probe.column())
+}
+
+internal spec fn LightBuffer.has(self, probe: Probe) -> Bool {
+  opaque
+
+  @status(probe) is not :absent
+}
+
+// The light that has been painted on a probe.
+internal spec fn LightBuffer.level(self, probe: Probe) -> Int {
+  opaque
+
+  band = @bands.get(probe.band()) else return 0
+  band.level(probe)
+}
+
+// Each band is empty or as wide as the world, and a tile that isn't held is dark.
+spec fn LightBuffer.is_valid(self) -> Bool {
+  (every band in @bands { band.fits(@width) }) and every probe: Probe {
+    (if @has(probe) { probe.is_in(@held) } else { @level(probe) == 0 })
+      and (not probe.is_in(@last_shown) or @status(probe) is :shown)
+  }
+}
+
+internal spec fn LightBuffer.has_settings_of(self, other: LightBuffer) -> Bool {
+  @width == other.width and @height == other.height and @ambient == other.ambient
+}
 
 internal fn LightBuffer.new(width: Extent, height: Extent) -> LightBuffer {
+  claim result.width == width and result.height == height
+  claim every probe: Probe { not result.has(probe) }
+
   LightBuffer { width, height, bands: List.filled(height.ceil_div(tile_height), Band {}) }
 }
 
+internal fn LightBuffer.set_ambient(edit self, color: Color) {
+  claim @ambient == color and @width == old @width and @height == old @height
+  claim every probe: Probe {
+    @has(probe) == (old self).has(probe) and @level(probe) == (old self).level(probe)
+  }
+
+  @ambient = color
+}
+
 internal fn LightBuffer.has_pixel(self, x: Int, y: Int) -> Bool {
+  claim every probe: Probe {
+    if probe.x == x and probe.y == y { result == (x < @width and y < @height and @has(probe)) }
+  }
+
   0 <= x < @width
     and 0 <= y < @height
     and @bands[y / tile_height].statuses.get(x / tile_width) is some(status)
@@ -47,18 +94,34 @@ internal fn LightBuffer.has_pixel(self, x: Int, y: Int) -> Bool {
 
 // The light on a pixel, or none if the buffer doesn't hold it.
 internal fn LightBuffer.pixel(self, x: Int, y: Int) -> Light? {
+  claim every probe: Probe {
+    if probe.x == x and probe.y == y and result is some(light) {
+      @has(probe) and light.level(probe.channel) == @level(probe) + @ambient.level(probe.channel)
+    }
+  }
+
   if not @has_pixel(x, y) { return none }
   @bands[y / tile_height].tiles[x / tile_width].light(x % tile_width, y % tile_height, @ambient)
 }
 
-internal fn LightBuffer.holds(self, tiles: Rect) -> Bool {
+internal fn LightBuffer.holds(self, tiles: Tiles) -> Bool {
+  claim every probe: Probe {
+    if result and probe.is_in(tiles) { @has(probe) }
+  }
+
   tiles.overlap(@last_shown) == tiles or @bands[tiles.top..tiles.bottom].all(band => {
     not band.statuses.is_empty() and not band.statuses[tiles.left..tiles.right].has(:absent)
   })
 }
 
 // This is false only if it holds none of the tiles.
-internal fn LightBuffer.may_hold(self, tiles: Rect) -> Bool { not @held.overlap(tiles).is_empty() }
+internal fn LightBuffer.may_hold(self, tiles: Rect) -> Bool {
+  claim every probe: Probe {
+    if @has(probe) and probe.is_in(tiles) { result }
+  }
+
+  not @held.overlap(tiles).is_empty()
+}
 
 // Tiles that aren't shown are dropped once the pictures add up to this many times what's held, or
 // times a large screen if that's more. So several cameras can take turns and lose nothing.
@@ -66,8 +129,23 @@ const patience = 6
 const large_screen = 4096
 
 // Makes sure that these tiles are held. Any that weren't are painted with the layers.
-internal fn LightBuffer.show(edit self, tiles: Rect, layers: [Layer]) {
+internal fn LightBuffer.show(edit self, tiles: Tiles, layers: [Layer]) {
   require not tiles.is_empty()
+
+  claim @has_settings_of(old self)
+  claim every probe: Probe {
+    if probe.is_in(tiles) { @has(probe) }
+  }
+
+  claim every probe: Probe {
+    if @has(probe) {
+      if (old self).has(probe) {
+        @level(probe) == (old self).level(probe)
+      } else {
+        probe.is_in(tiles) and @level(probe) == light_of(layers, probe)
+      }
+    }
+  }
 
   if tiles.overlap(@last_shown) != tiles { @take_in(tiles, layers) }
   @shown_count += tiles.area()
@@ -76,58 +154,117 @@ internal fn LightBuffer.show(edit self, tiles: Rect, layers: [Layer]) {
   if @shown_count >= patience * max(@held_count, large_screen) { @tidy() }
 }
 
-fn LightBuffer.take_in(edit self, tiles: Rect, layers: [Layer]) {
-  columns = @width.ceil_div(tile_width)
-  edit shown = @bands[tiles.top..tiles.bottom]
-  var added = 0
-  for edit band in shown {
-    band.tiles.grow_to(columns, Tile.dark())
-    band.statuses.grow_to(columns, :absent)
-    added += band.statuses[tiles.left..tiles.right].count(status => status is :absent)
-  }
+fn LightBuffer.take_in(edit self, tiles: Tiles, layers: [Layer]) {
+  proved require not tiles.is_empty()
 
-  if added > 0 {
-    bands = Bands(tiles, layers, layer => layer.glow.area.tiles)
-    shown.parallel_each((offset, edit band) => {
-      for index in bands.at(tiles.top + offset) {
-        band.paint_absent(tiles, tiles.top + offset, layers[index])
+  claim @has_settings_of(old self) and @last_shown == tiles
+  claim every probe: Probe { @has(probe) == ((old self).has(probe) or probe.is_in(tiles)) }
+  claim every probe: Probe {
+    @level(probe)
+      == if probe.is_in(tiles) and not (old self).has(probe) {
+        light_of(layers, probe)
+      } else {
+        (old self).level(probe)
       }
-    })
   }
 
-  for edit band in shown { band.statuses[tiles.left..tiles.right].fill(:shown) }
+  spec before = @bands
+  (width, top) = (@width, tiles.top)
+  var added = 0
+  for band in top..tiles.bottom {
+    invariant @bands.size == before.size
+    invariant every b in 0..before.size {
+      if top <= b < band { @bands[b].widens(before[b], width) } else { @bands[b] == before[b] }
+    }
+
+    invariant added >= 0
+    invariant added > 0 or every b in top..band {
+      every column in tiles.left..tiles.right { before[b].status(column) is not :absent }
+    }
+
+    added += @bands[band].widen(width, tiles)
+  }
+
+  spec widened = @bands
+  if added > 0 { paint_absent(edit @bands[top..tiles.bottom], tiles, layers) }
+  spec painted = @bands
+  prove every b in 0..before.size {
+    if top <= b < tiles.bottom {
+      painted[b].takes_in(widened[b], b, tiles, layers)
+    } else {
+      painted[b] == before[b]
+    }
+  }
+
+  for band in top..tiles.bottom {
+    invariant @bands.size == before.size
+    invariant every b in 0..before.size {
+      if top <= b < band { @bands[b].shows(painted[b], tiles) } else { @bands[b] == painted[b] }
+    }
+
+    @bands[band].show(tiles)
+  }
+
   @held_count += added
   @held = @held.around(tiles)
   @last_shown = tiles
-}
+  prove every band in @bands { band.fits(@width) }
+  prove every probe: Probe {
+    @status(probe) == if probe.is_in(tiles) { :shown } else { (old self).status(probe) }
+  }
 
-fn Band.paint_absent(edit self, within: Rect, band: Int, layer: Layer) {
-  tiles = layer.glow.area.tiles.overlap(within)
-  for column in tiles.left..tiles.right {
-    if @statuses[column] is not :absent { continue }
-    @tiles[column].paint(layer.glow.dab(column, band, layer.color) else continue, :add)
+  prove every probe: Probe {
+    @level(probe)
+      == if probe.is_in(tiles) and not (old self).has(probe) {
+        light_of(layers, probe)
+      } else {
+        (old self).level(probe)
+      }
   }
 }
 
 fn LightBuffer.tidy(edit self) {
+  claim @has_settings_of(old self)
+  claim every probe: Probe { @has(probe) == ((old self).status(probe) is :shown) }
+  claim every probe: Probe {
+    if @has(probe) { @level(probe) == (old self).level(probe) }
+  }
+
+  spec bands = @bands
   before = replace(edit @held, nowhere)
   (@held_count, @shown_count, @last_shown) = (0, 0, nowhere)
   for top in before.top..before.bottom {
-    edit band = @bands[top]
-    if band.tiles.is_empty() { continue }
-    var kept = Rect { left: before.right, top, right: before.left, bottom: top + 1 }
-    for column in before.left..before.right {
-      if band.statuses[column] is :shown {
-        band.statuses[column] = :idle
-        (kept.left, kept.right) = (min(kept.left, column), column + 1)
-        @held_count += 1
-      } else {
-        (band.tiles[column], band.statuses[column]) = (Tile.dark(), :absent)
+    invariant @bands.size == bands.size and @has_settings_of(old self) and @last_shown == nowhere
+    invariant every band in @bands { band.fits(@width) }
+    invariant every b in 0..bands.size { before.top <= b < top or @bands[b] == bands[b] }
+    invariant every probe: Probe {
+      if before.top <= probe.band() < top and probe.band() < bands.size {
+        @bands[probe.band()].keeps_shown(bands[probe.band()], @held, probe)
       }
     }
 
-    if kept.is_empty() { band = Band {} } else { @held = @held.around(kept) }
+    prove every probe: Probe {
+      if probe.band() == top and top < bands.size and not probe.is_in(before) {
+        not (old self).has(probe) and (old self).level(probe) == 0
+      }
+    }
+
+    (kept, count) = @bands[top].tidy(before, top)
+    @held = @held.around(kept)
+    @held_count += count
   }
+
+  prove every probe: Probe {
+    not probe.is_in(before)
+      or probe.band() >= bands.size
+      or @bands[probe.band()].keeps_shown(bands[probe.band()], @held, probe)
+  }
+
+  prove every probe: Probe {
+    probe.is_in(before) or not (old self).has(probe) and (old self).level(probe) == 0
+  }
+
+  prove every probe: Probe { @has(probe) == ((old self).status(probe) is :shown) }
 }
 
 // Multiplies a scene by the buffer's light, with the layers on top. The scene has a pixel for each
@@ -177,20 +314,49 @@ fn with_layers(held: Light, layers: [Layer], x: Size, y: Size) -> Light {
 // Some light to add to the buffer, or to take out of it.
 internal data Stroke { glow: Glow, color: Color, action: Action }
 
+internal spec fn Stroke.change(self, probe: Probe) -> Int {
+  @action.signed(@glow.light(@color, probe))
+}
+
+internal spec fn change_by(strokes: [Stroke], probe: Probe) -> Int {
+  strokes.sum(stroke => stroke.change(probe))
+}
+
 // Paints the tiles that are held, with each stroke in turn.
 internal fn LightBuffer.paint(edit self, strokes: [Stroke]) {
-  var tiles = nowhere
-  for stroke in strokes { tiles = tiles.around(stroke.glow.area.tiles.overlap(@held)) }
-  if tiles.is_empty() { return }
-  bands = Bands(tiles, strokes, stroke => stroke.glow.area.tiles)
-  @bands[tiles.top..tiles.bottom].parallel_each((offset, edit band) => {
-    if band.tiles.is_empty() { return }
-    for index in bands.at(tiles.top + offset) {
-      stroke = strokes[index]
-      for column in stroke.glow.area.tiles.left..stroke.glow.area.tiles.right {
-        dab = stroke.glow.dab(column, tiles.top + offset, stroke.color) else continue
-        if band.statuses[column] is not :absent { band.tiles[column].paint(dab, stroke.action) }
-      }
+  claim @has_settings_of(old self)
+  claim every probe: Probe { @has(probe) == (old self).has(probe) }
+  claim every probe: Probe {
+    if @has(probe) {
+      @level(probe) == (old self).level(probe) + change_by(strokes, probe)
     }
-  })
+  }
+
+  var tiles = nowhere
+  for done, stroke in strokes {
+    invariant every probe: Probe {
+      if probe.is_in(@held) and not probe.is_in(tiles) { change_by(strokes[..done], probe) == 0 }
+    }
+
+    tiles = tiles.around(stroke.glow.area.tiles.overlap(@held))
+  }
+
+  if tiles.is_empty() { return }
+  spec before = @bands
+  paint_held(edit @bands[tiles.top..tiles.bottom], tiles, strokes)
+  prove every b in 0..before.size {
+    if tiles.top <= b < tiles.bottom {
+      @bands[b].is_painted(before[b], b, tiles, strokes)
+    } else {
+      @bands[b] == before[b]
+    }
+  }
+
+  prove every band in @bands { band.fits(@width) }
+  prove every probe: Probe { @status(probe) == (old self).status(probe) }
+  prove every probe: Probe {
+    @level(probe)
+      == (old self).level(probe)
+        + if (old self).has(probe) and probe.is_in(tiles) { change_by(strokes, probe) } else { 0 }
+  }
 }

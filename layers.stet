@@ -12,6 +12,14 @@ internal spec fn light_of(layers: [Layer], probe: Probe) -> Int {
   layers.sum(layer => layer.glow.light(layer.color, probe))
 }
 
+internal spec fn light_at_indexes(layers: [Layer], indexes: [u32], probe: Probe) -> Int {
+  indexes.sum(index => if layers.get(index) is some(layer) {
+    layer.glow.light(layer.color, probe)
+  } else {
+    0
+  })
+}
+
 // The layers that reach each band of some tiles. They stay in the order that they were given.
 internal type Bands { top: Coordinate, starts: List<Int>, indexes: List<u32> }
 

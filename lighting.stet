@@ -68,7 +68,7 @@ internal fn Lighting.new(width: Extent, height: Extent) -> Lighting {
   }
 }
 
-internal fn Lighting.set_ambient(edit self, color: Color) { @buffer.ambient = color }
+internal fn Lighting.set_ambient(edit self, color: Color) { @buffer.set_ambient(color) }
 
 internal fn Lighting.lamp(self, slot: Slot) -> Lamp { @sources[slot].lamp }
 

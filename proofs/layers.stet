@@ -121,8 +121,26 @@ internal proof fn sum_of_reaching<T: Exact>(
 
   decreases all.size - first
 
-  claim reaching(all, within, band, first).sum(index => amount(items[index]))
+  claim reaching(all, within, band, first)
+      .sum(index => if items.get(index) is some(item) { amount(item) } else { 0 })
     == items[first..].sum(amount)
 
   if first < all.size { sum_of_reaching(items, all, within, band, first + 1, amount) }
+}
+
+internal proof fn band_has_all_light(layers: [Layer], within: Rect, indexes: [u32], probe: Probe) {
+  spec all = layers.map(layer => layer.glow.area.tiles)
+
+  require probe.is_in(within), indexes == reaching(all, within, probe.band(), 0)
+
+  claim light_at_indexes(layers, indexes, probe) == light_of(layers, probe)
+
+  sum_of_reaching(
+    layers,
+    all,
+    within,
+    probe.band(),
+    0,
+    layer => layer.glow.light(layer.color, probe),
+  )
 }
