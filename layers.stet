@@ -162,9 +162,32 @@ internal fn Bands.at(self, band: Coordinate) -> [u32] {
 
 // The dabs on each tile of one band, as linked lists. A link is an index plus 1, or 0 at the end.
 internal type Stacks { left: Coordinate, tops: List<u32>, dabs: List<(Dab, u32)> }
+  claim every index, entry in @dabs { entry.1 <= index }
+  claim @tops.all(top => top <= @dabs.size)
+
+spec fn stacked(dabs: [(Dab, u32)], link: Int, probe: Probe) -> Int {
+  decreases max(link, 0)
+
+  (dab, next) = dabs.get(link - 1) else return 0
+  dab.light(probe) + if next < link { stacked(dabs, next, probe) } else { 0 }
+}
+
+internal spec fn Stacks.light(self, probe: Probe) -> Int {
+  stacked(@dabs, @tops.get(probe.column() - @left) else 0, probe)
+}
+
+internal spec fn brush_light(brushes: [Brush], probe: Probe) -> Int {
+  brushes.sum(brush => brush.level(probe.lane(), probe.row(), probe.channel))
+}
 
 internal fn Stacks.new(band: Tiles, layers: [Layer], indexes: [u32]) -> Stacks {
   from layers
+
+  claim every probe: Probe {
+    if probe.is_in(band) and probe.band() == band.top {
+      result.light(probe) == light_at_indexes(layers, indexes, probe)
+    }
+  }
 
   var tops = List.filled(band.width(), u32(0)), dabs = List<(Dab, u32)>()
   dabs.reserve(band.width() * min(indexes.size, 2))
@@ -173,13 +196,46 @@ internal fn Stacks.new(band: Tiles, layers: [Layer], indexes: [u32]) -> Stacks {
     area.prefetch(area.tiles.left, band.top)
   }
 
-  for index in indexes {
+  for done, index in indexes {
+    invariant tops.size == band.width() and tops.all(top => top <= dabs.size)
+    invariant every at, entry in dabs { entry.1 <= at }
+    invariant every probe: Probe {
+      if probe.is_in(band) and probe.band() == band.top {
+        stacked(dabs, tops[probe.column() - band.left], probe)
+          == light_at_indexes(layers, indexes[..done], probe)
+      }
+    }
+
     layer = layers[index]
     tiles = layer.glow.area.tiles.overlap(band)
     for column in tiles.left..tiles.right {
+      invariant tops.size == band.width() and tops.all(top => top <= dabs.size)
+      invariant every at, entry in dabs { entry.1 <= at }
+      invariant every probe: Probe {
+        if probe.is_in(band) and probe.band() == band.top {
+          stacked(dabs, tops[probe.column() - band.left], probe)
+            == light_at_indexes(layers, indexes[..done], probe)
+              + if tiles.left <= probe.column() < column {
+                layer.glow.light(layer.color, probe)
+              } else {
+                0
+              }
+        }
+      }
+
+      spec shorter = dabs
       dab = layer.glow.dab(column, band.top, layer.color) else continue
       dab.prefetch()
       dabs.push((dab, tops[column - band.left]))
+      prove every probe: Probe {
+        if probe.is_in(band) {
+          link = tops[probe.column() - band.left]
+          stacked(dabs, link, probe) == stacked(shorter, link, probe)
+        }
+      } by {
+        stack_is_kept(shorter, dabs, tops[probe.column() - band.left], probe)
+      }
+
       tops[column - band.left] = u32(dabs.size)
     }
   }
@@ -189,9 +245,21 @@ internal fn Stacks.new(band: Tiles, layers: [Layer], indexes: [u32]) -> Stacks {
 
 // Replaces the brushes with those for a column's tile.
 internal simd fn Stacks.load(self, column: Coordinate, edit brushes: List<Brush>) {
+  claim every probe: Probe {
+    if probe.column() == column { brush_light(brushes, probe) == @light(probe) }
+  }
+
   brushes.clear()
   var link = @tops[column - @left]
   while link != 0 {
+    invariant every probe: Probe {
+      if probe.column() == column {
+        brush_light(brushes, probe) + stacked(@dabs, link, probe) == @light(probe)
+      }
+    }
+
+    decreases link
+
     brushes.push(Brush(@dabs[link - 1].0))
     link = @dabs[link - 1].1
   }

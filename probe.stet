@@ -21,6 +21,11 @@ internal spec fn Probe.is_in(self, tiles: Rect) -> Bool {
 internal spec fn Probe.lane(self) -> Int { @x % tile_width }
 internal spec fn Probe.row(self) -> Int { @y % tile_height }
 
+// Whether a loop over the channels, and the lanes of each, has passed it.
+internal spec fn Probe.is_before(self, channel: Int, lane: Int) -> Bool {
+  @channel < channel or (@channel == channel and @lane() < lane)
+}
+
 internal spec fn Probe.center(self) -> Point {
   Point { fine_x: @x * fine + fine / 2, fine_y: @y * fine + fine / 2 }
 }

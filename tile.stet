@@ -1,8 +1,8 @@
 // One tile of the light buffer.
 import ./glow { Brush, Dab, Lane, Row }
 import ./lamp { Color, black }
-import ./light { Light, RowLight }
-import ./probe { Channel }
+import ./light { Light, RowLight, capped }
+import ./probe { Channel, Probe }
 import ./rect { tile_height, tile_width }
 
 part proofs/tile
@@ -186,11 +186,23 @@ fn Tile.sum(self, at: Place) -> u32 {
   sum
 }
 
+internal spec fn Tile.level_at(self, probe: Probe) -> Int {
+  @level(probe.lane(), probe.row(), probe.channel)
+}
+
+internal spec fn digit_level(digit: Digit, probe: Probe) -> Int {
+  digit[start_of(probe.row(), probe.channel) + probe.lane()]
+}
+
 internal fn Tile.is_bright(self) -> Bool { @digits.size > 1 }
 
 const dark_digit: Digit = [0; digit_size]
 
-internal inline fn Tile.low_digit(self) -> read Digit { @digits.first() else dark_digit }
+internal inline fn Tile.low_digit(self) -> read Digit {
+  claim @is_bright() or every probe: Probe { digit_level(result, probe) == @level_at(probe) }
+
+  @digits.first() else dark_digit
+}
 
 internal inline fn prefetch_row(digit: Digit, row: Row) {
   digit.prefetch(start_of(row, 0))
@@ -204,21 +216,58 @@ internal inline fn Tile.prefetch_high_digits(self) {
 }
 
 internal inline fn digit_light(digit: Digit, row: Row) -> RowLight {
+  claim every probe: Probe {
+    if probe.row() == row { result.level(probe) == digit_level(digit, probe) }
+  }
+
   var light = RowLight.all(black)
   for channel in 0..3 {
-    for k in 0..tile_width { light.levels[channel][k] = digit[start_of(row, channel) + k] }
+    invariant every probe: Probe {
+      if probe.row() == row and probe.channel < channel {
+        light.level(probe) == digit_level(digit, probe)
+      }
+    }
+
+    for k in 0..tile_width {
+      invariant every probe: Probe {
+        if probe.row() == row and probe.is_before(channel, k) {
+          light.level(probe) == digit_level(digit, probe)
+        }
+      }
+
+      light.levels[channel][k] = digit[start_of(row, channel) + k]
+    }
   }
 
   light
 }
 
 internal inline fn Tile.row_light(self, row: Row) -> RowLight {
+  claim every probe: Probe {
+    if probe.row() == row { result.level(probe) == capped(@level_at(probe)) }
+  }
+
   var light = RowLight.all(black)
-  for digit in reverse @digits {
+  for index, digit in reverse @digits {
+    invariant every probe: Probe {
+      light.level(probe) == capped_from(@digits, index, row, probe)
+    }
+
     for channel in 0..3 {
+      invariant every probe: Probe {
+        light.level(probe)
+          == capped_from(@digits, index + Int(probe.channel >= channel), row, probe)
+      }
+
       for k in 0..tile_width {
+        invariant every probe: Probe {
+          light.level(probe)
+            == capped_from(@digits, index + Int(not probe.is_before(channel, k)), row, probe)
+        }
+
         (high, low) = (light.levels[channel][k], u16(digit[start_of(row, channel) + k]))
         light.levels[channel][k] = if high > 255 { 0xffff } else { (high << 8) | low }
+        prove light.levels[channel][k] == capped(256 * high + low)
       }
     }
   }

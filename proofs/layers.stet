@@ -144,3 +144,15 @@ internal proof fn band_has_all_light(layers: [Layer], within: Rect, indexes: [u3
     layer => layer.glow.light(layer.color, probe),
   )
 }
+
+proof fn stack_is_kept(shorter: [(Dab, u32)], longer: [(Dab, u32)], link: Int, probe: Probe) {
+  require link <= shorter.size <= longer.size
+  require every at in 0..shorter.size { identical(shorter[at], longer[at]) }
+  decreases max(link, 0)
+
+  claim stacked(longer, link, probe) == stacked(shorter, link, probe)
+
+  if link > 0 and shorter[link - 1].1 < link {
+    stack_is_kept(shorter, longer, shorter[link - 1].1, probe)
+  }
+}

@@ -45,3 +45,9 @@ proof fn place_parts(dab: Dab, x: Lane, row: Row, channel: Channel) {
   at = start_of(row, channel) + x
   prove at % tile_width == x and at / tile_width == row * 3 + channel
 }
+
+spec fn capped_from(digits: [Digit], first: Int, row: Row, probe: Probe) -> Int {
+  require 0 <= first <= digits.size
+
+  capped(number_from(digits, first, start_of(row, probe.channel) + probe.lane()))
+}
