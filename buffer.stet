@@ -9,7 +9,7 @@ import ./layers {
 import ./light { Light }
 import ./probe { Probe }
 import ./rect { Rect, Tiles, nowhere, tile_height, tile_width }
-import ./shading { shade_band }
+import ./shading { is_shaded_at, rows_are_apart, shade_band }
 import ./tile { Action, Tile }
 
 part band
@@ -19,6 +19,10 @@ pub data View { left: Extent, top: Extent, width: Extent, height: Extent }
 
 internal fn View.pixels(self) -> Rect {
   Rect { left: @left, top: @top, right: @left + @width, bottom: @top + @height }
+}
+
+internal spec fn View.has(self, probe: Probe) -> Bool {
+  @left <= probe.x < @left + @width and @top <= probe.y < @top + @height
 }
 
 // The buffer only holds the tiles that have been shown lately.
@@ -273,42 +277,59 @@ internal fn LightBuffer.shade(self, edit scene: [u32], view: View, layers: [Laye
   require view.left + view.width <= @width, view.top + view.height <= @height
   require scene.size == view.width * view.height
 
-  tested claim every y in 0..view.height {
-    every x in 0..view.width {
-      if @pixel(view.left + x, view.top + y) is some(held) {
-        light = with_layers(held, layers, view.left + x, view.top + y)
-        scene[y * view.width + x] == light.shade((old scene)[y * view.width + x])
-      }
+  claim every probe: Probe {
+    if view.has(probe) {
+      is_shaded_at(old scene, scene, view.pixels(), probe, @light_under(layers, probe))
     }
   }
 
   if scene.is_empty() { return }
+  spec before = scene
   tiles = view.pixels().tiles()
   bands = Bands(tiles, layers, layer => layer.glow.area.tiles)
-  rows = List.filled_by(tiles.height() + 1, offset => {
-    ((tiles.top + offset) * tile_height).clamp(view.top, view.top + view.height)
-  })
-
   parallel.parts(
     edit scene,
-    rows.map(row => (row - view.top) * view.width),
+    List.filled_by(tiles.height() + 1, offset => (view.row_of(offset) - view.top) * view.width),
     (offset, edit strip) => {
-      pixels = Rect { ..view.pixels(), top: rows[offset], bottom: rows[offset + 1] }
+      invariant scene.size == before.size
+      invariant every at in 0..scene.size {
+        at < (view.row_of(offset) - view.top) * view.width or scene[at] == before[at]
+      }
+
+      invariant every probe: Probe {
+        if view.has(probe) and probe.y < view.row_of(offset) {
+          is_shaded_at(before, scene, view.pixels(), probe, @light_under(layers, probe))
+            and (probe.y - view.top + 1) * view.width
+              <= (view.row_of(offset) - view.top) * view.width
+        }
+      }
+
+      pixels = Rect { ..view.pixels(), top: view.row_of(offset), bottom: view.row_of(offset + 1) }
       band = tiles.top + offset
+      spec unshaded = strip
       shade_band(edit strip, pixels, @bands[band].tiles, layers, bands.at(band), @ambient)
+      prove every probe: Probe {
+        if pixels.has(probe.x, probe.y) {
+          is_shaded_at(unshaded, strip, pixels, probe, @light_under(layers, probe))
+            and 0 <= (probe.y - pixels.top) * view.width
+            and (probe.y - pixels.top + 1) * view.width <= strip.size
+        }
+      } by {
+        band_has_all_light(layers, tiles, bands.list(band), probe)
+        rows_are_apart(view.width, probe.y - pixels.top, pixels.height())
+      }
     },
   )
 }
 
-// The plain version of what shading adds to a pixel of the buffer.
-fn with_layers(held: Light, layers: [Layer], x: Size, y: Size) -> Light {
-  var light = held
-  for layer in layers {
-    dab = layer.glow.dab(x / tile_width, y / tile_height, layer.color) else continue
-    light.add(layer.color, dab.share(x % tile_width, y % tile_height))
-  }
+// The view's first row in each of its bands, and then its end.
+inline fn View.row_of(self, offset: Int) -> Int {
+  ((@top / tile_height + offset) * tile_height).clamp(@top, @top + @height)
+}
 
-  light
+// A probe's light in a picture that has these layers on top.
+internal spec fn LightBuffer.light_under(self, layers: [Layer], probe: Probe) -> Int {
+  @level(probe) + @ambient.level(probe.channel) + light_of(layers, probe)
 }
 
 // Some light to add to the buffer, or to take out of it.

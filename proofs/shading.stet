@@ -1,0 +1,87 @@
+// Where a tile's pixels are in a scene.
+part of shading
+
+// Whether the scene has just these pixels, which are all in one band.
+spec fn is_strip(scene: [u32], pixels: Pixels) -> Bool {
+  not pixels.is_empty()
+    and scene.size == pixels.area()
+    and pixels.top / tile_height == (pixels.bottom - 1) / tile_height
+}
+
+spec fn tile_light(tile: Tile, brushes: [Brush], ambient: Color, probe: Probe) -> Int {
+  tile.level_at(probe) + ambient.level(probe.channel) + brush_light(brushes, probe)
+}
+
+// Whether one tile's pixels have been shaded, and the others left alone.
+spec fn shades_column(
+  before: [u32],
+  after: [u32],
+  pixels: Rect,
+  column: Int,
+  tile: Tile,
+  brushes: [Brush],
+  ambient: Color,
+) -> Bool {
+  every probe: Probe {
+    if pixels.has(probe.x, probe.y) {
+      if probe.column() == column {
+        is_shaded_at(before, after, pixels, probe, tile_light(tile, brushes, ambient, probe))
+      } else {
+        pixel_at(after, pixels, probe) == pixel_at(before, pixels, probe)
+      }
+    }
+  }
+}
+
+spec fn Rows.index_of(self, probe: Probe) -> Int { (probe.row() - @first) * @stride + probe.lane() }
+
+spec fn Rows.shades(self, before: [u32], after: [u32], probe: Probe, light: Int) -> Bool {
+  before.get(@index_of(probe)) is some(was)
+    and after.get(@index_of(probe)) is some(now)
+    and is_shaded(was, now, probe.channel, light)
+}
+
+spec fn Rows.keeps_the_rest(self, before: [u32], after: [u32]) -> Bool {
+  @stride > 0
+    and after.size == before.size
+    and every at in 0..after.size { at % @stride < tile_width or after[at] == before[at] }
+}
+
+proof fn capped_shades(rows: Rows, before: [u32], after: [u32], probe: Probe, light: Int) {
+  claim rows.shades(before, after, probe, capped(light)) == rows.shades(before, after, probe, light)
+
+  at = rows.index_of(probe)
+  capping_is_unseen(before.get(at) else 0, after.get(at) else 0, probe.channel, light)
+}
+
+internal proof fn in_grid(width: Int, height: Int, x: Int, y: Int) {
+  require 0 <= x < width, 0 <= y < height
+
+  claim 0 <= y * width and y * width + x < width * height
+}
+
+internal proof fn rows_are_apart(width: Int, a: Int, b: Int) {
+  require width >= 0
+
+  claim a >= b or a * width + width <= b * width
+  claim b >= a or b * width + width <= a * width
+}
+
+proof fn remainder(width: Int, x: Int, y: Int) {
+  require 0 <= x < width, 0 <= y
+
+  claim (y * width + x) % width == x
+}
+
+proof fn is_beside_tile(width: Int, x: Int, y: Int, start: Int) {
+  require 0 <= x < width, 0 <= y, 0 <= start <= width - tile_width, y * width + x >= start
+  require x < start or x >= start + tile_width
+
+  claim (y * width + x - start) % width >= tile_width
+
+  if x < start {
+    remainder(width, width + x - start, y - 1)
+  } else {
+    remainder(width, x - start, y)
+  }
+}
