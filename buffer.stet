@@ -8,8 +8,8 @@ import ./layers {
 }
 import ./light { Light }
 import ./probe { Probe }
-import ./rect { Rect, Tiles, nowhere, tile_height, tile_width }
-import ./shading { is_shaded_at, rows_are_apart, shade_band }
+import ./rect { Rect, Tiles, nowhere, rows_are_apart, tile_height, tile_width }
+import ./shading { is_shaded_at, shade_band }
 import ./tile { Action, Tile }
 
 part band

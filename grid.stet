@@ -4,7 +4,9 @@
 // cell that its bounds touch, in the finest level where that's only a few. Bounds are in fine
 // units.
 import ./geometry { Extent, Point, fine, max_pixels }
-import ./rect { Rect }
+import ./rect { Rect, rows_are_apart }
+
+part level, proofs/grid
 
 // An item can be this many cells long.
 const most_cells = 4
@@ -14,85 +16,167 @@ const crowded = 32
 
 type Shift = Int where 0 <= it < 32
 type CellCount = Int where 1 <= it <= max_pixels * fine + 1
+type CellSize = Length where it > 0
 type Length = Int where 0 <= it <= max_pixels * fine
-
-// A cell is 1 << shift wide. The outermost cells also hold everything that's beyond them.
-type Level<T> { shift: Shift, columns: CellCount, rows: CellCount, cells: List<List<T>> }
-  where cells.size == columns * rows
-
-inline fn Level.cells_under(self, bounds: Rect) -> Rect {
-  Rect {
-    left: min(max(bounds.left >> @shift, 0), @columns - 1),
-    top: min(max(bounds.top >> @shift, 0), @rows - 1),
-    right: min(max((bounds.right - 1) >> @shift, 0), @columns - 1) + 1,
-    bottom: min(max((bounds.bottom - 1) >> @shift, 0), @rows - 1) + 1,
-  }
-}
 
 // A level is only made when it's first needed.
 internal type Grid<T> {
   width: Length,
   height: Length,
-  finest_cell: Length where it > 0,
+  finest_cell: CellSize,
   levels: List<Level<T>>,
+}
+  claim every j in 0..@levels.size {
+    every i in 0..j { @levels[i].shift != @levels[j].shift }
+  }
+
+// Whether the grid has the item `count` times, all with these bounds.
+internal spec fn Grid.files<T: Plain + Equal>(self, item: T, bounds: Rect, count: Int) -> Bool {
+  opaque
+
+  claim not result or count >= 0
+
+  shift = shift_for(bounds, @finest_cell)
+  count >= 0
+    and (count == 0 or (not bounds.is_empty() and any level in @levels { level.shift == shift }))
+    and every level in @levels {
+      level.files(item, bounds, if level.shift == shift { count } else { 0 })
+    }
+}
+
+internal spec fn Grid.keeps<T: Plain + Equal>(self, before: Grid<T>, item: T) -> Bool {
+  every bounds: Rect, count: Int {
+    if before.files(item, bounds, count) { @files(item, bounds, count) }
+  }
 }
 
 // These are in pixels, and only affect the speed. The size is where most items are expected.
-internal fn Grid.new(width: Extent, height: Extent, finest_cell: Extent) -> Grid<T> {
+internal fn Grid.new<T: Plain + Equal>(
+  width: Extent,
+  height: Extent,
+  finest_cell: Extent,
+) -> Grid<T> {
   require finest_cell > 0
+
+  claim every item: T, bounds: Rect { result.files(item, bounds, 0) }
 
   Grid { width: width * fine, height: height * fine, finest_cell: finest_cell * fine, levels: [] }
 }
 
-fn Grid.level_for<T: Plain>(edit self, bounds: Rect) -> Size {
-  claim result < @levels.size
+fn shift_for(bounds: Rect, finest_cell: CellSize) -> Int {
+  (max(max(bounds.width(), bounds.height()) / most_cells, finest_cell) - 1).bit_width()
+}
 
-  cell = max(max(bounds.width(), bounds.height()) / most_cells, @finest_cell)
-  shift = (cell - 1).bit_width()
+fn Grid.level_for<T: Plain + Equal>(edit self, bounds: Rect) -> Size {
+  claim result < @levels.size and @levels[result].shift == shift_for(bounds, @finest_cell)
+  claim @finest_cell == old @finest_cell
+  claim every item: T { @keeps(old self, item) }
+
+  shift = shift_for(bounds, @finest_cell)
   if @levels.find_where(level => level.shift == shift) is some(index) { return index }
-  (columns, rows) = ((@width >> shift) + 1, (@height >> shift) + 1)
-  @levels.push(Level { shift, columns, rows, cells: List.filled(columns * rows, List<T>()) })
+  @levels.push(Level<T>.new(shift, @width, @height))
   @levels.size - 1
 }
 
 // Whether an item can move from one place to the other without being filed again.
-internal fn Grid.has_same_cells<T: Plain>(edit self, before: Rect, after: Rect) -> Bool {
+internal fn Grid.has_same_cells<T: Plain + Equal>(edit self, before: Rect, after: Rect) -> Bool {
+  claim every item: T { @keeps(old self, item) }
+  claim every item: T, count: Int {
+    if result and @files(item, before, count) { @files(item, after, count) }
+  }
+
   if (before.width(), before.height()) != (after.width(), after.height()) { return false }
   index = @level_for(before)
   @levels[index].cells_under(before) == @levels[index].cells_under(after)
 }
 
-// Calls `change` with each cell that an item with these bounds is filed under, and its place.
-fn Grid.edit_cells<T: Plain>(edit self, bounds: Rect, change: fn((Int, Int), edit List<T>)) {
-  index = @level_for(bounds)
-  edit level = @levels[index]
-  cells = level.cells_under(bounds)
-  for row in cells.top..cells.bottom {
-    for column in cells.left..cells.right {
-      at = row * level.columns + column
-      change((index, at), edit level.cells[at])
-    }
-  }
-}
+internal fn Grid.add<T: Plain + Equal>(edit self, item: T, bounds: Rect) {
+  proved require not bounds.is_empty()
 
-internal fn Grid.add<T: Plain>(edit self, item: T, bounds: Rect) {
-  @edit_cells(bounds, (_, edit cell) => cell.push(item))
+  claim every other: T { other == item or @keeps(old self, other) }
+  claim every count: Int {
+    if (old self).files(item, bounds, count) { @files(item, bounds, count + 1) }
+  }
+
+  index = @level_for(bounds)
+  spec before = self
+  @levels[index].file(item, bounds, true)
+  prove every other: T, place: Rect, count: Int {
+    if before.files(other, place, count) and (other != item or place == bounds) {
+      @files(other, place, count + Int(other == item))
+    }
+  } by {
+    one_level_changes(before, self, index, other, place, count, count + Int(other == item))
+  }
 }
 
 // If the item was added several times, this removes one of them.
 internal fn Grid.remove<T: Plain + Equal>(edit self, item: T, bounds: Rect) {
-  @edit_cells(bounds, (_, edit cell) => {
-    cell.swap_remove(cell.find(item) else panic("only an item that was added is removed"))
-  })
+  proved require not bounds.is_empty()
+
+  claim every other: T { other == item or @keeps(old self, other) }
+  claim every count: Int {
+    if (old self).files(item, bounds, count) { @files(item, bounds, count - 1) }
+  }
+
+  index = @level_for(bounds)
+  spec before = self
+  @levels[index].file(item, bounds, false)
+  prove every other: T, place: Rect, count: Int {
+    if before.files(other, place, count) and (other != item or place == bounds) {
+      @files(other, place, count - Int(other == item))
+    }
+  } by {
+    cells = @levels[index].cells_under(bounds)
+    cells_meet(@levels[index], bounds, bounds)
+    prove @levels[index].cell(cells.left, cells.top).count_of(other) >= 0
+    one_level_changes(before, self, index, other, place, count, count - Int(other == item))
+  }
 }
 
 // Removes many items, which had these bounds. A crowded cell is only filtered once.
-internal fn Grid.remove_all<T: Plain>(edit self, all_bounds: [Rect], is_gone: fn(T) -> Bool) {
-  var filtered = Set<(Int, Int)>()
-  for bounds in all_bounds {
-    @edit_cells(bounds, (place, edit cell) => {
-      if cell.size < crowded or filtered.add(place) { cell.retain(item => not is_gone(item)) }
-    })
+internal fn Grid.remove_all<T: Plain + Key + Equal>(edit self, all_bounds: [Rect], gone: Set<T>) {
+  claim every item: T { gone.has(item) or @keeps(old self, item) }
+  claim every item: T, bounds: Rect, count: Int {
+    if gone.has(item) and all_bounds.has(bounds) and (old self).files(item, bounds, count) {
+      @files(item, bounds, 0)
+    }
+  }
+
+  var cleared = Set<(Shift, Int, Int)>()
+  for done, bounds in all_bounds {
+    invariant @finest_cell == old @finest_cell
+    invariant every j in 0..@levels.size {
+      every i in 0..j { @levels[i].shift != @levels[j].shift }
+    }
+
+    invariant every level in @levels { level.has_cleared(gone, cleared) }
+    invariant every item: T { gone.has(item) or @keeps(old self, item) }
+    invariant every item: T, place: Rect, count: Int {
+      if gone.has(item) and (old self).files(item, place, count) {
+        @confines(item, place) and (not all_bounds[..done].has(place) or @files(item, place, 0))
+      }
+    }
+
+    shift = shift_for(bounds, @finest_cell)
+    index = @levels.find_where(level => level.shift == shift) else continue
+    spec before = self
+    @levels[index].clear(bounds, gone, edit cleared)
+    prove every item: T, place: Rect, count: Int {
+      if before.files(item, place, count) and (count == 0 or not gone.has(item)) {
+        @files(item, place, count)
+      }
+    } by {
+      one_level_changes(before, self, index, item, place, count, count)
+    }
+
+    prove every item: T, place: Rect {
+      if before.confines(item, place) { @confines(item, place) }
+    }
+
+    prove every item: T {
+      if gone.has(item) and @confines(item, bounds) { @files(item, bounds, 0) }
+    }
   }
 }
 
@@ -103,41 +187,144 @@ internal inline fn Cell.owns(self, bounds: Rect) -> Bool {
   (bounds.left >= @left) & (bounds.top >= @top)
 }
 
-// Visits the cells that the bounds touch, until `is_done` returns true. Returns whether it did.
-internal inline fn Grid.search(self, bounds: Rect, is_done: fn(Cell<T>) -> Bool) -> Bool {
-  for level in @levels {
-    cells = level.cells_under(bounds)
-    for row in cells.top..cells.bottom {
-      top = if row == cells.top { Int.min_value() } else { row << level.shift }
-      for column in cells.left..cells.right {
-        left = if column == cells.left { Int.min_value() } else { column << level.shift }
-        if is_done(Cell { items: level.cells[row * level.columns + column], left, top }) {
-          return true
+internal spec fn owned_count<T: Plain + Equal>(cells: [Cell<T>], item: T, bounds: Rect) -> Int {
+  cells.sum(cell => if cell.owns(bounds) { cell.items.count_of(item) } else { 0 })
+}
+
+// The cells that the bounds touch, apart from empty ones.
+internal fn Grid.cells<T: Plain + Equal>(self, bounds: Rect) -> List<Cell<T>> {
+  from self
+
+  claim every item: T, place: Rect, count: Int {
+    if @files(item, place, count) {
+      owned = owned_count(result, item, place)
+      owned == count or (owned == 0 and place.overlap(bounds).is_empty())
+    }
+  }
+
+  var found = List<Cell<T>>()
+  for done, level in @levels {
+    invariant every item: T, place: Rect, count: Int {
+      if @files(item, place, count) {
+        owned = owned_count(found, item, place)
+        if @has_level_for(place, done) {
+          owned == count or (owned == 0 and place.overlap(bounds).is_empty())
+        } else {
+          owned == 0
         }
+      }
+    }
+
+    prove every place: Rect {
+      place.overlap(bounds).is_empty()
+        or not level.cells_under(place).overlap(level.cells_under(bounds)).is_empty()
+    } by {
+      cells_meet(level, place, bounds)
+    }
+
+    prove every item: T, place: Rect, count: Int {
+      if @files(item, place, count) {
+        level.files(
+          item,
+          place,
+          if level.shift == shift_for(place, @finest_cell) { count } else { 0 },
+        )
+      }
+    }
+
+    level.list_cells(bounds, edit found)
+  }
+
+  found
+}
+
+// Any item that fits, from the cells that the bounds touch.
+internal inline fn Grid.find<T: Plain + Equal>(self, bounds: Rect, fits: fn(T) -> Bool) -> T? {
+  claim if result is some(item) {
+    fits(item) and every place: Rect { not @files(item, place, 0) }
+  } else {
+    every item: T, place: Rect, count: Int {
+      if @files(item, place, count) and count > 0 and not place.overlap(bounds).is_empty() {
+        not fits(item)
       }
     }
   }
 
-  false
+  for done, level in @levels {
+    invariant every item: T, place: Rect, count: Int {
+      if @files(item, place, count)
+          and count > 0
+          and not place.overlap(bounds).is_empty()
+          and @has_level_for(place, done) {
+        not fits(item)
+      }
+    }
+
+    if level.find(bounds, item => fits(item)) is some(item) { return item }
+    prove every item: T, place: Rect, count: Int {
+      if level.files(item, place, count) and count > 0 and not place.overlap(bounds).is_empty() {
+        not fits(item)
+      }
+    } by {
+      cells_meet(level, place, bounds)
+      both = level.cells_under(place).overlap(level.cells_under(bounds))
+      prove level.cell(both.left, both.top).count_of(item) > 0
+      count_of_positive(level.cell(both.left, both.top), item)
+    }
+  }
+
+  none
 }
 
-internal inline fn Grid.each_cell(self, bounds: Rect, visit: fn(Cell<T>)) {
-  _ = @search(bounds, cell => {
-    visit(cell)
-    false
-  })
+internal fn Grid.depth(self) -> Size { @levels.size }
+
+// The items in one level's cell at a point.
+internal inline fn Grid.items_at(self, level: Size, point: Point) -> [T] {
+  require level < @depth()
+
+  claim result == @cell_at(level, point)
+
+  cells = @levels[level].cells_under(point.square(0))
+  @levels[level].items(cells.left, cells.top)
+}
+
+internal spec fn Grid.cell_at(self, level: Int, point: Point) -> [T] {
+  opaque
+
+  require 0 <= level < @depth()
+
+  cells = @levels[level].cells_under(point.square(0))
+  @levels[level].cell(cells.left, cells.top)
+}
+
+// How many times the item is at a point, in the first few levels.
+internal spec fn Grid.count_in<T: Plain + Equal>(self, levels: Int, point: Point, item: T) -> Int {
+  require 0 <= levels <= @depth()
+  decreases levels
+
+  if levels == 0 {
+    0
+  } else {
+    @count_in(levels - 1, point, item) + @cell_at(levels - 1, point).count_of(item)
+  }
 }
 
 internal inline fn Grid.prefetch(self, bounds: Rect) {
-  @each_cell(bounds, cell => {
-    cell.items.prefetch(0)
-    cell.items.prefetch(cell.items.size - 1)
-  })
+  for level in @levels {
+    cells = level.cells_under(bounds)
+    for row in cells.top..cells.bottom {
+      for column in cells.left..cells.right {
+        items = level.items(column, row)
+        items.prefetch(0)
+        items.prefetch(items.size - 1)
+      }
+    }
+  }
 }
 
 // How many items a search at this point would look at.
 internal inline fn Grid.count_at(self, point: Point) -> Int {
   var count = 0
-  @each_cell(point.square(0), cell => { count += cell.items.size })
+  for level in 0..@depth() { count += @items_at(level, point).size }
   count
 }

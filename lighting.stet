@@ -94,12 +94,12 @@ internal fn Lighting.replace_wall(edit self, before: Wall?, after: Wall?) {
 
 // Visits each lamp that has some of the wall inside its radius, at least once.
 internal fn Lighting.each_lamp_near(self, wall: Wall, visit: fn(Slot)) {
-  @grid.each_cell(wall.bounds(), cell => {
+  for cell in @grid.cells(wall.bounds()) {
     for slot in cell.items {
       lamp = @sources[slot].lamp
       if wall.is_within(lamp.reach(), lamp.at) { visit(slot) }
     }
-  })
+  }
 }
 
 internal data Change { slot: Slot, lamp: Lamp, has_new_walls: Bool }
@@ -147,7 +147,7 @@ fn Lighting.refile(edit self, changes: [Change]) {
     if after.radius > 0 { arriving.push((change.slot, after.bounds())) }
   }
 
-  @grid.remove_all(left, slot => leaving.has(slot))
+  @grid.remove_all(left, leaving)
   for (slot, bounds) in arriving { @grid.add(slot, bounds) }
 }
 
@@ -257,17 +257,18 @@ fn Lighting.light_from_lamps(edit self, x: Size, y: Size, center: Point) -> Ligh
 // and returns how many are in each. It counts where it might branch, since that can't be predicted.
 fn Lighting.list_lamps_on(edit self, point: Point) -> (Size, Size) {
   var swept: Size = 0, unswept: Size = 0
-  @grid.each_cell(point.square(0), cell => {
-    @swept_lamps.grow_to(swept + cell.items.size, 0)
-    @unswept_lamps.grow_to(unswept + cell.items.size, 0)
-    for slot in cell.items {
+  for level in 0..@grid.depth() {
+    slots = @grid.items_at(level, point)
+    @swept_lamps.grow_to(swept + slots.size, 0)
+    @unswept_lamps.grow_to(unswept + slots.size, 0)
+    for slot in slots {
       source = @sources[slot]
       is_near = source.lamp.reaches(point)
       (@swept_lamps[swept], @unswept_lamps[unswept]) = (slot, slot)
       swept += Int(is_near & source.is_swept)
       unswept += Int(is_near & (not source.is_swept))
     }
-  })
+  }
 
   (swept, unswept)
 }
@@ -341,13 +342,12 @@ fn Lighting.restless_near(self, tiles: Tiles) -> List<Slot> {
 fn Lighting.lamps_near(self, tiles: Tiles) -> List<Slot> {
   var near = List<Slot>()
   diagonal = diagonal_of(tiles)
-  @grid.prefetch(diagonal.bounds())
-  @grid.each_cell(diagonal.bounds(), cell => {
+  for cell in @grid.cells(diagonal.bounds()) {
     for slot in cell.items {
       lamp = @sources[slot].lamp
       if cell.owns(lamp.bounds()) and may_reach(lamp, diagonal) { near.push(slot) }
     }
-  })
+  }
 
   near
 }

@@ -62,3 +62,10 @@ internal fn Rect.tiles(self) -> Rect {
     bottom: @bottom.ceil_div(tile_height),
   }
 }
+
+internal proof fn rows_are_apart(width: Int, a: Int, b: Int) {
+  require width >= 0
+
+  claim a >= b or a * width + width <= b * width
+  claim b >= a or b * width + width <= a * width
+}

@@ -5,7 +5,7 @@ import ./lamp { Color }
 import ./layers { Layer, Stacks, brush_light, light_at_indexes }
 import ./light { RowLight, capped, capping_is_unseen, is_shaded }
 import ./probe { Probe }
-import ./rect { Pixels, Rect, tile_height, tile_width }
+import ./rect { Pixels, Rect, rows_are_apart, tile_height, tile_width }
 import ./tile { Digit, Tile, digit_light, prefetch_row }
 
 part proofs/shading

@@ -39,20 +39,16 @@ internal fn WallIndex.remove(edit self, wall: Wall) { @grid.remove(Packed(wall),
 
 // The walls whose bounds come within `reach` of a point, in no particular order.
 internal fn WallIndex.near(self, reach: Distance, point: Point) -> List<Wall> {
-  var most = 0, count = 0
-  @grid.each_cell(point.square(reach), cell => {
-    cell.items.prefetch(0)
-    most += cell.items.size
-  })
-
-  var found = List.filled(most, Wall { from: point, to: point })
-  @grid.each_cell(point.square(reach), cell => {
+  cells = @grid.cells(point.square(reach))
+  var found = List.filled(cells.sum(cell => cell.items.size), Wall { from: point, to: point })
+  var count = 0
+  for cell in cells {
     for packed in cell.items {
       wall = packed.wall()
       found[count] = wall
       count += Int(cell.owns(wall.bounds()) & wall.has_bounds_within(reach, point))
     }
-  })
+  }
 
   found.truncate(count)
   found
@@ -60,15 +56,12 @@ internal fn WallIndex.near(self, reach: Distance, point: Point) -> List<Wall> {
 
 // Any wall that passes the test, of those whose bounds have the point.
 internal fn WallIndex.find_at(self, point: Point, fits: fn(Wall) -> Bool) -> Wall? {
-  var found: Wall? = none
-  @grid.each_cell(point.square(0), cell => {
-    for packed in cell.items {
-      wall = packed.wall()
-      if wall.bounds().has(point.fine_x, point.fine_y) and fits(wall) { found = wall }
-    }
+  found = try @grid.find(point.square(0), packed => {
+    wall = packed.wall()
+    wall.bounds().has(point.fine_x, point.fine_y) and fits(wall)
   })
 
-  found
+  found.wall()
 }
 
 internal inline fn WallIndex.prefetch(self, bounds: Rect) { @grid.prefetch(bounds) }
@@ -76,5 +69,5 @@ internal inline fn WallIndex.prefetch(self, bounds: Rect) { @grid.prefetch(bound
 // Whether any wall touches the line between two points.
 internal fn WallIndex.blocks(self, from: Point, to: Point) -> Bool {
   ray = Wall { from, to }
-  @grid.search(ray.bounds(), cell => cell.items.any(packed => packed.wall().meets(ray)))
+  @grid.find(ray.bounds(), packed => packed.wall().meets(ray)) is not none
 }

@@ -60,13 +60,6 @@ internal proof fn in_grid(width: Int, height: Int, x: Int, y: Int) {
   claim 0 <= y * width and y * width + x < width * height
 }
 
-internal proof fn rows_are_apart(width: Int, a: Int, b: Int) {
-  require width >= 0
-
-  claim a >= b or a * width + width <= b * width
-  claim b >= a or b * width + width <= a * width
-}
-
 proof fn remainder(width: Int, x: Int, y: Int) {
   require 0 <= x < width, 0 <= y
 
