@@ -2,7 +2,7 @@
 // is exact, and a ray can't be rounded into a gap between two walls.
 import ./rect { Coordinate, Rect }
 
-part proofs/geometry
+part proofs/geometry, proofs/reach
 
 // A pixel is this many fine units wide.
 internal const fine = 16

@@ -3,14 +3,31 @@
 //
 // The runs cover each stretch of a line as many times as the walls do. So a wall can be cut out of
 // any run that covers it, whichever it was joined to.
-import ./geometry { Point, Wall, fine }
+import ./geometry { Point, Position, Wall, fine, parts_stop_the_same, stops_either_way }
 import ./wall_index { WallIndex }
+
+part proofs/runs
+
+// How many of a wall's shortest pieces stop the ray. Joining and cutting walls keeps the total.
+internal spec fn hits(wall: Wall, ray: Wall) -> Int {
+  opaque
+
+  claim result >= 0 and (result > 0) == wall.stops(ray) by { hits_if_it_stops(wall, ray) }
+
+  piece_hits(wall, ray)
+}
+
+internal spec fn all_hits(walls: [Wall], ray: Wall) -> Int { walls.sum(wall => hits(wall, ray)) }
 
 // A run doesn't cross a multiple of this, so that it stays in the index's finest cells.
 const section = 256 * fine
 
 // The wall with its ends in reading order, or none if it can't be part of a run.
 fn as_run(wall: Wall) -> Wall? {
+  claim if result is some(run) {
+    is_run(run) and every ray: Wall { hits(run, ray) == hits(wall, ray) }
+  }
+
   along = wall.to.seen_from(wall.from)
   if (along.x == 0) == (along.y == 0) { return none }
   run = if along.x + along.y > 0 { wall } else { Wall { from: wall.to, to: wall.from } }
@@ -26,6 +43,13 @@ fn is_before(a: Point, b: Point) -> Bool { a.fine_x + a.fine_y < b.fine_x + b.fi
 
 // A run through the point that's in line with the given one, and passes the test.
 fn run_at(index: WallIndex, point: Point, line: Wall, fits: fn(Wall) -> Bool) -> Wall? {
+  claim if result is some(run) {
+    is_run(run)
+      and is_level(run) == is_level(line)
+      and run.bounds().has(point.fine_x, point.fine_y)
+      and fits(run)
+  }
+
   index.find_at(
     point,
     wall => as_run(wall) == wall and is_level(wall) == is_level(line) and fits(wall),
@@ -33,14 +57,20 @@ fn run_at(index: WallIndex, point: Point, line: Wall, fits: fn(Wall) -> Bool) ->
 }
 
 internal fn add(edit index: WallIndex, wall: Wall) {
+  claim every ray: Wall {
+    all_hits(index.walls, ray) == all_hits(old index.walls, ray) + hits(wall, ray)
+  }
+
   var run = as_run(wall) else return index.add(wall)
   if run_at(index, run.from, run, other => can_join(other, run)) is some(before) {
     index.remove(before)
+    proof joins(before.from, run.from, run.to)
     run.from = before.from
   }
 
   if run_at(index, run.to, run, other => can_join(run, other)) is some(after) {
     index.remove(after)
+    proof joins(run.from, run.to, after.to)
     run.to = after.to
   }
 
@@ -52,10 +82,28 @@ fn can_join(first: Wall, second: Wall) -> Bool {
 }
 
 internal fn remove(edit index: WallIndex, wall: Wall) {
+  claim every ray: Wall {
+    all_hits(index.walls, ray) == all_hits(old index.walls, ray) - hits(wall, ray)
+  }
+
   var rest = as_run(wall) else return index.remove(wall)
   loop {
+    invariant is_run(rest)
+    invariant every ray: Wall {
+      all_hits(index.walls, ray) - hits(rest, ray)
+        == all_hits(old index.walls, ray) - hits(wall, ray)
+    }
+
+    decreases rest.to.fine_x + rest.to.fine_y - rest.from.fine_x - rest.from.fine_y
+
     run = run_at(index, rest.from, rest, other => other.to != rest.from) else {
       panic("only a wall that was added is removed")
+    }
+
+    proof {
+      if is_before(run.from, rest.from) { joins(run.from, rest.from, run.to) }
+      if is_before(rest.to, run.to) { joins(rest.from, rest.to, run.to) }
+      if is_before(run.to, rest.to) { joins(rest.from, run.to, rest.to) }
     }
 
     index.remove(run)

@@ -1,6 +1,6 @@
 // Finds the walls near a lamp, or across a ray.
-import ./geometry { Distance, Extent, Point, Vector, Wall, fine, max_pixels }
-import ./grid { Grid }
+import ./geometry { Distance, Extent, Point, Vector, Wall, fine, max_pixels, stops_within_bounds }
+import ./grid { Grid, count_fits, owned_count }
 import ./rect { Rect }
 
 const finest_cell = 128
@@ -25,37 +25,107 @@ inline fn Packed.wall(self) -> Wall {
   }
 }
 
-internal type WallIndex { grid: Grid<Packed> }
+internal type WallIndex {
+  grid: Grid<Packed>,
+  pub readonly walls: ProofOnly<List<Wall>> = proof_only([]),
+}
+  claim every packed: Packed {
+    @grid.files(packed, packed.wall().bounds(), @walls.count_of(packed.wall()))
+  }
 
 // The size, in pixels, is where most walls are expected. It only affects the speed.
 internal fn WallIndex.new(width: Extent, height: Extent) -> WallIndex {
+  claim result.walls.is_empty()
+
   WallIndex { grid: Grid<Packed>.new(width, height, finest_cell) }
 }
 
-internal fn WallIndex.add(edit self, wall: Wall) { @grid.add(Packed(wall), wall.bounds()) }
+internal fn WallIndex.add(edit self, wall: Wall) {
+  claim @walls == old @walls + [wall]
+
+  @grid.add(Packed(wall), wall.bounds())
+  @walls = proof_only(@walls + [wall])
+}
 
 // If several walls are in the same place, this removes one of them.
-internal fn WallIndex.remove(edit self, wall: Wall) { @grid.remove(Packed(wall), wall.bounds()) }
+internal fn WallIndex.remove(edit self, wall: Wall) {
+  claim (old @walls).find(wall) is some(at) and @walls == (old @walls).without(at)
+
+  prove @grid.files(Packed(wall), wall.bounds(), @walls.count_of(wall))
+  @grid.remove(Packed(wall), wall.bounds())
+  prove @walls.has(wall) by { count_of_positive(@walls, wall) }
+  @walls = proof_only(if @walls.find(wall) is some(at) { @walls.without(at) } else { @walls })
+}
 
 // The walls whose bounds come within `reach` of a point, in no particular order.
 internal fn WallIndex.near(self, reach: Distance, point: Point) -> List<Wall> {
+  claim every wall in result { @walls.has(wall) }
+  claim every wall in @walls {
+    if wall.has_bounds_within(reach, point)
+        and not wall.bounds().overlap(point.square(reach)).is_empty() {
+      result.has(wall)
+    }
+  }
+
   cells = @grid.cells(point.square(reach))
   var found = List.filled(cells.sum(cell => cell.items.size), Wall { from: point, to: point })
   var count = 0
-  for cell in cells {
-    for packed in cell.items {
+  for done, cell in cells {
+    invariant 0 <= count <= found.size
+    invariant every packed: Packed {
+      found[..count].count_of(packed.wall())
+        == if packed.wall().has_bounds_within(reach, point) {
+          owned_count(cells[..done], packed, packed.wall().bounds())
+        } else {
+          0
+        }
+    }
+
+    for at, packed in cell.items {
+      invariant 0 <= count <= found.size
+      invariant every other: Packed {
+        found[..count].count_of(other.wall())
+          == if other.wall().has_bounds_within(reach, point) {
+            owned_count(cells[..done], other, other.wall().bounds())
+              + if cell.owns(other.wall().bounds()) { cell.items[..at].count_of(other) } else { 0 }
+          } else {
+            0
+          }
+      }
+
+      spec before = found[..count]
       wall = packed.wall()
       found[count] = wall
       count += Int(cell.owns(wall.bounds()) & wall.has_bounds_within(reach, point))
+      prove found[..count] == if count > before.size { before + [wall] } else { before }
     }
   }
 
   found.truncate(count)
+  prove every wall: Wall {
+    (not found.has(wall) or @walls.has(wall))
+      and (found.has(wall)
+        or not @walls.has(wall)
+        or not wall.has_bounds_within(reach, point)
+        or wall.bounds().overlap(point.square(reach)).is_empty())
+  } by {
+    prove Packed(wall).wall() == wall
+    count_fits(@grid, Packed(wall), wall.bounds(), @walls.count_of(wall))
+    owned = owned_count(cells, Packed(wall), wall.bounds())
+    prove found.count_of(wall) == if wall.has_bounds_within(reach, point) { owned } else { 0 }
+    prove owned == @walls.count_of(wall)
+      or (owned == 0 and wall.bounds().overlap(point.square(reach)).is_empty())
+    count_of_positive(found, wall)
+    count_of_positive(@walls, wall)
+  }
+
   found
 }
 
 // Any wall that passes the test, of those whose bounds have the point.
 internal fn WallIndex.find_at(self, point: Point, fits: fn(Wall) -> Bool) -> Wall? {
+  claim if result is some(wall) { fits(wall) and wall.bounds().has(point.fine_x, point.fine_y) }
+
   found = try @grid.find(point.square(0), packed => {
     wall = packed.wall()
     wall.bounds().has(point.fine_x, point.fine_y) and fits(wall)
@@ -68,6 +138,21 @@ internal inline fn WallIndex.prefetch(self, bounds: Rect) { @grid.prefetch(bound
 
 // Whether any wall touches the line between two points.
 internal fn WallIndex.blocks(self, from: Point, to: Point) -> Bool {
+  claim result == @walls.any(wall => wall.stops(Wall { from, to }))
+
   ray = Wall { from, to }
-  @grid.find(ray.bounds(), packed => packed.wall().meets(ray)) is not none
+  found = @grid.find(ray.bounds(), packed => packed.wall().meets(ray))
+  proof if found is some(packed) { count_of_positive(@walls, packed.wall()) }
+  prove every wall in @walls { found is not none or not wall.stops(ray) } by {
+    count_fits(@grid, Packed(wall), wall.bounds(), @walls.count_of(wall))
+    count_of_positive(@walls, wall)
+    stops_within_bounds(wall, ray)
+    prove @walls.count_of(wall) > 0
+    prove found is not none
+      or wall.bounds().overlap(ray.bounds()).is_empty()
+      or not Packed(wall).wall().meets(ray)
+    prove wall.meets(ray) == wall.stops(ray)
+  }
+
+  found is not none
 }

@@ -37,19 +37,65 @@ proof fn meeting(wall: Wall, ray: Wall) {
   }
 }
 
+internal proof fn stops_within_bounds(wall: Wall, ray: Wall) {
+  claim if wall.stops(ray) { not wall.bounds().overlap(ray.bounds()).is_empty() }
+
+  meeting(wall, ray)
+}
+
+internal proof fn stops_either_way(wall: Wall, ray: Wall) {
+  claim wall.stops(ray) == Wall { from: wall.to, to: wall.from }.stops(ray)
+}
+
+// A wall along a row or a column stops just what its two parts do.
+internal proof fn parts_stop_the_same(a: Point, middle: Point, b: Point, ray: Wall) {
+  require a.fine_y == middle.fine_y == b.fine_y and a.fine_x < middle.fine_x < b.fine_x
+    or a.fine_x == middle.fine_x == b.fine_x and a.fine_y < middle.fine_y < b.fine_y
+
+  spec (first, last) = (Wall { from: a, to: middle }, Wall { from: middle, to: b })
+
+  claim Wall { from: a, to: b }.stops(ray) == (first.stops(ray) or last.stops(ray))
+
+  (c, d) = (ray.from, ray.to)
+  (u, v) = (
+    middle.fine_x - a.fine_x + middle.fine_y - a.fine_y,
+    b.fine_x - middle.fine_x + b.fine_y - middle.fine_y,
+  )
+  signs(v, side_of(c, d, middle) - side_of(c, d, a), u, side_of(c, d, b) - side_of(c, d, middle))
+  signs(v, side_of(a, middle, c), u, side_of(middle, b, c))
+  signs(v, side_of(a, middle, d), u, side_of(middle, b, d))
+  prove side_of(a, b, c) == side_of(a, middle, c) + side_of(middle, b, c)
+  prove side_of(a, b, d) == side_of(a, middle, d) + side_of(middle, b, d)
+  by_sides(first, ray)
+  by_sides(last, ray)
+  by_sides(Wall { from: a, to: b }, ray)
+}
+
+// The bounds only matter to segments that are parallel.
+proof fn by_sides(wall: Wall, ray: Wall) {
+  spec is_parallel = side_of(ray.from, ray.to, wall.from) == side_of(ray.from, ray.to, wall.to)
+
+  claim wall.stops(ray)
+    == (wall.straddles(ray) and ray.straddles(wall) and (not is_parallel or wall.overlaps(ray)))
+
+  (a, b, c, d) = (wall.from, wall.to, ray.from, ray.to)
+  (p, q, r, s) = (side_of(c, d, a), side_of(c, d, b), side_of(a, b, c), side_of(a, b, d))
+  meeting(wall, ray)
+  sides_agree(a, b, c, d)
+  if p != q {
+    along_axis(a.fine_x, b.fine_x, c.fine_x, d.fine_x, p, q, r, s)
+    along_axis(a.fine_y, b.fine_y, c.fine_y, d.fine_y, p, q, r, s)
+  }
+}
+
 internal proof fn crossing_stops(wall: Wall, ray: Wall) {
   claim if side_of(ray.from, ray.to, wall.from) <= 0 <= side_of(ray.from, ray.to, wall.to)
       and side_of(wall.from, wall.to, ray.to) <= 0 < side_of(wall.from, wall.to, ray.from) {
     wall.stops(ray)
   }
 
-  (a, b, c, d) = (wall.from, wall.to, ray.from, ray.to)
-  (p, q, r, s) = (side_of(c, d, a), side_of(c, d, b), side_of(a, b, c), side_of(a, b, d))
-  sides_agree(a, b, c, d)
-  if p != q {
-    along_axis(a.fine_x, b.fine_x, c.fine_x, d.fine_x, p, q, r, s)
-    along_axis(a.fine_y, b.fine_y, c.fine_y, d.fine_y, p, q, r, s)
-  }
+  sides_agree(wall.from, wall.to, ray.from, ray.to)
+  by_sides(wall, ray)
 }
 
 // Both sides of each equation give the point where the two lines cross, times q - p.

@@ -172,3 +172,17 @@ proof fn count_so_far<T: Plain + Equal>(
       == if level.shift == shift_for(bounds, grid.finest_cell) { count } else { 0 }
   }
 }
+
+// A cell is a real list, so it can't have an item more times than an Int can count.
+internal proof fn count_fits<T: Plain + Equal>(grid: Grid<T>, item: T, bounds: Rect, count: Int) {
+  require grid.files(item, bounds, count)
+
+  claim count <= 1 << 56
+
+  shift = shift_for(bounds, grid.finest_cell)
+  if count > 0 and grid.levels.first_where(level => level.shift == shift) is some(level) {
+    cells_meet(level, bounds, bounds)
+    cells = level.cells_under(bounds)
+    prove level.cell(cells.left, cells.top).count_of(item) == count
+  }
+}

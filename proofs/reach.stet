@@ -1,0 +1,174 @@
+// Why a wall that's out of a lamp's reach can't shade it.
+part of geometry
+
+internal spec fn Wall.is_shorter_than(self, reach: Int) -> Bool {
+  (x, y) = (@to.fine_x - @from.fine_x, @to.fine_y - @from.fine_y)
+  reach > 0 and x * x + y * y < reach * reach
+}
+
+internal proof fn stopping_wall_is_near(wall: Wall, ray: Wall, reach: Distance) {
+  require wall.stops(ray), ray.is_shorter_than(reach)
+
+  claim wall.has_bounds_within(reach, ray.from) and wall.is_within(reach, ray.from)
+  claim not wall.bounds().overlap(ray.from.square(reach)).is_empty()
+
+  (a, b, c, d) = (wall.from, wall.to, ray.from, ray.to)
+  (p, q, r, s) = (side_of(c, d, a), side_of(c, d, b), side_of(a, b, c), side_of(a, b, d))
+  (x, y) = (d.fine_x - c.fine_x, d.fine_y - c.fine_y)
+  meeting(wall, ray)
+  is_inside_square(x, y, reach)
+  if p != q {
+    sides_agree(a, b, c, d)
+    prove q * (a.fine_x - c.fine_x) - p * (b.fine_x - c.fine_x) == r * x
+    prove q * (a.fine_y - c.fine_y) - p * (b.fine_y - c.fine_y) == r * y
+    if q > p {
+      part_way(wall, c, reach, q, -p, r, x, y)
+    } else {
+      part_way(wall, c, reach, -q, p, -r, x, y)
+    }
+  } else if wall.has(c) {
+    point_is_near(wall, c, c, reach)
+  } else if wall.has(d) {
+    point_is_near(wall, d, c, reach)
+  } else {
+    end = if ray.has(a) { a } else { b }
+    squares_grow(end.fine_x - c.fine_x, x)
+    squares_grow(end.fine_y - c.fine_y, y)
+    point_is_near(wall, end, c, reach)
+  }
+}
+
+proof fn squares_grow(a: Int, b: Int) {
+  claim if a.abs() <= b.abs() { a * a <= b * b } else { a * a > b * b }
+}
+
+internal proof fn is_inside_square(x: Int, y: Int, reach: Int) {
+  require reach >= 0, x * x + y * y < reach * reach
+
+  claim x.abs() < reach and y.abs() < reach
+
+  squares_grow(reach, x)
+  squares_grow(reach, y)
+}
+
+proof fn point_is_near(wall: Wall, point: Point, origin: Point, reach: Distance) {
+  require wall.has(point), Wall { from: origin, to: point }.is_shorter_than(reach)
+
+  claim wall.has_bounds_within(reach, origin) and wall.is_within(reach, origin)
+
+  (a, b) = (wall.from.seen_from(point), wall.to.seen_from(point))
+  (x, y) = (point.fine_x - origin.fine_x, point.fine_y - origin.fine_y)
+  (u, v) = (b.x.abs() + b.y.abs(), a.x.abs() + a.y.abs())
+  balances(a.x, a.y, b.x, b.y)
+  if u + v == 0 {
+    part_way(wall, origin, reach, 1, 0, 1, x, y)
+  } else {
+    part_way(wall, origin, reach, u, v, u + v, x, y)
+  }
+}
+
+proof fn balances(ax: Int, ay: Int, bx: Int, bz: Int) {
+  require ax * bz == ay * bx, is_between(0, ax, bx), is_between(0, ay, bz)
+
+  claim (bx.abs() + bz.abs()) * ax + (ax.abs() + ay.abs()) * bx == 0
+  claim (bx.abs() + bz.abs()) * ay + (ax.abs() + ay.abs()) * bz == 0
+
+  signs(ax, bz, ay, bx)
+}
+
+// The wall's ends, weighted by u and v, balance at t / (u + v) of the way to (x, y).
+proof fn part_way(
+  wall: Wall,
+  origin: Point,
+  reach: Distance,
+  u: Int,
+  v: Int,
+  t: Int,
+  x: Int,
+  y: Int,
+) {
+  spec (a, b) = (wall.from.seen_from(origin), wall.to.seen_from(origin))
+
+  require u >= 0, v >= 0, u + v > 0, 0 <= t <= u + v, x * x + y * y < reach * reach
+  require u * a.x + v * b.x == t * x, u * a.y + v * b.y == t * y
+
+  claim wall.has_bounds_within(reach, origin) and wall.is_within(reach, origin)
+
+  (k, limit) = (u + v, reach * reach)
+  (px, py) = (u * a.x + v * b.x, u * a.y + v * b.y)
+  squares_grow(t, k)
+  shrinks(t * t, k * k, x * x + y * y, limit)
+  prove px * px + py * py == t * t * (x * x + y * y)
+  (nx, ny) = (max(min(a.x, b.x), min(max(a.x, b.x), 0)), max(min(a.y, b.y), min(max(a.y, b.y), 0)))
+  nearest_is_nearer(a.x, b.x, u, v, nx)
+  nearest_is_nearer(a.y, b.y, u, v, ny)
+  scaled(k * k, limit, nx * nx + ny * ny)
+  prove wall.has_bounds_within(reach, origin)
+  (ex, ey) = (b.x - a.x, b.y - a.y)
+  if a.x * ex + a.y * ey >= 0 {
+    end_is_nearer(a.x, a.y, ex, ey, k, v, px, py, limit)
+  } else if b.x * ex + b.y * ey <= 0 {
+    end_is_nearer(b.x, b.y, -ex, -ey, k, u, px, py, limit)
+  } else {
+    line_is_nearer(px, py, ex, ey, k, a.cross(b), limit)
+  }
+}
+
+proof fn shrinks(a: Int, most: Int, b: Int, limit: Int) {
+  require 0 <= a <= most, most > 0, 0 <= b < limit
+
+  claim a * b < most * limit
+}
+
+proof fn nearest_is_nearer(a: Int, b: Int, u: Int, v: Int, nearest: Int) {
+  require u >= 0, v >= 0, nearest == max(min(a, b), min(max(a, b), 0))
+
+  claim (u + v) * (u + v) * (nearest * nearest) <= (u * a + v * b) * (u * a + v * b)
+
+  mean(a, b, u, v)
+  squares_grow((u + v) * nearest, u * a + v * b)
+}
+
+proof fn end_is_nearer(
+  x: Int,
+  y: Int,
+  ex: Int,
+  ey: Int,
+  k: Int,
+  v: Int,
+  px: Int,
+  py: Int,
+  limit: Int,
+) {
+  require k > 0, v >= 0, x * ex + y * ey >= 0, px == k * x + v * ex, py == k * y + v * ey
+  require px * px + py * py < k * k * limit
+
+  claim x * x + y * y < limit
+
+  prove px * px + py * py
+    == k * k * (x * x + y * y)
+      + 2 * (k * v) * (x * ex + y * ey)
+      + (v * ex) * (v * ex)
+      + (v * ey) * (v * ey)
+
+  scaled(k * v, 0, x * ex + y * ey)
+  squares_grow(0, v * ex)
+  squares_grow(0, v * ey)
+  scaled(k * k, limit, x * x + y * y)
+}
+
+proof fn line_is_nearer(px: Int, py: Int, ex: Int, ey: Int, k: Int, area: Int, limit: Int) {
+  require k > 0,
+    ex != 0 or ey != 0,
+    px * ey - py * ex == k * area,
+    px * px + py * py < k * k * limit
+
+  claim area * area < limit * (ex * ex + ey * ey)
+
+  (length, dot) = (ex * ex + ey * ey, px * ex + py * ey)
+  prove length > 0
+  prove (px * px + py * py) * length == (k * area) * (k * area) + dot * dot
+  squares_grow(0, dot)
+  scaled(length, k * k * limit, px * px + py * py)
+  scaled(k * k, limit * length, area * area)
+}
