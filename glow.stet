@@ -40,7 +40,7 @@ internal spec fn Glow.fades_like(self, at: Point, radius: Radius) -> Bool {
   opaque
 
   every probe: Probe {
-    if @area.covers(probe) { @share(probe) == share_of(at, radius, probe) }
+    if @area.covers(probe) { radius > 0 and @share(probe) == share_of(at, radius, probe) }
   }
 }
 
@@ -52,7 +52,9 @@ internal fn Glow.dark() -> Glow {
 
 internal fn Glow.new(lamp: Lamp, take area: Stencil) -> Glow {
   claim result.area == area
-  claim if lamp.radius > 0 { result.fades_like(lamp.at, lamp.radius) }
+  claim if lamp.radius > 0 or every probe: Probe { not area.covers(probe) } {
+    result.fades_like(lamp.at, lamp.radius)
+  }
 
   tiles = area.tiles
   glow = Glow {

@@ -81,6 +81,7 @@ fn Grid.level_for<T: Plain + Equal>(edit self, bounds: Rect) -> Size {
 // Whether an item can move from one place to the other without being filed again.
 internal fn Grid.has_same_cells<T: Plain + Equal>(edit self, before: Rect, after: Rect) -> Bool {
   claim every item: T { @keeps(old self, item) }
+  claim not result or before.width() == after.width()
   claim every item: T, count: Int {
     if result and @files(item, before, count) { @files(item, after, count) }
   }

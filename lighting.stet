@@ -3,18 +3,23 @@
 // A lamp isn't swept until a picture shows it or queries keep asking about it. Until then, a query
 // just follows the one ray to its pixel.
 import parallel
-import ./buffer { LightBuffer, Stroke, View }
-import ./geometry { Extent, Point, Wall, center_of, fine }
+import ./buffer { LightBuffer, Stroke, View, change_by }
+import ./geometry { Extent, Point, Wall, center_of, fine, stopping_wall_is_near }
 import ./glow { Glow }
-import ./grid { Grid }
-import ./lamp as lamps { Color, Lamp, black }
-import ./layers { Layer }
+import ./grid { Grid, is_once_at_point, lacks_anywhere, owned_count }
+import ./lamp as lamps { Color, Lamp, black, share_of }
+import ./layers { Layer, light_of }
 import ./light { Light }
+import ./plain { circle_facts, is_behind, is_in_circle, plain_light, ray_to }
+import ./probe { Probe }
 import ./rect { Rect, Tiles, nowhere, tile_height, tile_width }
-import ./runs
+import ./runs { all_hits, hits_gained }
+import ./shading { is_shaded_at }
 import ./stencil { Stencil }
-import ./sweep { visible_area }
+import ./sweep { is_visible_area, sweeps_are_right, visible_area }
 import ./wall_index { WallIndex }
+
+part ledger, proofs/lighting
 
 // Where a lamp is in the lists.
 internal type Slot = u32
@@ -59,8 +64,16 @@ internal type Lighting {
   swept_lamps: List<Slot> = [],
   unswept_lamps: List<Slot> = [],
 }
+  // The buffer has exactly the light of the lamps that are settled now, whatever came before.
+  claim is_balanced(@buffer, [], @sources, @glows)
+  claim @sources.size <= 1 << 32 and glows_fit(@sources, @glows)
+  claim are_listed(@sources, @restless)
+  claim are_filed(@sources, @grid)
 
 internal fn Lighting.new(width: Extent, height: Extent) -> Lighting {
+  claim result.size() == 0 and result.runs().is_empty()
+  claim result.buffer.width == width and result.buffer.height == height
+
   Lighting {
     buffer: LightBuffer(width, height),
     walls: WallIndex(width, height),
@@ -68,7 +81,14 @@ internal fn Lighting.new(width: Extent, height: Extent) -> Lighting {
   }
 }
 
-internal fn Lighting.set_ambient(edit self, color: Color) { @buffer.set_ambient(color) }
+internal fn Lighting.set_ambient(edit self, color: Color) {
+  claim identical(self, Lighting { ..old self, buffer: @buffer })
+  claim @buffer.ambient == color
+    and @buffer.width == old @buffer.width
+    and @buffer.height == old @buffer.height
+
+  @buffer.set_ambient(color)
+}
 
 internal fn Lighting.lamp(self, slot: Slot) -> Lamp { @sources[slot].lamp }
 
@@ -80,63 +100,231 @@ internal fn Lighting.area(self, slot: Slot) -> read Stencil {
 
 // Puts a lamp of radius 0 in a slot that's new, or whose last lamp has gone dark.
 internal fn Lighting.open(edit self, slot: Slot, at: Point) {
+  proved require slot <= @size() and @lamp_at(slot).radius == 0
+
+  claim @has_setting_of(old self) and @size() == max((old self).size(), slot + 1)
+  claim @lamp_at(slot).radius == 0 and not @is_swept(slot)
+  claim every other: Slot {
+    other == slot or (@lamp_at(other) == (old self).lamp_at(other) and @keeps_glow(old self, other))
+  }
+
   source = Source { lamp: Lamp { at, radius: 0, color: black } }
   @sources.grow_to(Int(slot) + 1, source)
   @glows.grow_to(Int(slot) + 1, Glow.dark())
   @sources[slot] = Source { ..source, is_listed: @sources[slot].is_listed }
+  proof {
+    lacks_anywhere(@grid, slot, (old self).lamp_at(slot).bounds(), source.lamp.bounds())
+    one_slot_changes(old @sources, old @glows, @sources, @glows, slot)
+  }
+
+  prove every probe: Probe { settled_part(old @sources, old @glows, slot, probe) == 0 } by {
+    dark_outside(old @sources, old @glows, slot, probe)
+  }
 }
 
 // The lamps near either wall have to be told, by `change`.
 internal fn Lighting.replace_wall(edit self, before: Wall?, after: Wall?) {
+  claim identical(self, Lighting { ..old self, walls: @walls })
+  claim every ray: Wall {
+    all_hits(@runs(), ray) == all_hits((old self).runs(), ray) + hits_gained(before, after, ray)
+  }
+
   if before is some(wall) { runs.remove(edit @walls, wall) }
   if after is some(wall) { runs.add(edit @walls, wall) }
 }
 
-// Visits each lamp that has some of the wall inside its radius, at least once.
-internal fn Lighting.each_lamp_near(self, wall: Wall, visit: fn(Slot)) {
-  for cell in @grid.cells(wall.bounds()) {
-    for slot in cell.items {
-      lamp = @sources[slot].lamp
-      if wall.is_within(lamp.reach(), lamp.at) { visit(slot) }
+// The lamps that have some of the wall inside their radius.
+internal fn Lighting.lamps_around(self, wall: Wall) -> List<Slot> {
+  claim every slot in result { wall.is_within(@lamp_at(slot).reach(), @lamp_at(slot).at) }
+  claim every slot: Slot, probe: Probe {
+    lamp = @lamp_at(slot)
+    if is_in_circle(probe, lamp.at, lamp.radius) and wall.stops(ray_to(probe, lamp.at)) {
+      result.has(slot)
+    }
+  } by {
+    circle_facts(@lamp_at(slot), probe)
+    stopping_wall_is_near(wall, ray_to(probe, @lamp_at(slot).at), @lamp_at(slot).reach())
+    count_of_positive(result, slot)
+  }
+
+  @lamps_over(wall.bounds(), lamp => wall.is_within(lamp.reach(), lamp.at))
+}
+
+// The lamps that pass a test, of those that may overlap the bounds.
+inline fn Lighting.lamps_over(self, bounds: Rect, is_wanted: fn(Lamp) -> Bool) -> List<Slot> {
+  claim are_distinct(result)
+  claim every slot in result { is_wanted(@lamp_at(slot)) }
+  claim every slot: Slot {
+    lamp = @lamp_at(slot)
+    if lamp.radius > 0 and is_wanted(lamp) and not lamp.bounds().overlap(bounds).is_empty() {
+      result.count_of(slot) == 1
     }
   }
+
+  var found = List<Slot>()
+  cells = @grid.cells(bounds)
+  for done, cell in cells {
+    invariant every slot in found { is_wanted(@lamp_at(slot)) }
+    invariant every slot: Slot {
+      lamp = @lamp_at(slot)
+      found.count_of(slot)
+        == if is_wanted(lamp) { owned_count(cells[..done], slot, lamp.bounds()) } else { 0 }
+    }
+
+    for at, slot in cell.items {
+      invariant every other in found { is_wanted(@lamp_at(other)) }
+      invariant every other: Slot {
+        lamp = @lamp_at(other)
+        in_cell = if cell.owns(lamp.bounds()) { cell.items[..at].count_of(other) } else { 0 }
+        found.count_of(other)
+          == if is_wanted(lamp) {
+            owned_count(cells[..done], other, lamp.bounds()) + in_cell
+          } else {
+            0
+          }
+      }
+
+      lamp = @sources[slot].lamp
+      if cell.owns(lamp.bounds()) and is_wanted(lamp) { found.push(slot) }
+    }
+  }
+
+  prove every slot: Slot {
+    lamp = @lamp_at(slot)
+    owned = owned_count(cells, slot, lamp.bounds())
+    owned == Int(lamp.radius > 0) or (owned == 0 and lamp.bounds().overlap(bounds).is_empty())
+  } by {
+    prove is_filed(@grid, slot, @lamp_at(slot))
+  }
+
+  found
 }
 
 internal data Change { slot: Slot, lamp: Lamp, has_new_walls: Bool }
 
-// No two of the changes are for the same slot.
-internal fn Lighting.change(edit self, changes: [Change]) {
-  @refile(changes)
-  var erasures = List<Stroke>()
-  for change in changes {
-    edit source = @sources[change.slot]
-    edit glow = @glows[change.slot]
-    if change.lamp != source.lamp {
-      if source.stage is :settled and @buffer.may_hold(glow.area.tiles) {
-        erasures.push(Stroke { glow, color: source.lamp.color, action: :subtract })
-      }
-
-      source.stage = :changed
-    }
-
-    if change.has_new_walls or not change.lamp.has_same_circle(source.lamp) {
-      (source.is_swept, source.rays) = (false, 0)
-      if change.lamp.radius == 0 { glow = Glow.dark() }
-    }
-
-    source.lamp = change.lamp
-    if not replace(edit source.is_listed, true) { @restless.push(change.slot) }
-  }
-
-  @buffer.paint(erasures)
+internal spec fn is_changed(changes: [Change], slot: Slot) -> Bool {
+  any change in changes { change.slot == slot }
 }
 
-fn Lighting.refile(edit self, changes: [Change]) {
-  var leaving = Set<Slot>(), left = List<Rect>(), arriving = List<(Slot, Rect)>()
-  for change in changes {
-    (before, after) = (@sources[change.slot].lamp, change.lamp)
+internal spec fn are_apart(changes: [Change]) -> Bool {
+  every j in 0..changes.size {
+    every i in 0..j { changes[i].slot != changes[j].slot }
+  }
+}
+
+internal fn Lighting.change(edit self, changes: [Change]) {
+  proved require are_apart(changes)
+
+  claim @has_setting_of(old self) and @size() == (old self).size()
+  claim every change in changes { @has_taken(old self, change) }
+  claim every slot: Slot {
+    is_changed(changes, slot)
+      or (@lamp_at(slot) == (old self).lamp_at(slot) and @keeps_glow(old self, slot))
+  }
+
+  refile(edit @grid, @sources, changes)
+  var erasures = List<Stroke>()
+  for done, change in changes {
+    invariant @sources.size == old @sources.size and glows_fit(@sources, @glows)
+    invariant is_balanced(@buffer, erasures, @sources, @glows) and are_listed(@sources, @restless)
+    invariant every at in 0..done {
+      slot = changes[at].slot
+      slot < @sources.size
+        and @sources[slot].takes((old @sources)[slot], changes[at])
+        and (not @sources[slot].is_swept or @glows[slot] == (old @glows)[slot])
+    }
+
+    invariant every slot in 0..@sources.size {
+      (any at in 0..done { changes[at].slot == slot })
+        or (@sources[slot] == (old @sources)[slot] and @glows[slot] == (old @glows)[slot])
+    }
+
+    spec (sources, glows, strokes) = (@sources, @glows, erasures)
+    if not @sources[change.slot].is_listed { @restless.push(change.slot) }
+    @sources[change.slot].change(edit @glows[change.slot], change, @buffer, edit erasures)
+    proof stays_balanced(@buffer, strokes, erasures, sources, glows, @sources, @glows, change.slot)
+  }
+
+  prove are_filed(@sources, @grid)
+  spec unpainted = @buffer
+  @buffer.paint(erasures)
+  proof painting_balances(unpainted, @buffer, erasures, @sources, @glows)
+}
+
+// Takes a change, and notes what has to come out of the buffer for it.
+inline fn Source.change(
+  edit self,
+  edit glow: Glow,
+  change: Change,
+  buffer: LightBuffer,
+  edit erasures: List<Stroke>,
+) {
+  proved require @fits(glow)
+
+  claim @takes(old self, change)
+    and @is_listed
+    and @fits(glow)
+    and (not @is_swept or glow == old glow)
+  claim every probe: Probe {
+    if buffer.has(probe) {
+      change_by(erasures, probe) - change_by(old erasures, probe)
+        == @settled_light(glow, probe) - (old self).settled_light(old glow, probe)
+    }
+  }
+
+  if change.lamp != @lamp {
+    if @stage is :settled and buffer.may_hold(glow.area.tiles) {
+      erasures.push(Stroke { glow, color: @lamp.color, action: :subtract })
+    }
+
+    @stage = :changed
+  }
+
+  if change.has_new_walls or not change.lamp.has_same_circle(@lamp) {
+    (@is_swept, @rays) = (false, 0)
+    if change.lamp.radius == 0 { glow = Glow.dark() }
+  }
+
+  (@lamp, @is_listed) = (change.lamp, true)
+}
+
+fn refile(edit grid: Grid<Slot>, sources: [Source], changes: [Change]) {
+  proved require are_apart(changes), are_filed(sources, grid)
+
+  claim every change in changes { is_filed(grid, change.slot, change.lamp) }
+  claim every slot: Slot {
+    is_changed(changes, slot) or is_filed(grid, slot, source_at(sources, slot).lamp)
+  }
+
+  var leaving = Set<Slot>(), left = List<Rect>(), arriving = List<Change>()
+  for done, change in changes {
+    invariant are_filed(sources, grid)
+    invariant every slot in leaving {
+      any at in 0..done { changes[at].slot == slot }
+    }
+
+    invariant every slot in leaving { left.has(source_at(sources, slot).lamp.bounds()) }
+    invariant are_apart(arriving)
+    invariant every coming in arriving {
+      coming.lamp.radius > 0
+        and (any at in 0..done { changes[at] == coming })
+        and (leaving.has(coming.slot) or source_at(sources, coming.slot).lamp.radius == 0)
+    }
+
+    invariant every at in 0..done {
+      past = changes[at]
+      arriving.has(past)
+        or if leaving.has(past.slot) {
+          past.lamp.radius == 0
+        } else {
+          is_filed(grid, past.slot, past.lamp)
+        }
+    }
+
+    (before, after) = (sources[change.slot].lamp, change.lamp)
+    prove not leaving.has(change.slot) and is_filed(grid, change.slot, before)
     if before.radius > 0 {
-      if after.has_same_circle(before) or @grid.has_same_cells(before.bounds(), after.bounds()) {
+      if after.has_same_circle(before) or grid.has_same_cells(before.bounds(), after.bounds()) {
         continue
       }
 
@@ -144,11 +332,31 @@ fn Lighting.refile(edit self, changes: [Change]) {
       left.push(before.bounds())
     }
 
-    if after.radius > 0 { arriving.push((change.slot, after.bounds())) }
+    proof lacks_anywhere(grid, change.slot, before.bounds(), after.bounds())
+    if after.radius > 0 { arriving.push(change) }
   }
 
-  @grid.remove_all(left, leaving)
-  for (slot, bounds) in arriving { @grid.add(slot, bounds) }
+  spec full = grid
+  grid.remove_all(left, leaving)
+  prove every slot: Slot, bounds: Rect {
+    if leaving.has(slot) or source_at(sources, slot).lamp.radius == 0 {
+      grid.files(slot, bounds, 0)
+    }
+  } by {
+    prove is_filed(full, slot, source_at(sources, slot).lamp)
+    lacks_anywhere(grid, slot, source_at(sources, slot).lamp.bounds(), bounds)
+  }
+
+  spec cleared = grid
+  for done, change in arriving {
+    invariant every at in 0..done { is_filed(grid, arriving[at].slot, arriving[at].lamp) }
+    invariant every slot: Slot {
+      (any at in 0..done { arriving[at].slot == slot }) or grid.keeps(cleared, slot)
+    }
+
+    prove cleared.files(change.slot, change.lamp.bounds(), 0)
+    grid.add(change.slot, change.lamp.bounds())
+  }
 }
 
 // Lamps are swept this many at a time, so that their old and new glows aren't all alive together.
@@ -157,25 +365,96 @@ const batch_size = 512
 // Brings these lamps' glows up to date. A settled one only paints the pixels that it gains or
 // loses.
 internal fn Lighting.sweep(edit self, slots: [Slot]) {
+  proved require are_distinct(slots)
+
+  claim @follows(old self) and @has_stages_of(old self)
+  claim every slot in slots { @is_swept(slot) }
+
   stale = slots.filter(slot => not @sources[slot].is_swept)
-  for batch in stale.chunks(batch_size) {
-    var strokes = List<Stroke>()
-    var results = parallel.map(batch, slot => @swept(slot))
-    for index, slot in batch {
-      @sources[slot].is_swept = true
-      (glow, differences) = results[index].take() else continue
+  prove every slot: Slot {
+    stale.count_of(slot) == if @is_swept(slot) { 0 } else { slots.count_of(slot) }
+  }
+
+  var start: Size = 0
+  while start < stale.size {
+    invariant start <= stale.size and @follows(old self) and @has_stages_of(old self)
+    invariant every slot: Slot {
+      @is_swept(slot) == ((old self).is_swept(slot) or stale[..start].count_of(slot) > 0)
+    }
+
+    end = min(start + batch_size, stale.size)
+    prove every slot: Slot {
+      stale[..start].count_of(slot) + stale[start..end].count_of(slot)
+        == stale[..end].count_of(slot)
+        <= stale.count_of(slot)
+    }
+
+    @sweep_batch(stale[start..end])
+    start = end
+  }
+
+  prove every slot in slots { @is_swept(slot) } by { count_of_positive(slots, slot) }
+}
+
+fn Lighting.sweep_batch(edit self, batch: [Slot]) {
+  proved require every slot: Slot { batch.count_of(slot) <= Int(not @is_swept(slot)) }
+
+  claim @follows(old self) and @has_stages_of(old self)
+  claim every slot: Slot {
+    @is_swept(slot) == ((old self).is_swept(slot) or batch.count_of(slot) > 0)
+  }
+
+  var strokes = List<Stroke>()
+  var results = parallel.map(batch, slot => @swept(slot))
+  for index, slot in batch {
+    invariant results.size == batch.size
+    invariant every later in index..batch.size { (old self).is_sweep(batch[later], results[later]) }
+    invariant @sources.size == old @sources.size and glows_fit(@sources, @glows)
+    invariant is_balanced(@buffer, strokes, @sources, @glows)
+    invariant every other: Slot {
+      if other >= @sources.size {
+        batch[..index].count_of(other) == 0
+      } else if batch[..index].count_of(other) == 0 {
+        @sources[other] == (old @sources)[other] and @glows[other] == (old @glows)[other]
+      } else {
+        @sources[other] == Source { ..(old @sources)[other], is_swept: true }
+          and (old self).suits(other, @glows[other])
+      }
+    }
+
+    spec (sources, glows, earlier) = (@sources, @glows, strokes)
+    proof is_new(batch, index)
+    @sources[slot].is_swept = true
+    if results[index].take() is some((glow, differences)) {
       @glows[slot] = glow
       strokes.append(differences)
     }
 
-    @buffer.paint(strokes)
+    proof stays_balanced(@buffer, earlier, strokes, sources, glows, @sources, @glows, slot)
   }
+
+  spec unpainted = @buffer
+  @buffer.paint(strokes)
+  proof painting_balances(unpainted, @buffer, strokes, @sources, @glows)
 }
 
 // A lamp's new glow, and what the buffer needs. Returns none if it's settled, and sees what it did.
 fn Lighting.swept(self, slot: Slot) -> (Glow, List<Stroke>)? {
+  claim @is_sweep(slot, result)
+
   lamp = @sources[slot].lamp
-  area = visible_area(lamp, @walls.near(lamp.reach(), lamp.at), @buffer.width, @buffer.height)
+  near = @walls.near(lamp.reach(), lamp.at)
+  area = visible_area(lamp, near, @buffer.width, @buffer.height)
+  prove not sweeps_are_right()
+    or is_visible_area(area, lamp.at, lamp.radius, near, @buffer.width, @buffer.height)
+  prove every probe: Probe {
+    if is_in_circle(probe, lamp.at, lamp.radius) {
+      is_behind(near, lamp.at, probe) == is_behind(@runs(), lamp.at, probe)
+    }
+  } by {
+    near_walls_are_enough(lamp, @runs(), near, probe)
+  }
+
   var strokes = List<Stroke>()
   if @sources[slot].stage is :settled {
     before = @glows[slot].area
@@ -186,7 +465,22 @@ fn Lighting.swept(self, slot: Slot) -> (Glow, List<Stroke>)? {
     ]
   }
 
-  (Glow(lamp, area), strokes)
+  glow = Glow(lamp, area)
+  prove every probe: Probe {
+    change_by(strokes, probe)
+      == @sources[slot].settled_light(glow, probe)
+        - @sources[slot].settled_light(@glows[slot], probe)
+  } by {
+    if strokes.size == 2 {
+      prove change_by(strokes, probe) == strokes[0].change(probe) + strokes[1].change(probe)
+      light_by_area(strokes[0].glow, lamp, probe)
+      light_by_area(strokes[1].glow, lamp, probe)
+      light_by_area(@glows[slot], lamp, probe)
+      light_by_area(glow, lamp, probe)
+    }
+  }
+
+  (glow, strokes)
 }
 
 // The light on the pixel that a spot is in, or none if it's outside the buffer.
@@ -340,16 +634,8 @@ fn Lighting.restless_near(self, tiles: Tiles) -> List<Slot> {
 
 // The lamps whose circles may reach these tiles.
 fn Lighting.lamps_near(self, tiles: Tiles) -> List<Slot> {
-  var near = List<Slot>()
   diagonal = diagonal_of(tiles)
-  for cell in @grid.cells(diagonal.bounds()) {
-    for slot in cell.items {
-      lamp = @sources[slot].lamp
-      if cell.owns(lamp.bounds()) and may_reach(lamp, diagonal) { near.push(slot) }
-    }
-  }
-
-  near
+  @lamps_over(diagonal.bounds(), lamp => may_reach(lamp, diagonal))
 }
 
 fn may_reach(lamp: Lamp, diagonal: Wall) -> Bool {

@@ -13,9 +13,7 @@ fn Lighting.put(edit self, slot: Slot, lamp: Lamp) {
 
 fn Lighting.move_wall(edit self, before: Wall?, after: Wall) {
   var near = Set<Slot>()
-  for wall in [before else after, after] {
-    @each_lamp_near(wall, slot => { _ = near.add(slot) })
-  }
+  for wall in [before else after, after] { near.extend(@lamps_around(wall)) }
 
   @replace_wall(before, after)
   @change(near.keys().map(slot => Change { slot, lamp: @lamp(slot), has_new_walls: true }))

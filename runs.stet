@@ -19,6 +19,11 @@ internal spec fn hits(wall: Wall, ray: Wall) -> Int {
 
 internal spec fn all_hits(walls: [Wall], ray: Wall) -> Int { walls.sum(wall => hits(wall, ray)) }
 
+internal spec fn hits_gained(before: Wall?, after: Wall?, ray: Wall) -> Int {
+  (if after is some(wall) { hits(wall, ray) } else { 0 })
+    - (if before is some(wall) { hits(wall, ray) } else { 0 })
+}
+
 // A run doesn't cross a multiple of this, so that it stays in the index's finest cells.
 const section = 256 * fine
 

@@ -4,8 +4,10 @@
 // wall that matters to a wedge runs right across it, so its lit part is just what's in front of all
 // of them. That's why walls may cross, though no crossing point is ever worked out or rounded.
 import masks
-import ./geometry { Extent, Vector, Wall, fine, max_pixels }
-import ./lamp { Lamp }
+import ./geometry { Extent, Point, Vector, Wall, fine, max_pixels }
+import ./lamp { Lamp, Radius }
+import ./plain { is_behind, is_in_circle }
+import ./probe { Probe }
 import ./rect { Rect }
 import ./spans { HalfPlane, Rows, Side }
 import ./stencil { Outline, Stencil }
@@ -13,12 +15,42 @@ import ./stencil { Outline, Stencil }
 // The pixels of a buffer of this size whose line to the lamp touches no wall. It says nothing about
 // those outside the lamp's radius.
 internal fn visible_area(lamp: Lamp, walls: [Wall], width: Extent, height: Extent) -> Stencil {
+  claim lamp.radius > 0 or every probe: Probe { not result.covers(probe) }
+
   pixels = lamp.pixels().overlap(Rect { left: 0, top: 0, right: width, bottom: height })
   if pixels.is_empty() or walls.any(wall => wall.touches(lamp.at)) { return Stencil.empty() }
   var outline = Outline(pixels)
   add_level_row(edit outline, lamp, walls)
   for side in [-1, 1] { add_side(edit outline, lamp, walls, side) }
   outline.fill(lamp)
+}
+
+// This is only tested, so the claims that need it have it as their condition.
+internal spec fn sweeps_are_right() -> Bool {
+  opaque
+
+  every lamp: Lamp, walls: List<Wall>, width: Extent, height: Extent {
+    if visible_area(lamp, walls, width, height) returns area {
+      is_visible_area(area, lamp.at, lamp.radius, walls, width, height)
+    }
+  }
+}
+
+internal spec fn is_visible_area(
+  area: Stencil,
+  at: Point,
+  radius: Radius,
+  walls: [Wall],
+  width: Int,
+  height: Int,
+) -> Bool {
+  opaque
+
+  every probe: Probe {
+    if probe.x < width and probe.y < height and is_in_circle(probe, at, radius) {
+      area.covers(probe) == not is_behind(walls, at, probe)
+    }
+  }
 }
 
 // A row that's level with the lamp is two rays, and only needs the walls that reach that level.

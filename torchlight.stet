@@ -138,11 +138,11 @@ pub fn World.remove_wall(edit self, id: WallId) -> Wall? {
 
 // It's where a lamp was last lit that counts, since one that has moved will be swept anyway.
 fn World.note_wall(edit self, wall: Wall) {
-  @lighting.each_lamp_near(wall, slot => {
+  for slot in @lighting.lamps_around(wall) {
     edit request = @requests[slot]
     request.has_new_walls = true
     if not replace(edit request.is_noted, true) { @noted_slots.push(slot) }
-  })
+  }
 }
 
 // Takes the notes on the lamps, and leaves out any that came to nothing.

@@ -1,0 +1,189 @@
+// The terms that Lighting's claims use, to say what it keeps and what light that adds up to.
+part of lighting
+
+const dark_source = Source {
+  lamp: Lamp { at: Point { fine_x: 0, fine_y: 0 }, radius: 0, color: black },
+}
+
+// A slot that hasn't been opened counts as a lamp of radius 0.
+spec fn source_at(sources: [Source], slot: Int) -> Source { sources.get(slot) else dark_source }
+
+spec fn Source.has_circle_over(self, probe: Probe) -> Bool {
+  is_in_circle(probe, @lamp.at, @lamp.radius)
+}
+
+internal spec fn Lighting.size(self) -> Int { @sources.size }
+internal spec fn Lighting.lamp_at(self, slot: Int) -> Lamp { source_at(@sources, slot).lamp }
+internal spec fn Lighting.is_swept(self, slot: Int) -> Bool { source_at(@sources, slot).is_swept }
+internal spec fn Lighting.runs(self) -> [Wall] { @walls.walls }
+
+internal spec fn Lighting.has(self, probe: Probe) -> Bool {
+  probe.x < @buffer.width and probe.y < @buffer.height
+}
+
+spec fn glow_light(sources: [Source], glows: [Glow], slot: Int, probe: Probe) -> Int {
+  glow = glows.get(slot) else return 0
+  glow.light(source_at(sources, slot).lamp.color, probe)
+}
+
+spec fn settled_part(sources: [Source], glows: [Glow], slot: Int, probe: Probe) -> Int {
+  if source_at(sources, slot).stage is :settled {
+    glow_light(sources, glows, slot, probe)
+  } else {
+    0
+  }
+}
+
+spec fn settled_light(sources: [Source], glows: [Glow], probe: Probe) -> Int {
+  opaque
+
+  range_list(0, sources.size).sum(slot => settled_part(sources, glows, slot, probe))
+}
+
+// Each pixel that's held has exactly the settled lamps' light, once the strokes are painted.
+spec fn is_balanced(
+  buffer: LightBuffer,
+  strokes: [Stroke],
+  sources: [Source],
+  glows: [Glow],
+) -> Bool {
+  opaque
+
+  every probe: Probe {
+    if buffer.has(probe) {
+      buffer.level(probe) + change_by(strokes, probe) == settled_light(sources, glows, probe)
+    }
+  }
+}
+
+spec fn Source.fits(self, glow: Glow) -> Bool {
+  (not @is_swept and @stage is not :settled) or glow.fades_like(@lamp.at, @lamp.radius)
+}
+
+spec fn glows_fit(sources: [Source], glows: [Glow]) -> Bool {
+  glows.size == sources.size and every slot in 0..sources.size { sources[slot].fits(glows[slot]) }
+}
+
+spec fn are_listed(sources: [Source], restless: [Slot]) -> Bool {
+  every slot: Slot {
+    source = source_at(sources, slot)
+    restless.count_of(slot) == Int(source.is_listed) and (source.is_listed or source.is_at_rest())
+  }
+}
+
+spec fn is_filed(grid: Grid<Slot>, slot: Slot, lamp: Lamp) -> Bool {
+  grid.files(slot, lamp.bounds(), Int(lamp.radius > 0))
+}
+
+spec fn are_filed(sources: [Source], grid: Grid<Slot>) -> Bool {
+  every slot: Slot { is_filed(grid, slot, source_at(sources, slot).lamp) }
+}
+
+internal spec fn are_distinct(slots: [Slot]) -> Bool {
+  every slot: Slot { slots.count_of(slot) <= 1 }
+}
+
+// What a lamp gives a probe: by its glow if it has been swept, and otherwise by a ray.
+spec fn Lighting.light_from(self, slot: Int, probe: Probe) -> Int {
+  if @is_swept(slot) {
+    glow_light(@sources, @glows, slot, probe)
+  } else {
+    plain_light(@lamp_at(slot), @runs(), probe)
+  }
+}
+
+internal spec fn Lighting.light(self, probe: Probe) -> Int {
+  opaque
+
+  @buffer.ambient.level(probe.channel)
+    + range_list(0, @size()).sum(slot => @light_from(slot, probe))
+}
+
+// Whether every lamp whose circle has the probe has been swept.
+internal spec fn Lighting.has_swept(self, probe: Probe) -> Bool {
+  opaque
+
+  every slot in 0..@size() {
+    @sources[slot].is_swept or not @sources[slot].has_circle_over(probe)
+  }
+}
+
+// Whether a lamp's glow, if it's in use, is right for these walls.
+internal spec fn Lighting.is_fresh(self, slot: Int, walls: [Wall]) -> Bool {
+  lamp = @lamp_at(slot)
+  glow = @glows.get(slot) else return true
+  not sweeps_are_right()
+    or not @is_swept(slot)
+    or is_visible_area(glow.area, lamp.at, lamp.radius, walls, @buffer.width, @buffer.height)
+}
+
+internal spec fn Lighting.is_all_fresh(self) -> Bool {
+  every slot: Slot { @is_fresh(slot, @runs()) }
+}
+
+internal spec fn Lighting.keeps_glow(self, before: Lighting, slot: Int) -> Bool {
+  @is_swept(slot) == before.is_swept(slot)
+    and (not @is_swept(slot) or @glows.get(slot) == before.glows.get(slot))
+}
+
+internal spec fn Lighting.has_setting_of(self, before: Lighting) -> Bool {
+  @buffer.has_settings_of(before.buffer) and @runs() == before.runs()
+}
+
+// What asking for the light may do: sweep some lamps, but never one that's already swept.
+internal spec fn Lighting.follows(self, before: Lighting) -> Bool {
+  @has_setting_of(before) and @size() == before.size() and every slot: Slot {
+    @lamp_at(slot) == before.lamp_at(slot)
+      and (@keeps_glow(before, slot) or (not before.is_swept(slot) and @is_fresh(slot, @runs())))
+  }
+}
+
+// Whether the light is sure to be the same after any more sweeps.
+internal spec fn Lighting.is_sure_of(self, probe: Probe) -> Bool {
+  @has_swept(probe) or (sweeps_are_right() and @is_all_fresh() and @has(probe))
+}
+
+spec fn Source.settled_light(self, glow: Glow, probe: Probe) -> Int {
+  if @stage is :settled { glow.light(@lamp.color, probe) } else { 0 }
+}
+
+// A lamp stays swept just if its circle and its walls are the same.
+spec fn Source.takes(self, before: Source, change: Change) -> Bool {
+  @lamp == change.lamp
+    and @is_swept
+      == (before.is_swept and not change.has_new_walls and change.lamp.has_same_circle(before.lamp))
+}
+
+internal spec fn Lighting.has_taken(self, before: Lighting, change: Change) -> Bool {
+  source_at(@sources, change.slot).takes(source_at(before.sources, change.slot), change)
+    and (not @is_swept(change.slot) or @keeps_glow(before, change.slot))
+}
+
+// Whether the buffer holds the same tiles, and no lamp has settled or left the list.
+spec fn Lighting.has_stages_of(self, before: Lighting) -> Bool {
+  (every probe: Probe { @buffer.has(probe) == before.buffer.has(probe) }) and every slot: Slot {
+    (now, was) = (source_at(@sources, slot), source_at(before.sources, slot))
+    now.stage == was.stage and now.is_listed == was.is_listed
+  }
+}
+
+// Whether a sweep of this slot's lamp could give the glow.
+spec fn Lighting.suits(self, slot: Slot, glow: Glow) -> Bool {
+  lamp = @lamp_at(slot)
+  glow.fades_like(lamp.at, lamp.radius)
+    and (not sweeps_are_right()
+      or is_visible_area(glow.area, lamp.at, lamp.radius, @runs(), @buffer.width, @buffer.height))
+}
+
+// The strokes take the buffer from the old glow's light to the new one's.
+spec fn Lighting.is_sweep(self, slot: Slot, outcome: (Glow, List<Stroke>)?) -> Bool {
+  opaque
+
+  before = @glows.get(slot) else return false
+  (glow, strokes) = outcome else return @suits(slot, before)
+  source = source_at(@sources, slot)
+  @suits(slot, glow) and every probe: Probe {
+    change_by(strokes, probe)
+      == source.settled_light(glow, probe) - source.settled_light(before, probe)
+  }
+}

@@ -1,0 +1,48 @@
+// The light as the spec gives it, with no sweep, grid or buffer. Only claims use this.
+import ./geometry { Distance, Point, Wall, fine, is_inside_square }
+import ./lamp { Lamp, Radius, loss, share_of, strength }
+import ./probe { Probe }
+
+internal spec fn ray_to(probe: Probe, from: Point) -> Wall { Wall { from, to: probe.center() } }
+
+internal spec fn is_in_circle(probe: Probe, at: Point, radius: Radius) -> Bool {
+  opaque
+
+  ray_to(probe, at).is_shorter_than(radius * fine)
+}
+
+internal spec fn is_behind(walls: [Wall], at: Point, probe: Probe) -> Bool {
+  opaque
+
+  walls.any(wall => wall.stops(ray_to(probe, at)))
+}
+
+// What one lamp adds to a probe.
+internal spec fn plain_light(lamp: Lamp, walls: [Wall], probe: Probe) -> Int {
+  if not is_in_circle(probe, lamp.at, lamp.radius) or is_behind(walls, lamp.at, probe) { return 0 }
+  lamp.color.faded(probe.channel, share_of(lamp.at, lamp.radius, probe))
+}
+
+// How the code's tests of a lamp and a point relate to these.
+internal proof fn circle_facts(lamp: Lamp, probe: Probe) {
+  spec is_inside = is_in_circle(probe, lamp.at, lamp.radius)
+
+  claim lamp.reaches(probe.center()) == is_inside
+  claim lamp.share_at(probe.center()) == share_of(lamp.at, lamp.radius, probe)
+  claim is_inside or share_of(lamp.at, lamp.radius, probe) == 0
+  claim not is_inside
+    or (lamp.radius > 0 and lamp.bounds().has(probe.center().fine_x, probe.center().fine_y))
+
+  offset = probe.center().seen_from(lamp.at)
+  if is_inside {
+    is_inside_square(offset.x, offset.y, lamp.reach())
+  } else {
+    no_strength_outside(offset.x, offset.y, lamp.radius)
+  }
+}
+
+proof fn no_strength_outside(x: Distance, y: Distance, radius: Radius) {
+  require x * x + y * y >= (radius * fine) * (radius * fine)
+
+  claim strength(loss(x, radius), loss(y, radius)) == 0
+}
