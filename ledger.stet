@@ -187,3 +187,56 @@ spec fn Lighting.is_sweep(self, slot: Slot, outcome: (Glow, List<Stroke>)?) -> B
       == source.settled_light(glow, probe) - source.settled_light(before, probe)
   }
 }
+
+// Whether nothing differs but the buffer's tiles, and the lamps' stages and marks.
+spec fn Lighting.has_lamps_of(self, before: Lighting) -> Bool {
+  @has_setting_of(before)
+    and @size() == before.size()
+    and @glows == before.glows
+    and every slot: Slot {
+      @lamp_at(slot) == before.lamp_at(slot) and @is_swept(slot) == before.is_swept(slot)
+    }
+}
+
+spec fn glows_light(sources: [Source], glows: [Glow], slots: [Slot], probe: Probe) -> Int {
+  slots.sum(slot => glow_light(sources, glows, slot, probe))
+}
+
+spec fn Lighting.light_of(self, slots: [Slot], probe: Probe) -> Int {
+  slots.sum(slot => @light_from(slot, probe))
+}
+
+// What a lamp gives a probe, beyond what the buffer has from it.
+spec fn Lighting.extra(self, slot: Int, probe: Probe) -> Int {
+  @light_from(slot, probe) - settled_part(@sources, @glows, slot, probe)
+}
+
+spec fn Lighting.extra_of(self, slots: [Slot], probe: Probe) -> Int {
+  slots.sum(slot => @extra(slot, probe))
+}
+
+// Whether each lamp that reaches the tiles has been swept, and is either settled or on top.
+spec fn Lighting.is_covered_by(self, on_top: [Slot], tiles: Rect) -> Bool {
+  (every slot: Slot {
+    on_top.count_of(slot) == 0
+      or (@is_swept(slot) and source_at(@sources, slot).stage is not :settled)
+  })
+    and every slot: Slot, probe: Probe {
+      source = source_at(@sources, slot)
+      if source.has_circle_over(probe) and probe.is_in(tiles) {
+        source.is_swept and (source.stage is :settled or on_top.count_of(slot) == 1)
+      }
+    }
+}
+
+// Whether a lamp that was seen some times at a point is that many times in the right list.
+spec fn is_sorted_out(source: Source, point: Point, seen: Int, swept: Int, unswept: Int) -> Bool {
+  count = if source.lamp.reaches(point) { seen } else { 0 }
+  if source.is_swept { swept == count and unswept == 0 } else { swept == 0 and unswept == count }
+}
+
+spec fn Lighting.lists_lamps_on(self, point: Point, swept: [Slot], unswept: [Slot]) -> Bool {
+  every slot: Slot {
+    is_sorted_out(source_at(@sources, slot), point, 1, swept.count_of(slot), unswept.count_of(slot))
+  }
+}

@@ -4,7 +4,9 @@
 // just follows the one ray to its pixel.
 import parallel
 import ./buffer { LightBuffer, Stroke, View, change_by }
-import ./geometry { Extent, Point, Wall, center_of, fine, stopping_wall_is_near }
+import ./geometry {
+  Extent, Point, Wall, bounds_come_near, center_of, fine, is_inside_square, stopping_wall_is_near,
+}
 import ./glow { Glow }
 import ./grid { Grid, is_once_at_point, lacks_anywhere, owned_count }
 import ./lamp as lamps { Color, Lamp, black, share_of }
@@ -485,9 +487,19 @@ fn Lighting.swept(self, slot: Slot) -> (Glow, List<Stroke>)? {
 
 // The light on the pixel that a spot is in, or none if it's outside the buffer.
 internal fn Lighting.light_at(edit self, spot: Point) -> Light? {
+  claim @follows(old self)
+  claim (result is not none)
+    == (0 <= spot.fine_x < @buffer.width * fine and 0 <= spot.fine_y < @buffer.height * fine)
+  claim every probe: Probe {
+    if probe.is_under(spot) and (old self).is_sure_of(probe) and result is some(light) {
+      light.level(probe.channel) == (old self).light(probe)
+    }
+  }
+
   (x, y) = (spot.fine_x.floor_div(fine), spot.fine_y.floor_div(fine))
   if not (0 <= x < @buffer.width and 0 <= y < @buffer.height) { return none }
   center = Point { fine_x: center_of(x), fine_y: center_of(y) }
+  prove every probe: Probe { probe.is_under(spot) == (probe.center() == center) }
   count = @grid.count_at(center)
   if @restless.size < count and @buffer.has_pixel(x, y) { return @light_from_buffer(x, y, center) }
   if count >= crowd and not @buffer.has_pixel(x, y) {
@@ -497,71 +509,250 @@ internal fn Lighting.light_at(edit self, spot: Point) -> Light? {
     }
   }
 
+  proof light_stays(old self, self)
   @light_from_lamps(x, y, center)
 }
 
 fn Lighting.light_from_buffer(edit self, x: Size, y: Size, center: Point) -> Light {
+  proved require center.fine_x == x * fine + fine / 2, center.fine_y == y * fine + fine / 2
+
+  claim @follows(old self)
+  claim every probe: Probe {
+    if probe.center() == center and (old self).is_sure_of(probe) {
+      result.level(probe.channel) == (old self).light(probe)
+    }
+  }
+
   near = @restless.filter(slot => @sources[slot].lamp.reaches(center))
+  prove every slot: Slot {
+    near.count_of(slot)
+      == Int(source_at(@sources, slot).is_listed and @lamp_at(slot).reaches(center))
+  }
+
   if not near.is_empty() { @sweep(near) }
   var light = @buffer.pixel(x, y) else panic("sweeping drops no tiles")
-  for slot in near {
+  for done, slot in near {
+    invariant every probe: Probe {
+      if probe.center() == center {
+        light.level(probe.channel)
+          == @buffer.level(probe)
+            + @buffer.ambient.level(probe.channel)
+            + @extra_of(near[..done], probe)
+      }
+    }
+
     source = @sources[slot]
+    prove every probe: Probe {
+      if probe.center() == center {
+        glow_light(@sources, @glows, slot, probe)
+          == if @glows[slot].area.covers(probe) {
+            source.lamp.color.faded(probe.channel, source.lamp.share_at(center))
+          } else {
+            0
+          }
+      }
+    } by {
+      circle_facts(source.lamp, probe)
+      light_by_area(@glows[slot], source.lamp, probe)
+    }
+
     if source.stage is not :settled and @glows[slot].area.has(x, y) {
       light.add(source.lamp.color, source.lamp.share_at(center))
     }
   }
 
+  prove every probe: Probe {
+    if probe.center() == center { light.level(probe.channel) == @light(probe) }
+  } by {
+    prove every slot: Slot { near.count_of(slot) == 1 or @extra(slot, probe) == 0 } by {
+      circle_facts(@lamp_at(slot), probe)
+      dark_outside(@sources, @glows, slot, probe)
+    }
+
+    buffer_and_extras(self, near, probe)
+  }
+
+  proof light_stays(old self, self)
   light
 }
 
 fn Lighting.light_from_lamps(edit self, x: Size, y: Size, center: Point) -> Light {
+  proved require center.fine_x == x * fine + fine / 2, center.fine_y == y * fine + fine / 2
+
+  claim @follows(old self)
+  claim every probe: Probe {
+    if probe.center() == center { result.level(probe.channel) == (old self).light(probe) }
+  }
+
   ambient = @buffer.ambient
   var light = Light { red: ambient.red, green: ambient.green, blue: ambient.blue }
   @grid.prefetch(center.square(0))
   @walls.prefetch(center.square(0))
-  (swept, unswept) = @list_lamps_on(center)
+  (swept_count, unswept_count) = @list_lamps_on(center)
+  (swept, unswept) = (@swept_lamps[..swept_count], @unswept_lamps[..unswept_count])
 
   // A query mostly waits for memory, so it asks for all that it can before it reads any.
-  for slot in @swept_lamps[..swept] { @glows[slot].area.prefetch(x / tile_width, y / tile_height) }
+  for slot in swept { @glows[slot].area.prefetch(x / tile_width, y / tile_height) }
   var rays = nowhere
-  for slot in @unswept_lamps[..unswept] {
+  for slot in unswept {
     rays = rays.around(Wall { from: @sources[slot].lamp.at, to: center }.bounds())
   }
 
-  if unswept > 0 { @walls.prefetch(rays) }
-  for slot in @swept_lamps[..swept] {
-    lamp = @sources[slot].lamp
-    light.add(lamp.color, lamp.share_at(center) * u16(Int(@glows[slot].area.has(x, y))))
+  if not unswept.is_empty() { @walls.prefetch(rays) }
+  for done, slot in swept {
+    invariant every probe: Probe {
+      if probe.center() == center {
+        light.level(probe.channel) == ambient.level(probe.channel) + @light_of(swept[..done], probe)
+      }
+    }
+
+    proof count_of_positive(swept, slot)
+    light.add(@sources[slot].lamp.color, @share_by_stencil(slot, x, y, center))
   }
+
+  for done, slot in unswept {
+    invariant every probe: Probe {
+      if probe.center() == center {
+        light.level(probe.channel)
+          == ambient.level(probe.channel)
+            + @light_of(swept, probe)
+            + @light_of(unswept[..done], probe)
+      }
+    }
+
+    proof count_of_positive(unswept, slot)
+    light.add(@sources[slot].lamp.color, @share_by_ray(slot, center))
+  }
+
+  prove every probe: Probe {
+    if probe.center() == center { light.level(probe.channel) == (old self).light(probe) }
+  } by {
+    lamps_on_pixel(self, swept, unswept, probe)
+    same_lamps_same_light(old self, self, probe)
+  }
+
+  if unswept_count > 0 { @count_rays(unswept_count) }
+  light
+}
+
+inline fn Lighting.share_by_stencil(self, slot: Slot, x: Size, y: Size, center: Point) -> u16 {
+  proved require @is_swept(slot),
+    center.fine_x == x * fine + fine / 2,
+    center.fine_y == y * fine + fine / 2
+
+  claim every probe: Probe {
+    if probe.center() == center {
+      @lamp_at(slot).color.faded(probe.channel, result) == @light_from(slot, probe)
+    }
+  } by {
+    circle_facts(@lamp_at(slot), probe)
+    light_by_area(@glows[slot], @lamp_at(slot), probe)
+  }
+
+  @sources[slot].lamp.share_at(center) * u16(Int(@glows[slot].area.has(x, y)))
+}
+
+inline fn Lighting.share_by_ray(self, slot: Slot, center: Point) -> u16 {
+  claim every probe: Probe {
+    if probe.center() == center {
+      @lamp_at(slot).color.faded(probe.channel, result)
+        == plain_light(@lamp_at(slot), @runs(), probe)
+    }
+  } by {
+    circle_facts(@lamp_at(slot), probe)
+  }
+
+  lamp = @sources[slot].lamp
+  if @walls.blocks(lamp.at, center) { 0 } else { lamp.share_at(center) }
+}
+
+// Counts a ray for each of the first few `unswept_lamps`, and sweeps any that have had enough.
+fn Lighting.count_rays(edit self, count: Size) {
+  proved require count <= @unswept_lamps.size, are_distinct(@unswept_lamps[..count])
+
+  claim @follows(old self)
 
   var popular = List<Slot>()
-  for slot in @unswept_lamps[..unswept] {
-    edit source = @sources[slot]
-    source.rays += 1
-    if source.rays == rays_for_a_sweep { popular.push(slot) }
-    lamp = source.lamp
-    if not @walls.blocks(lamp.at, center) { light.add(lamp.color, lamp.share_at(center)) }
+  for done, slot in @unswept_lamps[..count] {
+    invariant @sources.size == old @sources.size
+    invariant every at, source in @sources {
+      source == Source { ..(old @sources)[at], rays: source.rays }
+    }
+
+    invariant every other: Slot {
+      popular.count_of(other) <= @unswept_lamps[..done].count_of(other)
+    }
+
+    @sources[slot].rays += 1
+    if @sources[slot].rays == rays_for_a_sweep { popular.push(slot) }
   }
 
+  proof marks_dont_count(@buffer, old @sources, @sources, @glows)
   if not popular.is_empty() { @sweep(popular) }
-  light
 }
 
 // Puts the lamps whose circles have the point at the start of `swept_lamps` and `unswept_lamps`,
 // and returns how many are in each. It counts where it might branch, since that can't be predicted.
 fn Lighting.list_lamps_on(edit self, point: Point) -> (Size, Size) {
+  claim identical(self, Lighting {
+    ..old self,
+    swept_lamps: @swept_lamps,
+    unswept_lamps: @unswept_lamps,
+  })
+
+  claim result.0 <= @swept_lamps.size and result.1 <= @unswept_lamps.size
+  claim @lists_lamps_on(point, @swept_lamps[..result.0], @unswept_lamps[..result.1])
+
   var swept: Size = 0, unswept: Size = 0
   for level in 0..@grid.depth() {
+    invariant swept <= @swept_lamps.size and unswept <= @unswept_lamps.size
+    invariant every slot: Slot {
+      is_sorted_out(
+        source_at(@sources, slot),
+        point,
+        @grid.count_in(level, point, slot),
+        @swept_lamps[..swept].count_of(slot),
+        @unswept_lamps[..unswept].count_of(slot),
+      )
+    }
+
     slots = @grid.items_at(level, point)
+    spec listed = (@swept_lamps[..swept], @unswept_lamps[..unswept])
     @swept_lamps.grow_to(swept + slots.size, 0)
     @unswept_lamps.grow_to(unswept + slots.size, 0)
-    for slot in slots {
+    prove @swept_lamps[..swept] == listed.0 and @unswept_lamps[..unswept] == listed.1
+    for done, slot in slots {
+      invariant swept <= @swept_lamps.size and unswept <= @unswept_lamps.size
+      invariant every other: Slot {
+        is_sorted_out(
+          source_at(@sources, other),
+          point,
+          @grid.count_in(level, point, other) + slots[..done].count_of(other),
+          @swept_lamps[..swept].count_of(other),
+          @unswept_lamps[..unswept].count_of(other),
+        )
+      }
+
+      spec (some_swept, some_unswept) = (@swept_lamps[..swept], @unswept_lamps[..unswept])
       source = @sources[slot]
       is_near = source.lamp.reaches(point)
       (@swept_lamps[swept], @unswept_lamps[unswept]) = (slot, slot)
       swept += Int(is_near & source.is_swept)
       unswept += Int(is_near & (not source.is_swept))
+      prove @swept_lamps[..swept]
+        == if is_near and source.is_swept { some_swept + [slot] } else { some_swept }
+      prove @unswept_lamps[..unswept]
+        == if is_near and not source.is_swept { some_unswept + [slot] } else { some_unswept }
     }
+  }
+
+  prove every slot: Slot {
+    not @lamp_at(slot).reaches(point) or @grid.count_in(@grid.depth(), point, slot) == 1
+  } by {
+    lamp = @lamp_at(slot)
+    prove is_filed(@grid, slot, lamp)
+    is_inside_square(point.fine_x - lamp.at.fine_x, point.fine_y - lamp.at.fine_y, lamp.reach())
+    is_once_at_point(@grid, slot, lamp.bounds(), Int(lamp.radius > 0), point)
   }
 
   (swept, unswept)
@@ -571,9 +762,22 @@ internal fn Lighting.shade(edit self, edit scene: [u32], view: View) {
   require view.left + view.width <= @buffer.width, view.top + view.height <= @buffer.height
   require scene.size == view.width * view.height
 
+  claim @follows(old self)
+  claim every probe: Probe {
+    if view.has(probe) {
+      @has_swept(probe) and is_shaded_at(old scene, scene, view.pixels(), probe, @light(probe))
+    }
+  }
+
   if scene.is_empty() { return }
   on_top = @prepare(view.pixels().tiles())
-  @buffer.shade(edit scene, view, layers_of(on_top, @sources, @glows))
+  layers = layers_of(on_top, @sources, @glows)
+  @buffer.shade(edit scene, view, layers)
+  prove every probe: Probe {
+    if view.has(probe) {
+      probe.is_in(view.pixels().tiles()) and @buffer.light_under(layers, probe) == @light(probe)
+    }
+  }
 }
 
 // Each lamp on top of a picture takes scratch space, so any more than this are settled at once.
@@ -581,10 +785,71 @@ const most_on_top = 8192
 
 // Has the buffer hold these tiles, up to date. Returns the lamps that go on top of it there.
 fn Lighting.prepare(edit self, tiles: Tiles) -> List<Slot> {
+  claim @follows(old self)
+  claim every probe: Probe {
+    if probe.is_in(tiles) {
+      @has_swept(probe)
+        and @light(probe)
+          == @buffer.level(probe)
+            + @buffer.ambient.level(probe.channel)
+            + glows_light(@sources, @glows, result, probe)
+    }
+  }
+
   near = @restless_near(tiles)
   @sweep(near)
+  on_top = @settle(near)
+  prove @is_covered_by(on_top, tiles)
+  if on_top.size < near.size or @restless.size <= tiles.area() { @unlist_resting() }
+  @take_in(tiles)
+  prove @is_covered_by(on_top, tiles)
+  prove every probe: Probe {
+    if probe.is_in(tiles) {
+      @has_swept(probe)
+        and @light(probe)
+          == @buffer.level(probe)
+            + @buffer.ambient.level(probe.channel)
+            + glows_light(@sources, @glows, on_top, probe)
+    }
+  } by {
+    buffer_and_top(self, on_top, tiles, probe)
+  }
+
+  on_top
+}
+
+// Moves these lamps on a stage, and paints those that settle. Returns the ones that don't.
+fn Lighting.settle(edit self, slots: [Slot]) -> List<Slot> {
+  proved require every slot: Slot { slots.count_of(slot) <= Int(@is_swept(slot)) }
+
+  claim @has_lamps_of(old self)
+  claim every slot: Slot {
+    (now, was) = (source_at(@sources, slot), source_at(old @sources, slot))
+    if slots.count_of(slot) == 0 {
+      now.stage == was.stage and result.count_of(slot) == 0
+    } else {
+      result.count_of(slot) == Int(now.stage is not :settled)
+    }
+  }
+
   var settling = List<Stroke>(), on_top = List<Slot>()
-  for slot in near {
+  for done, slot in slots {
+    invariant @sources.size == old @sources.size and @buffer.has_settings_of(old @buffer)
+    invariant is_balanced(@buffer, settling, @sources, @glows)
+    invariant every other: Slot {
+      (now, was) = (source_at(@sources, other), source_at(old @sources, other))
+      if slots[..done].count_of(other) == 0 {
+        now == was and on_top.count_of(other) == 0
+      } else {
+        was.is_swept
+          and now == Source { ..was, stage: now.stage }
+          and (now.stage is :settled or was.stage is not :settled)
+          and on_top.count_of(other) == Int(now.stage is not :settled)
+      }
+    }
+
+    spec (sources, strokes) = (@sources, settling)
+    proof is_new(slots, done)
     edit source = @sources[slot]
     if source.stage is :changed and on_top.size < most_on_top {
       on_top.push(slot)
@@ -592,23 +857,63 @@ fn Lighting.prepare(edit self, tiles: Tiles) -> List<Slot> {
     } else if source.stage is not :settled {
       settling.push(Stroke { glow: @glows[slot], color: source.lamp.color, action: :add })
       source.stage = :settled
-      if settling.size == batch_size { @buffer.paint(settling.take()) }
+    }
+
+    proof stays_balanced(@buffer, strokes, settling, sources, @glows, @sources, @glows, slot)
+    if settling.size == batch_size {
+      spec (unpainted, batch) = (@buffer, settling)
+      @buffer.paint(settling.take())
+      proof painting_balances(unpainted, @buffer, batch, @sources, @glows)
     }
   }
 
+  spec unpainted = @buffer
   @buffer.paint(settling)
-  if on_top.size < near.size or @restless.size <= tiles.area() { @unlist_resting() }
-  var settled = if @buffer.holds(tiles) { List<Slot>() } else { @lamps_near(tiles) }
-  settled.retain(slot => @sources[slot].stage is :settled)
-  @buffer.show(tiles, layers_of(settled, @sources, @glows))
+  proof painting_balances(unpainted, @buffer, settling, @sources, @glows)
   on_top
+}
+
+// Has the buffer hold these tiles. Any that it lacked are painted with the settled lamps.
+fn Lighting.take_in(edit self, tiles: Tiles) {
+  claim identical(self, Lighting { ..old self, buffer: @buffer })
+    and @buffer.has_settings_of(old @buffer)
+  claim every probe: Probe {
+    if probe.is_in(tiles) { @buffer.has(probe) }
+  }
+
+  var settled = if @buffer.holds(tiles) { List<Slot>() } else { @lamps_near(tiles) }
+  spec near = settled
+  settled.retain(slot => @sources[slot].stage is :settled)
+  prove every slot: Slot {
+    settled.count_of(slot)
+      == if source_at(@sources, slot).stage is :settled { near.count_of(slot) } else { 0 }
+  }
+
+  layers = layers_of(settled, @sources, @glows)
+  prove every probe: Probe {
+    if probe.is_in(tiles) and not @buffer.has(probe) {
+      light_of(layers, probe) == settled_light(@sources, @glows, probe)
+    }
+  } by {
+    settled_lamps_light(@sources, @glows, settled, probe)
+  }
+
+  @buffer.show(tiles, layers)
 }
 
 fn layers_of(slots: [Slot], sources: [Source], glows: [Glow]) -> List<Layer> {
   from glows
 
+  claim every probe: Probe {
+    light_of(result, probe) == glows_light(sources, glows, slots, probe)
+  }
+
   var layers = List<Layer>()
-  for slot in slots {
+  for done, slot in slots {
+    invariant every probe: Probe {
+      light_of(layers, probe) == glows_light(sources, glows, slots[..done], probe)
+    }
+
     layers.push(Layer { glow: glows[slot], color: sources[slot].lamp.color })
   }
 
@@ -616,15 +921,42 @@ fn layers_of(slots: [Slot], sources: [Source], glows: [Glow]) -> List<Layer> {
 }
 
 fn Lighting.unlist_resting(edit self) {
-  @restless.retain(slot => {
-    edit source = @sources[slot]
-    source.is_listed = not source.is_at_rest()
-    source.is_listed
-  })
+  claim @has_lamps_of(old self)
+  claim every slot: Slot {
+    source_at(@sources, slot).stage == source_at(old @sources, slot).stage
+  }
+
+  for slot in @restless {
+    invariant @sources.size == old @sources.size
+    invariant every at, source in @sources {
+      source == (old @sources)[at]
+        or (source.is_at_rest() and source == Source { ..(old @sources)[at], is_listed: false })
+    }
+
+    if @sources[slot].is_at_rest() { @sources[slot].is_listed = false }
+  }
+
+  @restless.retain(slot => @sources[slot].is_listed)
+  prove every slot: Slot {
+    @restless.count_of(slot)
+      == if source_at(@sources, slot).is_listed { (old @restless).count_of(slot) } else { 0 }
+  }
+
+  proof marks_dont_count(@buffer, old @sources, @sources, @glows)
 }
 
 // The listed lamps whose circles may reach these tiles. A short list is quicker than the grid.
 fn Lighting.restless_near(self, tiles: Tiles) -> List<Slot> {
+  claim are_distinct(result)
+  claim every slot: Slot, probe: Probe {
+    source = source_at(@sources, slot)
+    if source.is_listed and source.has_circle_over(probe) and probe.is_in(tiles) {
+      result.count_of(slot) == 1
+    }
+  } by {
+    circle_reaches_tiles(@lamp_at(slot), tiles, probe)
+  }
+
   if @restless.size > tiles.area() {
     return @lamps_near(tiles).filter(slot => @sources[slot].is_listed)
   }
@@ -634,6 +966,15 @@ fn Lighting.restless_near(self, tiles: Tiles) -> List<Slot> {
 
 // The lamps whose circles may reach these tiles.
 fn Lighting.lamps_near(self, tiles: Tiles) -> List<Slot> {
+  claim are_distinct(result)
+  claim every slot: Slot, probe: Probe {
+    if source_at(@sources, slot).has_circle_over(probe) and probe.is_in(tiles) {
+      result.count_of(slot) == 1
+    }
+  } by {
+    circle_reaches_tiles(@lamp_at(slot), tiles, probe)
+  }
+
   diagonal = diagonal_of(tiles)
   @lamps_over(diagonal.bounds(), lamp => may_reach(lamp, diagonal))
 }

@@ -26,6 +26,11 @@ internal spec fn Probe.is_before(self, channel: Int, lane: Int) -> Bool {
   @channel < channel or (@channel == channel and @lane() < lane)
 }
 
+// Whether the point is in its pixel.
+internal spec fn Probe.is_under(self, spot: Point) -> Bool {
+  @x * fine <= spot.fine_x < (@x + 1) * fine and @y * fine <= spot.fine_y < (@y + 1) * fine
+}
+
 internal spec fn Probe.center(self) -> Point {
   Point { fine_x: @x * fine + fine / 2, fine_y: @y * fine + fine / 2 }
 }

@@ -199,3 +199,235 @@ proof fn one_more_slot(slots: [Slot], last: Slot, amount: fn(Int) -> Int) {
 
   if slots.size > 0 { one_more_slot(slots[..slots.size - 1], last, amount) }
 }
+
+proof fn circle_reaches_tiles(lamp: Lamp, tiles: Tiles, probe: Probe) {
+  require is_in_circle(probe, lamp.at, lamp.radius), probe.is_in(tiles)
+
+  claim lamp.radius > 0 and may_reach(lamp, diagonal_of(tiles))
+  claim not lamp.bounds().overlap(diagonal_of(tiles).bounds()).is_empty()
+
+  circle_facts(lamp, probe)
+  bounds_come_near(diagonal_of(tiles), probe.center(), lamp.at, lamp.reach())
+}
+
+proof fn settled_lamps_light(sources: [Source], glows: [Glow], slots: [Slot], probe: Probe) {
+  require glows_fit(sources, glows), sources.size <= 1 << 32
+  require every slot: Slot {
+    source = source_at(sources, slot)
+    if source.stage is not :settled {
+      slots.count_of(slot) == 0
+    } else {
+      not source.has_circle_over(probe) or slots.count_of(slot) == 1
+    }
+  }
+
+  claim glows_light(sources, glows, slots, probe) == settled_light(sources, glows, probe)
+
+  prove every slot: Slot {
+    settled_part(sources, glows, slot, probe) == 0
+      or (slot < sources.size and slots.count_of(slot) == 1)
+  } by {
+    dark_outside(sources, glows, slot, probe)
+  }
+
+  prove every slot in slots {
+    glow_light(sources, glows, slot, probe) == settled_part(sources, glows, slot, probe)
+  } by {
+    count_of_positive(slots, slot)
+  }
+
+  list_sum(slots, sources.size, slot => settled_part(sources, glows, slot, probe))
+  sum_same(
+    slots,
+    slot => glow_light(sources, glows, slot, probe),
+    slot => settled_part(sources, glows, slot, probe),
+  )
+}
+
+proof fn buffer_and_extras(lighting: Lighting, slots: [Slot], probe: Probe) {
+  require lighting.buffer.has(probe),
+    every slot: Slot {
+      slots.count_of(slot) == 1 or lighting.extra(slot, probe) == 0
+    }
+
+  claim lighting.light(probe)
+    == lighting.buffer.level(probe)
+      + lighting.buffer.ambient.level(probe.channel)
+      + lighting.extra_of(slots, probe)
+
+  prove every slot: Slot { slot < lighting.size() or lighting.extra(slot, probe) == 0 } by {
+    circle_facts(lighting.lamp_at(slot), probe)
+  }
+
+  list_sum(slots, lighting.size(), slot => lighting.extra(slot, probe))
+  prove lighting.buffer.level(probe) == settled_light(lighting.sources, lighting.glows, probe)
+  extras_add_up(lighting, lighting.size(), probe)
+}
+
+proof fn extras_add_up(lighting: Lighting, count: Int, probe: Probe) {
+  require count >= 0
+  decreases count
+
+  claim range_list(0, count).sum(slot => lighting.light_from(slot, probe))
+    == range_list(0, count).sum(slot => settled_part(lighting.sources, lighting.glows, slot, probe))
+      + range_list(0, count).sum(slot => lighting.extra(slot, probe))
+
+  if count > 0 { extras_add_up(lighting, count - 1, probe) }
+}
+
+proof fn buffer_and_top(lighting: Lighting, on_top: [Slot], tiles: Rect, probe: Probe) {
+  require lighting.is_covered_by(on_top, tiles), probe.is_in(tiles), lighting.buffer.has(probe)
+
+  spec (sources, glows) = (lighting.sources, lighting.glows)
+
+  claim lighting.has_swept(probe)
+  claim lighting.light(probe)
+    == lighting.buffer.level(probe)
+      + lighting.buffer.ambient.level(probe.channel)
+      + glows_light(sources, glows, on_top, probe)
+
+  prove every slot in 0..sources.size {
+    source_at(sources, u32(slot)).is_swept
+      or not source_at(sources, u32(slot)).has_circle_over(probe)
+  }
+
+  prove every slot: Slot {
+    on_top.count_of(slot) == 1 or lighting.extra(slot, probe) == 0
+  } by {
+    dark_outside(sources, glows, slot, probe)
+  }
+
+  prove every slot in on_top {
+    lighting.extra(slot, probe) == glow_light(sources, glows, slot, probe)
+  } by {
+    count_of_positive(on_top, slot)
+  }
+
+  buffer_and_extras(lighting, on_top, probe)
+  sum_same(
+    on_top,
+    slot => lighting.extra(slot, probe),
+    slot => glow_light(sources, glows, slot, probe),
+  )
+}
+
+proof fn lamps_on_pixel(lighting: Lighting, swept: [Slot], unswept: [Slot], probe: Probe) {
+  require lighting.lists_lamps_on(probe.center(), swept, unswept)
+
+  claim lighting.light(probe)
+    == lighting.buffer.ambient.level(probe.channel)
+      + lighting.light_of(swept, probe)
+      + lighting.light_of(unswept, probe)
+
+  prove every slot: Slot {
+    lighting.light_from(slot, probe) == 0
+      or (slot < lighting.size() and (swept + unswept).count_of(slot) == 1)
+  } by {
+    circle_facts(lighting.lamp_at(slot), probe)
+    dark_outside(lighting.sources, lighting.glows, slot, probe)
+  }
+
+  list_sum(swept + unswept, lighting.size(), slot => lighting.light_from(slot, probe))
+}
+
+proof fn same_lamps_same_light(before: Lighting, after: Lighting, probe: Probe) {
+  require after.size() == before.size(), after.buffer.ambient == before.buffer.ambient
+  require every slot: Slot {
+    after.light_from(slot, probe) == before.light_from(slot, probe)
+  }
+
+  claim after.light(probe) == before.light(probe)
+
+  prove every slot in 0..before.size() {
+    after.light_from(u32(slot), probe) == before.light_from(u32(slot), probe)
+  }
+
+  differs_at(
+    before.size(),
+    -1,
+    slot => after.light_from(slot, probe),
+    slot => before.light_from(slot, probe),
+  )
+}
+
+proof fn fresh_glow_is_plain(lighting: Lighting, slot: Slot, probe: Probe) {
+  require sweeps_are_right(), lighting.has(probe), lighting.is_fresh(slot, lighting.runs())
+
+  claim lighting.light_from(slot, probe)
+    == plain_light(lighting.lamp_at(slot), lighting.runs(), probe)
+
+  circle_facts(lighting.lamp_at(slot), probe)
+  if lighting.is_swept(slot) {
+    light_by_area(lighting.glows[slot], lighting.lamp_at(slot), probe)
+  }
+}
+
+internal proof fn light_is_plain(lighting: Lighting, probe: Probe) {
+  require sweeps_are_right(), lighting.has(probe), lighting.is_all_fresh()
+
+  claim lighting.light(probe)
+    == lighting.buffer.ambient.level(probe.channel) + range_list(0, lighting.size())
+      .sum(slot => plain_light(lighting.lamp_at(slot), lighting.runs(), probe))
+
+  prove every slot in 0..lighting.size() {
+    lighting.light_from(slot, probe) == plain_light(lighting.lamp_at(slot), lighting.runs(), probe)
+  } by {
+    fresh_glow_is_plain(lighting, u32(slot), probe)
+  }
+
+  differs_at(
+    lighting.size(),
+    -1,
+    slot => lighting.light_from(slot, probe),
+    slot => plain_light(lighting.lamp_at(slot), lighting.runs(), probe),
+  )
+}
+
+// Sweeping more lamps doesn't change light that was sure.
+internal proof fn light_stays(before: Lighting, after: Lighting) {
+  require after.follows(before)
+
+  claim if before.is_all_fresh() { after.is_all_fresh() }
+  claim every probe: Probe {
+    if before.has_swept(probe) { after.has_swept(probe) }
+  } by {
+    swept_light_stays(before, after, probe)
+  }
+
+  claim every probe: Probe {
+    if before.is_sure_of(probe) { after.light(probe) == before.light(probe) }
+  } by {
+    if before.has_swept(probe) {
+      swept_light_stays(before, after, probe)
+    } else {
+      prove every slot: Slot {
+        after.light_from(slot, probe) == before.light_from(slot, probe)
+      } by {
+        fresh_glow_is_plain(before, slot, probe)
+        fresh_glow_is_plain(after, slot, probe)
+      }
+
+      same_lamps_same_light(before, after, probe)
+    }
+  }
+}
+
+proof fn swept_light_stays(before: Lighting, after: Lighting, probe: Probe) {
+  require after.follows(before), before.has_swept(probe)
+
+  claim after.has_swept(probe) and after.light(probe) == before.light(probe)
+
+  prove every slot in 0..before.size() {
+    after.lamp_at(u32(slot)) == before.lamp_at(u32(slot))
+      and (after.is_swept(u32(slot)) or not before.is_swept(u32(slot)))
+  }
+
+  prove every slot: Slot {
+    after.light_from(slot, probe) == before.light_from(slot, probe)
+  } by {
+    dark_outside(before.sources, before.glows, slot, probe)
+    dark_outside(after.sources, after.glows, slot, probe)
+  }
+
+  same_lamps_same_light(before, after, probe)
+}

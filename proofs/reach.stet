@@ -172,3 +172,14 @@ proof fn line_is_nearer(px: Int, py: Int, ex: Int, ey: Int, k: Int, area: Int, l
   scaled(length, k * k * limit, px * px + py * py)
   scaled(k * k, limit * length, area * area)
 }
+
+internal proof fn bounds_come_near(wall: Wall, point: Point, origin: Point, reach: Distance) {
+  require wall.bounds().has(point.fine_x, point.fine_y),
+    Wall { from: origin, to: point }.is_shorter_than(reach)
+
+  claim wall.has_bounds_within(reach, origin)
+
+  (a, b, offset) = (wall.from.seen_from(origin), wall.to.seen_from(origin), point.seen_from(origin))
+  squares_grow(max(min(a.x, b.x), min(max(a.x, b.x), 0)), offset.x)
+  squares_grow(max(min(a.y, b.y), min(max(a.y, b.y), 0)), offset.y)
+}
