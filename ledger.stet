@@ -240,3 +240,7 @@ spec fn Lighting.lists_lamps_on(self, point: Point, swept: [Slot], unswept: [Slo
     is_sorted_out(source_at(@sources, slot), point, 1, swept.count_of(slot), unswept.count_of(slot))
   }
 }
+
+internal spec fn Lighting.has_all_but_walls_of(self, before: Lighting) -> Bool {
+  @sources == before.sources and @glows == before.glows and @buffer.has_settings_of(before.buffer)
+}

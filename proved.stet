@@ -1,6 +1,90 @@
 // Laws about several calls. This file is only here for its proofs, and users can't import it.
 import ./geometry { Distance, Point, Wall, crossing_stops, fine, side_of }
-import ./lamp { Radius, faded, loss, strength }
+import ./lamp { Lamp, Radius, faded, loss, strength }
+import ./light { is_shaded, shading_has_one_answer }
+import ./plain { plain_light }
+import ./probe { Channel, Probe }
+import ./sweep { sweeps_are_right }
+import ./torchlight { View, World }
+
+// After a picture, a query anywhere in a pixel of it gives the very light that shaded that pixel.
+// This holds whether or not the sweeps are right.
+pub fn a_query_agrees_with_the_picture(
+  take world: World,
+  scene: [u32],
+  view: View,
+  spot: Point,
+) -> Bool {
+  require view.left + view.width <= world.width(), view.top + view.height <= world.height()
+  require scene.size == view.width * view.height
+
+  claim result
+
+  (x, y) = (spot.fine_x.floor_div(fine), spot.fine_y.floor_div(fine))
+  if not view.pixels().has(x, y) { return true }
+  var picture = copy scene
+  world.shade_view(edit picture, view)
+  spec shown = world
+  light = world.light_at(spot) else return false
+  at = view.pixels().index_of(x, y)
+  shaded = light.shade(scene[at])
+  prove every channel: Channel {
+    is_shaded(scene[at], picture[at], channel, light.level(channel))
+  } by {
+    probe = Probe { x, y, channel }
+    prove view.has(probe) and probe.is_under(spot)
+    prove shown.shown_light(probe) == light.level(channel)
+  }
+
+  proof shading_has_one_answer(scene[at], picture[at], shaded, light)
+  picture[at] == shaded
+}
+
+// Whatever else is in the world, adding a lamp and removing it leaves each pixel's light as it was.
+// Any number of pictures may come between, so the lamp may have gone into the buffer.
+pub fn a_removed_lamp_leaves_no_trace(
+  take world: World,
+  lamp: Lamp,
+  edit scene: [u32],
+  pictures: Size,
+  spot: Point,
+) -> Bool {
+  require scene.size == world.width() * world.height()
+
+  claim if sweeps_are_right() { result }
+
+  before = world.light_at(spot)
+  spec start = world
+  id = world.add_lamp(lamp)
+  spec lit = world
+  for _ in 0..pictures {
+    invariant world.has_scene_of(lit) and world.lamp(id) == lamp
+
+    world.shade(edit scene)
+  }
+
+  spec shown = world
+  _ = world.remove_lamp(id)
+  spec removed = world
+  after = world.light_at(spot)
+  prove every channel: Channel {
+    if sweeps_are_right() and before is some(was) and after is some(now) {
+      now.level(channel) == was.level(channel)
+    }
+  } by {
+    probe = Probe { x: spot.fine_x / fine, y: spot.fine_y / fine, channel }
+    prove probe.is_under(spot)
+    prove shown.exact_light(probe)
+      == start.exact_light(probe) + plain_light(lamp, start.all_walls(), probe)
+    prove removed.exact_light(probe) == start.exact_light(probe)
+  }
+
+  prove if sweeps_are_right() and before is some(was) and after is some(now) {
+    now.level(0) == was.level(0) and now.level(1) == was.level(1) and now.level(2) == was.level(2)
+  }
+
+  after == before
+}
 
 // Two walls share a corner, and a ray passes between their far ends, from in front of both to
 // behind both. It meets one of them, however close to the corner it goes.

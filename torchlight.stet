@@ -10,11 +10,21 @@ pub module
 import idmap { Id, IdMap }
 import parallel
 import ./buffer
-import ./geometry
+import ./geometry { fine }
 import ./lamp as lamps
 import ./light
-import ./lighting { Change, Lighting, Slot }
+import ./lighting {
+  Change, Lighting, Slot, are_apart, are_distinct, is_changed, is_new, light_is_plain, light_stays,
+  list_sum, slots_are_distinct,
+}
+import ./plain { circle_facts, is_behind, is_in_circle, plain_light, ray_to }
+import ./probe { Probe }
+import ./runs { all_hits, hits_gained, hits_tell_what_stops }
+import ./shading { is_shaded_at }
 import ./stencil { Stencil }
+import ./sweep { sweeps_are_right }
+
+part promises, proofs/world
 
 pub type Color = lamps.Color
 pub type Extent = geometry.Extent
@@ -50,21 +60,42 @@ type Request {
   is_noted: Bool = false,
 }
 
+// What `lighting` has for a wall that has changed, and what it should have.
+type WallChange { before: Wall?, after: Wall? }
+
 // Changes are only noted as they're made. They're passed on to `lighting` when the light is next
 // asked for, so each lamp is redrawn at most once for a frame's changes.
 pub type World {
   walls: IdMap<Wall> = IdMap.new(),
-  old_walls: Map<Id<Wall>, Wall?> = Map(),  // What `lighting` has for each wall that has changed.
+  wall_changes: Map<Id<Wall>, WallChange> = Map(),
   slots: IdMap<Slot> = IdMap.new(),
   requests: List<Request> = [],
   noted_slots: List<Slot> = [],
   free_slots: List<Slot> = [],
   lighting: Lighting,
 }
+  claim @requests.size == @lighting.size() and @lighting.is_all_fresh()
+  claim every slot: Slot { @has_noted(slot) }
+  claim every slot: Slot { @accounts_for(slot) }
+  // `lighting` has the world's walls, apart from the changes that are waiting.
+  claim every id, change in @wall_changes { change.after == @walls.get(id) }
+  claim every ray: Wall {
+    all_hits(@lighting.runs(), ray) + waiting_hits(@wall_changes, ray)
+      == all_hits(@walls.values, ray)
+  }
+  // Those make no difference to a lamp that hasn't been noted for them.
+  claim every slot: Slot, probe: Probe {
+    if @shines_undisturbed(slot, probe) {
+      waiting_hits(@wall_changes, ray_to(probe, @lighting.lamp_at(slot).at)) == 0
+    }
+  }
 
 // A dark, empty world, whose light buffer covers the pixels from (0, 0) to (width, height). Lamps
 // and walls outside that still light it and shade it.
 pub fn World.new(width: Extent, height: Extent) -> World {
+  claim result.width() == width and result.height() == height
+  claim result.all_lamps().is_empty() and result.all_walls().is_empty()
+
   World { lighting: Lighting(width, height) }
 }
 
@@ -72,47 +103,104 @@ pub fn World.width(self) -> Extent { @lighting.buffer.width }
 pub fn World.height(self) -> Extent { @lighting.buffer.height }
 
 // Sets the light that every pixel has, whatever the walls.
-pub fn World.set_ambient(edit self, color: Color) { @lighting.set_ambient(color) }
+pub fn World.set_ambient(edit self, color: Color) {
+  claim @ambient() == color and @has_size_of(old self)
+  claim @all_lamps() == (old self).all_lamps() and @all_walls() == (old self).all_walls()
+
+  @lighting.set_ambient(color)
+}
 
 pub fn World.add_lamp(edit self, lamp: Lamp) -> LampId {
+  claim @all_lamps() == (old self).all_lamps() + [lamp] and @has_stage_of(old self)
+  claim (old self).lamp(result) is none and @lamp(result) == lamp
+
   if @slots.size() >= max_lamps { panic("a world can't have more than {max_lamps} lamps") }
   slot = @free_slots.pop() else u32(@requests.size)
+  prove (old self).accounts_for(slot) and (old self).has_noted(slot)
+  prove @lighting.lamp_at(slot).radius == 0 and @slots.values.count_of(slot) == 0
   @requests.grow_to(Int(slot) + 1, Request { lamp })
   @lighting.open(slot, lamp.at)
-  @note(slot)
+  if not @requests[slot].is_noted { @noted_slots.push(slot) }
   @requests[slot] = Request { lamp, is_noted: true }
-  LampId { id: @slots.add(slot) }
+  id = @slots.add(slot)
+  prove @slots.values == old @slots.values + [slot]
+  prove every other in old @slots.values { other != slot } by {
+    count_of_positive(old @slots.values, slot)
+  }
+
+  prove every probe: Probe { not @shines_undisturbed(slot, probe) } by {
+    circle_facts(@lighting.lamp_at(slot), probe)
+  }
+
+  LampId { id }
 }
 
 pub fn World.lamp(self, id: LampId) -> Lamp? { @requests[try @slots.get(id.id)].lamp }
 
 // Moves, resizes or recolors a lamp.
 pub fn World.set_lamp(edit self, id: LampId, lamp: Lamp) fails Missing {
+  claim fails == ((old self).lamp(id) is none) and @has_stage_of(old self)
+  claim if succeeds {
+    @lamp(id) == lamp
+      and @all_lamps() == (old self).all_lamps().with_item_at((old self).place_of(id), lamp)
+  } else {
+    identical(self, old self)
+  }
+
   slot: Slot = @slots.get(id.id) else fail Missing.lamp
-  @requests[slot].lamp = lamp
+  proof is_only_at(@slots.values, @place_of(id))
   @note(slot)
+  @requests[slot].lamp = lamp
 }
 
 // Returns the lamp, or none if it had already been removed.
 pub fn World.remove_lamp(edit self, id: LampId) -> Lamp? {
-  slot = try @slots.remove(id.id)
-  (lamp, lit) = (@requests[slot].lamp, @lighting.lamp(slot))
+  claim result == (old self).lamp(id) and @lamp(id) is none and @has_stage_of(old self)
+
+  // It takes away exactly the light that the lamp gave.
+  claim every probe: Probe {
+    @exact_light(probe)
+      == (old self).exact_light(probe)
+        - if result is some(gone) { plain_light(gone, @all_walls(), probe) } else { 0 }
+  }
+
+  slot: Slot = try @slots.get(id.id)
+  spec place = @place_of(id)
+  proof is_only_at(@slots.values, place)
   @note(slot)
-  @requests[slot] = Request { lamp: Lamp { ..lit, radius: 0 }, is_removed: true, is_noted: true }
+  (lamp, lit) = (@requests[slot].lamp, @lighting.lamp(slot))
+  _ = @slots.remove(id.id)
+  prove @slots.values == (old @slots.values).swap_removed(place)
+  @requests[slot] = Request {
+    lamp: Lamp { ..lit, radius: 0 },
+    has_new_walls: @requests[slot].has_new_walls,
+    is_removed: true,
+    is_noted: true,
+  }
 
   // Otherwise it's freed once its light is gone.
   if lit.radius == 0 { @free_slots.push(slot) }
+  prove @all_lamps() == (old self).all_lamps().swap_removed(place)
+  prove (old self).all_lamps()[place] == lamp
   lamp
 }
 
 fn World.note(edit self, slot: Slot) {
+  claim identical(self, World { ..old self, requests: @requests, noted_slots: @noted_slots })
+  claim @requests
+    == (old @requests).with_item_at(slot, Request { ..(old @requests)[slot], is_noted: true })
+
   if not replace(edit @requests[slot].is_noted, true) { @noted_slots.push(slot) }
 }
 
 pub fn World.add_wall(edit self, wall: Wall) -> WallId {
-  id = @walls.add(wall)
-  @old_walls.put(id, none)
+  claim @all_walls() == (old self).all_walls() + [wall] and @has_lamps_of(old self)
+  claim (old self).wall(result) is none and @wall(result) == wall
+
   @note_wall(wall)
+  id = @walls.add(wall)
+  prove @walls.values == old @walls.values + [wall]
+  record(edit @wall_changes, id, none, wall)
   WallId { id }
 }
 
@@ -120,72 +208,254 @@ pub fn World.wall(self, id: WallId) -> Wall? { try @walls.get(id.id) }
 
 // Moves a wall, as when a door swings.
 pub fn World.set_wall(edit self, id: WallId, wall: Wall) fails Missing {
+  claim fails == ((old self).wall(id) is none) and @has_lamps_of(old self)
+  claim if succeeds {
+    @wall(id) == wall
+      and @all_walls() == (old self).all_walls().with_item_at((old @walls).position_of(id.id), wall)
+  } else {
+    identical(self, old self)
+  }
+
   before = @wall(id) else fail Missing.wall
   if wall == before { return }
-  @walls.at(id.id) = wall
-  _ = @old_walls.get_or_insert(id.id, before)
   @note_wall(before)
   @note_wall(wall)
+  @walls.at(id.id) = wall
+  prove every other: Id<Wall> {
+    other == id.id or @walls.get(other) == (old @walls).get(other)
+  }
+
+  record(edit @wall_changes, id.id, before, wall)
 }
 
 // Returns the wall, or none if it had already been removed.
 pub fn World.remove_wall(edit self, id: WallId) -> Wall? {
-  wall = try @walls.remove(id.id)
-  if @old_walls.get_or_insert(id.id, wall) is none { _ = @old_walls.swap_remove(id.id) }
+  claim result == (old self).wall(id) and @wall(id) is none and @has_lamps_of(old self)
+  claim @all_walls()
+    == if result is none {
+      (old self).all_walls()
+    } else {
+      (old self).all_walls().swap_removed((old @walls).position_of(id.id))
+    }
+
+  wall = try @wall(id)
   @note_wall(wall)
+  _ = @walls.remove(id.id)
+  prove @walls.values == (old @walls.values).swap_removed((old @walls).position_of(id.id))
+  record(edit @wall_changes, id.id, wall, none)
   wall
+}
+
+// A wall that comes and goes before the light is asked for leaves no record.
+fn record(edit changes: Map<Id<Wall>, WallChange>, id: Id<Wall>, before: Wall?, after: Wall?) {
+  proved require changes.get(id) is none or changes[id].after == before
+
+  claim every other, change in changes {
+    if other == id { change.after == after } else { (old changes).get(other) == change }
+  }
+
+  claim every ray: Wall {
+    waiting_hits(changes, ray) == waiting_hits(old changes, ray) + hits_gained(before, after, ray)
+  }
+
+  change = WallChange {
+    before: if changes.get(id) is some(earlier) { earlier.before } else { before },
+    after,
+  }
+
+  if change.before is none and after is none {
+    _ = changes.swap_remove(id)
+  } else {
+    changes.put(id, change)
+  }
 }
 
 // It's where a lamp was last lit that counts, since one that has moved will be swept anyway.
 fn World.note_wall(edit self, wall: Wall) {
-  for slot in @lighting.lamps_around(wall) {
+  claim identical(self, World { ..old self, requests: @requests, noted_slots: @noted_slots })
+  claim @all_lamps() == (old self).all_lamps()
+  claim every slot: Slot, probe: Probe {
+    if @shines_undisturbed(slot, probe) {
+      (old self).shines_undisturbed(slot, probe)
+        and not wall.stops(ray_to(probe, @lighting.lamp_at(slot).at))
+    }
+  }
+
+  // Only a lamp that has some of the wall inside its radius is noted.
+  claim every slot, request in @requests {
+    lit = @lighting.lamp_at(slot)
+    request == (old @requests)[slot] or wall.is_within(lit.reach(), lit.at)
+  }
+
+  near = @lighting.lamps_around(wall)
+  for done, slot in near {
+    invariant @requests.size == old @requests.size
+    invariant every other: Slot {
+      @noted_slots.count_of(other) == Int(@request(other).is_noted)
+    }
+
+    invariant every other: Slot {
+      was = (old self).request(other)
+      @request(other)
+        == if near[..done].has(other) {
+          Request { ..was, has_new_walls: true, is_noted: true }
+        } else {
+          was
+        }
+    }
+
     edit request = @requests[slot]
     request.has_new_walls = true
     if not replace(edit request.is_noted, true) { @noted_slots.push(slot) }
   }
 }
 
-// Takes the notes on the lamps, and leaves out any that came to nothing.
-fn World.take_changes(edit self) -> List<Change> {
+// The notes on the lamps, apart from any that came to nothing.
+fn World.changes(self) -> List<Change> {
+  claim @has_changes(result)
+
   var changes = List<Change>()
   changes.reserve(@noted_slots.size)
-  for slot in @noted_slots {
-    edit request = @requests[slot]
-    lit = @lighting.lamp(slot)
-    if request.has_new_walls or request.lamp != lit {
-      changes.push(Change { slot, lamp: request.lamp, has_new_walls: request.has_new_walls })
-      if request.is_removed { @free_slots.push(slot) }
+  for done, slot in @noted_slots {
+    invariant are_apart(changes)
+    invariant every change in changes {
+      change == @change_of(change.slot)
+        and @is_waiting(change.slot)
+        and @noted_slots[..done].count_of(change.slot) > 0
     }
 
-    (request.has_new_walls, request.is_noted) = (false, false)
+    invariant every other: Slot {
+      if @noted_slots[..done].count_of(other) > 0 and @is_waiting(other) {
+        is_changed(changes, other)
+      }
+    }
+
+    prove @has_noted(slot)
+    proof is_new(@noted_slots, done)
+    request = @requests[slot]
+    if request.has_new_walls or request.lamp != @lighting.lamp(slot) {
+      changes.push(Change { slot, lamp: request.lamp, has_new_walls: request.has_new_walls })
+    }
   }
 
-  @noted_slots.clear()
+  prove every slot: Slot { not @is_waiting(slot) or is_changed(changes, slot) } by {
+    prove @has_noted(slot)
+  }
+
   changes
 }
 
 fn World.pass_on(edit self, changes: [Change]) {
-  for id, before in replace(edit @old_walls, Map()) {
-    @lighting.replace_wall(before, @wall(WallId { id }))
+  proved require @has_changes(changes)
+
+  claim @is_caught_up() and @has_scene_of(old self)
+
+  for done, slot in @noted_slots {
+    invariant @requests.size == old @requests.size
+    invariant every other: Slot {
+      (was, is_done) = ((old self).request(other), @noted_slots[..done].count_of(other) > 0)
+      @request(other)
+          == (if is_done { Request { ..was, has_new_walls: false, is_noted: false } } else { was })
+        and @free_slots.count_of(other)
+          == Int(was.is_removed and (is_done or @lighting.lamp_at(other).radius == 0))
+    }
+
+    prove (old self).has_noted(slot)
+    proof is_new(@noted_slots, done)
+    edit request = @requests[slot]
+    if request.is_removed and @lighting.lamp(slot).radius > 0 { @free_slots.push(slot) }
+    (request.has_new_walls, request.is_noted) = (false, false)
+  }
+
+  @noted_slots.clear()
+  pass_on_walls(edit @lighting, replace(edit @wall_changes, Map()))
+  spec rewalled = @lighting
+  prove every slot: Slot {
+    (old self).request(slot).has_new_walls or rewalled.is_fresh(slot, rewalled.runs())
+  } by {
+    stays_fresh(old self, rewalled, slot)
   }
 
   @lighting.change(changes)
+  prove every slot: Slot {
+    @lighting.lamp_at(slot) == (old self).request(slot).lamp
+      and @lighting.is_fresh(slot, @lighting.runs())
+  } by {
+    prove (old self).has_noted(slot)
+    if changes.first_where(change => change.slot == slot) is some(change) {
+      prove @lighting.has_taken(rewalled, change)
+    }
+  }
+}
+
+fn pass_on_walls(edit lighting: Lighting, take changes: Map<Id<Wall>, WallChange>) {
+  claim lighting.has_all_but_walls_of(old lighting)
+  claim every ray: Wall {
+    all_hits(lighting.runs(), ray)
+      == all_hits((old lighting).runs(), ray) + waiting_hits(changes, ray)
+  }
+
+  all = changes.values()
+  for done, change in all {
+    invariant lighting.has_all_but_walls_of(old lighting)
+    invariant every ray: Wall {
+      all_hits(lighting.runs(), ray)
+        == all_hits((old lighting).runs(), ray)
+          + all[..done].sum(past => hits_gained(past.before, past.after, ray))
+    }
+
+    lighting.replace_wall(change.before, change.after)
+  }
 }
 
 fn World.catch_up(edit self) {
-  if not @noted_slots.is_empty() or not @old_walls.is_empty() { @pass_on(@take_changes()) }
+  claim @is_caught_up() and @has_scene_of(old self)
+  claim if (old self).is_caught_up() { identical(self, old self) }
+
+  if not @noted_slots.is_empty() or not @wall_changes.is_empty() { @pass_on(@changes()) }
 }
 
 // The light on the pixel that a spot is in, or none if that's outside the buffer. It's the light
 // that `shade` multiplies that pixel by.
 pub fn World.light_at(edit self, spot: Point) -> Light? {
+  claim @has_scene_of(old self)
+  claim (result is not none)
+    == (0 <= spot.fine_x < @width() * fine and 0 <= spot.fine_y < @height() * fine)
+  claim every probe: Probe {
+    if sweeps_are_right() and probe.is_under(spot) and result is some(found) {
+      found.level(probe.channel) == @exact_light(probe)
+    }
+  }
+
+  // Even if a sweep were wrong, it would agree with the last picture, and leave that so.
+  claim every probe: Probe {
+    if (old self).shown_light(probe) is some(level) {
+      @shown_light(probe) == level
+        and if probe.is_under(spot) and result is some(found) {
+          found.level(probe.channel) == level
+        } else {
+          true
+        }
+    }
+  }
+
   @catch_up()
-  @lighting.light_at(spot)
+  spec ready = self
+  found = @lighting.light_at(spot)
+  proof {
+    light_stays(ready.lighting, @lighting)
+    light_is_exact(ready)
+  }
+
+  found
 }
 
 // Multiplies a scene by the light. It has a 0xAARRGGBB pixel for each of the world's, row by row.
 pub fn World.shade(edit self, edit scene: [u32]) {
   require scene.size == @width() * @height()
+
+  claim @has_scene_of(old self)
+  claim @shades(old scene, scene, View { left: 0, top: 0, width: @width(), height: @height() })
 
   @shade_view(edit scene, View { left: 0, top: 0, width: @width(), height: @height() })
 }
@@ -195,8 +465,16 @@ pub fn World.shade_view(edit self, edit scene: [u32], view: View) {
   require view.left + view.width <= @width(), view.top + view.height <= @height()
   require scene.size == view.width * view.height
 
+  claim @has_scene_of(old self)
+  claim @shades(old scene, scene, view)
+
   @catch_up()
+  spec ready = self
   @lighting.shade(edit scene, view)
+  proof {
+    light_stays(ready.lighting, @lighting)
+    light_is_exact(self)
+  }
 }
 
 // How much the light has changed. A lamp is swept if it was added, moved or resized, or if a wall
@@ -207,8 +485,11 @@ pub data Work { lamps_swept: Int = 0, lamps_redrawn: Int = 0, pixels_painted: In
 // Counts what has changed since the light was last asked for. That takes a sweep of every changed
 // lamp, even out of view, so only call it for the counts. Queries and pictures are never stale.
 pub fn World.update(edit self) -> Work {
-  changes = @take_changes()
+  claim @has_scene_of(old self)
+
+  changes = @changes()
   slots = changes.map(change => change.slot)
+  proof slots_are_distinct(changes)
   @lighting.sweep(slots)
   befores = parallel.map(changes, change => Before(@lighting, change))
   @pass_on(changes)

@@ -1,7 +1,7 @@
 // Facts about sums of lamps' light.
 part of lighting
 
-proof fn is_new(slots: [Slot], index: Int) {
+internal proof fn is_new(slots: [Slot], index: Int) {
   require 0 <= index < slots.size, slots.count_of(slots[index]) <= 1
 
   claim slots[..index].count_of(slots[index]) == 0 and slots.count_of(slots[index]) == 1
@@ -430,4 +430,18 @@ proof fn swept_light_stays(before: Lighting, after: Lighting, probe: Probe) {
   }
 
   same_lamps_same_light(before, after, probe)
+}
+
+internal proof fn slots_are_distinct(changes: [Change]) {
+  require are_apart(changes)
+  decreases changes.size
+
+  claim are_distinct(changes.map(change => change.slot))
+
+  if changes.last() is some(last) {
+    rest = changes[..changes.size - 1]
+    slots_are_distinct(rest)
+    count_of_positive(rest.map(change => change.slot), last.slot)
+    prove changes.map(change => change.slot) == rest.map(change => change.slot) + [last.slot]
+  }
 }

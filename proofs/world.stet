@@ -1,0 +1,134 @@
+// Why a World's notes keep its lighting up to date.
+part of torchlight
+
+spec fn World.request(self, slot: Int) -> Request {
+  @requests.get(slot) else Request { lamp: @lighting.lamp_at(slot) }
+}
+
+spec fn World.is_caught_up(self) -> Bool { @noted_slots.is_empty() and @wall_changes.is_empty() }
+
+spec fn World.is_waiting(self, slot: Slot) -> Bool {
+  @request(slot).has_new_walls or @request(slot).lamp != @lighting.lamp_at(slot)
+}
+
+spec fn World.has_noted(self, slot: Slot) -> Bool {
+  @noted_slots.count_of(slot) == Int(@request(slot).is_noted)
+    and (@request(slot).is_noted or not @is_waiting(slot))
+}
+
+// A slot has one id until its lamp is removed, and is free once that lamp's light is gone.
+spec fn World.accounts_for(self, slot: Slot) -> Bool {
+  request = @request(slot)
+  @slots.values.count_of(slot) == Int(slot < @requests.size and not request.is_removed)
+    and @free_slots.count_of(slot)
+      == Int(request.is_removed and @lighting.lamp_at(slot).radius == 0)
+    and (not request.is_removed or request.lamp.radius == 0)
+}
+
+spec fn World.shines_undisturbed(self, slot: Slot, probe: Probe) -> Bool {
+  lit = @lighting.lamp_at(slot)
+  not @request(slot).has_new_walls and is_in_circle(probe, lit.at, lit.radius)
+}
+
+spec fn waiting_hits(changes: Map<Id<Wall>, WallChange>, ray: Wall) -> Int {
+  changes.values().sum(change => hits_gained(change.before, change.after, ray))
+}
+
+spec fn World.change_of(self, slot: Slot) -> Change {
+  Change { slot, lamp: @request(slot).lamp, has_new_walls: @request(slot).has_new_walls }
+}
+
+spec fn World.has_changes(self, changes: [Change]) -> Bool {
+  are_apart(changes)
+    and (every change in changes {
+      change == @change_of(change.slot) and @is_waiting(change.slot)
+    })
+    and every slot: Slot { not @is_waiting(slot) or is_changed(changes, slot) }
+}
+
+proof fn is_only_at(slots: [Slot], place: Int) {
+  require 0 <= place < slots.size, slots.count_of(slots[place]) <= 1
+
+  claim slots.count_of(slots[place]) == 1
+  claim every other in 0..slots.size { other == place or slots[other] != slots[place] } by {
+    is_new(slots, max(other, place))
+    count_of_positive(slots[..max(other, place)], slots[place])
+    prove slots[..max(other, place)][min(other, place)] == slots[place]
+  }
+
+  is_new(slots, place)
+}
+
+proof fn stays_fresh(world: World, rewalled: Lighting, slot: Slot) {
+  require not world.request(slot).has_new_walls, rewalled.has_all_but_walls_of(world.lighting)
+  require every ray: Wall {
+    all_hits(rewalled.runs(), ray)
+      == all_hits(world.lighting.runs(), ray) + waiting_hits(world.wall_changes, ray)
+  }
+
+  claim rewalled.is_fresh(slot, rewalled.runs())
+
+  lit = world.lighting.lamp_at(slot)
+  prove every probe: Probe {
+    if is_in_circle(probe, lit.at, lit.radius) {
+      is_behind(rewalled.runs(), lit.at, probe) == is_behind(world.lighting.runs(), lit.at, probe)
+    }
+  } by {
+    prove world.shines_undisturbed(slot, probe)
+    same_hits(rewalled.runs(), world.lighting.runs(), lit.at, probe)
+  }
+
+  prove world.lighting.is_fresh(slot, world.lighting.runs())
+}
+
+proof fn same_hits(walls: [Wall], others: [Wall], at: Point, probe: Probe) {
+  require all_hits(walls, ray_to(probe, at)) == all_hits(others, ray_to(probe, at))
+
+  claim is_behind(walls, at, probe) == is_behind(others, at, probe)
+
+  hits_tell_what_stops(walls, ray_to(probe, at))
+  hits_tell_what_stops(others, ray_to(probe, at))
+}
+
+proof fn light_is_exact(world: World) {
+  require world.is_caught_up()
+
+  claim every probe: Probe {
+    if sweeps_are_right() and world.lighting.has(probe) {
+      world.lighting.light(probe) == world.exact_light(probe)
+    }
+  } by {
+    light_is_plain(world.lighting, probe)
+    every_lamp_counts(world, probe)
+  }
+}
+
+proof fn every_lamp_counts(world: World, probe: Probe) {
+  require world.is_caught_up()
+
+  spec lit = world.lighting
+
+  claim range_list(0, lit.size()).sum(slot => plain_light(lit.lamp_at(slot), lit.runs(), probe))
+    == world.all_lamps().sum(lamp => plain_light(lamp, world.all_walls(), probe))
+
+  prove every slot: Slot {
+    amount = plain_light(lit.lamp_at(slot), lit.runs(), probe)
+    amount == plain_light(world.request(slot).lamp, world.all_walls(), probe)
+      and (amount == 0 or (slot < lit.size() and world.slots.values.count_of(slot) == 1))
+  } by {
+    prove world.has_noted(slot) and world.accounts_for(slot)
+    circle_facts(lit.lamp_at(slot), probe)
+    same_hits(lit.runs(), world.all_walls(), lit.lamp_at(slot).at, probe)
+  }
+
+  list_sum(
+    world.slots.values,
+    lit.size(),
+    slot => plain_light(lit.lamp_at(slot), lit.runs(), probe),
+  )
+  sum_same(
+    world.slots.values,
+    slot => plain_light(lit.lamp_at(slot), lit.runs(), probe),
+    slot => plain_light(world.request(slot).lamp, world.all_walls(), probe),
+  )
+}
