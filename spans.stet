@@ -1,8 +1,11 @@
 // Turns areas around a lamp into spans of pixels. A pixel is in an area exactly when its center is.
-import ./geometry { Distance, center_of, fine, first_pixel_from }
+import ./geometry { Distance, center_of, fine, first_pixel_from, max_pixels }
 import ./lamp { Lamp }
+import ./probe { Probe }
 import ./rect { Coordinate, Rect }
-import ./stencil { Outline }
+import ./stencil { Outline, column_on, row_number }
+
+part proofs/spans
 
 // The pixels of one row, from column `from` up to but not including `to`.
 internal data Span { row: Coordinate, from: Int, to: Int }
@@ -13,7 +16,10 @@ internal data HalfPlane { x: Distance, y: Distance, limit: Limit }
 // This has room for the product of two distances.
 type Limit = Int where -(1 << 54) < it <= 1 << 54
 
-spec fn HalfPlane.has(self, x: Int, y: Int) -> Bool { @x * x + @y * y < @limit }
+internal spec fn HalfPlane.has(self, x: Int, y: Int) -> Bool { @x * x + @y * y < @limit }
+
+// Whether a point is east of its edge.
+internal spec fn HalfPlane.is_passed_by(self, x: Int, y: Int) -> Bool { @has(x, y) != (@x > 0) }
 
 // Below a lamp is 1, above it is -1, and level with it is 0.
 internal type Side = Int where -1 <= it <= 1
@@ -21,14 +27,51 @@ internal type Side = Int where -1 <= it <= 1
 // Rows of pixels on one side of a lamp, nearest first. The side above the lamp is mirrored, so y
 // always grows from one row to the next.
 internal data Rows {
-  x: Distance,                      // Where column 0's center is, relative to the lamp.
-  y: Int where 0 <= it <= 1 << 32,  // The same for the first row.
+  x: Distance,                // Where column 0's center is, relative to the lamp.
+  y: Distance where it >= 0,  // The same for the first row.
   first: Span,
   side: Side,
   count: Coordinate where it >= 0,
 }
 
+// How many rows a row of pixels is from the first.
+internal spec fn Rows.depth_of(self, y: Int) -> Int {
+  if @side < 0 { @first.row - y } else { y - @first.row }
+}
+
+internal spec fn Rows.has(self, y: Int) -> Bool { 0 <= @depth_of(y) < @count }
+
+// Where a probe's center is, relative to the lamp and mirrored.
+internal spec fn Rows.across(self, probe: Probe) -> Int { @x + probe.x * fine }
+internal spec fn Rows.down(self, probe: Probe) -> Int { @y + @depth_of(probe.y) * fine }
+
+// Whether they're whole rows of these pixels.
+internal spec fn Rows.are_in(self, pixels: Rect) -> Bool {
+  @first.from == pixels.left
+    and @first.to == pixels.right
+    and (@side != 0 or @count <= 1)
+    and (@count == 0
+      or (pixels.top <= @first.row < pixels.bottom
+        and pixels.top
+          <= @first.row + (if @side < 0 { 1 - @count } else { @count - 1 })
+          < pixels.bottom))
+}
+
+internal spec fn Rows.is_between(self, y: Int, depth: Int, other_depth: Int) -> Bool {
+  min(depth, other_depth) <= @depth_of(y) < max(depth, other_depth)
+}
+
 internal fn Rows.new(lamp: Lamp, side: Side, pixels: Rect) -> Rows {
+  claim result.side == side and result.are_in(pixels)
+  claim every probe: Probe {
+    offset = probe.center().seen_from(lamp.at)
+    if pixels.has(probe.x, probe.y) {
+      result.has(probe.y) == (offset.y.sign() == side)
+        and (not result.has(probe.y)
+          or (result.across(probe) == offset.x and result.down(probe) == offset.y.abs()))
+    }
+  }
+
   (level, below) = (first_pixel_from(lamp.at.fine_y), first_pixel_from(lamp.at.fine_y + 1))
   (top, bottom) = match side {
     1 => (max(below, pixels.top), pixels.bottom)
@@ -63,6 +106,23 @@ internal simd fn Rows.mark(
   other_depth: Int,
 ) {
   require plane.x != 0, depth != other_depth
+  proved require @side != 0,
+    @are_in(outline.pixels),
+    0 <= depth <= @count,
+    0 <= other_depth <= @count
+
+  claim outline.pixels == old outline.pixels
+  claim every y: Int {
+    outline.is_open(y) == ((old outline).is_open(y) != @is_between(y, depth, other_depth))
+  }
+
+  claim every probe: Probe {
+    if outline.pixels.has(probe.x, probe.y) {
+      is_flipped = @is_between(probe.y, depth, other_depth)
+        and plane.is_passed_by(@across(probe), @down(probe))
+      outline.is_lit(probe.x, probe.y) == ((old outline).is_lit(probe.x, probe.y) != is_flipped)
+    }
+  }
 
   // A half-plane and the rest of the plane have the same edge. This picks the one on the left.
   left = if plane.x > 0 {
@@ -76,10 +136,25 @@ internal simd fn Rows.mark(
   // inside the world it's out by less than 2^-31.
   room = (left.limit - left.x * @x - left.y * @y).ceil_div(fine)
   step = -left.y * @side
-  (start, slope) = (F64(room + left.x - step * @first.row) - 0.5, F64(step))
-  scale = 1.0 / F64(left.x)
+  base = room + left.x - step * @first.row
+  (start, slope, scale) = (F64(base) - 0.5, F64(step), 1.0 / F64(left.x))
   (near, far) = (@span(min(depth, other_depth)).row, @span(max(depth, other_depth) - 1).row)
+  prove base.abs() <= 7 << 48 by { base_is_small(left, @x, @y, room, step, @first.row) }
+  prove every y in 0..max_pixels {
+    column_on(y, row => (start + slope * row) * scale) == edge_on(base, step, left.x, y)
+  } by {
+    floats_find_the_edge(base, step, left.x, y, row_number(y))
+  }
+
+  proof edges_go_one_way(base, step, left.x)
   outline.mark(min(near, far), max(near, far) + 1, row => (start + slope * row) * scale)
+  prove every probe: Probe {
+    (probe.x >= edge_on(base, step, left.x, probe.y))
+      == plane.is_passed_by(@across(probe), @down(probe))
+  } by {
+    passes_the_edge(base, step, left.x, probe.x, probe.y)
+    prove step * (probe.y - @first.row) == -left.y * @depth_of(probe.y) by { cases @side }
+  }
 }
 
 // Cuts from each span the pixels that are outside the half-plane. `spans` start at the first of

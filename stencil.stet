@@ -1,10 +1,13 @@
 // The spans that a lamp can see, kept as runs of bits and cut into tiles. In that form they're
 // filled, compared and painted without a branch for each span.
 import masks
-import ./geometry { Distance, Extent, center_of, fine, first_pixel_from, max_pixels }
+import ./geometry { Distance, Extent, center_of, fine, first_pixel_from, max_pixels, squares_grow }
 import ./lamp { Lamp }
+import ./plain { is_in_circle }
 import ./probe { Probe }
-import ./rect { Coordinate, Pixels, Rect, Tiles, nowhere, tile_height, tile_width }
+import ./rect { Coordinate, Pixels, Rect, Tiles, nowhere, rows_are_apart, tile_height, tile_width }
+
+part outline, proofs/stencil
 
 // A bit for each pixel of a tile.
 internal type Patch = [u32; tile_height]
@@ -86,10 +89,6 @@ inline fn Stencil.of(tiles: Tiles, edit all: [Patch]) -> Stencil {
   patches.extend(all[..count])
   prove every done in 0..places.size { is_same((old all)[done], patches[places[done]]) }
   Stencil { tiles, places, patches }
-}
-
-spec fn is_same(a: Patch, b: Patch) -> Bool {
-  every row in 0..tile_height { a[row] == b[row] }
 }
 
 internal fn Stencil.is_empty(self) -> Bool { @places.is_empty() }
@@ -184,11 +183,6 @@ spec fn Stencil.keeps(self, other: Stencil, probe: Probe) -> Bool {
   @covers(probe) and not other.covers(probe)
 }
 
-spec fn Stencil.is_kept_in(self, other: Stencil, all: [Patch], tiles: Rect, probe: Probe) -> Bool {
-  all.get(tiles.index_of(probe.column(), probe.band())) is some(patch)
-    and is_lit(patch, probe) == @keeps(other, probe)
-}
-
 inline fn Stencil.patch_without(self, other: Stencil, column: Int, band: Int) -> Patch {
   claim every probe: Probe {
     if probe.column() == column and probe.band() == band {
@@ -244,133 +238,4 @@ inline fn count_in_room(patch: Patch, first: Distance, room: [Int; tile_height])
   }
 
   count
-}
-
-// The ends of some spans, which can be marked in any order. Each mark flips the rest of its row, so
-// two spans that touch become one.
-//
-// `flips` has a patch for each tile, and a spare. A mark only flips bits in its own tile, and
-// `fill` carries that on to the right. `marked` is around all the tiles that have marks.
-internal type Outline { pub readonly pixels: Pixels, tiles: Rect, marked: Rect, flips: List<Patch> }
-  where tiles.is_inside(max_pixels, max_pixels)
-
-// The spans will be cut to these pixels.
-internal fn Outline.new(pixels: Pixels) -> Outline {
-  require not pixels.is_empty()
-
-  tiles = Rect { ..pixels, right: pixels.right + 1 }.tiles()
-  Outline { pixels, tiles, marked: nowhere, flips: List.filled(tiles.area() + 1, [0; tile_height]) }
-}
-
-// On each row from `top` to just above `bottom`, a span starts or stops left of the column
-// `column_at(row)`, rounded down. Those have to be along a straight line.
-internal inline fn Outline.mark(edit self, top: Extent, bottom: Extent, column_at: fn(F64) -> F64) {
-  require top < bottom
-
-  (left, right) = (u32(@pixels.left), u32(@pixels.right))
-  var tiles = Rect {
-    left: @tiles.right,
-    top: top / tile_height,
-    right: 0,
-    bottom: bottom.ceil_div(tile_height),
-  }
-
-  edit flips = @flips[..]
-  stride: Extent = @tiles.width()
-  var origin = @tiles.index_of(0, tiles.top)
-  for band in tiles.top..tiles.bottom {
-    start = band * tile_height
-    var columns = [u32(0); tile_height], bits = dark_patch
-    for row in 0..tile_height {
-      column = column_at(F64(start) + row_numbers[row])
-      columns[row] = u32(column.to_int_clamped(0, max_pixels))
-    }
-
-    (first, last) = (max(top - start, 0), min(bottom - start, tile_height) - 1)
-    rows = (u32(2) << last) - (u32(1) << first)
-    for row in 0..tile_height {
-      columns[row] = max(min(columns[row], right), left)
-      from_column = whole_row <<% Int(columns[row] & (tile_width - 1))
-      bits[row] = if ((rows >> row) & 1) != 0 { from_column } else { 0 }
-    }
-
-    // A steep line crosses one tile or two. Always doing two saves a branch that can't be
-    // predicted.
-    (a, b) = (Int(columns[first] / tile_width), Int(columns[last] / tile_width))
-    (from, to) = (min(a, b), max(a, b) + 1)
-    for column in [from, from + 1] { flip(edit flips[origin + column], column, columns, bits) }
-    for column in from + 2..to { flip(edit flips[origin + column], column, columns, bits) }
-    (tiles.left, tiles.right) = (min(tiles.left, from), max(tiles.right, to))
-    origin += stride
-  }
-
-  @marked = @marked.around(tiles)
-}
-
-// Flips the bits of those rows whose marks are in this column of tiles.
-inline fn flip(edit patch: Patch, column: Int, marks: [u32; tile_height], bits: Patch) {
-  for row in 0..tile_height {
-    patch[row] ^= if marks[row] / tile_width == u32(column) { bits[row] } else { 0 }
-  }
-}
-
-const row_numbers: [F64; tile_height] = [0, 1, 2, 3, 4, 5, 6, 7, 8, 9, 10, 11, 12, 13, 14, 15]
-
-// The pixels of one row, from column `from` up to but not including `to`.
-internal fn Outline.add_span(edit self, row: Extent, from: Int, to: Int) {
-  (left, right) = (max(from, @pixels.left), min(to, @pixels.right))
-  if left >= right { return }
-  start = @tiles.index_of(0, row / tile_height)
-  for x in [left, right] {
-    @flips[start + x / tile_width][row % tile_height] ^= whole_row <<% (x % tile_width)
-  }
-
-  @marked = @marked.around(Rect { left, top: row, right, bottom: row + 1 }.tiles())
-}
-
-// Fills the spans between the marks, and leaves out tiles that the lamp's circle doesn't reach.
-internal simd fn Outline.fill(take self, lamp: Lamp) -> Stencil {
-  tiles = @marked.overlap(@pixels.tiles())
-  if tiles.is_empty() { return Stencil.empty() }
-
-  // The filled patches are packed at the start of the same list.
-  edit flips = @flips[..]
-  var count: Size = 0
-  for band in tiles.top..tiles.bottom {
-    start: Size = @tiles.index_of(tiles.left, band)
-    width: Extent = tiles.width()
-    var carry = dark_patch
-    for offset in 0..width {
-      var patch = copy flips[start + offset]
-      for row in 0..tile_height {
-        patch[row] ^= carry[row]
-        carry[row] = u32.wrap(i32.wrap(patch[row]) >> 31)
-      }
-
-      flips[count + offset] = patch
-    }
-
-    (from, to) = columns_near(lamp, band)
-    for offset in 0..min(from - tiles.left, width) { flips[count + offset] = dark_patch }
-    for offset in max(to - tiles.left, 0)..width { flips[count + offset] = dark_patch }
-    count += width
-  }
-
-  Stencil.of(tiles, edit flips[..count])
-}
-
-// The columns of tiles in a band that the lamp's circle may reach.
-fn columns_near(lamp: Lamp, band: Extent) -> (Int, Int) {
-  (top, bottom) = (center_of(band * tile_height), center_of((band + 1) * tile_height - 1))
-  down = lamp.at.fine_y.clamp(top, bottom) - lamp.at.fine_y
-  half = max(lamp.reach() * lamp.reach() - down * down, 0).isqrt()
-  from = first_pixel_from(lamp.at.fine_x - half).floor_div(tile_width)
-  (from, first_pixel_from(lamp.at.fine_x + half + 1).ceil_div(tile_width))
-}
-
-proof fn bit_without(bits: u32, taken: u32, lane: Int) {
-  require 0 <= lane < 32
-
-  claim (((bits & ~taken) >> lane) & 1 != 0)
-    == ((bits >> lane) & 1 != 0 and (taken >> lane) & 1 == 0) by bits
 }

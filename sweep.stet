@@ -4,13 +4,17 @@
 // wall that matters to a wedge runs right across it, so its lit part is just what's in front of all
 // of them. That's why walls may cross, though no crossing point is ever worked out or rounded.
 import masks
-import ./geometry { Extent, Point, Vector, Wall, fine, max_pixels }
+import ./geometry {
+  Extent, Point, Vector, Wall, by_sides, fine, max_pixels, scaled, side_of, signs, squares_grow,
+}
 import ./lamp { Lamp, Radius }
 import ./plain { is_behind, is_in_circle }
 import ./probe { Probe }
 import ./rect { Rect }
 import ./spans { HalfPlane, Rows, Side }
 import ./stencil { Outline, Stencil }
+
+part shadow, proofs/shadow
 
 // The pixels of a buffer of this size whose line to the lamp touches no wall. It says nothing about
 // those outside the lamp's radius.
@@ -64,85 +68,6 @@ fn add_level_row(edit outline: Outline, lamp: Lamp, walls: [Wall]) {
   }
 
   outline.add_span(lit[0].row, lit[0].from, lit[0].to)
-}
-
-// A place in the sweep, infinitely close to one side of a ray. No pixel is on a cut, so each is in
-// exactly one wedge. A wall's shadow runs from just before its first end to just after its last, so
-// the shadows of two walls that share a corner overlap.
-//
-// `order` grows from west to east, and is odd for a cut that's after its ray.
-type Cut { ray: Vector, order: u64 }
-
-// The float makes no mistakes. Equal slopes round alike, and since x and y are at most 2^25,
-// different ones are at least four floats apart before they're rounded. That leaves a bit to spare.
-fn Cut.new(ray: Vector, is_after: Bool) -> Cut {
-  slope = (F64(ray.x) / F64(ray.y)).ordered_bits()
-  Cut { ray, order: if is_after { slope | 1 } else { slope & ~u64(1) } }
-}
-
-// These rays are flatter than the ray to any pixel or any end of a wall.
-const west = Cut { ray: Vector { x: -4 * max_pixels * fine, y: 1 }, order: 0 }
-const east = Cut { ray: Vector { x: 4 * max_pixels * fine, y: 1 }, order: u64.max_value() }
-
-fn Cut.precedes(self, other: Cut) -> Bool { @order < other.order }
-
-fn earlier(a: Cut, b: Cut) -> read Cut {
-  if a.precedes(b) { a } else { b }
-}
-
-fn Cut.what_precedes(self) -> HalfPlane {
-  HalfPlane { x: @ray.y, y: -@ray.x, limit: Int(@order & 1) }
-}
-
-fn Cut.what_follows(self) -> HalfPlane {
-  HalfPlane { x: -@ray.y, y: @ray.x, limit: 1 - Int(@order & 1) }
-}
-
-// Between its two cuts, a wall stops the light wherever a ray leaves `front`.
-type Shadow { from: Cut, to: Cut, front: HalfPlane }
-
-// The lamp's side of the wall from a to b. A wall that's seen end on stops light at its nearer end.
-fn front_of(a: Vector, b: Vector) -> HalfPlane {
-  turn = a.cross(b)
-  if turn == 0 {
-    end = if a.dot(a) < b.dot(b) { a } else { b }
-    return HalfPlane { x: end.x, y: end.y, limit: end.dot(end) }
-  }
-
-  HalfPlane { x: (b.y - a.y) * turn.sign(), y: (a.x - b.x) * turn.sign(), limit: turn.abs() }
-}
-
-// The shadow that the wall from a to b casts where y is positive.
-inline fn shadow_of(a: Vector, b: Vector) -> Shadow? {
-  if max(a.y, b.y) <= 0 { return none }
-  (first, last) = if a.cross(b) < 0 { (a, b) } else { (b, a) }
-  Shadow {
-    from: if first.y > 0 { Cut(first, false) } else { west },
-    to: if last.y > 0 { Cut(last, true) } else { east },
-    front: front_of(a, b),
-  }
-}
-
-// A ray that the shadow covers meets the wall at `front.limit / approach(ray)` times its length.
-fn Shadow.approach(self, ray: Vector) -> Int { @front.x * ray.x + @front.y * ray.y }
-
-// The y at which the ray meets the wall, rounded up.
-fn Shadow.y_at(self, ray: Vector) -> Int {
-  approach = @approach(ray)
-  if approach == @front.limit { return ray.y }
-  if @front.limit.checked_mul(ray.y) is some(product) { return product.ceil_div(approach) }
-  Int((i128(@front.limit) * ray.y + approach - 1) / approach)
-}
-
-// This is negative if the ray meets this wall before the other, and 0 if it meets both at once.
-inline fn Shadow.lag(self, other: Shadow, ray: Vector) -> i128 {
-  i128(@front.limit) * other.approach(ray) - i128(other.front.limit) * @approach(ray)
-}
-
-// Whether this wall is in front of the other anywhere between two cuts that both shadows cover.
-// Walls are straight, so it's enough to look at each end.
-inline fn Shadow.shows_before(self, other: Shadow, from: Cut, to: Cut) -> Bool {
-  @lag(other, from.ray) < 0 or @lag(other, to.ray) < 0
 }
 
 // Up to this many, it's quicker to count what precedes each shadow, in vectors, than to sort.

@@ -72,7 +72,7 @@ internal proof fn parts_stop_the_same(a: Point, middle: Point, b: Point, ray: Wa
 }
 
 // The bounds only matter to segments that are parallel.
-proof fn by_sides(wall: Wall, ray: Wall) {
+internal proof fn by_sides(wall: Wall, ray: Wall) {
   spec is_parallel = side_of(ray.from, ray.to, wall.from) == side_of(ray.from, ray.to, wall.to)
 
   claim wall.stops(ray)
@@ -133,7 +133,7 @@ proof fn along_axis(a: Int, b: Int, c: Int, d: Int, p: Int, q: Int, r: Int, s: I
   if s == 0 { is_mean(d, a, b, q, -p) }
 }
 
-proof fn scaled(by_factor: Int, a: Int, b: Int) {
+internal proof fn scaled(by_factor: Int, a: Int, b: Int) {
   claim if by_factor > 0 { (a <= b) == (by_factor * a <= by_factor * b) }
   claim if by_factor < 0 { (a <= b) == (by_factor * a >= by_factor * b) }
 }
@@ -155,7 +155,7 @@ proof fn is_mean(x: Int, a: Int, b: Int, u: Int, v: Int) {
   signs(u + v, b - x, u, b - a)
 }
 
-proof fn signs(a: Int, b: Int, c: Int, d: Int) {
+internal proof fn signs(a: Int, b: Int, c: Int, d: Int) {
   require a * b == c * d
 
   claim (a == 0 or b == 0) == (c == 0 or d == 0)

@@ -38,7 +38,7 @@ internal proof fn stopping_wall_is_near(wall: Wall, ray: Wall, reach: Distance) 
   }
 }
 
-proof fn squares_grow(a: Int, b: Int) {
+internal proof fn squares_grow(a: Int, b: Int) {
   claim if a.abs() <= b.abs() { a * a <= b * b } else { a * a > b * b }
 }
 
