@@ -5,27 +5,47 @@
 // of them. That's why walls may cross, though no crossing point is ever worked out or rounded.
 import masks
 import ./geometry {
-  Extent, Point, Vector, Wall, by_sides, fine, max_pixels, scaled, side_of, signs, squares_grow,
+  Extent, Point, Vector, Wall, by_sides, fine, is_inside_square, max_pixels, scaled, side_of, signs,
+  squares_grow,
 }
 import ./lamp { Lamp, Radius }
-import ./plain { is_behind, is_in_circle }
+import ./plain { is_behind, is_in_circle, ray_to }
 import ./probe { Probe }
 import ./rect { Rect }
-import ./spans { HalfPlane, Rows, Side }
+import ./spans { HalfPlane, Rows, Side, Span }
 import ./stencil { Outline, Stencil }
 
-part shadow, proofs/shadow
+part shadow, proofs/shadow, proofs/order, proofs/sweep
 
 // The pixels of a buffer of this size whose line to the lamp touches no wall. It says nothing about
 // those outside the lamp's radius.
 internal fn visible_area(lamp: Lamp, walls: [Wall], width: Extent, height: Extent) -> Stencil {
+  claim is_visible_area(result, lamp.at, lamp.radius, walls, width, height)
   claim lamp.radius > 0 or every probe: Probe { not result.covers(probe) }
 
   pixels = lamp.pixels().overlap(Rect { left: 0, top: 0, right: width, bottom: height })
-  if pixels.is_empty() or walls.any(wall => wall.touches(lamp.at)) { return Stencil.empty() }
+  prove every probe: Probe {
+    if probe.x < width and probe.y < height and is_in_circle(probe, lamp.at, lamp.radius) {
+      pixels.has(probe.x, probe.y)
+    }
+  } by {
+    is_inside_square(
+      probe.center().fine_x - lamp.at.fine_x,
+      probe.center().fine_y - lamp.at.fine_y,
+      lamp.reach(),
+    )
+  }
+
+  if pixels.is_empty() { return Stencil.empty() }
+  if walls.any(wall => wall.touches(lamp.at)) {
+    prove every probe: Probe { is_behind(walls, lamp.at, probe) }
+    return Stencil.empty()
+  }
+
   var outline = Outline(pixels)
   add_level_row(edit outline, lamp, walls)
-  for side in [-1, 1] { add_side(edit outline, lamp, walls, side) }
+  add_side(edit outline, lamp, walls, -1)
+  add_side(edit outline, lamp, walls, 1)
   outline.fill(lamp)
 }
 
@@ -59,11 +79,33 @@ internal spec fn is_visible_area(
 
 // A row that's level with the lamp is two rays, and only needs the walls that reach that level.
 fn add_level_row(edit outline: Outline, lamp: Lamp, walls: [Wall]) {
+  proved require every wall in walls { not wall.has(lamp.at) }
+
+  claim has_added_side(old outline, outline, lamp.at, walls, 0)
+
   rows = Rows(lamp, 0, outline.pixels)
   if rows.count == 0 { return }
   var lit = [rows.span(0)]
-  for wall in walls {
+  for done, wall in walls {
+    invariant lit[0].row == rows.first.row
+    invariant every probe: Probe {
+      if outline.pixels.has(probe.x, probe.y) and rows.has(probe.y) {
+        (lit[0].from <= probe.x < lit[0].to)
+          == not walls[..done].any(past => past.stops(ray_to(probe, lamp.at)))
+      }
+    }
+
     (a, b) = (wall.from.seen_from(lamp.at), wall.to.seen_from(lamp.at))
+    prove every probe: Probe {
+      if outline.pixels.has(probe.x, probe.y) and rows.has(probe.y) {
+        wall.stops(ray_to(probe, lamp.at))
+          == (has_zero(a.y, b.y) and not front_of(a, b).has(rows.across(probe), 0))
+      }
+    } by {
+      seen_from_lamp(wall, lamp.at, probe.center(), 0)
+      casts_level_shadow(a, b, mirrored(probe.center(), lamp.at, 0))
+    }
+
     if min(a.y, b.y) <= 0 <= max(a.y, b.y) { rows.clip(edit lit, front_of(a, b)) }
   }
 
@@ -75,73 +117,181 @@ const few_shadows = 256
 
 // The shadows in the order that they begin.
 simd fn in_order(shadows: [Shadow]) -> List<read Shadow> {
+  claim are_in_order(result)
+  claim (every shadow in shadows { result.has(shadow) })
+    and every shadow in result { shadows.has(shadow) }
+
   var sorted = List<read Shadow>()
   sorted.reserve(shadows.size)
-  for shadow in shadows { sorted.push(shadow) }
+  for done, shadow in shadows {
+    invariant sorted.size == done and every at in 0..done { sorted[at] == shadows[at] }
+
+    sorted.push(shadow)
+  }
+
   if shadows.size > few_shadows {
-    sorted.sort_by_int(shadow => Int(shadow.from.order >> 1))
+    sorted.sort_by_int(shadow => Int(shadow.from.order))
     return sorted
   }
 
+  spec orders = shadows.map(shadow => Int(shadow.from.order))
   var starts = List.filled(shadows.size.ceil_div(16), [east.order; 16])
   var ties = [u16(0); few_shadows]
-  for index, shadow in shadows { starts[index / 16][index % 16] = shadow.from.order }
-  for shadow in shadows {
-    var rank = 0
-    for group in starts {
-      rank += masks.bitmask_x16(k => group[k] < shadow.from.order).count_ones()
+  for index, shadow in shadows {
+    invariant starts.size == shadows.size.ceil_div(16)
+    invariant every group in 0..starts.size {
+      every k in 0..16 {
+        starts[group][k]
+          == if group * 16 + k < index { orders[group * 16 + k] } else { Int(east.order) }
+      }
+    }
+
+    starts[index / 16][index % 16] = shadow.from.order
+  }
+
+  for done, shadow in shadows {
+    invariant sorted.size == shadows.size
+    invariant every at in 0..orders.size {
+      ties.get(rank_of(orders, at)) is some(count) and count == ties_before(orders, done, at)
+    }
+
+    invariant every at in 0..done {
+      sorted.get(place_of(orders, at)) is some(placed) and placed == shadows[at]
+    }
+
+    rank = count_below(starts, shadow.from.order, proof_only(orders))
+    prove every at in 0..orders.size {
+      (rank_of(orders, at) == rank) == (orders[at] == orders[done])
+        and (at == done or place_of(orders, at) != place_of(orders, done))
+    } by {
+      places_are_in_order(orders, at, done)
+      places_are_in_order(orders, done, at)
     }
 
     sorted[rank + ties[rank]] = shadow
     ties[rank] += 1
   }
 
+  proof places_are_all_used(orders)
+  prove every place in 0..sorted.size {
+    any at in 0..orders.size {
+      place_of(orders, at) == place and sorted[place] == shadows[at]
+    }
+  }
+
+  prove every j in 0..orders.size {
+    every i in 0..orders.size {
+      orders[i] >= orders[j] or place_of(orders, i) < place_of(orders, j)
+    }
+  } by {
+    places_are_in_order(orders, i, j)
+  }
+
   sorted
 }
 
-// Calls `visit` with each wedge from west to east, and the shadows that may end its light. That's
-// usually just the nearest. Walls that stay behind the nearest don't start a new wedge.
-fn sweep(shadows: [read Shadow], visit: fn(Cut, Cut, [read Shadow])) {
-  var from = west, next = 0, active = List<read Shadow>(), showing = List<read Shadow>()
-  active.reserve(shadows.size)
-  while from.precedes(east) {
-    while next < shadows.size and not from.precedes(shadows[next].from) {
-      active.push(shadows[next])
-      next += 1
+// `groups` has the orders, and then padding that's never below the limit.
+inline fn count_below(groups: [[u64; 16]], limit: u64, orders: ProofOnly<List<Int>>) -> Int {
+  proved require orders.size <= groups.size * 16
+  proved require every group in 0..groups.size {
+    every k in 0..16 {
+      (groups[group][k] < limit)
+        == (group * 16 + k < orders.size and orders[group * 16 + k] < limit)
     }
-
-    drop_ended(edit active, from)
-    showing.clear()
-    var to = if next < shadows.size { shadows[next].from } else { east }
-    if nearest(active, from.ray) is some(front) {
-      showing.push(front)
-      to = front.to
-      for shadow in active {
-        if shadow.lag(front, earlier(shadow.to, to).ray) < 0 {
-          showing.push(shadow)
-          if shadow.to.precedes(to) { to = shadow.to }
-        }
-      }
-
-      while shadows.get(next) is some(shadow) and shadow.from.precedes(to) {
-        if shadow.shows_before(front, shadow.from, earlier(shadow.to, to)) {
-          to = shadow.from
-        } else {
-          active.push(shadow)
-          next += 1
-        }
-      }
-    }
-
-    visit(from, to, showing)
-    from = to
   }
+
+  claim result == how_many_below(orders, orders.size, limit)
+
+  var count = 0
+  for done, group in groups {
+    invariant count == how_many_below(orders, done * 16, limit)
+
+    mask = masks.bitmask_x16(k => group[k] < limit)
+    proof mask_counts(orders, done * 16, limit, mask)
+    count += mask.count_ones()
+  }
+
+  proof padding_is_not_counted(orders, groups.size * 16, limit)
+  count
+}
+
+// Goes from west to east, a wedge at a time. The shadows before `next` have begun, and `active` has
+// those of them that may not have ended. `showing` has the ones that may end the last wedge's
+// light.
+type Sweep { next: Size = 0, active: List<read Shadow> = [], showing: List<read Shadow> = [] }
+
+// Finds the wedge that starts at a cut, and returns where it ends. It usually shows just the
+// nearest wall. Walls that stay behind that one don't start a new wedge.
+inline fn Sweep.advance(edit self, shadows: [read Shadow], from: Cut) -> Cut {
+  from shadows
+  proved require are_in_order(shadows), @has_reached(shadows, from), from.precedes(east)
+
+  claim from.precedes(result) and not east.precedes(result) and @has_reached(shadows, result)
+  claim is_wedge(shadows, from, result, @showing)
+
+  while @next < shadows.size and not from.precedes(shadows[@next].from) {
+    invariant @has_reached(shadows, from)
+
+    @active.push(shadows[@next])
+    @next += 1
+  }
+
+  drop_ended(edit @active, from)
+  prove @has_reached(shadows, from)
+  prove every at in @next..shadows.size { from.precedes(shadows[at].from) }
+  @showing.clear()
+  front = nearest(@active, from) else {
+    return if @next < shadows.size { shadows[@next].from } else { east }
+  }
+
+  var to = front.to
+  @showing.push(front)
+  for done, shadow in @active {
+    invariant from.precedes(to) and @showing.has(front)
+    invariant every shown in @showing { shadows.has(shown) and shown.spans(from, to) }
+    invariant every at in 0..done {
+      @showing.has(@active[at]) or @active[at].stays_behind(front, from, to)
+    }
+
+    if shadow.lag(front, earlier(shadow.to, to).ray) < 0 {
+      @showing.push(shadow)
+      if shadow.to.precedes(to) { to = shadow.to }
+    } else {
+      proof never_shows(shadow, front, from, earlier(shadow.to, to), from, to)
+    }
+  }
+
+  while shadows.get(@next) is some(shadow) and shadow.from.precedes(to) {
+    invariant from.precedes(to) and @has_passed(shadows, from, to)
+    invariant every shown in @showing { shown.spans(from, to) }
+    invariant every at in @next..shadows.size { from.precedes(shadows[at].from) }
+    invariant every open in @active { @showing.has(open) or open.stays_behind(front, from, to) }
+
+    if shadow.shows_before(front, shadow.from, earlier(shadow.to, to)) {
+      to = shadow.from
+      break
+    }
+
+    proof never_shows(shadow, front, shadow.from, earlier(shadow.to, to), from, to)
+    @active.push(shadow)
+    @next += 1
+  }
+
+  prove every at in @next..shadows.size { not shadows[at].from.precedes(to) }
+  to
 }
 
 // This is `retain`, without a branch that can't be predicted.
 inline fn drop_ended(edit active: List<read Shadow>, cut: Cut) {
+  claim every shadow in active { cut.precedes(shadow.to) and (old active).has(shadow) }
+  claim every shadow in old active { not cut.precedes(shadow.to) or active.has(shadow) }
+
   var count = 0
   for index in 0..active.size {
+    invariant 0 <= count <= index and active.size == old active.size
+    invariant every at in index..active.size { active[at] == (old active)[at] }
+    invariant active[..count] == (old active)[..index].filter(shadow => cut.precedes(shadow.to))
+
     active[count] = active[index]
     count += Int(cut.precedes(active[index].to))
   }
@@ -150,11 +300,30 @@ inline fn drop_ended(edit active: List<read Shadow>, cut: Cut) {
 }
 
 // Of two walls that meet on the ray, it picks the one that's nearer to the east of it.
-inline fn nearest(shadows: [read Shadow], ray: Vector) -> read Shadow? {
+inline fn nearest(shadows: [read Shadow], cut: Cut) -> read Shadow? {
+  from shadows
+  proved require every shadow in shadows { shadow.spans(cut, cut) }
+
+  claim if result is some(front) {
+    shadows.has(front) and every shadow in shadows { shadow.is_behind(front, cut.ray) }
+  } else {
+    shadows.is_empty()
+  }
+
+  prove every shadow in shadows { shadow.toward(cut.ray) > 0 } by { is_met_on(shadow, cut) }
   var best: read Shadow = try shadows.first()
-  for shadow in shadows[1..] {
-    lag = shadow.lag(best, ray)
-    if lag < 0 or (lag == 0 and shadow.lag(best, Vector { x: 1, y: 0 }) < 0) { best = shadow }
+  for done in 1..shadows.size {
+    invariant shadows.has(best) and every at in 0..done { shadows[at].is_behind(best, cut.ray) }
+
+    shadow = shadows[done]
+    lag = shadow.lag(best, cut.ray)
+    if lag < 0 or (lag == 0 and shadow.lag(best, Vector { x: 1, y: 0 }) < 0) {
+      prove every at in 0..done { shadows[at].is_behind(shadow, cut.ray) } by {
+        is_behind_both(shadows[at], best, shadow, cut.ray)
+      }
+
+      best = shadow
+    }
   }
 
   best
@@ -162,48 +331,214 @@ inline fn nearest(shadows: [read Shadow], ray: Vector) -> read Shadow? {
 
 // Marks the ends of the lit spans above or below a lamp, by following the edge of its light.
 fn add_side(edit outline: Outline, lamp: Lamp, walls: [Wall], side: Side) {
+  proved require side != 0, every wall in walls { not wall.has(lamp.at) }
+
+  claim has_added_side(old outline, outline, lamp.at, walls, side)
+
   rows = Rows(lamp, side, outline.pixels)
   if rows.count == 0 { return }
-  var shadows = List<Shadow>()
-  shadows.reserve(walls.size)
-  for wall in walls {
-    (a, b) = (wall.from.seen_from(lamp.at), wall.to.seen_from(lamp.at))
-    shadows.push(
-      shadow_of(Vector { x: a.x, y: a.y * side }, Vector { x: b.x, y: b.y * side }) else continue
-    )
+  unsorted = shadows_of(walls, lamp.at, side)
+  shadows = in_order(unsorted)
+  add_wedges(edit outline, rows, shadows)
+  prove every probe: Probe {
+    if outline.pixels.has(probe.x, probe.y) and rows.has(probe.y) {
+      point = mirrored(probe.center(), lamp.at, side)
+      point_of(rows, probe) == point
+        and is_hidden(shadows, point) == is_behind(walls, lamp.at, probe)
+    }
+  }
+}
+
+fn shadows_of(walls: [Wall], at: Point, side: Side) -> List<Shadow> {
+  proved require side != 0, every wall in walls { not wall.has(at) }
+
+  claim every probe: Probe {
+    point = mirrored(probe.center(), at, side)
+    point.y <= 0 or result.any(shadow => shadow.hides(point)) == is_behind(walls, at, probe)
   }
 
-  // `depth` is how many rows were lit just before the cut. Where they're also lit just after it,
-  // the spans carry on, so only the difference is marked.
-  var depth = 0
-  sweep(in_order(shadows), (from, to, showing) => {
-    (first, last) = match showing {
-      [] => (rows.count, rows.count)
-      [wall] => (rows.count_before(wall.y_at(from.ray)), rows.count_before(wall.y_at(to.ray)))
-      else => {
-        add_crossed_wedge(edit outline, rows, from, to, showing)
-        (0, 0)
-      }
+  var shadows = List<Shadow>()
+  shadows.reserve(walls.size)
+  for done, wall in walls {
+    invariant every probe: Probe {
+      point = mirrored(probe.center(), at, side)
+      point.y <= 0
+        or shadows.any(shadow => shadow.hides(point))
+          == walls[..done].any(past => past.stops(ray_to(probe, at)))
     }
 
-    if depth != first { rows.mark(edit outline, from.what_precedes(), depth, first) }
-    if first != last { rows.mark(edit outline, showing[0].front, first, last) }
-    depth = last
-  })
+    (from, to) = (wall.from.seen_from(at), wall.to.seen_from(at))
+    (a, b) = (Vector { x: from.x, y: from.y * side }, Vector { x: to.x, y: to.y * side })
+    prove a == mirrored(wall.from, at, side) and b == mirrored(wall.to, at, side) by { cases side }
+    proof seen_from_lamp(wall, at, at, side)
+    prove every probe: Probe {
+      wall.stops(ray_to(probe, at)) == cuts_off(a, b, mirrored(probe.center(), at, side))
+    } by {
+      seen_from_lamp(wall, at, probe.center(), side)
+    }
+
+    shadows.push(shadow_of(a, b) else continue)
+  }
+
+  shadows
+}
+
+// `depth` is how many rows were lit just before a cut. Where they're also lit just after it, the
+// spans carry on, so only the difference is marked.
+inline fn add_wedges(edit outline: Outline, rows: Rows, shadows: [read Shadow]) {
+  proved require are_in_order(shadows), are_ahead(rows, outline.pixels)
+
+  claim outline.pixels == old outline.pixels
+  claim every y: Int { outline.is_open(y) == (old outline).is_open(y) }
+  claim every probe: Probe {
+    if outline.pixels.has(probe.x, probe.y) {
+      is_flipped(old outline, outline, probe)
+        == (rows.has(probe.y) and not is_hidden(shadows, point_of(rows, probe)))
+    }
+  }
+
+  var sweep = Sweep {}, from = west, depth = 0
+  sweep.active.reserve(shadows.size)
+  prove every probe: Probe {
+    if outline.pixels.has(probe.x, probe.y) and rows.has(probe.y) {
+      is_in_wedge(point_of(rows, probe), west, east)
+    }
+  } by {
+    is_inside_sweep(point_of(rows, probe))
+  }
+
+  while from.precedes(east) {
+    invariant sweep.has_reached(shadows, from)
+      and not east.precedes(from)
+      and 0 <= depth <= rows.count
+    invariant has_swept_to(old outline, outline, rows, shadows, from, depth)
+    decreases east.order - from.order
+
+    to = sweep.advance(shadows, from)
+    spec (before, was_deep) = (outline, depth)
+    depth = add_wedge(edit outline, rows, from, to, sweep.showing, depth)
+    proof sweeps_on(
+      old outline,
+      before,
+      outline,
+      rows,
+      shadows,
+      sweep.showing,
+      from,
+      to,
+      was_deep,
+      depth,
+    )
+    from = to
+  }
 
   if depth != 0 { rows.mark(edit outline, east.what_precedes(), depth, 0) }
 }
 
+// Marks one wedge, and returns how many rows are lit at its end.
+inline fn add_wedge(
+  edit outline: Outline,
+  rows: Rows,
+  from: Cut,
+  to: Cut,
+  showing: [read Shadow],
+  depth: Int,
+) -> Int {
+  proved require are_ahead(rows, outline.pixels), 0 <= depth <= rows.count, from.precedes(to)
+  proved require every shadow in showing { shadow.spans(from, to) }
+
+  claim 0 <= result <= rows.count
+    and has_added_wedge(old outline, outline, rows, from, to, showing, depth, result)
+
+  prove every shadow in showing { shadow.toward(from.ray) > 0 and shadow.toward(to.ray) > 0 } by {
+    is_met_on(shadow, from)
+    is_met_on(shadow, to)
+  }
+
+  (first, last) = match showing {
+    [] => (rows.count, rows.count)
+    [wall] => (rows_before(rows, wall, from), rows_before(rows, wall, to))
+    else => {
+      add_crossed_wedge(edit outline, rows, from, to, showing)
+      (0, 0)
+    }
+  }
+
+  prove showing.size != 1 or every probe: Probe {
+    if outline.pixels.has(probe.x, probe.y) and rows.has(probe.y) {
+      follows_the_wall(rows, showing[0], from, to, first, last, probe)
+    }
+  } by {
+    if showing.size == 1 {
+      wall_is_followed(rows, outline.pixels, showing[0], from, to, first, last)
+    }
+  }
+
+  if depth != first { rows.mark(edit outline, from.what_precedes(), depth, first) }
+  if first != last { rows.mark(edit outline, showing[0].front, first, last) }
+  last
+}
+
+// How many rows a cut's ray crosses before it meets the wall.
+inline fn rows_before(rows: Rows, wall: Shadow, cut: Cut) -> Int {
+  proved require wall.toward(cut.ray) > 0
+
+  claim is_rows_before(rows, wall, cut, result)
+
+  rows.count_before(wall.y_at(cut.ray))
+}
+
 // Where walls cross, each row is cut by every one of them.
 fn add_crossed_wedge(edit outline: Outline, rows: Rows, from: Cut, to: Cut, walls: [read Shadow]) {
+  proved require are_ahead(rows, outline.pixels), from.precedes(to)
+  proved require every wall in walls { wall.toward(from.ray) > 0 and wall.toward(to.ray) > 0 }
+
+  claim outline.pixels == old outline.pixels
+  claim every y: Int { outline.is_open(y) == (old outline).is_open(y) }
+  claim every probe: Probe {
+    if outline.pixels.has(probe.x, probe.y) {
+      is_flipped(old outline, outline, probe)
+        == (rows.has(probe.y) and is_lit_in(from, to, walls, point_of(rows, probe)))
+    }
+  }
+
   var count = rows.count
   for wall in walls {
-    count = min(count, rows.count_before(max(wall.y_at(from.ray), wall.y_at(to.ray))))
+    invariant 0 <= count <= rows.count
+    invariant every probe: Probe {
+      if outline.pixels.has(probe.x, probe.y)
+          and rows.has(probe.y)
+          and rows.depth_of(probe.y) >= count {
+        not is_lit_in(from, to, walls, point_of(rows, probe))
+      }
+    }
+
+    (first, last) = (rows_before(rows, wall, from), rows_before(rows, wall, to))
+    proof wall_is_followed(rows, outline.pixels, wall, from, to, first, last)
+    count = min(count, max(first, last))
   }
 
   var spans = List.filled_by(count, index => rows.span(index))
   rows.clip(edit spans, from.what_follows())
   rows.clip(edit spans, to.what_precedes())
-  for wall in walls { rows.clip(edit spans, wall.front) }
-  for span in spans { outline.add_span(span.row, span.from, span.to) }
+  for done, wall in walls {
+    invariant spans.size == count
+      and are_spans_of(spans, rows, outline.pixels, from, to, walls[..done])
+
+    rows.clip(edit spans, wall.front)
+  }
+
+  for done, span in spans {
+    invariant outline.pixels == old outline.pixels
+    invariant every y: Int { outline.is_open(y) == (old outline).is_open(y) }
+    invariant every probe: Probe {
+      if outline.pixels.has(probe.x, probe.y) {
+        is_flipped(old outline, outline, probe)
+          == (0 <= rows.depth_of(probe.y) < done
+            and is_lit_in(from, to, walls, point_of(rows, probe)))
+      }
+    }
+
+    outline.add_span(span.row, span.from, span.to)
+  }
 }
