@@ -99,21 +99,11 @@ internal spec fn Lighting.light(self, probe: Probe) -> Int {
     + range_list(0, @size()).sum(slot => @light_from(slot, probe))
 }
 
-// Whether every lamp whose circle has the probe has been swept.
-internal spec fn Lighting.has_swept(self, probe: Probe) -> Bool {
-  opaque
-
-  every slot in 0..@size() {
-    @sources[slot].is_swept or not @sources[slot].has_circle_over(probe)
-  }
-}
-
 // Whether a lamp's glow, if it's in use, is right for these walls.
 internal spec fn Lighting.is_fresh(self, slot: Int, walls: [Wall]) -> Bool {
   lamp = @lamp_at(slot)
   glow = @glows.get(slot) else return true
-  not sweeps_are_right()
-    or not @is_swept(slot)
+  not @is_swept(slot)
     or is_visible_area(glow.area, lamp.at, lamp.radius, walls, @buffer.width, @buffer.height)
 }
 
@@ -136,11 +126,6 @@ internal spec fn Lighting.follows(self, before: Lighting) -> Bool {
     @lamp_at(slot) == before.lamp_at(slot)
       and (@keeps_glow(before, slot) or (not before.is_swept(slot) and @is_fresh(slot, @runs())))
   }
-}
-
-// Whether the light is sure to be the same after any more sweeps.
-internal spec fn Lighting.is_sure_of(self, probe: Probe) -> Bool {
-  @has_swept(probe) or (sweeps_are_right() and @is_all_fresh() and @has(probe))
 }
 
 spec fn Source.settled_light(self, glow: Glow, probe: Probe) -> Int {
@@ -171,8 +156,7 @@ spec fn Lighting.has_stages_of(self, before: Lighting) -> Bool {
 spec fn Lighting.suits(self, slot: Slot, glow: Glow) -> Bool {
   lamp = @lamp_at(slot)
   glow.fades_like(lamp.at, lamp.radius)
-    and (not sweeps_are_right()
-      or is_visible_area(glow.area, lamp.at, lamp.radius, @runs(), @buffer.width, @buffer.height))
+    and (is_visible_area(glow.area, lamp.at, lamp.radius, @runs(), @buffer.width, @buffer.height))
 }
 
 // The strokes take the buffer from the old glow's light to the new one's.

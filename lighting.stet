@@ -18,7 +18,7 @@ import ./rect { Rect, Tiles, nowhere, tile_height, tile_width }
 import ./runs { all_hits, hits_gained }
 import ./shading { is_shaded_at }
 import ./stencil { Stencil }
-import ./sweep { is_visible_area, sweeps_are_right, visible_area }
+import ./sweep { is_visible_area, visible_area }
 import ./wall_index { WallIndex }
 
 part ledger, proofs/lighting
@@ -447,8 +447,7 @@ fn Lighting.swept(self, slot: Slot) -> (Glow, List<Stroke>)? {
   lamp = @sources[slot].lamp
   near = @walls.near(lamp.reach(), lamp.at)
   area = visible_area(lamp, near, @buffer.width, @buffer.height)
-  prove not sweeps_are_right()
-    or is_visible_area(area, lamp.at, lamp.radius, near, @buffer.width, @buffer.height)
+  prove is_visible_area(area, lamp.at, lamp.radius, near, @buffer.width, @buffer.height)
   prove every probe: Probe {
     if is_in_circle(probe, lamp.at, lamp.radius) {
       is_behind(near, lamp.at, probe) == is_behind(@runs(), lamp.at, probe)
@@ -491,7 +490,10 @@ internal fn Lighting.light_at(edit self, spot: Point) -> Light? {
   claim (result is not none)
     == (0 <= spot.fine_x < @buffer.width * fine and 0 <= spot.fine_y < @buffer.height * fine)
   claim every probe: Probe {
-    if probe.is_under(spot) and (old self).is_sure_of(probe) and result is some(light) {
+    if probe.is_under(spot)
+        and (old self).is_all_fresh()
+        and @has(probe)
+        and result is some(light) {
       light.level(probe.channel) == (old self).light(probe)
     }
   }
@@ -518,7 +520,7 @@ fn Lighting.light_from_buffer(edit self, x: Size, y: Size, center: Point) -> Lig
 
   claim @follows(old self)
   claim every probe: Probe {
-    if probe.center() == center and (old self).is_sure_of(probe) {
+    if probe.center() == center and (old self).is_all_fresh() and @has(probe) {
       result.level(probe.channel) == (old self).light(probe)
     }
   }
@@ -765,7 +767,7 @@ internal fn Lighting.shade(edit self, edit scene: [u32], view: View) {
   claim @follows(old self)
   claim every probe: Probe {
     if view.has(probe) {
-      @has_swept(probe) and is_shaded_at(old scene, scene, view.pixels(), probe, @light(probe))
+      is_shaded_at(old scene, scene, view.pixels(), probe, @light(probe))
     }
   }
 
@@ -788,11 +790,10 @@ fn Lighting.prepare(edit self, tiles: Tiles) -> List<Slot> {
   claim @follows(old self)
   claim every probe: Probe {
     if probe.is_in(tiles) {
-      @has_swept(probe)
-        and @light(probe)
-          == @buffer.level(probe)
-            + @buffer.ambient.level(probe.channel)
-            + glows_light(@sources, @glows, result, probe)
+      @light(probe)
+        == @buffer.level(probe)
+          + @buffer.ambient.level(probe.channel)
+          + glows_light(@sources, @glows, result, probe)
     }
   }
 
@@ -805,11 +806,10 @@ fn Lighting.prepare(edit self, tiles: Tiles) -> List<Slot> {
   prove @is_covered_by(on_top, tiles)
   prove every probe: Probe {
     if probe.is_in(tiles) {
-      @has_swept(probe)
-        and @light(probe)
-          == @buffer.level(probe)
-            + @buffer.ambient.level(probe.channel)
-            + glows_light(@sources, @glows, on_top, probe)
+      @light(probe)
+        == @buffer.level(probe)
+          + @buffer.ambient.level(probe.channel)
+          + glows_light(@sources, @glows, on_top, probe)
     }
   } by {
     buffer_and_top(self, on_top, tiles, probe)

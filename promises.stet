@@ -16,18 +16,11 @@ internal spec fn World.exact_light(self, probe: Probe) -> Int {
   @ambient().level(probe.channel) + @all_lamps().sum(lamp => plain_light(lamp, @all_walls(), probe))
 }
 
-// A probe's light, if nothing has changed since every lamp that reaches it was swept.
-internal spec fn World.shown_light(self, probe: Probe) -> Int? {
-  if @is_caught_up() and @lighting.has_swept(probe) { @lighting.light(probe) } else { none }
-}
-
 // Whether each pixel of the view has been multiplied by its own light.
 internal spec fn World.shades(self, before: [u32], after: [u32], view: View) -> Bool {
   every probe: Probe {
     if view.has(probe) {
-      @shown_light(probe) is some(level)
-        and is_shaded_at(before, after, view.pixels(), probe, level)
-        and (not sweeps_are_right() or level == @exact_light(probe))
+      is_shaded_at(before, after, view.pixels(), probe, @exact_light(probe))
     }
   }
 }

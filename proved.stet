@@ -1,19 +1,20 @@
 // Laws about several calls. This file is only here for its proofs, and users can't import it.
-import ./geometry { Distance, Point, Wall, crossing_stops, fine, side_of }
+import ./geometry {
+  Distance, Point, Position, Wall, center_of, crossing_stops, fine, max_pixels, side_of,
+}
 import ./lamp { Lamp, Radius, faded, loss, strength }
-import ./light { is_shaded, shading_has_one_answer }
-import ./plain { plain_light }
+import ./light { Light, is_shaded, shading_has_one_answer }
+import ./plain { is_behind, plain_light, ray_to }
 import ./probe { Channel, Probe }
-import ./sweep { sweeps_are_right }
 import ./torchlight { View, World }
 
-// After a picture, a query anywhere in a pixel of it gives the very light that shaded that pixel.
-// This holds whether or not the sweeps are right.
+// A query anywhere in a pixel gives the very light that shades it, before the picture or after.
 pub fn a_query_agrees_with_the_picture(
   take world: World,
   scene: [u32],
   view: View,
   spot: Point,
+  asks_first: Bool,
 ) -> Bool {
   require view.left + view.width <= world.width(), view.top + view.height <= world.height()
   require scene.size == view.width * view.height
@@ -22,10 +23,11 @@ pub fn a_query_agrees_with_the_picture(
 
   (x, y) = (spot.fine_x.floor_div(fine), spot.fine_y.floor_div(fine))
   if not view.pixels().has(x, y) { return true }
+  spec start = world
   var picture = copy scene
+  early = if asks_first { world.light_at(spot) } else { none }
   world.shade_view(edit picture, view)
-  spec shown = world
-  light = world.light_at(spot) else return false
+  light = (if asks_first { early } else { world.light_at(spot) }) else return false
   at = view.pixels().index_of(x, y)
   shaded = light.shade(scene[at])
   prove every channel: Channel {
@@ -33,7 +35,7 @@ pub fn a_query_agrees_with_the_picture(
   } by {
     probe = Probe { x, y, channel }
     prove view.has(probe) and probe.is_under(spot)
-    prove shown.shown_light(probe) == light.level(channel)
+    prove start.exact_light(probe) == light.level(channel)
   }
 
   proof shading_has_one_answer(scene[at], picture[at], shaded, light)
@@ -51,10 +53,10 @@ pub fn a_removed_lamp_leaves_no_trace(
 ) -> Bool {
   require scene.size == world.width() * world.height()
 
-  claim if sweeps_are_right() { result }
+  claim result
 
-  before = world.light_at(spot)
   spec start = world
+  before = world.light_at(spot)
   id = world.add_lamp(lamp)
   spec lit = world
   for _ in 0..pictures {
@@ -63,27 +65,65 @@ pub fn a_removed_lamp_leaves_no_trace(
     world.shade(edit scene)
   }
 
-  spec shown = world
   _ = world.remove_lamp(id)
-  spec removed = world
   after = world.light_at(spot)
-  prove every channel: Channel {
-    if sweeps_are_right() and before is some(was) and after is some(now) {
-      now.level(channel) == was.level(channel)
-    }
-  } by {
-    probe = Probe { x: spot.fine_x / fine, y: spot.fine_y / fine, channel }
-    prove probe.is_under(spot)
-    prove shown.exact_light(probe)
-      == start.exact_light(probe) + plain_light(lamp, start.all_walls(), probe)
-    prove removed.exact_light(probe) == start.exact_light(probe)
-  }
-
-  prove if sweeps_are_right() and before is some(was) and after is some(now) {
-    now.level(0) == was.level(0) and now.level(1) == was.level(1) and now.level(2) == was.level(2)
-  }
-
+  prove every probe: Probe { world.exact_light(probe) == start.exact_light(probe) }
+  proof same_light_at(spot, before, after)
   after == before
+}
+
+// A new lamp makes no difference to a pixel if a wall is in the way.
+pub fn a_lamp_adds_nothing_behind_a_wall(
+  take world: World,
+  lamp: Lamp,
+  wall: Wall,
+  spot: Point,
+) -> Bool {
+  claim result
+
+  center = center_near(spot) else return true
+  if not wall.meets(Wall { from: lamp.at, to: center }) { return true }
+  _ = world.add_wall(wall)
+  spec start = world
+  before = world.light_at(spot)
+  _ = world.add_lamp(lamp)
+  after = world.light_at(spot)
+  prove every probe: Probe {
+    if probe.is_under(spot) { world.exact_light(probe) == start.exact_light(probe) }
+  } by {
+    prove probe.center() == center
+    prove is_behind(start.all_walls(), lamp.at, probe)
+  }
+
+  proof same_light_at(spot, before, after)
+  after == before
+}
+
+fn center_near(spot: Point) -> Point? {
+  Point {
+    fine_x: try Position.of(center_of(spot.fine_x.floor_div(fine))),
+    fine_y: try Position.of(center_of(spot.fine_y.floor_div(fine))),
+  }
+}
+
+proof fn same_light_at(spot: Point, one: Light?, other: Light?) {
+  spec is_inside = 0 <= spot.fine_x < max_pixels * fine and 0 <= spot.fine_y < max_pixels * fine
+
+  require (one is none) == (other is none), one is none or is_inside
+  require every probe: Probe {
+    if probe.is_under(spot) and one is some(a) and other is some(b) {
+      a.level(probe.channel) == b.level(probe.channel)
+    }
+  }
+
+  claim one == other
+
+  if is_inside {
+    red = Probe { x: spot.fine_x / fine, y: spot.fine_y / fine, channel: 0 }
+    prove red.is_under(spot)
+      and Probe { ..red, channel: 1 }.is_under(spot)
+      and Probe { ..red, channel: 2 }.is_under(spot)
+  }
 }
 
 // Two walls share a corner, and a ray passes between their far ends, from in front of both to
@@ -97,6 +137,36 @@ pub proof fn no_ray_slips_through_a_corner(first: Point, corner: Point, last: Po
 
   crossing_stops(Wall { from: first, to: corner }, ray)
   crossing_stops(Wall { from: corner, to: last }, ray)
+}
+
+// So wherever those two walls are among others, a lamp gives no light past their corner.
+pub proof fn no_light_slips_through_a_corner(
+  first: Point,
+  corner: Point,
+  last: Point,
+  walls: [Wall],
+  lamp: Lamp,
+  probe: Probe,
+) {
+  spec pixel = probe.center()
+
+  require walls.has(Wall { from: first, to: corner }), walls.has(Wall { from: corner, to: last })
+  require side_of(lamp.at, pixel, first) <= 0 <= side_of(lamp.at, pixel, last)
+  require side_of(first, corner, pixel) <= 0 < side_of(first, corner, lamp.at)
+  require side_of(corner, last, pixel) <= 0 < side_of(corner, last, lamp.at)
+
+  claim plain_light(lamp, walls, probe) == 0
+
+  crossing_stops(Wall { from: first, to: corner }, ray_to(probe, lamp.at))
+  crossing_stops(Wall { from: corner, to: last }, ray_to(probe, lamp.at))
+}
+
+// A pixel whose ray goes exactly through an end of a wall is dark, whichever way that wall points.
+pub proof fn no_light_passes_a_walls_end(wall: Wall, walls: [Wall], lamp: Lamp, probe: Probe) {
+  require walls.has(wall),
+    ray_to(probe, lamp.at).has(wall.from) or ray_to(probe, lamp.at).has(wall.to)
+
+  claim plain_light(lamp, walls, probe) == 0
 }
 
 // What a lamp adds to one channel of a pixel that it can see, x and y fine units away.

@@ -49,17 +49,6 @@ internal fn visible_area(lamp: Lamp, walls: [Wall], width: Extent, height: Exten
   outline.fill(lamp)
 }
 
-// This is only tested, so the claims that need it have it as their condition.
-internal spec fn sweeps_are_right() -> Bool {
-  opaque
-
-  every lamp: Lamp, walls: List<Wall>, width: Extent, height: Extent {
-    if visible_area(lamp, walls, width, height) returns area {
-      is_visible_area(area, lamp.at, lamp.radius, walls, width, height)
-    }
-  }
-}
-
 internal spec fn is_visible_area(
   area: Stencil,
   at: Point,

@@ -22,7 +22,6 @@ import ./probe { Probe }
 import ./runs { all_hits, hits_gained, hits_tell_what_stops }
 import ./shading { is_shaded_at }
 import ./stencil { Stencil }
-import ./sweep { sweeps_are_right }
 
 part promises, proofs/world
 
@@ -113,6 +112,7 @@ pub fn World.set_ambient(edit self, color: Color) {
 pub fn World.add_lamp(edit self, lamp: Lamp) -> LampId {
   claim @all_lamps() == (old self).all_lamps() + [lamp] and @has_stage_of(old self)
   claim (old self).lamp(result) is none and @lamp(result) == lamp
+  claim every other: LampId { other == result or @lamp(other) == (old self).lamp(other) }
 
   if @slots.size() >= max_lamps { panic("a world can't have more than {max_lamps} lamps") }
   slot = @free_slots.pop() else u32(@requests.size)
@@ -156,6 +156,8 @@ pub fn World.set_lamp(edit self, id: LampId, lamp: Lamp) fails Missing {
 // Returns the lamp, or none if it had already been removed.
 pub fn World.remove_lamp(edit self, id: LampId) -> Lamp? {
   claim result == (old self).lamp(id) and @lamp(id) is none and @has_stage_of(old self)
+
+  claim every other: LampId { other == id or @lamp(other) == (old self).lamp(other) }
 
   // It takes away exactly the light that the lamp gave.
   claim every probe: Probe {
@@ -422,20 +424,8 @@ pub fn World.light_at(edit self, spot: Point) -> Light? {
   claim (result is not none)
     == (0 <= spot.fine_x < @width() * fine and 0 <= spot.fine_y < @height() * fine)
   claim every probe: Probe {
-    if sweeps_are_right() and probe.is_under(spot) and result is some(found) {
+    if probe.is_under(spot) and result is some(found) {
       found.level(probe.channel) == @exact_light(probe)
-    }
-  }
-
-  // Even if a sweep were wrong, it would agree with the last picture, and leave that so.
-  claim every probe: Probe {
-    if (old self).shown_light(probe) is some(level) {
-      @shown_light(probe) == level
-        and if probe.is_under(spot) and result is some(found) {
-          found.level(probe.channel) == level
-        } else {
-          true
-        }
     }
   }
 

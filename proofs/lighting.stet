@@ -280,16 +280,10 @@ proof fn buffer_and_top(lighting: Lighting, on_top: [Slot], tiles: Rect, probe: 
 
   spec (sources, glows) = (lighting.sources, lighting.glows)
 
-  claim lighting.has_swept(probe)
   claim lighting.light(probe)
     == lighting.buffer.level(probe)
       + lighting.buffer.ambient.level(probe.channel)
       + glows_light(sources, glows, on_top, probe)
-
-  prove every slot in 0..sources.size {
-    source_at(sources, u32(slot)).is_swept
-      or not source_at(sources, u32(slot)).has_circle_over(probe)
-  }
 
   prove every slot: Slot {
     on_top.count_of(slot) == 1 or lighting.extra(slot, probe) == 0
@@ -351,7 +345,7 @@ proof fn same_lamps_same_light(before: Lighting, after: Lighting, probe: Probe) 
 }
 
 proof fn fresh_glow_is_plain(lighting: Lighting, slot: Slot, probe: Probe) {
-  require sweeps_are_right(), lighting.has(probe), lighting.is_fresh(slot, lighting.runs())
+  require lighting.has(probe), lighting.is_fresh(slot, lighting.runs())
 
   claim lighting.light_from(slot, probe)
     == plain_light(lighting.lamp_at(slot), lighting.runs(), probe)
@@ -363,7 +357,7 @@ proof fn fresh_glow_is_plain(lighting: Lighting, slot: Slot, probe: Probe) {
 }
 
 internal proof fn light_is_plain(lighting: Lighting, probe: Probe) {
-  require sweeps_are_right(), lighting.has(probe), lighting.is_all_fresh()
+  require lighting.has(probe), lighting.is_all_fresh()
 
   claim lighting.light(probe)
     == lighting.buffer.ambient.level(probe.channel) + range_list(0, lighting.size())
@@ -383,53 +377,23 @@ internal proof fn light_is_plain(lighting: Lighting, probe: Probe) {
   )
 }
 
-// Sweeping more lamps doesn't change light that was sure.
+// Sweeping more lamps doesn't change the light.
 internal proof fn light_stays(before: Lighting, after: Lighting) {
   require after.follows(before)
 
   claim if before.is_all_fresh() { after.is_all_fresh() }
   claim every probe: Probe {
-    if before.has_swept(probe) { after.has_swept(probe) }
+    if before.is_all_fresh() and before.has(probe) { after.light(probe) == before.light(probe) }
   } by {
-    swept_light_stays(before, after, probe)
-  }
-
-  claim every probe: Probe {
-    if before.is_sure_of(probe) { after.light(probe) == before.light(probe) }
-  } by {
-    if before.has_swept(probe) {
-      swept_light_stays(before, after, probe)
-    } else {
-      prove every slot: Slot {
-        after.light_from(slot, probe) == before.light_from(slot, probe)
-      } by {
-        fresh_glow_is_plain(before, slot, probe)
-        fresh_glow_is_plain(after, slot, probe)
-      }
-
-      same_lamps_same_light(before, after, probe)
+    prove every slot: Slot {
+      after.light_from(slot, probe) == before.light_from(slot, probe)
+    } by {
+      fresh_glow_is_plain(before, slot, probe)
+      fresh_glow_is_plain(after, slot, probe)
     }
+
+    same_lamps_same_light(before, after, probe)
   }
-}
-
-proof fn swept_light_stays(before: Lighting, after: Lighting, probe: Probe) {
-  require after.follows(before), before.has_swept(probe)
-
-  claim after.has_swept(probe) and after.light(probe) == before.light(probe)
-
-  prove every slot in 0..before.size() {
-    after.lamp_at(u32(slot)) == before.lamp_at(u32(slot))
-      and (after.is_swept(u32(slot)) or not before.is_swept(u32(slot)))
-  }
-
-  prove every slot: Slot {
-    after.light_from(slot, probe) == before.light_from(slot, probe)
-  } by {
-    dark_outside(before.sources, before.glows, slot, probe)
-    dark_outside(after.sources, after.glows, slot, probe)
-  }
-
-  same_lamps_same_light(before, after, probe)
 }
 
 internal proof fn slots_are_distinct(changes: [Change]) {

@@ -94,9 +94,7 @@ proof fn light_is_exact(world: World) {
   require world.is_caught_up()
 
   claim every probe: Probe {
-    if sweeps_are_right() and world.lighting.has(probe) {
-      world.lighting.light(probe) == world.exact_light(probe)
-    }
+    if world.lighting.has(probe) { world.lighting.light(probe) == world.exact_light(probe) }
   } by {
     light_is_plain(world.lighting, probe)
     every_lamp_counts(world, probe)
