@@ -163,7 +163,7 @@ spec fn Band.keeps_shown(self, before: Band, held: Rect, probe: Probe) -> Bool {
 }
 
 // Drops the tiles that haven't been shown. Returns what's around the rest, and how many they are.
-fn Band.tidy(edit self, held: Rect, top: Int) -> (Rect, Int) {
+fn Band.tidy(edit self, held: Rect, top: Extent) -> (Rect, Int) {
   proved require @tiles.size == @statuses.size, held.top <= top < held.bottom
   proved require every probe: Probe {
     if probe.band() == top and not probe.is_in(held) {

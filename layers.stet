@@ -245,6 +245,7 @@ internal fn Stacks.new(band: Tiles, layers: [Layer], indexes: [u32]) -> Stacks {
 
 // Replaces the brushes with those for a column's tile.
 internal simd fn Stacks.load(self, column: Coordinate, edit brushes: List<Brush>) {
+  claim terminates
   claim every probe: Probe {
     if probe.column() == column { brush_light(brushes, probe) == @light(probe) }
   }

@@ -515,7 +515,7 @@ internal fn Lighting.light_at(edit self, spot: Point) -> Light? {
   @light_from_lamps(x, y, center)
 }
 
-fn Lighting.light_from_buffer(edit self, x: Size, y: Size, center: Point) -> Light {
+fn Lighting.light_from_buffer(edit self, x: Extent, y: Extent, center: Point) -> Light {
   proved require center.fine_x == x * fine + fine / 2, center.fine_y == y * fine + fine / 2
 
   claim @follows(old self)
@@ -578,7 +578,7 @@ fn Lighting.light_from_buffer(edit self, x: Size, y: Size, center: Point) -> Lig
   light
 }
 
-fn Lighting.light_from_lamps(edit self, x: Size, y: Size, center: Point) -> Light {
+fn Lighting.light_from_lamps(edit self, x: Extent, y: Extent, center: Point) -> Light {
   proved require center.fine_x == x * fine + fine / 2, center.fine_y == y * fine + fine / 2
 
   claim @follows(old self)
@@ -637,7 +637,7 @@ fn Lighting.light_from_lamps(edit self, x: Size, y: Size, center: Point) -> Ligh
   light
 }
 
-inline fn Lighting.share_by_stencil(self, slot: Slot, x: Size, y: Size, center: Point) -> u16 {
+inline fn Lighting.share_by_stencil(self, slot: Slot, x: Extent, y: Extent, center: Point) -> u16 {
   proved require @is_swept(slot),
     center.fine_x == x * fine + fine / 2,
     center.fine_y == y * fine + fine / 2

@@ -54,7 +54,7 @@ internal fn Rect.is_inside(self, width: Int, height: Int) -> Bool {
 }
 
 // The tiles that hold these pixels, which are inside the world.
-internal fn Rect.tiles(self) -> Rect {
+internal inline fn Rect.tiles(self) -> Rect {
   Rect {
     left: @left / tile_width,
     top: @top / tile_height,

@@ -1,5 +1,5 @@
 // Turns areas around a lamp into spans of pixels. A pixel is in an area exactly when its center is.
-import ./geometry { Distance, center_of, fine, first_pixel_from, max_pixels }
+import ./geometry { Distance, Extent, center_of, fine, first_pixel_from, max_pixels }
 import ./lamp { Lamp }
 import ./probe { Probe }
 import ./rect { Coordinate, Rect }
@@ -31,7 +31,7 @@ internal data Rows {
   y: Distance where it >= 0,  // The same for the first row.
   first: Span,
   side: Side,
-  count: Coordinate where it >= 0,
+  count: Extent,
 }
 
 // How many rows a row of pixels is from the first.
@@ -94,7 +94,9 @@ internal fn Rows.span(self, index: Coordinate) -> Span {
 }
 
 // How many of the rows have a smaller y.
-internal fn Rows.count_before(self, y: Int) -> Int { min(max(y - @y, 0).ceil_div(fine), @count) }
+internal fn Rows.count_before(self, y: Int) -> Extent {
+  min((max(y, @y) - @y).ceil_div(fine), @count)
+}
 
 // Marks where the half-plane's edge crosses the rows between two depths, which come in either
 // order.
@@ -102,8 +104,8 @@ internal simd fn Rows.mark(
   self,
   edit outline: Outline,
   plane: HalfPlane,
-  depth: Int,
-  other_depth: Int,
+  depth: Extent,
+  other_depth: Extent,
 ) {
   require plane.x != 0, depth != other_depth
   proved require @side != 0,
@@ -207,7 +209,7 @@ spec fn Edge.is_at(self, start: Int, step: Int, divisor: Int) -> Bool {
     and @step * divisor + @step_rest == step
 }
 
-fn Edge.new(start: Int, step: Int, divisor: Int) -> Edge {
+inline fn Edge.new(start: Int, step: Int, divisor: Int) -> Edge {
   require divisor > 0
 
   (value, whole) = (start.ceil_div(divisor), step.floor_div(divisor))

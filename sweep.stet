@@ -377,6 +377,7 @@ fn shadows_of(walls: [Wall], at: Point, side: Side) -> List<Shadow> {
 inline fn add_wedges(edit outline: Outline, rows: Rows, shadows: [read Shadow]) {
   proved require are_in_order(shadows), are_ahead(rows, outline.pixels)
 
+  claim terminates
   claim outline.pixels == old outline.pixels
   claim every y: Int { outline.is_open(y) == (old outline).is_open(y) }
   claim every probe: Probe {
