@@ -156,7 +156,6 @@ pub fn World.set_lamp(edit self, id: LampId, lamp: Lamp) fails Missing {
 // Returns the lamp, or none if it had already been removed.
 pub fn World.remove_lamp(edit self, id: LampId) -> Lamp? {
   claim result == (old self).lamp(id) and @lamp(id) is none and @has_stage_of(old self)
-
   claim every other: LampId { other == id or @lamp(other) == (old self).lamp(other) }
 
   // It takes away exactly the light that the lamp gave.

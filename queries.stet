@@ -1,0 +1,285 @@
+// Finds the light on one pixel: from the buffer, or from each lamp's stencil or a ray to it.
+part of lighting
+
+// About this many rays cost as much as a sweep.
+const rays_for_a_sweep = 48
+
+// Among this many lamps, it pays to paint a tile just for queries, once in so many of them.
+const crowd = 64
+const queries_for_a_tile = 8
+
+// The light on the pixel that a spot is in, or none if it's outside the buffer.
+internal fn Lighting.light_at(edit self, spot: Point) -> Light? {
+  claim @follows(old self)
+  claim (result is not none)
+    == (0 <= spot.fine_x < @buffer.width * fine and 0 <= spot.fine_y < @buffer.height * fine)
+  claim every probe: Probe {
+    if probe.is_under(spot)
+        and (old self).is_all_fresh()
+        and @has(probe)
+        and result is some(light) {
+      light.level(probe.channel) == (old self).light(probe)
+    }
+  }
+
+  (x, y) = (spot.fine_x.floor_div(fine), spot.fine_y.floor_div(fine))
+  if not (0 <= x < @buffer.width and 0 <= y < @buffer.height) { return none }
+  center = Point { fine_x: center_of(x), fine_y: center_of(y) }
+  prove every probe: Probe { probe.is_under(spot) == (probe.center() == center) }
+  count = @grid.count_at(center)
+  if @restless.size < count and @buffer.has_pixel(x, y) { return @light_from_buffer(x, y, center) }
+  if count >= crowd and not @buffer.has_pixel(x, y) {
+    @crowded_queries += 1
+    if @crowded_queries % queries_for_a_tile == 0 {
+      _ = @prepare(Rect { left: x, top: y, right: x + 1, bottom: y + 1 }.tiles())
+    }
+  }
+
+  proof light_stays(old self, self)
+  @light_from_lamps(x, y, center)
+}
+
+fn Lighting.light_from_buffer(edit self, x: Extent, y: Extent, center: Point) -> Light {
+  proved require center.fine_x == x * fine + fine / 2, center.fine_y == y * fine + fine / 2
+
+  claim @follows(old self)
+  claim every probe: Probe {
+    if probe.center() == center and (old self).is_all_fresh() and @has(probe) {
+      result.level(probe.channel) == (old self).light(probe)
+    }
+  }
+
+  near = @restless.filter(slot => @sources[slot].lamp.reaches(center))
+  prove every slot: Slot {
+    near.count_of(slot)
+      == Int(source_at(@sources, slot).is_listed and @lamp_at(slot).reaches(center))
+  }
+
+  if not near.is_empty() { @sweep(near) }
+  var light = @buffer.pixel(x, y) else panic("sweeping drops no tiles")
+  for done, slot in near {
+    invariant every probe: Probe {
+      if probe.center() == center {
+        light.level(probe.channel)
+          == @buffer.level(probe)
+            + @buffer.ambient.level(probe.channel)
+            + @extra_of(near[..done], probe)
+      }
+    }
+
+    source = @sources[slot]
+    prove every probe: Probe {
+      if probe.center() == center {
+        glow_light(@sources, @glows, slot, probe)
+          == if @glows[slot].area.covers(probe) {
+            source.lamp.color.faded(probe.channel, source.lamp.share_at(center))
+          } else {
+            0
+          }
+      }
+    } by {
+      circle_facts(source.lamp, probe)
+      light_by_area(@glows[slot], source.lamp, probe)
+    }
+
+    if source.stage is not :settled and @glows[slot].area.has(x, y) {
+      light.add(source.lamp.color, source.lamp.share_at(center))
+    }
+  }
+
+  prove every probe: Probe {
+    if probe.center() == center { light.level(probe.channel) == @light(probe) }
+  } by {
+    prove every slot: Slot { near.count_of(slot) == 1 or @extra(slot, probe) == 0 } by {
+      circle_facts(@lamp_at(slot), probe)
+      dark_outside(@sources, @glows, slot, probe)
+    }
+
+    buffer_and_extras(self, near, probe)
+  }
+
+  proof light_stays(old self, self)
+  light
+}
+
+fn Lighting.light_from_lamps(edit self, x: Extent, y: Extent, center: Point) -> Light {
+  proved require center.fine_x == x * fine + fine / 2, center.fine_y == y * fine + fine / 2
+
+  claim @follows(old self)
+  claim every probe: Probe {
+    if probe.center() == center { result.level(probe.channel) == (old self).light(probe) }
+  }
+
+  ambient = @buffer.ambient
+  var light = Light { red: ambient.red, green: ambient.green, blue: ambient.blue }
+  @grid.prefetch(center.square(0))
+  @walls.prefetch(center.square(0))
+  (swept_count, unswept_count) = @list_lamps_on(center)
+  (swept, unswept) = (@swept_lamps[..swept_count], @unswept_lamps[..unswept_count])
+
+  // A query mostly waits for memory, so it asks for all that it can before it reads any.
+  for slot in swept { @glows[slot].area.prefetch(x / tile_width, y / tile_height) }
+  var rays = nowhere
+  for slot in unswept {
+    rays = rays.around(Wall { from: @sources[slot].lamp.at, to: center }.bounds())
+  }
+
+  if not unswept.is_empty() { @walls.prefetch(rays) }
+  for done, slot in swept {
+    invariant every probe: Probe {
+      if probe.center() == center {
+        light.level(probe.channel) == ambient.level(probe.channel) + @light_of(swept[..done], probe)
+      }
+    }
+
+    proof count_of_positive(swept, slot)
+    light.add(@sources[slot].lamp.color, @share_by_stencil(slot, x, y, center))
+  }
+
+  for done, slot in unswept {
+    invariant every probe: Probe {
+      if probe.center() == center {
+        light.level(probe.channel)
+          == ambient.level(probe.channel)
+            + @light_of(swept, probe)
+            + @light_of(unswept[..done], probe)
+      }
+    }
+
+    proof count_of_positive(unswept, slot)
+    light.add(@sources[slot].lamp.color, @share_by_ray(slot, center))
+  }
+
+  prove every probe: Probe {
+    if probe.center() == center { light.level(probe.channel) == (old self).light(probe) }
+  } by {
+    lamps_on_pixel(self, swept, unswept, probe)
+    same_lamps_same_light(old self, self, probe)
+  }
+
+  if unswept_count > 0 { @count_rays(unswept_count) }
+  light
+}
+
+inline fn Lighting.share_by_stencil(self, slot: Slot, x: Extent, y: Extent, center: Point) -> u16 {
+  proved require @is_swept(slot),
+    center.fine_x == x * fine + fine / 2,
+    center.fine_y == y * fine + fine / 2
+
+  claim every probe: Probe {
+    if probe.center() == center {
+      @lamp_at(slot).color.faded(probe.channel, result) == @light_from(slot, probe)
+    }
+  } by {
+    circle_facts(@lamp_at(slot), probe)
+    light_by_area(@glows[slot], @lamp_at(slot), probe)
+  }
+
+  @sources[slot].lamp.share_at(center) * u16(Int(@glows[slot].area.has(x, y)))
+}
+
+inline fn Lighting.share_by_ray(self, slot: Slot, center: Point) -> u16 {
+  claim every probe: Probe {
+    if probe.center() == center {
+      @lamp_at(slot).color.faded(probe.channel, result)
+        == plain_light(@lamp_at(slot), @runs(), probe)
+    }
+  } by {
+    circle_facts(@lamp_at(slot), probe)
+  }
+
+  lamp = @sources[slot].lamp
+  if @walls.blocks(lamp.at, center) { 0 } else { lamp.share_at(center) }
+}
+
+// Counts a ray for each of the first few `unswept_lamps`, and sweeps any that have had enough.
+fn Lighting.count_rays(edit self, count: Size) {
+  proved require count <= @unswept_lamps.size, are_distinct(@unswept_lamps[..count])
+
+  claim @follows(old self)
+
+  var popular = List<Slot>()
+  for done, slot in @unswept_lamps[..count] {
+    invariant @sources.size == old @sources.size
+    invariant every at, source in @sources {
+      source == Source { ..(old @sources)[at], rays: source.rays }
+    }
+
+    invariant every other: Slot {
+      popular.count_of(other) <= @unswept_lamps[..done].count_of(other)
+    }
+
+    @sources[slot].rays += 1
+    if @sources[slot].rays == rays_for_a_sweep { popular.push(slot) }
+  }
+
+  proof marks_dont_count(@buffer, old @sources, @sources, @glows)
+  if not popular.is_empty() { @sweep(popular) }
+}
+
+// Puts the lamps whose circles have the point at the start of `swept_lamps` and `unswept_lamps`,
+// and returns how many are in each. It counts where it might branch, since that can't be predicted.
+fn Lighting.list_lamps_on(edit self, point: Point) -> (Size, Size) {
+  claim identical(self, Lighting {
+    ..old self,
+    swept_lamps: @swept_lamps,
+    unswept_lamps: @unswept_lamps,
+  })
+
+  claim result.0 <= @swept_lamps.size and result.1 <= @unswept_lamps.size
+  claim @lists_lamps_on(point, @swept_lamps[..result.0], @unswept_lamps[..result.1])
+
+  var swept: Size = 0, unswept: Size = 0
+  for level in 0..@grid.depth() {
+    invariant swept <= @swept_lamps.size and unswept <= @unswept_lamps.size
+    invariant every slot: Slot {
+      is_sorted_out(
+        source_at(@sources, slot),
+        point,
+        @grid.count_in(level, point, slot),
+        @swept_lamps[..swept].count_of(slot),
+        @unswept_lamps[..unswept].count_of(slot),
+      )
+    }
+
+    slots = @grid.items_at(level, point)
+    spec listed = (@swept_lamps[..swept], @unswept_lamps[..unswept])
+    @swept_lamps.grow_to(swept + slots.size, 0)
+    @unswept_lamps.grow_to(unswept + slots.size, 0)
+    prove @swept_lamps[..swept] == listed.0 and @unswept_lamps[..unswept] == listed.1
+    for done, slot in slots {
+      invariant swept <= @swept_lamps.size and unswept <= @unswept_lamps.size
+      invariant every other: Slot {
+        is_sorted_out(
+          source_at(@sources, other),
+          point,
+          @grid.count_in(level, point, other) + slots[..done].count_of(other),
+          @swept_lamps[..swept].count_of(other),
+          @unswept_lamps[..unswept].count_of(other),
+        )
+      }
+
+      spec (some_swept, some_unswept) = (@swept_lamps[..swept], @unswept_lamps[..unswept])
+      source = @sources[slot]
+      is_near = source.lamp.reaches(point)
+      (@swept_lamps[swept], @unswept_lamps[unswept]) = (slot, slot)
+      swept += Int(is_near & source.is_swept)
+      unswept += Int(is_near & (not source.is_swept))
+      prove @swept_lamps[..swept]
+        == if is_near and source.is_swept { some_swept + [slot] } else { some_swept }
+      prove @unswept_lamps[..unswept]
+        == if is_near and not source.is_swept { some_unswept + [slot] } else { some_unswept }
+    }
+  }
+
+  prove every slot: Slot {
+    not @lamp_at(slot).reaches(point) or @grid.count_in(@grid.depth(), point, slot) == 1
+  } by {
+    lamp = @lamp_at(slot)
+    prove is_filed(@grid, slot, lamp)
+    is_inside_square(point.fine_x - lamp.at.fine_x, point.fine_y - lamp.at.fine_y, lamp.reach())
+    is_once_at_point(@grid, slot, lamp.bounds(), Int(lamp.radius > 0), point)
+  }
+
+  (swept, unswept)
+}
