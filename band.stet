@@ -72,18 +72,8 @@ fn paint_absent(edit shown: [Band], tiles: Tiles, layers: [Layer]) {
     band.takes_in((old shown)[offset], tiles.top + offset, tiles, layers)
   }
 
-  spec before = shown
   bands = Bands(tiles, layers, layer => layer.glow.area.tiles)
   shown.parallel_each((offset, edit band) => {
-    invariant shown.size == before.size
-    invariant every b in 0..before.size {
-      if b < offset {
-        shown[b].takes_in(before[b], tiles.top + b, tiles, layers)
-      } else {
-        shown[b] == before[b]
-      }
-    }
-
     band.paint_layers(tiles, tiles.top + offset, layers, bands.at(tiles.top + offset))
   })
 }
@@ -95,7 +85,6 @@ inline fn Band.paint_layers(edit self, within: Tiles, band: Int, layers: [Layer]
   claim @takes_in(old self, band, within, layers)
 
   for done, index in indexes {
-    invariant @statuses == old @statuses and @tiles.size == old @tiles.size
     invariant every probe: Probe {
       if probe.band() == band {
         @level(probe)
@@ -136,7 +125,6 @@ fn Band.paint_absent(edit self, within: Tiles, band: Int, layer: Layer) {
 
   tiles = layer.glow.area.tiles.overlap(within)
   for column in tiles.left..tiles.right {
-    invariant @statuses == old @statuses and @tiles.size == old @tiles.size
     invariant every probe: Probe {
       if probe.band() == band {
         @level(probe)
@@ -179,8 +167,6 @@ fn Band.tidy(edit self, held: Rect, top: Extent) -> (Rect, Int) {
   if @tiles.is_empty() { return (nowhere, 0) }
   var kept = Rect { left: held.right, top, right: held.left, bottom: top + 1 }, count = 0
   for column in held.left..held.right {
-    invariant @tiles.size == @statuses.size == old @tiles.size
-    invariant kept.top == top and kept.bottom == top + 1 and kept.right <= max(column, held.left)
     invariant every c in 0..@tiles.size {
       held.left <= c < column
         or (@tiles[c] == (old @tiles)[c] and @statuses[c] == (old @statuses)[c])
@@ -228,18 +214,8 @@ fn paint_held(edit held: [Band], tiles: Tiles, strokes: [Stroke]) {
     band.is_painted((old held)[offset], tiles.top + offset, tiles, strokes)
   }
 
-  spec before = held
   bands = Bands(tiles, strokes, stroke => stroke.glow.area.tiles)
   held.parallel_each((offset, edit band) => {
-    invariant held.size == before.size
-    invariant every b in 0..before.size {
-      if b < offset {
-        held[b].is_painted(before[b], tiles.top + b, tiles, strokes)
-      } else {
-        held[b] == before[b]
-      }
-    }
-
     if band.tiles.is_empty() { return }
     band.paint_strokes(tiles, tiles.top + offset, strokes, bands.at(tiles.top + offset))
   })
@@ -262,7 +238,6 @@ inline fn Band.paint_strokes(
   claim @is_painted(old self, band, within, strokes)
 
   for done, index in indexes {
-    invariant @statuses == old @statuses and @tiles.size == old @tiles.size
     invariant every probe: Probe {
       if probe.band() == band {
         @level(probe)
@@ -303,7 +278,6 @@ inline fn Band.paint_held(edit self, within: Tiles, band: Int, stroke: Stroke) {
 
   tiles = stroke.glow.area.tiles.overlap(within)
   for column in tiles.left..tiles.right {
-    invariant @statuses == old @statuses and @tiles.size == old @tiles.size
     invariant every probe: Probe {
       if probe.band() == band {
         @level(probe)

@@ -176,7 +176,6 @@ fn LightBuffer.take_in(edit self, tiles: Tiles, layers: [Layer]) {
   (width, top) = (@width, tiles.top)
   var added = 0
   for band in top..tiles.bottom {
-    invariant @bands.size == before.size
     invariant every b in 0..before.size {
       if top <= b < band { @bands[b].widens(before[b], width) } else { @bands[b] == before[b] }
     }
@@ -200,30 +199,13 @@ fn LightBuffer.take_in(edit self, tiles: Tiles, layers: [Layer]) {
     }
   }
 
-  for band in top..tiles.bottom {
-    invariant @bands.size == before.size
-    invariant every b in 0..before.size {
-      if top <= b < band { @bands[b].shows(painted[b], tiles) } else { @bands[b] == painted[b] }
-    }
-
-    @bands[band].show(tiles)
-  }
+  for band in top..tiles.bottom { @bands[band].show(tiles) }
 
   @held_count += added
   @held = @held.around(tiles)
   @last_shown = tiles
-  prove every band in @bands { band.fits(@width) }
   prove every probe: Probe {
     @status(probe) == if probe.is_in(tiles) { :shown } else { (old self).status(probe) }
-  }
-
-  prove every probe: Probe {
-    @level(probe)
-      == if probe.is_in(tiles) and not (old self).has(probe) {
-        light_of(layers, probe)
-      } else {
-        (old self).level(probe)
-      }
   }
 }
 
@@ -238,18 +220,10 @@ fn LightBuffer.tidy(edit self) {
   before = replace(edit @held, nowhere)
   (@held_count, @shown_count, @last_shown) = (0, 0, nowhere)
   for top in before.top..before.bottom {
-    invariant @bands.size == bands.size and @has_settings_of(old self) and @last_shown == nowhere
     invariant every band in @bands { band.fits(@width) }
-    invariant every b in 0..bands.size { before.top <= b < top or @bands[b] == bands[b] }
     invariant every probe: Probe {
       if before.top <= probe.band() < top and probe.band() < bands.size {
         @bands[probe.band()].keeps_shown(bands[probe.band()], @held, probe)
-      }
-    }
-
-    prove every probe: Probe {
-      if probe.band() == top and top < bands.size and not probe.is_in(before) {
-        not (old self).has(probe) and (old self).level(probe) == 0
       }
     }
 
@@ -257,18 +231,6 @@ fn LightBuffer.tidy(edit self) {
     @held = @held.around(kept)
     @held_count += count
   }
-
-  prove every probe: Probe {
-    not probe.is_in(before)
-      or probe.band() >= bands.size
-      or @bands[probe.band()].keeps_shown(bands[probe.band()], @held, probe)
-  }
-
-  prove every probe: Probe {
-    probe.is_in(before) or not (old self).has(probe) and (old self).level(probe) == 0
-  }
-
-  prove every probe: Probe { @has(probe) == ((old self).status(probe) is :shown) }
 }
 
 // Multiplies a scene by the buffer's light, with the layers on top. The scene has a pixel for each
@@ -291,7 +253,6 @@ internal fn LightBuffer.shade(self, edit scene: [u32], view: View, layers: [Laye
     edit scene,
     List.filled_by(tiles.height() + 1, offset => (view.row_of(offset) - view.top) * view.width),
     (offset, edit strip) => {
-      invariant scene.size == before.size
       invariant every at in 0..scene.size {
         at < (view.row_of(offset) - view.top) * view.width or scene[at] == before[at]
       }
@@ -363,21 +324,5 @@ internal fn LightBuffer.paint(edit self, strokes: [Stroke]) {
   }
 
   if tiles.is_empty() { return }
-  spec before = @bands
   paint_held(edit @bands[tiles.top..tiles.bottom], tiles, strokes)
-  prove every b in 0..before.size {
-    if tiles.top <= b < tiles.bottom {
-      @bands[b].is_painted(before[b], b, tiles, strokes)
-    } else {
-      @bands[b] == before[b]
-    }
-  }
-
-  prove every band in @bands { band.fits(@width) }
-  prove every probe: Probe { @status(probe) == (old self).status(probe) }
-  prove every probe: Probe {
-    @level(probe)
-      == (old self).level(probe)
-        + if (old self).has(probe) and probe.is_in(tiles) { change_by(strokes, probe) } else { 0 }
-  }
 }

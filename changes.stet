@@ -47,9 +47,7 @@ internal fn Lighting.change(edit self, changes: [Change]) {
   }
 
   prove are_filed(@sources, @grid)
-  spec unpainted = @buffer
   @buffer.paint(erasures)
-  proof painting_balances(unpainted, @buffer, erasures, @sources, @glows)
 }
 
 // Takes a change, and notes what has to come out of the buffer for it.
@@ -123,7 +121,6 @@ fn refile(edit grid: Grid<Slot>, sources: [Source], changes: [Change]) {
     }
 
     (before, after) = (sources[change.slot].lamp, change.lamp)
-    prove not leaving.has(change.slot) and is_filed(grid, change.slot, before)
     if before.radius > 0 {
       if after.has_same_circle(before) or grid.has_same_cells(before.bounds(), after.bounds()) {
         continue
@@ -145,7 +142,6 @@ fn refile(edit grid: Grid<Slot>, sources: [Source], changes: [Change]) {
     }
   } by {
     prove is_filed(full, slot, source_at(sources, slot).lamp)
-    lacks_anywhere(grid, slot, source_at(sources, slot).lamp.bounds(), bounds)
   }
 
   spec cleared = grid
@@ -172,9 +168,6 @@ internal fn Lighting.sweep(edit self, slots: [Slot]) {
   claim every slot in slots { @is_swept(slot) }
 
   stale = slots.filter(slot => not @sources[slot].is_swept)
-  prove every slot: Slot {
-    stale.count_of(slot) == if @is_swept(slot) { 0 } else { slots.count_of(slot) }
-  }
 
   var start: Size = 0
   while start < stale.size {
@@ -184,17 +177,10 @@ internal fn Lighting.sweep(edit self, slots: [Slot]) {
     }
 
     end = min(start + batch_size, stale.size)
-    prove every slot: Slot {
-      stale[..start].count_of(slot) + stale[start..end].count_of(slot)
-        == stale[..end].count_of(slot)
-        <= stale.count_of(slot)
-    }
 
     @sweep_batch(stale[start..end])
     start = end
   }
-
-  prove every slot in slots { @is_swept(slot) } by { count_of_positive(slots, slot) }
 }
 
 fn Lighting.sweep_batch(edit self, batch: [Slot]) {
@@ -246,7 +232,6 @@ fn Lighting.swept(self, slot: Slot) -> (Glow, List<Stroke>)? {
   lamp = @sources[slot].lamp
   near = @walls.near(lamp.reach(), lamp.at)
   area = visible_area(lamp, near, @buffer.width, @buffer.height)
-  prove is_visible_area(area, lamp.at, lamp.radius, near, @buffer.width, @buffer.height)
   prove every probe: Probe {
     if is_in_circle(probe, lamp.at, lamp.radius) {
       is_behind(near, lamp.at, probe) == is_behind(@runs(), lamp.at, probe)
@@ -273,10 +258,7 @@ fn Lighting.swept(self, slot: Slot) -> (Glow, List<Stroke>)? {
   } by {
     if strokes.size == 2 {
       prove change_by(strokes, probe) == strokes[0].change(probe) + strokes[1].change(probe)
-      light_by_area(strokes[0].glow, lamp, probe)
-      light_by_area(strokes[1].glow, lamp, probe)
       light_by_area(@glows[slot], lamp, probe)
-      light_by_area(glow, lamp, probe)
     }
   }
 

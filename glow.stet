@@ -88,7 +88,6 @@ inline fn quick_loss(first: Distance, step: i32, radius: Radius) -> u16 {
   }
 
   distance = F64(first) + F64(step)
-  prove if 0 <= step <= 512 { distance == F64(first + step) }
   proof if 0 < radius <= max_quick_radius and (first + step).abs() <= 1 << 26 {
     quotient_is_loss(distance, first + step, radius)
   }
@@ -223,8 +222,6 @@ internal inline fn Brush.light(self, row: Row) -> RowLight {
   (bits, row_loss) = (@patch[row], @row_losses[row])
   var shares = [u16(0); tile_width], light = RowLight.all(black)
   for k in 0..tile_width {
-    invariant every x in 0..k { shares[x] == @share(x, row) }
-
     share = strength(@column_losses[k], row_loss)
     shares[k] = if ((bits >> k) & 1) != 0 { share } else { 0 }
   }
@@ -235,10 +232,6 @@ internal inline fn Brush.light(self, row: Row) -> RowLight {
     }
 
     for k in 0..tile_width {
-      invariant every done in 0..channel {
-        every x: Lane { light.levels[done][x] == @level(x, row, done) }
-      }
-
       invariant every x in 0..k { light.levels[channel][x] == @level(x, row, channel) }
 
       light.levels[channel][k] = high_half(shares[k], @scales[channel][k])

@@ -131,7 +131,6 @@ internal fn Grid.remove<T: Plain + Equal>(edit self, item: T, bounds: Rect) {
     cells = @levels[index].cells_under(bounds)
     cells_meet(@levels[index], bounds, bounds)
     prove @levels[index].cell(cells.left, cells.top).count_of(other) >= 0
-    one_level_changes(before, self, index, other, place, count, count - Int(other == item))
   }
 }
 
@@ -223,16 +222,6 @@ internal fn Grid.cells<T: Plain + Equal>(self, bounds: Rect) -> List<Cell<T>> {
       cells_meet(level, place, bounds)
     }
 
-    prove every item: T, place: Rect, count: Int {
-      if @files(item, place, count) {
-        level.files(
-          item,
-          place,
-          if level.shift == shift_for(place, @finest_cell) { count } else { 0 },
-        )
-      }
-    }
-
     level.list_cells(bounds, edit found)
   }
 
@@ -270,7 +259,6 @@ internal inline fn Grid.find<T: Plain + Equal>(self, bounds: Rect, fits: fn(T) -
       cells_meet(level, place, bounds)
       both = level.cells_under(place).overlap(level.cells_under(bounds))
       prove level.cell(both.left, both.top).count_of(item) > 0
-      count_of_positive(level.cell(both.left, both.top), item)
     }
   }
 

@@ -57,7 +57,6 @@ internal inline fn Bands.new<T>(within: Tiles, items: [T], tiles_of: fn(T) -> Re
 
   var starts = List.filled(within.height() + 1, 0)
   for index in 0..items.size {
-    invariant starts.size == within.height() + 1
     invariant every b in 0..starts.size {
       starts[b] == size_at(all, within, b, 0) - size_at(all, within, b, index)
     }
@@ -69,7 +68,6 @@ internal inline fn Bands.new<T>(within: Tiles, items: [T], tiles_of: fn(T) -> Re
 
   // Each is first set to its band's end, and moves back as the band is filled.
   for band in 1..starts.size {
-    invariant starts.size == within.height() + 1
     invariant every b in 0..starts.size {
       starts[b] == if b < band { end_of(all, within, b) } else { size_at(all, within, b, 0) }
     }
@@ -78,13 +76,8 @@ internal inline fn Bands.new<T>(within: Tiles, items: [T], tiles_of: fn(T) -> Re
   }
 
   var indexes = List.filled(starts[within.height()], u32(0))
-  prove every b in 0..starts.size { is_filled(all, within, b, items.size, starts[b], indexes) } by {
-    ends_grow(all, within, b, within.height())
-  }
 
   for index in reverse 0..items.size {
-    invariant starts.size == within.height() + 1
-      and indexes.size == end_of(all, within, within.height())
     invariant every b in 0..starts.size { is_filled(all, within, b, index, starts[b], indexes) }
 
     tiles = tiles_of(items[index]).overlap(within)
@@ -98,8 +91,6 @@ internal inline fn Bands.new<T>(within: Tiles, items: [T], tiles_of: fn(T) -> Re
 
     if tiles.is_empty() { continue }
     for band in tiles.top - within.top..tiles.bottom - within.top {
-      invariant starts.size == within.height() + 1
-        and indexes.size == end_of(all, within, within.height())
       invariant every b in 0..starts.size {
         is_filled(
           all,
@@ -147,7 +138,6 @@ internal inline fn Bands.new<T>(within: Tiles, items: [T], tiles_of: fn(T) -> Re
     Bands { top: within.top, starts, indexes }.list(band) == reaching(all, within, band, 0)
   } by {
     b = band - within.top
-    prove is_filled(all, within, b, 0, starts[b], indexes)
     prove is_filled(all, within, b + 1, 0, starts[b + 1], indexes)
   }
 
@@ -198,7 +188,6 @@ internal fn Stacks.new(band: Tiles, layers: [Layer], indexes: [u32]) -> Stacks {
 
   for done, index in indexes {
     invariant tops.size == band.width() and tops.all(top => top <= dabs.size)
-    invariant every at, entry in dabs { entry.1 <= at }
     invariant every probe: Probe {
       if probe.is_in(band) and probe.band() == band.top {
         stacked(dabs, tops[probe.column() - band.left], probe)
@@ -209,8 +198,6 @@ internal fn Stacks.new(band: Tiles, layers: [Layer], indexes: [u32]) -> Stacks {
     layer = layers[index]
     tiles = layer.glow.area.tiles.overlap(band)
     for column in tiles.left..tiles.right {
-      invariant tops.size == band.width() and tops.all(top => top <= dabs.size)
-      invariant every at, entry in dabs { entry.1 <= at }
       invariant every probe: Probe {
         if probe.is_in(band) and probe.band() == band.top {
           stacked(dabs, tops[probe.column() - band.left], probe)
@@ -223,18 +210,9 @@ internal fn Stacks.new(band: Tiles, layers: [Layer], indexes: [u32]) -> Stacks {
         }
       }
 
-      spec shorter = dabs
       dab = layer.glow.dab(column, band.top, layer.color) else continue
       dab.prefetch()
       dabs.push((dab, tops[column - band.left]))
-      prove every probe: Probe {
-        if probe.is_in(band) {
-          link = tops[probe.column() - band.left]
-          stacked(dabs, link, probe) == stacked(shorter, link, probe)
-        }
-      } by {
-        stack_is_kept(shorter, dabs, tops[probe.column() - band.left], probe)
-      }
 
       tops[column - band.left] = u32(dabs.size)
     }

@@ -65,7 +65,6 @@ inline fn Level.file<T: Plain + Equal>(edit self, item: T, bounds: Rect, is_adde
 
   cells = @cells_under(bounds)
   for row in cells.top..cells.bottom {
-    invariant @has_shape_of(old self) and @cells.size == old @cells.size
     invariant every other: T, x: Int, y: Int {
       @cell(x, y).count_of(other)
         == (old self).cell(x, y).count_of(other)
@@ -73,7 +72,6 @@ inline fn Level.file<T: Plain + Equal>(edit self, item: T, bounds: Rect, is_adde
     }
 
     for column in cells.left..cells.right {
-      invariant @has_shape_of(old self) and @cells.size == old @cells.size
       invariant every other: T, x: Int, y: Int {
         @cell(x, y).count_of(other)
           == (old self).cell(x, y).count_of(other)
@@ -209,19 +207,12 @@ inline fn Level.find<T: Plain + Equal>(self, bounds: Rect, fits: fn(T) -> Bool) 
 
   cells = @cells_under(bounds)
   for row in cells.top..cells.bottom {
-    invariant every x: Int, y: Int {
-      if is_passed(cells, x, y, cells.left, row) { not @cell(x, y).any(item => fits(item)) }
-    }
-
     for column in cells.left..cells.right {
       invariant every x: Int, y: Int {
         if is_passed(cells, x, y, column, row) { not @cell(x, y).any(item => fits(item)) }
       }
 
-      if @items(column, row).first_where(item => fits(item)) is some(item) {
-        prove @cell(column, row).count_of(item) > 0
-        return item
-      }
+      if @items(column, row).first_where(item => fits(item)) is some(item) { return item }
     }
   }
 

@@ -110,12 +110,6 @@ internal inline fn RowLight.plus(self, other: RowLight) -> RowLight {
 
   var sum = self
   for channel in 0..3 {
-    invariant every probe: Probe {
-      if probe.channel < channel {
-        sum.level(probe) == capped(@level(probe) + other.level(probe))
-      }
-    }
-
     for k in 0..tile_width {
       invariant every probe: Probe {
         if probe.is_before(channel, k) {

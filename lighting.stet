@@ -107,10 +107,7 @@ internal fn Lighting.open(edit self, slot: Slot, at: Point) {
   @sources.grow_to(Int(slot) + 1, source)
   @glows.grow_to(Int(slot) + 1, Glow.dark())
   @sources[slot] = Source { ..source, is_listed: @sources[slot].is_listed }
-  proof {
-    lacks_anywhere(@grid, slot, (old self).lamp_at(slot).bounds(), source.lamp.bounds())
-    one_slot_changes(old @sources, old @glows, @sources, @glows, slot)
-  }
+  proof one_slot_changes(old @sources, old @glows, @sources, @glows, slot)
 
   prove every probe: Probe { settled_part(old @sources, old @glows, slot, probe) == 0 } by {
     dark_outside(old @sources, old @glows, slot, probe)
@@ -137,9 +134,7 @@ internal fn Lighting.lamps_around(self, wall: Wall) -> List<Slot> {
       result.has(slot)
     }
   } by {
-    circle_facts(@lamp_at(slot), probe)
     stopping_wall_is_near(wall, ray_to(probe, @lamp_at(slot).at), @lamp_at(slot).reach())
-    count_of_positive(result, slot)
   }
 
   @lamps_over(wall.bounds(), lamp => wall.is_within(lamp.reach(), lamp.at))
@@ -159,7 +154,6 @@ inline fn Lighting.lamps_over(self, bounds: Rect, is_wanted: fn(Lamp) -> Bool) -
   var found = List<Slot>()
   cells = @grid.cells(bounds)
   for done, cell in cells {
-    invariant every slot in found { is_wanted(@lamp_at(slot)) }
     invariant every slot: Slot {
       lamp = @lamp_at(slot)
       found.count_of(slot)
@@ -167,7 +161,6 @@ inline fn Lighting.lamps_over(self, bounds: Rect, is_wanted: fn(Lamp) -> Bool) -
     }
 
     for at, slot in cell.items {
-      invariant every other in found { is_wanted(@lamp_at(other)) }
       invariant every other: Slot {
         lamp = @lamp_at(other)
         in_cell = if cell.owns(lamp.bounds()) { cell.items[..at].count_of(other) } else { 0 }
@@ -188,8 +181,6 @@ inline fn Lighting.lamps_over(self, bounds: Rect, is_wanted: fn(Lamp) -> Bool) -
     lamp = @lamp_at(slot)
     owned = owned_count(cells, slot, lamp.bounds())
     owned == Int(lamp.radius > 0) or (owned == 0 and lamp.bounds().overlap(bounds).is_empty())
-  } by {
-    prove is_filed(@grid, slot, @lamp_at(slot))
   }
 
   found

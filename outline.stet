@@ -44,10 +44,7 @@ internal fn Outline.new(pixels: Pixels) -> Outline {
 
   tiles = Rect { ..pixels, right: pixels.right + 1 }.tiles()
   flips = List.filled(tiles.area() + 1, dark_patch)
-  prove every column: Int, y: Int { word_at(flips, tiles, column, y) == 0 }
-  prove every x: Int, y: Int { not is_odd_at(flips, tiles, x, y) } by {
-    no_carry(flips, tiles, x / tile_width, y)
-  }
+  prove every x: Int, y: Int { not is_odd_at(flips, tiles, x, y) }
 
   Outline { pixels, tiles, marked: nowhere, flips }
 }
@@ -91,9 +88,6 @@ internal inline fn Outline.mark(edit self, top: Extent, bottom: Extent, column_a
     start = band * tile_height
     var columns = [u32(0); tile_height], bits = dark_patch
     for row in 0..tile_height {
-      invariant every done in 0..row { columns[done] == column_on(start + done, column_at) }
-
-      prove (start + row) % tile_height == row
       column = column_at(F64(start) + row_numbers[row])
       columns[row] = u32(column.to_int_clamped(0, max_pixels))
     }
@@ -101,10 +95,6 @@ internal inline fn Outline.mark(edit self, top: Extent, bottom: Extent, column_a
     (first, last) = (max(top - start, 0), min(bottom - start, tile_height) - 1)
     rows = (u32(2) << last) - (u32(1) << first)
     for row in 0..tile_height {
-      invariant every later in row..tile_height {
-        columns[later] == column_on(start + later, column_at)
-      }
-
       invariant every done in 0..row {
         if first <= done <= last {
           columns[done] == end_on(start + done, @pixels, column_at)
@@ -198,9 +188,6 @@ inline fn flip_band(
   flip(edit flips[origin + from + 1], from + 1, marks, bits)
   proof flips_one_more(old flips, once, flips, tiles, band, from + 1, marks, bits)
   for column in from + 2..to {
-    invariant flips.size == old flips.size
-      and has_flipped(old flips, flips, tiles, band, column, marks, bits)
-
     spec so_far = flips
     flip(edit flips[origin + column], column, marks, bits)
     proof flips_one_more(old flips, so_far, flips, tiles, band, column, marks, bits)
@@ -255,12 +242,6 @@ inline fn flip_from(edit flips: [Patch], tiles: Rect, end: Extent, row: Extent) 
 
   flips[tiles.index_of(end / tile_width, row / tile_height)][row % tile_height] ^= whole_row
     <<% (end % tile_width)
-  prove every column: Int, y: Int {
-    word_at(flips, tiles, column, y)
-      == word_at(old flips, tiles, column, y) ^ if y == row { mark_word(end, column) } else { 0 }
-  } by {
-    rows_are_apart(tiles.width(), y / tile_height - tiles.top, row / tile_height - tiles.top)
-  }
 
   prove every x: Int, y: Int {
     x < 0
@@ -326,15 +307,7 @@ internal simd fn Outline.fill(take self, lamp: Lamp) -> Stencil {
       proof_only(Marks { flips: marks, tiles: whole, left: tiles.left, band }),
     )
     (from, to) = columns_near(lamp, band)
-    spec filled = flips
     darken_all_but(edit flips[count..count + width], from - tiles.left, to - tiles.left)
-    prove every probe: Probe {
-      if probe.is_in(tiles) and probe.band() == band and is_in_circle(probe, lamp.at, lamp.radius) {
-        at = count + probe.column() - tiles.left
-        flips[at] == filled[at]
-          and is_lit(filled[at], probe) == is_odd_at(marks, whole, probe.x, probe.y)
-      }
-    }
 
     count += width
   }
@@ -364,18 +337,9 @@ inline fn fill_band(
 
   var carry = dark_patch
   for offset in 0..width {
-    invariant flips.size == old flips.size
-    invariant every at in 0..flips.size { to <= at < to + offset or flips[at] == (old flips)[at] }
     invariant every row in 0..tile_height { carry[row] == marks.carry(offset, row) }
-    invariant every probe: Probe {
-      done = probe.column() - marks.left
-      if probe.band() == marks.band and 0 <= done < offset {
-        is_lit(flips[to + done], probe) == is_odd_at(marks.flips, marks.tiles, probe.x, probe.y)
-      }
-    }
 
     var patch = copy flips[start + offset]
-    prove marks.has(offset, patch)
     for row in 0..tile_height {
       invariant every other in 0..tile_height {
         word = marks.word(offset, other)
@@ -428,7 +392,6 @@ fn columns_near(lamp: Lamp, band: Extent) -> (Int, Int) {
     }
   } by {
     squares_grow(down, probe.center().fine_y - lamp.at.fine_y)
-    squares_grow(half + 1, probe.center().fine_x - lamp.at.fine_x)
   }
 
   from = first_pixel_from(lamp.at.fine_x - half).floor_div(tile_width)

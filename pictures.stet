@@ -16,6 +16,8 @@ internal fn Lighting.shade(edit self, edit scene: [u32], view: View) {
   on_top = @prepare(view.pixels().tiles())
   layers = layers_of(on_top, @sources, @glows)
   @buffer.shade(edit scene, view, layers)
+
+  // The buffer and the layers add up to the light that a query gives.
   prove every probe: Probe {
     if view.has(probe) {
       probe.is_in(view.pixels().tiles()) and @buffer.light_under(layers, probe) == @light(probe)
@@ -44,7 +46,6 @@ fn Lighting.prepare(edit self, tiles: Tiles) -> List<Slot> {
   prove @is_covered_by(on_top, tiles)
   if on_top.size < near.size or @restless.size <= tiles.area() { @unlist_resting() }
   @take_in(tiles)
-  prove @is_covered_by(on_top, tiles)
   prove every probe: Probe {
     if probe.is_in(tiles) {
       @light(probe)
@@ -75,7 +76,6 @@ fn Lighting.settle(edit self, slots: [Slot]) -> List<Slot> {
 
   var settling = List<Stroke>(), on_top = List<Slot>()
   for done, slot in slots {
-    invariant @sources.size == old @sources.size and @buffer.has_settings_of(old @buffer)
     invariant is_balanced(@buffer, settling, @sources, @glows)
     invariant every other: Slot {
       (now, was) = (source_at(@sources, other), source_at(old @sources, other))
@@ -108,9 +108,7 @@ fn Lighting.settle(edit self, slots: [Slot]) -> List<Slot> {
     }
   }
 
-  spec unpainted = @buffer
   @buffer.paint(settling)
-  proof painting_balances(unpainted, @buffer, settling, @sources, @glows)
   on_top
 }
 
@@ -123,12 +121,7 @@ fn Lighting.take_in(edit self, tiles: Tiles) {
   }
 
   var settled = if @buffer.holds(tiles) { List<Slot>() } else { @lamps_near(tiles) }
-  spec near = settled
   settled.retain(slot => @sources[slot].stage is :settled)
-  prove every slot: Slot {
-    settled.count_of(slot)
-      == if source_at(@sources, slot).stage is :settled { near.count_of(slot) } else { 0 }
-  }
 
   layers = layers_of(settled, @sources, @glows)
   prove every probe: Probe {
@@ -168,7 +161,6 @@ fn Lighting.unlist_resting(edit self) {
   }
 
   for slot in @restless {
-    invariant @sources.size == old @sources.size
     invariant every at, source in @sources {
       source == (old @sources)[at]
         or (source.is_at_rest() and source == Source { ..(old @sources)[at], is_listed: false })
@@ -178,10 +170,6 @@ fn Lighting.unlist_resting(edit self) {
   }
 
   @restless.retain(slot => @sources[slot].is_listed)
-  prove every slot: Slot {
-    @restless.count_of(slot)
-      == if source_at(@sources, slot).is_listed { (old @restless).count_of(slot) } else { 0 }
-  }
 
   proof marks_dont_count(@buffer, old @sources, @sources, @glows)
 }

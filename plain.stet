@@ -34,11 +34,7 @@ internal proof fn circle_facts(lamp: Lamp, probe: Probe) {
     or (lamp.radius > 0 and lamp.bounds().has(probe.center().fine_x, probe.center().fine_y))
 
   offset = probe.center().seen_from(lamp.at)
-  if is_inside {
-    is_inside_square(offset.x, offset.y, lamp.reach())
-  } else {
-    no_strength_outside(offset.x, offset.y, lamp.radius)
-  }
+  if not is_inside { no_strength_outside(offset.x, offset.y, lamp.radius) }
 }
 
 proof fn no_strength_outside(x: Distance, y: Distance, radius: Radius) {

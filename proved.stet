@@ -23,7 +23,6 @@ pub fn a_query_agrees_with_the_picture(
 
   (x, y) = (spot.fine_x.floor_div(fine), spot.fine_y.floor_div(fine))
   if not view.pixels().has(x, y) { return true }
-  spec start = world
   var picture = copy scene
   early = if asks_first { world.light_at(spot) } else { none }
   world.shade_view(edit picture, view)
@@ -35,7 +34,6 @@ pub fn a_query_agrees_with_the_picture(
   } by {
     probe = Probe { x, y, channel }
     prove view.has(probe) and probe.is_under(spot)
-    prove start.exact_light(probe) == light.level(channel)
   }
 
   proof shading_has_one_answer(scene[at], picture[at], shaded, light)
@@ -55,7 +53,6 @@ pub fn a_removed_lamp_leaves_no_trace(
 
   claim result
 
-  spec start = world
   before = world.light_at(spot)
   id = world.add_lamp(lamp)
   spec lit = world
@@ -67,7 +64,6 @@ pub fn a_removed_lamp_leaves_no_trace(
 
   _ = world.remove_lamp(id)
   after = world.light_at(spot)
-  prove every probe: Probe { world.exact_light(probe) == start.exact_light(probe) }
   proof same_light_at(spot, before, after)
   after == before
 }
@@ -91,7 +87,6 @@ pub fn a_lamp_adds_nothing_behind_a_wall(
   prove every probe: Probe {
     if probe.is_under(spot) { world.exact_light(probe) == start.exact_light(probe) }
   } by {
-    prove probe.center() == center
     prove is_behind(start.all_walls(), lamp.at, probe)
   }
 
@@ -200,7 +195,6 @@ pub proof fn never_brightens_further_out(
 
   // Neither loss gets smaller, so the strength gets no larger.
   loss_grows(x, far_x, radius)
-  loss_grows(y, far_y, radius)
   strength_shrinks(loss(x, radius), loss(y, radius), loss(far_x, radius), loss(far_y, radius))
 }
 

@@ -25,7 +25,6 @@ internal fn Lighting.light_at(edit self, spot: Point) -> Light? {
   (x, y) = (spot.fine_x.floor_div(fine), spot.fine_y.floor_div(fine))
   if not (0 <= x < @buffer.width and 0 <= y < @buffer.height) { return none }
   center = Point { fine_x: center_of(x), fine_y: center_of(y) }
-  prove every probe: Probe { probe.is_under(spot) == (probe.center() == center) }
   count = @grid.count_at(center)
   if @restless.size < count and @buffer.has_pixel(x, y) { return @light_from_buffer(x, y, center) }
   if count >= crowd and not @buffer.has_pixel(x, y) {
@@ -146,7 +145,6 @@ fn Lighting.light_from_lamps(edit self, x: Extent, y: Extent, center: Point) -> 
       }
     }
 
-    proof count_of_positive(unswept, slot)
     light.add(@sources[slot].lamp.color, @share_by_ray(slot, center))
   }
 
@@ -154,7 +152,6 @@ fn Lighting.light_from_lamps(edit self, x: Extent, y: Extent, center: Point) -> 
     if probe.center() == center { light.level(probe.channel) == (old self).light(probe) }
   } by {
     lamps_on_pixel(self, swept, unswept, probe)
-    same_lamps_same_light(old self, self, probe)
   }
 
   if unswept_count > 0 { @count_rays(unswept_count) }
@@ -171,7 +168,6 @@ inline fn Lighting.share_by_stencil(self, slot: Slot, x: Extent, y: Extent, cent
       @lamp_at(slot).color.faded(probe.channel, result) == @light_from(slot, probe)
     }
   } by {
-    circle_facts(@lamp_at(slot), probe)
     light_by_area(@glows[slot], @lamp_at(slot), probe)
   }
 
@@ -200,11 +196,6 @@ fn Lighting.count_rays(edit self, count: Size) {
 
   var popular = List<Slot>()
   for done, slot in @unswept_lamps[..count] {
-    invariant @sources.size == old @sources.size
-    invariant every at, source in @sources {
-      source == Source { ..(old @sources)[at], rays: source.rays }
-    }
-
     invariant every other: Slot {
       popular.count_of(other) <= @unswept_lamps[..done].count_of(other)
     }

@@ -73,7 +73,6 @@ internal fn shade_band(
   var brushes = List<Brush>()
   brushes.reserve(4)
   for column in columns.left..columns.right {
-    invariant scene.size == old scene.size
     invariant every probe: Probe {
       if pixels.has(probe.x, probe.y) {
         if probe.column() < column {
@@ -91,12 +90,6 @@ internal fn shade_band(
     }
 
     stacks.load(column, edit brushes)
-    prove every probe: Probe {
-      if pixels.has(probe.x, probe.y) and probe.column() == column {
-        tile_light(tiles[column], brushes, ambient, probe)
-          == band_light(tiles, layers, indexes, ambient, probe)
-      }
-    }
 
     ahead = tiles[min(column + lookahead, columns.right - 1)]
     ahead.prefetch_high_digits()
@@ -124,39 +117,14 @@ inline fn shade_whole_tile(
   claim shades_column(old scene, scene, pixels, column, tile, brushes, ambient)
 
   start = column * tile_width - pixels.left
-  spec before = scene[start..]
   rows = Rows(pixels, pixels.width())
   shade_tile(edit scene[start..], rows, tile, coming, brushes, ambient)
-  spec after = scene[start..]
   prove every probe: Probe {
     if pixels.has(probe.x, probe.y) and probe.column() == column {
       is_shaded_at(old scene, scene, pixels, probe, tile_light(tile, brushes, ambient, probe))
     }
   } by {
     prove probe.row() - rows.first == probe.y - pixels.top and probe.row() <= rows.last
-    in_grid(pixels.width(), pixels.height(), probe.x - pixels.left, probe.y - pixels.top)
-    prove rows.index_of(probe) + start
-      == (probe.y - pixels.top) * pixels.width() + probe.x - pixels.left
-    prove is_shaded(
-      before[rows.index_of(probe)],
-      after[rows.index_of(probe)],
-      probe.channel,
-      tile_light(tile, brushes, ambient, probe),
-    )
-  }
-
-  prove every probe: Probe {
-    if pixels.has(probe.x, probe.y) and probe.column() != column {
-      pixel_at(scene, pixels, probe) == pixel_at(old scene, pixels, probe)
-    }
-  } by {
-    (x, n) = (probe.x - pixels.left, probe.y - pixels.top)
-    in_grid(pixels.width(), pixels.height(), x, n)
-    at = n * pixels.width() + x - start
-    if at >= 0 {
-      is_beside_tile(pixels.width(), x, n, start)
-      prove after[at] == before[at]
-    }
   }
 }
 
@@ -190,22 +158,8 @@ inline fn shade_cut_tile(
   spec unshaded = spare
   rows = Rows(pixels, tile_width)
   shade_tile(edit spare, rows, tile, coming, brushes, ambient)
-  prove every probe: Probe {
-    if pixels.has(probe.x, probe.y) and probe.column() == column {
-      is_shaded(
-        pixel_at(scene, pixels, probe),
-        spare[(probe.y - pixels.top) * tile_width + probe.lane()],
-        probe.channel,
-        tile_light(tile, brushes, ambient, probe),
-      )
-    }
-  } by {
-    prove probe.row() - rows.first == probe.y - pixels.top and probe.row() <= rows.last
-    prove rows.index_of(probe) == (probe.y - pixels.top) * tile_width + probe.lane()
-  }
 
   for n in 0..pixels.height() {
-    invariant scene.size == old scene.size
     invariant every probe: Probe {
       if pixels.has(probe.x, probe.y) {
         pixel_at(scene, pixels, probe)
@@ -217,21 +171,7 @@ inline fn shade_cut_tile(
       }
     }
 
-    spec before = scene
     scene.chunk(n, width)[from..to].copy_from(spare.chunk(n, tile_width)[from - start..to - start])
-    prove every probe: Probe {
-      if pixels.has(probe.x, probe.y) {
-        pixel_at(scene, pixels, probe)
-          == if probe.column() == column and probe.y - pixels.top == n {
-            spare[n * tile_width + probe.lane()]
-          } else {
-            pixel_at(before, pixels, probe)
-          }
-      }
-    } by {
-      in_grid(width, pixels.height(), probe.x - pixels.left, probe.y - pixels.top)
-      rows_are_apart(width, n, probe.y - pixels.top)
-    }
   }
 }
 
@@ -294,15 +234,7 @@ inline fn brushed(under: RowLight, brushes: [Brush], row: Row) -> RowLight {
   }
 
   var light = under
-  for done, brush in brushes {
-    invariant every probe: Probe {
-      if probe.row() == row {
-        light.level(probe) == capped(under.level(probe) + brush_light(brushes[..done], probe))
-      }
-    }
-
-    light = light.plus(brush.light(row))
-  }
+  for brush in brushes { light = light.plus(brush.light(row)) }
 
   light
 }
@@ -318,7 +250,6 @@ inline fn shade_rows(edit scene: [u32], rows: Rows, coming: Digit, light_on: fn(
   }
 
   for row in rows.first..rows.last + 1 {
-    invariant rows.keeps_the_rest(old scene, scene)
     invariant every at in 0..scene.size {
       at < (row - rows.first) * rows.stride or scene[at] == (old scene)[at]
     }
@@ -335,16 +266,5 @@ inline fn shade_rows(edit scene: [u32], rows: Rows, coming: Digit, light_on: fn(
     scene.prefetch(at + lookahead * tile_width + tile_width / 2)
     prefetch_row(coming, row)
     light_on(row).shade(edit scene[at..at + tile_width])
-    prove every i in at..at + tile_width { i % rows.stride < tile_width } by {
-      remainder(rows.stride, i - at, row - rows.first)
-    }
-
-    prove every probe: Probe {
-      if rows.first <= probe.row() <= row {
-        rows.shades(old scene, scene, probe, light_on(probe.row()).level(probe))
-      }
-    } by {
-      rows_are_apart(rows.stride, row - rows.first, probe.row() - rows.first)
-    }
   }
 }

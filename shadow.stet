@@ -27,7 +27,6 @@ inline fn Cut.new(ray: Vector, is_after: Bool) -> Cut {
   length = u64(ray.x.abs() + ray.y)
   high = u64(ray.x + ray.x.abs() + ray.y) << 27
   low = (high % length) << 27
-  proof divides_in_two(ray.x + ray.x.abs() + ray.y, length)
   Cut { ray, order: 2 * (((high / length) << 27) + low / length) + u64(Int(is_after)) }
 }
 

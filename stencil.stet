@@ -74,8 +74,6 @@ inline fn Stencil.of(tiles: Tiles, edit all: [Patch]) -> Stencil {
     patch = copy all[index]
     has_light = masks.bitmask_x16(row => patch[row] != 0) != 0
     has_shadow = masks.bitmask_x16(row => patch[row] != whole_row) != 0
-    prove has_light or is_same(patch, shared_patches[0])
-    prove has_shadow or is_same(patch, shared_patches[1])
     place = u32(Int(has_light) * (Int(lit_place) + Int(has_shadow) * (count + 1)))
     all[count] = patch
     used |= place
@@ -87,7 +85,6 @@ inline fn Stencil.of(tiles: Tiles, edit all: [Patch]) -> Stencil {
   patches.reserve_exact(shared_patches.size + count)
   patches.extend(shared_patches)
   patches.extend(all[..count])
-  prove every done in 0..places.size { is_same((old all)[done], patches[places[done]]) }
   Stencil { tiles, places, patches }
 }
 
@@ -133,10 +130,6 @@ internal simd fn Stencil.without(self, other: Stencil) -> Stencil {
 
   var tiles = nowhere
   for band in @tiles.top..@tiles.bottom {
-    invariant every probe: Probe {
-      if probe.band() < band and @keeps(other, probe) { probe.is_in(tiles) }
-    }
-
     for column in @tiles.left..@tiles.right {
       invariant every probe: Probe {
         if (probe.band() < band or (probe.band() == band and probe.column() < column))
@@ -146,10 +139,7 @@ internal simd fn Stencil.without(self, other: Stencil) -> Stencil {
       }
 
       rest = @patch_without(other, column, band)
-      if masks.bitmask_x16(row => rest[row] != 0) == 0 {
-        prove is_dark(rest)
-        continue
-      }
+      if masks.bitmask_x16(row => rest[row] != 0) == 0 { continue }
 
       tiles = tiles.around(Rect { left: column, top: band, right: column + 1, bottom: band + 1 })
     }
@@ -158,7 +148,6 @@ internal simd fn Stencil.without(self, other: Stencil) -> Stencil {
   var all = List<Patch>()
   all.reserve(tiles.area())
   for band in tiles.top..tiles.bottom {
-    invariant all.size == tiles.index_of(tiles.left, band)
     invariant every probe: Probe {
       if probe.is_in(tiles) and probe.band() < band { @is_kept_in(other, all, tiles, probe) }
     }

@@ -38,6 +38,7 @@ internal fn visible_area(lamp: Lamp, walls: [Wall], width: Extent, height: Exten
 
   if pixels.is_empty() { return Stencil.empty() }
   if walls.any(wall => wall.touches(lamp.at)) {
+    // Every ray starts on that wall.
     prove every probe: Probe { is_behind(walls, lamp.at, probe) }
     return Stencil.empty()
   }
@@ -127,7 +128,6 @@ simd fn in_order(shadows: [Shadow]) -> List<read Shadow> {
   var starts = List.filled(shadows.size.ceil_div(16), [east.order; 16])
   var ties = [u16(0); few_shadows]
   for index, shadow in shadows {
-    invariant starts.size == shadows.size.ceil_div(16)
     invariant every group in 0..starts.size {
       every k in 0..16 {
         starts[group][k]
@@ -172,8 +172,6 @@ simd fn in_order(shadows: [Shadow]) -> List<read Shadow> {
     every i in 0..orders.size {
       orders[i] >= orders[j] or place_of(orders, i) < place_of(orders, j)
     }
-  } by {
-    places_are_in_order(orders, i, j)
   }
 
   sorted
@@ -200,7 +198,6 @@ inline fn count_below(groups: [[u64; 16]], limit: u64, orders: ProofOnly<List<In
     count += mask.count_ones()
   }
 
-  proof padding_is_not_counted(orders, groups.size * 16, limit)
   count
 }
 
@@ -227,7 +224,6 @@ inline fn Sweep.advance(edit self, shadows: [read Shadow], from: Cut) -> Cut {
 
   drop_ended(edit @active, from)
   prove @has_reached(shadows, from)
-  prove every at in @next..shadows.size { from.precedes(shadows[at].from) }
   @showing.clear()
   front = nearest(@active, from) else {
     return if @next < shadows.size { shadows[@next].from } else { east }
@@ -252,8 +248,6 @@ inline fn Sweep.advance(edit self, shadows: [read Shadow], from: Cut) -> Cut {
 
   while shadows.get(@next) is some(shadow) and shadow.from.precedes(to) {
     invariant from.precedes(to) and @has_passed(shadows, from, to)
-    invariant every shown in @showing { shown.spans(from, to) }
-    invariant every at in @next..shadows.size { from.precedes(shadows[at].from) }
     invariant every open in @active { @showing.has(open) or open.stays_behind(front, from, to) }
 
     if shadow.shows_before(front, shadow.from, earlier(shadow.to, to)) {
@@ -277,7 +271,6 @@ inline fn drop_ended(edit active: List<read Shadow>, cut: Cut) {
 
   var count = 0
   for index in 0..active.size {
-    invariant 0 <= count <= index and active.size == old active.size
     invariant every at in index..active.size { active[at] == (old active)[at] }
     invariant active[..count] == (old active)[..index].filter(shadow => cut.precedes(shadow.to))
 
@@ -299,7 +292,6 @@ inline fn nearest(shadows: [read Shadow], cut: Cut) -> read Shadow? {
     shadows.is_empty()
   }
 
-  prove every shadow in shadows { shadow.toward(cut.ray) > 0 } by { is_met_on(shadow, cut) }
   var best: read Shadow = try shadows.first()
   for done in 1..shadows.size {
     invariant shadows.has(best) and every at in 0..done { shadows[at].is_behind(best, cut.ray) }
@@ -307,9 +299,7 @@ inline fn nearest(shadows: [read Shadow], cut: Cut) -> read Shadow? {
     shadow = shadows[done]
     lag = shadow.lag(best, cut.ray)
     if lag < 0 or (lag == 0 and shadow.lag(best, Vector { x: 1, y: 0 }) < 0) {
-      prove every at in 0..done { shadows[at].is_behind(shadow, cut.ray) } by {
-        is_behind_both(shadows[at], best, shadow, cut.ray)
-      }
+      prove every at in 0..done { shadows[at].is_behind(shadow, cut.ray) }
 
       best = shadow
     }
@@ -329,6 +319,8 @@ fn add_side(edit outline: Outline, lamp: Lamp, walls: [Wall], side: Side) {
   unsorted = shadows_of(walls, lamp.at, side)
   shadows = in_order(unsorted)
   add_wedges(edit outline, rows, shadows)
+
+  // A pixel is in a shadow just when it's behind a wall.
   prove every probe: Probe {
     if outline.pixels.has(probe.x, probe.y) and rows.has(probe.y) {
       point = mirrored(probe.center(), lamp.at, side)
@@ -348,18 +340,10 @@ fn shadows_of(walls: [Wall], at: Point, side: Side) -> List<Shadow> {
 
   var shadows = List<Shadow>()
   shadows.reserve(walls.size)
-  for done, wall in walls {
-    invariant every probe: Probe {
-      point = mirrored(probe.center(), at, side)
-      point.y <= 0
-        or shadows.any(shadow => shadow.hides(point))
-          == walls[..done].any(past => past.stops(ray_to(probe, at)))
-    }
-
+  for wall in walls {
     (from, to) = (wall.from.seen_from(at), wall.to.seen_from(at))
     (a, b) = (Vector { x: from.x, y: from.y * side }, Vector { x: to.x, y: to.y * side })
-    prove a == mirrored(wall.from, at, side) and b == mirrored(wall.to, at, side) by { cases side }
-    proof seen_from_lamp(wall, at, at, side)
+    prove a == mirrored(wall.from, at, side) and b == mirrored(wall.to, at, side)
     prove every probe: Probe {
       wall.stops(ray_to(probe, at)) == cuts_off(a, b, mirrored(probe.center(), at, side))
     } by {
@@ -398,9 +382,12 @@ inline fn add_wedges(edit outline: Outline, rows: Rows, shadows: [read Shadow]) 
   }
 
   while from.precedes(east) {
+    // Every shadow that begins before `from` has been met, and the light up to there is marked.
     invariant sweep.has_reached(shadows, from)
       and not east.precedes(from)
       and 0 <= depth <= rows.count
+
+    // Its spans are still open on the first `depth` rows.
     invariant has_swept_to(old outline, outline, rows, shadows, from, depth)
     decreases east.order - from.order
 
@@ -442,7 +429,6 @@ inline fn add_wedge(
 
   prove every shadow in showing { shadow.toward(from.ray) > 0 and shadow.toward(to.ray) > 0 } by {
     is_met_on(shadow, from)
-    is_met_on(shadow, to)
   }
 
   (first, last) = match showing {
@@ -519,8 +505,6 @@ fn add_crossed_wedge(edit outline: Outline, rows: Rows, from: Cut, to: Cut, wall
   }
 
   for done, span in spans {
-    invariant outline.pixels == old outline.pixels
-    invariant every y: Int { outline.is_open(y) == (old outline).is_open(y) }
     invariant every probe: Probe {
       if outline.pixels.has(probe.x, probe.y) {
         is_flipped(old outline, outline, probe)

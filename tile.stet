@@ -60,8 +60,6 @@ internal simd fn Tile.paint(edit self, dab: Dab, action: Action) {
 
     light = brush.light(row)
     for channel in 0..3 {
-      invariant every at in 0..(row * 3 + channel) * tile_width { carries[at] == level_at(dab, at) }
-
       for k in 0..tile_width {
         invariant every at in 0..start_of(row, channel) + k { carries[at] == level_at(dab, at) }
 
@@ -69,13 +67,6 @@ internal simd fn Tile.paint(edit self, dab: Dab, action: Action) {
         carries[start_of(row, channel) + k] = u8(light.levels[channel][k])
       }
     }
-  }
-
-  spec amounts = carries
-  prove every x: Lane, row: Row, channel: Channel {
-    amounts[start_of(row, channel) + x] == dab.level(x, row, channel)
-  } by {
-    place_parts(dab, x, row, channel)
   }
 
   @carry(edit carries, action)
@@ -89,7 +80,6 @@ inline fn Tile.carry(edit self, edit carries: Digit, action: Action) {
   }
 
   for index in 0..@digits.size {
-    invariant @digits.size == old @digits.size
     invariant every at: Place {
       number_from(@digits, 0, at) + action.signed(weight(index) * carries[at])
         == number_from(old @digits, 0, at) + action.signed((old carries)[at])
@@ -222,12 +212,6 @@ internal inline fn digit_light(digit: Digit, row: Row) -> RowLight {
 
   var light = RowLight.all(black)
   for channel in 0..3 {
-    invariant every probe: Probe {
-      if probe.row() == row and probe.channel < channel {
-        light.level(probe) == digit_level(digit, probe)
-      }
-    }
-
     for k in 0..tile_width {
       invariant every probe: Probe {
         if probe.row() == row and probe.is_before(channel, k) {
@@ -249,16 +233,7 @@ internal inline fn Tile.row_light(self, row: Row) -> RowLight {
 
   var light = RowLight.all(black)
   for index, digit in reverse @digits {
-    invariant every probe: Probe {
-      light.level(probe) == capped_from(@digits, index, row, probe)
-    }
-
     for channel in 0..3 {
-      invariant every probe: Probe {
-        light.level(probe)
-          == capped_from(@digits, index + Int(probe.channel >= channel), row, probe)
-      }
-
       for k in 0..tile_width {
         invariant every probe: Probe {
           light.level(probe)

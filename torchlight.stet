@@ -116,7 +116,6 @@ pub fn World.add_lamp(edit self, lamp: Lamp) -> LampId {
 
   if @slots.size() >= max_lamps { panic("a world can't have more than {max_lamps} lamps") }
   slot = @free_slots.pop() else u32(@requests.size)
-  prove (old self).accounts_for(slot) and (old self).has_noted(slot)
   prove @lighting.lamp_at(slot).radius == 0 and @slots.values.count_of(slot) == 0
   @requests.grow_to(Int(slot) + 1, Request { lamp })
   @lighting.open(slot, lamp.at)
@@ -124,13 +123,8 @@ pub fn World.add_lamp(edit self, lamp: Lamp) -> LampId {
   @requests[slot] = Request { lamp, is_noted: true }
   id = @slots.add(slot)
   prove @slots.values == old @slots.values + [slot]
-  prove every other in old @slots.values { other != slot } by {
-    count_of_positive(old @slots.values, slot)
-  }
 
-  prove every probe: Probe { not @shines_undisturbed(slot, probe) } by {
-    circle_facts(@lighting.lamp_at(slot), probe)
-  }
+  prove every probe: Probe { not @shines_undisturbed(slot, probe) }
 
   LampId { id }
 }
@@ -148,7 +142,6 @@ pub fn World.set_lamp(edit self, id: LampId, lamp: Lamp) fails Missing {
   }
 
   slot: Slot = @slots.get(id.id) else fail Missing.lamp
-  proof is_only_at(@slots.values, @place_of(id))
   @note(slot)
   @requests[slot].lamp = lamp
 }
@@ -200,7 +193,6 @@ pub fn World.add_wall(edit self, wall: Wall) -> WallId {
 
   @note_wall(wall)
   id = @walls.add(wall)
-  prove @walls.values == old @walls.values + [wall]
   record(edit @wall_changes, id, none, wall)
   WallId { id }
 }
@@ -222,9 +214,6 @@ pub fn World.set_wall(edit self, id: WallId, wall: Wall) fails Missing {
   @note_wall(before)
   @note_wall(wall)
   @walls.at(id.id) = wall
-  prove every other: Id<Wall> {
-    other == id.id or @walls.get(other) == (old @walls).get(other)
-  }
 
   record(edit @wall_changes, id.id, before, wall)
 }
@@ -242,7 +231,6 @@ pub fn World.remove_wall(edit self, id: WallId) -> Wall? {
   wall = try @wall(id)
   @note_wall(wall)
   _ = @walls.remove(id.id)
-  prove @walls.values == (old @walls.values).swap_removed((old @walls).position_of(id.id))
   record(edit @wall_changes, id.id, wall, none)
   wall
 }
@@ -290,11 +278,6 @@ fn World.note_wall(edit self, wall: Wall) {
 
   near = @lighting.lamps_around(wall)
   for done, slot in near {
-    invariant @requests.size == old @requests.size
-    invariant every other: Slot {
-      @noted_slots.count_of(other) == Int(@request(other).is_noted)
-    }
-
     invariant every other: Slot {
       was = (old self).request(other)
       @request(other)
@@ -318,7 +301,6 @@ fn World.changes(self) -> List<Change> {
   var changes = List<Change>()
   changes.reserve(@noted_slots.size)
   for done, slot in @noted_slots {
-    invariant are_apart(changes)
     invariant every change in changes {
       change == @change_of(change.slot)
         and @is_waiting(change.slot)
@@ -331,16 +313,10 @@ fn World.changes(self) -> List<Change> {
       }
     }
 
-    prove @has_noted(slot)
-    proof is_new(@noted_slots, done)
     request = @requests[slot]
     if request.has_new_walls or request.lamp != @lighting.lamp(slot) {
       changes.push(Change { slot, lamp: request.lamp, has_new_walls: request.has_new_walls })
     }
-  }
-
-  prove every slot: Slot { not @is_waiting(slot) or is_changed(changes, slot) } by {
-    prove @has_noted(slot)
   }
 
   changes
@@ -352,7 +328,6 @@ fn World.pass_on(edit self, changes: [Change]) {
   claim @is_caught_up() and @has_scene_of(old self)
 
   for done, slot in @noted_slots {
-    invariant @requests.size == old @requests.size
     invariant every other: Slot {
       (was, is_done) = ((old self).request(other), @noted_slots[..done].count_of(other) > 0)
       @request(other)
@@ -361,7 +336,6 @@ fn World.pass_on(edit self, changes: [Change]) {
           == Int(was.is_removed and (is_done or @lighting.lamp_at(other).radius == 0))
     }
 
-    prove (old self).has_noted(slot)
     proof is_new(@noted_slots, done)
     edit request = @requests[slot]
     if request.is_removed and @lighting.lamp(slot).radius > 0 { @free_slots.push(slot) }
@@ -381,11 +355,6 @@ fn World.pass_on(edit self, changes: [Change]) {
   prove every slot: Slot {
     @lighting.lamp_at(slot) == (old self).request(slot).lamp
       and @lighting.is_fresh(slot, @lighting.runs())
-  } by {
-    prove (old self).has_noted(slot)
-    if changes.first_where(change => change.slot == slot) is some(change) {
-      prove @lighting.has_taken(rewalled, change)
-    }
   }
 }
 
@@ -397,13 +366,8 @@ fn pass_on_walls(edit lighting: Lighting, take changes: Map<Id<Wall>, WallChange
   }
 
   all = changes.values()
-  for done, change in all {
+  for change in all {
     invariant lighting.has_all_but_walls_of(old lighting)
-    invariant every ray: Wall {
-      all_hits(lighting.runs(), ray)
-        == all_hits((old lighting).runs(), ray)
-          + all[..done].sum(past => hits_gained(past.before, past.after, ray))
-    }
 
     lighting.replace_wall(change.before, change.after)
   }
@@ -431,10 +395,7 @@ pub fn World.light_at(edit self, spot: Point) -> Light? {
   @catch_up()
   spec ready = self
   found = @lighting.light_at(spot)
-  proof {
-    light_stays(ready.lighting, @lighting)
-    light_is_exact(ready)
-  }
+  proof light_is_exact(ready)
 
   found
 }
@@ -458,12 +419,8 @@ pub fn World.shade_view(edit self, edit scene: [u32], view: View) {
   claim @shades(old scene, scene, view)
 
   @catch_up()
-  spec ready = self
   @lighting.shade(edit scene, view)
-  proof {
-    light_stays(ready.lighting, @lighting)
-    light_is_exact(self)
-  }
+  proof light_is_exact(self)
 }
 
 // How much the light has changed. A lamp is swept if it was added, moved or resized, or if a wall
@@ -478,7 +435,6 @@ pub fn World.update(edit self) -> Work {
 
   changes = @changes()
   slots = changes.map(change => change.slot)
-  proof slots_are_distinct(changes)
   @lighting.sweep(slots)
   befores = parallel.map(changes, change => Before(@lighting, change))
   @pass_on(changes)

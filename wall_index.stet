@@ -82,7 +82,6 @@ internal fn WallIndex.near(self, reach: Distance, point: Point) -> List<Wall> {
     }
 
     for at, packed in cell.items {
-      invariant 0 <= count <= found.size
       invariant every other: Packed {
         found[..count].count_of(other.wall())
           == if other.wall().has_bounds_within(reach, point) {
@@ -109,14 +108,11 @@ internal fn WallIndex.near(self, reach: Distance, point: Point) -> List<Wall> {
         or not wall.has_bounds_within(reach, point)
         or wall.bounds().overlap(point.square(reach)).is_empty())
   } by {
-    prove Packed(wall).wall() == wall
     count_fits(@grid, Packed(wall), wall.bounds(), @walls.count_of(wall))
     owned = owned_count(cells, Packed(wall), wall.bounds())
-    prove found.count_of(wall) == if wall.has_bounds_within(reach, point) { owned } else { 0 }
     prove owned == @walls.count_of(wall)
       or (owned == 0 and wall.bounds().overlap(point.square(reach)).is_empty())
     count_of_positive(found, wall)
-    count_of_positive(@walls, wall)
   }
 
   found
@@ -142,16 +138,9 @@ internal fn WallIndex.blocks(self, from: Point, to: Point) -> Bool {
 
   ray = Wall { from, to }
   found = @grid.find(ray.bounds(), packed => packed.wall().meets(ray))
-  proof if found is some(packed) { count_of_positive(@walls, packed.wall()) }
   prove every wall in @walls { found is not none or not wall.stops(ray) } by {
     count_fits(@grid, Packed(wall), wall.bounds(), @walls.count_of(wall))
-    count_of_positive(@walls, wall)
     stops_within_bounds(wall, ray)
-    prove @walls.count_of(wall) > 0
-    prove found is not none
-      or wall.bounds().overlap(ray.bounds()).is_empty()
-      or not Packed(wall).wall().meets(ray)
-    prove wall.meets(ray) == wall.stops(ray)
   }
 
   found is not none

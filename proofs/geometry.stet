@@ -26,11 +26,9 @@ proof fn meeting(wall: Wall, ray: Wall) {
 
   (a, b, c, d) = (wall.from, wall.to, ray.from, ray.to)
   (p, q, r, s) = (side_of(c, d, a), side_of(c, d, b), side_of(a, b, c), side_of(a, b, d))
-  sides_agree(a, b, c, d)
   if p == q {
     if p == 0 and r == 0 and wall.overlaps(ray) { in_line(wall, ray) }
     if wall.has(c) or wall.has(d) { flat(wall, ray) }
-    if ray.has(a) or ray.has(b) { flat(ray, wall) }
   } else {
     along_axis(a.fine_x, b.fine_x, c.fine_x, d.fine_x, p, q, r, s)
     along_axis(a.fine_y, b.fine_y, c.fine_y, d.fine_y, p, q, r, s)
@@ -61,13 +59,9 @@ internal proof fn parts_stop_the_same(a: Point, middle: Point, b: Point, ray: Wa
     middle.fine_x - a.fine_x + middle.fine_y - a.fine_y,
     b.fine_x - middle.fine_x + b.fine_y - middle.fine_y,
   )
-  signs(v, side_of(c, d, middle) - side_of(c, d, a), u, side_of(c, d, b) - side_of(c, d, middle))
   signs(v, side_of(a, middle, c), u, side_of(middle, b, c))
   signs(v, side_of(a, middle, d), u, side_of(middle, b, d))
-  prove side_of(a, b, c) == side_of(a, middle, c) + side_of(middle, b, c)
-  prove side_of(a, b, d) == side_of(a, middle, d) + side_of(middle, b, d)
   by_sides(first, ray)
-  by_sides(last, ray)
   by_sides(Wall { from: a, to: b }, ray)
 }
 
@@ -81,7 +75,6 @@ internal proof fn by_sides(wall: Wall, ray: Wall) {
   (a, b, c, d) = (wall.from, wall.to, ray.from, ray.to)
   (p, q, r, s) = (side_of(c, d, a), side_of(c, d, b), side_of(a, b, c), side_of(a, b, d))
   meeting(wall, ray)
-  sides_agree(a, b, c, d)
   if p != q {
     along_axis(a.fine_x, b.fine_x, c.fine_x, d.fine_x, p, q, r, s)
     along_axis(a.fine_y, b.fine_y, c.fine_y, d.fine_y, p, q, r, s)
@@ -94,7 +87,6 @@ internal proof fn crossing_stops(wall: Wall, ray: Wall) {
     wall.stops(ray)
   }
 
-  sides_agree(wall.from, wall.to, ray.from, ray.to)
   by_sides(wall, ray)
 }
 
@@ -126,10 +118,8 @@ proof fn along_axis(a: Int, b: Int, c: Int, d: Int, p: Int, q: Int, r: Int, s: I
   mean(a, b, q, -p)
   mean(d, c, r, -s)
   scaled(q - p, min(a, b), max(c, d))
-  scaled(q - p, min(c, d), max(a, b))
   if p == 0 { is_mean(a, d, c, r, -s) }
   if q == 0 { is_mean(b, d, c, r, -s) }
-  if r == 0 { is_mean(c, a, b, q, -p) }
   if s == 0 { is_mean(d, a, b, q, -p) }
 }
 
@@ -148,11 +138,8 @@ proof fn is_mean(x: Int, a: Int, b: Int, u: Int, v: Int) {
 
   claim if a == b { x == a } else { is_between(x, a, b) == is_between(0, u, -v) }
 
-  prove (u + v) * (x - a) == v * (b - a)
-  prove (u + v) * (b - x) == u * (b - a)
-
-  signs(u + v, x - a, v, b - a)
-  signs(u + v, b - x, u, b - a)
+  // So x divides the way from a to b as v is to u.
+  prove (u + v) * (x - a) == v * (b - a) and (u + v) * (b - x) == u * (b - a)
 }
 
 internal proof fn signs(a: Int, b: Int, c: Int, d: Int) {
@@ -174,8 +161,6 @@ proof fn flat(wall: Wall, ray: Wall) {
   p = side_of(c, d, a)
   sides_agree(a, b, c, d)
   prove p * (a.fine_x - b.fine_x) == 0
-  prove p * (a.fine_y - b.fine_y) == 0
-  prove p == 0 by { cases a == b }
 }
 
 proof fn in_line(wall: Wall, ray: Wall) {
@@ -186,9 +171,6 @@ proof fn in_line(wall: Wall, ray: Wall) {
   claim wall.boxes(ray.from) or wall.boxes(ray.to) or ray.boxes(wall.from) or ray.boxes(wall.to)
 
   one_axis_is_enough(wall, ray.from)
-  one_axis_is_enough(wall, ray.to)
-  one_axis_is_enough(ray, wall.from)
-  one_axis_is_enough(ray, wall.to)
 }
 
 proof fn one_axis_is_enough(wall: Wall, point: Point) {
@@ -199,9 +181,4 @@ proof fn one_axis_is_enough(wall: Wall, point: Point) {
 
   claim if wall.from.fine_x != wall.to.fine_x and is_across { is_down }
   claim if wall.from.fine_y != wall.to.fine_y and is_down { is_across }
-
-  (a, b) = (wall.from, wall.to)
-  (across, down) = (b.fine_x - a.fine_x, b.fine_y - a.fine_y)
-  signs(across, point.fine_y - a.fine_y, down, point.fine_x - a.fine_x)
-  signs(across, point.fine_y - b.fine_y, down, point.fine_x - b.fine_x)
 }

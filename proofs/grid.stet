@@ -63,8 +63,6 @@ proof fn one_cell_changes<T: Plain>(before: Level<T>, after: Level<T>, column: I
     and identical(after.cell(column, row), after.cells[at])
   claim every x: Int, y: Int {
     (x == column and y == row) or identical(after.cell(x, y), before.cell(x, y))
-  } by {
-    rows_are_apart(before.columns, y, row)
   }
 }
 
@@ -109,14 +107,10 @@ proof fn cells_meet<T>(level: Level<T>, a: Rect, b: Rect) {
   claim a.overlap(b).is_empty() or not level.cells_under(a).overlap(level.cells_under(b)).is_empty()
 
   if not a.overlap(b).is_empty() {
-    shifting_keeps_order(a.left, a.right - 1, level.shift)
     shifting_keeps_order(a.left, b.right - 1, level.shift)
     shifting_keeps_order(b.left, a.right - 1, level.shift)
     shifting_keeps_order(b.left, b.right - 1, level.shift)
-    shifting_keeps_order(a.top, a.bottom - 1, level.shift)
     shifting_keeps_order(a.top, b.bottom - 1, level.shift)
-    shifting_keeps_order(b.top, a.bottom - 1, level.shift)
-    shifting_keeps_order(b.top, b.bottom - 1, level.shift)
   }
 }
 
@@ -168,8 +162,6 @@ proof fn count_so_far<T: Plain + Equal>(
     count_so_far(grid, item, bounds, count, point, levels - 1)
     level = grid.levels[levels - 1]
     cells_meet(level, bounds, point.square(0))
-    prove grid.cell_at(levels - 1, point).count_of(item)
-      == if level.shift == shift_for(bounds, grid.finest_cell) { count } else { 0 }
   }
 }
 
@@ -181,7 +173,6 @@ internal proof fn count_fits<T: Plain + Equal>(grid: Grid<T>, item: T, bounds: R
 
   shift = shift_for(bounds, grid.finest_cell)
   if count > 0 and grid.levels.first_where(level => level.shift == shift) is some(level) {
-    cells_meet(level, bounds, bounds)
     cells = level.cells_under(bounds)
     prove level.cell(cells.left, cells.top).count_of(item) == count
   }

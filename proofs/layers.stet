@@ -33,15 +33,6 @@ spec fn is_filled(
     and every k in 0..expected.size { indexes[start + k] == expected[k] }
 }
 
-proof fn ends_grow(all: [Rect], within: Rect, a: Int, b: Int) {
-  require -1 <= a <= b
-  decreases b - a
-
-  claim end_of(all, within, a) <= end_of(all, within, b)
-
-  if a < b { ends_grow(all, within, a, b - 1) }
-}
-
 proof fn sizes_shrink(all: [Rect], within: Rect, b: Int, first: Int) {
   require 0 <= first <= all.size
   decreases first
@@ -74,8 +65,6 @@ proof fn fills(
 
   claim is_filled(all, within, b, index, start - 1, after)
   claim end_of(all, within, b - 1) <= start - 1 < end_of(all, within, b)
-
-  sizes_shrink(all, within, b, index)
 }
 
 proof fn leaves(
@@ -98,11 +87,6 @@ proof fn leaves(
   claim is_filled(all, within, b, first, start, after)
 
   sizes_shrink(all, within, b, first)
-  if b < other {
-    ends_grow(all, within, b, other - 1)
-  } else {
-    ends_grow(all, within, other, b - 1)
-  }
 }
 
 // Leaving out the items that don't reach a band doesn't change a sum that they add nothing to.
@@ -143,16 +127,4 @@ internal proof fn band_has_all_light(layers: [Layer], within: Rect, indexes: [u3
     0,
     layer => layer.glow.light(layer.color, probe),
   )
-}
-
-proof fn stack_is_kept(shorter: [(Dab, u32)], longer: [(Dab, u32)], link: Int, probe: Probe) {
-  require link <= shorter.size <= longer.size
-  require every at in 0..shorter.size { identical(shorter[at], longer[at]) }
-  decreases max(link, 0)
-
-  claim stacked(longer, link, probe) == stacked(shorter, link, probe)
-
-  if link > 0 and shorter[link - 1].1 < link {
-    stack_is_kept(shorter, longer, shorter[link - 1].1, probe)
-  }
 }

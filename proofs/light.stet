@@ -36,31 +36,10 @@ proof fn halves_are_shaded(
   prove was_low >> 8 == (pixel >> 8) & 255
     and was_low & 255 == pixel & 255
     and was_high & 255 == (pixel >> 16) & 255 by bits
-  halves_unpack(
-    pixel,
-    was_high,
-    multiplied_narrow(was_high & 255, red),
-    multiplied_narrow(was_low >> 8, green),
-    multiplied_narrow(was_low & 255, blue),
-  )
-}
-
-proof fn halves_unpack(pixel: u32, was_high: u16, red: u16, green: u16, blue: u16) {
-  require was_high == pixel >> 16, red <= 255, green <= 255, blue <= 255
-
-  spec packed = u32((green << 8) | blue) | (u32((was_high & 0xff00) | red) << 16)
-
-  claim packed >> 24 == pixel >> 24
-    and (packed >> 16) & 255 == red
-    and (packed >> 8) & 255 == green
-    and packed & 255 == blue by bits
 }
 
 internal proof fn capping_is_unseen(before: u32, after: u32, channel: Channel, light: Int) {
   claim is_shaded(before, after, channel, capped(light)) == is_shaded(before, after, channel, light)
-
-  level = byte_of(before, channel)
-  prove level == 0 or light <= 0xffff or level * light >= 0xffff
 }
 
 // A pixel has no more to it than its alpha and its three channels.
@@ -69,19 +48,4 @@ internal proof fn shading_has_one_answer(before: u32, one: u32, other: u32, ligh
   require every channel: Channel { is_shaded(before, other, channel, light.level(channel)) }
 
   claim one == other
-
-  prove is_shaded(before, one, 0, light.level(0)) and is_shaded(before, other, 0, light.level(0))
-  prove is_shaded(before, one, 1, light.level(1)) and is_shaded(before, other, 1, light.level(1))
-  prove is_shaded(before, one, 2, light.level(2)) and is_shaded(before, other, 2, light.level(2))
-
-  same_bytes(one, other)
-}
-
-proof fn same_bytes(a: u32, b: u32) {
-  claim if a >> 24 == b >> 24
-      and (a >> 16) & 255 == (b >> 16) & 255
-      and (a >> 8) & 255 == (b >> 8) & 255
-      and a & 255 == b & 255 {
-    a == b
-  } by bits
 }

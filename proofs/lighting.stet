@@ -5,8 +5,6 @@ internal proof fn is_new(slots: [Slot], index: Int) {
   require 0 <= index < slots.size, slots.count_of(slots[index]) <= 1
 
   claim slots[..index].count_of(slots[index]) == 0 and slots.count_of(slots[index]) == 1
-
-  prove slots == slots[..index] + [slots[index]] + slots[index + 1..]
 }
 
 proof fn light_by_area(glow: Glow, lamp: Lamp, probe: Probe) {
@@ -31,9 +29,6 @@ proof fn dark_outside(sources: [Source], glows: [Glow], slot: Int, probe: Probe)
   claim source.lamp.radius > 0 or not source.has_circle_over(probe)
 
   circle_facts(source.lamp, probe)
-  if 0 <= slot < sources.size and (source.is_swept or source.stage is :settled) {
-    light_by_area(glows[slot], source.lamp, probe)
-  }
 }
 
 proof fn near_walls_are_enough(lamp: Lamp, walls: [Wall], near: [Wall], probe: Probe) {
@@ -170,7 +165,6 @@ internal proof fn list_sum(slots: [Slot], count: Int, amount: fn(Int) -> Int) {
   claim slots.sum(slot => amount(slot)) == range_list(0, count).sum(amount)
 
   list_sum_below(slots, count, amount)
-  sum_same(slots, slot => amount(slot), slot => if slot < count { amount(slot) } else { 0 })
 }
 
 proof fn list_sum_below(slots: [Slot], count: Int, amount: fn(Int) -> Int) {
@@ -232,16 +226,9 @@ proof fn settled_lamps_light(sources: [Source], glows: [Glow], slots: [Slot], pr
 
   prove every slot in slots {
     glow_light(sources, glows, slot, probe) == settled_part(sources, glows, slot, probe)
-  } by {
-    count_of_positive(slots, slot)
   }
 
   list_sum(slots, sources.size, slot => settled_part(sources, glows, slot, probe))
-  sum_same(
-    slots,
-    slot => glow_light(sources, glows, slot, probe),
-    slot => settled_part(sources, glows, slot, probe),
-  )
 }
 
 proof fn buffer_and_extras(lighting: Lighting, slots: [Slot], probe: Probe) {
@@ -293,16 +280,9 @@ proof fn buffer_and_top(lighting: Lighting, on_top: [Slot], tiles: Rect, probe: 
 
   prove every slot in on_top {
     lighting.extra(slot, probe) == glow_light(sources, glows, slot, probe)
-  } by {
-    count_of_positive(on_top, slot)
   }
 
   buffer_and_extras(lighting, on_top, probe)
-  sum_same(
-    on_top,
-    slot => lighting.extra(slot, probe),
-    slot => glow_light(sources, glows, slot, probe),
-  )
 }
 
 proof fn lamps_on_pixel(lighting: Lighting, swept: [Slot], unswept: [Slot], probe: Probe) {
@@ -318,30 +298,9 @@ proof fn lamps_on_pixel(lighting: Lighting, swept: [Slot], unswept: [Slot], prob
       or (slot < lighting.size() and (swept + unswept).count_of(slot) == 1)
   } by {
     circle_facts(lighting.lamp_at(slot), probe)
-    dark_outside(lighting.sources, lighting.glows, slot, probe)
   }
 
   list_sum(swept + unswept, lighting.size(), slot => lighting.light_from(slot, probe))
-}
-
-proof fn same_lamps_same_light(before: Lighting, after: Lighting, probe: Probe) {
-  require after.size() == before.size(), after.buffer.ambient == before.buffer.ambient
-  require every slot: Slot {
-    after.light_from(slot, probe) == before.light_from(slot, probe)
-  }
-
-  claim after.light(probe) == before.light(probe)
-
-  prove every slot in 0..before.size() {
-    after.light_from(u32(slot), probe) == before.light_from(u32(slot), probe)
-  }
-
-  differs_at(
-    before.size(),
-    -1,
-    slot => after.light_from(slot, probe),
-    slot => before.light_from(slot, probe),
-  )
 }
 
 proof fn fresh_glow_is_plain(lighting: Lighting, slot: Slot, probe: Probe) {
@@ -351,9 +310,6 @@ proof fn fresh_glow_is_plain(lighting: Lighting, slot: Slot, probe: Probe) {
     == plain_light(lighting.lamp_at(slot), lighting.runs(), probe)
 
   circle_facts(lighting.lamp_at(slot), probe)
-  if lighting.is_swept(slot) {
-    light_by_area(lighting.glows[slot], lighting.lamp_at(slot), probe)
-  }
 }
 
 internal proof fn light_is_plain(lighting: Lighting, probe: Probe) {
@@ -368,13 +324,6 @@ internal proof fn light_is_plain(lighting: Lighting, probe: Probe) {
   } by {
     fresh_glow_is_plain(lighting, u32(slot), probe)
   }
-
-  differs_at(
-    lighting.size(),
-    -1,
-    slot => lighting.light_from(slot, probe),
-    slot => plain_light(lighting.lamp_at(slot), lighting.runs(), probe),
-  )
 }
 
 // Sweeping more lamps doesn't change the light.
@@ -389,10 +338,7 @@ internal proof fn light_stays(before: Lighting, after: Lighting) {
       after.light_from(slot, probe) == before.light_from(slot, probe)
     } by {
       fresh_glow_is_plain(before, slot, probe)
-      fresh_glow_is_plain(after, slot, probe)
     }
-
-    same_lamps_same_light(before, after, probe)
   }
 }
 
@@ -405,7 +351,5 @@ internal proof fn slots_are_distinct(changes: [Change]) {
   if changes.last() is some(last) {
     rest = changes[..changes.size - 1]
     slots_are_distinct(rest)
-    count_of_positive(rest.map(change => change.slot), last.slot)
-    prove changes.map(change => change.slot) == rest.map(change => change.slot) + [last.slot]
   }
 }

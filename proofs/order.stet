@@ -36,17 +36,6 @@ spec fn place_of(orders: [Int], at: Int) -> Int {
   rank_of(orders, at) + ties_before(orders, at, at)
 }
 
-// The count of the orders from `low` to `high` only grows with more of them.
-proof fn count_grows(orders: [Int], few: Int, more: Int, low: Int, high: Int) {
-  require 0 <= few <= more, low <= high
-  decreases more - few
-
-  claim how_many_below(orders, few, high) - how_many_below(orders, few, low)
-    <= how_many_below(orders, more, high) - how_many_below(orders, more, low)
-
-  if few < more { count_grows(orders, few, more - 1, low, high) }
-}
-
 proof fn place_is_among_ties(orders: [Int], at: Int) {
   require 0 <= at < orders.size
 
@@ -55,9 +44,6 @@ proof fn place_is_among_ties(orders: [Int], at: Int) {
 
   claim ties >= 0
     and rank + ties < how_many_below(orders, orders.size, orders[at] + 1) <= orders.size
-
-  count_grows(orders, 0, at, orders[at], orders[at] + 1)
-  count_grows(orders, at + 1, orders.size, orders[at], orders[at] + 1)
 }
 
 proof fn places_are_in_order(orders: [Int], a: Int, b: Int) {
@@ -70,12 +56,6 @@ proof fn places_are_in_order(orders: [Int], a: Int, b: Int) {
   claim if orders[a] == orders[b] and a < b { place_of(orders, a) < place_of(orders, b) }
 
   place_is_among_ties(orders, a)
-  place_is_among_ties(orders, b)
-  if orders[a] < orders[b] {
-    count_grows(orders, 0, orders.size, orders[a] + 1, orders[b])
-  }
-
-  if a < b { count_grows(orders, a + 1, b, orders[a], orders[a] + 1) }
 }
 
 proof fn places_are_all_used(orders: [Int]) {
@@ -85,11 +65,6 @@ proof fn places_are_all_used(orders: [Int]) {
 
   places = range_list(0, orders.size)
     .map(at => if 0 <= at < orders.size { place_of(orders, at) } else { 0 })
-  prove every at in 0..orders.size {
-    places[at] == place_of(orders, at) and 0 <= places[at] < orders.size
-  } by {
-    place_is_among_ties(orders, at)
-  }
 
   prove every b in 0..orders.size {
     every a in 0..b { places[a] != places[b] }
@@ -99,15 +74,6 @@ proof fn places_are_all_used(orders: [Int]) {
   }
 
   pigeonhole_in_range(places, place => place, 0, orders.size)
-}
-
-proof fn padding_is_not_counted(orders: [Int], count: Int, limit: Int) {
-  require count >= orders.size
-  decreases count
-
-  claim how_many_below(orders, count, limit) == how_many_below(orders, orders.size, limit)
-
-  if count > orders.size { padding_is_not_counted(orders, count - 1, limit) }
 }
 
 proof fn mask_counts(orders: [Int], start: Int, limit: Int, mask: u16) {
@@ -125,8 +91,6 @@ proof fn mask_counts(orders: [Int], start: Int, limit: Int, mask: u16) {
   } by {
     if k > 0 { one_more_bit(mask, k - 1) }
   }
-
-  prove ones_below(mask, 16) == mask.count_ones() by { all_bits(mask) }
 }
 
 spec fn ones_below(mask: u16, lanes: Int) -> Int {
@@ -138,11 +102,5 @@ spec fn ones_below(mask: u16, lanes: Int) -> Int {
 proof fn one_more_bit(mask: u16, k: Int) {
   require 0 <= k < 16
 
-  claim ones_below(mask, k + 1) == ones_below(mask, k) + Int((u64(mask) >> k) & 1 == 1) by {
-    cases k
-  }
-}
-
-proof fn all_bits(mask: u16) {
-  claim ones_below(mask, 0) == 0 and ones_below(mask, 16) == mask.count_ones() by bits
+  claim ones_below(mask, k + 1) == ones_below(mask, k) + Int((u64(mask) >> k) & 1 == 1)
 }

@@ -18,15 +18,13 @@ internal proof fn stopping_wall_is_near(wall: Wall, ray: Wall, reach: Distance) 
   meeting(wall, ray)
   is_inside_square(x, y, reach)
   if p != q {
-    sides_agree(a, b, c, d)
-    prove q * (a.fine_x - c.fine_x) - p * (b.fine_x - c.fine_x) == r * x
-    prove q * (a.fine_y - c.fine_y) - p * (b.fine_y - c.fine_y) == r * y
     if q > p {
       part_way(wall, c, reach, q, -p, r, x, y)
     } else {
       part_way(wall, c, reach, -q, p, -r, x, y)
     }
   } else if wall.has(c) {
+    // The lamp is on the wall.
     point_is_near(wall, c, c, reach)
   } else if wall.has(d) {
     point_is_near(wall, d, c, reach)
@@ -46,9 +44,6 @@ internal proof fn is_inside_square(x: Int, y: Int, reach: Int) {
   require reach >= 0, x * x + y * y < reach * reach
 
   claim x.abs() < reach and y.abs() < reach
-
-  squares_grow(reach, x)
-  squares_grow(reach, y)
 }
 
 proof fn point_is_near(wall: Wall, point: Point, origin: Point, reach: Distance) {
@@ -59,21 +54,11 @@ proof fn point_is_near(wall: Wall, point: Point, origin: Point, reach: Distance)
   (a, b) = (wall.from.seen_from(point), wall.to.seen_from(point))
   (x, y) = (point.fine_x - origin.fine_x, point.fine_y - origin.fine_y)
   (u, v) = (b.x.abs() + b.y.abs(), a.x.abs() + a.y.abs())
-  balances(a.x, a.y, b.x, b.y)
   if u + v == 0 {
     part_way(wall, origin, reach, 1, 0, 1, x, y)
   } else {
     part_way(wall, origin, reach, u, v, u + v, x, y)
   }
-}
-
-proof fn balances(ax: Int, ay: Int, bx: Int, bz: Int) {
-  require ax * bz == ay * bx, is_between(0, ax, bx), is_between(0, ay, bz)
-
-  claim (bx.abs() + bz.abs()) * ax + (ax.abs() + ay.abs()) * bx == 0
-  claim (bx.abs() + bz.abs()) * ay + (ax.abs() + ay.abs()) * bz == 0
-
-  signs(ax, bz, ay, bx)
 }
 
 // The wall's ends, weighted by u and v, balance at t / (u + v) of the way to (x, y).
@@ -96,14 +81,11 @@ proof fn part_way(
 
   (k, limit) = (u + v, reach * reach)
   (px, py) = (u * a.x + v * b.x, u * a.y + v * b.y)
-  squares_grow(t, k)
   shrinks(t * t, k * k, x * x + y * y, limit)
-  prove px * px + py * py == t * t * (x * x + y * y)
   (nx, ny) = (max(min(a.x, b.x), min(max(a.x, b.x), 0)), max(min(a.y, b.y), min(max(a.y, b.y), 0)))
   nearest_is_nearer(a.x, b.x, u, v, nx)
   nearest_is_nearer(a.y, b.y, u, v, ny)
   scaled(k * k, limit, nx * nx + ny * ny)
-  prove wall.has_bounds_within(reach, origin)
   (ex, ey) = (b.x - a.x, b.y - a.y)
   if a.x * ex + a.y * ey >= 0 {
     end_is_nearer(a.x, a.y, ex, ey, k, v, px, py, limit)
@@ -150,11 +132,6 @@ proof fn end_is_nearer(
       + 2 * (k * v) * (x * ex + y * ey)
       + (v * ex) * (v * ex)
       + (v * ey) * (v * ey)
-
-  scaled(k * v, 0, x * ex + y * ey)
-  squares_grow(0, v * ex)
-  squares_grow(0, v * ey)
-  scaled(k * k, limit, x * x + y * y)
 }
 
 proof fn line_is_nearer(px: Int, py: Int, ex: Int, ey: Int, k: Int, area: Int, limit: Int) {
@@ -166,11 +143,11 @@ proof fn line_is_nearer(px: Int, py: Int, ex: Int, ey: Int, k: Int, area: Int, l
   claim area * area < limit * (ex * ex + ey * ey)
 
   (length, dot) = (ex * ex + ey * ey, px * ex + py * ey)
-  prove length > 0
+
+  // This is Lagrange's identity.
   prove (px * px + py * py) * length == (k * area) * (k * area) + dot * dot
   squares_grow(0, dot)
   scaled(length, k * k * limit, px * px + py * py)
-  scaled(k * k, limit * length, area * area)
 }
 
 internal proof fn bounds_come_near(wall: Wall, point: Point, origin: Point, reach: Distance) {

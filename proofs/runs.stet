@@ -57,7 +57,6 @@ proof fn hits_if_it_stops(wall: Wall, ray: Wall) {
 
   stops_either_way(wall, ray)
   if is_run(wall) { run_hits_if_it_stops(wall, ray) }
-  if is_run(reversed(wall)) { run_hits_if_it_stops(reversed(wall), ray) }
 }
 
 spec fn are_in_line(a: Point, middle: Point, b: Point) -> Bool {

@@ -49,32 +49,10 @@ spec fn Rows.keeps_the_rest(self, before: [u32], after: [u32]) -> Bool {
 
 proof fn capped_shades(rows: Rows, before: [u32], after: [u32], probe: Probe, light: Int) {
   claim rows.shades(before, after, probe, capped(light)) == rows.shades(before, after, probe, light)
-
-  at = rows.index_of(probe)
-  capping_is_unseen(before.get(at) else 0, after.get(at) else 0, probe.channel, light)
 }
 
 internal proof fn in_grid(width: Int, height: Int, x: Int, y: Int) {
   require 0 <= x < width, 0 <= y < height
 
   claim 0 <= y * width and y * width + x < width * height
-}
-
-proof fn remainder(width: Int, x: Int, y: Int) {
-  require 0 <= x < width, 0 <= y
-
-  claim (y * width + x) % width == x
-}
-
-proof fn is_beside_tile(width: Int, x: Int, y: Int, start: Int) {
-  require 0 <= x < width, 0 <= y, 0 <= start <= width - tile_width, y * width + x >= start
-  require x < start or x >= start + tile_width
-
-  claim (y * width + x - start) % width >= tile_width
-
-  if x < start {
-    remainder(width, width + x - start, y - 1)
-  } else {
-    remainder(width, x - start, y)
-  }
 }

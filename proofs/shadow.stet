@@ -41,27 +41,7 @@ proof fn seen_from_lamp(wall: Wall, at: Point, point: Point, side: Int) {
   claim wall.stops(Wall { from: at, to: point }) == cuts_off(a, b, mirrored(point, at, side))
   claim wall.has(at) != is_clear_of_lamp(a, b)
 
-  (end, sign) = (mirrored(point, at, side), if side < 0 { -1 } else { 1 })
   by_sides(wall, Wall { from: at, to: point })
-  prove side_of(at, point, wall.from) == sign * cross(end, a)
-      and side_of(at, point, wall.to) == sign * cross(end, b) by {
-    cases side < 0
-  }
-
-  prove side_of(wall.from, wall.to, at) == sign * cross(a, b) by { cases side < 0 }
-  prove side_of(wall.from, wall.to, point)
-      == sign * (cross(a, b) + cross(end, a) - cross(end, b)) by {
-    cases side < 0
-  }
-}
-
-proof fn divides_in_two(top: Int, length: Int) {
-  require top >= 0, length > 0
-
-  spec high = top * (1 << 27)
-
-  claim high / length * (1 << 27) + high % length * (1 << 27) / length == top * (1 << 54) / length
-  claim high % length * (1 << 27) / length < 1 << 27
 }
 
 proof fn bearings_are_in_order(a: Vector, b: Vector) {
@@ -71,10 +51,6 @@ proof fn bearings_are_in_order(a: Vector, b: Vector) {
     and (bearing(a) > bearing(b)) == (cross(a, b) > 0)
 
   (s, t) = (a.x.abs() + a.y, b.x.abs() + b.y)
-  lead = (a.x + s) * t - (b.x + t) * s
-  prove (lead < 0) == (cross(a, b) < 0) and (lead > 0) == (cross(a, b) > 0) by {
-    cases a.x < 0, b.x < 0
-  }
 
   fractions_are_in_order(a.x + s, s, b.x + t, t)
   fractions_are_in_order(b.x + t, t, a.x + s, s)
@@ -88,22 +64,13 @@ proof fn fractions_are_in_order(m: Int, s: Int, n: Int, t: Int) {
   claim (one < other) == (m * t < n * s)
 
   prove 0 < s * t <= 1 << 54
-  scaled(t, one * s, m * (1 << 54))
-  scaled(t, (one + 1) * s, m * (1 << 54))
   scaled(s, other * t, n * (1 << 54))
-  scaled(s, (other + 1) * t, n * (1 << 54))
-  scaled(s * t, other, one)
-  scaled(s * t, other + 1, one + 1)
-  scaled(s * t, one + 1, other)
 }
 
 proof fn is_inside_sweep(v: Vector) {
   require v.y > 0, is_in_range(v)
 
   claim west.order < 2 * bearing(v) and 2 * bearing(v) + 1 < east.order
-
-  bearings_are_in_order(west.ray, v)
-  bearings_are_in_order(v, east.ray)
 }
 
 // A linear function that has one sign on two rays has it on those between.
@@ -130,11 +97,6 @@ proof fn changes_by_slope(a: Vector, b: Vector, x: Int, y: Int) {
   claim if x <= 0 and at_b >= 0 { at_a >= 0 }
 
   bearings_are_in_order(a, b)
-  prove at_b * a.y - at_a * b.y == x * -cross(a, b)
-  scaled(-cross(a, b), 0, x)
-  scaled(-cross(a, b), x, 0)
-  scaled(a.y, 0, at_b)
-  scaled(b.y, 0, at_a)
 }
 
 // A point is past a wall's front just if it's on the other side from the lamp, or on the wall.
@@ -144,9 +106,7 @@ proof fn front_is_lamps_side(a: Vector, b: Vector, point: Vector) {
   spec turn = cross(a, b)
 
   claim front_of(a, b).has(point.x, point.y)
-      != has_zero(turn, turn + cross(point, a) - cross(point, b)) by {
-    cases turn > 0
-  }
+    != has_zero(turn, turn + cross(point, a) - cross(point, b))
 }
 
 proof fn ends_are_in_line(a: Vector, b: Vector, point: Vector) {
@@ -164,11 +124,7 @@ proof fn ends_are_in_line(a: Vector, b: Vector, point: Vector) {
     and front_of(a, b).x * b.x + front_of(a, b).y * b.y > 0
 
   signs(a.x, b.y, a.y, b.x)
-  prove a.x.sign() == b.x.sign() and a.y.sign() == b.y.sign()
   signs(p, b.x, q, a.x)
-  signs(p, b.y, q, a.y)
-  goes_further(a, b)
-  goes_further(b, a)
   if p == 0 and q == 0 {
     goes_further(a, point)
     goes_further(b, point)
@@ -198,17 +154,6 @@ proof fn goes_further(a: Vector, b: Vector) {
   }
 
   claim if a.x.sign() == b.x.sign() and a.y.sign() == b.y.sign() { a.x * b.x + a.y * b.y > 0 }
-
-  signs(a.x, b.y - a.y, a.y, b.x - a.x)
-  signs(a.x, b.y, a.y, b.x)
-  scaled(a.x, a.x, b.x)
-  scaled(a.x, b.x, a.x)
-  scaled(a.y, a.y, b.y)
-  scaled(a.y, b.y, a.y)
-  squares_grow(a.x, b.x)
-  squares_grow(a.y, b.y)
-  squares_grow(b.x, a.x)
-  squares_grow(b.y, a.y)
 }
 
 proof fn shadow_is_sound(a: Vector, b: Vector) {
@@ -225,17 +170,8 @@ proof fn shadow_is_sound(a: Vector, b: Vector) {
     and front.x * to.x + front.y * to.y > 0
 
   if first.y > 0 { is_inside_sweep(first) }
-  if last.y > 0 { is_inside_sweep(last) }
   if first.y > 0 and last.y > 0 { bearings_are_in_order(first, last) }
-  if cross(a, b) == 0 {
-    ends_are_in_line(a, b, a)
-  } else {
-    prove front.x == first.y - last.y
-        and front.y == last.x - first.x
-        and front.limit == -cross(first, last) by {
-      cases cross(a, b) < 0
-    }
-  }
+  if cross(a, b) == 0 { ends_are_in_line(a, b, a) }
 }
 
 proof fn casts_shadow(a: Vector, b: Vector, point: Vector) {
@@ -251,12 +187,9 @@ proof fn casts_shadow(a: Vector, b: Vector, point: Vector) {
       and not front_of(a, b).has(point.x, point.y))
 
   (p, q, turn) = (cross(point, first), cross(point, last), cross(first, last))
-  is_inside_sweep(point)
   if first.y > 0 { bearings_are_in_order(point, first) }
-  if last.y > 0 { bearings_are_in_order(point, last) }
   if turn == 0 {
     ends_are_in_line(a, b, point)
-    prove a.y != 0 or cross(point, a) != 0
   } else {
     front_is_lamps_side(a, b, point)
     crosses_between(p, q, turn, first.y, last.y, point.y)
@@ -269,12 +202,6 @@ proof fn crosses_between(p: Int, q: Int, turn: Int, first: Int, last: Int, y: In
   claim if p > q {
     has_zero(p, q) == (max(first, last) > 0 and (first <= 0 or p >= 0) and (last <= 0 or q <= 0))
   }
-
-  scaled(y, 0, turn)
-  scaled(p, 0, last)
-  scaled(p, last, 0)
-  scaled(q, 0, first)
-  scaled(q, first, 0)
 }
 
 proof fn casts_level_shadow(a: Vector, b: Vector, point: Vector) {
@@ -282,9 +209,5 @@ proof fn casts_level_shadow(a: Vector, b: Vector, point: Vector) {
 
   claim cuts_off(a, b, point) == (has_zero(a.y, b.y) and not front_of(a, b).has(point.x, 0))
 
-  scaled(point.x, 0, a.y)
-  scaled(point.x, a.y, 0)
-  scaled(point.x, 0, b.y)
-  scaled(point.x, b.y, 0)
   if cross(a, b) == 0 { ends_are_in_line(a, b, point) } else { front_is_lamps_side(a, b, point) }
 }

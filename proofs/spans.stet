@@ -27,8 +27,6 @@ proof fn edges_go_one_way(base: Int, step: Int, divisor: Int) {
         edge_on(base, step, divisor, a) >= edge_on(base, step, divisor, b)
       }
     }
-  } by {
-    prove if step >= 0 { step * a <= step * b } else { step * a >= step * b }
   }
 }
 
@@ -56,43 +54,15 @@ proof fn floats_find_the_edge(base: Int, step: Int, divisor: Int, y: Int, row: F
 
   (edge, exact) = (edge_on(base, step, divisor, y), base + step * y)
   dividend = F64(base) - 0.5 + F64(step) * row
-  prove 0 <= edge <= max_pixels
-  prove -1e16 <= dividend <= 1e16
   if edge > 0 {
     prove exact > edge * divisor
-    prove 0 < edge * divisor <= 1 << 46
-    dividend_is_above(base, step, y, row, edge * divisor)
     quotient_is_above(dividend, divisor, edge, edge * divisor)
   }
 
   if edge < max_pixels {
     prove exact <= (edge + 1) * divisor
-    prove 0 < (edge + 1) * divisor <= 1 << 46
-    dividend_is_below(base, step, y, row, (edge + 1) * divisor)
     quotient_is_below(dividend, divisor, edge + 1, (edge + 1) * divisor)
   }
-
-  rounds_down(edge_quotient(base, step, divisor, row), edge)
-}
-
-proof fn dividend_is_above(base: Int, step: Int, y: Int, row: F64, whole: Int) {
-  require -(7 << 48) <= base <= 7 << 48,
-    -(1 << 26) <= step <= 1 << 26,
-    0 <= y <= max_pixels,
-    row == F64(y)
-  require 0 < whole <= 1 << 46, base + step * y > whole
-
-  claim F64(base) - 0.5 + F64(step) * row >= F64(whole) + 0.1
-}
-
-proof fn dividend_is_below(base: Int, step: Int, y: Int, row: F64, whole: Int) {
-  require -(7 << 48) <= base <= 7 << 48,
-    -(1 << 26) <= step <= 1 << 26,
-    0 <= y <= max_pixels,
-    row == F64(y)
-  require 0 < whole <= 1 << 46, base + step * y <= whole
-
-  claim F64(base) - 0.5 + F64(step) * row <= F64(whole) - 0.1
 }
 
 proof fn quotient_is_above(dividend: F64, divisor: Int, column: Int, whole: Int) {
@@ -113,12 +83,4 @@ proof fn quotient_is_below(dividend: F64, divisor: Int, column: Int, whole: Int)
   require -1e16 <= dividend <= F64(whole) - 0.1
 
   claim dividend * (1.0 / F64(divisor)) < F64(column)
-}
-
-proof fn rounds_down(value: F64, column: Int) {
-  require 0 <= column <= max_pixels,
-    column == 0 or value >= F64(column),
-    column == max_pixels or value < F64(column + 1)
-
-  claim value.to_int_clamped(0, max_pixels) == column
 }

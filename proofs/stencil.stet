@@ -107,7 +107,7 @@ proof fn adds_exactly(start: Int, row: Int) {
 proof fn row_numbers_count(row: Int) {
   require 0 <= row < tile_height
 
-  claim identical(row_numbers[row], F64(row)) by { cases row }
+  claim identical(row_numbers[row], F64(row))
 }
 
 proof fn is_in_mask(first: Int, last: Int, row: Int) {
@@ -140,18 +140,6 @@ proof fn no_carry(flips: [Patch], tiles: Rect, column: Int, y: Int) {
   if column > 0 { no_carry(flips, tiles, column - 1, y) }
 }
 
-proof fn carry_is_kept(before: [Patch], after: [Patch], tiles: Rect, column: Int, y: Int) {
-  require every left in 0..column {
-    word_at(after, tiles, left, y) == word_at(before, tiles, left, y)
-  }
-
-  decreases max(column, 0)
-
-  claim carry_into(after, tiles, column, y) == carry_into(before, tiles, column, y)
-
-  if column > 0 { carry_is_kept(before, after, tiles, column - 1, y) }
-}
-
 proof fn row_is_kept(before: [Patch], after: [Patch], tiles: Rect, x: Int, y: Int) {
   require x <= 1 << 63,
     every column: Int {
@@ -159,8 +147,6 @@ proof fn row_is_kept(before: [Patch], after: [Patch], tiles: Rect, x: Int, y: In
     }
 
   claim is_odd_at(after, tiles, x, y) == is_odd_at(before, tiles, x, y)
-
-  carry_is_kept(before, after, tiles, x / tile_width, y)
 }
 
 proof fn mark_carries(before: [Patch], after: [Patch], tiles: Rect, end: Int, column: Int, y: Int) {
@@ -174,10 +160,7 @@ proof fn mark_carries(before: [Patch], after: [Patch], tiles: Rect, end: Int, co
   claim carry_into(after, tiles, column, y)
     == (carry_into(before, tiles, column, y) != (column > end / tile_width))
 
-  if column > 0 {
-    mark_carries(before, after, tiles, end, column - 1, y)
-    mark_bits(word_at(before, tiles, column - 1, y), end % tile_width, tile_width - 1)
-  }
+  if column > 0 { mark_carries(before, after, tiles, end, column - 1, y) }
 }
 
 proof fn mark_flips_the_rest(
@@ -244,27 +227,12 @@ proof fn flips_one_more(
   require has_flipped(start, before, tiles, band, column, marks, bits)
 
   claim has_flipped(start, after, tiles, band, column + 1, marks, bits)
-
-  prove every other: Int, y: Int {
-    is_marked = y >= 0
-      and y / tile_height == band
-      and other == column
-      and marks[y % tile_height] / tile_width == column
-    word_at(after, tiles, other, y)
-      == word_at(before, tiles, other, y) ^ if is_marked { bits[y % tile_height] } else { 0 }
-  } by {
-    rows_are_apart(tiles.width(), y / tile_height - tiles.top, band - tiles.top)
-  }
 }
 
 proof fn dark_where_unmarked(outline: Outline, probe: Probe) {
   require not probe.is_in(outline.marked), not outline.is_open(probe.y)
 
   claim not outline.is_lit(probe.x, probe.y)
-
-  if not outline.marked.is_empty() and probe.column() < outline.marked.right {
-    no_carry(outline.flips, outline.tiles, probe.column(), probe.y)
-  }
 }
 
 proof fn packs_in_place(whole: Rect, tiles: Rect, band: Int) {

@@ -92,31 +92,6 @@ proof fn is_met_on(shadow: Shadow, cut: Cut) {
   holds_between(shadow.from.ray, cut.ray, shadow.to.ray, -shadow.front.x, -shadow.front.y)
 }
 
-proof fn is_behind_both(far: Shadow, middle: Shadow, near: Shadow, ray: Vector) {
-  require far.is_behind(middle, ray), middle.is_behind(near, ray)
-
-  claim far.is_behind(near, ray)
-
-  keeps_ratio(
-    far.front.limit,
-    far.toward(ray),
-    middle.front.limit,
-    middle.toward(ray),
-    near.front.limit,
-    near.toward(ray),
-  )
-}
-
-proof fn keeps_ratio(a: Int, x: Int, b: Int, y: Int, c: Int, z: Int) {
-  require a > 0, b > 0, c > 0, a * y >= b * x, b * z >= c * y
-
-  claim a * z >= c * x
-
-  scaled(c, b * x, a * y)
-  scaled(a, c * y, b * z)
-  scaled(b, c * x, a * z)
-}
-
 // A wall that's behind another at both ends of its part of a wedge is behind it all the way.
 proof fn never_shows(shadow: Shadow, front: Shadow, first: Cut, last: Cut, from: Cut, to: Cut) {
   require shadow.is_behind(front, first.ray), shadow.is_behind(front, last.ray)
@@ -136,7 +111,6 @@ proof fn never_shows(shadow: Shadow, front: Shadow, first: Cut, last: Cut, from:
       far.limit * near.x - near.limit * far.x,
       far.limit * near.y - near.limit * far.y,
     )
-    keeps_ratio(1, 1, far.limit, shadow.toward(point), near.limit, front.toward(point))
   }
 }
 
@@ -188,7 +162,6 @@ proof fn wall_is_followed(
     }
   } by {
     (point, depth) = (point_of(rows, probe), rows.depth_of(probe.y))
-    prove point.y == rows.y + depth * fine
     prove (depth < first) == (point.y * wall.toward(from.ray) < wall.front.limit * from.ray.y)
     prove (depth < last) == (point.y * wall.toward(to.ray) < wall.front.limit * to.ray.y)
     crosses_row(wall, from, to, point, depth < first, depth < last)
@@ -218,13 +191,6 @@ proof fn crosses_row(
 
   // This linear function of a ray is negative if the ray is still lit on the point's row.
   (x, y) = (point.y * wall.front.x, point.y * wall.front.y - wall.front.limit)
-  scaled(point.y, wall.front.limit, wall.toward(point))
-  scaled(point.y, 0, wall.front.x)
-  scaled(point.y, wall.front.x, 0)
-  prove (x * point.x + y * point.y >= 0) == wall.is_past(point)
-  prove (x * from.ray.x + y * from.ray.y < 0) == starts_lit
-    and (x * to.ray.x + y * to.ray.y < 0) == ends_lit
-  holds_between(from.ray, from.ray, to.ray, x, y)
   if from.follows(point) {
     holds_between(point, from.ray, to.ray, x, y)
   } else if to.follows(point) {

@@ -41,9 +41,6 @@ spec fn level_at(dab: Dab, at: Place) -> Int {
 
 proof fn place_parts(dab: Dab, x: Lane, row: Row, channel: Channel) {
   claim level_at(dab, start_of(row, channel) + x) == dab.level(x, row, channel)
-
-  at = start_of(row, channel) + x
-  prove at % tile_width == x and at / tile_width == row * 3 + channel
 }
 
 spec fn capped_from(digits: [Digit], first: Int, row: Row, probe: Probe) -> Int {

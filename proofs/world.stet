@@ -50,13 +50,7 @@ proof fn is_only_at(slots: [Slot], place: Int) {
   require 0 <= place < slots.size, slots.count_of(slots[place]) <= 1
 
   claim slots.count_of(slots[place]) == 1
-  claim every other in 0..slots.size { other == place or slots[other] != slots[place] } by {
-    is_new(slots, max(other, place))
-    count_of_positive(slots[..max(other, place)], slots[place])
-    prove slots[..max(other, place)][min(other, place)] == slots[place]
-  }
-
-  is_new(slots, place)
+  claim every other in 0..slots.size { other == place or slots[other] != slots[place] }
 }
 
 proof fn stays_fresh(world: World, rewalled: Lighting, slot: Slot) {
@@ -74,20 +68,14 @@ proof fn stays_fresh(world: World, rewalled: Lighting, slot: Slot) {
       is_behind(rewalled.runs(), lit.at, probe) == is_behind(world.lighting.runs(), lit.at, probe)
     }
   } by {
-    prove world.shines_undisturbed(slot, probe)
     same_hits(rewalled.runs(), world.lighting.runs(), lit.at, probe)
   }
-
-  prove world.lighting.is_fresh(slot, world.lighting.runs())
 }
 
 proof fn same_hits(walls: [Wall], others: [Wall], at: Point, probe: Probe) {
   require all_hits(walls, ray_to(probe, at)) == all_hits(others, ray_to(probe, at))
 
   claim is_behind(walls, at, probe) == is_behind(others, at, probe)
-
-  hits_tell_what_stops(walls, ray_to(probe, at))
-  hits_tell_what_stops(others, ray_to(probe, at))
 }
 
 proof fn light_is_exact(world: World) {
@@ -114,8 +102,6 @@ proof fn every_lamp_counts(world: World, probe: Probe) {
     amount == plain_light(world.request(slot).lamp, world.all_walls(), probe)
       and (amount == 0 or (slot < lit.size() and world.slots.values.count_of(slot) == 1))
   } by {
-    prove world.has_noted(slot) and world.accounts_for(slot)
-    circle_facts(lit.lamp_at(slot), probe)
     same_hits(lit.runs(), world.all_walls(), lit.lamp_at(slot).at, probe)
   }
 
@@ -123,10 +109,5 @@ proof fn every_lamp_counts(world: World, probe: Probe) {
     world.slots.values,
     lit.size(),
     slot => plain_light(lit.lamp_at(slot), lit.runs(), probe),
-  )
-  sum_same(
-    world.slots.values,
-    slot => plain_light(lit.lamp_at(slot), lit.runs(), probe),
-    slot => plain_light(world.request(slot).lamp, world.all_walls(), probe),
   )
 }
