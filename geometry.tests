@@ -31,6 +31,8 @@ test "a wall's distance is that of its nearest part" {
     (Point(3, 4), Point(3, 4)),
     (Point(-9, 5), Point(9, 5)),
     (Point(-5, 10), Point(11, -2)),
+    // Here the wall's line and its bounds both come nearer than the wall does.
+    (Point(3, 4), Point(-1, 12)),
   )
 
   wall = each(Wall { from, to }, Wall { from: to, to: from })

@@ -39,6 +39,29 @@ test "only the lamps that a change affects are swept or painted again" {
   expect lighting.prepare(whole.pixels().tiles()).is_empty() and lighting.restless.is_empty()
 }
 
+test "a lamp in the buffer paints just the pixels that a wall's move gives it or takes from it" {
+  var lighting = Lighting(width, height)
+  lighting.put(0, torch)
+  near = Wall { from: Point(14, 5), to: Point(14, 11) }
+  far = Wall { from: Point(17, 9), to: Point(13, 16) }
+  hidden = Wall { from: Point(15, 8), to: Point(15, 9) }
+  lighting.move_wall(none, near)
+  for _ in 0..2 { _ = lighting.picture(whole) }
+
+  lighting.move_wall(none, hidden)
+  expect lighting.swept(0) is none
+
+  lighting.move_wall(near, far)
+  (_, strokes) = lighting.swept(0) else panic("its light has changed")
+  for y in 0..height {
+    for x in 0..width {
+      if not torch.reaches(model.center(x, y)) { continue }
+      (saw, sees) = (model.sees(torch, [near], x, y), model.sees(torch, [far, hidden], x, y))
+      expect strokes.count(stroke => stroke.glow.area.has(x, y)) == Int(saw != sees)
+    }
+  }
+}
+
 test "a lamp that's out of view is only swept once queries keep asking about it" {
   var lighting = Lighting(width, height)
   lighting.put(0, torch)

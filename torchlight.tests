@@ -86,6 +86,14 @@ test "nothing is redrawn if nothing has changed" {
   expect world.update() == Work {}
 }
 
+test "setting a door to where it already is sweeps no lamp" {
+  var (world, _) = two_rooms()
+  door = world.add_wall(ajar)
+  _ = world.update()
+  world.set_wall(door, ajar)
+  expect world.update() == Work {}
+}
+
 test "a lamp that moves twice in a frame is redrawn once, and by itself" {
   var (world, lamp) = two_rooms()
   for x in [1.0, 2.0] { world.set_lamp(lamp, Lamp { ..torch, at: Point(x, 1) }) }
