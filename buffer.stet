@@ -70,7 +70,7 @@ internal spec fn LightBuffer.has_settings_of(self, other: LightBuffer) -> Bool {
 }
 
 internal fn LightBuffer.new(width: Extent, height: Extent) -> LightBuffer {
-  claim result.width == width and result.height == height
+  claim result.width == width and result.height == height and result.ambient == black
   claim every probe: Probe { not result.has(probe) }
 
   LightBuffer { width, height, bands: List.filled(height.ceil_div(tile_height), Band {}) }

@@ -66,7 +66,7 @@ internal type Lighting {
   claim are_filed(@sources, @grid)
 
 internal fn Lighting.new(width: Extent, height: Extent) -> Lighting {
-  claim result.size() == 0 and result.runs().is_empty()
+  claim result.size() == 0 and result.runs().is_empty() and result.buffer.ambient == black
   claim result.buffer.width == width and result.buffer.height == height
 
   Lighting {

@@ -92,7 +92,7 @@ pub type World {
 // A dark, empty world, whose light buffer covers the pixels from (0, 0) to (width, height). Lamps
 // and walls outside that still light it and shade it.
 pub fn World.new(width: Extent, height: Extent) -> World {
-  claim result.width() == width and result.height() == height
+  claim result.width() == width and result.height() == height and result.ambient() == lamps.black
   claim result.all_lamps().is_empty() and result.all_walls().is_empty()
 
   World { lighting: Lighting(width, height) }
@@ -150,6 +150,12 @@ pub fn World.set_lamp(edit self, id: LampId, lamp: Lamp) fails Missing {
 pub fn World.remove_lamp(edit self, id: LampId) -> Lamp? {
   claim result == (old self).lamp(id) and @lamp(id) is none and @has_stage_of(old self)
   claim every other: LampId { other == id or @lamp(other) == (old self).lamp(other) }
+  claim @all_lamps()
+    == if result is none {
+      (old self).all_lamps()
+    } else {
+      (old self).all_lamps().swap_removed((old self).place_of(id))
+    }
 
   // It takes away exactly the light that the lamp gave.
   claim every probe: Probe {
