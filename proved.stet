@@ -134,7 +134,7 @@ pub proof fn no_ray_slips_through_a_corner(first: Point, corner: Point, last: Po
   crossing_stops(Wall { from: corner, to: last }, ray)
 }
 
-// So wherever those two walls are among others, a lamp gives no light past their corner.
+// So wherever those two walls are among others, drawn either way, no light gets past their corner.
 pub proof fn no_light_slips_through_a_corner(
   first: Point,
   corner: Point,
@@ -145,7 +145,7 @@ pub proof fn no_light_slips_through_a_corner(
 ) {
   spec pixel = probe.center()
 
-  require walls.has(Wall { from: first, to: corner }), walls.has(Wall { from: corner, to: last })
+  require are_joined(walls, first, corner), are_joined(walls, corner, last)
   require side_of(lamp.at, pixel, first) <= 0 <= side_of(lamp.at, pixel, last)
   require side_of(first, corner, pixel) <= 0 < side_of(first, corner, lamp.at)
   require side_of(corner, last, pixel) <= 0 < side_of(corner, last, lamp.at)
@@ -154,6 +154,10 @@ pub proof fn no_light_slips_through_a_corner(
 
   crossing_stops(Wall { from: first, to: corner }, ray_to(probe, lamp.at))
   crossing_stops(Wall { from: corner, to: last }, ray_to(probe, lamp.at))
+}
+
+spec fn are_joined(walls: [Wall], a: Point, b: Point) -> Bool {
+  walls.has(Wall { from: a, to: b }) or walls.has(Wall { from: b, to: a })
 }
 
 // A pixel whose ray goes exactly through an end of a wall is dark, whichever way that wall points.
