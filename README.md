@@ -50,7 +50,7 @@ demo/main.stet is a longer example, in which a door swings open on a hiding thie
 - **To seal a joint, give both walls the same point, or let them cross.** An end that's meant to rest on the middle of a slanted wall may be rounded to just short of it.
 - **Light fades** as (1 - d²/r²)², from the lamp's color at its center to nothing at its radius r.
 - **Lamps add up.** Light of 255 shows the scene as you drew it, and more brightens it toward white. A query can be over 255.
-- **Limits.** A coordinate, a radius, a width or a height can be up to 1,048,576 pixels, and a world can have 16,777,216 lamps.
+- **Limits.** A coordinate, a radius, a width or a height can be up to 1,048,576 pixels, and a world can have 16,777,216 lamps. Finding nearby lamps and walls takes up to about 35 MB for each billion pixels of the world, so it can't be that large both ways.
 
 ## Speed
 These times are from four shared cores of an Intel Xeon with AVX-512, and vary by a quarter from run to run. To time your own machine, build one of the programs in bench/:
@@ -77,27 +77,47 @@ What a frame pays for:
 The slow case is thousands of long walls that all cross each other around one lamp: 2,000 of those take 0.2 s. **bench/odd.stet** times that, and other unusual loads.
 
 ## What's proved, and what's tested
-Proved, for every call that returns:
-- The arithmetic that shades one channel gives channel × light / 255, to the nearest level and at most 255.
-- The fading curve gives the lamp's whole color at its center and nothing from its radius on, and never gets brighter further out along either axis. Pictures use tables of that curve, which are only tested to match it.
-- Cutting spans by a straight edge keeps exactly the pixels whose centers are on the lit side. The sweep uses that where walls cross, and on the lamp's own row. Elsewhere it marks edges in a faster way, which is only tested to match.
+`stet prove --thorough` checks the proofs, which takes about three minutes the first time. They hold for every call that returns, whatever was added, moved, removed or shown before it.
 
-Only tested, mostly against a slow version that checks every pixel against every wall (model.tests):
-- That each pixel is shaded by just its own light, and that queries agree with the picture.
-- That the sweep picks the right edges and a query's ray meets the right walls, and so that no light gets behind a wall or through a corner.
-- That the right spans are painted, and so that removing a lamp subtracts exactly what it added, and only affected lamps are redrawn.
-- Finding a point's pixel, finding the walls and lamps near a place, `update`'s counts, and that the buffer is up to date when it's read.
+**Proved of a World's own calls:**
+- **Each pixel gets exactly its light.** That's the ambient light, plus the faded color of each lamp that has the pixel's center inside its radius and no wall touching the line between them. So a lamp adds nothing behind a wall, and counts once wherever it can see.
+- **A query gives that light,** whether it reads the buffer, a lamp's kept spans or a ray. It gives none just for a spot outside the world.
+- **A picture multiplies each pixel of its view by that light.** A channel becomes channel × light / 255, to the nearest level and at most 255, and alpha is kept. So queries agree with the picture, before it or after.
+- **No light slips through a corner.** A line that only grazes a wall's end is stopped, and so is one that passes between the far ends of two walls that share a corner, from in front of both to behind both.
+- **Removing a lamp takes away exactly what it gave.** The light depends only on the lamps, walls and ambient color that are there now.
+- **Adding, setting or removing a lamp or a wall changes just that one.** Setting fails just when it has been removed. Queries, pictures and `update` change none of them.
+- **The fading curve** gives the lamp's whole color at its center and nothing from its radius on, and never gets brighter further out along either axis.
 
-Checked at run time, with a panic: the limits above, that a scene has the size of its view, and that no pixel of the buffer goes below zero. `Point.of(x, y)` returns none instead of panicking. The package isn't proved free of other panics.
+Those cover the tuned code all the way down: the grids, the joining of walls, the sweep, the floats that mark edges and fill the curve's tables, and a tile's carries.
+
+**Where the proofs stop:**
+- They start from positions that are already rounded to sixteenths.
+- They use the code's own integer curve (`loss`, `strength` and `faded` in lamp.stet). That it's within one level of (1 - d²/r²)² is only tested.
+- They take on trust Stet's standard library, and that work on several cores gives what a plain loop would.
+- They don't rule out a panic, or running out of memory.
+
+**Only tested,** mostly against a slow version that checks every pixel against every wall (model.tests):
+- That only affected lamps are redrawn, and only where their light changed. The proofs show that no needed work is skipped, and not that none is wasted.
+- `update`'s counts, `brightness()`, the rounding of a `Point`, and that an id is never used again.
+- That the buffer lets go of ground that's out of view.
+- That calls within the limits return, and don't panic.
+
+**Checked at run time, with a panic:** the limits above, and that a view is inside the world and its scene has its size. `Point.of(x, y)` returns none instead of panicking.
+
+`stet add` reports 6 calls of `panic`, about 130 unproved guards and 2 loops that may not end, since it doesn't use the claims. Both loops are proved to end. Two of the panics are limits. The other four check the package's own books, as that no pixel of the buffer goes below zero, and most of the guards check an index or a sum.
 
 ## Where things are
 | Files | What they do |
 |-|-|
 | torchlight.stet | Has the World, which notes changes and counts them. |
-| lighting.stet | Decides what to sweep and paint, and answers queries. |
-| sweep.stet, spans.stet, stencil.stet | Find a lamp's wedges of light, mark the ends of their spans, and fill those as runs of bits. |
+| lighting.stet, changes.stet, queries.stet, pictures.stet | Decide what to sweep and paint, and answer queries. |
+| sweep.stet, shadow.stet | Find a lamp's wedges of light. |
+| spans.stet, outline.stet, stencil.stet | Mark the ends of their spans, and fill those as runs of bits. |
 | lamp.stet, glow.stet, layers.stet | Have the fading curve, and get a lamp's light ready to paint. |
-| buffer.stet, tile.stet | Keep the light buffer. |
+| buffer.stet, band.stet, tile.stet | Keep the light buffer. |
 | shading.stet, light.stet | Multiply a scene by the light. |
-| grid.stet, wall_index.stet, runs.stet | Find nearby lamps and walls. |
+| grid.stet, level.stet, wall_index.stet, runs.stet | Find nearby lamps and walls. |
 | geometry.stet, rect.stet | Have the points, walls and rectangles. |
+| plain.stet, promises.stet, probe.stet | Say what the light should be, for the claims. Start here to review the proofs. |
+| proved.stet | Has the spec's rules, as laws about several calls. |
+| ledger.stet, proofs/ | Have the inner claims' terms, and the lemmas. |
