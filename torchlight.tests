@@ -401,3 +401,13 @@ test "no light gets through a room's corners, whichever way it's asked for" {
   _ = world.remove_wall(doors[0])
   expect world.lit_pixels(view, asks_first).has((33, 21))
 }
+
+test "a map that's drawn a screen at a time doesn't all stay in the buffer" {
+  var world = World(8 * 1280, 8 * 720), scene = List.filled(1280 * 720, u32(0))
+  for n in 0..8 * 8 {
+    view = View { left: n % 8 * 1280, top: n / 8 * 720, width: 1280, height: 720 }
+    world.shade_view(edit scene, view)
+  }
+
+  expect not world.lighting.buffer.has_pixel(0, 0)
+}
