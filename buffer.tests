@@ -69,3 +69,30 @@ test "each pixel of a view is multiplied by the light that the buffer holds" (
     expect shaded[index] == model.shaded(pixel, light)
   }
 }
+
+// About how many bytes it would take, if every tile that it holds were lit.
+fn LightBuffer.lit_size(self) -> Int {
+  @bands.sum(band => 25 * band.tiles.size + 1536 * band.statuses.count(status => status != :absent))
+}
+
+test "however a camera moves, the buffer stays within 20 of its pictures or 20 large screens" {
+  world_width = each(16_384, 1 << 20)
+  (width, height, pictures) = each((1, 1, 1000), (10, 7, 1500), (60, 8, 300), (500, 10, 40))
+  (columns, bands) = (world_width / tile_width, 500)
+  var buffer = LightBuffer(world_width, bands * tile_height), rng = random.new(1)
+  buffer.show(Rect { left: 0, top: 0, right: width, bottom: height }, [])
+  limit = 20 * max(buffer.lit_size(), 3 * 1920 * 1080)
+  path = each("creeps", "races", "scans", "jumps")
+  for n in 1..=pictures {
+    (x, y) = match path {
+      "creeps" => (n, n / 4)
+      "races" => (n * width / 2, n * height / 2)
+      "scans" => (n * width, n * width / (columns - width) * height)
+      else => (rng.below(columns), rng.below(bands))
+    }
+
+    (left, top) = (x % (columns - width), y % (bands - height))
+    buffer.show(Rect { left, top, right: left + width, bottom: top + height }, [])
+    if n % (pictures / 10) == 0 { expect buffer.lit_size() <= limit }
+  }
+}
