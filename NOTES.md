@@ -18,4 +18,4 @@
 - A query answers for the whole pixel, so a spot that's less than a pixel from a wall may get the light of the other side.
 - A removed lamp's pixels count in the next update's `pixels_painted`, but it isn't one of the `lamps_redrawn`.
 - An update's counts cover the whole world, though only the pixels that have been shown lately are really painted.
-- The buffer lets go of ground that the camera left some pictures ago. If the camera comes back, that ground is painted again from the lamps' kept spans, with no new sweep. We don't count that as a redraw under rule 6.
+- The buffer lets go of ground that the camera left some pictures ago, however fast it moves. Eight cameras of any size can take turns and lose nothing. If the camera comes back, that ground is painted again from the lamps' kept spans, with no new sweep. We don't count that as a redraw under rule 6.

@@ -150,8 +150,8 @@ spec fn Band.keeps_shown(self, before: Band, held: Rect, probe: Probe) -> Bool {
   }
 }
 
-// Drops the tiles that haven't been shown. Returns what's around the rest, and how many they are.
-fn Band.tidy(edit self, held: Rect, top: Extent) -> (Rect, Int) {
+// Drops the tiles that haven't been shown. Returns what's around the rest.
+fn Band.tidy(edit self, held: Rect, top: Extent) -> Rect {
   proved require @tiles.size == @statuses.size, held.top <= top < held.bottom
   proved require every probe: Probe {
     if probe.band() == top and not probe.is_in(held) {
@@ -161,11 +161,11 @@ fn Band.tidy(edit self, held: Rect, top: Extent) -> (Rect, Int) {
 
   claim @tiles.size == @statuses.size and (@tiles.size == 0 or @tiles.size == old @tiles.size)
   claim every probe: Probe {
-    if probe.band() == top { @keeps_shown(old self, result.0, probe) }
+    if probe.band() == top { @keeps_shown(old self, result, probe) }
   }
 
-  if @tiles.is_empty() { return (nowhere, 0) }
-  var kept = Rect { left: held.right, top, right: held.left, bottom: top + 1 }, count = 0
+  if @tiles.is_empty() { return nowhere }
+  var kept = Rect { left: held.right, top, right: held.left, bottom: top + 1 }
   for column in held.left..held.right {
     invariant every c in 0..@tiles.size {
       held.left <= c < column
@@ -181,14 +181,13 @@ fn Band.tidy(edit self, held: Rect, top: Extent) -> (Rect, Int) {
     if @statuses[column] is :shown {
       @statuses[column] = :idle
       (kept.left, kept.right) = (min(kept.left, column), column + 1)
-      count += 1
     } else {
       (@tiles[column], @statuses[column]) = (Tile.dark(), :absent)
     }
   }
 
   if kept.is_empty() { self = Band {} }
-  (kept, count)
+  kept
 }
 
 spec fn Band.is_painted(self, before: Band, band: Int, within: Rect, strokes: [Stroke]) -> Bool {

@@ -32,9 +32,8 @@ internal type LightBuffer {
   pub readonly ambient: Color = black,
   bands: List<Band>,
   held: Rect = nowhere,  // This is around all the tiles that it holds.
-  held_count: Int = 0,
   last_shown: Rect = nowhere,
-  shown_count: Int = 0,  // Since the last tidying.
+  shown_weight: Int = 0,  // Of the pictures since the last tidying.
 } where bands.size == height.ceil_div(tile_height)
   claim @is_valid()
 
@@ -127,10 +126,19 @@ internal fn LightBuffer.may_hold(self, tiles: Rect) -> Bool {
   not @held.overlap(tiles).is_empty()
 }
 
-// Tiles that aren't shown are dropped once the pictures add up to this many times what's held, or
-// times a large screen if that's more. So several cameras can take turns and lose nothing.
-const patience = 6
+// Tiles that aren't shown are dropped once the pictures weigh as much as this many large screens.
+// So that many cameras can take turns and lose nothing.
+const patience = 8
 const large_screen = 4096
+
+// A band takes about as much memory as a lit tile, for every so many pixels of the world's width.
+const band_pixels_per_tile = 2048
+
+// How much memory a picture may add, in lit tiles. One that's over a large screen counts as one.
+fn LightBuffer.weight_of(self, tiles: Tiles) -> Int {
+  new_bands = @bands[tiles.top..tiles.bottom].count(band => band.tiles.is_empty())
+  min(tiles.area() + new_bands * (@width / band_pixels_per_tile), large_screen)
+}
 
 // Makes sure that these tiles are held. Any that weren't are painted with the layers.
 internal fn LightBuffer.show(edit self, tiles: Tiles, layers: [Layer]) {
@@ -151,11 +159,11 @@ internal fn LightBuffer.show(edit self, tiles: Tiles, layers: [Layer]) {
     }
   }
 
+  @shown_weight += @weight_of(tiles)
   if tiles.overlap(@last_shown) != tiles { @take_in(tiles, layers) }
-  @shown_count += tiles.area()
 
   // This has to come last. A caller that found its tiles held gives no layers to repaint them with.
-  if @shown_count >= patience * max(@held_count, large_screen) { @tidy() }
+  if @shown_weight >= patience * large_screen { @tidy() }
 }
 
 fn LightBuffer.take_in(edit self, tiles: Tiles, layers: [Layer]) {
@@ -201,7 +209,6 @@ fn LightBuffer.take_in(edit self, tiles: Tiles, layers: [Layer]) {
 
   for band in top..tiles.bottom { @bands[band].show(tiles) }
 
-  @held_count += added
   @held = @held.around(tiles)
   @last_shown = tiles
   prove every probe: Probe {
@@ -218,7 +225,7 @@ fn LightBuffer.tidy(edit self) {
 
   spec bands = @bands
   before = replace(edit @held, nowhere)
-  (@held_count, @shown_count, @last_shown) = (0, 0, nowhere)
+  (@shown_weight, @last_shown) = (0, nowhere)
   for top in before.top..before.bottom {
     invariant every band in @bands { band.fits(@width) }
     invariant every probe: Probe {
@@ -227,9 +234,8 @@ fn LightBuffer.tidy(edit self) {
       }
     }
 
-    (kept, count) = @bands[top].tidy(before, top)
+    kept = @bands[top].tidy(before, top)
     @held = @held.around(kept)
-    @held_count += count
   }
 }
 

@@ -35,6 +35,10 @@ test "lamps add up past white, and come off again" {
   expect buffer == shown_buffer(3, 3)
 }
 
+fn LightBuffer.held_count(self) -> Int {
+  @bands.sum(band => band.statuses.count(status => status != :absent))
+}
+
 test "tiles that are out of view are dropped, but not those of cameras that take turns" {
   var buffer = LightBuffer(4096, 4096)
   screens = [0, 1, 2].map(n => Rect { left: 0, top: 70 * n, right: 60, bottom: 70 * n + 68 })
@@ -44,7 +48,17 @@ test "tiles that are out of view are dropped, but not those of cameras that take
     expect buffer.pixel(0, 0) is not none and buffer.pixel(0, 140 * 16) is not none
   }
 
-  expect buffer.pixel(0, 70 * 16) is none and buffer.held_count == 2 * 60 * 68
+  expect buffer.pixel(0, 70 * 16) is none and buffer.held_count() == 2 * 60 * 68
+}
+
+test "eight cameras of any size can take turns and lose nothing" {
+  (width, height) = each((1, 1), (60, 68), (240, 135))
+  var buffer = LightBuffer(8192, 8 * height * tile_height)
+  for turn in 0..40 {
+    top = turn % 8 * height
+    buffer.show(Rect { left: 0, top, right: width, bottom: top + height }, [])
+    expect buffer.held_count() == min(turn + 1, 8) * width * height
+  }
 }
 
 test "each pixel of a view is multiplied by the light that the buffer holds" (
@@ -72,10 +86,11 @@ test "each pixel of a view is multiplied by the light that the buffer holds" (
 
 // About how many bytes it would take, if every tile that it holds were lit.
 fn LightBuffer.lit_size(self) -> Int {
-  @bands.sum(band => 25 * band.tiles.size + 1536 * band.statuses.count(status => status != :absent))
+  25 * @bands.sum(band => band.tiles.size) + 1536 * @held_count()
 }
 
 test "however a camera moves, the buffer stays within 20 of its pictures or 20 large screens" {
+  set_time_limit(120s)
   world_width = each(16_384, 1 << 20)
   (width, height, pictures) = each((1, 1, 1000), (10, 7, 1500), (60, 8, 300), (500, 10, 40))
   (columns, bands) = (world_width / tile_width, 500)

@@ -169,7 +169,7 @@ test "light far past white is shaded alike on top of the buffer and in it" {
 }
 
 test "a camera that comes back just as its tiles are due to be dropped still has their light" {
-  for frames_away in 0..2 * 8 {
+  for frames_away in 0..2 * 10 {
     var lighting = Lighting(2200, 1100)
     lighting.put(0, torch)
     home = Rect { left: 0, top: 0, right: 1, bottom: 1 }
