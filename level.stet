@@ -1,9 +1,13 @@
 // One level of a grid, whose cells are all the same size.
 part of grid
 
+// However large the world is, a level has no more cells than this, which take 25 MB.
+const max_level_size = 1 << 20
+
 // A cell is 1 << shift wide. The outermost cells also hold everything that's beyond them.
 type Level<T> { shift: Shift, columns: CellCount, rows: CellCount, cells: List<List<T>> }
   where cells.size == columns * rows
+  claim @cells.size <= max_level_size
 
 inline fn Level.cells_under(self, bounds: Rect) -> Rect {
   Rect {
