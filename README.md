@@ -50,7 +50,7 @@ demo/main.stet is a longer example, in which a door swings open on a hiding thie
 - **To seal a joint, give both walls the same point, or let them cross.** An end that's meant to rest on the middle of a slanted wall may be rounded to just short of it.
 - **Light fades** as (1 - d²/r²)², from the lamp's color at its center to nothing at its radius r.
 - **Lamps add up.** Light of 255 shows the scene as you drew it, and more brightens it toward white. A query can be over 255.
-- **Limits.** A coordinate, a radius, a width or a height can be up to 1,048,576 pixels, and a world can have 16,777,216 lamps. Finding nearby lamps and walls takes up to about 35 MB for each billion pixels of the world, so it can't be that large both ways.
+- **Limits.** A coordinate, a radius, a width or a height can be up to 1,048,576 pixels, and a world can have 16,777,216 lamps.
 
 ## Speed
 These times are from four shared cores of an Intel Xeon with AVX-512, and vary by a quarter from run to run. To time your own machine, build one of the programs in bench/:
@@ -72,6 +72,7 @@ What a frame pays for:
 - **A lamp that has just changed** is added on top of the buffer as the picture is shaded. If it's the same in the next picture, it goes into the buffer, and is then only painted where the camera uncovers new ground.
 - **A wall that changes** has the lamps in range swept again. Those in the buffer only paint the pixels that they gain or lose.
 - **A query** reads the buffer, or asks each lamp in range, whichever is less work. So it's slower among hundreds of overlapping lamps, if hundreds have changed or are out of view.
+- **A world of over a billion pixels** finds nearby lamps and walls more slowly, to save memory. In the largest world, bench/stealth.stet's level takes about three times as long, and 200 MB.
 - **Sweeping and shading use every core.** Set `STET_CORES=1` to keep them on one. The answers are the same.
 
 The slow case is thousands of long walls that all cross each other around one lamp: 2,000 of those take 0.2 s. **bench/odd.stet** times that, and other unusual loads.

@@ -14,18 +14,15 @@ const most_cells = 4
 // A cell with fewer items is cheaper to filter again than to keep track of.
 const crowded = 32
 
-type Shift = Int where 0 <= it < 32
+const max_shift = 31
+
+type Shift = Int where 0 <= it <= max_shift
 type CellCount = Int where 1 <= it <= max_pixels * fine + 1
-type CellSize = Length where it > 0
 type Length = Int where 0 <= it <= max_pixels * fine
 
 // A level is only made when it's first needed.
-internal type Grid<T> {
-  width: Length,
-  height: Length,
-  finest_cell: CellSize,
-  levels: List<Level<T>>,
-}
+internal type Grid<T> { width: Length, height: Length, finest_shift: Shift, levels: List<Level<T>> }
+  claim every shift in @finest_shift..=max_shift { level_fits(shift, @width, @height) }
   claim every j in 0..@levels.size {
     every i in 0..j { @levels[i].shift != @levels[j].shift }
   }
@@ -36,7 +33,7 @@ internal spec fn Grid.files<T: Plain + Equal>(self, item: T, bounds: Rect, count
 
   claim not result or count >= 0
 
-  shift = shift_for(bounds, @finest_cell)
+  shift = shift_for(bounds, @finest_shift)
   count >= 0
     and (count == 0 or (not bounds.is_empty() and any level in @levels { level.shift == shift }))
     and every level in @levels {
@@ -50,7 +47,8 @@ internal spec fn Grid.keeps<T: Plain + Equal>(self, before: Grid<T>, item: T) ->
   }
 }
 
-// These are in pixels, and only affect the speed. The size is where most items are expected.
+// These are in pixels, and only affect the speed. The size is where most items are expected. A vast
+// grid gets coarser cells than it asks for, so that its levels fit.
 internal fn Grid.new<T: Plain + Equal>(
   width: Extent,
   height: Extent,
@@ -60,19 +58,26 @@ internal fn Grid.new<T: Plain + Equal>(
 
   claim every item: T, bounds: Rect { result.files(item, bounds, 0) }
 
-  Grid { width: width * fine, height: height * fine, finest_cell: finest_cell * fine, levels: [] }
+  wanted = (finest_cell * fine - 1).bit_width()
+  var finest_shift: Shift = max_shift
+  while finest_shift > wanted and level_fits(finest_shift - 1, width * fine, height * fine) {
+    finest_shift -= 1
+  }
+
+  Grid { width: width * fine, height: height * fine, finest_shift, levels: [] }
 }
 
-fn shift_for(bounds: Rect, finest_cell: CellSize) -> Int {
-  (max(max(bounds.width(), bounds.height()) / most_cells, finest_cell) - 1).bit_width()
+fn shift_for(bounds: Rect, finest_shift: Shift) -> Int {
+  cell = max(max(bounds.width(), bounds.height()) / most_cells, 1)
+  max((cell - 1).bit_width(), finest_shift)
 }
 
 fn Grid.level_for<T: Plain + Equal>(edit self, bounds: Rect) -> Size {
-  claim result < @levels.size and @levels[result].shift == shift_for(bounds, @finest_cell)
-  claim @finest_cell == old @finest_cell
+  claim result < @levels.size and @levels[result].shift == shift_for(bounds, @finest_shift)
+  claim @finest_shift == old @finest_shift
   claim every item: T { @keeps(old self, item) }
 
-  shift = shift_for(bounds, @finest_cell)
+  shift = shift_for(bounds, @finest_shift)
   if @levels.find_where(level => level.shift == shift) is some(index) { return index }
   @levels.push(Level<T>.new(shift, @width, @height))
   @levels.size - 1
@@ -145,7 +150,7 @@ internal fn Grid.remove_all<T: Plain + Key + Equal>(edit self, all_bounds: [Rect
 
   var cleared = Set<(Shift, Int, Int)>()
   for done, bounds in all_bounds {
-    invariant @finest_cell == old @finest_cell
+    invariant @finest_shift == old @finest_shift
     invariant every j in 0..@levels.size {
       every i in 0..j { @levels[i].shift != @levels[j].shift }
     }
@@ -158,7 +163,7 @@ internal fn Grid.remove_all<T: Plain + Key + Equal>(edit self, all_bounds: [Rect
       }
     }
 
-    shift = shift_for(bounds, @finest_cell)
+    shift = shift_for(bounds, @finest_shift)
     index = @levels.find_where(level => level.shift == shift) else continue
     spec before = self
     @levels[index].clear(bounds, gone, edit cleared)

@@ -6,3 +6,16 @@ test "one small lamp in a vast world doesn't take hundreds of megabytes" {
   grid.add(0, Point(120, 100).square(50 * fine))
   expect 24 * grid.cell_count() < 100_000_000
 }
+
+fn finest_cell_of(width: Extent, height: Extent) -> Int {
+  (1 << Grid<Int>.new(width, height, 32).finest_shift) / fine
+}
+
+// Only a world that's vast both ways gets coarser cells.
+test finest_cell_of {
+  0, 0                   => 32
+  32_000, 32_000         => 32
+  max_pixels, 900        => 32
+  60_000, 60_000         => 64
+  max_pixels, max_pixels => 1024
+}

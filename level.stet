@@ -2,7 +2,7 @@
 part of grid
 
 // However large the world is, a level has no more cells than this, which take 25 MB.
-const max_level_size = 1 << 20
+const max_level_size = 1025 * 1025
 
 // A cell is 1 << shift wide. The outermost cells also hold everything that's beyond them.
 type Level<T> { shift: Shift, columns: CellCount, rows: CellCount, cells: List<List<T>> }
@@ -40,7 +40,13 @@ spec fn Level.has_shape_of(self, other: Level<T>) -> Bool {
   @shift == other.shift and @columns == other.columns and @rows == other.rows
 }
 
+fn level_fits(shift: Shift, width: Length, height: Length) -> Bool {
+  ((width >> shift) + 1) * ((height >> shift) + 1) <= max_level_size
+}
+
 fn Level.new<T: Plain>(shift: Shift, width: Length, height: Length) -> Level<T> {
+  proved require level_fits(shift, width, height)
+
   claim result.shift == shift
   claim every column: Int, row: Int { result.cell(column, row).is_empty() }
 

@@ -411,3 +411,15 @@ test "a map that's drawn a screen at a time doesn't all stay in the buffer" {
 
   expect not world.lighting.buffer.has_pixel(0, 0)
 }
+
+test "the largest world is lit in its far corner" {
+  far = geometry.max_pixels
+  var trial = Trial { world: World(far, far) }
+  lamp = Lamp { ..torch, at: model.center(far - 9, far - 9) }
+  wall = Wall { from: model.center(far - 5, far - 12), to: model.center(far - 4, far - 3) }
+  trial.lamps.put(trial.world.add_lamp(lamp), lamp)
+  trial.walls.put(trial.world.add_wall(wall), wall)
+  for _ in 0..2 {
+    trial.check_view(View { left: far - 20, top: far - 20, width: 20, height: 20 })
+  }
+}

@@ -14,7 +14,7 @@ spec fn has_passed_owner(cells: Rect, item_cells: Rect, column: Int, row: Int) -
 
 spec fn Grid.has_level_for(self, bounds: Rect, levels: Int) -> Bool {
   any index in 0..min(levels, @levels.size) {
-    @levels[index].shift == shift_for(bounds, @finest_cell)
+    @levels[index].shift == shift_for(bounds, @finest_shift)
   }
 }
 
@@ -23,7 +23,7 @@ spec fn Grid.confines<T: Plain + Equal>(self, item: T, bounds: Rect) -> Bool {
   every level in @levels {
     every x: Int, y: Int {
       level.cell(x, y).count_of(item) == 0
-        or (level.shift == shift_for(bounds, @finest_cell) and level.cells_under(bounds).has(x, y))
+        or (level.shift == shift_for(bounds, @finest_shift) and level.cells_under(bounds).has(x, y))
     }
   }
 }
@@ -76,13 +76,13 @@ proof fn one_level_changes<T: Plain + Equal>(
   new_count: Int,
 ) {
   require 0 <= index < before.levels.size == after.levels.size,
-    after.finest_cell == before.finest_cell
+    after.finest_shift == before.finest_shift
   require after.levels[index].shift == before.levels[index].shift
   require every other in 0..before.levels.size {
     other == index or identical(after.levels[other], before.levels[other])
   }
 
-  spec is_its_level = before.levels[index].shift == shift_for(bounds, before.finest_cell)
+  spec is_its_level = before.levels[index].shift == shift_for(bounds, before.finest_shift)
 
   claim if before.files(item, bounds, count)
       and (new_count == count or (is_its_level and new_count >= 0 and not bounds.is_empty()))
@@ -171,7 +171,7 @@ internal proof fn count_fits<T: Plain + Equal>(grid: Grid<T>, item: T, bounds: R
 
   claim count <= 1 << 56
 
-  shift = shift_for(bounds, grid.finest_cell)
+  shift = shift_for(bounds, grid.finest_shift)
   if count > 0 and grid.levels.first_where(level => level.shift == shift) is some(level) {
     cells = level.cells_under(bounds)
     prove level.cell(cells.left, cells.top).count_of(item) == count
