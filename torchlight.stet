@@ -105,6 +105,7 @@ pub fn World.height(self) -> Extent { @lighting.buffer.height }
 pub fn World.set_ambient(edit self, color: Color) {
   claim @ambient() == color and @has_size_of(old self)
   claim @all_lamps() == (old self).all_lamps() and @all_walls() == (old self).all_walls()
+  claim identical(@slots, old @slots) and identical(@walls, old @walls)
 
   @lighting.set_ambient(color)
 }
@@ -134,6 +135,7 @@ pub fn World.lamp(self, id: LampId) -> Lamp? { @requests[try @slots.get(id.id)].
 // Moves, resizes or recolors a lamp.
 pub fn World.set_lamp(edit self, id: LampId, lamp: Lamp) fails Missing {
   claim fails == ((old self).lamp(id) is none) and @has_stage_of(old self)
+  claim every other: LampId { other == id or @lamp(other) == (old self).lamp(other) }
   claim if succeeds {
     @lamp(id) == lamp
       and @all_lamps() == (old self).all_lamps().with_item_at((old self).place_of(id), lamp)
@@ -196,6 +198,7 @@ fn World.note(edit self, slot: Slot) {
 pub fn World.add_wall(edit self, wall: Wall) -> WallId {
   claim @all_walls() == (old self).all_walls() + [wall] and @has_lamps_of(old self)
   claim (old self).wall(result) is none and @wall(result) == wall
+  claim every other: WallId { other == result or @wall(other) == (old self).wall(other) }
 
   @note_wall(wall)
   id = @walls.add(wall)
@@ -208,6 +211,7 @@ pub fn World.wall(self, id: WallId) -> Wall? { try @walls.get(id.id) }
 // Moves a wall, as when a door swings.
 pub fn World.set_wall(edit self, id: WallId, wall: Wall) fails Missing {
   claim fails == ((old self).wall(id) is none) and @has_lamps_of(old self)
+  claim every other: WallId { other == id or @wall(other) == (old self).wall(other) }
   claim if succeeds {
     @wall(id) == wall
       and @all_walls() == (old self).all_walls().with_item_at((old @walls).position_of(id.id), wall)
@@ -227,6 +231,7 @@ pub fn World.set_wall(edit self, id: WallId, wall: Wall) fails Missing {
 // Returns the wall, or none if it had already been removed.
 pub fn World.remove_wall(edit self, id: WallId) -> Wall? {
   claim result == (old self).wall(id) and @wall(id) is none and @has_lamps_of(old self)
+  claim every other: WallId { other == id or @wall(other) == (old self).wall(other) }
   claim @all_walls()
     == if result is none {
       (old self).all_walls()
