@@ -34,7 +34,7 @@ demo/main.stet is a longer example, in which a door swings open on a hiding thie
 | Call | What it does |
 |-|-|
 | `World(width, height)` | Makes a dark world. Its buffer only covers what you've shaded lately, usually at 3 bytes a pixel. |
-| `add_lamp(lamp)`, `add_wall(wall)` | Returns an id, which is never used again. |
+| `add_lamp(lamp)`, `add_wall(wall)` | Returns an id, which is never used again. It's only for this world: in another, it may name something else. |
 | `set_lamp(id, lamp)`, `set_wall(id, wall)` | Moves or changes one. It fails with `Missing` if that was removed. |
 | `lamp(id)`, `wall(id)`, `remove_lamp(id)`, `remove_wall(id)` | Returns it, or none if it was already removed. |
 | `set_ambient(color)` | Sets the light that every pixel has, whatever the walls. |
@@ -44,10 +44,10 @@ demo/main.stet is a longer example, in which a door swings open on a hiding thie
 | `update()` | Counts the lamps and pixels that have changed since the light was last asked for, all over the world. Only call it for the counts, since it has to sweep lamps that are out of view. `light_at` and `shade` are always up to date, which is why they take the world by `edit`. |
 
 ## How the light behaves
-- **Positions** are in pixels, and are rounded to a sixteenth. Pixel (3, 5) has its center at (3.5, 5.5). Lamps and walls may be outside the world.
+- **Positions** are in pixels, and are rounded to a sixteenth. Pixel (3, 5) has its center at (3.5, 5.5). Lamps and walls may be outside the world. A query's spot is rounded too, so x = 319.98 is in column 320, which is outside a world that's 320 wide.
 - **A pixel is lit** if it's inside the lamp's radius, and the line from its center to the lamp touches no wall, not even at an end. Walls may cross or overlap.
-- **Keep a torch a little off its wall.** A lamp that's exactly on a wall lights nothing.
-- **To seal a joint, give both walls the same point, or let them cross.** An end that's meant to rest on the middle of a slanted wall may be rounded to just short of it.
+- **Keep a torch at least an eighth of a pixel off its wall.** Any closer, and it may be rounded onto the wall or through it. A lamp that's exactly on a wall lights nothing.
+- **To seal a joint, give both walls the same point, or let them cross.** An end that's meant to rest on the middle of a slanted wall may be rounded to just short of it, and let a few pixels' light through.
 - **Light fades** as (1 - d²/r²)², from the lamp's color at its center to nothing at its radius r.
 - **Lamps add up.** Light of 255 shows the scene as you drew it, and more brightens it toward white. A query can be over 255.
 - **Limits.** A coordinate, a radius, a width or a height can be up to 1,048,576 pixels, and a world can have 16,777,216 lamps.
@@ -75,14 +75,17 @@ What a frame pays for:
 - **A world of over a billion pixels** finds nearby lamps and walls more slowly, to save memory. In the largest world, bench/stealth.stet's level takes about three times as long, and 200 MB.
 - **Sweeping and shading use every core.** Set `STET_CORES=1` to keep them on one. The answers are the same.
 
-The slow case is thousands of long walls that all cross each other around one lamp: 2,000 of those take 0.2 s. **bench/odd.stet** times that, and other unusual loads.
+The slow cases:
+- **A lamp that covers a vast world.** It's swept over its whole circle, however little is in view. That takes about 0.1 s and 150 MB for each billion pixels of the world that it covers, again whenever a wall in range changes. Use `set_ambient` for daylight.
+- **Tens of thousands of walls outside the world,** or all in one spot. Adding 50,000 outside takes about 10 s, so make the world as large as the level.
+- **Thousands of long walls that all cross around one lamp.** 2,000 of those take 0.2 s, and 10,000 take up to 10 s. bench/odd.stet times that kind of load, and other unusual ones.
 
 ## What's proved, and what's tested
 `stet prove --thorough` checks the proofs, which takes about three minutes the first time. They hold for every call that returns, whatever was added, moved, removed or shown before it.
 
 **Proved of a World's own calls:**
 - **Each pixel gets exactly its light.** That's the ambient light, plus the faded color of each lamp that has the pixel's center inside its radius and no wall touching the line between them. So a lamp adds nothing behind a wall, and counts once wherever it can see.
-- **A query gives that light,** whether it reads the buffer, a lamp's kept spans or a ray. It gives none just for a spot outside the world.
+- **A query gives that light,** whether it reads the buffer, a lamp's kept spans or a ray. It gives none just for a spot that's outside the world once it's rounded.
 - **A picture multiplies each pixel of its view by that light.** A channel becomes channel × light / 255, to the nearest level and at most 255, and alpha is kept. So queries agree with the picture, before it or after.
 - **No light slips through a corner.** A line that only grazes a wall's end is stopped, and so is one that passes between the far ends of two walls that share a corner, from in front of both to behind both.
 - **Removing a lamp takes away exactly what it gave.** The light depends only on the lamps, walls and ambient color that are there now.
@@ -93,14 +96,14 @@ Those cover the tuned code all the way down: the grids, the joining of walls, th
 
 **Where the proofs stop:**
 - They start from positions that are already rounded to sixteenths.
-- They use the code's own integer curve (`loss`, `strength` and `faded` in lamp.stet). That it's within one level of (1 - d²/r²)² is only tested.
+- They use the code's own integer curve (`loss`, `strength` and `faded` in lamp.stet). That it's within about one level of (1 - d²/r²)² is only tested.
 - They take on trust Stet's standard library, and that work on several cores gives what a plain loop would.
-- They don't rule out a panic, or running out of memory.
+- They don't rule out a panic, or running out of memory. The only limit on memory that's proved is on the number of cells in the grids that find nearby lamps and walls.
 
 **Only tested,** mostly against a slow version that checks every pixel against every wall (model.tests):
 - That only affected lamps are redrawn, and only where their light changed. The proofs show that no needed work is skipped, and not that none is wasted.
 - `update`'s counts, `brightness()`, the rounding of a `Point`, and that an id is never used again.
-- That the buffer lets go of ground that's out of view.
+- That the buffer lets go of ground that's out of view, however the camera moves.
 - That calls within the limits return, and don't panic.
 
 **Checked at run time, with a panic:** the limits above, and that a view is inside the world and its scene has its size. `Point.of(x, y)` returns none instead of panicking.

@@ -127,7 +127,7 @@ internal fn LightBuffer.may_hold(self, tiles: Rect) -> Bool {
 }
 
 // Tiles that aren't shown are dropped once the pictures weigh as much as this many large screens.
-// So that many cameras can take turns and lose nothing.
+// Up to that many cameras can take turns and lose nothing.
 const patience = 8
 const large_screen = 4096
 
