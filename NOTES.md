@@ -3,6 +3,10 @@
 ## Open questions
 - **What does a lamp that stands exactly on a wall light?** The spec doesn't say. It lights nothing, since a wall has no thickness, and the lamp would otherwise shine into the rooms on both sides.
 - **Is a pixel whose center is exactly on a wall behind it?** We say yes, so it's dark from both sides. So is a pixel whose line to the lamp only grazes a wall's end, which is what seals a corner.
+- **Should a query round its spot?** It's rounded like any Point, so a spot in the last 1/32 of a pixel gets the next pixel's light, or none at the world's edge.
+- **Is an end that rests on the middle of a slanted wall a shared corner?** We say no, so it's only sealed if it still touches once it's rounded.
+
+REVIEWS.md has examples of the last two, and some slow cases for the owner to weigh.
 
 ## Rules that must always hold
 1. A lamp adds nothing to a pixel whose center is behind a wall.
