@@ -67,6 +67,67 @@ test "a world with no pixels has no light" {
   expect world.light_at(Point(0, 0)) is none
 }
 
+const hall_door = Wall { from: Point(160, 60), to: Point(160, 140) }
+const dark = Light { red: 10, green: 10, blue: 20 }
+const bright = Light { red: 231, green: 166, blue: 98 }
+
+// The world of README.md's example, with its lamp at any point.
+fn hall(at: Point, walls: [Wall]) -> World {
+  var world = World(320, 200)
+  world.set_ambient(Color(10, 10, 20))
+  _ = world.add_lamp(Lamp { at, radius: 150, color: Color(255, 180, 90) })
+  for wall in walls { _ = world.add_wall(wall) }
+  world
+}
+
+test "a thief pressed against the lit side of a door is lit" {
+  var world = hall(Point(120, 100), [hall_door])
+  x = each(159.96, 159.98, F64(160).nextafter(0.0))
+  expect world.light_at(Point(x, 100)) == bright
+  expect world.light_at(Point(160, 100)) == dark
+  expect (bright.brightness(), dark.brightness()) == (177, 11)
+}
+
+test "a thief pressed against the dark side of a door is hidden" {
+  var world = hall(Point(200, 100), [hall_door])
+  expect world.light_at(Point(159.99, 100)) == dark
+  expect world.light_at(Point(160, 100)) == bright
+}
+
+test "a thief just above a wall has the light of his own side, before a picture and after" {
+  var world = hall(Point(120, 100), [Wall { from: Point(80, 140), to: Point(160, 140) }])
+  var scene = List.filled(320 * 200, u32(0))
+  for _ in 0..3 {
+    expect world.light_at(Point(120, 139.99)) == bright
+    expect world.light_at(Point(120, 140)) == dark
+    world.shade(edit scene)
+  }
+}
+
+test "a spot just inside the world's edge has light" {
+  var world = hall(Point(120, 100), [hall_door])
+  expect world.light_at(Point(319.98, 100)) == dark
+  expect world.light_at(Point(120, 199.99)) == Light { red: 90, green: 66, blue: 48 }
+  zero = F64(0).copysign(each(1.0, -1.0))
+  expect world.light_at(Point(zero, 100)) == Light { red: 44, green: 34, blue: 32 }
+}
+
+test "a spot just outside the world's edge has none" {
+  var world = hall(Point(120, 100), [hall_door])
+  (x, y) = each((320.0, 100.0), (120.0, 200.0), (-0.02, 100.0), (120.0, -0.001))
+  expect world.light_at(Point(x, y)) is none
+}
+
+test "ends that differ by a float's error make one corner, and a thief in it is lit" {
+  east = Wall { from: Point(160, 60), to: Point(160, 139.999999) }
+  south = Wall { from: Point(159.999999, 140.000001), to: Point(80, 140) }
+  expect east.to == south.from
+  var world = hall(Point(120.5, 100.5), [east, south])
+  expect world.light_at(Point(170.5, 150.5)) == dark
+  cornered = world.light_at(Point(159.99, 139.99))
+  expect cornered == Light { red: 201, green: 145, blue: 88 } and cornered?.brightness() == 155
+}
+
 // Two rooms of 100 pixels. The first torch is in range of both, and the second only of its own.
 fn two_rooms() -> (World, LampId) {
   var world = World(20, 10)
