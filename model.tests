@@ -7,6 +7,15 @@ import ./lamp { Color, Lamp }
 
 pub fn center(x: Int, y: Int) -> Point { Point { fine_x: x * 16 + 8, fine_y: y * 16 + 8 } }
 
+// The column or row that holds a position, among the first `count`.
+pub fn pixel_holding(position: F64, count: Int) -> Int? {
+  for pixel in 0..count {
+    if F64(pixel) <= position < F64(pixel + 1) { return pixel }
+  }
+
+  none
+}
+
 fn side(a: Point, b: Point, p: Point) -> Int {
   (
     (b.fine_x - a.fine_x) * (p.fine_y - a.fine_y) - (b.fine_y - a.fine_y) * (p.fine_x - a.fine_x)
@@ -84,6 +93,18 @@ fn any_position(edit rng: random.Rng, grid: Grid, size: Int) -> Int {
       2 => rng.below(1 << 25) - (1 << 24)
       else => near
     }
+  }
+}
+
+// An x or a y as a game might have it, in or near a row of `size` pixels. Most are on a pixel's
+// edge, or a hair to one side of it.
+pub fn any_coordinate(edit rng: random.Rng, size: Int) -> F64 {
+  (edge, direction) = (F64(rng.below(size + 1)), [-1.0, 1.0][rng.below(2)])
+  match rng.below(4) {
+    0 => edge
+    1 => edge.nextafter(edge + direction)
+    2 => edge + direction * rng.float() / 16.0
+    else => edge + direction * rng.float()
   }
 }
 

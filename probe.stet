@@ -26,6 +26,11 @@ internal spec fn Probe.is_before(self, channel: Int, lane: Int) -> Bool {
   @channel < channel or (@channel == channel and @lane() < lane)
 }
 
+// Whether a spot, as the game has it, is in its pixel.
+internal spec fn Probe.holds(self, x: F64, y: F64) -> Bool {
+  F64(@x) <= x < F64(@x + 1) and F64(@y) <= y < F64(@y + 1)
+}
+
 // Whether the point is in its pixel.
 internal spec fn Probe.is_under(self, spot: Point) -> Bool {
   @x * fine <= spot.fine_x < (@x + 1) * fine and @y * fine <= spot.fine_y < (@y + 1) * fine

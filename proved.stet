@@ -6,6 +6,7 @@ import ./lamp { Lamp, Radius, faded, loss, strength }
 import ./light { Light, is_shaded, shading_has_one_answer }
 import ./plain { is_behind, plain_light, ray_to }
 import ./probe { Channel, Probe }
+import ./shading { is_shaded_at }
 import ./torchlight { View, World }
 
 // A query anywhere in a pixel gives the very light that shades it, before the picture or after.
@@ -38,6 +39,31 @@ pub fn a_query_agrees_with_the_picture(
 
   proof shading_has_one_answer(scene[at], picture[at], shaded, light)
   picture[at] == shaded
+}
+
+// So does a query by the game's own x and y, however close they are to the pixel's edge.
+pub fn a_query_by_xy_agrees_with_the_picture(
+  take world: World,
+  scene: [u32],
+  view: View,
+  x: F64,
+  y: F64,
+  asks_first: Bool,
+) -> (Light?, List<u32>) {
+  require view.left + view.width <= world.width(), view.top + view.height <= world.height()
+  require scene.size == view.width * view.height
+
+  claim every probe: Probe {
+    if view.has(probe) and probe.holds(x, y) {
+      result.0 is some(light)
+        and is_shaded_at(scene, result.1, view.pixels(), probe, light.level(probe.channel))
+    }
+  }
+
+  var picture = copy scene
+  early = if asks_first { world.light_at_xy(x, y) } else { none }
+  world.shade_view(edit picture, view)
+  (if asks_first { early } else { world.light_at_xy(x, y) }, picture)
 }
 
 // Whatever else is in the world, adding a lamp and removing it leaves each pixel's light as it was.

@@ -391,8 +391,22 @@ fn World.catch_up(edit self) {
   if not @noted_slots.is_empty() or not @wall_changes.is_empty() { @pass_on(@changes()) }
 }
 
-// The light on the pixel that a spot is in, or none if that's outside the buffer. It's the light
-// that `shade` multiplies that pixel by.
+// The light on the pixel that holds a spot: column x rounded down, and row y rounded down. It's the
+// light that `shade` multiplies that pixel by. Any number outside the world, or NaN, gives none.
+pub fn World.light_at_xy(edit self, x: F64, y: F64) -> Light? {
+  claim @has_scene_of(old self)
+  claim (result is not none) == (0.0 <= x < F64(@width()) and 0.0 <= y < F64(@height()))
+  claim every probe: Probe {
+    if probe.holds(x, y) and result is some(found) {
+      found.level(probe.channel) == @exact_light(probe)
+    }
+  }
+
+  @light_at(try Point.of(x, y))
+}
+
+// Like `light_at_xy`, for a Point. Rounding may have moved that into the next pixel, so don't make
+// one just to ask about a player.
 pub fn World.light_at(edit self, spot: Point) -> Light? {
   claim @has_scene_of(old self)
   claim (result is not none)
