@@ -3,17 +3,16 @@
 ## Open questions
 - **What does a lamp that stands exactly on a wall light?** The spec doesn't say. It lights nothing, since a wall has no thickness, and the lamp would otherwise shine into the rooms on both sides.
 - **Is a pixel whose center is exactly on a wall behind it?** We say yes, so it's dark from both sides. So is a pixel whose line to the lamp only grazes a wall's end, which is what seals a corner.
-- **Should a query round its spot?** It's rounded like any Point, so a spot in the last 1/32 of a pixel gets the next pixel's light, or none at the world's edge.
 - **Is an end that rests on the middle of a slanted wall a shared corner?** We say no, so it's only sealed if it still touches once it's rounded.
 
-REVIEWS.md has examples of the last two, and some slow cases for the owner to weigh.
+REVIEWS.md has an example of the last, and some slow cases for the owner to weigh.
 
 ## Rules that must always hold
 1. A lamp adds nothing to a pixel whose center is behind a wall.
 2. Light never slips through a corner that two walls share.
 3. A pixel that a lamp can see gets that lamp's light exactly once, fading with distance. There are no seams or bright lines.
 4. Removing a lamp subtracts exactly what it added. The light depends on the walls and lamps that are there now, and never on how they got there.
-5. Brightness queries agree with the light buffer used for the picture.
+5. A query about any spot in the world gives exactly the light that the picture uses for the pixel holding that spot. For `light_at`, the spot is where its Point was rounded to.
 6. Only lamps affected by a change are redrawn.
 
 ## Other rules

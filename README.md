@@ -13,11 +13,11 @@ fn main() {
   _ = world.add_lamp(Lamp { at: Point(120, 100), radius: 150, color: Color(255, 180, 90) })
   door = world.add_wall(Wall { from: Point(160, 60), to: Point(160, 140) })
 
-  thief = Point(180, 100)
-  if world.light_at(thief) is some(light) { Console.print("shut: {light.brightness()}") }
+  (x, y) = (180.0, 100.0)  // This is where the thief stands.
+  if world.light_at_xy(x, y) is some(light) { Console.print("shut: {light.brightness()}") }
 
   world.set_wall(door, Wall { from: Point(160, 60), to: Point(240, 60) })
-  if world.light_at(thief) is some(light) { Console.print("open: {light.brightness()}") }
+  if world.light_at_xy(x, y) is some(light) { Console.print("open: {light.brightness()}") }
 
   // In each frame, draw your scene as if it were fully lit, and then shade it.
   var scene = List.filled(320 * 200, u32(0xff_c0_c0_c0))
@@ -38,19 +38,21 @@ demo/main.stet is a longer example, in which a door swings open on a hiding thie
 | `set_lamp(id, lamp)`, `set_wall(id, wall)` | Moves or changes one. It fails with `Missing` if that was removed. |
 | `lamp(id)`, `wall(id)`, `remove_lamp(id)`, `remove_wall(id)` | Returns it, or none if it was already removed. |
 | `set_ambient(color)` | Sets the light that every pixel has, whatever the walls. |
-| `light_at(point)` | Returns the `red`, `green` and `blue` light on that point's pixel, or none outside the world. Its `brightness()` is one number, for stealth. |
+| `light_at_xy(x, y)` | Returns the `red`, `green` and `blue` light on the pixel that holds that spot, or none outside the world. Its `brightness()` is one number, for stealth. |
+| `light_at(point)` | The same for a `Point`, which has been rounded, perhaps into the next pixel: `Point(159.98, 100)` is in column 160. Ask about a player with `light_at_xy`. |
 | `shade(edit scene)` | Multiplies 0xAARRGGBB pixels by the light, in place. Alpha is left alone. |
 | `shade_view(edit scene, view)` | The same for a scrolling camera. The `View` has to be inside the world. |
-| `update()` | Counts the lamps and pixels that have changed since the light was last asked for, all over the world. Only call it for the counts, since it has to sweep lamps that are out of view. `light_at` and `shade` are always up to date, which is why they take the world by `edit`. |
+| `update()` | Counts the lamps and pixels that have changed since the light was last asked for, all over the world. Only call it for the counts, since it has to sweep lamps that are out of view. Queries and pictures are always up to date, which is why they take the world by `edit`. |
 
 ## How the light behaves
-- **Positions** are in pixels, and are rounded to a sixteenth. Pixel (3, 5) has its center at (3.5, 5.5). Lamps and walls may be outside the world. A query's spot is rounded too, so x = 319.98 is in column 320, which is outside a world that's 320 wide.
+- **Positions** are in pixels. Pixel (3, 5) has its center at (3.5, 5.5). A `Point` is rounded to the nearest sixteenth, and points that round to the same place are equal. Lamps and walls may be outside the world.
+- **Give `light_at_xy` your own x and y,** with no rounding. It answers for column x rounded down and row y rounded down, just when 0 <= x < width and 0 <= y < height. Any other number gives none, however large, and so does NaN.
 - **A pixel is lit** if it's inside the lamp's radius, and the line from its center to the lamp touches no wall, not even at an end. Walls may cross or overlap.
 - **Keep a torch at least an eighth of a pixel off its wall.** Any closer, and it may be rounded onto the wall or through it. A lamp that's exactly on a wall lights nothing.
 - **To seal a joint, give both walls the same point, or let them cross.** An end that's meant to rest on the middle of a slanted wall may be rounded to just short of it, and let a few pixels' light through.
 - **Light fades** as (1 - d²/r²)², from the lamp's color at its center to nothing at its radius r.
 - **Lamps add up.** Light of 255 shows the scene as you drew it, and more brightens it toward white. A query can be over 255.
-- **Limits.** A coordinate, a radius, a width or a height can be up to 1,048,576 pixels, and a world can have 16,777,216 lamps.
+- **Limits.** A point's coordinate, a radius, a width or a height can be up to 1,048,576 pixels, and a world can have 16,777,216 lamps.
 
 ## Speed
 These times are from four shared cores of an Intel Xeon with AVX-512, and vary by a quarter from run to run. To time your own machine, build one of the programs in bench/:
@@ -85,7 +87,7 @@ The slow cases:
 
 **Proved of a World's own calls:**
 - **Each pixel gets exactly its light.** That's the ambient light, plus the faded color of each lamp that has the pixel's center inside its radius and no wall touching the line between them. So a lamp adds nothing behind a wall, and counts once wherever it can see.
-- **A query gives that light,** whether it reads the buffer, a lamp's kept spans or a ray. It gives none just for a spot that's outside the world once it's rounded.
+- **A query gives that light,** whether it reads the buffer, a lamp's kept spans or a ray. For any two floats, `light_at_xy` gives the light of the pixel that holds them, and none just if they aren't in the world. `light_at` does so for a point once it's rounded.
 - **A picture multiplies each pixel of its view by that light.** A channel becomes channel × light / 255, to the nearest level and at most 255, and alpha is kept. So queries agree with the picture, before it or after.
 - **No light slips through a corner.** A line that only grazes a wall's end is stopped, and so is one that passes between the far ends of two walls that share a corner, from in front of both to behind both.
 - **Removing a lamp takes away exactly what it gave.** The light depends only on the lamps, walls and ambient color that are there now.
@@ -95,7 +97,7 @@ The slow cases:
 Those cover the tuned code all the way down: the grids, the joining of walls, the sweep, the floats that mark edges and fill the curve's tables, and a tile's carries.
 
 **Where the proofs stop:**
-- They start from positions that are already rounded to sixteenths.
+- For lamps, walls and `light_at`, they start from points that are already rounded to sixteenths.
 - They use the code's own integer curve (`loss`, `strength` and `faded` in lamp.stet). That it's within about one level of (1 - d²/r²)² is only tested.
 - They take on trust Stet's standard library, and that work on several cores gives what a plain loop would.
 - They don't rule out a panic, or running out of memory. The only limit on memory that's proved is on the number of cells in the grids that find nearby lamps and walls.

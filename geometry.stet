@@ -37,6 +37,16 @@ fn to_position(pixels: F64) -> Position? { Position.of(try (pixels * F64(fine)).
 pub fn Point.x(self) -> F64 { F64(@fine_x) / F64(fine) }
 pub fn Point.y(self) -> F64 { F64(@fine_y) / F64(fine) }
 
+// The column or row that holds an x or a y in pixels, if that's among the first `count`.
+internal fn pixel_holding(pixels: F64, count: Extent) -> Extent? {
+  claim never panics
+  claim (result is not none) == (0.0 <= pixels < F64(count))
+  claim if result is some(pixel) { pixel < count and F64(pixel) <= pixels < F64(pixel + 1) }
+
+  if not (0.0 <= pixels < F64(count)) { return none }
+  try pixels.to_int()
+}
+
 // The position of the center of a column or a row of pixels.
 internal fn center_of(pixel: Coordinate) -> Int { pixel * fine + fine / 2 }
 

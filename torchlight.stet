@@ -10,7 +10,7 @@ pub module
 import idmap { Id, IdMap }
 import parallel
 import ./buffer
-import ./geometry { fine }
+import ./geometry { center_of, fine, pixel_holding }
 import ./lamp as lamps
 import ./light
 import ./lighting {
@@ -402,7 +402,10 @@ pub fn World.light_at_xy(edit self, x: F64, y: F64) -> Light? {
     }
   }
 
-  @light_at(try Point.of(x, y))
+  // Even a query outside the world starts `update`'s counts again.
+  @catch_up()
+  (column, row) = (try pixel_holding(x, @width()), try pixel_holding(y, @height()))
+  @light_at(Point { fine_x: center_of(column), fine_y: center_of(row) })
 }
 
 // Like `light_at_xy`, for a Point. Rounding may have moved that into the next pixel, so don't make

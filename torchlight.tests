@@ -135,6 +135,13 @@ test "a number that's far outside the world has no light, and nor does NaN" {
   expect world.light_at_xy(bad, 100) is none and world.light_at_xy(120, bad) is none
 }
 
+test "a query by a Point is about where it was rounded to" {
+  var world = hall(Point(120, 100), [hall_door])
+  expect world.light_at(Point(159.96, 100)) == bright and world.light_at(Point(159.98, 100)) == dark
+  expect world.light_at(Point(319.98, 100)) is none
+  expect world.light_at(Point(-0.02, 100)) == Light { red: 44, green: 34, blue: 32 }
+}
+
 test "any spot has the light that the picture gives its pixel" (seed: u64) {
   var rng = random.new(seed)
   (width, height) = (rng.below(40), rng.below(20))
@@ -183,6 +190,14 @@ test "nothing is redrawn if nothing has changed" {
   world.set_lamp(lamp, Lamp { ..torch, at: Point(1, 1) })
   world.set_lamp(lamp, torch)
   _ = world.add_wall(Wall { from: Point(25, -50), to: Point(25, 50) })
+  expect world.update() == Work {}
+}
+
+test "either query starts an update's counts again, even outside the world" {
+  var (world, lamp) = two_rooms()
+  world.set_lamp(lamp, Lamp { ..torch, at: Point(1, 1) })
+  x = each(5.0, -5.0)
+  _ = if each(true, false) { world.light_at_xy(x, 5) } else { world.light_at(Point(x, 5)) }
   expect world.update() == Work {}
 }
 

@@ -86,14 +86,15 @@ fn main() {
   torch = world.add_lamp(flame)
   moon = world.add_lamp(Lamp { at: Point(560, 70), radius: 230, color: Color(60, 120, 255) })
   altar = world.add_lamp(Lamp { at: Point(540, 300), radius: 170, color: Color(50, 210, 110) })
-  (floor, thief) = (flagstones(), Point(385, 178))
+  (floor, thief_x, thief_y) = (flagstones(), 385.0, 178.0)
 
   for frame in 0..frames {
     world.set_wall(door, door_at(0.06 * F64(frame)))
     world.set_lamp(torch, Lamp { ..flame, color: Color(255, u8(170 + frame % 3 * 4), 80) })
     work = world.update()
 
-    brightness = (world.light_at(thief) else panic("the thief is in the castle")).brightness()
+    light = world.light_at_xy(thief_x, thief_y) else panic("the thief is in the castle")
+    brightness = light.brightness()
     status = if brightness < 60 { "hidden" } else { "seen" }
     Console.print(
       "frame {frame}: {work.lamps_redrawn} of 3 lamps redrawn, light {brightness}, {status}"
@@ -101,7 +102,7 @@ fn main() {
 
     // What's drawn before `shade` is lit, and what's drawn after it isn't.
     var scene = copy floor
-    draw_square(edit scene, thief.x(), thief.y(), 6, 0xff_e0_30_50)
+    draw_square(edit scene, thief_x, thief_y, 6, 0xff_e0_30_50)
     world.shade(edit scene)
     for id in walls {
       color: u32 = if id == door { 0xff_a0_60_28 } else { 0xff_58_54_60 }
