@@ -47,7 +47,7 @@ demo/main.stet is a longer example, in which a door swings open on a hiding thie
 ## How the light behaves
 - **Positions** are in pixels. Pixel (3, 5) has its center at (3.5, 5.5). A `Point` is rounded to the nearest sixteenth, and points that round to the same place are equal. Lamps and walls may be outside the world.
 - **Give `light_at_xy` your own x and y,** with no rounding. It answers for column x rounded down and row y rounded down, just when 0 <= x < width and 0 <= y < height. Any other number gives none, however large, and so does NaN.
-- **A pixel is lit** if it's inside the lamp's radius, and the line from its center to the lamp touches no wall, not even at an end. Walls may cross or overlap.
+- **A pixel is lit** if it's inside the lamp's radius, and the line from its center to the lamp touches no wall, not even at an end. So a pixel whose center is exactly on a wall is dark from both sides. Walls may cross or overlap.
 - **Keep a torch at least an eighth of a pixel off its wall.** Any closer, and it may be rounded onto the wall or through it. A lamp that's exactly on a wall lights nothing.
 - **To seal a joint, give both walls the same point, or let them cross.** An end that's meant to rest on the middle of a slanted wall may be rounded to just short of it, and let a few pixels' light through.
 - **Light fades** as (1 - d²/r²)², from the lamp's color at its center to nothing at its radius r.
@@ -72,6 +72,7 @@ These times are from four shared cores of an Intel Xeon with AVX-512, and vary b
 What a frame pays for:
 - **A lamp is swept when it's in view,** or when queries keep asking about it. One whose color changes isn't swept again.
 - **A lamp that has just changed** is added on top of the buffer as the picture is shaded. If it's the same in the next picture, it goes into the buffer, and is then only painted where the camera uncovers new ground.
+- **Ground that the camera comes back to** may have left the buffer. It's painted again from the lamps' kept spans, with no new sweep, and that doesn't count as a redraw.
 - **A wall that changes** has the lamps in range swept again. Those in the buffer only paint the pixels that they gain or lose.
 - **A query** reads the buffer, or asks each lamp in range, whichever is less work. So it's slower among hundreds of overlapping lamps, if hundreds have changed or are out of view.
 - **A world of over a billion pixels** finds nearby lamps and walls more slowly, to save memory. In the largest world, bench/stealth.stet's level takes about three times as long, and 200 MB.
@@ -80,6 +81,7 @@ What a frame pays for:
 The slow cases:
 - **A lamp that covers a vast world.** It's swept over its whole circle, however little is in view. That takes about 0.1 s and 150 MB for each billion pixels of the world that it covers, again whenever a wall in range changes. Use `set_ambient` for daylight.
 - **Tens of thousands of walls outside the world,** or all in one spot. Adding 50,000 outside takes about 10 s, so make the world as large as the level.
+- **The first queries all over a vast crowd of lamps.** Among 200,000 of radius 60 in 8192 x 8192, the first million take 17 s.
 - **Thousands of long walls that all cross around one lamp.** 2,000 of those take 0.2 s, and 10,000 take up to 10 s. bench/odd.stet times that kind of load, and other unusual ones.
 
 ## What's proved, and what's tested

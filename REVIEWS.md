@@ -10,7 +10,9 @@ I read the code, the World's claims and the list of guards, and called the packa
 ### A gap in the claims, now closed
 `set_lamp`, `set_ambient` and the three calls on walls could have mixed up other lamps' or walls' ids, and still met their claims. The code was right.
 
-### For the owner to decide
+### Left to the owner, and since settled
+A game now asks about its own x and y with `light_at_xy`. The owner accepted the rest as they are.
+
 | What happens | The alternative |
 |-|-|
 | **A T-joint on a slanted wall can leak.** With walls (0, 10)-(100, 28) and (79, 24.22)-(79, 200), a lamp at (0, 11) lights pixel (80, 24), since the second wall's end is rounded short of the first. | Extend an end that nearly touches a wall. That would also close slits that were meant. |

@@ -128,6 +128,17 @@ test "ends that differ by a float's error make one corner, and a thief in it is 
   expect cornered == Light { red: 201, green: 145, blue: 88 } and cornered?.brightness() == 155
 }
 
+test "a lamp that's rounded onto a door lights neither side" {
+  var world = hall(Point(159.98, 100), [hall_door])
+  expect world.light_at_xy(each(150.0, 170.0), 100) == dark
+}
+
+test "a pixel whose center is on a wall is dark from both sides" {
+  wall = Wall { from: Point(160.5, 60), to: Point(160.5, 140) }
+  var world = hall(Point(each(120.0, 200.0), 100), [wall])
+  expect world.light_at_xy(each(160.0, 160.5, 160.99), 100) == dark
+}
+
 test "a number that's far outside the world has no light, and nor does NaN" {
   var world = hall(Point(120, 100), [hall_door])
   far = each(1_048_577.0, 4_294_967_296.0, 1e19, F64.max_value(), F64.infinity(), F64.nan())
