@@ -10,6 +10,9 @@ None.
 4. Removing a lamp subtracts exactly what it added. The light depends on the walls and lamps that are there now, and never on how they got there.
 5. A query about any spot in the world gives exactly the light that the picture uses for the pixel holding that spot. For `light_at`, the spot is where its Point was rounded to.
 6. Only lamps affected by a change are redrawn. Painting ground again from kept spans when the camera returns isn't a redraw.
+7. A lamp adds nothing outside its beam. The rules above hold for lamps with beams, which see only what's in the beam.
+8. Lamps that differ only in their beams, which meet edge to edge to make one full turn, give exactly the light of one such lamp with no beam.
+9. The lights that are listed for a spot, and the ambient light, add up to exactly the light that the picture uses there.
 
 ## Other rules
 - A wall whose two ends are the same point is allowed, and stops only the ray that passes exactly through it.
@@ -18,3 +21,8 @@ None.
 - A removed lamp's pixels count in the next update's `pixels_painted`, but it isn't one of the `lamps_redrawn`.
 - An update's counts cover the whole world, though only the pixels that have been shown lately are really painted.
 - The buffer lets go of ground that the camera left some pictures ago, however fast it moves. Eight cameras of any size can take turns and lose nothing.
+- A beam's width is checked before it's rounded, so -0.01 and 360.01 are refused. A half goes toward the greater number, so a facing of -1/32 becomes 0.
+- Any change to a lamp's rounded beam counts as a move in `update`, even one that lights the same pixels, such as turning a beam of width 360.
+- A wall that changes inside a lamp's radius counts that lamp in `lamps_swept`, even if the wall is outside the beam.
+- A wall that touches a lamp touches the tip of its beam, so the lamp lights nothing, whichever way it faces.
+- A spot's lamps are ordered by the whole number that `brightness()` gives for each one's own light, so different colors can tie.
