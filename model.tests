@@ -1,8 +1,9 @@
 // A slow, plain version of the spec, which tests each pixel against each wall, and the scenes to
-// try it on. It uses the package's types, and none of its geometry.
+// try it on. It uses the package's types, and none of its geometry where the spec gives the answer.
 import random
+import ./beam as beams { Beam }
 import ./light as lights { Light }
-import ./geometry { Point, Wall }
+import ./geometry { Point, Vector, Wall }
 import ./lamp { Color, Lamp }
 
 pub fn center(x: Int, y: Int) -> Point { Point { fine_x: x * 16 + 8, fine_y: y * 16 + 8 } }
@@ -35,6 +36,22 @@ pub fn meet(a: Point, b: Point, c: Point, d: Point) -> Bool {
     or is_on(a, b, d)
     or is_on(c, d, a)
     or is_on(c, d, b)
+}
+
+// Whether the direction of (x, y) is in the beam.
+pub fn is_in_beam(beam: Beam, x: Int, y: Int) -> Bool {
+  var direction = F64(y).atan2(F64(x)).to_degrees()
+  if x == 0 or y == 0 or x.abs() == y.abs() { direction = direction.round() }
+  start = beam.facing() - beam.width() / 2.0
+
+  // The spec allows either answer this close to an edge that isn't a multiple of 45 degrees.
+  for edge in [start, start + beam.width()] {
+    if edge.floor_mod(45.0) != 0.0 and (direction - edge + 0.001).floor_mod(360.0) < 0.002 {
+      return beam.has(Vector { x, y })
+    }
+  }
+
+  (direction - start).floor_mod(360.0) < beam.width()
 }
 
 pub fn sees(lamp: Lamp, walls: [Wall], x: Int, y: Int) -> Bool {
@@ -115,6 +132,19 @@ pub fn any_wall(edit rng: random.Rng, grid: Grid, size: Int) -> Wall {
   for _ in 0..=rng.below(8) { ends.push(any_point(edit rng, grid, size)) }
   to = ends.min_by(end => (end.fine_x - from.fine_x).abs() + (end.fine_y - from.fine_y).abs())
   Wall { from, to: to else panic("there's at least one") }
+}
+
+// Many have edges that run through pixels' centers, and some are nearly empty or nearly full.
+pub fn any_beam(edit rng: random.Rng) -> Beam {
+  facing = if rng.below(2) == 0 { 22.5 * F64(rng.below(16)) } else { 360.0 * rng.float() }
+  width = match rng.below(8) {
+    0 => rng.float() / 4.0
+    1 => 360.0 - rng.float() / 4.0
+    2 | 3 => 360.0 * rng.float()
+    else => 45.0 * F64(rng.below(9))
+  }
+
+  Beam(facing, width)
 }
 
 pub fn any_lamp(edit rng: random.Rng, grid: Grid, size: Int) -> Lamp {

@@ -9,6 +9,7 @@ pub module
 
 import idmap { Id, IdMap }
 import parallel
+import ./beam as beams
 import ./buffer
 import ./geometry { center_of, fine, pixel_holding }
 import ./lamp as lamps
@@ -25,6 +26,7 @@ import ./stencil { Stencil }
 
 part promises, proofs/world
 
+pub type Beam = beams.Beam
 pub type Color = lamps.Color
 pub type Extent = geometry.Extent
 pub type Lamp = lamps.Lamp
