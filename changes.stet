@@ -79,7 +79,7 @@ inline fn Source.change(
     @stage = :changed
   }
 
-  if change.has_new_walls or not change.lamp.has_same_circle(@lamp) {
+  if change.has_new_walls or not change.lamp.has_same_shape(@lamp) {
     (@is_swept, @rays) = (false, 0)
     if change.lamp.radius == 0 { glow = Glow.dark() }
   }

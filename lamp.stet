@@ -1,6 +1,7 @@
 // Lamps, and how their light fades. At distance d, a lamp of radius r gives (1 - d²/r²)² of its
 // color. That needs no square root, and splits into a loss for the column and a loss for the row,
 // so a pixel only costs a few 16-bit operations.
+import ./beam as beams { Beam }
 import ./geometry { Distance, Point, fine, first_pixel_from, max_pixels }
 import ./probe { Channel, Probe }
 import ./rect { Rect }
@@ -28,8 +29,9 @@ internal spec fn Color.faded(self, channel: Channel, share: u16) -> Int {
 // In pixels.
 pub type Radius = Int where 0 <= it <= max_pixels
 
-// `color` is what it adds at its own position, and it adds nothing at `radius` or beyond.
-pub data Lamp { at: Point, radius: Radius, color: Color }
+// `color` is what it adds at its own position, and it adds nothing at `radius` or beyond. Without a
+// beam, it shines all round.
+pub data Lamp { at: Point, radius: Radius, color: Color, beam: Beam? = none }
 
 // The radius in fine units.
 internal fn Lamp.reach(self) -> Distance { @radius * fine }
@@ -41,8 +43,17 @@ internal inline fn Lamp.reaches(self, point: Point) -> Bool {
   offset.dot(offset) < @reach() * @reach()
 }
 
+internal inline fn Lamp.faces(self, point: Point) -> Bool {
+  if @beam is some(beam) { beam.has(point.seen_from(@at)) } else { true }
+}
+
 internal fn Lamp.has_same_circle(self, other: Lamp) -> Bool {
   @at == other.at and @radius == other.radius
+}
+
+// Whether they differ in nothing but color, so that one sweep does for both.
+internal fn Lamp.has_same_shape(self, other: Lamp) -> Bool {
+  @has_same_circle(other) and @beam == other.beam
 }
 
 // The pixels whose centers are inside the square around the lamp's circle.

@@ -104,7 +104,9 @@ internal spec fn Lighting.is_fresh(self, slot: Int, walls: [Wall]) -> Bool {
   lamp = @lamp_at(slot)
   glow = @glows.get(slot) else return true
   not @is_swept(slot)
-    or is_visible_area(glow.area, lamp.at, lamp.radius, walls, @buffer.width, @buffer.height)
+    or is_visible_area(
+      glow.area, lamp.at, lamp.radius, lamp.beam, walls, @buffer.width, @buffer.height,
+    )
 }
 
 internal spec fn Lighting.is_all_fresh(self) -> Bool {
@@ -132,11 +134,11 @@ spec fn Source.settled_light(self, glow: Glow, probe: Probe) -> Int {
   if @stage is :settled { glow.light(@lamp.color, probe) } else { 0 }
 }
 
-// A lamp stays swept just if its circle and its walls are the same.
+// A lamp stays swept just if its circle, its beam and its walls are the same.
 spec fn Source.takes(self, before: Source, change: Change) -> Bool {
   @lamp == change.lamp
     and @is_swept
-      == (before.is_swept and not change.has_new_walls and change.lamp.has_same_circle(before.lamp))
+      == (before.is_swept and not change.has_new_walls and change.lamp.has_same_shape(before.lamp))
 }
 
 internal spec fn Lighting.has_taken(self, before: Lighting, change: Change) -> Bool {
@@ -156,7 +158,15 @@ spec fn Lighting.has_stages_of(self, before: Lighting) -> Bool {
 spec fn Lighting.suits(self, slot: Slot, glow: Glow) -> Bool {
   lamp = @lamp_at(slot)
   glow.fades_like(lamp.at, lamp.radius)
-    and (is_visible_area(glow.area, lamp.at, lamp.radius, @runs(), @buffer.width, @buffer.height))
+    and (is_visible_area(
+      glow.area,
+      lamp.at,
+      lamp.radius,
+      lamp.beam,
+      @runs(),
+      @buffer.width,
+      @buffer.height,
+    ))
 }
 
 // The strokes take the buffer from the old glow's light to the new one's.

@@ -58,6 +58,7 @@ pub fn sees(lamp: Lamp, walls: [Wall], x: Int, y: Int) -> Bool {
   pixel = center(x, y)
   (dx, dy) = (pixel.fine_x - lamp.at.fine_x, pixel.fine_y - lamp.at.fine_y)
   dx * dx + dy * dy < (lamp.radius * 16).pow(2)
+    and (lamp.beam.map(beam => is_in_beam(beam, dx, dy)) else true)
     and not walls.any(wall => meet(lamp.at, pixel, wall.from, wall.to))
 }
 
@@ -153,4 +154,8 @@ pub fn any_lamp(edit rng: random.Rng, grid: Grid, size: Int) -> Lamp {
     radius: if grid is :vast { (1 << 20) - rng.below(3) } else { rng.below(2 * size) },
     color: Color(u8(rng.below(256)), u8(rng.below(256)), u8(rng.below(256))),
   }
+}
+
+pub fn any_flashlight(edit rng: random.Rng, grid: Grid, size: Int) -> Lamp {
+  Lamp { ..any_lamp(edit rng, grid, size), beam: any_beam(edit rng) }
 }

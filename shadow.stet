@@ -70,7 +70,7 @@ fn Cut.what_follows(self) -> HalfPlane {
 
 // Between its two cuts, a wall stops the light wherever a ray leaves `front`.
 type Shadow { from: Cut, to: Cut, front: HalfPlane }
-  claim @from.precedes(@to) and not east.precedes(@to) and @from.order % 2 == 0
+  claim @from.precedes(@to) and not east.precedes(@to)
   claim @front.limit > 0 and @toward(@from.ray) > 0 and @toward(@to.ray) > 0
 
 spec fn Shadow.toward(self, ray: Vector) -> Int { @front.x * ray.x + @front.y * ray.y }

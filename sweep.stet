@@ -4,23 +4,24 @@
 // wall that matters to a wedge runs right across it, so its lit part is just what's in front of all
 // of them. That's why walls may cross, though no crossing point is ever worked out or rounded.
 import masks
+import ./beam as beams { Angle, Arc, Beam, edge_ray, half_turn, has_turned }
 import ./geometry {
   Extent, Point, Vector, Wall, by_sides, fine, is_inside_square, max_pixels, scaled, side_of, signs,
   squares_grow,
 }
 import ./lamp { Lamp, Radius }
-import ./plain { is_behind, is_in_circle, ray_to }
+import ./plain { is_behind, is_in_beam, is_in_circle, ray_to }
 import ./probe { Probe }
 import ./rect { Rect }
 import ./spans { HalfPlane, Rows, Side, Span }
 import ./stencil { Outline, Stencil }
 
-part shadow, proofs/shadow, proofs/order, proofs/sweep
+part shadow, hood, proofs/shadow, proofs/order, proofs/sweep
 
-// The pixels of a buffer of this size whose line to the lamp touches no wall. It says nothing about
-// those outside the lamp's radius.
+// The pixels of a buffer of this size that are in the lamp's beam, and whose line to it touches no
+// wall. It says nothing about those outside the lamp's radius.
 internal fn visible_area(lamp: Lamp, walls: [Wall], width: Extent, height: Extent) -> Stencil {
-  claim is_visible_area(result, lamp.at, lamp.radius, walls, width, height)
+  claim is_visible_area(result, lamp.at, lamp.radius, lamp.beam, walls, width, height)
   claim lamp.radius > 0 or every probe: Probe { not result.covers(probe) }
 
   pixels = lamp.pixels().overlap(Rect { left: 0, top: 0, right: width, bottom: height })
@@ -54,6 +55,7 @@ internal spec fn is_visible_area(
   area: Stencil,
   at: Point,
   radius: Radius,
+  beam: Beam?,
   walls: [Wall],
   width: Int,
   height: Int,
@@ -62,7 +64,7 @@ internal spec fn is_visible_area(
 
   every probe: Probe {
     if probe.x < width and probe.y < height and is_in_circle(probe, at, radius) {
-      area.covers(probe) == not is_behind(walls, at, probe)
+      area.covers(probe) == (is_in_beam(probe, at, beam) and not is_behind(walls, at, probe))
     }
   }
 }
@@ -71,7 +73,7 @@ internal spec fn is_visible_area(
 fn add_level_row(edit outline: Outline, lamp: Lamp, walls: [Wall]) {
   proved require every wall in walls { not wall.has(lamp.at) }
 
-  claim has_added_side(old outline, outline, lamp.at, walls, 0)
+  claim has_added_side(old outline, outline, lamp, walls, 0)
 
   rows = Rows(lamp, 0, outline.pixels)
   if rows.count == 0 { return }
@@ -97,6 +99,17 @@ fn add_level_row(edit outline: Outline, lamp: Lamp, walls: [Wall]) {
     }
 
     if min(a.y, b.y) <= 0 <= max(a.y, b.y) { rows.clip(edit lit, front_of(a, b)) }
+  }
+
+  // The lamp's own spot goes with the ray to the east.
+  if lamp.beam is some(beam) {
+    if not beam.has(Vector { x: 1, y: 0 }) {
+      rows.clip(edit lit, HalfPlane { x: 1, y: 0, limit: 0 })
+    }
+
+    if not beam.has(Vector { x: -1, y: 0 }) {
+      rows.clip(edit lit, HalfPlane { x: -1, y: 0, limit: 1 })
+    }
   }
 
   outline.add_span(lit[0].row, lit[0].from, lit[0].to)
@@ -312,20 +325,22 @@ inline fn nearest(shadows: [read Shadow], cut: Cut) -> read Shadow? {
 fn add_side(edit outline: Outline, lamp: Lamp, walls: [Wall], side: Side) {
   proved require side != 0, every wall in walls { not wall.has(lamp.at) }
 
-  claim has_added_side(old outline, outline, lamp.at, walls, side)
+  claim has_added_side(old outline, outline, lamp, walls, side)
 
   rows = Rows(lamp, side, outline.pixels)
   if rows.count == 0 { return }
-  unsorted = shadows_of(walls, lamp.at, side)
+  var unsorted = shadows_of(walls, lamp.at, side)
+  if lamp.beam is some(beam) { add_hood(edit unsorted, beam, side) }
   shadows = in_order(unsorted)
   add_wedges(edit outline, rows, shadows)
 
-  // A pixel is in a shadow just when it's behind a wall.
+  // A pixel is in a shadow just when it's behind a wall, or outside the beam.
   prove every probe: Probe {
     if outline.pixels.has(probe.x, probe.y) and rows.has(probe.y) {
       point = mirrored(probe.center(), lamp.at, side)
       point_of(rows, probe) == point
-        and is_hidden(shadows, point) == is_behind(walls, lamp.at, probe)
+        and is_hidden(shadows, point)
+          == (is_behind(walls, lamp.at, probe) or not is_in_beam(probe, lamp.at, lamp.beam))
     }
   }
 }

@@ -82,6 +82,14 @@ test "the sweep finds what testing each pixel against each wall finds" (seed: u6
   expect visible_spans(lamp, walls, 19, 17) == plain_spans(lamp, walls, 19, 17)
 }
 
+test "the sweep of a beam finds what testing each pixel finds" (seed: u64) {
+  grid = each(Grid.all)
+  var rng = random.stream(seed, Int(grid))
+  walls = List.filled_by(rng.below(16), _ => model.any_wall(edit rng, grid, 18))
+  lamp = model.any_flashlight(edit rng, grid, 18)
+  expect visible_spans(lamp, walls, 19, 17) == plain_spans(lamp, walls, 19, 17)
+}
+
 // This doesn't use the model. The room fits in a circle of 12 pixels, so any light past that
 // leaked.
 test "a closed room keeps its light in, and other light out" (seed: u64, is_snapped: Bool) {

@@ -249,6 +249,7 @@ type Step =
   | move_lamp
   | resize_lamp
   | recolor_lamp
+  | aim_lamp
   | remove_lamp
   | add_wall
   | move_wall
@@ -279,7 +280,7 @@ fn Trial.plain_work(self) -> Work {
   walls = @walls.values()
   for id, before in @old_lamps {
     now = @lamps.get(id) else Lamp { ..before, radius: 0 }
-    has_moved = (now.at, now.radius) != (before.at, before.radius)
+    has_moved = (now.at, now.radius, now.beam) != (before.at, before.radius, before.beam)
     var painted = 0
     for index in 0..size * size {
       was_lit = model.sees(before, @old_walls, index % size, index / size)
@@ -310,11 +311,15 @@ fn Trial.apply(edit self, step: Step, edit rng: random.Rng, grid: Grid) {
       @lamps.put(id, lamp)
       @old_lamps.put(id, Lamp { ..lamp, radius: 0 })
     }
-    :move_lamp | :resize_lamp | :recolor_lamp => if lamp_id is some(id) {
+    :move_lamp | :resize_lamp | :recolor_lamp | :aim_lamp => if lamp_id is some(id) {
       edit changed = @lamps.get(id) else panic("it was just listed")
       if step is :move_lamp { changed.at = lamp.at }
       if step is :resize_lamp { changed.radius = lamp.radius }
       if step is :recolor_lamp { changed.color = lamp.color }
+      if step is :aim_lamp {
+        changed.beam = if rng.below(4) == 0 { none } else { model.any_beam(edit rng) }
+      }
+
       @world.set_lamp(id, changed)
     }
     :remove_lamp => if lamp_id is some(id) {
@@ -548,4 +553,158 @@ test "the largest world is lit in its far corner" {
   for _ in 0..2 {
     trial.check_view(View { left: far - 20, top: far - 20, width: 20, height: 20 })
   }
+}
+
+fn flashlight(facing: F64, width: F64) -> Lamp {
+  Lamp {
+    at: Point(120.5, 100.5),
+    radius: 150,
+    color: Color(255, 180, 90),
+    beam: Beam(facing, width),
+  }
+}
+
+fn yard(lit_by: [Lamp]) -> (World, List<LampId>) {
+  var world = World(320, 200)
+  world.set_ambient(Color(10, 10, 20))
+  ids = lit_by.map(lamp => world.add_lamp(lamp))
+  (world, ids)
+}
+
+fn rgb(red: u32, green: u32, blue: u32) -> Light { Light { red, green, blue } }
+
+fn World.picture(edit self) -> List<u32> {
+  var scene = List.filled(@width() * @height(), u32(0xff_ff_ff))
+  @shade(edit scene)
+  scene
+}
+
+// The lamps start out unswept, and end up in the buffer.
+fn World.check_spots(edit self, spots: [(Int, Int, Light)]) {
+  for _ in 0..3 {
+    for (x, y, light) in spots { expect @light_at_xy(F64(x), F64(y)) == light }
+    scene = @picture()
+    for (x, y, light) in spots {
+      expect scene[y * @width() + x] == model.shaded(0xff_ff_ff, light)
+    }
+  }
+}
+
+test "a beam has its first edge and the lamp's own pixel, and not its last edge" {
+  var (world, _) = yard([flashlight(0, 90)])
+  world.check_spots([
+    (160, 100, rgb(230, 166, 98)),
+    (150, 129, rgb(227, 164, 97)),
+    (120, 100, rgb(265, 190, 110)),
+    (150, 70, rgb(226, 163, 97)),
+    (150, 130, dark),
+    (150, 69, dark),
+    (80, 100, dark),
+  ])
+}
+
+test "a beam that faces -270 shines toward greater y, and not on its own pixel" {
+  var (world, _) = yard([flashlight(-270, 60.01)])
+  lit = rgb(219, 158, 94)
+  world.check_spots([
+    (143, 140, lit),
+    (97, 140, lit),
+    (144, 140, dark),
+    (96, 140, dark),
+    (120, 100, dark),
+  ])
+}
+
+test "a beam may be wider than half a turn" {
+  var (world, _) = yard([flashlight(180, 270)])
+  lit = rgb(230, 166, 98)
+  world.check_spots([
+    (80, 100, lit),
+    (120, 60, lit),
+    (150, 130, rgb(226, 163, 97)),
+    (150, 70, dark),
+    (160, 100, dark),
+  ])
+}
+
+test "a door stops a beam until it swings open" {
+  var (world, _) = yard([flashlight(0, 90)])
+  door = world.add_wall(hall_door)
+  expect world.light_at_xy(159.98, 100) == rgb(232, 167, 99)
+  world.check_spots([(180, 100, dark)])
+  world.set_wall(door, Wall { from: Point(160, 60), to: Point(240, 60) })
+  world.check_spots([(180, 100, rgb(190, 137, 84))])
+}
+
+const full_circle = [flashlight(45, 90), flashlight(100, 20), flashlight(235, 250)]
+
+test "three beams that make a full turn are like no beam, and so is one of width 360" {
+  var (whole, _) = yard([Lamp { ..flashlight(0, 0), beam: none }])
+  var (parts, _) = if each(true, false) { yard(full_circle) } else { yard([flashlight(17, 360)]) }
+  expect parts.light() == whole.light()
+}
+
+test "a beam of width 0 lights nothing" {
+  var (world, _) = yard([flashlight(each(0.0, 17.0, 180.0), 0)])
+  expect world.light().all(light => light == dark)
+}
+
+// This doesn't use the model's light.
+test "however a full turn is cut into beams, no pixel is missed or lit twice" (seed: u64) {
+  grid = each(Grid.centers, :finest, :vast)
+  var rng = random.new(seed), whole = World(size, size)
+  for _ in 0..rng.below(4) { _ = whole.add_wall(model.any_wall(edit rng, grid, size)) }
+  var parts = copy whole
+  lamp = model.any_lamp(edit rng, grid, size)
+  _ = whole.add_lamp(lamp)
+
+  var edge = model.any_beam(edit rng).facing(), rest = 360.0
+  while rest > 0.0 {
+    // In whole eighths of a degree, so that the facing isn't rounded.
+    width = min((model.any_beam(edit rng).width() * 4.0).ceil() / 8.0, rest)
+    _ = parts.add_lamp(Lamp { ..lamp, beam: Beam(edge + width / 2.0, width) })
+    edge += width
+    rest -= width
+  }
+
+  expect parts.light() == whole.light()
+}
+
+// A blue torch, and two flashlights that face each other.
+const patrol = [
+  Lamp { at: Point(160.5, 90.5), radius: 50, color: Color(60, 120, 255) },
+  flashlight(0, 90),
+  Lamp { ..flashlight(180, 30), at: Point(200.5, 100.5) },
+]
+
+test "turning a beam redraws just its lamp, and a wall behind it redraws none" {
+  var (world, ids) = yard(patrol)
+  _ = world.picture()
+  world.set_lamp(ids[1], flashlight(90, 90))
+  expect world.update() is Work { lamps_swept: 1, lamps_redrawn: 1, .. }
+  world.set_lamp(ids[1], flashlight(450, 90))
+  expect world.update() == Work {}
+  _ = world.add_wall(Wall { from: Point(60, 60), to: Point(100, 60) })
+  expect world.update() is Work { lamps_redrawn: 0, pixels_painted: 0, .. }
+}
+
+test "a wall along the edge that a beam leaves out doesn't redraw it" {
+  var (world, _) = yard([flashlight(0, 90)])
+  _ = world.picture()
+  _ = world.add_wall(Wall { from: Point(121, 101), to: Point(150, 130) })
+  expect world.update() == Work { lamps_swept: 1 }
+}
+
+test "as beams turn and walls move, the light and the counts are the plain version's" (seed: u64) {
+  grid = each(Grid.coarse, :finest)
+  var rng = random.new(seed), trial = Trial { world: World(size, size) }
+  for step in [Step.add_lamp, :aim_lamp, :add_wall, :add_wall] { trial.apply(step, edit rng, grid) }
+  for _ in 0..8 {
+    trial.apply([Step.aim_lamp, :move_wall, :recolor_lamp][rng.below(3)], edit rng, grid)
+    for _ in 0..3 {
+      trial.apply([Step.ask, :glance, :update][rng.below(3)], edit rng, grid)
+    }
+  }
+
+  trial.apply(:look, edit rng, grid)
 }

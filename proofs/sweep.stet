@@ -9,7 +9,7 @@ spec fn is_flipped(before: Outline, after: Outline, probe: Probe) -> Bool {
 spec fn has_added_side(
   before: Outline,
   after: Outline,
-  at: Point,
+  lamp: Lamp,
   walls: [Wall],
   side: Int,
 ) -> Bool {
@@ -18,8 +18,9 @@ spec fn has_added_side(
     and every probe: Probe {
       if after.pixels.has(probe.x, probe.y) {
         is_flipped(before, after, probe)
-          == ((probe.center().fine_y - at.fine_y).sign() == side
-            and not is_behind(walls, at, probe))
+          == ((probe.center().fine_y - lamp.at.fine_y).sign() == side
+            and is_in_beam(probe, lamp.at, lamp.beam)
+            and not is_behind(walls, lamp.at, probe))
       }
     }
 }
