@@ -8,6 +8,8 @@ part proofs/light
 // The light on a pixel. At 255 a channel shows the scene as it is, and more than that brightens it.
 pub data Light { red: u32, green: u32, blue: u32 }
 
+internal const no_light = Light { red: 0, green: 0, blue: 0 }
+
 internal spec fn Light.level(self, channel: Channel) -> Int {
   if channel == 0 { @red } else if channel == 1 { @green } else { @blue }
 }

@@ -11,7 +11,7 @@ import ./glow { Glow }
 import ./grid { Grid, is_once_at_point, lacks_anywhere, owned_count }
 import ./lamp as lamps { Color, Lamp, black, share_of }
 import ./layers { Layer, light_of }
-import ./light { Light }
+import ./light { Light, no_light }
 import ./plain { circle_facts, is_behind, is_in_circle, plain_light, ray_to }
 import ./probe { Probe }
 import ./rect { Rect, Tiles, nowhere, tile_height, tile_width }

@@ -158,6 +158,35 @@ fn Lighting.light_from_lamps(edit self, x: Extent, y: Extent, center: Point) -> 
   light
 }
 
+// What one lamp adds to a pixel.
+internal data SlotLight { slot: Slot, light: Light }
+
+// The lamps that add anything to a pixel, in no particular order. The buffer can't tell them apart,
+// so this always asks each lamp in range.
+internal fn Lighting.lights_on(edit self, x: Extent, y: Extent) -> List<SlotLight> {
+  claim @follows(old self)
+
+  center = Point { fine_x: center_of(x), fine_y: center_of(y) }
+  (swept_count, unswept_count) = @list_lamps_on(center)
+  var found = List<SlotLight>()
+  for slot in @swept_lamps[..swept_count] {
+    @push_light(edit found, slot, @share_by_stencil(slot, x, y, center))
+  }
+
+  for slot in @unswept_lamps[..unswept_count] {
+    @push_light(edit found, slot, @share_by_ray(slot, center))
+  }
+
+  if unswept_count > 0 { @count_rays(unswept_count) }
+  found
+}
+
+inline fn Lighting.push_light(self, edit found: List<SlotLight>, slot: Slot, share: u16) {
+  var light = no_light
+  light.add(@sources[slot].lamp.color, share)
+  if light != no_light { found.push(SlotLight { slot, light }) }
+}
+
 inline fn Lighting.share_by_stencil(self, slot: Slot, x: Extent, y: Extent, center: Point) -> u16 {
   proved require @is_swept(slot),
     center.fine_x == x * fine + fine / 2,

@@ -61,6 +61,9 @@ type Request {
   is_noted: Bool = false,
 }
 
+// The lamp that was last put in a slot, and how many had been added before it.
+type Owner { id: LampId, arrival: Int }
+
 // What `lighting` has for a wall that has changed, and what it should have.
 type WallChange { before: Wall?, after: Wall? }
 
@@ -71,6 +74,8 @@ pub type World {
   wall_changes: Map<Id<Wall>, WallChange> = Map(),
   slots: IdMap<Slot> = IdMap.new(),
   requests: List<Request> = [],
+  owners: List<Owner> = [],
+  lamps_added: Int = 0,
   noted_slots: List<Slot> = [],
   free_slots: List<Slot> = [],
   lighting: Lighting,
@@ -124,12 +129,16 @@ pub fn World.add_lamp(edit self, lamp: Lamp) -> LampId {
   @lighting.open(slot, lamp.at)
   if not @requests[slot].is_noted { @noted_slots.push(slot) }
   @requests[slot] = Request { lamp, is_noted: true }
-  id = @slots.add(slot)
+  id = LampId { id: @slots.add(slot) }
+  owner = Owner { id, arrival: @lamps_added }
+  @owners.grow_to(Int(slot) + 1, owner)
+  @owners[slot] = owner
+  @lamps_added += 1
   prove @slots.values == old @slots.values + [slot]
 
   prove every probe: Probe { not @shines_undisturbed(slot, probe) }
 
-  LampId { id }
+  id
 }
 
 pub fn World.lamp(self, id: LampId) -> Lamp? { @requests[try @slots.get(id.id)].lamp }
@@ -428,6 +437,23 @@ pub fn World.light_at(edit self, spot: Point) -> Light? {
   proof light_is_exact(ready)
 
   found
+}
+
+// A lamp, and the light that it adds to a pixel.
+pub data LampLight { id: LampId, light: Light }
+
+// The lamps that add anything to the pixel that holds a spot. The brightest comes first, and in a
+// tie, the one that was added earlier. With the ambient light, they add up to `light_at_xy`, and
+// this is none just when that is.
+pub fn World.lamps_at_xy(edit self, x: F64, y: F64) -> List<LampLight>? {
+  claim @has_scene_of(old self)
+  claim (result is not none) == (0.0 <= x < F64(@width()) and 0.0 <= y < F64(@height()))
+
+  @catch_up()
+  (column, row) = (try pixel_holding(x, @width()), try pixel_holding(y, @height()))
+  var found = @lighting.lights_on(column, row)
+  found.sort_by(lit => (-lit.light.brightness(), @owners[lit.slot].arrival))
+  found.map(lit => LampLight { id: @owners[lit.slot].id, light: lit.light })
 }
 
 // Multiplies a scene by the light. It has a 0xAARRGGBB pixel for each of the world's, row by row.

@@ -258,6 +258,7 @@ type Step =
   | look
   | glance
   | ask
+  | ask_whose
   | update
 
 const size = 20
@@ -268,6 +269,7 @@ type Trial {
   lamps: Map<LampId, Lamp> = Map(),
   walls: Map<WallId, Wall> = Map(),
   ambient: Color = black,
+  arrivals: List<LampId> = [],
   // What was there when the light was last asked for, and each wall that has come or gone since.
   old_lamps: Map<LampId, Lamp> = Map(),
   old_walls: List<Wall> = [],
@@ -302,6 +304,20 @@ fn Trial.plain_work(self) -> Work {
   work
 }
 
+// Each lamp in turn goes after all those that are at least as bright.
+fn Trial.plain_lamps_at(self, x: F64, y: F64) -> List<LampLight>? {
+  (column, row) = (try model.pixel_holding(x, size), try model.pixel_holding(y, size))
+  var found = List<LampLight>()
+  for id in @arrivals {
+    light = model.light([@lamps.get(id) else continue], @walls.values(), black, column, row)
+    if light.red + light.green + light.blue == 0 { continue }
+    place = found.count(other => other.light.brightness() >= light.brightness())
+    found.insert(place, LampLight { id, light })
+  }
+
+  found
+}
+
 fn Trial.apply(edit self, step: Step, edit rng: random.Rng, grid: Grid) {
   (lamp, wall) = (model.any_lamp(edit rng, grid, size), model.any_wall(edit rng, grid, size))
   (lamp_id, wall_id) = (rng.choice(@lamps.keys()), rng.choice(@walls.keys()))
@@ -309,6 +325,7 @@ fn Trial.apply(edit self, step: Step, edit rng: random.Rng, grid: Grid) {
     :add_lamp => {
       id = @world.add_lamp(lamp)
       @lamps.put(id, lamp)
+      @arrivals.push(id)
       @old_lamps.put(id, Lamp { ..lamp, radius: 0 })
     }
     :move_lamp | :resize_lamp | :recolor_lamp | :aim_lamp => if lamp_id is some(id) {
@@ -361,13 +378,17 @@ fn Trial.apply(edit self, step: Step, edit rng: random.Rng, grid: Grid) {
       expect @world.light_at(model.center(x, y))
         == model.light(@lamps.values(), @walls.values(), @ambient, x, y)
     }
+    :ask_whose => {
+      (x, y) = (model.any_coordinate(edit rng, size), model.any_coordinate(edit rng, size))
+      expect @world.lamps_at_xy(x, y) == @plain_lamps_at(x, y)
+    }
     :update => {
       expected = @plain_work()
       expect @world.update() == expected
     }
   }
 
-  if step is :look | :glance | :ask | :update {
+  if step is :look | :glance | :ask | :ask_whose | :update {
     (@old_lamps, @old_walls, @changed_walls) = (@lamps, @walls.values(), [])
   }
 }
@@ -707,4 +728,74 @@ test "as beams turn and walls move, the light and the counts are the plain versi
   }
 
   trial.apply(:look, edit rng, grid)
+}
+
+fn listed(id: LampId, red: u32, green: u32, blue: u32) -> LampLight {
+  LampLight { id, light: rgb(red, green, blue) }
+}
+
+fn World.list_at(edit self, x: F64, y: F64) -> List<LampLight> {
+  @lamps_at_xy(x, y) else panic("it's outside")
+}
+
+test "a flashlight is listed in front of a door, and not behind it" {
+  var (world, ids) = yard([flashlight(0, 90)])
+  _ = world.add_wall(hall_door)
+  for _ in 0..3 {
+    expect world.list_at(159.98, 100) == [listed(ids[0], 222, 157, 79)]
+    expect world.list_at(180, 100).is_empty()
+    _ = world.picture()
+  }
+}
+
+test "no spot lists two beams that meet edge to edge" {
+  var (world, _) = yard(full_circle)
+  for n in 0..320 * 200 { expect world.list_at(F64(n % 320), F64(n / 320)).size <= 1 }
+}
+
+test "the brightest lamp is listed first, and in a tie the one that was added earlier" {
+  var (world, ids) = yard(patrol)
+  (t, a, b) = (ids[0], ids[1], ids[2])
+  expect world.light_at_xy(160, 100) == rgb(506, 433, 411)
+  expect world.list_at(160, 100)
+    == [listed(a, 220, 156, 78), listed(b, 220, 156, 78), listed(t, 56, 111, 235)]
+  expect world.list_at(170, 100)
+    == [listed(b, 235, 166, 83), listed(a, 202, 143, 71), listed(t, 51, 102, 216)]
+
+  // The new lamp takes the old one's slot.
+  _ = world.remove_lamp(a)
+  _ = world.picture()
+  new_a = world.add_lamp(patrol[1])
+  expect world.list_at(160, 100).map(lit => lit.id) == [b, new_a, t]
+}
+
+test "a lamp is listed just if it adds something, and a spot outside the world has no list" {
+  var (world, ids) = yard(patrol)
+  expect world.list_at(265, 100) == [listed(ids[1], 1, 0, 0)]
+  expect world.list_at(266, 100).is_empty() and world.list_at(10, 10).is_empty()
+  bad = each(320.0, -0.02, 1e19, F64.infinity(), F64.nan())
+  expect world.lamps_at_xy(bad, 100) is none and world.lamps_at_xy(100, bad) is none
+}
+
+test "asking whose light it is starts an update's counts again, even outside the world" {
+  var (world, lamp) = two_rooms()
+  world.set_lamp(lamp, Lamp { ..torch, at: Point(1, 1) })
+  _ = world.lamps_at_xy(each(5.0, -5.0), 5)
+  expect world.update() == Work {}
+}
+
+// These are so dim that most tie, though their colors differ.
+test "ties keep the order of adding, as a crowd of lamps comes and goes" (seed: u64) {
+  var rng = random.new(seed), trial = Trial { world: World(size, size) }
+  for _ in 0..60 {
+    lamp = Lamp { ..spark, color: Color(u8(rng.below(3)), u8(rng.below(3)), u8(rng.below(3))) }
+    id = trial.world.add_lamp(lamp)
+    trial.lamps.put(id, lamp)
+    trial.arrivals.push(id)
+    trial.apply([Step.remove_lamp, :aim_lamp, :resize_lamp, :ask][rng.below(4)], edit rng, :centers)
+    if rng.below(8) == 0 { _ = trial.world.picture() }
+    if rng.below(4) == 0 {
+      expect trial.world.lamps_at_xy(0, 0) == trial.plain_lamps_at(0, 0)
+    }
+  }
 }
