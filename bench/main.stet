@@ -1,6 +1,6 @@
 // Times the package on generated levels. Build it first, since an unoptimized run is much slower.
 import random
-import torchlight { Color, Lamp, LampId, Point, View, Wall, WallId, World }
+import torchlight { Beam, Color, Lamp, LampId, Point, View, Wall, WallId, World }
 
 data Level {
   title: Str,
@@ -114,6 +114,16 @@ fn run(level: Level) {
   })
 
   time("nothing changes", _ => world.shade_view(edit scene, view))
+
+  for width in [60.0, 350.0] {
+    time("every beam of {width} turns", frame => {
+      for index, (id, lamp) in lamps {
+        world.set_lamp(id, Lamp { ..lamp, beam: Beam(F64(37 * index + 9 * frame), width) })
+      }
+
+      world.shade_view(edit scene, view)
+    })
+  }
 }
 
 fn swung(hinge: Point, size: F64, angle: F64) -> Wall {

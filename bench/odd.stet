@@ -41,6 +41,29 @@ fn queries(edit world: World, count: Int) -> Int {
   total
 }
 
+// Asks whose light it is, all over the first 320 x 200 pixels.
+fn lists(edit world: World, count: Int) -> Int {
+  var rng = random.new(2), total = 0
+  for _ in 0..count {
+    found = world.lamps_at_xy(320.0 * rng.float(), 200.0 * rng.float()) else panic("it's inside")
+    total += found.size
+  }
+
+  total
+}
+
+fn time_lists(what: Str, take world: World, far_lamps: Int) {
+  var rng = random.new(1)
+  for x in [60, 160, 260] { _ = world.add_lamp(torch(x, 100, 150)) }
+  for _ in 0..far_lamps {
+    _ = world.add_lamp(torch(1000 + rng.below(7000), 1000 + rng.below(7000), 150))
+  }
+
+  // The first query takes in the new lamps.
+  _ = lists(edit world, 1)
+  time("  {what}", () => lists(edit world, 100_000))
+}
+
 fn main() {
   for size in [8, 40] {
     time("100,000 frames of {size} x {size}", () => {
@@ -79,6 +102,11 @@ fn main() {
       pictures(edit world, 1)
     })
   }
+
+  Console.print("100,000 lists of lamps")
+  time_lists("with three nearby", World(8192, 8192), 0)
+  time_lists("and 100,000 far away", World(8192, 8192), 100_000)
+  time_lists("or 100,000 far outside the world", World(320, 200), 100_000)
 
   for (width, height) in [(1 << 20, 2), (2, 1 << 20)] {
     time("3 pictures of {width} x {height}", () => {
