@@ -19,3 +19,15 @@ test finest_cell_of {
   60_000, 60_000         => 64
   max_pixels, max_pixels => 1024
 }
+
+test "a search inside the world never looks at what's far outside it" {
+  var grid = Grid<Int>.new(320, 200, 32)
+  for x in [-900.0, 0.0, 319.0, 900.0] {
+    for y in [-900.0, 900.0] {
+      grid.add(0, Point(x, y).square(150 * fine))
+      grid.add(0, Point(y, x).square(10 * fine))
+    }
+  }
+
+  expect grid.count_at(Point(each(0.0, 319.9), each(0.0, 199.9))) == 0
+}

@@ -2,19 +2,20 @@
 part of grid
 
 // However large the world is, a level has no more cells than this, which take 25 MB.
-const max_level_size = 1025 * 1025
+const max_level_size = 1027 * 1027
 
-// A cell is 1 << shift wide. The outermost cells also hold everything that's beyond them.
+// A cell is 1 << shift wide. The outermost cells hold everything that's beyond them, so they're a
+// ring outside the world, where a search inside it never looks.
 type Level<T> { shift: Shift, columns: CellCount, rows: CellCount, cells: List<List<T>> }
   where cells.size == columns * rows
   claim @cells.size <= max_level_size
 
 inline fn Level.cells_under(self, bounds: Rect) -> Rect {
   Rect {
-    left: min(max(bounds.left >> @shift, 0), @columns - 1),
-    top: min(max(bounds.top >> @shift, 0), @rows - 1),
-    right: min(max((bounds.right - 1) >> @shift, 0), @columns - 1) + 1,
-    bottom: min(max((bounds.bottom - 1) >> @shift, 0), @rows - 1) + 1,
+    left: min(max((bounds.left >> @shift) + 1, 0), @columns - 1),
+    top: min(max((bounds.top >> @shift) + 1, 0), @rows - 1),
+    right: min(max(((bounds.right - 1) >> @shift) + 1, 0), @columns - 1) + 1,
+    bottom: min(max(((bounds.bottom - 1) >> @shift) + 1, 0), @rows - 1) + 1,
   }
 }
 
@@ -41,7 +42,7 @@ spec fn Level.has_shape_of(self, other: Level<T>) -> Bool {
 }
 
 fn level_fits(shift: Shift, width: Length, height: Length) -> Bool {
-  ((width >> shift) + 1) * ((height >> shift) + 1) <= max_level_size
+  ((width >> shift) + 3) * ((height >> shift) + 3) <= max_level_size
 }
 
 fn Level.new<T: Plain>(shift: Shift, width: Length, height: Length) -> Level<T> {
@@ -50,7 +51,7 @@ fn Level.new<T: Plain>(shift: Shift, width: Length, height: Length) -> Level<T> 
   claim result.shift == shift
   claim every column: Int, row: Int { result.cell(column, row).is_empty() }
 
-  (columns, rows) = ((width >> shift) + 1, (height >> shift) + 1)
+  (columns, rows) = ((width >> shift) + 3, (height >> shift) + 3)
   Level { shift, columns, rows, cells: List.filled(columns * rows, List<T>()) }
 }
 
@@ -178,7 +179,7 @@ inline fn Level.list_cells<T: Plain + Equal>(self, bounds: Rect, edit found: Lis
       }
     }
 
-    top = if row == cells.top { Int.min_value() } else { row << @shift }
+    top = if row == cells.top { Int.min_value() } else { (row - 1) << @shift }
     for column in cells.left..cells.right {
       invariant every item: T, place: Rect, count: Int {
         if @files(item, place, count) {
@@ -188,15 +189,15 @@ inline fn Level.list_cells<T: Plain + Equal>(self, bounds: Rect, edit found: Lis
         }
       }
 
-      left = if column == cells.left { Int.min_value() } else { column << @shift }
+      left = if column == cells.left { Int.min_value() } else { (column - 1) << @shift }
       cell = Cell { items: @items(column, row), left, top }
       prove every place: Rect {
         cell.owns(place)
           == ((column == cells.left or @cells_under(place).left >= column)
             and (row == cells.top or @cells_under(place).top >= row))
       } by {
-        shifts(place.left, column, @shift)
-        shifts(place.top, row, @shift)
+        if column > 0 { shifts(place.left, column - 1, @shift) }
+        if row > 0 { shifts(place.top, row - 1, @shift) }
       }
 
       if cell.items.is_empty() { continue }
