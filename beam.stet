@@ -2,6 +2,8 @@
 // depends only on its angle, so two beams that share one agree about every pixel.
 import ./geometry { Vector }
 
+part proofs/beam
+
 // A facing or a width is a whole number of steps.
 const steps_per_degree = 16
 const steps_per_turn = 360 * steps_per_degree
@@ -53,6 +55,13 @@ internal fn Beam.start(self) -> Angle {
 
 internal fn Beam.spread(self) -> Angle { 2 * Int(@width_steps) }
 
+// Whether each begins at the edge where the last one ends.
+internal spec fn meet_edge_to_edge(beams: [Beam]) -> Bool {
+  every at in 1..beams.size {
+    beams[at].start() == (beams[at - 1].start() + beams[at - 1].spread()) % full_turn
+  }
+}
+
 // The directions from one angle up to but not including another.
 internal data Arc { from: Angle, to: Angle }
 
@@ -67,6 +76,15 @@ internal fn Beam.dark_arcs(self) -> [Arc; 2] {
 
 // Whether a point at this offset from the lamp is in the beam.
 internal fn Beam.has(self, offset: Vector) -> Bool {
+  spec end = @start() + @spread()
+
+  claim result
+    == if end <= full_turn {
+      has_turned(offset, @start()) and not has_turned(offset, end)
+    } else {
+      has_turned(offset, @start()) or not has_turned(offset, end - full_turn)
+    }
+
   [first, second] = @dark_arcs()
   not first.has(offset) and not second.has(offset)
 }
@@ -97,6 +115,8 @@ const edge_xs: List<i32> = List.filled_by(half_turn, angle => {
 // The ray at an angle where y is positive. The one half a turn on is its opposite.
 internal fn edge_ray(angle: Int) -> Vector {
   require 0 < angle < half_turn
+
+  claim result.y > 0 by { edge_xs_shrink(0, angle) }
 
   x = Int(edge_xs[angle])
   Vector { x, y: ray_length - x.abs() }

@@ -67,3 +67,19 @@ fn cut_at(angle: Angle, side: Side) -> Cut {
   ray = edge_ray(turned)
   Cut(Vector { x: ray.x * side, y: ray.y }, side > 0)
 }
+
+// The row that's level with a lamp has just two directions. The lamp's own spot goes with the east.
+fn clip_level_row(edit lit: [Span], rows: Rows, beam: Beam) {
+  claim every index, span in lit {
+    was = (old lit)[index]
+    span.row == was.row and every column in 0..max_pixels {
+      is_faced = beam.has(Vector { x: (rows.x + column * fine).sign(), y: 0 })
+      (span.from <= column < span.to) == (was.from <= column < was.to and is_faced)
+    }
+  }
+
+  if not beam.has(Vector { x: 1, y: 0 }) { rows.clip(edit lit, HalfPlane { x: 1, y: 0, limit: 0 }) }
+  if not beam.has(Vector { x: -1, y: 0 }) {
+    rows.clip(edit lit, HalfPlane { x: -1, y: 0, limit: 1 })
+  }
+}

@@ -1,4 +1,5 @@
 // Laws about several calls. This file is only here for its proofs, and users can't import it.
+import ./beam as beams { Beam, a_full_turn_has_each_direction_once, full_turn, meet_edge_to_edge }
 import ./geometry {
   Distance, Point, Position, Wall, center_of, crossing_stops, fine, max_pixels, side_of,
 }
@@ -192,6 +193,47 @@ pub proof fn no_light_passes_a_walls_end(wall: Wall, walls: [Wall], lamp: Lamp, 
     ray_to(probe, lamp.at).has(wall.from) or ray_to(probe, lamp.at).has(wall.to)
 
   claim plain_light(lamp, walls, probe) == 0
+}
+
+// In its beam a lamp gives what it would with no beam, and elsewhere it gives nothing.
+pub proof fn a_beam_only_takes_light_away(lamp: Lamp, beam: Beam, walls: [Wall], probe: Probe) {
+  claim plain_light(Lamp { ..lamp, beam }, walls, probe)
+    == if beam.has(probe.center().seen_from(lamp.at)) {
+      plain_light(Lamp { ..lamp, beam: none }, walls, probe)
+    } else {
+      0
+    }
+}
+
+// However many beams make up a full turn, no pixel is missed or lit twice.
+pub proof fn a_full_turn_of_beams_is_like_none(
+  lamp: Lamp,
+  parts: [Beam],
+  walls: [Wall],
+  probe: Probe,
+) {
+  require meet_edge_to_edge(parts), parts.sum(beam => beam.spread()) == full_turn
+
+  claim parts.sum(beam => plain_light(Lamp { ..lamp, beam }, walls, probe))
+    == plain_light(Lamp { ..lamp, beam: none }, walls, probe)
+
+  a_full_turn_has_each_direction_once(parts, probe.center().seen_from(lamp.at))
+  beams_add_up(lamp, parts, walls, probe)
+}
+
+proof fn beams_add_up(lamp: Lamp, parts: [Beam], walls: [Wall], probe: Probe) {
+  decreases parts.size
+
+  spec offset = probe.center().seen_from(lamp.at)
+
+  claim parts.sum(beam => plain_light(Lamp { ..lamp, beam }, walls, probe))
+    == parts.count(beam => beam.has(offset))
+      * plain_light(Lamp { ..lamp, beam: none }, walls, probe)
+
+  if parts.last() is some(last) {
+    beams_add_up(lamp, parts[..parts.size - 1], walls, probe)
+    a_beam_only_takes_light_away(lamp, last, walls, probe)
+  }
 }
 
 // What a lamp adds to one channel of a pixel that it can see, x and y fine units away.

@@ -168,14 +168,14 @@ internal fn Lighting.lights_on(edit self, x: Extent, y: Extent) -> List<SlotLigh
 
   center = Point { fine_x: center_of(x), fine_y: center_of(y) }
   (swept_count, unswept_count) = @list_lamps_on(center)
+  (swept, unswept) = (@swept_lamps[..swept_count], @unswept_lamps[..unswept_count])
   var found = List<SlotLight>()
-  for slot in @swept_lamps[..swept_count] {
+  for slot in swept {
+    proof count_of_positive(swept, slot)
     @push_light(edit found, slot, @share_by_stencil(slot, x, y, center))
   }
 
-  for slot in @unswept_lamps[..unswept_count] {
-    @push_light(edit found, slot, @share_by_ray(slot, center))
-  }
+  for slot in unswept { @push_light(edit found, slot, @share_by_ray(slot, center)) }
 
   if unswept_count > 0 { @count_rays(unswept_count) }
   found

@@ -101,14 +101,11 @@ fn add_level_row(edit outline: Outline, lamp: Lamp, walls: [Wall]) {
     if min(a.y, b.y) <= 0 <= max(a.y, b.y) { rows.clip(edit lit, front_of(a, b)) }
   }
 
-  // The lamp's own spot goes with the ray to the east.
-  if lamp.beam is some(beam) {
-    if not beam.has(Vector { x: 1, y: 0 }) {
-      rows.clip(edit lit, HalfPlane { x: 1, y: 0, limit: 0 })
-    }
-
-    if not beam.has(Vector { x: -1, y: 0 }) {
-      rows.clip(edit lit, HalfPlane { x: -1, y: 0, limit: 1 })
+  if lamp.beam is some(beam) { clip_level_row(edit lit, rows, beam) }
+  prove every probe: Probe {
+    if outline.pixels.has(probe.x, probe.y) and rows.has(probe.y) {
+      (lit[0].from <= probe.x < lit[0].to)
+        == (is_in_beam(probe, lamp.at, lamp.beam) and not is_behind(walls, lamp.at, probe))
     }
   }
 
