@@ -84,7 +84,7 @@ internal spec fn are_distinct(slots: [Slot]) -> Bool {
 }
 
 // What a lamp gives a probe: by its glow if it has been swept, and otherwise by a ray.
-spec fn Lighting.light_from(self, slot: Int, probe: Probe) -> Int {
+internal spec fn Lighting.light_from(self, slot: Int, probe: Probe) -> Int {
   if @is_swept(slot) {
     glow_light(@sources, @glows, slot, probe)
   } else {
@@ -237,4 +237,37 @@ spec fn Lighting.lists_lamps_on(self, point: Point, swept: [Slot], unswept: [Slo
 
 internal spec fn Lighting.has_all_but_walls_of(self, before: Lighting) -> Bool {
   @sources == before.sources and @glows == before.glows and @buffer.has_settings_of(before.buffer)
+}
+
+internal spec fn times_listed(found: [SlotLight], slot: Slot) -> Int {
+  found.count(lit => lit.slot == slot)
+}
+
+// Whether it has just those of these lamps that add anything to a pixel, each with what it adds.
+spec fn Lighting.has_listed(self, found: [SlotLight], slots: [Slot], center: Point) -> Bool {
+  (every lit in found { lit.light != no_light and @lamp_at(lit.slot).radius > 0 })
+    and (every slot: Slot { times_listed(found, slot) <= slots.count_of(slot) })
+    and every probe: Probe {
+      if probe.center() == center {
+        found.sum(lit => lit.light.level(probe.channel)) == @light_of(slots, probe)
+          and (every lit in found {
+            lit.light.level(probe.channel) == @light_from(lit.slot, probe)
+          })
+          and every slot: Slot {
+            @light_from(slot, probe) == 0 or times_listed(found, slot) == slots.count_of(slot)
+          }
+      }
+    }
+}
+
+// Whether it has all that the lamps give a probe, lamp by lamp.
+internal spec fn Lighting.lists_light(self, found: [SlotLight], probe: Probe) -> Bool {
+  @buffer.ambient.level(probe.channel) + found.sum(lit => lit.light.level(probe.channel))
+      == @light(probe)
+    and (every lit in found {
+      lit.light.level(probe.channel) == @light_from(lit.slot, probe)
+    })
+    and every slot: Slot {
+      @light_from(slot, probe) == 0 or times_listed(found, slot) == 1
+    }
 }

@@ -8,7 +8,7 @@ import ./light { Light, is_shaded, shading_has_one_answer }
 import ./plain { is_behind, plain_light, ray_to }
 import ./probe { Channel, Probe }
 import ./shading { is_shaded_at }
-import ./torchlight { View, World }
+import ./torchlight { LampLight, View, World }
 
 // A query anywhere in a pixel gives the very light that shades it, before the picture or after.
 pub fn a_query_agrees_with_the_picture(
@@ -65,6 +65,31 @@ pub fn a_query_by_xy_agrees_with_the_picture(
   early = if asks_first { world.light_at_xy(x, y) } else { none }
   world.shade_view(edit picture, view)
   (if asks_first { early } else { world.light_at_xy(x, y) }, picture)
+}
+
+// And so do the lights that are listed for a spot, with the ambient light.
+pub fn a_list_adds_up_to_the_picture(
+  edit world: World,
+  scene: [u32],
+  view: View,
+  x: F64,
+  y: F64,
+  asks_first: Bool,
+) -> (List<LampLight>?, List<u32>) {
+  require view.left + view.width <= world.width(), view.top + view.height <= world.height()
+  require scene.size == view.width * view.height
+
+  claim every probe: Probe {
+    if view.has(probe) and probe.holds(x, y) {
+      result.0 is some(found)
+        and is_shaded_at(scene, result.1, view.pixels(), probe, world.listed_light(found, probe))
+    }
+  }
+
+  var picture = copy scene
+  early = if asks_first { world.lamps_at_xy(x, y) } else { none }
+  world.shade_view(edit picture, view)
+  (if asks_first { early } else { world.lamps_at_xy(x, y) }, picture)
 }
 
 // Whatever else is in the world, adding a lamp and removing it leaves each pixel's light as it was.

@@ -165,17 +165,45 @@ internal data SlotLight { slot: Slot, light: Light }
 // so this always asks each lamp in range.
 internal fn Lighting.lights_on(edit self, x: Extent, y: Extent) -> List<SlotLight> {
   claim @follows(old self)
+  claim every lit in result {
+    lit.light != no_light and (old self).lamp_at(lit.slot).radius > 0
+  }
+
+  claim every slot: Slot { times_listed(result, slot) <= 1 }
+  claim every probe: Probe {
+    if probe.x == x and probe.y == y { (old self).lists_light(result, probe) }
+  }
 
   center = Point { fine_x: center_of(x), fine_y: center_of(y) }
   (swept_count, unswept_count) = @list_lamps_on(center)
   (swept, unswept) = (@swept_lamps[..swept_count], @unswept_lamps[..unswept_count])
   var found = List<SlotLight>()
-  for slot in swept {
+  for done, slot in swept {
+    invariant @has_listed(found, swept[..done], center)
+
     proof count_of_positive(swept, slot)
     @push_light(edit found, slot, @share_by_stencil(slot, x, y, center))
   }
 
-  for slot in unswept { @push_light(edit found, slot, @share_by_ray(slot, center)) }
+  for done, slot in unswept {
+    invariant @has_listed(found, swept + unswept[..done], center)
+
+    proof count_of_positive(unswept, slot)
+    @push_light(edit found, slot, @share_by_ray(slot, center))
+  }
+
+  prove every slot: Slot { times_listed(found, slot) <= 1 }
+  prove every probe: Probe {
+    if probe.center() == center { (old self).lists_light(found, probe) }
+  } by {
+    lamps_on_pixel(old self, swept, unswept, probe)
+    prove every slot: Slot {
+      @light_from(slot, probe) == 0 or times_listed(found, slot) == 1
+    } by {
+      circle_facts(@lamp_at(slot), probe)
+      dark_outside(@sources, @glows, slot, probe)
+    }
+  }
 
   if unswept_count > 0 { @count_rays(unswept_count) }
   found

@@ -13,10 +13,10 @@ import ./beam as beams
 import ./buffer
 import ./geometry { center_of, fine, pixel_holding }
 import ./lamp as lamps
-import ./light
+import ./light { no_light }
 import ./lighting {
-  Change, Lighting, Slot, are_apart, are_distinct, is_changed, is_new, light_is_plain, light_stays,
-  list_sum, slots_are_distinct,
+  Change, Lighting, Slot, SlotLight, are_apart, are_distinct, fresh_glow_is_plain, is_changed,
+  is_new, light_is_plain, light_stays, list_sum, slots_are_distinct, times_listed,
 }
 import ./plain { circle_facts, is_behind, is_in_circle, plain_light, ray_to }
 import ./probe { Probe }
@@ -83,6 +83,14 @@ pub type World {
   claim @requests.size == @lighting.size() and @lighting.is_all_fresh()
   claim every slot: Slot { @has_noted(slot) }
   claim every slot: Slot { @accounts_for(slot) }
+  // Each slot knows its lamp's id, and when that was added.
+  claim @owners.size == @requests.size and every owner in @owners { owner.arrival < @lamps_added }
+  claim every id: Id<Slot> {
+    if @slots.get(id) is some(slot) { @owners.get(slot) is some(owner) and owner.id.id == id }
+  }
+  claim every slot, owner in @owners {
+    @request(slot).is_removed or (@slots.get(owner.id.id) is some(held) and held == slot)
+  }
   // `lighting` has the world's walls, apart from the changes that are waiting.
   claim every id, change in @wall_changes { change.after == @walls.get(id) }
   claim every ray: Wall {
@@ -113,6 +121,7 @@ pub fn World.set_ambient(edit self, color: Color) {
   claim @ambient() == color and @has_size_of(old self)
   claim @all_lamps() == (old self).all_lamps() and @all_walls() == (old self).all_walls()
   claim identical(@slots, old @slots) and identical(@walls, old @walls)
+  claim @keeps_order_of(old self)
 
   @lighting.set_ambient(color)
 }
@@ -121,6 +130,8 @@ pub fn World.add_lamp(edit self, lamp: Lamp) -> LampId {
   claim @all_lamps() == (old self).all_lamps() + [lamp] and @has_stage_of(old self)
   claim (old self).lamp(result) is none and @lamp(result) == lamp
   claim every other: LampId { other == result or @lamp(other) == (old self).lamp(other) }
+  claim @keeps_order_of(old self)
+  claim every other: LampId { (old self).lamp(other) is none or @is_older(other, result) }
 
   if @slots.size() >= max_lamps { panic("a world can't have more than {max_lamps} lamps") }
   slot = @free_slots.pop() else u32(@requests.size)
@@ -146,6 +157,7 @@ pub fn World.lamp(self, id: LampId) -> Lamp? { @requests[try @slots.get(id.id)].
 // Moves, resizes or recolors a lamp, or changes its beam.
 pub fn World.set_lamp(edit self, id: LampId, lamp: Lamp) fails Missing {
   claim fails == ((old self).lamp(id) is none) and @has_stage_of(old self)
+  claim @keeps_order_of(old self)
   claim every other: LampId { other == id or @lamp(other) == (old self).lamp(other) }
   claim if succeeds {
     @lamp(id) == lamp
@@ -162,6 +174,7 @@ pub fn World.set_lamp(edit self, id: LampId, lamp: Lamp) fails Missing {
 // Returns the lamp, or none if it had already been removed.
 pub fn World.remove_lamp(edit self, id: LampId) -> Lamp? {
   claim result == (old self).lamp(id) and @lamp(id) is none and @has_stage_of(old self)
+  claim @keeps_order_of(old self)
   claim every other: LampId { other == id or @lamp(other) == (old self).lamp(other) }
   claim @all_lamps()
     == if result is none {
@@ -448,12 +461,34 @@ pub data LampLight { id: LampId, light: Light }
 pub fn World.lamps_at_xy(edit self, x: F64, y: F64) -> List<LampLight>? {
   claim @has_scene_of(old self)
   claim (result is not none) == (0.0 <= x < F64(@width()) and 0.0 <= y < F64(@height()))
+  claim if result is some(found) {
+    @is_ranked(found) and every lit in found { lit.light != no_light }
+  }
+
+  claim every probe: Probe {
+    if probe.holds(x, y) and result is some(found) {
+      @lists_each_lamp(found, probe) and @listed_light(found, probe) == @exact_light(probe)
+    }
+  }
 
   @catch_up()
+  spec ready = self
   (column, row) = (try pixel_holding(x, @width()), try pixel_holding(y, @height()))
   var found = @lighting.lights_on(column, row)
   found.sort_by(lit => (-lit.light.brightness(), @owners[lit.slot].arrival))
-  found.map(lit => LampLight { id: @owners[lit.slot].id, light: lit.light })
+  listed = found.map(lit => LampLight { id: @owners[lit.slot].id, light: lit.light })
+  prove ready.has_named(found, listed)
+  proof names_differ(ready, found, listed)
+  prove every probe: Probe {
+    if probe.x == column and probe.y == row {
+      ready.lists_each_lamp(listed, probe)
+        and ready.listed_light(listed, probe) == ready.exact_light(probe)
+    }
+  } by {
+    names_have_their_light(ready, found, listed, probe)
+  }
+
+  listed
 }
 
 // Multiplies a scene by the light. It has a 0xAARRGGBB pixel for each of the world's, row by row.

@@ -303,7 +303,7 @@ proof fn lamps_on_pixel(lighting: Lighting, swept: [Slot], unswept: [Slot], prob
   list_sum(swept + unswept, lighting.size(), slot => lighting.light_from(slot, probe))
 }
 
-proof fn fresh_glow_is_plain(lighting: Lighting, slot: Slot, probe: Probe) {
+internal proof fn fresh_glow_is_plain(lighting: Lighting, slot: Slot, probe: Probe) {
   require lighting.has(probe), lighting.is_fresh(slot, lighting.runs())
 
   claim lighting.light_from(slot, probe)

@@ -111,3 +111,61 @@ proof fn every_lamp_counts(world: World, probe: Probe) {
     slot => plain_light(lit.lamp_at(slot), lit.runs(), probe),
   )
 }
+
+// Whether the lists are the same, but for lamps' ids in place of their slots.
+spec fn World.has_named(self, found: [SlotLight], listed: [LampLight]) -> Bool {
+  listed.size == found.size and every at in 0..found.size {
+    listed[at].light == found[at].light and @slots.get(listed[at].id.id) == found[at].slot
+  }
+}
+
+proof fn slots_differ(found: [SlotLight], i: Int, j: Int) {
+  require 0 <= i < j < found.size, times_listed(found, found[i].slot) <= 1
+
+  claim found[i].slot != found[j].slot
+}
+
+proof fn names_differ(world: World, found: [SlotLight], listed: [LampLight]) {
+  require world.has_named(found, listed), every slot: Slot { times_listed(found, slot) <= 1 }
+
+  claim every j in 0..listed.size {
+    every i in 0..j { listed[i].id != listed[j].id }
+  } by {
+    slots_differ(found, i, j)
+  }
+}
+
+proof fn names_have_their_light(
+  world: World,
+  found: [SlotLight],
+  listed: [LampLight],
+  probe: Probe,
+) {
+  require world.is_caught_up(), world.lighting.has(probe), world.has_named(found, listed)
+  require world.lighting.lists_light(found, probe)
+
+  claim world.lists_each_lamp(listed, probe)
+  claim world.listed_light(listed, probe) == world.exact_light(probe)
+
+  light_is_exact(world)
+  prove every slot: Slot {
+    world.lighting.light_from(slot, probe)
+      == plain_light(world.request(slot).lamp, world.all_walls(), probe)
+  } by {
+    fresh_glow_is_plain(world.lighting, slot, probe)
+    same_hits(world.lighting.runs(), world.all_walls(), world.lighting.lamp_at(slot).at, probe)
+  }
+
+  prove every id: LampId {
+    if world.slots.get(id.id) is some(slot) and times_listed(found, slot) > 0 {
+      any lit in listed { lit.id == id }
+    }
+  } by {
+    if found.find_where(lit => world.slots.get(id.id) == lit.slot) is some(at) {
+      prove listed[at].id == id
+    }
+  }
+
+  prove listed.map(lit => lit.light.level(probe.channel))
+    == found.map(lit => lit.light.level(probe.channel))
+}
