@@ -1,8 +1,9 @@
-// A thief hides in a dark hall while the guardroom's door swings open. This prints how well lit the
-// thief is in each frame, and saves the frames as pictures in the folder that it's given.
+// A thief hides in a dark hall while the guardroom's door swings open, and a guard sweeps the hall
+// with a flashlight. This prints how well lit the thief is in each frame, and by whom, and saves
+// the frames as pictures in the folder that it's given.
 import io
 import math { tau }
-import torchlight { Color, Lamp, Point, Wall, WallId, World }
+import torchlight { Beam, Color, Lamp, LampId, LampLight, Point, Wall, WallId, World }
 import ./bitmap
 
 const width = 640
@@ -50,6 +51,15 @@ fn door_at(turns: F64) -> Wall {
   Wall { from: Point(220, 150), to: Point(220.0 + 60.0 * angle.sin(), 150.0 + 60.0 * angle.cos()) }
 }
 
+fn flashlight(facing: F64) -> Lamp {
+  Lamp { at: Point(410, 300), radius: 300, color: Color(255, 250, 220), beam: Beam(facing, 30) }
+}
+
+fn whose_light(found: [LampLight], names: Map<LampId, Text>) -> Text {
+  if found.is_empty() { return "nobody" }
+  found.map(lit => names[lit.id]).join(" and ")
+}
+
 fn flagstones() -> List<u32> {
   List.filled_by(width * height, index => {
     y = index / width
@@ -86,19 +96,28 @@ fn main() {
   torch = world.add_lamp(flame)
   moon = world.add_lamp(Lamp { at: Point(560, 70), radius: 230, color: Color(60, 120, 255) })
   altar = world.add_lamp(Lamp { at: Point(540, 300), radius: 170, color: Color(50, 210, 110) })
+  guard = world.add_lamp(flashlight(208))
+  names = Map<LampId, Text>.of_pairs([
+    (torch, "the torch"),
+    (moon, "the moon"),
+    (altar, "the altar"),
+    (guard, "the guard"),
+  ])
   (floor, thief_x, thief_y) = (flagstones(), 385.0, 178.0)
 
   for frame in 0..frames {
     world.set_wall(door, door_at(0.06 * F64(frame)))
     world.set_lamp(torch, Lamp { ..flame, color: Color(255, u8(170 + frame % 3 * 4), 80) })
+    world.set_lamp(guard, flashlight(208.0 + 25.0 * F64(frame)))
     work = world.update()
 
     light = world.light_at_xy(thief_x, thief_y) else panic("the thief is in the castle")
+    found = world.lamps_at_xy(thief_x, thief_y) else panic("the thief is in the castle")
     brightness = light.brightness()
     status = if brightness < 60 { "hidden" } else { "seen" }
-    Console.print(
-      "frame {frame}: {work.lamps_redrawn} of 3 lamps redrawn, light {brightness}, {status}"
-    )
+    redrawn = "{work.lamps_redrawn} of {names.size} lamps redrawn"
+    whose = whose_light(found, names)
+    Console.print("frame {frame}: {redrawn}, lit by {whose}, light {brightness}, {status}")
 
     // What's drawn before `shade` is lit, and what's drawn after it isn't.
     var scene = copy floor
@@ -109,7 +128,7 @@ fn main() {
       draw_wall(edit scene, world.wall(id) else panic("no wall is removed"), color)
     }
 
-    for id in [torch, moon, altar] {
+    for id in names.keys() {
       lamp = world.lamp(id) else panic("no lamp is removed")
       draw_square(edit scene, lamp.at.x(), lamp.at.y(), 3, 0xff_ff_f8_e0)
     }
