@@ -1,5 +1,5 @@
 # torchlight
-Torches, swinging doors and dark corners for a flat game world, with no graphics card. You give it walls and colored lamps. It sweeps around each lamp to find what the lamp can reach, fills that into an integer light buffer, and multiplies your scene by the result. It keeps each lamp's work, so a frame only pays for what changed, and only where the game looks.
+Torches, flashlights, swinging doors and dark corners for a flat game world, with no graphics card. You give it walls and colored lamps. It sweeps around each lamp to find what the lamp can reach, fills that into an integer light buffer, and multiplies your scene by the result. It keeps each lamp's work, so a frame only pays for what changed, and only where the game looks.
 
 ## Start here
 In your program's folder, add the package with `stet add PATH/TO/THIS/FOLDER games/torchlight`.
@@ -26,7 +26,26 @@ fn main() {
 ```
 This prints `shut: 11` and `open: 145`.
 
-demo/main.stet is a longer example, in which a door swings open on a hiding thief. It saves six .bmp pictures in the folder that you name:
+A lamp with a `Beam` is a flashlight, and `lamps_at_xy` says whose light a spot is in:
+
+```stet
+import games/torchlight { Beam, Color, Lamp, Point, World }
+
+fn main() {
+  var world = World(320, 200)
+  flashlight = Lamp { at: Point(120.5, 100.5), radius: 150, color: Color(255, 180, 90) }
+  guard = world.add_lamp(flashlight)
+  for facing in [90.0, 0.0] {
+    world.set_lamp(guard, Lamp { ..flashlight, beam: Beam(facing, 60) })
+    for lit in world.lamps_at_xy(160.0, 100.0) else [] {
+      if lit.id == guard { Console.print("caught facing {facing}: {lit.light.brightness()}") }
+    }
+  }
+}
+```
+This prints `caught facing 0: 166`.
+
+demo/main.stet is a longer example, in which a guard's flashlight sweeps across a hiding thief, and then a door swings open on him. It saves six .bmp pictures in the folder that you name:
 
     stet build demo/main.stet -o tmp/demo && tmp/demo tmp/frames
 
@@ -40,6 +59,7 @@ demo/main.stet is a longer example, in which a door swings open on a hiding thie
 | `set_ambient(color)` | Sets the light that every pixel has, whatever the walls. |
 | `light_at_xy(x, y)` | Returns the `red`, `green` and `blue` light on the pixel that holds that spot, or none outside the world. Its `brightness()` is one number, for stealth. |
 | `light_at(point)` | The same for a `Point`, which has been rounded, perhaps into the next pixel: `Point(159.98, 100)` is in column 160. Ask about a player with `light_at_xy`. |
+| `lamps_at_xy(x, y)` | Lists each lamp that adds anything to that spot's pixel, as a `LampLight` with its `id` and the `light` that it adds. The greatest `brightness()` is first, and in a tie, the lamp that was added earlier. Ambient light isn't listed. It's none just when `light_at_xy` is. |
 | `shade(edit scene)` | Multiplies 0xAARRGGBB pixels by the light, in place. Alpha is left alone. |
 | `shade_view(edit scene, view)` | The same for a scrolling camera. The `View` has to be inside the world. |
 | `update()` | Counts the lamps and pixels that have changed since the light was last asked for, all over the world. Only call it for the counts, since it has to sweep lamps that are out of view. Queries and pictures are always up to date, which is why they take the world by `edit`. |
@@ -47,7 +67,9 @@ demo/main.stet is a longer example, in which a door swings open on a hiding thie
 ## How the light behaves
 - **Positions** are in pixels. Pixel (3, 5) has its center at (3.5, 5.5). A `Point` is rounded to the nearest sixteenth, and points that round to the same place are equal. Lamps and walls may be outside the world.
 - **Give `light_at_xy` your own x and y,** with no rounding. It answers for column x rounded down and row y rounded down, just when 0 <= x < width and 0 <= y < height. Any other number gives none, however large, and so does NaN.
-- **A pixel is lit** if it's inside the lamp's radius, and the line from its center to the lamp touches no wall, not even at an end. So a pixel whose center is exactly on a wall is dark from both sides. Walls may cross or overlap.
+- **A pixel is lit** if it's inside the lamp's radius and any beam, and the line from its center to the lamp touches no wall, not even at an end. So a pixel whose center is exactly on a wall is dark from both sides. Walls may cross or overlap.
+- **`Beam(facing, width)` takes degrees.** Facing 0 is toward greater x, and 90 toward greater y. The facing is any finite number, and the width is from 0 to 360. Each is rounded to the nearest sixteenth, with halves going up, and beams that round to the same are equal. `facing()` and `width()` read them back, with the facing at least 0 and under 360. A lamp whose `beam` is left out, or none, shines all round.
+- **A pixel is in a beam** if the direction to its center is from facing - width/2, included, round to facing + width/2, left out. A center exactly at the lamp counts as direction 0. An edge at a multiple of 45 degrees is exact, and any other is within a thousandth of a degree. Beams that meet at an edge leave no gap, and don't overlap.
 - **Keep a torch at least an eighth of a pixel off its wall.** Any closer, and it may be rounded onto the wall or through it. A lamp that's exactly on a wall lights nothing.
 - **To seal a joint, give both walls the same point, or let them cross.** An end that's meant to rest on the middle of a slanted wall may be rounded to just short of it, and let a few pixels' light through.
 - **Light fades** as (1 - d²/r²)², from the lamp's color at its center to nothing at its radius r.
@@ -71,10 +93,12 @@ These times are from four shared cores of an Intel Xeon with AVX-512, and vary b
 
 What a frame pays for:
 - **A lamp is swept when it's in view,** or when queries keep asking about it. One whose color changes isn't swept again.
+- **A beam that changes** is swept and counted like a move. In bench/main.stet, turning beams of 350 degrees costs about what moving the lamps does, and in the three worlds above, beams of 60 cost a half to two thirds of that.
 - **A lamp that has just changed** is added on top of the buffer as the picture is shaded. If it's the same in the next picture, it goes into the buffer, and is then only painted where the camera uncovers new ground.
 - **Ground that the camera comes back to** may have left the buffer. It's painted again from the lamps' kept spans, with no new sweep, and that doesn't count as a redraw.
 - **A wall that changes** has the lamps in range swept again. Those in the buffer only paint the pixels that they gain or lose.
 - **A query** reads the buffer, or asks each lamp in range, whichever is less work. So it's slower among hundreds of overlapping lamps, if hundreds have changed or are out of view.
+- **A list of a spot's lamps** always asks each lamp in range, which takes about 0.15 µs among three. It's no slower with 100,000 more far away, inside the world or outside it.
 - **A world of over a billion pixels** finds nearby lamps and walls more slowly, to save memory. In the largest world, bench/stealth.stet's level takes about three times as long, and 200 MB.
 - **Sweeping and shading use every core.** Set `STET_CORES=1` to keep them on one. The answers are the same.
 
@@ -85,12 +109,14 @@ The slow cases:
 - **Thousands of long walls that all cross around one lamp.** 2,000 of those take 0.2 s, and 10,000 take up to 10 s. bench/odd.stet times that kind of load, and other unusual ones.
 
 ## What's proved, and what's tested
-`stet prove --thorough` checks the proofs, which takes about three minutes the first time. They hold for every call that returns, whatever was added, moved, removed or shown before it.
+`stet prove --thorough` checks the proofs, which takes about four minutes the first time. They hold for every call that returns, whatever was added, moved, removed or shown before it.
 
 **Proved of a World's own calls:**
-- **Each pixel gets exactly its light.** That's the ambient light, plus the faded color of each lamp that has the pixel's center inside its radius and no wall touching the line between them. So a lamp adds nothing behind a wall, and counts once wherever it can see.
+- **Each pixel gets exactly its light.** That's the ambient light, plus the faded color of each lamp that has the pixel's center inside its radius and any beam, and no wall touching the line between them. So a lamp adds nothing behind a wall or outside its beam, and counts once wherever it can see.
 - **A query gives that light,** whether it reads the buffer, a lamp's kept spans or a ray. For any two floats, `light_at_xy` gives the light of the pixel that holds them, and none just if they aren't in the world. `light_at` does so for a point once it's rounded.
 - **A picture multiplies each pixel of its view by that light.** A channel becomes channel × light / 255, to the nearest level and at most 255, and alpha is kept. So queries agree with the picture, before it or after.
+- **A spot's list has each lamp that adds anything, once, with just what it adds,** and no other. They're in order of `brightness()`, and then of adding. With the ambient light, they add up to the light that the picture uses.
+- **Beams that meet edge to edge to make a full turn give exactly the light of no beam,** however many there are, on lamps that are otherwise alike.
 - **No light slips through a corner.** A line that only grazes a wall's end is stopped, and so is one that passes between the far ends of two walls that share a corner, from in front of both to behind both.
 - **Removing a lamp takes away exactly what it gave.** The light depends only on the lamps, walls and ambient color that are there now.
 - **Adding, setting or removing a lamp or a wall changes just that one.** Setting fails just when it has been removed. Queries, pictures and `update` change none of them.
@@ -100,32 +126,33 @@ Those cover the tuned code all the way down: the grids, the joining of walls, th
 
 **Where the proofs stop:**
 - For lamps, walls and `light_at`, they start from points that are already rounded to sixteenths.
+- They start from beams that are already rounded, and use the code's own edges (`start`, `spread` and `has_turned` in beam.stet). That those are at the angles above is only tested, though for every edge that there can be.
 - They use the code's own integer curve (`loss`, `strength` and `faded` in lamp.stet). That it's within about one level of (1 - d²/r²)² is only tested.
 - They take on trust Stet's standard library, and that work on several cores gives what a plain loop would.
 - They don't rule out a panic, or running out of memory. The only limit on memory that's proved is on the number of cells in the grids that find nearby lamps and walls.
 
 **Only tested,** mostly against a slow version that checks every pixel against every wall (model.tests):
 - That only affected lamps are redrawn, and only where their light changed. The proofs show that no needed work is skipped, and not that none is wasted.
-- `update`'s counts, `brightness()`, the rounding of a `Point`, and that an id is never used again.
+- `update`'s counts, `brightness()`, the rounding and refusing of a `Point` or a `Beam`, and that an id is never used again.
 - That the buffer lets go of ground that's out of view, however the camera moves.
 - That calls within the limits return, and don't panic.
 
-**Checked at run time, with a panic:** the limits above, and that a view is inside the world and its scene has its size. `Point.of(x, y)` returns none instead of panicking.
+**Checked at run time, with a panic:** the limits above, and that a view is inside the world and its scene has its size. `Point.of(x, y)` and `Beam.of(facing, width)` return none instead of panicking.
 
-`stet add` reports 6 calls of `panic`, about 130 unproved guards and 2 loops that may not end, since it doesn't use the claims. Both loops are proved to end. Two of the panics are limits. The other four check the package's own books, as that no pixel of the buffer goes below zero, and most of the guards check an index or a sum.
+`stet add` reports 7 calls of `panic`, about 140 unproved guards and 2 loops that may not end, since it doesn't use the claims. Both loops are proved to end. Three of the panics are limits. The other four check the package's own books, as that no pixel of the buffer goes below zero, and most of the guards check an index or a sum.
 
 ## Where things are
 | Files | What they do |
 |-|-|
 | torchlight.stet | Has the World, which notes changes and counts them. |
 | lighting.stet, changes.stet, queries.stet, pictures.stet | Decide what to sweep and paint, and answer queries. |
-| sweep.stet, shadow.stet | Find a lamp's wedges of light. |
+| sweep.stet, shadow.stet, hood.stet | Find a lamp's wedges of light. |
 | spans.stet, outline.stet, stencil.stet | Mark the ends of their spans, and fill those as runs of bits. |
 | lamp.stet, glow.stet, layers.stet | Have the fading curve, and get a lamp's light ready to paint. |
 | buffer.stet, band.stet, tile.stet | Keep the light buffer. |
 | shading.stet, light.stet | Multiply a scene by the light. |
 | grid.stet, level.stet, wall_index.stet, runs.stet | Find nearby lamps and walls. |
-| geometry.stet, rect.stet | Have the points, walls and rectangles. |
+| geometry.stet, beam.stet, rect.stet | Have the points, walls, beams and rectangles. |
 | plain.stet, promises.stet, probe.stet | Say what the light should be, for the claims. Start here to review the proofs. |
 | proved.stet | Has the spec's rules, as laws about several calls. |
 | ledger.stet, proofs/ | Have the inner claims' terms, and the lemmas. |
