@@ -116,7 +116,7 @@ const edge_xs: List<i32> = List.filled_by(half_turn, angle => {
 internal fn edge_ray(angle: Int) -> Vector {
   require 0 < angle < half_turn
 
-  claim result.y > 0 by { edge_xs_shrink(0, angle) }
+  claim result.y > 0
 
   x = Int(edge_xs[angle])
   Vector { x, y: ray_length - x.abs() }

@@ -51,7 +51,6 @@ fn cut_at(angle: Angle, side: Side) -> Cut {
       has_turned(unmirrored(point, side), angle) == (result.follows(point) == (side > 0))
     }
   } by {
-    is_inside_sweep(point)
     bearings_are_in_order(point, result.ray)
   }
 

@@ -56,6 +56,7 @@ proof fn beam_passes_its_own(beam: Beam, offset: Vector, from: Int) {
   claim Int(beam.has(offset))
     == times_passed(offset, from + beam.spread()) - times_passed(offset, from)
 
+  // A beam that runs on past a full turn comes to its last edge first.
   end = beam.start() + beam.spread()
   if end <= full_turn {
     edges_come_in_order(offset, beam.start(), end)

@@ -160,10 +160,6 @@ proof fn names_have_their_light(
     if world.slots.get(id.id) is some(slot) and times_listed(found, slot) > 0 {
       any lit in listed { lit.id == id }
     }
-  } by {
-    if found.find_where(lit => world.slots.get(id.id) == lit.slot) is some(at) {
-      prove listed[at].id == id
-    }
   }
 
   prove listed.map(lit => lit.light.level(probe.channel))
