@@ -1,7 +1,7 @@
 # Notes
 
 ## Open questions
-None.
+- Must a program that takes a lamp apart as `Lamp { at, radius, color }` still build? The beam is a fourth field, so that pattern now needs `..` at its end. Code that makes, copies or reads lamps builds as it did. The alternative is to keep beams out of `Lamp`, with calls of their own.
 
 ## Rules that must always hold
 1. A lamp adds nothing to a pixel whose center is behind a wall.
