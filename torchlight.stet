@@ -208,6 +208,9 @@ pub fn World.remove_lamp(edit self, id: LampId) -> Lamp? {
   if lit.radius == 0 { @free_slots.push(slot) }
   prove @all_lamps() == (old self).all_lamps().swap_removed(place)
   prove (old self).all_lamps()[place] == lamp
+
+  // Without this, the proof needs the longer search.
+  proof loses_one_lamps_light((old self).all_lamps(), place, @all_walls())
   lamp
 }
 

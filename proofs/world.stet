@@ -53,6 +53,15 @@ proof fn is_only_at(slots: [Slot], place: Int) {
   claim every other in 0..slots.size { other == place or slots[other] != slots[place] }
 }
 
+proof fn loses_one_lamps_light(all: [Lamp], place: Int, walls: [Wall]) {
+  require 0 <= place < all.size
+
+  claim every probe: Probe {
+    all.swap_removed(place).sum(lamp => plain_light(lamp, walls, probe))
+      == all.sum(lamp => plain_light(lamp, walls, probe)) - plain_light(all[place], walls, probe)
+  }
+}
+
 proof fn stays_fresh(world: World, rewalled: Lighting, slot: Slot) {
   require not world.request(slot).has_new_walls, rewalled.has_all_but_walls_of(world.lighting)
   require every ray: Wall {
