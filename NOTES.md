@@ -1,7 +1,8 @@
 # Notes
 
 ## Open questions
-- Must a program that takes a lamp apart as `Lamp { at, radius, color }` still build? The beam is a fourth field, so that pattern now needs `..` at its end. Code that makes, copies or reads lamps builds as it did. The alternative is to keep beams out of `Lamp`, with calls of their own.
+- May a mounted lamp shine through the wall that it's on? Its half turn reaches behind that wall if it's in a room's corner, or if its mount isn't square to the wall. The ticket has it light the whole half turn, but rules 1 and 2 outrank that, so what's behind the wall stays dark. The alternative is to ignore the wall, which lets a torch in a corner light the outside of a closed room.
+- Which side should a lamp light if its mount points exactly along its wall? Lighting both would break rule 1, whichever is the room, so it lights the side of the greater angles. In a room's corner, that may be the outside. The alternative is to light neither.
 
 ## Rules that must always hold
 1. A lamp adds nothing to a pixel whose center is behind a wall.
@@ -13,16 +14,19 @@
 7. A lamp adds nothing outside its beam. The rules above hold for lamps with beams, which see only what's in the beam.
 8. Lamps that differ only in their beams, which meet edge to edge to make one full turn, give exactly the light of one such lamp with no beam.
 9. The lights that are listed for a spot, and the ambient light, add up to exactly the light that the picture uses there.
+10. A mounted lamp adds nothing outside the half turn in front of it, and a wall that it's exactly on doesn't put it out. The rules above hold for mounted lamps, so pictures, queries and lists agree about them, and they never light both sides of a wall.
+11. Mounts make no difference to the light of a lamp that has none, on a wall or off it.
 
 ## Other rules
-- A wall whose two ends are the same point is allowed, and stops only the ray that passes exactly through it.
+- A wall whose two ends are the same point is allowed, and stops only the ray that passes exactly through it. It stops nothing from a lamp that's mounted on it.
 - `brightness()` weighs red, green and blue as 77, 150 and 29 in 256, and rounds down. It includes the ambient light.
 - A query answers for the whole pixel, so where a wall cuts through a pixel, every spot in it gets the light of the side that its center is on.
 - A removed lamp's pixels count in the next update's `pixels_painted`, but it isn't one of the `lamps_redrawn`.
 - An update's counts cover the whole world, though only the pixels that have been shown lately are really painted.
 - The buffer lets go of ground that the camera left some pictures ago, however fast it moves. Eight cameras of any size can take turns and lose nothing.
 - A beam's width is checked before it's rounded, so -0.01 and 360.01 are refused. A half goes toward the greater number, so a facing of -1/32 becomes 0.
-- Any change to a lamp's rounded beam counts as a move in `update`, even one that lights the same pixels, such as turning a beam of width 360.
-- A wall that changes inside a lamp's radius counts that lamp in `lamps_swept`, even if the wall is outside the beam.
-- A wall that touches a lamp touches the tip of its beam, so the lamp lights nothing, whichever way it faces.
+- Any change to a lamp's rounded beam or mount counts as a move in `update`, even one that lights the same pixels, such as turning a beam of width 360.
+- A wall that changes inside a lamp's radius counts that lamp in `lamps_swept`, even if the wall is outside the beam or behind the mount.
+- A wall that touches a lamp with no mount touches the tip of its beam, so the lamp lights nothing, whichever way it faces.
+- A mounted lamp's own wall stops a ray that runs along it, as any wall that's seen end on does. So centers that are on that wall stay dark, even on the half turn's included edge. A center exactly at the lamp counts as direction 0.
 - A spot's lamps are ordered by the whole number that `brightness()` gives for each one's own light, so different colors can tie.
