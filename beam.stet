@@ -2,7 +2,7 @@
 // depends only on its angle, so two beams that share one agree about every pixel.
 import ./geometry { Vector }
 
-part proofs/beam
+part mount, proofs/beam
 
 // A facing or a width is a whole number of steps.
 const steps_per_degree = 16

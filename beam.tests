@@ -72,3 +72,14 @@ test "a beam has the directions that the plain version gives it" (seed: u64) {
     }
   }
 }
+
+test "a mount is rounded and read back as a beam's facing is" (steps: i32) {
+  facing = F64(steps) / 64.0
+  expect Mount(facing).facing() == Beam(facing, 1).facing()
+  expect Mount(facing).front() == Beam(facing, 180)
+  expect Mount(720.01).facing() == 0.0 and Mount(-0.03125) == Mount(0) and Mount(540) == Mount(180)
+}
+
+test "a mount that isn't finite is refused" {
+  expect Mount.of(each(F64.infinity(), -F64.infinity(), F64.nan())) is none
+}

@@ -31,6 +31,7 @@ pub type Color = lamps.Color
 pub type Extent = geometry.Extent
 pub type Lamp = lamps.Lamp
 pub type Light = light.Light
+pub type Mount = beams.Mount
 pub type Point = geometry.Point
 pub type Radius = lamps.Radius
 pub type View = buffer.View
