@@ -72,8 +72,8 @@ fn clip_level_row(edit lit: [Span], rows: Rows, beam: Beam) {
   claim every index, span in lit {
     was = (old lit)[index]
     span.row == was.row and every column in 0..max_pixels {
-      is_faced = beam.has(Vector { x: (rows.x + column * fine).sign(), y: 0 })
-      (span.from <= column < span.to) == (was.from <= column < was.to and is_faced)
+      is_in_beam = beam.has(Vector { x: (rows.x + column * fine).sign(), y: 0 })
+      (span.from <= column < span.to) == (was.from <= column < was.to and is_in_beam)
     }
   }
 

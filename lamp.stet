@@ -1,7 +1,7 @@
 // Lamps, and how their light fades. At distance d, a lamp of radius r gives (1 - d²/r²)² of its
 // color. That needs no square root, and splits into a loss for the column and a loss for the row,
 // so a pixel only costs a few 16-bit operations.
-import ./beam as beams { Beam }
+import ./beam as beams { Beam, Mount }
 import ./geometry { Distance, Point, fine, first_pixel_from, max_pixels }
 import ./probe { Channel, Probe }
 import ./rect { Rect }
@@ -30,8 +30,8 @@ internal spec fn Color.faded(self, channel: Channel, share: u16) -> Int {
 pub type Radius = Int where 0 <= it <= max_pixels
 
 // `color` is what it adds at its own position, and it adds nothing at `radius` or beyond. Without a
-// beam, it shines all round.
-pub data Lamp { at: Point, radius: Radius, color: Color, beam: Beam? = none }
+// beam, it shines all round. With a mount, it only lights the half turn in front of it.
+pub data Lamp { at: Point, radius: Radius, color: Color, beam: Beam? = none, mount: Mount? = none }
 
 // The radius in fine units.
 internal fn Lamp.reach(self) -> Distance { @radius * fine }
@@ -44,6 +44,7 @@ internal inline fn Lamp.reaches(self, point: Point) -> Bool {
 }
 
 internal inline fn Lamp.faces(self, point: Point) -> Bool {
+  if @mount is some(mount) and not mount.front().has(point.seen_from(@at)) { return false }
   if @beam is some(beam) { beam.has(point.seen_from(@at)) } else { true }
 }
 
@@ -53,7 +54,7 @@ internal fn Lamp.has_same_circle(self, other: Lamp) -> Bool {
 
 // Whether they differ in nothing but color, so that one sweep does for both.
 internal fn Lamp.has_same_shape(self, other: Lamp) -> Bool {
-  @has_same_circle(other) and @beam == other.beam
+  @has_same_circle(other) and @beam == other.beam and @mount == other.mount
 }
 
 // The pixels whose centers are inside the square around the lamp's circle.

@@ -105,7 +105,7 @@ internal spec fn Lighting.is_fresh(self, slot: Int, walls: [Wall]) -> Bool {
   glow = @glows.get(slot) else return true
   not @is_swept(slot)
     or is_visible_area(
-      glow.area, lamp.at, lamp.radius, lamp.beam, walls, @buffer.width, @buffer.height,
+      glow.area, lamp.at, lamp.radius, lamp.beam, lamp.mount, walls, @buffer.width, @buffer.height,
     )
 }
 
@@ -134,7 +134,7 @@ spec fn Source.settled_light(self, glow: Glow, probe: Probe) -> Int {
   if @stage is :settled { glow.light(@lamp.color, probe) } else { 0 }
 }
 
-// A lamp stays swept just if its circle, its beam and its walls are the same.
+// A lamp stays swept just if its circle, its beam, its mount and its walls are the same.
 spec fn Source.takes(self, before: Source, change: Change) -> Bool {
   @lamp == change.lamp
     and @is_swept
@@ -163,6 +163,7 @@ spec fn Lighting.suits(self, slot: Slot, glow: Glow) -> Bool {
       lamp.at,
       lamp.radius,
       lamp.beam,
+      lamp.mount,
       @runs(),
       @buffer.width,
       @buffer.height,

@@ -1,7 +1,7 @@
 // A slow, plain version of the spec, which tests each pixel against each wall, and the scenes to
 // try it on. It uses the package's types, and none of its geometry where the spec gives the answer.
 import random
-import ./beam as beams { Beam }
+import ./beam as beams { Beam, Mount }
 import ./light as lights { Light }
 import ./geometry { Point, Vector, Wall }
 import ./lamp { Color, Lamp }
@@ -59,6 +59,7 @@ pub fn sees(lamp: Lamp, walls: [Wall], x: Int, y: Int) -> Bool {
   (dx, dy) = (pixel.fine_x - lamp.at.fine_x, pixel.fine_y - lamp.at.fine_y)
   dx * dx + dy * dy < (lamp.radius * 16).pow(2)
     and (lamp.beam.map(beam => is_in_beam(beam, dx, dy)) else true)
+    and (lamp.mount.map(mount => is_in_beam(Beam(mount.facing(), 180), dx, dy)) else true)
     and not walls.any(wall => meet(lamp.at, pixel, wall.from, wall.to))
 }
 
@@ -147,6 +148,8 @@ pub fn any_beam(edit rng: random.Rng) -> Beam {
 
   Beam(facing, width)
 }
+
+pub fn any_mount(edit rng: random.Rng) -> Mount { Mount(any_beam(edit rng).facing()) }
 
 pub fn any_lamp(edit rng: random.Rng, grid: Grid, size: Int) -> Lamp {
   Lamp {

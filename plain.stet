@@ -1,5 +1,5 @@
 // The light as the spec gives it, with no sweep, grid or buffer. Only claims use this.
-import ./beam as beams { Beam }
+import ./beam as beams { Beam, Mount }
 import ./geometry { Distance, Point, Wall, fine, is_inside_square }
 import ./lamp { Lamp, Radius, loss, share_of, strength }
 import ./probe { Probe }
@@ -12,12 +12,15 @@ internal spec fn is_in_circle(probe: Probe, at: Point, radius: Radius) -> Bool {
   ray_to(probe, at).is_shorter_than(radius * fine)
 }
 
-internal spec fn is_in_beam(probe: Probe, at: Point, beam: Beam?) -> Bool {
+// Whether it's in any beam, and in front of any mount.
+internal spec fn is_faced(probe: Probe, at: Point, beam: Beam?, mount: Mount?) -> Bool {
   opaque
 
-  claim beam is not none or result
+  claim beam is not none or mount is not none or result
 
-  if beam is some(given) { given.has(probe.center().seen_from(at)) } else { true }
+  offset = probe.center().seen_from(at)
+  (if beam is some(given) { given.has(offset) } else { true })
+    and (if mount is some(given) { given.front().has(offset) } else { true })
 }
 
 internal spec fn is_behind(walls: [Wall], at: Point, probe: Probe) -> Bool {
@@ -29,7 +32,7 @@ internal spec fn is_behind(walls: [Wall], at: Point, probe: Probe) -> Bool {
 // What one lamp adds to a probe.
 internal spec fn plain_light(lamp: Lamp, walls: [Wall], probe: Probe) -> Int {
   if not is_in_circle(probe, lamp.at, lamp.radius) or is_behind(walls, lamp.at, probe) { return 0 }
-  if not is_in_beam(probe, lamp.at, lamp.beam) { return 0 }
+  if not is_faced(probe, lamp.at, lamp.beam, lamp.mount) { return 0 }
   lamp.color.faded(probe.channel, share_of(lamp.at, lamp.radius, probe))
 }
 

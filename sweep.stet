@@ -4,13 +4,13 @@
 // wall that matters to a wedge runs right across it, so its lit part is just what's in front of all
 // of them. That's why walls may cross, though no crossing point is ever worked out or rounded.
 import masks
-import ./beam as beams { Angle, Arc, Beam, edge_ray, half_turn, has_turned }
+import ./beam as beams { Angle, Arc, Beam, Mount, edge_ray, half_turn, has_turned }
 import ./geometry {
   Extent, Point, Vector, Wall, by_sides, fine, is_inside_square, max_pixels, scaled, side_of, signs,
   squares_grow,
 }
 import ./lamp { Lamp, Radius }
-import ./plain { is_behind, is_in_beam, is_in_circle, ray_to }
+import ./plain { is_behind, is_faced, is_in_circle, ray_to }
 import ./probe { Probe }
 import ./rect { Rect }
 import ./spans { HalfPlane, Rows, Side, Span }
@@ -18,10 +18,10 @@ import ./stencil { Outline, Stencil }
 
 part shadow, hood, proofs/shadow, proofs/order, proofs/sweep
 
-// The pixels of a buffer of this size that are in the lamp's beam, and whose line to it touches no
+// The pixels of a buffer of this size that the lamp faces, and whose line to it touches no
 // wall. It says nothing about those outside the lamp's radius.
 internal fn visible_area(lamp: Lamp, walls: [Wall], width: Extent, height: Extent) -> Stencil {
-  claim is_visible_area(result, lamp.at, lamp.radius, lamp.beam, walls, width, height)
+  claim is_visible_area(result, lamp.at, lamp.radius, lamp.beam, lamp.mount, walls, width, height)
   claim lamp.radius > 0 or every probe: Probe { not result.covers(probe) }
 
   pixels = lamp.pixels().overlap(Rect { left: 0, top: 0, right: width, bottom: height })
@@ -56,6 +56,7 @@ internal spec fn is_visible_area(
   at: Point,
   radius: Radius,
   beam: Beam?,
+  mount: Mount?,
   walls: [Wall],
   width: Int,
   height: Int,
@@ -64,7 +65,7 @@ internal spec fn is_visible_area(
 
   every probe: Probe {
     if probe.x < width and probe.y < height and is_in_circle(probe, at, radius) {
-      area.covers(probe) == (is_in_beam(probe, at, beam) and not is_behind(walls, at, probe))
+      area.covers(probe) == (is_faced(probe, at, beam, mount) and not is_behind(walls, at, probe))
     }
   }
 }
@@ -102,10 +103,12 @@ fn add_level_row(edit outline: Outline, lamp: Lamp, walls: [Wall]) {
   }
 
   if lamp.beam is some(beam) { clip_level_row(edit lit, rows, beam) }
+  if lamp.mount is some(mount) { clip_level_row(edit lit, rows, mount.front()) }
   prove every probe: Probe {
     if outline.pixels.has(probe.x, probe.y) and rows.has(probe.y) {
       (lit[0].from <= probe.x < lit[0].to)
-        == (is_in_beam(probe, lamp.at, lamp.beam) and not is_behind(walls, lamp.at, probe))
+        == (is_faced(probe, lamp.at, lamp.beam, lamp.mount)
+          and not is_behind(walls, lamp.at, probe))
     }
   }
 
@@ -328,16 +331,18 @@ fn add_side(edit outline: Outline, lamp: Lamp, walls: [Wall], side: Side) {
   if rows.count == 0 { return }
   var unsorted = shadows_of(walls, lamp.at, side)
   if lamp.beam is some(beam) { add_hood(edit unsorted, beam, side) }
+  if lamp.mount is some(mount) { add_hood(edit unsorted, mount.front(), side) }
   shadows = in_order(unsorted)
   add_wedges(edit outline, rows, shadows)
 
-  // A pixel is in a shadow just when it's behind a wall, or outside the beam.
+  // A pixel is in a shadow just when it's behind a wall, or the lamp doesn't face it.
   prove every probe: Probe {
     if outline.pixels.has(probe.x, probe.y) and rows.has(probe.y) {
       point = mirrored(probe.center(), lamp.at, side)
       point_of(rows, probe) == point
         and is_hidden(shadows, point)
-          == (is_behind(walls, lamp.at, probe) or not is_in_beam(probe, lamp.at, lamp.beam))
+          == (is_behind(walls, lamp.at, probe)
+            or not is_faced(probe, lamp.at, lamp.beam, lamp.mount))
     }
   }
 }

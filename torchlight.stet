@@ -155,7 +155,7 @@ pub fn World.add_lamp(edit self, lamp: Lamp) -> LampId {
 
 pub fn World.lamp(self, id: LampId) -> Lamp? { @requests[try @slots.get(id.id)].lamp }
 
-// Moves, resizes or recolors a lamp, or changes its beam.
+// Moves, resizes or recolors a lamp, or changes its beam or its mount.
 pub fn World.set_lamp(edit self, id: LampId, lamp: Lamp) fails Missing {
   claim fails == ((old self).lamp(id) is none) and @has_stage_of(old self)
   claim @keeps_order_of(old self)
@@ -518,10 +518,10 @@ pub fn World.shade_view(edit self, edit scene: [u32], view: View) {
   proof light_is_exact(self)
 }
 
-// How much the light has changed. A lamp is swept if it was added, moved or resized, if its beam
-// changed, or if a wall changed inside its radius. It's redrawn only where that made a difference,
-// or if its color changed. The pixels are counted all over the world, though only those that are
-// shown get painted.
+// How much the light has changed. A lamp is swept if it was added, moved or resized, if its beam or
+// mount changed, or if a wall changed inside its radius. It's redrawn only where that made a
+// difference, or if its color changed. The pixels are counted all over the world, though only those
+// that are shown get painted.
 pub data Work { lamps_swept: Int = 0, lamps_redrawn: Int = 0, pixels_painted: Int = 0 }
 
 // Counts what has changed since the light was last asked for. That takes a sweep of every changed

@@ -250,6 +250,7 @@ type Step =
   | resize_lamp
   | recolor_lamp
   | aim_lamp
+  | mount_lamp
   | remove_lamp
   | add_wall
   | move_wall
@@ -282,7 +283,7 @@ fn Trial.plain_work(self) -> Work {
   walls = @walls.values()
   for id, before in @old_lamps {
     now = @lamps.get(id) else Lamp { ..before, radius: 0 }
-    has_moved = (now.at, now.radius, now.beam) != (before.at, before.radius, before.beam)
+    has_moved = Lamp { ..now, color: before.color } != before
     var painted = 0
     for index in 0..size * size {
       was_lit = model.sees(before, @old_walls, index % size, index / size)
@@ -328,13 +329,17 @@ fn Trial.apply(edit self, step: Step, edit rng: random.Rng, grid: Grid) {
       @arrivals.push(id)
       @old_lamps.put(id, Lamp { ..lamp, radius: 0 })
     }
-    :move_lamp | :resize_lamp | :recolor_lamp | :aim_lamp => if lamp_id is some(id) {
+    :move_lamp | :resize_lamp | :recolor_lamp | :aim_lamp | :mount_lamp => if lamp_id is some(id) {
       edit changed = @lamps.get(id) else panic("it was just listed")
       if step is :move_lamp { changed.at = lamp.at }
       if step is :resize_lamp { changed.radius = lamp.radius }
       if step is :recolor_lamp { changed.color = lamp.color }
       if step is :aim_lamp {
         changed.beam = if rng.below(4) == 0 { none } else { model.any_beam(edit rng) }
+      }
+
+      if step is :mount_lamp {
+        changed.mount = if rng.below(4) == 0 { none } else { model.any_mount(edit rng) }
       }
 
       @world.set_lamp(id, changed)
@@ -797,5 +802,35 @@ test "ties keep the order of adding, as a crowd of lamps comes and goes" (seed: 
     if rng.below(4) == 0 {
       expect trial.world.lamps_at_xy(0, 0) == trial.plain_lamps_at(0, 0)
     }
+  }
+}
+
+fn sconce(facing: F64) -> Lamp {
+  Lamp { at: Point(160, 100), radius: 150, color: Color(255, 180, 90), mount: Mount(facing) }
+}
+
+test "on no wall, a mounted lamp is like a beam of half a turn" (seed: u64) {
+  grid = each(Grid.centers, :finest, :vast)
+  var rng = random.new(seed), mounted = World(size, size)
+  (lamp, mount) = (model.any_lamp(edit rng, grid, size), model.any_mount(edit rng))
+  for _ in 0..rng.below(4) {
+    wall = model.any_wall(edit rng, grid, size)
+    if not wall.touches(lamp.at) { _ = mounted.add_wall(wall) }
+  }
+
+  var beamed = copy mounted
+  _ = mounted.add_lamp(Lamp { ..lamp, mount })
+  _ = beamed.add_lamp(Lamp { ..lamp, beam: Beam(mount.facing(), 180) })
+  expect mounted.light() == beamed.light()
+}
+
+test "giving, turning or taking away a mount counts as a move of just that lamp" {
+  var (world, ids) = yard([Lamp { ..sconce(0), mount: none }, sconce(0)])
+  half = world.update().pixels_painted / 3
+  for (mount, halves) in [(some(Mount(180)), 3), (some(Mount(0)), 2), (none, 3)] {
+    world.set_lamp(ids[0], Lamp { ..sconce(0), mount })
+    expect world.lamp(ids[0])?.mount == mount
+    expect world.update()
+      == Work { lamps_swept: 1, lamps_redrawn: 1, pixels_painted: halves * half }
   }
 }

@@ -19,7 +19,7 @@ spec fn has_added_side(
       if after.pixels.has(probe.x, probe.y) {
         is_flipped(before, after, probe)
           == ((probe.center().fine_y - lamp.at.fine_y).sign() == side
-            and is_in_beam(probe, lamp.at, lamp.beam)
+            and is_faced(probe, lamp.at, lamp.beam, lamp.mount)
             and not is_behind(walls, lamp.at, probe))
       }
     }
