@@ -234,7 +234,7 @@ fn Lighting.swept(self, slot: Slot) -> (Glow, List<Stroke>)? {
   area = visible_area(lamp, near, @buffer.width, @buffer.height)
   prove every probe: Probe {
     if is_in_circle(probe, lamp.at, lamp.radius) {
-      is_behind(near, lamp.at, probe) == is_behind(@runs(), lamp.at, probe)
+      is_behind(near, lamp.at, lamp.mount, probe) == is_behind(@runs(), lamp.at, lamp.mount, probe)
     }
   } by {
     near_walls_are_enough(lamp, @runs(), near, probe)

@@ -1,4 +1,4 @@
-// What a beam leaves dark is swept as shadows, from a hood that only its own lamp has.
+// What a beam or a mount leaves dark is swept as shadows, from a hood that only its own lamp has.
 part of sweep
 
 // This is nearer to the lamp than any row above or below it.
@@ -67,18 +67,69 @@ fn cut_at(angle: Angle, side: Side) -> Cut {
   Cut(Vector { x: ray.x * side, y: ray.y }, side > 0)
 }
 
-// The row that's level with a lamp has just two directions. The lamp's own spot goes with the east.
-fn clip_level_row(edit lit: [Span], rows: Rows, beam: Beam) {
-  claim every index, span in lit {
-    was = (old lit)[index]
-    span.row == was.row and every column in 0..max_pixels {
-      is_in_beam = beam.has(Vector { x: (rows.x + column * fine).sign(), y: 0 })
-      (span.from <= column < span.to) == (was.from <= column < was.to and is_in_beam)
+// Adds what's hidden by an arm of a wall that the lamp is mounted on.
+fn add_arm(edit shadows: List<Shadow>, mount: Mount, arm: Vector, side: Side) {
+  proved require side != 0, is_in_range(arm)
+
+  claim every point: Vector {
+    if point.y > 0 and is_in_range(point) {
+      shadows.any(shadow => shadow.hides(point))
+        == ((old shadows).any(shadow => shadow.hides(point))
+          or mount.is_parted(arm, unmirrored(point, side)))
     }
   }
 
-  if not beam.has(Vector { x: 1, y: 0 }) { rows.clip(edit lit, HalfPlane { x: 1, y: 0, limit: 0 }) }
-  if not beam.has(Vector { x: -1, y: 0 }) {
-    rows.clip(edit lit, HalfPlane { x: -1, y: 0, limit: 1 })
+  if shadow_along(arm, side) is some(shadow) { shadows.push(shadow) }
+  turn = mount.turn_to(arm)
+  (past_arm, past_mount) = (cuts_past(arm, turn, side), cuts_past(mount.ray(), turn, side))
+  (from, to) = (later(past_arm.0, past_mount.0), earlier(past_arm.1, past_mount.1))
+  if from.precedes(to) { shadows.push(Shadow { from, to, front: hood_front }) }
+}
+
+// The shadow of just the ray that runs along an arm.
+fn shadow_along(arm: Vector, side: Side) -> Shadow? {
+  proved require side != 0, is_in_range(arm)
+
+  claim every point: Vector {
+    if point.y > 0 and is_in_range(point) {
+      offset = unmirrored(point, side)
+      (arm.cross(offset) == 0 and arm.dot(offset) > 0)
+        == (result is some(shadow) and shadow.hides(point))
+    }
   }
+
+  ray = Vector { x: arm.x, y: arm.y * side }
+  if ray.y <= 0 { return none }
+  Shadow { from: Cut(ray, false), to: Cut(ray, true), front: hood_front }
+}
+
+// The cuts around the directions that are under half a turn past this one, turning one way.
+fn cuts_past(way: Vector, turn: Side, side: Side) -> (Cut, Cut) {
+  proved require turn != 0, side != 0, is_in_range(way)
+
+  claim not east.precedes(result.1)
+  claim every point: Vector {
+    if point.y > 0 and is_in_range(point) {
+      is_in_wedge(point, result.0, result.1) == (way.cross(unmirrored(point, side)).sign() == turn)
+    }
+  }
+
+  ray = Vector { x: way.x * side * turn, y: way.y * turn }
+  if ray.y > 0 { return (west, Cut(ray, false)) }
+  if ray.y < 0 { return (Cut(Vector { x: -ray.x, y: -ray.y }, true), east) }
+  (west, if ray.x > 0 { east } else { west })
+}
+
+// The row that's level with a lamp has just two directions. The lamp's own spot goes with the east.
+fn clip_level_row(edit lit: [Span], rows: Rows, is_lit: fn(Vector) -> Bool) {
+  claim every index, span in lit {
+    was = (old lit)[index]
+    span.row == was.row and every column in 0..max_pixels {
+      way = Vector { x: if rows.x + column * fine < 0 { -1 } else { 1 }, y: 0 }
+      (span.from <= column < span.to) == (was.from <= column < was.to and is_lit(way))
+    }
+  }
+
+  if not is_lit(Vector { x: 1, y: 0 }) { rows.clip(edit lit, HalfPlane { x: 1, y: 0, limit: 0 }) }
+  if not is_lit(Vector { x: -1, y: 0 }) { rows.clip(edit lit, HalfPlane { x: -1, y: 0, limit: 1 }) }
 }

@@ -30,7 +30,8 @@ internal spec fn Color.faded(self, channel: Channel, share: u16) -> Int {
 pub type Radius = Int where 0 <= it <= max_pixels
 
 // `color` is what it adds at its own position, and it adds nothing at `radius` or beyond. Without a
-// beam, it shines all round. With a mount, it only lights the half turn in front of it.
+// beam, it shines all round. With a mount, it only lights the half turn in front of it, and
+// may be exactly on a wall.
 pub data Lamp { at: Point, radius: Radius, color: Color, beam: Beam? = none, mount: Mount? = none }
 
 // The radius in fine units.

@@ -12,11 +12,12 @@ import ./grid { Grid, is_once_at_point, lacks_anywhere, owned_count }
 import ./lamp as lamps { Color, Lamp, black, share_of }
 import ./layers { Layer, light_of }
 import ./light { Light, no_light }
-import ./plain { circle_facts, is_behind, is_in_circle, plain_light, ray_to }
+import ./plain { circle_facts, is_behind, is_in_circle, plain_light, ray_to, sight_of }
 import ./probe { Probe }
 import ./rect { Rect, Tiles, nowhere, tile_height, tile_width }
 import ./runs { all_hits, hits_gained }
 import ./shading { is_shaded_at }
+import ./sight as sights { Sight }
 import ./stencil { Stencil }
 import ./sweep { is_visible_area, visible_area }
 import ./wall_index { WallIndex }
@@ -117,8 +118,9 @@ internal fn Lighting.open(edit self, slot: Slot, at: Point) {
 // The lamps near either wall have to be told, by `change`.
 internal fn Lighting.replace_wall(edit self, before: Wall?, after: Wall?) {
   claim identical(self, Lighting { ..old self, walls: @walls })
-  claim every ray: Wall {
-    all_hits(@runs(), ray) == all_hits((old self).runs(), ray) + hits_gained(before, after, ray)
+  claim every sight: Sight {
+    all_hits(@runs(), sight)
+      == all_hits((old self).runs(), sight) + hits_gained(before, after, sight)
   }
 
   if before is some(wall) { runs.remove(edit @walls, wall) }

@@ -38,10 +38,15 @@ pub fn meet(a: Point, b: Point, c: Point, d: Point) -> Bool {
     or is_on(c, d, b)
 }
 
+// In degrees, and exact at multiples of 45.
+fn direction_of(x: Int, y: Int) -> F64 {
+  direction = F64(y).atan2(F64(x)).to_degrees()
+  if x == 0 or y == 0 or x.abs() == y.abs() { direction.round() } else { direction }
+}
+
 // Whether the direction of (x, y) is in the beam.
 pub fn is_in_beam(beam: Beam, x: Int, y: Int) -> Bool {
-  var direction = F64(y).atan2(F64(x)).to_degrees()
-  if x == 0 or y == 0 or x.abs() == y.abs() { direction = direction.round() }
+  direction = direction_of(x, y)
   start = beam.facing() - beam.width() / 2.0
 
   // The spec allows either answer this close to an edge that isn't a multiple of 45 degrees.
@@ -54,13 +59,39 @@ pub fn is_in_beam(beam: Beam, x: Int, y: Int) -> Bool {
   (direction - start).floor_mod(360.0) < beam.width()
 }
 
+// A mounted lamp's own wall hides what it can't turn to from its mount without facing along that
+// wall.
+fn hides(wall: Wall, lamp: Lamp, pixel: Point) -> Bool {
+  at = lamp.at
+  if lamp.mount is some(mount) and is_on(wall.from, wall.to, at) {
+    target = if pixel == at { Point { ..at, fine_x: at.fine_x + 1 } } else { pixel }
+    to_pixel = turn_to(target, at, mount)
+    return [wall.from, wall.to].any(end => {
+      to_end = turn_to(end, at, mount)
+      end != at
+        and (is_on(at, end, target)
+          or is_on(at, target, end)
+          or 0.0 < to_end < to_pixel
+          or to_pixel < to_end <= 0.0)
+    })
+  }
+
+  meet(at, pixel, wall.from, wall.to)
+}
+
+// From -180 up to 180 degrees.
+fn turn_to(point: Point, at: Point, mount: Mount) -> F64 {
+  direction = direction_of(point.fine_x - at.fine_x, point.fine_y - at.fine_y)
+  (direction - mount.facing() + 180.0).floor_mod(360.0) - 180.0
+}
+
 pub fn sees(lamp: Lamp, walls: [Wall], x: Int, y: Int) -> Bool {
   pixel = center(x, y)
   (dx, dy) = (pixel.fine_x - lamp.at.fine_x, pixel.fine_y - lamp.at.fine_y)
   dx * dx + dy * dy < (lamp.radius * 16).pow(2)
     and (lamp.beam.map(beam => is_in_beam(beam, dx, dy)) else true)
     and (lamp.mount.map(mount => is_in_beam(Beam(mount.facing(), 180), dx, dy)) else true)
-    and not walls.any(wall => meet(lamp.at, pixel, wall.from, wall.to))
+    and not walls.any(wall => hides(wall, lamp, pixel))
 }
 
 // What a lamp adds to one channel of a pixel that it sees, with the package's rounding.
@@ -161,4 +192,19 @@ pub fn any_lamp(edit rng: random.Rng, grid: Grid, size: Int) -> Lamp {
 
 pub fn any_flashlight(edit rng: random.Rng, grid: Grid, size: Int) -> Lamp {
   Lamp { ..any_lamp(edit rng, grid, size), beam: any_beam(edit rng) }
+}
+
+// A wall that ends at the point, or runs through it if there's room.
+pub fn any_wall_at(edit rng: random.Rng, grid: Grid, size: Int, at: Point) -> Wall {
+  var end = any_point(edit rng, grid, size)
+  if rng.below(2) == 0 {
+    if rng.below(2) == 0 { end.fine_x = at.fine_x } else { end.fine_y = at.fine_y }
+  }
+
+  opposite = Point.of(2.0 * at.x() - end.x(), 2.0 * at.y() - end.y()) else at
+  match rng.below(3) {
+    0 => Wall { from: at, to: end }
+    1 => Wall { from: end, to: at }
+    else => Wall { from: end, to: opposite }
+  }
 }

@@ -23,3 +23,34 @@ pub fn Mount.facing(self) -> F64 { @front().facing() }
 internal fn Mount.front(self) -> Beam {
   Beam { facing_steps: @facing_steps, width_steps: steps_per_turn / 2 }
 }
+
+// The way that it points.
+internal fn Mount.ray(self) -> Vector {
+  claim result.x.abs() + result.y.abs() == ray_length
+
+  angle = 2 * Int(@facing_steps)
+  turned = angle % half_turn
+  ray = if turned == 0 { Vector { x: ray_length, y: 0 } } else { edge_ray(turned) }
+  if angle < half_turn { ray } else { Vector { x: -ray.x, y: -ray.y } }
+}
+
+// Whether a wall that the lamp is on hides an offset. The lamp's own spot goes with the east.
+internal fn Mount.is_shaded_by(self, wall: Wall, at: Point, offset: Vector) -> Bool {
+  way = if offset.x == 0 and offset.y == 0 { Vector { x: 1, y: 0 } } else { offset }
+  @is_parted(wall.from.seen_from(at), way) or @is_parted(wall.to.seen_from(at), way)
+}
+
+// An arm is the stretch of a wall from the lamp to one end. This is whether an offset runs along
+// it, or is on its far side from the mount. So the lamp is shaded as if it stood a hair off its
+// wall.
+internal fn Mount.is_parted(self, arm: Vector, offset: Vector) -> Bool {
+  if arm.cross(offset) == 0 { return arm.dot(offset) > 0 }
+  turn = @turn_to(arm)
+  arm.cross(offset).sign() == turn and @ray().cross(offset).sign() == turn
+}
+
+// This is 1 if an arm is at a greater angle than the mount, and otherwise -1, even if they're in
+// line.
+internal fn Mount.turn_to(self, arm: Vector) -> Int {
+  if @ray().cross(arm) > 0 { 1 } else { -1 }
+}

@@ -3,8 +3,13 @@ import ./beam as beams { Beam, Mount }
 import ./geometry { Distance, Point, Wall, fine, is_inside_square }
 import ./lamp { Lamp, Radius, loss, share_of, strength }
 import ./probe { Probe }
+import ./sight { Sight }
 
 internal spec fn ray_to(probe: Probe, from: Point) -> Wall { Wall { from, to: probe.center() } }
+
+internal spec fn sight_of(probe: Probe, at: Point, mount: Mount?) -> Sight {
+  Sight { ray: ray_to(probe, at), mount }
+}
 
 internal spec fn is_in_circle(probe: Probe, at: Point, radius: Radius) -> Bool {
   opaque
@@ -23,15 +28,16 @@ internal spec fn is_faced(probe: Probe, at: Point, beam: Beam?, mount: Mount?) -
     and (if mount is some(given) { given.front().has(offset) } else { true })
 }
 
-internal spec fn is_behind(walls: [Wall], at: Point, probe: Probe) -> Bool {
+internal spec fn is_behind(walls: [Wall], at: Point, mount: Mount?, probe: Probe) -> Bool {
   opaque
 
-  walls.any(wall => wall.stops(ray_to(probe, at)))
+  walls.any(wall => sight_of(probe, at, mount).is_cut_by(wall))
 }
 
 // What one lamp adds to a probe.
 internal spec fn plain_light(lamp: Lamp, walls: [Wall], probe: Probe) -> Int {
-  if not is_in_circle(probe, lamp.at, lamp.radius) or is_behind(walls, lamp.at, probe) { return 0 }
+  if not is_in_circle(probe, lamp.at, lamp.radius) { return 0 }
+  if is_behind(walls, lamp.at, lamp.mount, probe) { return 0 }
   if not is_faced(probe, lamp.at, lamp.beam, lamp.mount) { return 0 }
   lamp.color.faded(probe.channel, share_of(lamp.at, lamp.radius, probe))
 }

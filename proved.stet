@@ -139,7 +139,7 @@ pub fn a_lamp_adds_nothing_behind_a_wall(
   prove every probe: Probe {
     if probe.is_under(spot) { world.exact_light(probe) == start.exact_light(probe) }
   } by {
-    prove is_behind(start.all_walls(), lamp.at, probe)
+    prove is_behind(start.all_walls(), lamp.at, lamp.mount, probe)
   }
 
   proof same_light_at(spot, before, after)

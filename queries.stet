@@ -242,7 +242,8 @@ inline fn Lighting.share_by_ray(self, slot: Slot, center: Point) -> u16 {
   }
 
   lamp = @sources[slot].lamp
-  if not lamp.faces(center) or @walls.blocks(lamp.at, center) { 0 } else { lamp.share_at(center) }
+  if not lamp.faces(center) or @walls.blocks(lamp.at, center, lamp.mount) { return 0 }
+  lamp.share_at(center)
 }
 
 // Counts a ray for each of the first few `unswept_lamps`, and sweeps any that have had enough.

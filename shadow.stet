@@ -47,6 +47,10 @@ fn earlier(a: Cut, b: Cut) -> read Cut {
   if a.precedes(b) { a } else { b }
 }
 
+fn later(a: Cut, b: Cut) -> read Cut {
+  if a.precedes(b) { b } else { a }
+}
+
 fn Cut.what_precedes(self) -> HalfPlane {
   claim result.x > 0
   claim every point: Vector {

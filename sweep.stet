@@ -10,7 +10,7 @@ import ./geometry {
   squares_grow,
 }
 import ./lamp { Lamp, Radius }
-import ./plain { is_behind, is_faced, is_in_circle, ray_to }
+import ./plain { is_behind, is_faced, is_in_circle, ray_to, sight_of }
 import ./probe { Probe }
 import ./rect { Rect }
 import ./spans { HalfPlane, Rows, Side, Span }
@@ -18,8 +18,8 @@ import ./stencil { Outline, Stencil }
 
 part shadow, hood, proofs/shadow, proofs/order, proofs/sweep
 
-// The pixels of a buffer of this size that the lamp faces, and whose line to it touches no
-// wall. It says nothing about those outside the lamp's radius.
+// The pixels of a buffer of this size that the lamp faces, and that no wall hides from it. It
+// says nothing about those outside the lamp's radius.
 internal fn visible_area(lamp: Lamp, walls: [Wall], width: Extent, height: Extent) -> Stencil {
   claim is_visible_area(result, lamp.at, lamp.radius, lamp.beam, lamp.mount, walls, width, height)
   claim lamp.radius > 0 or every probe: Probe { not result.covers(probe) }
@@ -38,9 +38,9 @@ internal fn visible_area(lamp: Lamp, walls: [Wall], width: Extent, height: Exten
   }
 
   if pixels.is_empty() { return Stencil.empty() }
-  if walls.any(wall => wall.touches(lamp.at)) {
+  if lamp.mount is none and walls.any(wall => wall.touches(lamp.at)) {
     // Every ray starts on that wall.
-    prove every probe: Probe { is_behind(walls, lamp.at, probe) }
+    prove every probe: Probe { is_behind(walls, lamp.at, lamp.mount, probe) }
     return Stencil.empty()
   }
 
@@ -65,14 +65,15 @@ internal spec fn is_visible_area(
 
   every probe: Probe {
     if probe.x < width and probe.y < height and is_in_circle(probe, at, radius) {
-      area.covers(probe) == (is_faced(probe, at, beam, mount) and not is_behind(walls, at, probe))
+      area.covers(probe)
+        == (is_faced(probe, at, beam, mount) and not is_behind(walls, at, mount, probe))
     }
   }
 }
 
 // A row that's level with the lamp is two rays, and only needs the walls that reach that level.
 fn add_level_row(edit outline: Outline, lamp: Lamp, walls: [Wall]) {
-  proved require every wall in walls { not wall.has(lamp.at) }
+  proved require can_shine(walls, lamp.at, lamp.mount)
 
   claim has_added_side(old outline, outline, lamp, walls, 0)
 
@@ -84,8 +85,13 @@ fn add_level_row(edit outline: Outline, lamp: Lamp, walls: [Wall]) {
     invariant every probe: Probe {
       if outline.pixels.has(probe.x, probe.y) and rows.has(probe.y) {
         (lit[0].from <= probe.x < lit[0].to)
-          == not walls[..done].any(past => past.stops(ray_to(probe, lamp.at)))
+          == not walls[..done].any(past => sight_of(probe, lamp.at, lamp.mount).is_cut_by(past))
       }
+    }
+
+    if lamp.mount is some(mount) and wall.touches(lamp.at) {
+      clip_level_row(edit lit, rows, way => not mount.is_shaded_by(wall, lamp.at, way))
+      continue
     }
 
     (a, b) = (wall.from.seen_from(lamp.at), wall.to.seen_from(lamp.at))
@@ -102,13 +108,16 @@ fn add_level_row(edit outline: Outline, lamp: Lamp, walls: [Wall]) {
     if min(a.y, b.y) <= 0 <= max(a.y, b.y) { rows.clip(edit lit, front_of(a, b)) }
   }
 
-  if lamp.beam is some(beam) { clip_level_row(edit lit, rows, beam) }
-  if lamp.mount is some(mount) { clip_level_row(edit lit, rows, mount.front()) }
+  if lamp.beam is some(beam) { clip_level_row(edit lit, rows, way => beam.has(way)) }
+  if lamp.mount is some(mount) {
+    clip_level_row(edit lit, rows, way => mount.front().has(way))
+  }
+
   prove every probe: Probe {
     if outline.pixels.has(probe.x, probe.y) and rows.has(probe.y) {
       (lit[0].from <= probe.x < lit[0].to)
         == (is_faced(probe, lamp.at, lamp.beam, lamp.mount)
-          and not is_behind(walls, lamp.at, probe))
+          and not is_behind(walls, lamp.at, lamp.mount, probe))
     }
   }
 
@@ -323,13 +332,13 @@ inline fn nearest(shadows: [read Shadow], cut: Cut) -> read Shadow? {
 
 // Marks the ends of the lit spans above or below a lamp, by following the edge of its light.
 fn add_side(edit outline: Outline, lamp: Lamp, walls: [Wall], side: Side) {
-  proved require side != 0, every wall in walls { not wall.has(lamp.at) }
+  proved require side != 0, can_shine(walls, lamp.at, lamp.mount)
 
   claim has_added_side(old outline, outline, lamp, walls, side)
 
   rows = Rows(lamp, side, outline.pixels)
   if rows.count == 0 { return }
-  var unsorted = shadows_of(walls, lamp.at, side)
+  var unsorted = shadows_of(walls, lamp.at, lamp.mount, side)
   if lamp.beam is some(beam) { add_hood(edit unsorted, beam, side) }
   if lamp.mount is some(mount) { add_hood(edit unsorted, mount.front(), side) }
   shadows = in_order(unsorted)
@@ -341,24 +350,30 @@ fn add_side(edit outline: Outline, lamp: Lamp, walls: [Wall], side: Side) {
       point = mirrored(probe.center(), lamp.at, side)
       point_of(rows, probe) == point
         and is_hidden(shadows, point)
-          == (is_behind(walls, lamp.at, probe)
+          == (is_behind(walls, lamp.at, lamp.mount, probe)
             or not is_faced(probe, lamp.at, lamp.beam, lamp.mount))
     }
   }
 }
 
-fn shadows_of(walls: [Wall], at: Point, side: Side) -> List<Shadow> {
-  proved require side != 0, every wall in walls { not wall.has(at) }
+fn shadows_of(walls: [Wall], at: Point, mount: Mount?, side: Side) -> List<Shadow> {
+  proved require side != 0, can_shine(walls, at, mount)
 
   claim every probe: Probe {
     point = mirrored(probe.center(), at, side)
-    point.y <= 0 or result.any(shadow => shadow.hides(point)) == is_behind(walls, at, probe)
+    point.y <= 0 or result.any(shadow => shadow.hides(point)) == is_behind(walls, at, mount, probe)
   }
 
   var shadows = List<Shadow>()
   shadows.reserve(walls.size)
   for wall in walls {
     (from, to) = (wall.from.seen_from(at), wall.to.seen_from(at))
+    if mount is some(given) and wall.touches(at) {
+      add_arm(edit shadows, given, from, side)
+      add_arm(edit shadows, given, to, side)
+      continue
+    }
+
     (a, b) = (Vector { x: from.x, y: from.y * side }, Vector { x: to.x, y: to.y * side })
     prove a == mirrored(wall.from, at, side) and b == mirrored(wall.to, at, side)
     prove every probe: Probe {

@@ -90,6 +90,24 @@ test "the sweep of a beam finds what testing each pixel finds" (seed: u64) {
   expect visible_spans(lamp, walls, 19, 17) == plain_spans(lamp, walls, 19, 17)
 }
 
+test "the sweep of a lamp that's mounted on walls finds what testing each pixel finds" (seed: u64) {
+  grid = each(Grid.all)
+  var rng = random.stream(seed, Int(grid))
+  var walls = List.filled_by(rng.below(8), _ => model.any_wall(edit rng, grid, 18))
+  var lamp = Lamp { ..model.any_lamp(edit rng, grid, 18), mount: model.any_mount(edit rng) }
+  if rng.below(3) == 0 { lamp.beam = model.any_beam(edit rng) }
+  for _ in 0..=rng.below(3) { walls.push(model.any_wall_at(edit rng, grid, 18, lamp.at)) }
+  expect visible_spans(lamp, walls, 19, 17) == plain_spans(lamp, walls, 19, 17)
+}
+
+test "a mounted lamp's own wall hides what's behind it, and the ray along it" {
+  lamp = Lamp { ..lamp_at(3.5, 2.5), mount: Mount(45) }
+  expect picture(lamp, []) == ".....## ....### ...#### ...#### ..#####"
+  expect picture(lamp, [wall(3.5, 0, 3.5, 3)]) == ".....## ....### ...#### ....### ....###"
+  expect picture(lamp, [wall(0, 2.5, 4, 2.5)]) == "....... ....... ....... ...#### ..#####"
+  expect picture(lamp, [wall(3.5, 2.5, 3.5, 2.5), wall(3.5, 2.5, 0, 0)]) == picture(lamp, [])
+}
+
 // This doesn't use the model. The room fits in a circle of 12 pixels, so any light past that
 // leaked.
 test "a closed room keeps its light in, and other light out" (seed: u64, is_snapped: Bool) {

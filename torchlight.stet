@@ -18,10 +18,11 @@ import ./lighting {
   Change, Lighting, Slot, SlotLight, are_apart, are_distinct, fresh_glow_is_plain, is_changed,
   is_new, light_is_plain, light_stays, list_sum, slots_are_distinct, times_listed,
 }
-import ./plain { circle_facts, is_behind, is_in_circle, plain_light, ray_to }
+import ./plain { circle_facts, is_behind, is_in_circle, plain_light, sight_of }
 import ./probe { Probe }
 import ./runs { all_hits, hits_gained, hits_tell_what_stops }
 import ./shading { is_shaded_at }
+import ./sight as sights { Sight }
 import ./stencil { Stencil }
 
 part promises, proofs/world
@@ -94,14 +95,14 @@ pub type World {
   }
   // `lighting` has the world's walls, apart from the changes that are waiting.
   claim every id, change in @wall_changes { change.after == @walls.get(id) }
-  claim every ray: Wall {
-    all_hits(@lighting.runs(), ray) + waiting_hits(@wall_changes, ray)
-      == all_hits(@walls.values, ray)
+  claim every sight: Sight {
+    all_hits(@lighting.runs(), sight) + waiting_hits(@wall_changes, sight)
+      == all_hits(@walls.values, sight)
   }
   // Those make no difference to a lamp that hasn't been noted for them.
   claim every slot: Slot, probe: Probe {
     if @shines_undisturbed(slot, probe) {
-      waiting_hits(@wall_changes, ray_to(probe, @lighting.lamp_at(slot).at)) == 0
+      waiting_hits(@wall_changes, @lit_sight(slot, probe)) == 0
     }
   }
 
@@ -282,8 +283,9 @@ fn record(edit changes: Map<Id<Wall>, WallChange>, id: Id<Wall>, before: Wall?, 
     if other == id { change.after == after } else { (old changes).get(other) == change }
   }
 
-  claim every ray: Wall {
-    waiting_hits(changes, ray) == waiting_hits(old changes, ray) + hits_gained(before, after, ray)
+  claim every sight: Sight {
+    waiting_hits(changes, sight)
+      == waiting_hits(old changes, sight) + hits_gained(before, after, sight)
   }
 
   change = WallChange {
@@ -304,8 +306,7 @@ fn World.note_wall(edit self, wall: Wall) {
   claim @all_lamps() == (old self).all_lamps()
   claim every slot: Slot, probe: Probe {
     if @shines_undisturbed(slot, probe) {
-      (old self).shines_undisturbed(slot, probe)
-        and not wall.stops(ray_to(probe, @lighting.lamp_at(slot).at))
+      (old self).shines_undisturbed(slot, probe) and not @lit_sight(slot, probe).is_cut_by(wall)
     }
   }
 
@@ -399,9 +400,9 @@ fn World.pass_on(edit self, changes: [Change]) {
 
 fn pass_on_walls(edit lighting: Lighting, take changes: Map<Id<Wall>, WallChange>) {
   claim lighting.has_all_but_walls_of(old lighting)
-  claim every ray: Wall {
-    all_hits(lighting.runs(), ray)
-      == all_hits((old lighting).runs(), ray) + waiting_hits(changes, ray)
+  claim every sight: Sight {
+    all_hits(lighting.runs(), sight)
+      == all_hits((old lighting).runs(), sight) + waiting_hits(changes, sight)
   }
 
   all = changes.values()

@@ -834,3 +834,86 @@ test "giving, turning or taking away a mount counts as a move of just that lamp"
       == Work { lamps_swept: 1, lamps_redrawn: 1, pixels_painted: halves * half }
   }
 }
+
+const long_wall = Wall { from: Point(160, 0), to: Point(160, 200) }
+
+fn walled_yard(lit_by: [Lamp], walls: [Wall]) -> (World, List<LampId>) {
+  var (world, ids) = yard(lit_by)
+  for wall in walls { _ = world.add_wall(wall) }
+  (world, ids)
+}
+
+test "a torch on its wall lights the room, until its mount is taken away" {
+  var (world, ids) = walled_yard([sconce(180)], [long_wall])
+  world.check_spots([
+    (159, 100, rgb(265, 190, 110)),
+    (120, 100, bright),
+    (159, 40, rgb(191, 138, 84)),
+    (160, 100, dark),
+    (200, 100, dark),
+  ])
+
+  world.set_lamp(ids[0], Lamp { ..sconce(180), mount: none })
+  expect world.light().all(light => light == dark)
+}
+
+test "a torch that's mounted toward 720.01 lights the wall's other side" {
+  var (world, ids) = walled_yard([sconce(720.01)], [long_wall])
+  expect world.lamp(ids[0])?.mount?.facing() == 0.0
+  world.check_spots([(160, 100, rgb(265, 190, 110)), (199, 100, bright), (159, 100, dark)])
+}
+
+test "other walls shade a mounted torch as ever" {
+  screen = Wall { from: Point(130, 90), to: Point(130, 110) }
+  var (world, _) = walled_yard([sconce(180)], [long_wall, screen])
+  world.check_spots([
+    (131, 100, rgb(247, 178, 104)),
+    (120, 60, rgb(199, 144, 87)),
+    (120, 100, dark),
+  ])
+}
+
+test "a torch may hang on a slanted wall, and centers on that wall stay dark" {
+  var (world, _) = walled_yard([sconce(135)], [Wall { from: Point(100, 40), to: Point(220, 160) }])
+  lit = rgb(248, 178, 104)
+  world.check_spots([
+    (140, 120, lit),
+    (179, 120, lit),
+    (181, 120, dark),
+    (180, 80, dark),
+    (180, 120, dark),
+  ])
+}
+
+test "a mounted lamp with a beam lights only what's in both" {
+  var (world, _) = walled_yard([Lamp { ..sconce(180), beam: Beam(90, 120) }], [long_wall])
+  world.check_spots([
+    (130, 130, rgb(226, 163, 97)),
+    (150, 140, rgb(228, 164, 97)),
+    (120, 100, dark),
+    (170, 140, dark),
+  ])
+}
+
+const back_to_back = [sconce(180), Lamp { ..sconce(0), color: Color(60, 120, 255) }]
+
+test "lamps on either side of a wall are each listed on their own side" {
+  var (world, ids) = walled_yard(back_to_back, [long_wall])
+  for _ in 0..3 {
+    expect world.list_at(159, 100) == [listed(ids[0], 255, 180, 90)]
+    expect world.list_at(160, 100) == [listed(ids[1], 60, 120, 255)]
+    _ = world.picture()
+  }
+}
+
+test "turning a mount redraws just its lamp, and removing its wall redraws none" {
+  var (world, ids) = yard(back_to_back)
+  wall = world.add_wall(long_wall)
+  _ = world.picture()
+  world.set_lamp(ids[0], sconce(540))
+  expect world.update() == Work {}
+  _ = world.remove_wall(wall)
+  expect world.update() is Work { lamps_redrawn: 0, pixels_painted: 0, .. }
+  world.set_lamp(ids[0], sconce(90))
+  expect world.update() is Work { lamps_swept: 1, lamps_redrawn: 1, .. }
+}

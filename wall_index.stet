@@ -1,7 +1,9 @@
 // Finds the walls near a lamp, or across a ray.
+import ./beam as beams { Mount }
 import ./geometry { Distance, Extent, Point, Vector, Wall, fine, max_pixels, stops_within_bounds }
 import ./grid { Grid, count_fits, owned_count }
 import ./rect { Rect }
+import ./sight as sights { Sight }
 
 const finest_cell = 128
 
@@ -132,15 +134,15 @@ internal fn WallIndex.find_at(self, point: Point, fits: fn(Wall) -> Bool) -> Wal
 
 internal inline fn WallIndex.prefetch(self, bounds: Rect) { @grid.prefetch(bounds) }
 
-// Whether any wall touches the line between two points.
-internal fn WallIndex.blocks(self, from: Point, to: Point) -> Bool {
-  claim result == @walls.any(wall => wall.stops(Wall { from, to }))
+// Whether any wall hides a point from a lamp.
+internal fn WallIndex.blocks(self, from: Point, to: Point, mount: Mount? = none) -> Bool {
+  claim result == @walls.any(wall => Sight { ray: Wall { from, to }, mount }.is_cut_by(wall))
 
-  ray = Wall { from, to }
-  found = @grid.find(ray.bounds(), packed => packed.wall().meets(ray))
-  prove every wall in @walls { found is not none or not wall.stops(ray) } by {
+  sight = Sight { ray: Wall { from, to }, mount }
+  found = @grid.find(sight.ray.bounds(), packed => sight.meets(packed.wall()))
+  prove every wall in @walls { found is not none or not sight.is_cut_by(wall) } by {
     count_fits(@grid, Packed(wall), wall.bounds(), @walls.count_of(wall))
-    stops_within_bounds(wall, ray)
+    stops_within_bounds(wall, sight.ray)
   }
 
   found is not none

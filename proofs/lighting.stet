@@ -40,10 +40,10 @@ proof fn near_walls_are_enough(lamp: Lamp, walls: [Wall], near: [Wall], probe: P
     }
   }
 
-  claim is_behind(near, lamp.at, probe) == is_behind(walls, lamp.at, probe)
+  claim is_behind(near, lamp.at, lamp.mount, probe) == is_behind(walls, lamp.at, lamp.mount, probe)
 
   ray = ray_to(probe, lamp.at)
-  if walls.first_where(wall => wall.stops(ray)) is some(wall) {
+  if walls.first_where(wall => sight_of(probe, lamp.at, lamp.mount).is_cut_by(wall)) is some(wall) {
     stopping_wall_is_near(wall, ray, lamp.reach())
   }
 }

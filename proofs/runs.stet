@@ -9,9 +9,9 @@ spec fn is_run(wall: Wall) -> Bool {
 
 spec fn reversed(wall: Wall) -> Wall { Wall { from: wall.to, to: wall.from } }
 
-spec fn piece_hits(wall: Wall, ray: Wall) -> Int {
-  if is_run(wall) { return run_hits(wall, ray) }
-  if is_run(reversed(wall)) { run_hits(reversed(wall), ray) } else { Int(wall.stops(ray)) }
+spec fn piece_hits(wall: Wall, sight: Sight) -> Int {
+  if is_run(wall) { return run_hits(wall, sight) }
+  if is_run(reversed(wall)) { run_hits(reversed(wall), sight) } else { Int(sight.is_cut_by(wall)) }
 }
 
 spec fn length_of(run: Wall) -> Int {
@@ -29,34 +29,34 @@ spec fn last_joint(run: Wall) -> Point {
   }
 }
 
-spec fn run_hits(run: Wall, ray: Wall) -> Int {
+spec fn run_hits(run: Wall, sight: Sight) -> Int {
   decreases max(length_of(run), 0)
   claim result >= 0
 
   if not is_run(run) { return 0 }
   joint = last_joint(run)
-  run_hits(Wall { from: run.from, to: joint }, ray)
-    + Int(Wall { from: joint, to: run.to }.stops(ray))
+  run_hits(Wall { from: run.from, to: joint }, sight)
+    + Int(sight.is_cut_by(Wall { from: joint, to: run.to }))
 }
 
-proof fn run_hits_if_it_stops(run: Wall, ray: Wall) {
+proof fn run_hits_if_it_stops(run: Wall, sight: Sight) {
   require is_run(run)
   decreases length_of(run)
 
-  claim (run_hits(run, ray) > 0) == run.stops(ray)
+  claim (run_hits(run, sight) > 0) == sight.is_cut_by(run)
 
   joint = last_joint(run)
   if joint != run.from {
-    run_hits_if_it_stops(Wall { from: run.from, to: joint }, ray)
-    parts_stop_the_same(run.from, joint, run.to, ray)
+    run_hits_if_it_stops(Wall { from: run.from, to: joint }, sight)
+    parts_cut_the_same(run.from, joint, run.to, sight)
   }
 }
 
-proof fn hits_if_it_stops(wall: Wall, ray: Wall) {
-  claim (piece_hits(wall, ray) > 0) == wall.stops(ray)
+proof fn hits_if_it_stops(wall: Wall, sight: Sight) {
+  claim (piece_hits(wall, sight) > 0) == sight.is_cut_by(wall)
 
-  stops_either_way(wall, ray)
-  if is_run(wall) { run_hits_if_it_stops(wall, ray) }
+  cuts_either_way(wall, sight)
+  if is_run(wall) { run_hits_if_it_stops(wall, sight) }
 }
 
 spec fn are_in_line(a: Point, middle: Point, b: Point) -> Bool {
@@ -65,33 +65,33 @@ spec fn are_in_line(a: Point, middle: Point, b: Point) -> Bool {
     and is_run(Wall { from: a, to: b })
 }
 
-proof fn run_hits_add_up(a: Point, middle: Point, b: Point, ray: Wall) {
+proof fn run_hits_add_up(a: Point, middle: Point, b: Point, sight: Sight) {
   require are_in_line(a, middle, b)
   decreases length_of(Wall { from: middle, to: b })
 
-  claim run_hits(Wall { from: a, to: b }, ray)
-    == run_hits(Wall { from: a, to: middle }, ray) + run_hits(Wall { from: middle, to: b }, ray)
+  claim run_hits(Wall { from: a, to: b }, sight)
+    == run_hits(Wall { from: a, to: middle }, sight) + run_hits(Wall { from: middle, to: b }, sight)
 
   joint = last_joint(Wall { from: middle, to: b })
-  if joint != middle { run_hits_add_up(a, middle, joint, ray) }
+  if joint != middle { run_hits_add_up(a, middle, joint, sight) }
 }
 
 proof fn joins(a: Point, middle: Point, b: Point) {
   require are_in_line(a, middle, b)
 
-  claim every ray: Wall {
-    hits(Wall { from: a, to: b }, ray)
-      == hits(Wall { from: a, to: middle }, ray) + hits(Wall { from: middle, to: b }, ray)
+  claim every sight: Sight {
+    hits(Wall { from: a, to: b }, sight)
+      == hits(Wall { from: a, to: middle }, sight) + hits(Wall { from: middle, to: b }, sight)
   } by {
-    run_hits_add_up(a, middle, b, ray)
+    run_hits_add_up(a, middle, b, sight)
   }
 }
 
-internal proof fn hits_tell_what_stops(walls: [Wall], ray: Wall) {
+internal proof fn hits_tell_what_stops(walls: [Wall], sight: Sight) {
   decreases walls.size
 
-  claim all_hits(walls, ray) >= 0
-  claim (all_hits(walls, ray) > 0) == walls.any(wall => wall.stops(ray))
+  claim all_hits(walls, sight) >= 0
+  claim (all_hits(walls, sight) > 0) == walls.any(wall => sight.is_cut_by(wall))
 
-  if walls.size > 0 { hits_tell_what_stops(walls[..walls.size - 1], ray) }
+  if walls.size > 0 { hits_tell_what_stops(walls[..walls.size - 1], sight) }
 }

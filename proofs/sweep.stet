@@ -5,6 +5,11 @@ spec fn is_flipped(before: Outline, after: Outline, probe: Probe) -> Bool {
   after.is_lit(probe.x, probe.y) != before.is_lit(probe.x, probe.y)
 }
 
+// Whether the lamp is mounted, or on no wall.
+spec fn can_shine(walls: [Wall], at: Point, mount: Mount?) -> Bool {
+  mount is not none or every wall in walls { not wall.has(at) }
+}
+
 // Whether just the pixels that can be seen on one side of a lamp have been flipped.
 spec fn has_added_side(
   before: Outline,
@@ -20,7 +25,7 @@ spec fn has_added_side(
         is_flipped(before, after, probe)
           == ((probe.center().fine_y - lamp.at.fine_y).sign() == side
             and is_faced(probe, lamp.at, lamp.beam, lamp.mount)
-            and not is_behind(walls, lamp.at, probe))
+            and not is_behind(walls, lamp.at, lamp.mount, probe))
       }
     }
 }

@@ -30,8 +30,13 @@ spec fn World.shines_undisturbed(self, slot: Slot, probe: Probe) -> Bool {
   not @request(slot).has_new_walls and is_in_circle(probe, lit.at, lit.radius)
 }
 
-spec fn waiting_hits(changes: Map<Id<Wall>, WallChange>, ray: Wall) -> Int {
-  changes.values().sum(change => hits_gained(change.before, change.after, ray))
+spec fn World.lit_sight(self, slot: Slot, probe: Probe) -> Sight {
+  lit = @lighting.lamp_at(slot)
+  sight_of(probe, lit.at, lit.mount)
+}
+
+spec fn waiting_hits(changes: Map<Id<Wall>, WallChange>, sight: Sight) -> Int {
+  changes.values().sum(change => hits_gained(change.before, change.after, sight))
 }
 
 spec fn World.change_of(self, slot: Slot) -> Change {
@@ -64,9 +69,9 @@ proof fn loses_one_lamps_light(all: [Lamp], place: Int, walls: [Wall]) {
 
 proof fn stays_fresh(world: World, rewalled: Lighting, slot: Slot) {
   require not world.request(slot).has_new_walls, rewalled.has_all_but_walls_of(world.lighting)
-  require every ray: Wall {
-    all_hits(rewalled.runs(), ray)
-      == all_hits(world.lighting.runs(), ray) + waiting_hits(world.wall_changes, ray)
+  require every sight: Sight {
+    all_hits(rewalled.runs(), sight)
+      == all_hits(world.lighting.runs(), sight) + waiting_hits(world.wall_changes, sight)
   }
 
   claim rewalled.is_fresh(slot, rewalled.runs())
@@ -74,17 +79,21 @@ proof fn stays_fresh(world: World, rewalled: Lighting, slot: Slot) {
   lit = world.lighting.lamp_at(slot)
   prove every probe: Probe {
     if is_in_circle(probe, lit.at, lit.radius) {
-      is_behind(rewalled.runs(), lit.at, probe) == is_behind(world.lighting.runs(), lit.at, probe)
+      is_behind(rewalled.runs(), lit.at, lit.mount, probe)
+        == is_behind(world.lighting.runs(), lit.at, lit.mount, probe)
     }
   } by {
-    same_hits(rewalled.runs(), world.lighting.runs(), lit.at, probe)
+    same_hits(rewalled.runs(), world.lighting.runs(), lit, probe)
   }
 }
 
-proof fn same_hits(walls: [Wall], others: [Wall], at: Point, probe: Probe) {
-  require all_hits(walls, ray_to(probe, at)) == all_hits(others, ray_to(probe, at))
+proof fn same_hits(walls: [Wall], others: [Wall], lamp: Lamp, probe: Probe) {
+  spec sight = sight_of(probe, lamp.at, lamp.mount)
 
-  claim is_behind(walls, at, probe) == is_behind(others, at, probe)
+  require all_hits(walls, sight) == all_hits(others, sight)
+
+  claim is_behind(walls, lamp.at, lamp.mount, probe)
+    == is_behind(others, lamp.at, lamp.mount, probe)
 }
 
 proof fn light_is_exact(world: World) {
@@ -111,7 +120,7 @@ proof fn every_lamp_counts(world: World, probe: Probe) {
     amount == plain_light(world.request(slot).lamp, world.all_walls(), probe)
       and (amount == 0 or (slot < lit.size() and world.slots.values.count_of(slot) == 1))
   } by {
-    same_hits(lit.runs(), world.all_walls(), lit.lamp_at(slot).at, probe)
+    same_hits(lit.runs(), world.all_walls(), lit.lamp_at(slot), probe)
   }
 
   list_sum(
@@ -162,7 +171,7 @@ proof fn names_have_their_light(
       == plain_light(world.request(slot).lamp, world.all_walls(), probe)
   } by {
     fresh_glow_is_plain(world.lighting, slot, probe)
-    same_hits(world.lighting.runs(), world.all_walls(), world.lighting.lamp_at(slot).at, probe)
+    same_hits(world.lighting.runs(), world.all_walls(), world.lighting.lamp_at(slot), probe)
   }
 
   prove every id: LampId {
