@@ -253,6 +253,7 @@ type Step =
   | mount_lamp
   | remove_lamp
   | add_wall
+  | add_wall_at_lamp
   | move_wall
   | remove_wall
   | set_ambient
@@ -350,6 +351,11 @@ fn Trial.apply(edit self, step: Step, edit rng: random.Rng, grid: Grid) {
     :add_wall => {
       @walls.put(@world.add_wall(wall), wall)
       @changed_walls.push(wall)
+    }
+    :add_wall_at_lamp => if lamp_id is some(id) {
+      under = model.any_wall_at(edit rng, grid, size, @lamps[id].at)
+      @walls.put(@world.add_wall(under), under)
+      @changed_walls.push(under)
     }
     :move_wall => if wall_id is some(id) {
       @world.set_wall(id, wall)
@@ -916,4 +922,89 @@ test "turning a mount redraws just its lamp, and removing its wall redraws none"
   expect world.update() is Work { lamps_redrawn: 0, pixels_painted: 0, .. }
   world.set_lamp(ids[0], sconce(90))
   expect world.update() is Work { lamps_swept: 1, lamps_redrawn: 1, .. }
+}
+
+// This doesn't use the model. Of the 13 x 13 pixels in view, 7 x 7 are strictly inside the room.
+test "a lamp that's mounted into a closed room lights nothing outside it, even from a corner" {
+  corners = [(2, 2), (10, 2), (10, 10), (2, 10)].map(((x, y)) => model.center(x, y))
+  var world = World(13, 13)
+  for n in 0..4 {
+    _ = world.add_wall(Wall { from: corners[n], to: corners[(n + 1) % 4] })
+  }
+
+  (x, y, facing, count) = each(
+    (2, 2, 45.0, 49),
+    (10, 2, 91.0, 49),
+    (10, 10, 269.0, 49),
+    (2, 10, 315.0, 49),
+    (2, 6, 45.0, 46),
+    (6, 10, 225.0, 43),
+  )
+
+  _ = world.add_lamp(Lamp { ..sconce(facing), at: model.center(x, y) })
+  (view, asks_first) = (View { left: 0, top: 0, width: 13, height: 13 }, each(true, false))
+  for _ in 0..3 {
+    lit = world.lit_pixels(view, asks_first).filter(pixel => pixel != (x, y))
+    expect lit.size == count and lit.all(((column, row)) => 2 < column < 10 and 2 < row < 10)
+  }
+}
+
+test "a lamp that's mounted on a pillar's corner lights its whole half turn, and not the pillar" {
+  faces = [
+    Wall { from: Point(160, 100), to: Point(160, 140) },
+    Wall { from: Point(200, 100), to: Point(160, 100) },
+  ]
+  var (world, ids) = walled_yard([sconce(225)], faces)
+  var (open, _) = yard([sconce(225)])
+  expect world.light() == open.light()
+  world.set_lamp(ids[0], sconce(135))
+  world.check_spots([(120, 100, bright), (159, 139, bright), (160, 139, dark)])
+}
+
+test "a mount that points along its wall lights just the side of the greater angles" {
+  var (world, ids) = walled_yard([sconce(90)], [long_wall])
+  world.check_spots([(159, 139, bright), (160, 139, dark)])
+  world.set_lamp(ids[0], sconce(270))
+  world.check_spots([(159, 60, dark), (160, 60, bright)])
+}
+
+// The index joins these walls into runs, so the lamp's own wall isn't kept as it was given.
+test "a lamp on walls that join and part has the plain version's light" (seed: u64) {
+  var rng = random.new(seed), trial = Trial { world: World(size, size) }
+  lamp = Lamp { ..torch, at: model.center(8 + rng.below(2), 8), mount: model.any_mount(edit rng) }
+  trial.lamps.put(trial.world.add_lamp(lamp), lamp)
+  for _ in 0..12 {
+    (from, to) = (2 * rng.below(9), 2 * rng.below(9))
+    wall = if rng.below(3) == 0 {
+      Wall { from: model.center(8, from), to: model.center(8, to) }
+    } else {
+      Wall { from: model.center(from, 8), to: model.center(to, 8) }
+    }
+
+    trial.walls.put(trial.world.add_wall(wall), wall)
+    for _ in 0..rng.below(3) { trial.apply(:remove_wall, edit rng, :centers) }
+    for _ in 0..10 { trial.apply(:ask, edit rng, :centers) }
+    trial.check_view(View { left: 0, top: 7, width: size, height: 3 })
+  }
+}
+
+test "as mounts and their walls change, every answer is the plain version's" (seed: u64) {
+  grid = each(Grid.coarse, :finest, :vast)
+  var rng = random.new(seed), trial = Trial { world: World(size, size) }
+  for step in [Step.add_lamp, :mount_lamp, :add_wall_at_lamp, :add_wall] {
+    trial.apply(step, edit rng, grid)
+  }
+
+  for _ in 0..8 {
+    trial.apply(
+      [Step.mount_lamp, :aim_lamp, :add_wall_at_lamp, :remove_wall][rng.below(4)],
+      edit rng,
+      grid,
+    )
+    for _ in 0..3 {
+      trial.apply([Step.ask, :ask_whose, :glance, :update][rng.below(4)], edit rng, grid)
+    }
+  }
+
+  trial.apply(:look, edit rng, grid)
 }
