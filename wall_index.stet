@@ -1,5 +1,4 @@
 // Finds the walls near a lamp, or across a ray.
-import ./beam as beams { Mount }
 import ./geometry { Distance, Extent, Point, Vector, Wall, fine, max_pixels, stops_within_bounds }
 import ./grid { Grid, count_fits, owned_count }
 import ./rect { Rect }
@@ -134,11 +133,30 @@ internal fn WallIndex.find_at(self, point: Point, fits: fn(Wall) -> Bool) -> Wal
 
 internal inline fn WallIndex.prefetch(self, bounds: Rect) { @grid.prefetch(bounds) }
 
-// Whether any wall hides a point from a lamp.
-internal fn WallIndex.blocks(self, from: Point, to: Point, mount: Mount? = none) -> Bool {
-  claim result == @walls.any(wall => Sight { ray: Wall { from, to }, mount }.is_cut_by(wall))
+// Whether any wall touches the line between two points.
+internal fn WallIndex.blocks(self, from: Point, to: Point) -> Bool {
+  claim result == @walls.any(wall => wall.stops(Wall { from, to }))
 
-  sight = Sight { ray: Wall { from, to }, mount }
+  ray = Wall { from, to }
+  found = @grid.find(ray.bounds(), packed => packed.wall().meets(ray))
+  prove every wall in @walls { found is not none or not wall.stops(ray) } by {
+    count_fits(@grid, Packed(wall), wall.bounds(), @walls.count_of(wall))
+    stops_within_bounds(wall, ray)
+  }
+
+  found is not none
+}
+
+// The same for a lamp that may be mounted. One that isn't skips the test for its own walls.
+internal inline fn WallIndex.cuts(self, sight: Sight) -> Bool {
+  claim result == @walls.any(wall => sight.is_cut_by(wall))
+
+  if sight.mount is none { @blocks(sight.ray.from, sight.ray.to) } else { @cuts_mounted(sight) }
+}
+
+fn WallIndex.cuts_mounted(self, sight: Sight) -> Bool {
+  claim result == @walls.any(wall => sight.is_cut_by(wall))
+
   found = @grid.find(sight.ray.bounds(), packed => sight.meets(packed.wall()))
   prove every wall in @walls { found is not none or not sight.is_cut_by(wall) } by {
     count_fits(@grid, Packed(wall), wall.bounds(), @walls.count_of(wall))
