@@ -2,7 +2,7 @@
 // depends only on its angle, so two beams that share one agree about every pixel.
 import ./geometry { Point, Vector, Wall }
 
-part mount, proofs/beam
+part mount, proofs/beam, proofs/mount
 
 // A facing or a width is a whole number of steps.
 const steps_per_degree = 16

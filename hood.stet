@@ -96,6 +96,8 @@ fn shadow_along(arm: Vector, side: Side) -> Shadow? {
       (arm.cross(offset) == 0 and arm.dot(offset) > 0)
         == (result is some(shadow) and shadow.hides(point))
     }
+  } by {
+    if point.y > 0 { runs_along(Vector { x: arm.x, y: arm.y * side }, point) }
   }
 
   ray = Vector { x: arm.x, y: arm.y * side }
@@ -111,6 +113,13 @@ fn cuts_past(way: Vector, turn: Side, side: Side) -> (Cut, Cut) {
   claim every point: Vector {
     if point.y > 0 and is_in_range(point) {
       is_in_wedge(point, result.0, result.1) == (way.cross(unmirrored(point, side)).sign() == turn)
+    }
+  } by {
+    if point.y > 0 and is_in_range(point) {
+      is_inside_sweep(point)
+      if way.y != 0 {
+        bearings_are_in_order(point, Vector { x: way.x * side * way.y.sign(), y: way.y.abs() })
+      }
     }
   }
 

@@ -5,7 +5,7 @@ import ./geometry {
 }
 import ./lamp { Lamp, Radius, faded, loss, strength }
 import ./light { Light, is_shaded, shading_has_one_answer }
-import ./plain { is_behind, plain_light, ray_to }
+import ./plain { is_behind, plain_light, ray_to, sight_of }
 import ./probe { Channel, Probe }
 import ./shading { is_shaded_at }
 import ./torchlight { LampLight, View, World }
@@ -120,7 +120,7 @@ pub fn a_removed_lamp_leaves_no_trace(
   after == before
 }
 
-// A new lamp makes no difference to a pixel if a wall is in the way.
+// A new lamp makes no difference to a pixel if a wall is in the way, and it isn't mounted on that.
 pub fn a_lamp_adds_nothing_behind_a_wall(
   take world: World,
   lamp: Lamp,
@@ -131,6 +131,7 @@ pub fn a_lamp_adds_nothing_behind_a_wall(
 
   center = center_near(spot) else return true
   if not wall.meets(Wall { from: lamp.at, to: center }) { return true }
+  if lamp.mount is not none and wall.touches(lamp.at) { return true }
   _ = world.add_wall(wall)
   spec start = world
   before = world.light_at(spot)
@@ -212,12 +213,28 @@ spec fn are_joined(walls: [Wall], a: Point, b: Point) -> Bool {
   walls.has(Wall { from: a, to: b }) or walls.has(Wall { from: b, to: a })
 }
 
-// A pixel whose ray goes exactly through an end of a wall is dark, whichever way that wall points.
+// A pixel whose ray goes exactly through an end of a wall is dark, whichever way that wall points,
+// unless the lamp is mounted on that very end.
 pub proof fn no_light_passes_a_walls_end(wall: Wall, walls: [Wall], lamp: Lamp, probe: Probe) {
-  require walls.has(wall),
-    ray_to(probe, lamp.at).has(wall.from) or ray_to(probe, lamp.at).has(wall.to)
+  require walls.has(wall)
+  require any end in [wall.from, wall.to] {
+    ray_to(probe, lamp.at).has(end) and (lamp.mount is none or end != lamp.at)
+  }
 
   claim plain_light(lamp, walls, probe) == 0
+
+  ray = ray_to(probe, lamp.at)
+  if ray.has(wall.from) and wall.from != lamp.at { runs_toward(ray, wall.from) }
+  if ray.has(wall.to) and wall.to != lamp.at { runs_toward(ray, wall.to) }
+  prove sight_of(probe, lamp.at, lamp.mount).is_cut_by(wall)
+}
+
+proof fn runs_toward(ray: Wall, point: Point) {
+  require ray.has(point), point != ray.from
+
+  spec (far, near) = (ray.to.seen_from(ray.from), point.seen_from(ray.from))
+
+  claim near.cross(far) == 0 and near.dot(far) > 0
 }
 
 // In its beam a lamp gives what it would with no beam, and elsewhere it gives nothing.

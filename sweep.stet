@@ -4,7 +4,9 @@
 // wall that matters to a wedge runs right across it, so its lit part is just what's in front of all
 // of them. That's why walls may cross, though no crossing point is ever worked out or rounded.
 import masks
-import ./beam as beams { Angle, Arc, Beam, Mount, edge_ray, half_turn, has_turned }
+import ./beam as beams {
+  Angle, Arc, Beam, Mount, edge_ray, half_turn, has_turned, level_row_has_two_ways,
+}
 import ./geometry {
   Extent, Point, Vector, Wall, by_sides, fine, is_inside_square, max_pixels, scaled, side_of, signs,
   squares_grow,
@@ -90,6 +92,16 @@ fn add_level_row(edit outline: Outline, lamp: Lamp, walls: [Wall]) {
     }
 
     if lamp.mount is some(mount) and wall.touches(lamp.at) {
+      prove every probe: Probe {
+        if outline.pixels.has(probe.x, probe.y) and rows.has(probe.y) {
+          way = Vector { x: if rows.across(probe) < 0 { -1 } else { 1 }, y: 0 }
+          sight_of(probe, lamp.at, lamp.mount).is_cut_by(wall)
+            == mount.is_shaded_by(wall, lamp.at, way)
+        }
+      } by {
+        level_row_has_two_ways(mount, wall, lamp.at, probe.center().seen_from(lamp.at))
+      }
+
       clip_level_row(edit lit, rows, way => not mount.is_shaded_by(wall, lamp.at, way))
       continue
     }

@@ -211,3 +211,12 @@ proof fn casts_level_shadow(a: Vector, b: Vector, point: Vector) {
 
   if cross(a, b) == 0 { ends_are_in_line(a, b, point) } else { front_is_lamps_side(a, b, point) }
 }
+
+proof fn runs_along(ray: Vector, point: Vector) {
+  require point.y > 0
+
+  claim (cross(ray, point) == 0 and ray.dot(point) > 0)
+    == (ray.y > 0 and bearing(ray) == bearing(point))
+
+  if ray.y > 0 { bearings_are_in_order(point, ray) }
+}
