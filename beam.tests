@@ -83,3 +83,12 @@ test "a mount is rounded and read back as a beam's facing is" (steps: i32) {
 test "a mount that isn't finite is refused" {
   expect Mount.of(each(F64.infinity(), -F64.infinity(), F64.nan())) is none
 }
+
+test "every mount points within 0.00001 degrees of its facing" {
+  for steps in 0..steps_per_turn {
+    facing = F64(steps) / 16.0
+    ray = Mount(facing).ray()
+    expect toward(facing - 0.00001).cross(ray) > 0 and ray.cross(toward(facing + 0.00001)) > 0
+    if steps % (45 * 16) == 0 { expect ray.cross(toward(facing)) == 0 }
+  }
+}

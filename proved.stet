@@ -1,11 +1,14 @@
 // Laws about several calls. This file is only here for its proofs, and users can't import it.
-import ./beam as beams { Beam, a_full_turn_has_each_direction_once, full_turn, meet_edge_to_edge }
-import ./geometry {
-  Distance, Point, Position, Wall, center_of, crossing_stops, fine, max_pixels, side_of,
+import ./beam as beams {
+  Beam, Mount, a_full_turn_has_each_direction_once, full_turn, is_between_arms, keeps_to_its_corner,
+  keeps_to_its_side, meet_edge_to_edge, spares_its_own_side,
 }
-import ./lamp { Lamp, Radius, faded, loss, strength }
+import ./geometry {
+  Distance, Point, Position, Wall, center_of, crossing_stops, fine, max_pixels, side_of, signs,
+}
+import ./lamp { Lamp, Radius, faded, loss, share_of, strength }
 import ./light { Light, is_shaded, shading_has_one_answer }
-import ./plain { is_behind, plain_light, ray_to, sight_of }
+import ./plain { is_behind, is_in_circle, plain_light, ray_to, sight_of }
 import ./probe { Channel, Probe }
 import ./shading { is_shaded_at }
 import ./torchlight { LampLight, View, World }
@@ -276,6 +279,131 @@ proof fn beams_add_up(lamp: Lamp, parts: [Beam], walls: [Wall], probe: Probe) {
     beams_add_up(lamp, parts[..parts.size - 1], walls, probe)
     a_beam_only_takes_light_away(lamp, last, walls, probe)
   }
+}
+
+// With no mount, any wall that touches the line to a pixel hides it, even at the lamp itself.
+pub proof fn a_lamp_with_no_mount_is_stopped_by_every_wall(
+  lamp: Lamp,
+  walls: [Wall],
+  probe: Probe,
+) {
+  require lamp.mount is none
+
+  spec is_lit = is_in_circle(probe, lamp.at, lamp.radius)
+    and (if lamp.beam is some(beam) { beam.has(probe.center().seen_from(lamp.at)) } else { true })
+    and not walls.any(wall => wall.stops(ray_to(probe, lamp.at)))
+
+  claim plain_light(lamp, walls, probe)
+    == if is_lit {
+      lamp.color.faded(probe.channel, share_of(lamp.at, lamp.radius, probe))
+    } else {
+      0
+    }
+}
+
+// On no wall, a mount takes away just what's outside its half turn, whatever beam the lamp has.
+pub proof fn a_mount_is_like_a_second_beam(lamp: Lamp, mount: Mount, walls: [Wall], probe: Probe) {
+  require every wall in walls { not wall.has(lamp.at) }
+
+  claim mount.front().spread() == full_turn / 2
+  claim plain_light(Lamp { ..lamp, mount }, walls, probe)
+    == if mount.front().has(probe.center().seen_from(lamp.at)) {
+      plain_light(Lamp { ..lamp, mount: none }, walls, probe)
+    } else {
+      0
+    }
+}
+
+// A wall that a lamp is mounted on takes nothing from the side that the mount points into.
+pub proof fn its_own_wall_doesnt_put_a_mounted_lamp_out(
+  lamp: Lamp,
+  mount: Mount,
+  wall: Wall,
+  walls: [Wall],
+  probe: Probe,
+) {
+  spec (along, offset) = (wall.to.seen_from(wall.from), probe.center().seen_from(lamp.at))
+
+  require lamp.mount == mount, wall.has(lamp.at)
+  require along.cross(mount.ray()) != 0,
+    along.cross(offset).sign() == along.cross(mount.ray()).sign()
+
+  claim plain_light(lamp, walls + [wall], probe) == plain_light(lamp, walls, probe)
+
+  spares_its_own_side(mount, wall.from.seen_from(lamp.at), along, offset)
+  spares_its_own_side(mount, wall.to.seen_from(lamp.at), along, offset)
+  prove not sight_of(probe, lamp.at, lamp.mount).is_cut_by(wall)
+}
+
+// Whichever way a lamp part way along a wall is mounted, all that it lights is on one side. That's
+// the side that the mount points into, if it isn't along the wall.
+pub proof fn a_mounted_lamp_never_shines_through_its_wall(
+  lamp: Lamp,
+  mount: Mount,
+  wall: Wall,
+  walls: [Wall],
+  probe: Probe,
+) {
+  spec (arm, offset) = (wall.from.seen_from(lamp.at), probe.center().seen_from(lamp.at))
+  spec out = mount.ray()
+
+  require lamp.mount == mount,
+    walls.has(wall),
+    wall.has(lamp.at),
+    lamp.at != wall.from,
+    lamp.at != wall.to
+  require probe.center() != lamp.at, plain_light(lamp, walls, probe) > 0
+
+  claim arm.cross(offset).sign()
+    == if arm.cross(out) != 0 { arm.cross(out).sign() } else { arm.dot(out).sign() }
+
+  prove not sight_of(probe, lamp.at, lamp.mount).is_cut_by(wall)
+  has_opposite_arms(wall, lamp.at)
+  keeps_to_its_side(mount, arm, wall.to.seen_from(lamp.at), offset)
+}
+
+// A lamp on a corner that two walls share lights only its inside if it's mounted into that, and
+// otherwise only its outside.
+pub proof fn a_mounted_lamp_never_shines_through_its_corner(
+  first: Point,
+  last: Point,
+  lamp: Lamp,
+  mount: Mount,
+  walls: [Wall],
+  probe: Probe,
+) {
+  spec (a, b) = (first.seen_from(lamp.at), last.seen_from(lamp.at))
+  spec offset = probe.center().seen_from(lamp.at)
+
+  require are_joined(walls, first, lamp.at), are_joined(walls, lamp.at, last), a.cross(b) > 0
+  require lamp.mount == mount, probe.center() != lamp.at, plain_light(lamp, walls, probe) > 0
+
+  claim is_between_arms(a, offset, b) == (a.cross(mount.ray()) >= 0 and mount.ray().cross(b) > 0)
+
+  sees_past_its_arm(first, lamp, mount, walls, probe)
+  sees_past_its_arm(last, lamp, mount, walls, probe)
+  keeps_to_its_corner(mount, a, b, offset)
+}
+
+proof fn sees_past_its_arm(end: Point, lamp: Lamp, mount: Mount, walls: [Wall], probe: Probe) {
+  require are_joined(walls, end, lamp.at), lamp.mount == mount, probe.center() != lamp.at
+  require not is_behind(walls, lamp.at, lamp.mount, probe)
+
+  claim not mount.is_parted(end.seen_from(lamp.at), probe.center().seen_from(lamp.at))
+
+  sight = sight_of(probe, lamp.at, lamp.mount)
+  prove not sight.is_cut_by(Wall { from: end, to: lamp.at })
+    or not sight.is_cut_by(Wall { from: lamp.at, to: end })
+}
+
+proof fn has_opposite_arms(wall: Wall, at: Point) {
+  require wall.has(at), at != wall.from, at != wall.to
+
+  spec (a, b) = (wall.from.seen_from(at), wall.to.seen_from(at))
+
+  claim a.cross(b) == 0 and a.dot(b) < 0
+
+  signs(a.x, b.y, a.y, b.x)
 }
 
 // What a lamp adds to one channel of a pixel that it can see, x and y fine units away.

@@ -1,4 +1,4 @@
-// Why only directions matter to what a mounted lamp's own wall hides.
+// What a mounted lamp's own walls hide from it.
 part of beam
 
 internal spec fn signs_of(way: Vector) -> Vector { Vector { x: way.x.sign(), y: way.y.sign() } }
@@ -16,4 +16,127 @@ internal proof fn level_row_has_two_ways(mount: Mount, wall: Wall, at: Point, of
 
   claim mount.is_shaded_by(wall, at, offset)
     == mount.is_shaded_by(wall, at, Vector { x: if offset.x < 0 { -1 } else { 1 }, y: 0 })
+}
+
+// Whether a direction is strictly between two arms, turning from the first to greater angles.
+internal spec fn is_between_arms(first: Vector, way: Vector, last: Vector) -> Bool {
+  first.cross(way) > 0 and way.cross(last) > 0
+}
+
+spec fn Mount.can_see(self, arm: Vector, offset: Vector) -> Bool {
+  (offset.x != 0 or offset.y != 0) and @front().has(offset) and not @is_parted(arm, offset)
+}
+
+// Its front has nothing that's straight behind it.
+proof fn never_looks_back(mount: Mount, offset: Vector) {
+  require mount.front().has(offset), mount.ray().cross(offset) == 0, offset.x != 0 or offset.y != 0
+
+  claim mount.ray().dot(offset) > 0
+
+  (front, turned) = (mount.front(), 2 * Int(mount.facing_steps) % half_turn)
+  if turned > 0 {
+    has_turned_just_to(offset, turned, front.start())
+    has_turned_just_to(offset, turned, (front.start() + half_turn) % full_turn)
+  }
+}
+
+proof fn has_turned_just_to(offset: Vector, turned: Int, angle: Angle) {
+  require 0 < turned < half_turn,
+    edge_ray(turned).cross(offset) == 0,
+    offset.x != 0 or offset.y != 0
+
+  claim offset.y != 0 and edge_ray(turned).dot(offset).sign() == offset.y.sign()
+  claim has_turned(offset, angle)
+    == (angle <= if offset.y > 0 { turned } else { turned + half_turn })
+
+  other = if offset.y > 0 { angle } else { angle - half_turn }
+  if 0 < other < half_turn {
+    if other != turned { edge_xs_shrink(min(other, turned), max(other, turned)) }
+    prove edge_ray(other).cross(edge_ray(turned)).sign() == (turned - other).sign()
+    are_in_line(edge_ray(turned), offset, edge_ray(other))
+  }
+}
+
+// Two directions that are in line are the same or opposite, as seen from any other.
+proof fn are_in_line(a: Vector, b: Vector, other: Vector) {
+  require a.cross(b) == 0, a.x != 0 or a.y != 0, b.x != 0 or b.y != 0
+
+  claim a.dot(b) != 0
+  claim other.cross(b).sign()
+    == if a.dot(b) > 0 { other.cross(a).sign() } else { -other.cross(a).sign() }
+
+  prove a.dot(a) > 0
+  prove other.cross(b) * a.dot(a) == other.cross(a) * a.dot(b)
+
+  signs(other.cross(b), a.dot(a), other.cross(a), a.dot(b))
+}
+
+internal proof fn spares_its_own_side(mount: Mount, arm: Vector, along: Vector, offset: Vector) {
+  require along.cross(arm) == 0, along.cross(mount.ray()) != 0
+  require along.cross(offset).sign() == along.cross(mount.ray()).sign()
+
+  claim not mount.is_parted(arm, offset)
+
+  if arm.x != 0 or arm.y != 0 {
+    are_in_line(along, arm, offset)
+    are_in_line(along, arm, mount.ray())
+  }
+}
+
+// The arms are opposite, and a mount that's along one goes with the greater angles.
+internal proof fn keeps_to_its_side(mount: Mount, first: Vector, last: Vector, offset: Vector) {
+  require first.cross(last) == 0, first.dot(last) < 0
+  require mount.can_see(first, offset), mount.can_see(last, offset)
+
+  spec out = mount.ray()
+
+  claim first.cross(offset).sign()
+    == if first.cross(out) != 0 { first.cross(out).sign() } else { first.dot(out).sign() }
+
+  are_in_line(first, last, out)
+  are_in_line(first, last, offset)
+  if first.cross(offset) == 0 { opposites_have_both_ways(first, last, offset) }
+  if first.cross(out) == 0 { are_in_line(first, out, offset) }
+  if out.cross(offset) == 0 {
+    never_looks_back(mount, offset)
+    are_in_line(out, offset, first)
+  }
+}
+
+proof fn opposites_have_both_ways(first: Vector, last: Vector, offset: Vector) {
+  require first.cross(last) == 0, first.dot(last) < 0, first.cross(offset) == 0
+  require offset.x != 0 or offset.y != 0
+
+  claim first.dot(offset) > 0 or last.dot(offset) > 0
+
+  are_in_line(first, offset, last)
+  prove first.dot(first) > 0
+  prove last.dot(offset) * first.dot(first) == first.dot(last) * first.dot(offset)
+  signs(last.dot(offset), first.dot(first), first.dot(last), first.dot(offset))
+}
+
+internal proof fn keeps_to_its_corner(mount: Mount, first: Vector, last: Vector, offset: Vector) {
+  require first.cross(last) > 0, mount.can_see(first, offset), mount.can_see(last, offset)
+
+  spec out = mount.ray()
+
+  claim is_between_arms(first, offset, last) == (first.cross(out) >= 0 and out.cross(last) > 0)
+
+  // This is Plücker's identity, which ties together the turns between any four directions.
+  prove first.cross(offset) * out.cross(last)
+    == first.cross(last) * out.cross(offset) + first.cross(out) * offset.cross(last)
+  products_have_signs(first.cross(offset), out.cross(last))
+  products_have_signs(first.cross(last), out.cross(offset))
+  products_have_signs(first.cross(out), offset.cross(last))
+  if first.cross(offset) == 0 { are_in_line(first, offset, last) }
+  if last.cross(offset) == 0 { are_in_line(last, offset, first) }
+  if out.cross(offset) == 0 {
+    never_looks_back(mount, offset)
+    are_in_line(out, offset, first)
+    are_in_line(out, offset, last)
+  }
+}
+
+proof fn products_have_signs(a: Int, b: Int) {
+  claim (a * b > 0) == (a > 0 and b > 0 or a < 0 and b < 0) and (a * b == 0) == (a == 0 or b == 0)
 }
