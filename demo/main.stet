@@ -3,7 +3,7 @@
 // the frames as pictures in the folder that it's given.
 import io
 import math { tau }
-import torchlight { Beam, Color, Lamp, LampId, LampLight, Point, Wall, WallId, World }
+import torchlight { Beam, Color, Lamp, LampId, LampLight, Mount, Point, Wall, WallId, World }
 import ./bitmap
 
 const width = 640
@@ -92,7 +92,9 @@ fn main() {
   world.set_ambient(Color(18, 18, 30))
   door = world.add_wall(door_at(0.0))
   walls = build_castle(edit world) + [door]
-  flame = Lamp { at: Point(160, 170), radius: 400, color: Color(255, 170, 80) }
+
+  // The torch hangs on the guardroom's west wall.
+  flame = Lamp { at: Point(20, 165), radius: 640, color: Color(255, 170, 80), mount: Mount(0) }
   torch = world.add_lamp(flame)
   moon = world.add_lamp(Lamp { at: Point(560, 70), radius: 230, color: Color(60, 120, 255) })
   altar = world.add_lamp(Lamp { at: Point(540, 300), radius: 170, color: Color(50, 210, 110) })
