@@ -45,7 +45,24 @@ fn main() {
 ```
 This prints `caught facing 0: 166`.
 
-demo/main.stet is a longer example, in which a guard's flashlight sweeps across a hiding thief, and then a door swings open on him. It saves six .bmp pictures in the folder that you name:
+A lamp with a `Mount` can hang exactly on a wall. The mount points out into the room:
+
+```stet
+import games/torchlight { Color, Lamp, Mount, Point, Wall, World }
+
+fn main() {
+  var world = World(320, 200)
+  _ = world.add_wall(Wall { from: Point(160, 0), to: Point(160, 200) })
+  torch = Lamp { at: Point(160, 100), radius: 150, color: Color(255, 180, 90), mount: Mount(180) }
+  _ = world.add_lamp(torch)
+  for x in [120.0, 200.0] {
+    if world.light_at_xy(x, 100.0) is some(light) { Console.print("at {x}: {light.brightness()}") }
+  }
+}
+```
+This prints `at 120: 166` and `at 200: 0`.
+
+demo/main.stet is a longer example, in which a guard's flashlight sweeps across a hiding thief, and then a door swings open and shows him to a torch on the wall. It saves six .bmp pictures in the folder that you name:
 
     stet build demo/main.stet -o tmp/demo && tmp/demo tmp/frames
 
@@ -67,10 +84,13 @@ demo/main.stet is a longer example, in which a guard's flashlight sweeps across 
 ## How the light behaves
 - **Positions** are in pixels. Pixel (3, 5) has its center at (3.5, 5.5). A `Point` is rounded to the nearest sixteenth, and points that round to the same place are equal. Lamps and walls may be outside the world.
 - **Give `light_at_xy` your own x and y,** with no rounding. It answers for column x rounded down and row y rounded down, just when 0 <= x < width and 0 <= y < height. Any other number gives none, however large, and so does NaN.
-- **A pixel is lit** if it's inside the lamp's radius and any beam, and the line from its center to the lamp touches no wall, not even at an end. So a pixel whose center is exactly on a wall is dark from both sides. Walls may cross or overlap.
-- **`Beam(facing, width)` takes degrees.** Facing 0 is toward greater x, and 90 toward greater y. The facing is any finite number, and the width is from 0 to 360. Each is rounded to the nearest sixteenth, with halves going up, and beams that round to the same are equal. `facing()` and `width()` read them back, with the facing at least 0 and under 360. A lamp whose `beam` is left out, or none, shines all round.
+- **A pixel is lit** if it's inside the lamp's radius and any beam, and the line from its center to the lamp touches no wall, not even at an end. So a pixel whose center is exactly on a wall is dark from both sides. Walls may cross or overlap. A mounted lamp differs as below.
+- **`Beam(facing, width)` takes degrees.** Facing 0 is toward greater x, and 90 toward greater y. The facing is any finite number, and the width is from 0 to 360. Each is rounded to the nearest sixteenth, with halves going up, and beams that round to the same are equal. `facing()` and `width()` read them back, with the facing at least 0 and under 360. A lamp with no `beam` and no `mount` shines all round.
 - **A pixel is in a beam** if the direction to its center is from facing - width/2, included, round to facing + width/2, left out. A center exactly at the lamp counts as direction 0. An edge at a multiple of 45 degrees is exact, and any other is within a thousandth of a degree. Beams that meet at an edge leave no gap, and don't overlap.
-- **Keep a torch at least an eighth of a pixel off its wall.** Any closer, and it may be rounded onto the wall or through it. A lamp that's exactly on a wall lights nothing.
+- **`Mount(facing)` takes degrees,** which are rounded, refused and read back by `facing()` as a beam's are. A mounted lamp lights the half turn in front of it, as `Beam(facing, 180)` would, on a wall or not. If it has a beam too, it lights only what's in both. `set_lamp` can give, turn or take away a mount.
+- **A wall that a mounted lamp is exactly on doesn't put it out,** but still hides what's behind it, and stops a ray that runs along it. So a torch in a corner, or one that's mounted at an angle, lights only the room that its mount points into. In a corner, point it between the two walls: a mount that runs exactly along a wall lights the side of the greater angles, which may be the outside.
+- **A spot on a slanted wall may be rounded off that wall.** If it lands behind, the wall hides the room from the lamp, mounted or not. Then split the wall in two at the lamp's own `Point`, so that it's exactly on both, or move the lamp an eighth of a pixel out into the room. A spot on a wall that runs along a row or a column stays on it.
+- **Keep a lamp with no mount at least an eighth of a pixel off any wall.** Any closer, and it may be rounded onto the wall or through it. Exactly on a wall, it lights nothing.
 - **To seal a joint, give both walls the same point, or let them cross.** An end that's meant to rest on the middle of a slanted wall may be rounded to just short of it, and let a few pixels' light through.
 - **Light fades** as (1 - d²/r²)², from the lamp's color at its center to nothing at its radius r.
 - **Lamps add up.** Light of 255 shows the scene as you drew it, and more brightens it toward white. A query can be over 255.
@@ -93,7 +113,7 @@ These times are from four shared cores of an Intel Xeon with AVX-512, and vary b
 
 What a frame pays for:
 - **A lamp is swept when it's in view,** or when queries keep asking about it. One whose color changes isn't swept again.
-- **A beam that changes** is swept and counted like a move. In bench/main.stet, turning beams of 350 degrees costs about what moving the lamps does, and in the three worlds above, beams of 60 cost a half to two thirds of that.
+- **A beam or a mount that changes** is swept and counted like a move. In bench/main.stet, turning beams of 350 degrees costs about what moving the lamps does, and in the three worlds above, beams of 60 cost a half to two thirds of that.
 - **A lamp that has just changed** is added on top of the buffer as the picture is shaded. If it's the same in the next picture, it goes into the buffer, and is then only painted where the camera uncovers new ground.
 - **Ground that the camera comes back to** may have left the buffer. It's painted again from the lamps' kept spans, with no new sweep, and that doesn't count as a redraw.
 - **A wall that changes** has the lamps in range swept again. Those in the buffer only paint the pixels that they gain or lose.
@@ -112,12 +132,13 @@ The slow cases:
 `stet prove --thorough` checks the proofs, which takes about four minutes the first time. They hold for every call that returns, whatever was added, moved, removed or shown before it.
 
 **Proved of a World's own calls:**
-- **Each pixel gets exactly its light.** That's the ambient light, plus the faded color of each lamp that has the pixel's center inside its radius and any beam, and no wall touching the line between them. So a lamp adds nothing behind a wall or outside its beam, and counts once wherever it can see.
+- **Each pixel gets exactly its light.** That's the ambient light, plus the faded color of each lamp that has the pixel's center inside its radius, any beam and any mount's half turn, and no wall touching the line between them. So a lamp adds nothing behind a wall or outside its beam, and counts once wherever it can see. A wall that a mounted lamp is on has the next rule instead.
+- **A mounted lamp's own wall takes nothing from the side that the mount points into.** Part way along a wall, the lamp lights only one side of it, and on a corner that two walls share, only the inside or only the outside. That's the one that its mount points into. A center that's exactly at the lamp is left out of this, and counts as direction 0.
 - **A query gives that light,** whether it reads the buffer, a lamp's kept spans or a ray. For any two floats, `light_at_xy` gives the light of the pixel that holds them, and none just if they aren't in the world. `light_at` does so for a point once it's rounded.
 - **A picture multiplies each pixel of its view by that light.** A channel becomes channel × light / 255, to the nearest level and at most 255, and alpha is kept. So queries agree with the picture, before it or after.
 - **A spot's list has each lamp that adds anything, once, with just what it adds,** and no other. They're in order of `brightness()`, and then of adding. With the ambient light, they add up to the light that the picture uses.
 - **Beams that meet edge to edge to make a full turn give exactly the light of no beam,** however many there are, on lamps that are otherwise alike.
-- **No light slips through a corner.** A line that only grazes a wall's end is stopped, and so is one that passes between the far ends of two walls that share a corner, from in front of both to behind both.
+- **No light slips through a corner.** A line that only grazes a wall's end is stopped, unless its lamp is mounted on that end, and so is one that passes between the far ends of two walls that share a corner, from in front of both to behind both.
 - **Removing a lamp takes away exactly what it gave.** The light depends only on the lamps, walls and ambient color that are there now.
 - **Adding, setting or removing a lamp or a wall changes just that one.** Setting fails just when it has been removed. Queries, pictures and `update` change none of them.
 - **The fading curve** gives the lamp's whole color at its center and nothing from its radius on, and never gets brighter further out along either axis.
@@ -126,20 +147,20 @@ Those cover the tuned code all the way down: the grids, the joining of walls, th
 
 **Where the proofs stop:**
 - For lamps, walls and `light_at`, they start from points that are already rounded to sixteenths.
-- They start from beams that are already rounded, and use the code's own edges (`start`, `spread` and `has_turned` in beam.stet). That those are at the angles above is only tested, though for every edge that there can be.
+- They start from beams and mounts that are already rounded, and use the code's own edges and directions (`start`, `spread` and `has_turned` in beam.stet, and `ray` in mount.stet). That those are at the angles above is only tested, though for every one that there can be.
 - They use the code's own integer curve (`loss`, `strength` and `faded` in lamp.stet). That it's within about one level of (1 - d²/r²)² is only tested.
 - They take on trust Stet's standard library, and that work on several cores gives what a plain loop would.
 - They don't rule out a panic, or running out of memory. The only limit on memory that's proved is on the number of cells in the grids that find nearby lamps and walls.
 
 **Only tested,** mostly against a slow version that checks every pixel against every wall (model.tests):
 - That only affected lamps are redrawn, and only where their light changed. The proofs show that no needed work is skipped, and not that none is wasted.
-- `update`'s counts, `brightness()`, the rounding and refusing of a `Point` or a `Beam`, and that an id is never used again.
+- `update`'s counts, `brightness()`, the rounding and refusing of a `Point`, a `Beam` or a `Mount`, and that an id is never used again.
 - That the buffer lets go of ground that's out of view, however the camera moves.
 - That calls within the limits return, and don't panic.
 
-**Checked at run time, with a panic:** the limits above, and that a view is inside the world and its scene has its size. `Point.of(x, y)` and `Beam.of(facing, width)` return none instead of panicking.
+**Checked at run time, with a panic:** the limits above, and that a view is inside the world and its scene has its size. `Point.of(x, y)`, `Beam.of(facing, width)` and `Mount.of(facing)` return none instead of panicking.
 
-`stet add` reports 7 calls of `panic`, about 140 unproved guards and 2 loops that may not end, since it doesn't use the claims. Both loops are proved to end. Three of the panics are limits. The other four check the package's own books, as that no pixel of the buffer goes below zero, and most of the guards check an index or a sum.
+`stet add` reports 8 calls of `panic`, about 140 unproved guards and 2 loops that may not end, since it doesn't use the claims. Both loops are proved to end. Four of the panics are limits. The other four check the package's own books, as that no pixel of the buffer goes below zero, and most of the guards check an index or a sum.
 
 ## Where things are
 | Files | What they do |
@@ -152,7 +173,8 @@ Those cover the tuned code all the way down: the grids, the joining of walls, th
 | buffer.stet, band.stet, tile.stet | Keep the light buffer. |
 | shading.stet, light.stet | Multiply a scene by the light. |
 | grid.stet, level.stet, wall_index.stet, runs.stet | Find nearby lamps and walls. |
-| geometry.stet, beam.stet, rect.stet | Have the points, walls, beams and rectangles. |
+| geometry.stet, beam.stet, mount.stet, rect.stet | Have the points, walls, beams, mounts and rectangles. |
+| sight.stet | Says which walls come between a lamp and a point. |
 | plain.stet, promises.stet, probe.stet | Say what the light should be, for the claims. Start here to review the proofs. |
 | proved.stet | Has the spec's rules, as laws about several calls. |
 | ledger.stet, proofs/ | Have the inner claims' terms, and the lemmas. |

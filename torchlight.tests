@@ -1008,3 +1008,14 @@ test "as mounts and their walls change, every answer is the plain version's" (se
 
   trial.apply(:look, edit rng, grid)
 }
+
+test "a torch that's rounded behind a slanted wall is mended by either of README.md's ways" {
+  (from, to, at) = (Point(0, 10), Point(100, 40), Point(53, 25.9))
+  (wall, lamp) = (Wall { from, to }, Lamp { ..sconce(106.7), at })
+  var (rounded, _) = walled_yard([lamp], [wall])
+  var (split, _) = walled_yard([lamp], [Wall { from, to: at }, Wall { from: at, to }])
+  var (nudged, _) = walled_yard([Lamp { ..lamp, at: Point(52.96, 26.02) }], [wall])
+  rounded.check_spots([(53, 65, dark)])
+  expect split.light_at_xy(53, 65) != dark and split.light_at_xy(53, 20) == dark
+  expect nudged.light_at_xy(53, 65) != dark and nudged.light_at_xy(53, 20) == dark
+}
