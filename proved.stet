@@ -362,6 +362,30 @@ pub proof fn a_mounted_lamp_never_shines_through_its_wall(
   keeps_to_its_side(mount, arm, wall.to.seen_from(lamp.at), offset)
 }
 
+// The same goes for a lamp on a joint where two walls meet in a straight line.
+pub proof fn a_mounted_lamp_never_shines_through_its_joint(
+  first: Point,
+  last: Point,
+  lamp: Lamp,
+  mount: Mount,
+  walls: [Wall],
+  probe: Probe,
+) {
+  spec (a, b) = (first.seen_from(lamp.at), last.seen_from(lamp.at))
+  spec (offset, out) = (probe.center().seen_from(lamp.at), mount.ray())
+
+  require are_joined(walls, first, lamp.at), are_joined(walls, lamp.at, last)
+  require a.cross(b) == 0, a.dot(b) < 0
+  require lamp.mount == mount, probe.center() != lamp.at, plain_light(lamp, walls, probe) > 0
+
+  claim a.cross(offset).sign()
+    == if a.cross(out) != 0 { a.cross(out).sign() } else { a.dot(out).sign() }
+
+  sees_past_its_arm(first, lamp, mount, walls, probe)
+  sees_past_its_arm(last, lamp, mount, walls, probe)
+  keeps_to_its_side(mount, a, b, offset)
+}
+
 // A lamp on a corner that two walls share lights only its inside if it's mounted into that, and
 // otherwise only its outside.
 pub proof fn a_mounted_lamp_never_shines_through_its_corner(
