@@ -1,6 +1,6 @@
 // Beams, which keep a lamp's light between two edges. An edge is a ray in whole numbers that
 // depends only on its angle, so two beams that share one agree about every pixel.
-import ./geometry { Point, Vector, Wall, signs }
+import ./geometry { Point, Vector, Wall }
 
 part mount, proofs/beam, proofs/mount
 

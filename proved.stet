@@ -4,7 +4,7 @@ import ./beam as beams {
   keeps_to_its_side, meet_edge_to_edge, spares_its_own_side,
 }
 import ./geometry {
-  Distance, Point, Position, Wall, center_of, crossing_stops, fine, max_pixels, side_of, signs,
+  Distance, Point, Position, Wall, center_of, crossing_stops, fine, max_pixels, side_of,
 }
 import ./lamp { Lamp, Radius, faded, loss, share_of, strength }
 import ./light { Light, is_shaded, shading_has_one_answer }
@@ -426,8 +426,6 @@ proof fn has_opposite_arms(wall: Wall, at: Point) {
   spec (a, b) = (wall.from.seen_from(at), wall.to.seen_from(at))
 
   claim a.cross(b) == 0 and a.dot(b) < 0
-
-  signs(a.x, b.y, a.y, b.x)
 }
 
 // What a lamp adds to one channel of a pixel that it can see, x and y fine units away.

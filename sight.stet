@@ -1,6 +1,6 @@
 // Which walls come between a lamp and a point. It's only a mounted lamp's own walls that need care.
 import ./beam as beams { Mount, arms_length_is_ignored, signs_of }
-import ./geometry { Point, Wall, parts_stop_the_same, side_of, signs, stops_either_way }
+import ./geometry { Point, Wall, parts_stop_the_same, side_of, stops_either_way }
 
 part proofs/sight
 

@@ -53,7 +53,6 @@ proof fn has_turned_just_to(offset: Vector, turned: Int, angle: Angle) {
   if 0 < other < half_turn {
     if other != turned { edge_xs_shrink(min(other, turned), max(other, turned)) }
     prove edge_ray(other).cross(edge_ray(turned)).sign() == (turned - other).sign()
-    are_in_line(edge_ray(turned), offset, edge_ray(other))
   }
 }
 
@@ -64,11 +63,6 @@ proof fn are_in_line(a: Vector, b: Vector, other: Vector) {
   claim a.dot(b) != 0
   claim other.cross(b).sign()
     == if a.dot(b) > 0 { other.cross(a).sign() } else { -other.cross(a).sign() }
-
-  prove a.dot(a) > 0
-  prove other.cross(b) * a.dot(a) == other.cross(a) * a.dot(b)
-
-  signs(other.cross(b), a.dot(a), other.cross(a), a.dot(b))
 }
 
 internal proof fn spares_its_own_side(mount: Mount, arm: Vector, along: Vector, offset: Vector) {
@@ -108,11 +102,6 @@ proof fn opposites_have_both_ways(first: Vector, last: Vector, offset: Vector) {
   require offset.x != 0 or offset.y != 0
 
   claim first.dot(offset) > 0 or last.dot(offset) > 0
-
-  are_in_line(first, offset, last)
-  prove first.dot(first) > 0
-  prove last.dot(offset) * first.dot(first) == first.dot(last) * first.dot(offset)
-  signs(last.dot(offset), first.dot(first), first.dot(last), first.dot(offset))
 }
 
 internal proof fn keeps_to_its_corner(mount: Mount, first: Vector, last: Vector, offset: Vector) {
@@ -133,7 +122,6 @@ internal proof fn keeps_to_its_corner(mount: Mount, first: Vector, last: Vector,
   if out.cross(offset) == 0 {
     never_looks_back(mount, offset)
     are_in_line(out, offset, first)
-    are_in_line(out, offset, last)
   }
 }
 

@@ -4,6 +4,7 @@ part of sight
 internal proof fn cuts_either_way(wall: Wall, sight: Sight) {
   claim sight.is_cut_by(wall) == sight.is_cut_by(Wall { from: wall.to, to: wall.from })
 
+  // A mount looks at both arms alike, so this leaves only the walls that the lamp isn't on.
   stops_either_way(wall, sight.ray)
 }
 
@@ -49,8 +50,6 @@ proof fn is_met_end_on(mount: Mount, wall: Wall, ray: Wall) {
     if ray.has(wall.to) { keeps_to_its_axis(ray, wall.to) }
     prove offset.x.sign() == arm.x.sign() and offset.y.sign() == arm.y.sign()
     prove signs_of(wall.to.seen_from(ray.from)) == signs_of(arm)
-    arms_length_is_ignored(mount, arm)
-    arms_length_is_ignored(mount, wall.to.seen_from(ray.from))
   }
 }
 
@@ -60,6 +59,4 @@ proof fn keeps_to_its_axis(ray: Wall, point: Point) {
   spec (far, near) = (ray.to.seen_from(ray.from), point.seen_from(ray.from))
 
   claim far.x.sign() == near.x.sign() and far.y.sign() == near.y.sign()
-
-  signs(far.x, near.y, far.y, near.x)
 }
