@@ -132,13 +132,14 @@ The slow cases:
 `stet prove --thorough` checks the proofs, which takes about four minutes the first time. They hold for every call that returns, whatever was added, moved, removed or shown before it.
 
 **Proved of a World's own calls:**
-- **Each pixel gets exactly its light.** That's the ambient light, plus the faded color of each lamp that has the pixel's center inside its radius, any beam and any mount's half turn, and no wall touching the line between them. So a lamp adds nothing behind a wall or outside its beam, and counts once wherever it can see. A wall that a mounted lamp is on has the next rule instead.
-- **A mounted lamp's own wall takes nothing from the side that the mount points into.** Part way along a wall, the lamp lights only one side of it, and on a corner that two walls share, only the inside or only the outside. That's the one that its mount points into. A center that's exactly at the lamp is left out of this, and counts as direction 0.
-- **A query gives that light,** whether it reads the buffer, a lamp's kept spans or a ray. For any two floats, `light_at_xy` gives the light of the pixel that holds them, and none just if they aren't in the world. `light_at` does so for a point once it's rounded.
+- **Each pixel gets exactly its light.** That's the ambient light, plus the faded color of each lamp that reaches the pixel's center, counted once. A lamp reaches a center that's inside its radius, any beam and any mount's half turn, if no wall touches the line between them. So it adds nothing behind a wall or outside its beam. The wall that a lamp is mounted on has the next two rules instead.
+- **A mounted lamp's own wall takes no light from the side that the mount points into.** That it also shines round a wall's end or a pillar's corner, or shines at all when its mount runs exactly along the wall, is only tested.
+- **A lamp that's mounted part way along a wall never lights both sides.** One on a corner that two walls share never lights both its inside and its outside. Any light is on the side that the mount points into. If the mount runs exactly along a wall, that's the side of the greater angles, which may be outside the room. This leaves out a pixel whose center is exactly at the lamp.
+- **A query gives its pixel's exact light.** For any two floats, `light_at_xy` answers for the pixel that holds them, and gives none only if they aren't in the world. `light_at` does the same for a `Point`.
 - **A picture multiplies each pixel of its view by that light.** A channel becomes channel × light / 255, to the nearest level and at most 255, and alpha is kept. So queries agree with the picture, before it or after.
 - **A spot's list has each lamp that adds anything, once, with just what it adds,** and no other. They're in order of `brightness()`, and then of adding. With the ambient light, they add up to the light that the picture uses.
-- **Beams that meet edge to edge to make a full turn give exactly the light of no beam,** however many there are, on lamps that are otherwise alike.
-- **No light slips through a corner.** A line that only grazes a wall's end is stopped, unless its lamp is mounted on that end, and so is one that passes between the far ends of two walls that share a corner, from in front of both to behind both.
+- **Beams that meet edge to edge to make a full turn give exactly the light of no beam,** on lamps that are otherwise alike. They have to meet once they're rounded: 24 beams of 15 degrees do, but 25 of 14.4 leave dark seams.
+- **No light slips through a corner that two walls share.** Even a line that only grazes a wall's end is stopped, unless the lamp is mounted on that end.
 - **Removing a lamp takes away exactly what it gave.** The light depends only on the lamps, walls and ambient color that are there now.
 - **Adding, setting or removing a lamp or a wall changes just that one.** Setting fails just when it has been removed. Queries, pictures and `update` change none of them.
 - **The fading curve** gives the lamp's whole color at its center and nothing from its radius on, and never gets brighter further out along either axis.
@@ -146,8 +147,8 @@ The slow cases:
 Those cover the tuned code all the way down: the grids, the joining of walls, the sweep, the floats that mark edges and fill the curve's tables, and a tile's carries.
 
 **Where the proofs stop:**
-- For lamps, walls and `light_at`, they start from points that are already rounded to sixteenths.
-- They start from beams and mounts that are already rounded, and use the code's own edges and directions (`start`, `spread` and `has_turned` in beam.stet, and `ray` in mount.stet). That those are at the angles above is only tested, though for every one that there can be.
+- They start from points, beams and mounts that are already rounded. A lamp or a wall's end that's rounded off a slanted wall isn't on that wall, so light may get to its other side.
+- They use the code's own directions for a beam's edges and for a mount (`start`, `spread` and `has_turned` in beam.stet, and `front` and `ray` in mount.stet). That those are at the angles you asked for is only tested, though for every angle that there can be.
 - They use the code's own integer curve (`loss`, `strength` and `faded` in lamp.stet). That it's within about one level of (1 - d²/r²)² is only tested.
 - They take on trust Stet's standard library, and that work on several cores gives what a plain loop would.
 - They don't rule out a panic, or running out of memory. The only limit on memory that's proved is on the number of cells in the grids that find nearby lamps and walls.
