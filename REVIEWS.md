@@ -38,3 +38,28 @@ The worst is first. Unless a row says otherwise, the world is 320 x 200 with no 
 | **A torch on a pixel's center can show a thief behind its wall.** With a wall along x = 160.5 and a torch at (160.5, 100.5) that's mounted toward 0, (160.2, 100.5) has red 255. The rest of that column is dark. NOTES.md gives this rule. | Keep that pixel dark, like every other center on a wall. |
 | **`pixels_painted` can count one lamp's pixel twice, though it hasn't moved.** Removing the wall that puts out a lamp at (160, 100) counts 55,196. If the lamp's color changes in the same frame, it counts 110,392. README.md calls these the pixels that have changed. | Count such a pixel once, or call it a count of work. |
 | **Two slow cases aren't in README.md.** In the largest world, a 1920 x 1080 camera that jumps to a new place each frame takes 32 ms a frame and 900 MB, against 2 ms and 35 MB in 32,768 x 32,768. And one lamp takes 4 s to sweep 20,000 short walls in front of 20,000 long ones, though none cross. 2,000 of each take 0.08 s. | Accept them, as with the other slow cases. |
+
+## 2027-01-08, long games and other targets
+**I found one bug, in speed, and no wrong light.** I read the code, and called the package from another project:
+- 1,200 random histories of 3,000 steps, in worlds up to the largest, with up to ten cameras, crowds that come and go, and copies of a World that are saved and restored. None panicked, and pictures, queries and lists agreed. The half with no beams or mounts also matched a separately written model.
+- 3,000 histories of `update`'s lamps redrawn and pixels, against a count of every pixel. They differ only by the double count that's listed above.
+- Twelve shorter histories as JavaScript, as WebAssembly and in parallel, which gave the same answers. A web page and a released program that import the package both build, and the page showed the right light.
+- 16,777,216 white lamps on one pixel, over 2^32 ids from one world, and facings up to the largest float.
+- Times and memory for half an hour of play, split screens, sliding walls and a million walls of terrain.
+
+### Bug
+1. **A 64th lamp makes queries hundreds of times slower, if something near them keeps changing.**
+   - **Input.** In `World(8192, 8192)`, lamp k of 64 is at (3776 + 10k, 3996), with radius 4000 and color (255, 180, 90). The lamps never change. In each frame f of 3,600, which is a minute of play, the only wall is set to run from (4096, 4096) to (4156, 4096 + f % 60). The game then makes ten calls of `light_at_xy`, the nth of the whole run at (3096 + 37n % 2000, 3096 + 101n % 1999), and shades a view of 640 x 360 at (0, 0), which no lamp reaches.
+   - **The right answer.** It should take about 0.2 s. README.md says that a query "reads the buffer, or asks each lamp in range, whichever is less work", and only warns of hundreds of lamps. Asking each lamp, by `lamps_at_xy` in place of `light_at_xy`, gives the same total of red in 0.2 s and 13 MB. With 63 lamps, `light_at_xy` takes 0.15 s.
+   - **What it did.** It took 95 s and 171 MB, which is 26 ms a frame. Leaving out the pictures makes little difference. With radius 2000 it took 24 s, and with 1000 it took 3.8 s, against 0.15 s for 63 lamps. Lamps that move do the same: 64 of radius 4096, among 8,000 short walls in 4096 x 4096, take 9 ms for a frame of ten queries, and 63 take 0.3 ms.
+
+### For the owner to decide
+The worst is first.
+
+| What happens | The alternative |
+|-|-|
+| **Memory grows as a swarm of lamps travels.** In 32,768 x 32,768, 1,000 lamps of radius 30 stay within 100 x 100 pixels, and follow a 640 x 360 camera that moves by (7, 3) a frame and bounces off the edges. That takes 44 MB after 2,000 frames, 110 MB after 20,000, and 421 MB after 108,000, which is half an hour. Jiggling in one place for 20,000 frames takes 38 MB. | Give back the memory for places that lamps have left. |
+| **Changing lamps less often, or splitting the screen, is over three times slower.** 100 lamps of radius 250 that move each frame in a 1920 x 1080 view take 0.6 ms a frame. They take 2 ms if they only move in every other frame, or if the same view is shaded as a top and a bottom half. | Keep a lamp that has changed on top of the buffer for more than one picture. |
+| **A wall that slides along another slows the game as it goes.** Eight walls of 16 pixels slide by up to 0.3 a frame along a floor of 32-pixel walls, under 16 lamps. A frame goes from 0.2 ms to about 0.7 ms over 4,000 frames, and stays there. With 32 such walls it reaches 0.6 ms, but stays at 0.2 ms if they're a sixteenth of a pixel off the floor. | Accept it, and name it in README.md. |
+| **A frame with a swinging door pays for lamps that were never in view.** With a million of them far away, a 640 x 360 frame takes 2.7 ms, against 0.04 ms with none. With 100,000 it takes 0.17 ms. | The same. |
+| **`update` counts a black lamp's pixels, though none change.** Adding one that covers `World(8, 8)` gives 1 lamp redrawn and 64 pixels painted. | Call these counts of work, as the last review suggests. |
