@@ -1019,3 +1019,20 @@ test "a torch that's rounded behind a slanted wall is mended by either of README
   expect split.light_at_xy(53, 65) != dark and split.light_at_xy(53, 20) == dark
   expect nudged.light_at_xy(53, 65) != dark and nudged.light_at_xy(53, 20) == dark
 }
+
+const unlit = rgb(0, 0, 0)
+
+test "a torch on a pixel's center doesn't show a thief behind its wall" {
+  var world = World(320, 200)
+  wall = world.add_wall(Wall { from: Point(160.5, 0), to: Point(160.5, 200) })
+  _ = world.add_lamp(Lamp { ..sconce(0), at: Point(160.5, 100.5) })
+  full = rgb(255, 180, 90)
+  expect world.light_at_xy(160.2, 100.5) == unlit and world.list_at(160.2, 100.5).is_empty()
+  world.check_spots([(160, 100, unlit), (161, 100, full)])
+  _ = world.remove_wall(wall)
+  world.check_spots([(160, 100, full), (161, 100, full)])
+
+  // A wall of no length stops nothing.
+  _ = world.add_wall(Wall { from: Point(160.5, 100.5), to: Point(160.5, 100.5) })
+  world.check_spots([(160, 100, full), (161, 100, full)])
+}
