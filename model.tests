@@ -64,15 +64,11 @@ pub fn is_in_beam(beam: Beam, x: Int, y: Int) -> Bool {
 fn hides(wall: Wall, lamp: Lamp, pixel: Point) -> Bool {
   at = lamp.at
   if lamp.mount is some(mount) and is_on(wall.from, wall.to, at) {
-    target = if pixel == at { Point { ..at, fine_x: at.fine_x + 1 } } else { pixel }
-    to_pixel = turn_to(target, at, mount)
+    if is_on(wall.from, wall.to, pixel) { return wall.from != wall.to }
+    to_pixel = turn_to(pixel, at, mount)
     return [wall.from, wall.to].any(end => {
       to_end = turn_to(end, at, mount)
-      end != at
-        and (is_on(at, end, target)
-          or is_on(at, target, end)
-          or 0.0 < to_end < to_pixel
-          or to_pixel < to_end <= 0.0)
+      end != at and (is_on(at, pixel, end) or 0.0 < to_end < to_pixel or to_pixel < to_end <= 0.0)
     })
   }
 

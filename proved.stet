@@ -1,7 +1,7 @@
 // Laws about several calls. This file is only here for its proofs, and users can't import it.
 import ./beam as beams {
-  Beam, Mount, a_full_turn_has_each_direction_once, full_turn, is_between_arms, keeps_to_its_corner,
-  keeps_to_its_side, meet_edge_to_edge, spares_its_own_side,
+  Beam, Mount, a_full_turn_has_each_direction_once, full_turn, is_between_arms, is_on_an_arm,
+  keeps_to_its_corner, keeps_to_its_side, meet_edge_to_edge, spares_its_own_side,
 }
 import ./geometry {
   Distance, Point, Position, Wall, center_of, crossing_stops, fine, max_pixels, side_of,
@@ -240,6 +240,18 @@ proof fn runs_toward(ray: Wall, point: Point) {
   claim near.cross(far) == 0 and near.dot(far) > 0
 }
 
+// A center that's on a wall is dark, wherever the lamp is. Only a lamp that's mounted on a wall of
+// no length can light one.
+pub proof fn a_center_on_a_wall_is_dark(wall: Wall, walls: [Wall], lamp: Lamp, probe: Probe) {
+  require walls.has(wall), wall.has(probe.center())
+  require wall.from != wall.to or lamp.mount is none or lamp.at != wall.from
+
+  claim plain_light(lamp, walls, probe) == 0
+
+  if wall.has(lamp.at) and probe.center() != lamp.at { is_on_an_arm(wall, lamp.at, probe.center()) }
+  prove sight_of(probe, lamp.at, lamp.mount).is_cut_by(wall)
+}
+
 // In its beam a lamp gives what it would with no beam, and elsewhere it gives nothing.
 pub proof fn a_beam_only_takes_light_away(lamp: Lamp, beam: Beam, walls: [Wall], probe: Probe) {
   claim plain_light(Lamp { ..lamp, beam }, walls, probe)
@@ -352,7 +364,7 @@ pub proof fn a_mounted_lamp_never_shines_through_its_wall(
     wall.has(lamp.at),
     lamp.at != wall.from,
     lamp.at != wall.to
-  require probe.center() != lamp.at, plain_light(lamp, walls, probe) > 0
+  require plain_light(lamp, walls, probe) > 0
 
   claim arm.cross(offset).sign()
     == if arm.cross(out) != 0 { arm.cross(out).sign() } else { arm.dot(out).sign() }
@@ -376,7 +388,7 @@ pub proof fn a_mounted_lamp_never_shines_through_its_joint(
 
   require are_joined(walls, first, lamp.at), are_joined(walls, lamp.at, last)
   require a.cross(b) == 0, a.dot(b) < 0
-  require lamp.mount == mount, probe.center() != lamp.at, plain_light(lamp, walls, probe) > 0
+  require lamp.mount == mount, plain_light(lamp, walls, probe) > 0
 
   claim a.cross(offset).sign()
     == if a.cross(out) != 0 { a.cross(out).sign() } else { a.dot(out).sign() }
@@ -400,7 +412,7 @@ pub proof fn a_mounted_lamp_never_shines_through_its_corner(
   spec offset = probe.center().seen_from(lamp.at)
 
   require are_joined(walls, first, lamp.at), are_joined(walls, lamp.at, last), a.cross(b) > 0
-  require lamp.mount == mount, probe.center() != lamp.at, plain_light(lamp, walls, probe) > 0
+  require lamp.mount == mount, plain_light(lamp, walls, probe) > 0
 
   claim is_between_arms(a, offset, b) == (a.cross(mount.ray()) >= 0 and mount.ray().cross(b) > 0)
 

@@ -944,7 +944,7 @@ test "a lamp that's mounted into a closed room lights nothing outside it, even f
   _ = world.add_lamp(Lamp { ..sconce(facing), at: model.center(x, y) })
   (view, asks_first) = (View { left: 0, top: 0, width: 13, height: 13 }, each(true, false))
   for _ in 0..3 {
-    lit = world.lit_pixels(view, asks_first).filter(pixel => pixel != (x, y))
+    lit = world.lit_pixels(view, asks_first)
     expect lit.size == count and lit.all(((column, row)) => 2 < column < 10 and 2 < row < 10)
   }
 }

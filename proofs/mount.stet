@@ -65,6 +65,25 @@ proof fn are_in_line(a: Vector, b: Vector, other: Vector) {
     == if a.dot(b) > 0 { other.cross(a).sign() } else { -other.cross(a).sign() }
 }
 
+// Any other point of a wall that a lamp is on is along one of its arms.
+internal proof fn is_on_an_arm(wall: Wall, at: Point, point: Point) {
+  require wall.has(at), wall.has(point), point != at
+
+  spec (a, b, offset) = (wall.from.seen_from(at), wall.to.seen_from(at), point.seen_from(at))
+
+  claim a.cross(offset) == 0 and b.cross(offset) == 0
+  claim a.dot(offset) > 0 or b.dot(offset) > 0
+
+  along = wall.to.seen_from(wall.from)
+  prove along.cross(a) == 0 and along.cross(b) == 0 and along.cross(offset) == 0
+  are_in_line(along, offset, a)
+  are_in_line(along, offset, b)
+  products_have_signs(a.x, offset.x)
+  products_have_signs(a.y, offset.y)
+  products_have_signs(b.x, offset.x)
+  products_have_signs(b.y, offset.y)
+}
+
 internal proof fn spares_its_own_side(mount: Mount, arm: Vector, along: Vector, offset: Vector) {
   require along.cross(arm) == 0, along.cross(mount.ray()) != 0
   require along.cross(offset).sign() == along.cross(mount.ray()).sign()
