@@ -28,5 +28,5 @@
 - Any change to a lamp's rounded beam or mount counts as a move in `update`, even one that lights the same pixels, such as turning a beam of width 360.
 - A wall that changes inside a lamp's radius counts that lamp in `lamps_swept`, even if the wall is outside the beam or behind the mount.
 - A wall that touches a lamp with no mount touches the tip of its beam, so the lamp lights nothing, whichever way it faces.
-- A mounted lamp's own wall stops a ray that runs along it, as any wall that's seen end on does. So centers that are on that wall stay dark, even on the half turn's included edge. A center exactly at the lamp counts as direction 0.
+- A mounted lamp's own wall stops a ray that runs along it, as any wall that's seen end on does. So centers that are on that wall stay dark, even on the half turn's included edge, or exactly at the lamp. That goes for a wall that ends at the lamp too.
 - A spot's lamps are ordered by the whole number that `brightness()` gives for each one's own light, so different colors can tie.

@@ -70,6 +70,7 @@ internal fn Point.seen_from(self, origin: Point) -> Vector {
   Vector { x: @fine_x - origin.fine_x, y: @fine_y - origin.fine_y }
 }
 
+internal fn Vector.is_zero(self) -> Bool { @x == 0 and @y == 0 }
 internal fn Vector.dot(self, other: Vector) -> Int { @x * other.x + @y * other.y }
 internal fn Vector.cross(self, other: Vector) -> Int { @x * other.y - @y * other.x }
 

@@ -129,16 +129,24 @@ fn cuts_past(way: Vector, turn: Side, side: Side) -> (Cut, Cut) {
   (west, if ray.x > 0 { east } else { west })
 }
 
-// The row that's level with a lamp has just two directions. The lamp's own spot goes with the east.
+// The row that's level with a lamp has just the lamp's own spot, and a direction on either side.
+const own_spot = Vector { x: 0, y: 0 }
+const due_east = Vector { x: 1, y: 0 }
+const due_west = Vector { x: -1, y: 0 }
+
+// What's lit has to be one span, so the spot can't be dark between two lit sides.
 fn clip_level_row(edit lit: [Span], rows: Rows, is_lit: fn(Vector) -> Bool) {
+  proved require is_lit(own_spot) or not is_lit(due_east) or not is_lit(due_west)
+
   claim every index, span in lit {
     was = (old lit)[index]
     span.row == was.row and every column in 0..max_pixels {
-      way = Vector { x: if rows.x + column * fine < 0 { -1 } else { 1 }, y: 0 }
+      way = Vector { x: (rows.x + column * fine).sign(), y: 0 }
       (span.from <= column < span.to) == (was.from <= column < was.to and is_lit(way))
     }
   }
 
-  if not is_lit(Vector { x: 1, y: 0 }) { rows.clip(edit lit, HalfPlane { x: 1, y: 0, limit: 0 }) }
-  if not is_lit(Vector { x: -1, y: 0 }) { rows.clip(edit lit, HalfPlane { x: -1, y: 0, limit: 1 }) }
+  limit = Int(is_lit(own_spot))
+  if not is_lit(due_east) { rows.clip(edit lit, HalfPlane { x: 1, y: 0, limit }) }
+  if not is_lit(due_west) { rows.clip(edit lit, HalfPlane { x: -1, y: 0, limit }) }
 }

@@ -34,16 +34,16 @@ internal fn Mount.ray(self) -> Vector {
   if angle < half_turn { ray } else { Vector { x: -ray.x, y: -ray.y } }
 }
 
-// Whether a wall that the lamp is on hides an offset. The lamp's own spot goes with the east.
+// Whether a wall that the lamp is on hides an offset.
 internal fn Mount.is_shaded_by(self, wall: Wall, at: Point, offset: Vector) -> Bool {
-  way = if offset.x == 0 and offset.y == 0 { Vector { x: 1, y: 0 } } else { offset }
-  @is_parted(wall.from.seen_from(at), way) or @is_parted(wall.to.seen_from(at), way)
+  @is_parted(wall.from.seen_from(at), offset) or @is_parted(wall.to.seen_from(at), offset)
 }
 
 // An arm is the stretch of a wall from the lamp to one end. This is whether an offset runs along
 // it, or is on its far side from the mount. So the lamp is shaded as if it stood a hair off its
-// wall.
+// wall. The lamp's own spot is on every arm that has any length.
 internal fn Mount.is_parted(self, arm: Vector, offset: Vector) -> Bool {
+  if offset.is_zero() { return not arm.is_zero() }
   if arm.cross(offset) == 0 { return arm.dot(offset) > 0 }
   turn = @turn_to(arm)
   arm.cross(offset).sign() == turn and @ray().cross(offset).sign() == turn

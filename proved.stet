@@ -422,7 +422,7 @@ pub proof fn a_mounted_lamp_never_shines_through_its_corner(
 }
 
 proof fn sees_past_its_arm(end: Point, lamp: Lamp, mount: Mount, walls: [Wall], probe: Probe) {
-  require are_joined(walls, end, lamp.at), lamp.mount == mount, probe.center() != lamp.at
+  require are_joined(walls, end, lamp.at), lamp.mount == mount
   require not is_behind(walls, lamp.at, lamp.mount, probe)
 
   claim not mount.is_parted(end.seen_from(lamp.at), probe.center().seen_from(lamp.at))

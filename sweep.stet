@@ -5,7 +5,7 @@
 // of them. That's why walls may cross, though no crossing point is ever worked out or rounded.
 import masks
 import ./beam as beams {
-  Angle, Arc, Beam, Mount, edge_ray, half_turn, has_turned, level_row_has_two_ways,
+  Angle, Arc, Beam, Mount, edge_ray, half_turn, has_turned, level_row_has_three_ways,
 }
 import ./geometry {
   Extent, Point, Vector, Wall, by_sides, fine, is_inside_square, max_pixels, scaled, side_of, signs,
@@ -82,27 +82,37 @@ fn add_level_row(edit outline: Outline, lamp: Lamp, walls: [Wall]) {
   rows = Rows(lamp, 0, outline.pixels)
   if rows.count == 0 { return }
   var lit = [rows.span(0)]
+  if lamp.beam is some(beam) { clip_level_row(edit lit, rows, way => beam.has(way)) }
+  if lamp.mount is some(mount) {
+    clip_level_row(edit lit, rows, way => mount.front().has(way))
+  }
+
   for done, wall in walls {
     invariant lit[0].row == rows.first.row
     invariant every probe: Probe {
       if outline.pixels.has(probe.x, probe.y) and rows.has(probe.y) {
         (lit[0].from <= probe.x < lit[0].to)
-          == not walls[..done].any(past => sight_of(probe, lamp.at, lamp.mount).is_cut_by(past))
+          == (is_faced(probe, lamp.at, lamp.beam, lamp.mount)
+            and not walls[..done].any(past => sight_of(probe, lamp.at, lamp.mount).is_cut_by(past)))
       }
     }
 
     if lamp.mount is some(mount) and wall.touches(lamp.at) {
       prove every probe: Probe {
         if outline.pixels.has(probe.x, probe.y) and rows.has(probe.y) {
-          way = Vector { x: if rows.across(probe) < 0 { -1 } else { 1 }, y: 0 }
+          way = Vector { x: rows.across(probe).sign(), y: 0 }
           sight_of(probe, lamp.at, lamp.mount).is_cut_by(wall)
             == mount.is_shaded_by(wall, lamp.at, way)
         }
       } by {
-        level_row_has_two_ways(mount, wall, lamp.at, probe.center().seen_from(lamp.at))
+        level_row_has_three_ways(mount, wall, lamp.at, probe.center().seen_from(lamp.at))
       }
 
-      clip_level_row(edit lit, rows, way => not mount.is_shaded_by(wall, lamp.at, way))
+      // The wall may darken just the lamp's own spot, but a mount never faces both sides of that.
+      clip_level_row(edit lit, rows, way => {
+        mount.front().has(way) and not mount.is_shaded_by(wall, lamp.at, way)
+      })
+
       continue
     }
 
@@ -118,11 +128,6 @@ fn add_level_row(edit outline: Outline, lamp: Lamp, walls: [Wall]) {
     }
 
     if min(a.y, b.y) <= 0 <= max(a.y, b.y) { rows.clip(edit lit, front_of(a, b)) }
-  }
-
-  if lamp.beam is some(beam) { clip_level_row(edit lit, rows, way => beam.has(way)) }
-  if lamp.mount is some(mount) {
-    clip_level_row(edit lit, rows, way => mount.front().has(way))
   }
 
   prove every probe: Probe {

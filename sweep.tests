@@ -103,9 +103,10 @@ test "the sweep of a lamp that's mounted on walls finds what testing each pixel 
 test "a mounted lamp's own wall hides what's behind it, and the ray along it" {
   lamp = Lamp { ..lamp_at(3.5, 2.5), mount: Mount(45) }
   expect picture(lamp, []) == ".....## ....### ...#### ...#### ..#####"
-  expect picture(lamp, [wall(3.5, 0, 3.5, 3)]) == ".....## ....### ...#### ....### ....###"
+  expect picture(lamp, [wall(3.5, 0, 3.5, 3)]) == ".....## ....### ....### ....### ....###"
   expect picture(lamp, [wall(0, 2.5, 4, 2.5)]) == "....... ....... ....... ...#### ..#####"
-  expect picture(lamp, [wall(3.5, 2.5, 3.5, 2.5), wall(3.5, 2.5, 0, 0)]) == picture(lamp, [])
+  expect picture(lamp, [wall(3.5, 2.5, 0, 0)]) == ".....## ....### ....### ...#### ..#####"
+  expect picture(lamp, [wall(3.5, 2.5, 3.5, 2.5)]) == picture(lamp, [])
 }
 
 // This doesn't use the model. The room fits in a circle of 12 pixels, so any light past that

@@ -11,11 +11,10 @@ internal proof fn arms_length_is_ignored(mount: Mount, arm: Vector) {
   }
 }
 
-internal proof fn level_row_has_two_ways(mount: Mount, wall: Wall, at: Point, offset: Vector) {
+internal proof fn level_row_has_three_ways(mount: Mount, wall: Wall, at: Point, offset: Vector) {
   require offset.y == 0
 
-  claim mount.is_shaded_by(wall, at, offset)
-    == mount.is_shaded_by(wall, at, Vector { x: if offset.x < 0 { -1 } else { 1 }, y: 0 })
+  claim mount.is_shaded_by(wall, at, offset) == mount.is_shaded_by(wall, at, signs_of(offset))
 }
 
 // Whether a direction is strictly between two arms, turning from the first to greater angles.
@@ -24,7 +23,7 @@ internal spec fn is_between_arms(first: Vector, way: Vector, last: Vector) -> Bo
 }
 
 spec fn Mount.can_see(self, arm: Vector, offset: Vector) -> Bool {
-  (offset.x != 0 or offset.y != 0) and @front().has(offset) and not @is_parted(arm, offset)
+  not arm.is_zero() and @front().has(offset) and not @is_parted(arm, offset)
 }
 
 // Its front has nothing that's straight behind it.
