@@ -1036,3 +1036,58 @@ test "a torch on a pixel's center doesn't show a thief behind its wall" {
   _ = world.add_wall(Wall { from: Point(160.5, 100.5), to: Point(160.5, 100.5) })
   world.check_spots([(160, 100, full), (161, 100, full)])
 }
+
+fn closed_room(corners: [Point]) -> List<Wall> {
+  List.filled_by(corners.size, n => Wall { from: corners[n], to: corners[(n + 1) % corners.size] })
+}
+
+test "a torch in a room's corner lights the room, though it's mounted along one of its walls" {
+  var world = World(320, 200)
+  for wall in closed_room([Point(100, 50), Point(220, 50), Point(220, 150), Point(100, 150)]) {
+    _ = world.add_wall(wall)
+  }
+
+  (at, first_facing, x, y) = each(
+    (Point(100, 50), 0.0, 110, 60),
+    (Point(220, 50), 90.0, 209, 60),
+    (Point(220, 150), 180.0, 209, 139),
+    (Point(100, 150), 270.0, 110, 139),
+  )
+
+  id = world.add_lamp(Lamp { ..sconce(first_facing + 45.0), at })
+  between_walls = world.picture()
+  expect between_walls.count(pixel => pixel != 0) == 11_875
+  for n, pixel in between_walls {
+    expect pixel == 0 or (100 <= n % 320 < 220 and 50 <= n / 320 < 150)
+  }
+
+  for facing in [first_facing, first_facing + 90.0] {
+    world.set_lamp(id, Lamp { ..sconce(facing), at })
+    expect world.light_at_xy(F64(x), F64(y)) == rgb(250, 177, 89)
+    expect world.light_at_xy(90, 60) == unlit
+    expect world.picture() == between_walls
+  }
+}
+
+// Of the four pixels that are on the diagonals from (100, 50), just this one is lit.
+fn World.check_quarter(edit self, lit: (Int, Int)) {
+  @check_spots([(110, 60), (110, 39), (89, 60), (89, 39)].map(((x, y)) => {
+    (x, y, if (x, y) == lit { rgb(250, 177, 89) } else { unlit })
+  }))
+}
+
+test "a torch that's mounted along its wall lights the side that another wall branches to" {
+  var world = World(320, 200)
+  _ = world.add_wall(Wall { from: Point(100, 0), to: Point(100, 200) })
+  id = world.add_lamp(Lamp { ..sconce(90), at: Point(100, 50) })
+  world.check_quarter((89, 60))
+  branch = world.add_wall(Wall { from: Point(100, 50), to: Point(220, 50) })
+  world.check_quarter((110, 60))
+  for (facing, lit) in [(0.0, (110, 60)), (270.0, (110, 39)), (90.0, (110, 60))] {
+    world.set_lamp(id, Lamp { ..sconce(facing), at: Point(100, 50) })
+    world.check_quarter(lit)
+  }
+
+  _ = world.remove_wall(branch)
+  world.check_quarter((89, 60))
+}
