@@ -60,19 +60,34 @@ pub fn is_in_beam(beam: Beam, x: Int, y: Int) -> Bool {
 }
 
 // A mounted lamp's own wall hides what it can't turn to from its mount without facing along that
-// wall.
-fn hides(wall: Wall, lamp: Lamp, pixel: Point) -> Bool {
+// wall. One that's straight ahead hides a whole side.
+fn hides(wall: Wall, lamp: Lamp, walls: [Wall], pixel: Point) -> Bool {
   at = lamp.at
   if lamp.mount is some(mount) and is_on(wall.from, wall.to, at) {
     if is_on(wall.from, wall.to, pixel) { return wall.from != wall.to }
     to_pixel = turn_to(pixel, at, mount)
     return [wall.from, wall.to].any(end => {
       to_end = turn_to(end, at, mount)
-      end != at and (is_on(at, pixel, end) or 0.0 < to_end < to_pixel or to_pixel < to_end <= 0.0)
+      end != at
+        and (is_on(at, pixel, end)
+          or 0.0 < to_end < to_pixel
+          or to_pixel < to_end < 0.0
+          or (to_end == 0.0 and (to_pixel < 0.0) != branch_just_to_lesser_angles(walls, at, mount)))
     })
   }
 
   meet(at, pixel, wall.from, wall.to)
+}
+
+fn branch_just_to_lesser_angles(walls: [Wall], at: Point, mount: Mount) -> Bool {
+  var turns = List<F64>()
+  for wall in walls {
+    for end in [wall.from, wall.to] {
+      if end != at and is_on(wall.from, wall.to, at) { turns.push(turn_to(end, at, mount)) }
+    }
+  }
+
+  turns.any(turn => -180.0 < turn < 0.0) and not turns.any(turn => turn > 0.0)
 }
 
 // From -180 up to 180 degrees.
@@ -87,7 +102,7 @@ pub fn sees(lamp: Lamp, walls: [Wall], x: Int, y: Int) -> Bool {
   dx * dx + dy * dy < (lamp.radius * 16).pow(2)
     and (lamp.beam.map(beam => is_in_beam(beam, dx, dy)) else true)
     and (lamp.mount.map(mount => is_in_beam(Beam(mount.facing(), 180), dx, dy)) else true)
-    and not walls.any(wall => hides(wall, lamp, pixel))
+    and not walls.any(wall => hides(wall, lamp, walls, pixel))
 }
 
 // What a lamp adds to one channel of a pixel that it sees, with the package's rounding.

@@ -421,6 +421,34 @@ pub proof fn a_mounted_lamp_never_shines_through_its_corner(
   keeps_to_its_corner(mount, a, b, offset)
 }
 
+// A lamp on a corner of just two walls is mounted into it, or along either of them. Those walls
+// take none of its light from the inside, and leave it none anywhere else.
+pub proof fn a_lamp_in_a_corner_lights_just_the_room(
+  first: Point,
+  last: Point,
+  lamp: Lamp,
+  mount: Mount,
+  walls: [Wall],
+  probe: Probe,
+) {
+  spec (a, b) = (first.seen_from(lamp.at), last.seen_from(lamp.at))
+  spec offset = probe.center().seen_from(lamp.at)
+
+  require are_joined(walls, first, lamp.at), are_joined(walls, lamp.at, last), a.cross(b) > 0
+  require every wall in walls {
+    not wall.has(lamp.at) or are_joined([wall], first, lamp.at) or are_joined([wall], lamp.at, last)
+  }
+
+  require lamp.mount == mount, a.cross(mount.ray()) >= 0, mount.ray().cross(b) >= 0
+
+  claim plain_light(lamp, walls, probe)
+    == if is_between_arms(a, offset, b) {
+      plain_light(lamp, walls.filter(wall => not wall.has(lamp.at)), probe)
+    } else {
+      0
+    }
+}
+
 proof fn sees_past_its_arm(end: Point, lamp: Lamp, mount: Mount, walls: [Wall], probe: Probe) {
   require are_joined(walls, end, lamp.at), lamp.mount == mount
   require not is_behind(walls, lamp.at, lamp.mount, probe)

@@ -1091,3 +1091,34 @@ test "a torch that's mounted along its wall lights the side that another wall br
   _ = world.remove_wall(branch)
   world.check_quarter((89, 60))
 }
+
+// Every mount and wall is at a multiple of 45 degrees, so most mounts are along a wall. The lamp is
+// left alone, so it's the walls that have to change its side.
+test "as walls come and go at a joint, a lamp there lights the plain version's side" (seed: u64) {
+  var rng = random.new(seed), trial = Trial { world: World(size, size) }
+  middle = 10.0 + F64(rng.below(2)) / 2.0
+  facing = rng.below(8)
+  lamp = Lamp { ..torch, at: Point(middle, middle), mount: Mount(45.0 * F64(facing)) }
+  id = trial.world.add_lamp(lamp)
+  trial.lamps.put(id, lamp)
+  trial.arrivals.push(id)
+  trial.apply(:ask, edit rng, :centers)
+  ways = [(1, 0), (1, 1), (0, 1), (-1, 1), (-1, 0), (-1, -1), (0, -1), (1, -1)]
+  for _ in 0..8 {
+    (x, y) = ways[if rng.below(3) == 0 { facing } else { rng.below(8) }]
+    ends = [1 + rng.below(6), [0, 0, -3, 1][rng.below(4)]].map(length => {
+      Point(middle + F64(x * length), middle + F64(y * length))
+    })
+
+    first = rng.below(2)
+    wall = Wall { from: ends[first], to: ends[1 - first] }
+    trial.walls.put(trial.world.add_wall(wall), wall)
+    trial.changed_walls.push(wall)
+    if rng.below(2) == 0 { trial.apply(:remove_wall, edit rng, :centers) }
+    for _ in 0..8 {
+      trial.apply([Step.ask, :ask_whose][rng.below(2)], edit rng, :centers)
+    }
+
+    trial.check_view(View { left: 8, top: 8, width: 5, height: 5 })
+  }
+}
