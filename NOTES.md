@@ -1,8 +1,7 @@
 # Notes
 
 ## Open questions
-- May a mounted lamp shine through the wall that it's on? Its half turn reaches behind that wall if it's in a room's corner, or if its mount isn't square to the wall. The ticket has it light the whole half turn, but rules 1 and 2 outrank that, so what's behind the wall stays dark. The alternative is to ignore the wall, which lets a torch in a corner light the outside of a closed room.
-- Which side should a lamp light if its mount points exactly along its wall? Lighting both would break rule 1, whichever is the room, so it lights the side of the greater angles. In a room's corner, that may be the outside. The alternative is to light neither.
+- Does a mount point "exactly along" a wall that ends at the lamp and runs straight behind it? It's taken not to, since that wall parts nothing in the half turn, and the ticket's "as today" only fits a wall that's ahead. So a torch on a room's corner that points straight away from one wall lights its whole half turn, outside. The alternative is to light just the side that the other wall branches to.
 
 ## Rules that must always hold
 1. A lamp adds nothing to a pixel whose center is behind a wall.
@@ -14,7 +13,7 @@
 7. A lamp adds nothing outside its beam. The rules above hold for lamps with beams, which see only what's in the beam.
 8. Lamps that differ only in their beams, which meet edge to edge to make one full turn, give exactly the light of one such lamp with no beam.
 9. The lights that are listed for a spot, and the ambient light, add up to exactly the light that the picture uses there.
-10. A mounted lamp adds nothing outside the half turn in front of it, and a wall that it's exactly on doesn't put it out. The rules above hold for mounted lamps, so pictures, queries and lists agree about them, and they never light both sides of a wall.
+10. A mounted lamp adds nothing outside the half turn in front of it, and a wall that it's exactly on doesn't put it out. The rules above hold for mounted lamps, so pictures, queries and lists agree about them, and they never light both sides of a wall, or shine through their own.
 11. Mounts make no difference to the light of a lamp that has none, on a wall or off it.
 
 ## Other rules
@@ -29,4 +28,5 @@
 - A wall that changes inside a lamp's radius counts that lamp in `lamps_swept`, even if the wall is outside the beam or behind the mount.
 - A wall that touches a lamp with no mount touches the tip of its beam, so the lamp lights nothing, whichever way it faces.
 - A mounted lamp's own wall stops a ray that runs along it, as any wall that's seen end on does. So centers that are on that wall stay dark, even on the half turn's included edge, or exactly at the lamp. That goes for a wall that ends at the lamp too.
+- A pillar's corner can't be told from a room's. So a torch there that's mounted along one face lights the pillar's inside.
 - A spot's lamps are ordered by the whole number that `brightness()` gives for each one's own light, so different colors can tie.

@@ -88,7 +88,8 @@ demo/main.stet is a longer example, in which a guard's flashlight sweeps across 
 - **`Beam(facing, width)` takes degrees.** Facing 0 is toward greater x, and 90 toward greater y. The facing is any finite number, and the width is from 0 to 360. Each is rounded to the nearest sixteenth, with halves going up, and beams that round to the same are equal. `facing()` and `width()` read them back, with the facing at least 0 and under 360. A lamp with no `beam` and no `mount` shines all round.
 - **A pixel is in a beam** if the direction to its center is from facing - width/2, included, round to facing + width/2, left out. A center exactly at the lamp counts as direction 0. An edge at a multiple of 45 degrees is exact, and any other is within a thousandth of a degree. Beams that meet at an edge leave no gap, and don't overlap.
 - **`Mount(facing)` takes degrees,** which are rounded, refused and read back by `facing()` as a beam's are. A mounted lamp lights the half turn in front of it, as `Beam(facing, 180)` would, on a wall or not. If it has a beam too, it lights only what's in both. `set_lamp` can give, turn or take away a mount.
-- **A wall that a mounted lamp is exactly on doesn't put it out,** but still hides what's behind it, and every center that's on it is dark, even the lamp's own. So a torch in a corner, or one that's mounted at an angle, lights only the room that its mount points into. In a corner, point it between the two walls: a mount that runs exactly along a wall lights the side of the greater angles, which may be the outside.
+- **A wall that a mounted lamp is exactly on doesn't put it out,** but still hides what's behind it, and every center that's on it is dark, even the lamp's own. So a torch in a corner, or one that's mounted at an angle, lights only the room that its mount points into.
+- **A mount that points exactly along a wall that its lamp is on lights one side of that line.** If the walls that the lamp is on branch off to just one side, it's that side, so a torch in a room's corner lights the room. If they branch to both or neither, it's the side of the greater angles. On a pillar's corner, point the mount away from the pillar, and not along a face.
 - **A spot on a slanted wall may be rounded off that wall.** If it lands behind, the wall hides the room from the lamp, mounted or not. Then split the wall in two at the lamp's own `Point`, so that it's exactly on both, or move the lamp an eighth of a pixel out into the room. A spot on a wall that runs along a row or a column stays on it.
 - **Keep a lamp with no mount at least an eighth of a pixel off any wall.** Any closer, and it may be rounded onto the wall or through it. Exactly on a wall, it lights nothing.
 - **To seal a joint, give both walls the same point, or let them cross.** An end that's meant to rest on the middle of a slanted wall may be rounded to just short of it, and let a few pixels' light through.
@@ -132,9 +133,10 @@ The slow cases:
 `stet prove --thorough` checks the proofs, which takes about four minutes the first time. They hold for every call that returns, whatever was added, moved, removed or shown before it.
 
 **Proved of a World's own calls:**
-- **Each pixel gets exactly its light.** That's the ambient light, plus the faded color of each lamp that reaches the pixel's center, counted once. A lamp reaches a center that's inside its radius, any beam and any mount's half turn, if no wall touches the line between them. So it adds nothing behind a wall or outside its beam. The wall that a lamp is mounted on has the next two rules instead.
-- **A mounted lamp's own wall takes no light from the side that the mount points into.** That it also shines round a wall's end or a pillar's corner, or shines at all when its mount runs exactly along the wall, is only tested.
-- **A lamp that's mounted part way along a wall never lights both sides.** One on a corner that two walls share never lights both its inside and its outside. Any light is on the side that the mount points into. If the mount runs exactly along a wall, that's the side of the greater angles, which may be outside the room.
+- **Each pixel gets exactly its light.** That's the ambient light, plus the faded color of each lamp that reaches the pixel's center, counted once. A lamp reaches a center that's inside its radius, any beam and any mount's half turn, if no wall touches the line between them. So it adds nothing behind a wall or outside its beam. The wall that a lamp is mounted on has the next three rules instead.
+- **A mounted lamp's own wall takes no light from the side that the mount points into,** unless the mount points along another wall, and this one changes which side of that is lit. That it also shines round a wall's end or a pillar's corner is only tested.
+- **A torch on a corner of just two walls lights the inside as if they weren't there, and nothing else,** if it's mounted into the corner or along either wall. That a mount along a wall shines at all anywhere else is only tested.
+- **A lamp that's mounted part way along a wall never lights both sides.** One on a corner that two walls share never lights both its inside and its outside. Any light is on the side that the mount points into. If the mount points exactly along a wall, it's on the side that the lamp's walls branch to, or on that of the greater angles if they branch to both or neither.
 - **No lamp lights a center that's on a wall,** unless that wall has no length and the lamp is mounted on it.
 - **A query gives its pixel's exact light.** For any two floats, `light_at_xy` answers for the pixel that holds them, and gives none only if they aren't in the world. `light_at` does the same for a `Point`.
 - **A picture multiplies each pixel of its view by that light.** A channel becomes channel × light / 255, to the nearest level and at most 255, and alpha is kept. So queries agree with the picture, before it or after.
@@ -149,7 +151,7 @@ Those cover the tuned code all the way down: the grids, the joining of walls, th
 
 **Where the proofs stop:**
 - They start from points, beams and mounts that are already rounded. A lamp or a wall's end that's rounded off a slanted wall isn't on that wall, so light may get to its other side.
-- They use the code's own directions for a beam's edges and for a mount (`start`, `spread` and `has_turned` in beam.stet, and `front` and `ray` in mount.stet). That those are at the angles you asked for is only tested, though for every angle that there can be.
+- They use the code's own directions for a beam's edges and for a mount (`start`, `spread` and `has_turned` in beam.stet, and `front` and `ray` in mount.stet). That those are at the angles you asked for is only tested, though for every angle that there can be. They also use its test of which side a wall branches to (`has_branch` in mount.stet).
 - They use the code's own integer curve (`loss`, `strength` and `faded` in lamp.stet). That it's within about one level of (1 - d²/r²)² is only tested.
 - They take on trust Stet's standard library, and that work on several cores gives what a plain loop would.
 - They don't rule out a panic, or running out of memory. The only limit on memory that's proved is on the number of cells in the grids that find nearby lamps and walls.
@@ -176,7 +178,7 @@ Those cover the tuned code all the way down: the grids, the joining of walls, th
 | shading.stet, light.stet | Multiply a scene by the light. |
 | grid.stet, level.stet, wall_index.stet, runs.stet | Find nearby lamps and walls. |
 | geometry.stet, beam.stet, mount.stet, rect.stet | Have the points, walls, beams, mounts and rectangles. |
-| sight.stet | Says which walls come between a lamp and a point. |
+| sight.stet | Says which walls come between a lamp and a point, and what else a lamp asks of them. |
 | plain.stet, promises.stet, probe.stet | Say what the light should be, for the claims. Start here to review the proofs. |
 | proved.stet | Has the spec's rules, as laws about several calls. |
 | ledger.stet, proofs/ | Have the inner claims' terms, and the lemmas. |

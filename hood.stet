@@ -68,20 +68,20 @@ fn cut_at(angle: Angle, side: Side) -> Cut {
 }
 
 // Adds what's hidden by an arm of a wall that the lamp is mounted on.
-fn add_arm(edit shadows: List<Shadow>, mount: Mount, arm: Vector, side: Side) {
+fn add_arm(edit shadows: List<Shadow>, stance: Stance, arm: Vector, side: Side) {
   proved require side != 0, is_in_range(arm)
 
   claim every point: Vector {
     if point.y > 0 and is_in_range(point) {
       shadows.any(shadow => shadow.hides(point))
         == ((old shadows).any(shadow => shadow.hides(point))
-          or mount.is_parted(arm, unmirrored(point, side)))
+          or stance.is_parted(arm, unmirrored(point, side)))
     }
   }
 
   if shadow_along(arm, side) is some(shadow) { shadows.push(shadow) }
-  turn = mount.turn_to(arm)
-  (past_arm, past_mount) = (cuts_past(arm, turn, side), cuts_past(mount.ray(), turn, side))
+  turn = stance.turn_to(arm)
+  (past_arm, past_mount) = (cuts_past(arm, turn, side), cuts_past(stance.mount.ray(), turn, side))
   (from, to) = (later(past_arm.0, past_mount.0), earlier(past_arm.1, past_mount.1))
   if from.precedes(to) { shadows.push(Shadow { from, to, front: hood_front }) }
 }

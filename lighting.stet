@@ -12,12 +12,14 @@ import ./grid { Grid, is_once_at_point, lacks_anywhere, owned_count }
 import ./lamp as lamps { Color, Lamp, black, share_of }
 import ./layers { Layer, light_of }
 import ./light { Light, no_light }
-import ./plain { circle_facts, is_behind, is_in_circle, plain_light, ray_to, sight_of }
+import ./plain {
+  circle_facts, is_behind, is_in_circle, plain_light, ray_to, sight_of, stance_among,
+}
 import ./probe { Probe }
 import ./rect { Rect, Tiles, nowhere, tile_height, tile_width }
 import ./runs { all_hits, hits_gained }
 import ./shading { is_shaded_at }
-import ./sight as sights { Sight }
+import ./sight as sights { Question }
 import ./stencil { Stencil }
 import ./sweep { is_visible_area, visible_area }
 import ./wall_index { WallIndex }
@@ -118,9 +120,9 @@ internal fn Lighting.open(edit self, slot: Slot, at: Point) {
 // The lamps near either wall have to be told, by `change`.
 internal fn Lighting.replace_wall(edit self, before: Wall?, after: Wall?) {
   claim identical(self, Lighting { ..old self, walls: @walls })
-  claim every sight: Sight {
-    all_hits(@runs(), sight)
-      == all_hits((old self).runs(), sight) + hits_gained(before, after, sight)
+  claim every question: Question {
+    all_hits(@runs(), question)
+      == all_hits((old self).runs(), question) + hits_gained(before, after, question)
   }
 
   if before is some(wall) { runs.remove(edit @walls, wall) }
@@ -130,13 +132,11 @@ internal fn Lighting.replace_wall(edit self, before: Wall?, after: Wall?) {
 // The lamps that have some of the wall inside their radius.
 internal fn Lighting.lamps_around(self, wall: Wall) -> List<Slot> {
   claim every slot in result { wall.is_within(@lamp_at(slot).reach(), @lamp_at(slot).at) }
-  claim every slot: Slot, probe: Probe {
+  claim every slot: Slot, question: Question {
     lamp = @lamp_at(slot)
-    if is_in_circle(probe, lamp.at, lamp.radius) and wall.stops(ray_to(probe, lamp.at)) {
-      result.has(slot)
-    }
+    if question.is_within(lamp.reach(), lamp.at) and question.is_true_of(wall) { result.has(slot) }
   } by {
-    stopping_wall_is_near(wall, ray_to(probe, @lamp_at(slot).at), @lamp_at(slot).reach())
+    stopping_wall_is_near(wall, question.ray(), @lamp_at(slot).reach())
   }
 
   @lamps_over(wall.bounds(), lamp => wall.is_within(lamp.reach(), lamp.at))

@@ -34,23 +34,51 @@ internal fn Mount.ray(self) -> Vector {
   if angle < half_turn { ray } else { Vector { x: -ray.x, y: -ray.y } }
 }
 
+// Toward greater angles is 1, and toward lesser ones is -1.
+internal type Turn = Int where it == 1 or it == -1
+
+// A mount, and the side of its line that it lights if it points exactly along a wall. The walls
+// that its lamp is on decide that side.
+internal data Stance { mount: Mount, side: Turn }
+
+// It's the side of the greater angles, unless the walls branch off to just the other.
+internal inline fn Mount.stance(self, has_branch: fn(Stance) -> Bool) -> Stance {
+  (lesser, greater) = (Stance { mount: self, side: -1 }, Stance { mount: self, side: 1 })
+  if has_branch(lesser) and not has_branch(greater) { lesser } else { greater }
+}
+
+// Whether the lamp is on a wall that branches off to this side.
+internal inline fn Stance.has_branch(self, wall: Wall, at: Point) -> Bool {
+  claim result == (wall.has(at) and @takes_in_an_end(wall, at))
+
+  wall.touches(at) and @takes_in_an_end(wall, at)
+}
+
+internal fn Stance.takes_in_an_end(self, wall: Wall, at: Point) -> Bool {
+  @has(wall.from.seen_from(at)) or @has(wall.to.seen_from(at))
+}
+
+// Whether an offset is on this side of the mount's line, and not on the line.
+internal fn Stance.has(self, offset: Vector) -> Bool { @mount.ray().cross(offset).sign() == @side }
+
 // Whether a wall that the lamp is on hides an offset.
-internal fn Mount.is_shaded_by(self, wall: Wall, at: Point, offset: Vector) -> Bool {
+internal fn Stance.is_shaded_by(self, wall: Wall, at: Point, offset: Vector) -> Bool {
   @is_parted(wall.from.seen_from(at), offset) or @is_parted(wall.to.seen_from(at), offset)
 }
 
 // An arm is the stretch of a wall from the lamp to one end. This is whether an offset runs along
 // it, or is on its far side from the mount. So the lamp is shaded as if it stood a hair off its
 // wall. The lamp's own spot is on every arm that has any length.
-internal fn Mount.is_parted(self, arm: Vector, offset: Vector) -> Bool {
+internal fn Stance.is_parted(self, arm: Vector, offset: Vector) -> Bool {
   if offset.is_zero() { return not arm.is_zero() }
   if arm.cross(offset) == 0 { return arm.dot(offset) > 0 }
   turn = @turn_to(arm)
-  arm.cross(offset).sign() == turn and @ray().cross(offset).sign() == turn
+  arm.cross(offset).sign() == turn and @mount.ray().cross(offset).sign() == turn
 }
 
-// This is 1 if an arm is at a greater angle than the mount, and otherwise -1, even if they're in
-// line.
-internal fn Mount.turn_to(self, arm: Vector) -> Int {
-  if @ray().cross(arm) > 0 { 1 } else { -1 }
+// Which way the mount has to turn to face along an arm. One that's in line counts as just off to
+// the side that isn't lit.
+internal fn Stance.turn_to(self, arm: Vector) -> Turn {
+  turn = @mount.ray().cross(arm)
+  if turn == 0 { -@side } else { turn.sign() }
 }

@@ -1,5 +1,5 @@
 // The light as the spec gives it, with no sweep, grid or buffer. Only claims use this.
-import ./beam as beams { Beam, Mount }
+import ./beam as beams { Beam, Mount, Stance, Turn }
 import ./geometry { Distance, Point, Wall, fine, is_inside_square }
 import ./lamp { Lamp, Radius, loss, share_of, strength }
 import ./probe { Probe }
@@ -7,8 +7,25 @@ import ./sight { Sight }
 
 internal spec fn ray_to(probe: Probe, from: Point) -> Wall { Wall { from, to: probe.center() } }
 
-internal spec fn sight_of(probe: Probe, at: Point, mount: Mount?) -> Sight {
-  Sight { ray: ray_to(probe, at), mount }
+internal spec fn sight_of(probe: Probe, at: Point, stance: Stance?) -> Sight {
+  Sight { ray: ray_to(probe, at), stance }
+}
+
+// Whether any wall that's on the point branches off to one side of the mount's line.
+internal spec fn branch_to(walls: [Wall], at: Point, mount: Mount, side: Turn) -> Bool {
+  walls.any(wall => Stance { mount, side }.has_branch(wall, at))
+}
+
+// The side that a mount lights if it points exactly along a wall.
+internal spec fn side_taken(walls: [Wall], at: Point, mount: Mount) -> Turn {
+  opaque
+
+  if branch_to(walls, at, mount, -1) and not branch_to(walls, at, mount, 1) { -1 } else { 1 }
+}
+
+internal spec fn stance_among(walls: [Wall], at: Point, mount: Mount?) -> Stance? {
+  given = try mount
+  Stance { mount: given, side: side_taken(walls, at, given) }
 }
 
 internal spec fn is_in_circle(probe: Probe, at: Point, radius: Radius) -> Bool {
@@ -31,7 +48,7 @@ internal spec fn is_faced(probe: Probe, at: Point, beam: Beam?, mount: Mount?) -
 internal spec fn is_behind(walls: [Wall], at: Point, mount: Mount?, probe: Probe) -> Bool {
   opaque
 
-  walls.any(wall => sight_of(probe, at, mount).is_cut_by(wall))
+  walls.any(wall => sight_of(probe, at, stance_among(walls, at, mount)).is_cut_by(wall))
 }
 
 // What one lamp adds to a probe.

@@ -1,16 +1,20 @@
 // Laws about several calls. This file is only here for its proofs, and users can't import it.
 import ./beam as beams {
-  Beam, Mount, a_full_turn_has_each_direction_once, full_turn, is_between_arms, is_on_an_arm,
-  keeps_to_its_corner, keeps_to_its_side, meet_edge_to_edge, spares_its_own_side,
+  Beam, Mount, Stance, are_in_line, spares_its_corner, a_full_turn_has_each_direction_once,
+  full_turn, is_between_arms, is_on_an_arm, keeps_to_its_corner, keeps_to_its_side,
+  keeps_to_its_stance, side_only_matters_along_an_arm, meet_edge_to_edge, spares_its_own_side,
 }
 import ./geometry {
   Distance, Point, Position, Wall, center_of, crossing_stops, fine, max_pixels, side_of,
 }
 import ./lamp { Lamp, Radius, faded, loss, share_of, strength }
 import ./light { Light, is_shaded, shading_has_one_answer }
-import ./plain { is_behind, is_in_circle, plain_light, ray_to, sight_of }
+import ./plain {
+  branch_to, is_behind, is_in_circle, plain_light, ray_to, side_taken, sight_of, stance_among,
+}
 import ./probe { Channel, Probe }
 import ./shading { is_shaded_at }
+import ./sight as sights { Sight }
 import ./torchlight { LampLight, View, World }
 
 // A query anywhere in a pixel gives the very light that shades it, before the picture or after.
@@ -212,6 +216,14 @@ pub proof fn no_light_slips_through_a_corner(
   crossing_stops(Wall { from: corner, to: last }, ray_to(probe, lamp.at))
 }
 
+spec fn sight_among(walls: [Wall], lamp: Lamp, probe: Probe) -> Sight {
+  sight_of(probe, lamp.at, stance_among(walls, lamp.at, lamp.mount))
+}
+
+spec fn stance_of(walls: [Wall], at: Point, mount: Mount) -> Stance {
+  Stance { mount, side: side_taken(walls, at, mount) }
+}
+
 spec fn are_joined(walls: [Wall], a: Point, b: Point) -> Bool {
   walls.has(Wall { from: a, to: b }) or walls.has(Wall { from: b, to: a })
 }
@@ -229,7 +241,7 @@ pub proof fn no_light_passes_a_walls_end(wall: Wall, walls: [Wall], lamp: Lamp, 
   ray = ray_to(probe, lamp.at)
   if ray.has(wall.from) and wall.from != lamp.at { runs_toward(ray, wall.from) }
   if ray.has(wall.to) and wall.to != lamp.at { runs_toward(ray, wall.to) }
-  prove sight_of(probe, lamp.at, lamp.mount).is_cut_by(wall)
+  prove sight_among(walls, lamp, probe).is_cut_by(wall)
 }
 
 proof fn runs_toward(ray: Wall, point: Point) {
@@ -249,7 +261,7 @@ pub proof fn a_center_on_a_wall_is_dark(wall: Wall, walls: [Wall], lamp: Lamp, p
   claim plain_light(lamp, walls, probe) == 0
 
   if wall.has(lamp.at) and probe.center() != lamp.at { is_on_an_arm(wall, lamp.at, probe.center()) }
-  prove sight_of(probe, lamp.at, lamp.mount).is_cut_by(wall)
+  prove sight_among(walls, lamp, probe).is_cut_by(wall)
 }
 
 // In its beam a lamp gives what it would with no beam, and elsewhere it gives nothing.
@@ -326,7 +338,8 @@ pub proof fn a_mount_is_like_a_second_beam(lamp: Lamp, mount: Mount, walls: [Wal
     }
 }
 
-// A wall that a lamp is mounted on takes nothing from the side that the mount points into.
+// A wall that a lamp is mounted on takes nothing from the side that the mount points into, unless
+// the mount points along another, and this one changes which side of that is lit.
 pub proof fn its_own_wall_doesnt_put_a_mounted_lamp_out(
   lamp: Lamp,
   mount: Mount,
@@ -340,11 +353,50 @@ pub proof fn its_own_wall_doesnt_put_a_mounted_lamp_out(
   require along.cross(mount.ray()) != 0,
     along.cross(offset).sign() == along.cross(mount.ray()).sign()
 
+  spec (before, after) =
+    (stance_of(walls, lamp.at, mount), stance_of(walls + [wall], lamp.at, mount))
+
+  require before == after or not walls.any(other => points_along(mount, other, lamp.at))
+
   claim plain_light(lamp, walls + [wall], probe) == plain_light(lamp, walls, probe)
 
-  spares_its_own_side(mount, wall.from.seen_from(lamp.at), along, offset)
-  spares_its_own_side(mount, wall.to.seen_from(lamp.at), along, offset)
-  prove not sight_of(probe, lamp.at, lamp.mount).is_cut_by(wall)
+  spares_its_own_side(after, wall.from.seen_from(lamp.at), along, offset)
+  spares_its_own_side(after, wall.to.seen_from(lamp.at), along, offset)
+  prove not sight_of(probe, lamp.at, after).is_cut_by(wall)
+  prove every other in walls {
+    sight_of(probe, lamp.at, after).is_cut_by(other)
+      == sight_of(probe, lamp.at, before).is_cut_by(other)
+  } by {
+    side_only_matters_along_an_arm(before, after, other.from.seen_from(lamp.at), offset)
+    side_only_matters_along_an_arm(before, after, other.to.seen_from(lamp.at), offset)
+  }
+}
+
+// Whether the lamp is on the wall, and its mount points exactly at one of the ends.
+spec fn points_along(mount: Mount, wall: Wall, at: Point) -> Bool {
+  wall.has(at)
+    and (mount.is_along(wall.from.seen_from(at)) or mount.is_along(wall.to.seen_from(at)))
+}
+
+// A lamp that's mounted exactly along a wall lights one side of that line. It's the side of the
+// greater angles, unless its walls branch off to just the other.
+pub proof fn a_mount_along_a_wall_lights_one_side(
+  lamp: Lamp,
+  mount: Mount,
+  wall: Wall,
+  walls: [Wall],
+  probe: Probe,
+) {
+  require lamp.mount == mount, walls.has(wall), points_along(mount, wall, lamp.at)
+  require plain_light(lamp, walls, probe) > 0
+
+  spec offset = probe.center().seen_from(lamp.at)
+
+  claim mount.ray().cross(offset).sign() == side_taken(walls, lamp.at, mount)
+
+  prove not sight_among(walls, lamp, probe).is_cut_by(wall)
+  end = if mount.is_along(wall.from.seen_from(lamp.at)) { wall.from } else { wall.to }
+  keeps_to_its_stance(stance_of(walls, lamp.at, mount), end.seen_from(lamp.at), offset)
 }
 
 // Whichever way a lamp part way along a wall is mounted, all that it lights is on one side. That's
@@ -367,11 +419,15 @@ pub proof fn a_mounted_lamp_never_shines_through_its_wall(
   require plain_light(lamp, walls, probe) > 0
 
   claim arm.cross(offset).sign()
-    == if arm.cross(out) != 0 { arm.cross(out).sign() } else { arm.dot(out).sign() }
+    == if arm.cross(out) != 0 {
+      arm.cross(out).sign()
+    } else {
+      arm.dot(out).sign() * side_taken(walls, lamp.at, mount)
+    }
 
-  prove not sight_of(probe, lamp.at, lamp.mount).is_cut_by(wall)
+  prove not sight_among(walls, lamp, probe).is_cut_by(wall)
   has_opposite_arms(wall, lamp.at)
-  keeps_to_its_side(mount, arm, wall.to.seen_from(lamp.at), offset)
+  keeps_to_its_side(stance_of(walls, lamp.at, mount), arm, wall.to.seen_from(lamp.at), offset)
 }
 
 // The same goes for a lamp on a joint where two walls meet in a straight line.
@@ -391,11 +447,15 @@ pub proof fn a_mounted_lamp_never_shines_through_its_joint(
   require lamp.mount == mount, plain_light(lamp, walls, probe) > 0
 
   claim a.cross(offset).sign()
-    == if a.cross(out) != 0 { a.cross(out).sign() } else { a.dot(out).sign() }
+    == if a.cross(out) != 0 {
+      a.cross(out).sign()
+    } else {
+      a.dot(out).sign() * side_taken(walls, lamp.at, mount)
+    }
 
   sees_past_its_arm(first, lamp, mount, walls, probe)
   sees_past_its_arm(last, lamp, mount, walls, probe)
-  keeps_to_its_side(mount, a, b, offset)
+  keeps_to_its_side(stance_of(walls, lamp.at, mount), a, b, offset)
 }
 
 // A lamp on a corner that two walls share lights only its inside if it's mounted into that, and
@@ -414,11 +474,16 @@ pub proof fn a_mounted_lamp_never_shines_through_its_corner(
   require are_joined(walls, first, lamp.at), are_joined(walls, lamp.at, last), a.cross(b) > 0
   require lamp.mount == mount, plain_light(lamp, walls, probe) > 0
 
-  claim is_between_arms(a, offset, b) == (a.cross(mount.ray()) >= 0 and mount.ray().cross(b) > 0)
+  spec out = mount.ray()
+
+  claim is_between_arms(a, offset, b)
+    == (a.cross(out) >= 0
+      and (out.cross(b) > 0 or (out.cross(b) == 0 and side_taken(walls, lamp.at, mount) < 0)))
 
   sees_past_its_arm(first, lamp, mount, walls, probe)
   sees_past_its_arm(last, lamp, mount, walls, probe)
-  keeps_to_its_corner(mount, a, b, offset)
+  its_arm_branches(last, lamp.at, mount, walls)
+  keeps_to_its_corner(stance_of(walls, lamp.at, mount), a, b, offset)
 }
 
 // A lamp on a corner of just two walls is mounted into it, or along either of them. Those walls
@@ -447,15 +512,68 @@ pub proof fn a_lamp_in_a_corner_lights_just_the_room(
     } else {
       0
     }
+
+  stance = stance_of(walls, lamp.at, mount)
+  its_arm_branches(first, lamp.at, mount, walls)
+  its_arm_branches(last, lamp.at, mount, walls)
+  if mount.ray().cross(b) == 0 {
+    are_in_line(mount.ray(), b, a)
+    prove not branch_to(walls, lamp.at, mount, 1)
+  }
+
+  if mount.ray().cross(a) == 0 { are_in_line(mount.ray(), a, b) }
+  prove stance.turn_to(a) < 0 < stance.turn_to(b)
+  prove is_between_arms(a, offset, b) or plain_light(lamp, walls, probe) == 0 by {
+    if plain_light(lamp, walls, probe) > 0 {
+      a_mounted_lamp_never_shines_through_its_corner(first, last, lamp, mount, walls, probe)
+    }
+  }
+
+  if is_between_arms(a, offset, b) {
+    spares_its_corner(stance, a, b, offset)
+    prove every wall in walls {
+      not wall.has(lamp.at) or not sight_among(walls, lamp, probe).is_cut_by(wall)
+    }
+
+    own_walls_can_be_left_out(lamp, walls, probe)
+  }
+}
+
+proof fn own_walls_can_be_left_out(lamp: Lamp, walls: [Wall], probe: Probe) {
+  require every wall in walls {
+    not wall.has(lamp.at) or not sight_among(walls, lamp, probe).is_cut_by(wall)
+  }
+
+  spec others = walls.filter(wall => not wall.has(lamp.at))
+
+  claim is_behind(walls, lamp.at, lamp.mount, probe)
+    == is_behind(others, lamp.at, lamp.mount, probe)
+
+  prove every wall in others {
+    sight_among(walls, lamp, probe).is_cut_by(wall)
+      == sight_among(others, lamp, probe).is_cut_by(wall)
+  }
+}
+
+proof fn its_arm_branches(end: Point, at: Point, mount: Mount, walls: [Wall]) {
+  require are_joined(walls, end, at)
+
+  spec turn = mount.ray().cross(end.seen_from(at))
+
+  claim turn >= 0 or branch_to(walls, at, mount, -1)
+  claim turn <= 0 or branch_to(walls, at, mount, 1)
+
+  prove Wall { from: end, to: at }.has(at) and Wall { from: at, to: end }.has(at)
 }
 
 proof fn sees_past_its_arm(end: Point, lamp: Lamp, mount: Mount, walls: [Wall], probe: Probe) {
   require are_joined(walls, end, lamp.at), lamp.mount == mount
   require not is_behind(walls, lamp.at, lamp.mount, probe)
 
-  claim not mount.is_parted(end.seen_from(lamp.at), probe.center().seen_from(lamp.at))
+  claim not stance_of(walls, lamp.at, mount)
+    .is_parted(end.seen_from(lamp.at), probe.center().seen_from(lamp.at))
 
-  sight = sight_of(probe, lamp.at, lamp.mount)
+  sight = sight_among(walls, lamp, probe)
   prove not sight.is_cut_by(Wall { from: end, to: lamp.at })
     or not sight.is_cut_by(Wall { from: lamp.at, to: end })
 }

@@ -242,8 +242,8 @@ inline fn Lighting.share_by_ray(self, slot: Slot, center: Point) -> u16 {
   }
 
   lamp = @sources[slot].lamp
-  sight = Sight { ray: Wall { from: lamp.at, to: center }, mount: lamp.mount }
-  if not lamp.faces(center) or @walls.cuts(sight) { 0 } else { lamp.share_at(center) }
+  ray = Wall { from: lamp.at, to: center }
+  if not lamp.faces(center) or @walls.hides(ray, lamp.mount) { 0 } else { lamp.share_at(center) }
 }
 
 // Counts a ray for each of the first few `unswept_lamps`, and sweeps any that have had enough.

@@ -4,27 +4,30 @@
 // The runs cover each stretch of a line as many times as the walls do. So a wall can be cut out of
 // any run that covers it, whichever it was joined to.
 import ./geometry { Point, Position, Wall, fine }
-import ./sight as sights { Sight, cuts_either_way, parts_cut_the_same }
+import ./sight as sights { Question, is_the_same_either_way, parts_answer_the_same }
 import ./wall_index { WallIndex }
 
 part proofs/runs
 
-// How many of a wall's shortest pieces cut the sight. Joining and cutting walls keeps the total.
-internal spec fn hits(wall: Wall, sight: Sight) -> Int {
+// How many of a wall's shortest pieces the question is true of. Joining and cutting walls keeps the
+// total.
+internal spec fn hits(wall: Wall, question: Question) -> Int {
   opaque
 
-  claim result >= 0 and (result > 0) == sight.is_cut_by(wall) by { hits_if_it_stops(wall, sight) }
+  claim result >= 0 and (result > 0) == question.is_true_of(wall) by {
+    hits_if_true(wall, question)
+  }
 
-  piece_hits(wall, sight)
+  piece_hits(wall, question)
 }
 
-internal spec fn all_hits(walls: [Wall], sight: Sight) -> Int {
-  walls.sum(wall => hits(wall, sight))
+internal spec fn all_hits(walls: [Wall], question: Question) -> Int {
+  walls.sum(wall => hits(wall, question))
 }
 
-internal spec fn hits_gained(before: Wall?, after: Wall?, sight: Sight) -> Int {
-  (if after is some(wall) { hits(wall, sight) } else { 0 })
-    - (if before is some(wall) { hits(wall, sight) } else { 0 })
+internal spec fn hits_gained(before: Wall?, after: Wall?, question: Question) -> Int {
+  (if after is some(wall) { hits(wall, question) } else { 0 })
+    - (if before is some(wall) { hits(wall, question) } else { 0 })
 }
 
 // A run doesn't cross a multiple of this, so that it stays in the index's finest cells.
@@ -33,7 +36,7 @@ const section = 256 * fine
 // The wall with its ends in reading order, or none if it can't be part of a run.
 fn as_run(wall: Wall) -> Wall? {
   claim if result is some(run) {
-    is_run(run) and every sight: Sight { hits(run, sight) == hits(wall, sight) }
+    is_run(run) and every question: Question { hits(run, question) == hits(wall, question) }
   }
 
   along = wall.to.seen_from(wall.from)
@@ -65,8 +68,8 @@ fn run_at(index: WallIndex, point: Point, line: Wall, fits: fn(Wall) -> Bool) ->
 }
 
 internal fn add(edit index: WallIndex, wall: Wall) {
-  claim every sight: Sight {
-    all_hits(index.walls, sight) == all_hits(old index.walls, sight) + hits(wall, sight)
+  claim every question: Question {
+    all_hits(index.walls, question) == all_hits(old index.walls, question) + hits(wall, question)
   }
 
   var run = as_run(wall) else return index.add(wall)
@@ -90,16 +93,16 @@ fn can_join(first: Wall, second: Wall) -> Bool {
 }
 
 internal fn remove(edit index: WallIndex, wall: Wall) {
-  claim every sight: Sight {
-    all_hits(index.walls, sight) == all_hits(old index.walls, sight) - hits(wall, sight)
+  claim every question: Question {
+    all_hits(index.walls, question) == all_hits(old index.walls, question) - hits(wall, question)
   }
 
   var rest = as_run(wall) else return index.remove(wall)
   loop {
     invariant is_run(rest)
-    invariant every sight: Sight {
-      all_hits(index.walls, sight) - hits(rest, sight)
-        == all_hits(old index.walls, sight) - hits(wall, sight)
+    invariant every question: Question {
+      all_hits(index.walls, question) - hits(rest, question)
+        == all_hits(old index.walls, question) - hits(wall, question)
     }
 
     decreases rest.to.fine_x + rest.to.fine_y - rest.from.fine_x - rest.from.fine_y

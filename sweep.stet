@@ -5,14 +5,14 @@
 // of them. That's why walls may cross, though no crossing point is ever worked out or rounded.
 import masks
 import ./beam as beams {
-  Angle, Arc, Beam, Mount, edge_ray, half_turn, has_turned, level_row_has_three_ways,
+  Angle, Arc, Beam, Mount, Stance, edge_ray, half_turn, has_turned, level_row_has_three_ways,
 }
 import ./geometry {
   Extent, Point, Vector, Wall, by_sides, fine, is_inside_square, max_pixels, scaled, side_of, signs,
   squares_grow,
 }
 import ./lamp { Lamp, Radius }
-import ./plain { is_behind, is_faced, is_in_circle, ray_to, sight_of }
+import ./plain { is_behind, is_faced, is_in_circle, ray_to, sight_of, stance_among }
 import ./probe { Probe }
 import ./rect { Rect }
 import ./spans { HalfPlane, Rows, Side, Span }
@@ -46,10 +46,14 @@ internal fn visible_area(lamp: Lamp, walls: [Wall], width: Extent, height: Exten
     return Stencil.empty()
   }
 
+  stance = lamp.mount.map(mount => {
+    mount.stance(side => walls.any(wall => side.has_branch(wall, lamp.at)))
+  })
+
   var outline = Outline(pixels)
-  add_level_row(edit outline, lamp, walls)
-  add_side(edit outline, lamp, walls, -1)
-  add_side(edit outline, lamp, walls, 1)
+  add_level_row(edit outline, lamp, stance, walls)
+  add_side(edit outline, lamp, stance, walls, -1)
+  add_side(edit outline, lamp, stance, walls, 1)
   outline.fill(lamp)
 }
 
@@ -74,8 +78,9 @@ internal spec fn is_visible_area(
 }
 
 // A row that's level with the lamp is two rays, and only needs the walls that reach that level.
-fn add_level_row(edit outline: Outline, lamp: Lamp, walls: [Wall]) {
-  proved require can_shine(walls, lamp.at, lamp.mount)
+fn add_level_row(edit outline: Outline, lamp: Lamp, stance: Stance?, walls: [Wall]) {
+  proved require can_shine(walls, lamp.at, stance),
+    stance == stance_among(walls, lamp.at, lamp.mount)
 
   claim has_added_side(old outline, outline, lamp, walls, 0)
 
@@ -93,24 +98,23 @@ fn add_level_row(edit outline: Outline, lamp: Lamp, walls: [Wall]) {
       if outline.pixels.has(probe.x, probe.y) and rows.has(probe.y) {
         (lit[0].from <= probe.x < lit[0].to)
           == (is_faced(probe, lamp.at, lamp.beam, lamp.mount)
-            and not walls[..done].any(past => sight_of(probe, lamp.at, lamp.mount).is_cut_by(past)))
+            and not walls[..done].any(past => sight_of(probe, lamp.at, stance).is_cut_by(past)))
       }
     }
 
-    if lamp.mount is some(mount) and wall.touches(lamp.at) {
+    if stance is some(given) and wall.touches(lamp.at) {
       prove every probe: Probe {
         if outline.pixels.has(probe.x, probe.y) and rows.has(probe.y) {
           way = Vector { x: rows.across(probe).sign(), y: 0 }
-          sight_of(probe, lamp.at, lamp.mount).is_cut_by(wall)
-            == mount.is_shaded_by(wall, lamp.at, way)
+          sight_of(probe, lamp.at, stance).is_cut_by(wall) == given.is_shaded_by(wall, lamp.at, way)
         }
       } by {
-        level_row_has_three_ways(mount, wall, lamp.at, probe.center().seen_from(lamp.at))
+        level_row_has_three_ways(given, wall, lamp.at, probe.center().seen_from(lamp.at))
       }
 
       // The wall may darken just the lamp's own spot, but a mount never faces both sides of that.
       clip_level_row(edit lit, rows, way => {
-        mount.front().has(way) and not mount.is_shaded_by(wall, lamp.at, way)
+        given.mount.front().has(way) and not given.is_shaded_by(wall, lamp.at, way)
       })
 
       continue
@@ -348,14 +352,15 @@ inline fn nearest(shadows: [read Shadow], cut: Cut) -> read Shadow? {
 }
 
 // Marks the ends of the lit spans above or below a lamp, by following the edge of its light.
-fn add_side(edit outline: Outline, lamp: Lamp, walls: [Wall], side: Side) {
-  proved require side != 0, can_shine(walls, lamp.at, lamp.mount)
+fn add_side(edit outline: Outline, lamp: Lamp, stance: Stance?, walls: [Wall], side: Side) {
+  proved require side != 0, can_shine(walls, lamp.at, stance)
+  proved require stance == stance_among(walls, lamp.at, lamp.mount)
 
   claim has_added_side(old outline, outline, lamp, walls, side)
 
   rows = Rows(lamp, side, outline.pixels)
   if rows.count == 0 { return }
-  var unsorted = shadows_of(walls, lamp.at, lamp.mount, side)
+  var unsorted = shadows_of(walls, lamp.at, stance, side)
   if lamp.beam is some(beam) { add_hood(edit unsorted, beam, side) }
   if lamp.mount is some(mount) { add_hood(edit unsorted, mount.front(), side) }
   shadows = in_order(unsorted)
@@ -373,19 +378,21 @@ fn add_side(edit outline: Outline, lamp: Lamp, walls: [Wall], side: Side) {
   }
 }
 
-fn shadows_of(walls: [Wall], at: Point, mount: Mount?, side: Side) -> List<Shadow> {
-  proved require side != 0, can_shine(walls, at, mount)
+fn shadows_of(walls: [Wall], at: Point, stance: Stance?, side: Side) -> List<Shadow> {
+  proved require side != 0, can_shine(walls, at, stance)
 
   claim every probe: Probe {
     point = mirrored(probe.center(), at, side)
-    point.y <= 0 or result.any(shadow => shadow.hides(point)) == is_behind(walls, at, mount, probe)
+    point.y <= 0
+      or result.any(shadow => shadow.hides(point))
+        == walls.any(wall => sight_of(probe, at, stance).is_cut_by(wall))
   }
 
   var shadows = List<Shadow>()
   shadows.reserve(walls.size)
   for wall in walls {
     (from, to) = (wall.from.seen_from(at), wall.to.seen_from(at))
-    if mount is some(given) and wall.touches(at) {
+    if stance is some(given) and wall.touches(at) {
       add_arm(edit shadows, given, from, side)
       add_arm(edit shadows, given, to, side)
       continue

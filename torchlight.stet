@@ -9,7 +9,7 @@ pub module
 
 import idmap { Id, IdMap }
 import parallel
-import ./beam as beams
+import ./beam as beams { Stance }
 import ./buffer
 import ./geometry { center_of, fine, pixel_holding }
 import ./lamp as lamps
@@ -18,11 +18,11 @@ import ./lighting {
   Change, Lighting, Slot, SlotLight, are_apart, are_distinct, fresh_glow_is_plain, is_changed,
   is_new, light_is_plain, light_stays, list_sum, slots_are_distinct, times_listed,
 }
-import ./plain { circle_facts, is_behind, is_in_circle, plain_light, sight_of }
+import ./plain { circle_facts, is_behind, is_in_circle, plain_light, sight_of, stance_among }
 import ./probe { Probe }
-import ./runs { all_hits, hits_gained, hits_tell_what_stops }
+import ./runs { all_hits, hits_gained, hits_give_the_answer }
 import ./shading { is_shaded_at }
-import ./sight as sights { Sight }
+import ./sight as sights { Question }
 import ./stencil { Stencil }
 
 part promises, proofs/world
@@ -95,15 +95,13 @@ pub type World {
   }
   // `lighting` has the world's walls, apart from the changes that are waiting.
   claim every id, change in @wall_changes { change.after == @walls.get(id) }
-  claim every sight: Sight {
-    all_hits(@lighting.runs(), sight) + waiting_hits(@wall_changes, sight)
-      == all_hits(@walls.values, sight)
+  claim every question: Question {
+    all_hits(@lighting.runs(), question) + waiting_hits(@wall_changes, question)
+      == all_hits(@walls.values, question)
   }
   // Those make no difference to a lamp that hasn't been noted for them.
-  claim every slot: Slot, probe: Probe {
-    if @shines_undisturbed(slot, probe) {
-      waiting_hits(@wall_changes, @lit_sight(slot, probe)) == 0
-    }
+  claim every slot: Slot, question: Question {
+    if @keeps_answer(slot, question) { waiting_hits(@wall_changes, question) == 0 }
   }
 
 // A dark, empty world, whose light buffer covers the pixels from (0, 0) to (width, height). Lamps
@@ -149,7 +147,7 @@ pub fn World.add_lamp(edit self, lamp: Lamp) -> LampId {
   @lamps_added += 1
   prove @slots.values == old @slots.values + [slot]
 
-  prove every probe: Probe { not @shines_undisturbed(slot, probe) }
+  prove every question: Question { not @keeps_answer(slot, question) }
 
   id
 }
@@ -283,9 +281,9 @@ fn record(edit changes: Map<Id<Wall>, WallChange>, id: Id<Wall>, before: Wall?, 
     if other == id { change.after == after } else { (old changes).get(other) == change }
   }
 
-  claim every sight: Sight {
-    waiting_hits(changes, sight)
-      == waiting_hits(old changes, sight) + hits_gained(before, after, sight)
+  claim every question: Question {
+    waiting_hits(changes, question)
+      == waiting_hits(old changes, question) + hits_gained(before, after, question)
   }
 
   change = WallChange {
@@ -304,9 +302,9 @@ fn record(edit changes: Map<Id<Wall>, WallChange>, id: Id<Wall>, before: Wall?, 
 fn World.note_wall(edit self, wall: Wall) {
   claim identical(self, World { ..old self, requests: @requests, noted_slots: @noted_slots })
   claim @all_lamps() == (old self).all_lamps()
-  claim every slot: Slot, probe: Probe {
-    if @shines_undisturbed(slot, probe) {
-      (old self).shines_undisturbed(slot, probe) and not @lit_sight(slot, probe).is_cut_by(wall)
+  claim every slot: Slot, question: Question {
+    if @keeps_answer(slot, question) {
+      (old self).keeps_answer(slot, question) and not question.is_true_of(wall)
     }
   }
 
@@ -400,9 +398,9 @@ fn World.pass_on(edit self, changes: [Change]) {
 
 fn pass_on_walls(edit lighting: Lighting, take changes: Map<Id<Wall>, WallChange>) {
   claim lighting.has_all_but_walls_of(old lighting)
-  claim every sight: Sight {
-    all_hits(lighting.runs(), sight)
-      == all_hits((old lighting).runs(), sight) + waiting_hits(changes, sight)
+  claim every question: Question {
+    all_hits(lighting.runs(), question)
+      == all_hits((old lighting).runs(), question) + waiting_hits(changes, question)
   }
 
   all = changes.values()

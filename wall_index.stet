@@ -1,6 +1,8 @@
 // Finds the walls near a lamp, or across a ray.
+import ./beam as beams { Mount, Stance }
 import ./geometry { Distance, Extent, Point, Vector, Wall, fine, max_pixels, stops_within_bounds }
 import ./grid { Grid, count_fits, owned_count }
+import ./plain { branch_to, stance_among }
 import ./rect { Rect }
 import ./sight as sights { Sight }
 
@@ -148,19 +150,58 @@ internal fn WallIndex.blocks(self, from: Point, to: Point) -> Bool {
 }
 
 // The same for a lamp that may be mounted. One that isn't skips the test for its own walls.
-internal inline fn WallIndex.cuts(self, sight: Sight) -> Bool {
+internal inline fn WallIndex.hides(self, ray: Wall, mount: Mount?) -> Bool {
+  spec sight = Sight { ray, stance: stance_among(@walls, ray.from, mount) }
+
   claim result == @walls.any(wall => sight.is_cut_by(wall))
 
-  if sight.mount is none { @blocks(sight.ray.from, sight.ray.to) } else { @cuts_mounted(sight) }
+  if mount is some(given) { @hides_from_mount(ray, given) } else { @blocks(ray.from, ray.to) }
 }
 
-fn WallIndex.cuts_mounted(self, sight: Sight) -> Bool {
+// Finding the stance takes more searches, so this first tries the one that hides more of the ray.
+// That settles it, unless the ray is cut by a wall that the lamp is on.
+fn WallIndex.hides_from_mount(self, ray: Wall, mount: Mount) -> Bool {
+  spec sight = Sight { ray, stance: stance_among(@walls, ray.from, mount) }
+
   claim result == @walls.any(wall => sight.is_cut_by(wall))
+
+  away = Stance {
+    mount,
+    side: if mount.ray().cross(ray.to.seen_from(ray.from)) > 0 { -1 } else { 1 },
+  }
+
+  prove every wall in @walls {
+    if sight.is_cut_by(wall) { Sight { ray, stance: away }.is_cut_by(wall) }
+  }
+
+  found = @find_across(Sight { ray, stance: away }) else return false
+  if not found.touches(ray.from) { return true }
+  stance = mount.stance(side => @has_branch(side, ray.from))
+  @find_across(Sight { ray, stance }) is not none
+}
+
+fn WallIndex.find_across(self, sight: Sight) -> Wall? {
+  claim if result is some(wall) {
+    @walls.has(wall) and sight.is_cut_by(wall)
+  } else {
+    not @walls.any(wall => sight.is_cut_by(wall))
+  }
 
   found = @grid.find(sight.ray.bounds(), packed => sight.meets(packed.wall()))
   prove every wall in @walls { found is not none or not sight.is_cut_by(wall) } by {
     count_fits(@grid, Packed(wall), wall.bounds(), @walls.count_of(wall))
     stops_within_bounds(wall, sight.ray)
+  }
+
+  (try found).wall()
+}
+
+fn WallIndex.has_branch(self, stance: Stance, at: Point) -> Bool {
+  claim result == branch_to(@walls, at, stance.mount, stance.side)
+
+  found = @grid.find(at.square(0), packed => stance.has_branch(packed.wall(), at))
+  prove every wall in @walls { found is not none or not stance.has_branch(wall, at) } by {
+    count_fits(@grid, Packed(wall), wall.bounds(), @walls.count_of(wall))
   }
 
   found is not none

@@ -43,9 +43,11 @@ proof fn near_walls_are_enough(lamp: Lamp, walls: [Wall], near: [Wall], probe: P
   claim is_behind(near, lamp.at, lamp.mount, probe) == is_behind(walls, lamp.at, lamp.mount, probe)
 
   ray = ray_to(probe, lamp.at)
-  if walls.first_where(wall => sight_of(probe, lamp.at, lamp.mount).is_cut_by(wall)) is some(wall) {
-    stopping_wall_is_near(wall, ray, lamp.reach())
+  prove every wall in walls { not wall.stops(ray) or near.has(wall) } by {
+    if wall.stops(ray) { stopping_wall_is_near(wall, ray, lamp.reach()) }
   }
+
+  prove stance_among(near, lamp.at, lamp.mount) == stance_among(walls, lamp.at, lamp.mount)
 }
 
 // Two sums over the slots that differ in one.

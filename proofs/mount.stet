@@ -3,18 +3,32 @@ part of beam
 
 internal spec fn signs_of(way: Vector) -> Vector { Vector { x: way.x.sign(), y: way.y.sign() } }
 
-internal proof fn arms_length_is_ignored(mount: Mount, arm: Vector) {
+internal proof fn arms_length_is_ignored(stance: Stance, arm: Vector) {
   require arm.x == 0 or arm.y == 0
 
+  claim stance.has(arm) == stance.has(signs_of(arm))
   claim every offset: Vector {
-    mount.is_parted(arm, offset) == mount.is_parted(signs_of(arm), offset)
+    stance.is_parted(arm, offset) == stance.is_parted(signs_of(arm), offset)
   }
 }
 
-internal proof fn level_row_has_three_ways(mount: Mount, wall: Wall, at: Point, offset: Vector) {
+internal proof fn level_row_has_three_ways(stance: Stance, wall: Wall, at: Point, offset: Vector) {
   require offset.y == 0
 
-  claim mount.is_shaded_by(wall, at, offset) == mount.is_shaded_by(wall, at, signs_of(offset))
+  claim stance.is_shaded_by(wall, at, offset) == stance.is_shaded_by(wall, at, signs_of(offset))
+
+  ways_length_is_ignored(stance, wall.from.seen_from(at), offset)
+  ways_length_is_ignored(stance, wall.to.seen_from(at), offset)
+}
+
+proof fn ways_length_is_ignored(stance: Stance, arm: Vector, offset: Vector) {
+  require offset.y == 0
+
+  claim stance.is_parted(arm, offset) == stance.is_parted(arm, signs_of(offset))
+
+  products_have_signs(arm.x, offset.x)
+  products_have_signs(arm.y, offset.x)
+  products_have_signs(stance.mount.ray().y, offset.x)
 }
 
 // Whether a direction is strictly between two arms, turning from the first to greater angles.
@@ -22,8 +36,8 @@ internal spec fn is_between_arms(first: Vector, way: Vector, last: Vector) -> Bo
   first.cross(way) > 0 and way.cross(last) > 0
 }
 
-spec fn Mount.can_see(self, arm: Vector, offset: Vector) -> Bool {
-  not arm.is_zero() and @front().has(offset) and not @is_parted(arm, offset)
+spec fn Stance.can_see(self, arm: Vector, offset: Vector) -> Bool {
+  not arm.is_zero() and @mount.front().has(offset) and not @is_parted(arm, offset)
 }
 
 // Its front has nothing that's straight behind it.
@@ -56,7 +70,7 @@ proof fn has_turned_just_to(offset: Vector, turned: Int, angle: Angle) {
 }
 
 // Two directions that are in line are the same or opposite, as seen from any other.
-proof fn are_in_line(a: Vector, b: Vector, other: Vector) {
+internal proof fn are_in_line(a: Vector, b: Vector, other: Vector) {
   require a.cross(b) == 0, a.x != 0 or a.y != 0, b.x != 0 or b.y != 0
 
   claim a.dot(b) != 0
@@ -83,34 +97,71 @@ internal proof fn is_on_an_arm(wall: Wall, at: Point, point: Point) {
   products_have_signs(b.y, offset.y)
 }
 
-internal proof fn spares_its_own_side(mount: Mount, arm: Vector, along: Vector, offset: Vector) {
-  require along.cross(arm) == 0, along.cross(mount.ray()) != 0
-  require along.cross(offset).sign() == along.cross(mount.ray()).sign()
+internal proof fn spares_its_own_side(stance: Stance, arm: Vector, along: Vector, offset: Vector) {
+  require along.cross(arm) == 0, along.cross(stance.mount.ray()) != 0
+  require along.cross(offset).sign() == along.cross(stance.mount.ray()).sign()
 
-  claim not mount.is_parted(arm, offset)
+  claim not stance.is_parted(arm, offset)
 
   if arm.x != 0 or arm.y != 0 {
     are_in_line(along, arm, offset)
-    are_in_line(along, arm, mount.ray())
+    are_in_line(along, arm, stance.mount.ray())
   }
 }
 
-// The arms are opposite, and a mount that's along one goes with the greater angles.
-internal proof fn keeps_to_its_side(mount: Mount, first: Vector, last: Vector, offset: Vector) {
-  require first.cross(last) == 0, first.dot(last) < 0
-  require mount.can_see(first, offset), mount.can_see(last, offset)
+internal spec fn Mount.is_along(self, arm: Vector) -> Bool {
+  @ray().cross(arm) == 0 and @ray().dot(arm) > 0
+}
 
-  spec out = mount.ray()
+internal proof fn side_only_matters_along_an_arm(
+  one: Stance,
+  other: Stance,
+  arm: Vector,
+  offset: Vector,
+) {
+  require one.mount == other.mount
+
+  claim one.mount.is_along(arm) or one.is_parted(arm, offset) == other.is_parted(arm, offset)
+
+  if one.mount.ray().cross(arm) == 0 and not arm.is_zero() {
+    are_in_line(one.mount.ray(), arm, offset)
+  }
+}
+
+internal proof fn keeps_to_its_stance(stance: Stance, arm: Vector, offset: Vector) {
+  require stance.mount.is_along(arm), stance.can_see(arm, offset)
+
+  claim stance.has(offset)
+
+  out = stance.mount.ray()
+  are_in_line(out, arm, offset)
+  if out.cross(offset) == 0 {
+    never_looks_back(stance.mount, offset)
+    are_in_line(arm, offset, out)
+    prove arm.dot(offset) * out.dot(out) == out.dot(arm) * out.dot(offset)
+  }
+}
+
+// The arms are opposite, and a mount that's along one goes with its stance's side.
+internal proof fn keeps_to_its_side(stance: Stance, first: Vector, last: Vector, offset: Vector) {
+  require first.cross(last) == 0, first.dot(last) < 0
+  require stance.can_see(first, offset), stance.can_see(last, offset)
+
+  spec out = stance.mount.ray()
 
   claim first.cross(offset).sign()
-    == if first.cross(out) != 0 { first.cross(out).sign() } else { first.dot(out).sign() }
+    == if first.cross(out) != 0 {
+      first.cross(out).sign()
+    } else {
+      first.dot(out).sign() * stance.side
+    }
 
   are_in_line(first, last, out)
   are_in_line(first, last, offset)
   if first.cross(offset) == 0 { opposites_have_both_ways(first, last, offset) }
   if first.cross(out) == 0 { are_in_line(first, out, offset) }
   if out.cross(offset) == 0 {
-    never_looks_back(mount, offset)
+    never_looks_back(stance.mount, offset)
     are_in_line(out, offset, first)
   }
 }
@@ -122,12 +173,19 @@ proof fn opposites_have_both_ways(first: Vector, last: Vector, offset: Vector) {
   claim first.dot(offset) > 0 or last.dot(offset) > 0
 }
 
-internal proof fn keeps_to_its_corner(mount: Mount, first: Vector, last: Vector, offset: Vector) {
-  require first.cross(last) > 0, mount.can_see(first, offset), mount.can_see(last, offset)
+internal proof fn spares_its_corner(stance: Stance, first: Vector, last: Vector, offset: Vector) {
+  require first.cross(last) > 0, stance.turn_to(first) < 0 < stance.turn_to(last)
+  require is_between_arms(first, offset, last)
 
-  spec out = mount.ray()
+  claim not stance.is_parted(first, offset) and not stance.is_parted(last, offset)
+}
 
-  claim is_between_arms(first, offset, last) == (first.cross(out) >= 0 and out.cross(last) > 0)
+internal proof fn keeps_to_its_corner(stance: Stance, first: Vector, last: Vector, offset: Vector) {
+  require first.cross(last) > 0, stance.can_see(first, offset), stance.can_see(last, offset)
+
+  spec out = stance.mount.ray()
+
+  claim is_between_arms(first, offset, last) == (stance.turn_to(first) < 0 < stance.turn_to(last))
 
   // This is Plücker's identity, which ties together the turns between any four directions.
   prove first.cross(offset) * out.cross(last)
@@ -138,7 +196,7 @@ internal proof fn keeps_to_its_corner(mount: Mount, first: Vector, last: Vector,
   if first.cross(offset) == 0 { are_in_line(first, offset, last) }
   if last.cross(offset) == 0 { are_in_line(last, offset, first) }
   if out.cross(offset) == 0 {
-    never_looks_back(mount, offset)
+    never_looks_back(stance.mount, offset)
     are_in_line(out, offset, first)
   }
 }

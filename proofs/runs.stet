@@ -9,9 +9,13 @@ spec fn is_run(wall: Wall) -> Bool {
 
 spec fn reversed(wall: Wall) -> Wall { Wall { from: wall.to, to: wall.from } }
 
-spec fn piece_hits(wall: Wall, sight: Sight) -> Int {
-  if is_run(wall) { return run_hits(wall, sight) }
-  if is_run(reversed(wall)) { run_hits(reversed(wall), sight) } else { Int(sight.is_cut_by(wall)) }
+spec fn piece_hits(wall: Wall, question: Question) -> Int {
+  if is_run(wall) { return run_hits(wall, question) }
+  if is_run(reversed(wall)) {
+    run_hits(reversed(wall), question)
+  } else {
+    Int(question.is_true_of(wall))
+  }
 }
 
 spec fn length_of(run: Wall) -> Int {
@@ -29,34 +33,34 @@ spec fn last_joint(run: Wall) -> Point {
   }
 }
 
-spec fn run_hits(run: Wall, sight: Sight) -> Int {
+spec fn run_hits(run: Wall, question: Question) -> Int {
   decreases max(length_of(run), 0)
   claim result >= 0
 
   if not is_run(run) { return 0 }
   joint = last_joint(run)
-  run_hits(Wall { from: run.from, to: joint }, sight)
-    + Int(sight.is_cut_by(Wall { from: joint, to: run.to }))
+  run_hits(Wall { from: run.from, to: joint }, question)
+    + Int(question.is_true_of(Wall { from: joint, to: run.to }))
 }
 
-proof fn run_hits_if_it_stops(run: Wall, sight: Sight) {
+proof fn run_hits_if_true(run: Wall, question: Question) {
   require is_run(run)
   decreases length_of(run)
 
-  claim (run_hits(run, sight) > 0) == sight.is_cut_by(run)
+  claim (run_hits(run, question) > 0) == question.is_true_of(run)
 
   joint = last_joint(run)
   if joint != run.from {
-    run_hits_if_it_stops(Wall { from: run.from, to: joint }, sight)
-    parts_cut_the_same(run.from, joint, run.to, sight)
+    run_hits_if_true(Wall { from: run.from, to: joint }, question)
+    parts_answer_the_same(run.from, joint, run.to, question)
   }
 }
 
-proof fn hits_if_it_stops(wall: Wall, sight: Sight) {
-  claim (piece_hits(wall, sight) > 0) == sight.is_cut_by(wall)
+proof fn hits_if_true(wall: Wall, question: Question) {
+  claim (piece_hits(wall, question) > 0) == question.is_true_of(wall)
 
-  cuts_either_way(wall, sight)
-  if is_run(wall) { run_hits_if_it_stops(wall, sight) }
+  is_the_same_either_way(wall, question)
+  if is_run(wall) { run_hits_if_true(wall, question) }
 }
 
 spec fn are_in_line(a: Point, middle: Point, b: Point) -> Bool {
@@ -65,33 +69,34 @@ spec fn are_in_line(a: Point, middle: Point, b: Point) -> Bool {
     and is_run(Wall { from: a, to: b })
 }
 
-proof fn run_hits_add_up(a: Point, middle: Point, b: Point, sight: Sight) {
+proof fn run_hits_add_up(a: Point, middle: Point, b: Point, question: Question) {
   require are_in_line(a, middle, b)
   decreases length_of(Wall { from: middle, to: b })
 
-  claim run_hits(Wall { from: a, to: b }, sight)
-    == run_hits(Wall { from: a, to: middle }, sight) + run_hits(Wall { from: middle, to: b }, sight)
+  claim run_hits(Wall { from: a, to: b }, question)
+    == run_hits(Wall { from: a, to: middle }, question)
+      + run_hits(Wall { from: middle, to: b }, question)
 
   joint = last_joint(Wall { from: middle, to: b })
-  if joint != middle { run_hits_add_up(a, middle, joint, sight) }
+  if joint != middle { run_hits_add_up(a, middle, joint, question) }
 }
 
 proof fn joins(a: Point, middle: Point, b: Point) {
   require are_in_line(a, middle, b)
 
-  claim every sight: Sight {
-    hits(Wall { from: a, to: b }, sight)
-      == hits(Wall { from: a, to: middle }, sight) + hits(Wall { from: middle, to: b }, sight)
+  claim every question: Question {
+    hits(Wall { from: a, to: b }, question)
+      == hits(Wall { from: a, to: middle }, question) + hits(Wall { from: middle, to: b }, question)
   } by {
-    run_hits_add_up(a, middle, b, sight)
+    run_hits_add_up(a, middle, b, question)
   }
 }
 
-internal proof fn hits_tell_what_stops(walls: [Wall], sight: Sight) {
+internal proof fn hits_give_the_answer(walls: [Wall], question: Question) {
   decreases walls.size
 
-  claim all_hits(walls, sight) >= 0
-  claim (all_hits(walls, sight) > 0) == walls.any(wall => sight.is_cut_by(wall))
+  claim all_hits(walls, question) >= 0
+  claim (all_hits(walls, question) > 0) == walls.any(wall => question.is_true_of(wall))
 
-  if walls.size > 0 { hits_tell_what_stops(walls[..walls.size - 1], sight) }
+  if walls.size > 0 { hits_give_the_answer(walls[..walls.size - 1], question) }
 }

@@ -6,8 +6,8 @@ spec fn is_flipped(before: Outline, after: Outline, probe: Probe) -> Bool {
 }
 
 // Whether the lamp is mounted, or on no wall.
-spec fn can_shine(walls: [Wall], at: Point, mount: Mount?) -> Bool {
-  mount is not none or every wall in walls { not wall.has(at) }
+spec fn can_shine(walls: [Wall], at: Point, stance: Stance?) -> Bool {
+  stance is not none or every wall in walls { not wall.has(at) }
 }
 
 // Whether just the pixels that can be seen on one side of a lamp have been flipped.

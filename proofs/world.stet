@@ -25,18 +25,14 @@ spec fn World.accounts_for(self, slot: Slot) -> Bool {
     and (not request.is_removed or request.lamp.radius == 0)
 }
 
-spec fn World.shines_undisturbed(self, slot: Slot, probe: Probe) -> Bool {
+// Whether a lamp's light rests on the answer, and it hasn't been noted for new walls.
+spec fn World.keeps_answer(self, slot: Slot, question: Question) -> Bool {
   lit = @lighting.lamp_at(slot)
-  not @request(slot).has_new_walls and is_in_circle(probe, lit.at, lit.radius)
+  not @request(slot).has_new_walls and question.is_within(lit.reach(), lit.at)
 }
 
-spec fn World.lit_sight(self, slot: Slot, probe: Probe) -> Sight {
-  lit = @lighting.lamp_at(slot)
-  sight_of(probe, lit.at, lit.mount)
-}
-
-spec fn waiting_hits(changes: Map<Id<Wall>, WallChange>, sight: Sight) -> Int {
-  changes.values().sum(change => hits_gained(change.before, change.after, sight))
+spec fn waiting_hits(changes: Map<Id<Wall>, WallChange>, question: Question) -> Int {
+  changes.values().sum(change => hits_gained(change.before, change.after, question))
 }
 
 spec fn World.change_of(self, slot: Slot) -> Change {
@@ -69,9 +65,9 @@ proof fn loses_one_lamps_light(all: [Lamp], place: Int, walls: [Wall]) {
 
 proof fn stays_fresh(world: World, rewalled: Lighting, slot: Slot) {
   require not world.request(slot).has_new_walls, rewalled.has_all_but_walls_of(world.lighting)
-  require every sight: Sight {
-    all_hits(rewalled.runs(), sight)
-      == all_hits(world.lighting.runs(), sight) + waiting_hits(world.wall_changes, sight)
+  require every question: Question {
+    all_hits(rewalled.runs(), question)
+      == all_hits(world.lighting.runs(), question) + waiting_hits(world.wall_changes, question)
   }
 
   claim rewalled.is_fresh(slot, rewalled.runs())
@@ -88,12 +84,35 @@ proof fn stays_fresh(world: World, rewalled: Lighting, slot: Slot) {
 }
 
 proof fn same_hits(walls: [Wall], others: [Wall], lamp: Lamp, probe: Probe) {
-  spec sight = sight_of(probe, lamp.at, lamp.mount)
+  require every question: Question {
+    if question.is_within(lamp.reach(), lamp.at) {
+      all_hits(walls, question) == all_hits(others, question)
+    }
+  }
 
-  require all_hits(walls, sight) == all_hits(others, sight)
+  claim if is_in_circle(probe, lamp.at, lamp.radius) {
+    is_behind(walls, lamp.at, lamp.mount, probe) == is_behind(others, lamp.at, lamp.mount, probe)
+  }
 
-  claim is_behind(walls, lamp.at, lamp.mount, probe)
-    == is_behind(others, lamp.at, lamp.mount, probe)
+  if not is_in_circle(probe, lamp.at, lamp.radius) { return }
+  if lamp.mount is some(mount) {
+    same_answer(walls, others, :branches(Stance { mount, side: -1 }, lamp.at))
+    same_answer(walls, others, :branches(Stance { mount, side: 1 }, lamp.at))
+  }
+
+  stance = stance_among(walls, lamp.at, lamp.mount)
+  prove stance == stance_among(others, lamp.at, lamp.mount)
+  same_answer(walls, others, :cuts(sight_of(probe, lamp.at, stance)))
+}
+
+proof fn same_answer(walls: [Wall], others: [Wall], question: Question) {
+  require all_hits(walls, question) == all_hits(others, question)
+
+  claim walls.any(wall => question.is_true_of(wall))
+    == others.any(wall => question.is_true_of(wall))
+
+  hits_give_the_answer(walls, question)
+  hits_give_the_answer(others, question)
 }
 
 proof fn light_is_exact(world: World) {
