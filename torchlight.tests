@@ -1122,3 +1122,34 @@ test "as walls come and go at a joint, a lamp there lights the plain version's s
     trial.check_view(View { left: 8, top: 8, width: 5, height: 5 })
   }
 }
+
+const plain_torch = Lamp { ..sconce(0), mount: none }
+const blue_torch = Lamp { ..plain_torch, color: Color(60, 120, 255) }
+
+fn repaint_of(pixels: Int) -> Work {
+  Work { lamps_swept: 1, lamps_redrawn: 1, pixels_painted: pixels }
+}
+
+test "a lamp that comes off a wall as its color changes counts each pixel once" {
+  var (world, ids) = yard([plain_torch])
+  wall = world.add_wall(long_wall)
+  _ = world.update()
+  _ = world.remove_wall(wall)
+  world.set_lamp(ids[0], blue_torch)
+  expect world.update() == repaint_of(55_196)
+}
+
+test "a new color counts each pixel that a lamp reached before a wall changed, or reaches now" {
+  var (world, ids) = yard([plain_torch])
+  screen = Wall { from: Point(200, 0), to: Point(200, 200) }
+  first = world.add_wall(screen)
+  _ = world.update()
+  _ = world.remove_wall(first)
+  world.set_lamp(ids[0], blue_torch)
+  expect world.update() == repaint_of(55_196)
+  second = world.add_wall(screen)
+  world.set_lamp(ids[0], plain_torch)
+  expect world.update() == repaint_of(55_196)
+  _ = world.remove_wall(second)
+  expect world.update() == repaint_of(19_598)
+}
