@@ -291,8 +291,10 @@ fn Trial.plain_work(self) -> Work {
       is_lit = model.sees(now, walls, index % size, index / size)
       painted += if has_moved {
         Int(was_lit) + Int(is_lit)
+      } else if now.color != before.color {
+        Int(was_lit or is_lit)
       } else {
-        Int(was_lit != is_lit) + Int(is_lit and now.color != before.color)
+        Int(was_lit != is_lit)
       }
     }
 
@@ -1152,4 +1154,30 @@ test "a new color counts each pixel that a lamp reached before a wall changed, o
   expect world.update() == repaint_of(55_196)
   _ = world.remove_wall(second)
   expect world.update() == repaint_of(19_598)
+}
+
+// This doesn't use the model's counts. The lamp is so large that it shows on all that it reaches,
+// in one channel or the other.
+test "a lamp that stays put counts just the pixels that differ in its pictures" (seed: u64) {
+  grid = each(Grid.coarse, :finest)
+  var rng = random.new(seed), trial = Trial { world: World(size, size) }
+  var lamp = Lamp { ..model.any_lamp(edit rng, grid, size), radius: 99, color: Color(255, 0, 0) }
+  if rng.below(2) == 0 { lamp.beam = model.any_beam(edit rng) }
+  if rng.below(2) == 0 { lamp.mount = model.any_mount(edit rng) }
+  id = trial.world.add_lamp(lamp)
+  trial.lamps.put(id, lamp)
+  var before = trial.world.picture()
+  for _ in 0..6 {
+    for _ in 0..rng.below(3) {
+      step = [Step.add_wall, :add_wall_at_lamp, :move_wall, :remove_wall][rng.below(4)]
+      trial.apply(step, edit rng, grid)
+    }
+
+    lamp.color = [Color(255, 0, 0), Color(0, 0, 255)][rng.below(2)]
+    trial.world.set_lamp(id, lamp)
+    painted = trial.world.update().pixels_painted
+    after = trial.world.picture()
+    expect painted == List.filled_by(after.size, n => Int(before[n] != after[n])).sum()
+    before = after
+  }
 }
