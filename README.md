@@ -81,6 +81,8 @@ demo/main.stet is a longer example, in which a guard's flashlight sweeps across 
 | `shade_view(edit scene, view)` | The same for a scrolling camera. The `View` has to be inside the world. |
 | `update()` | Counts the lamps and pixels that have changed since the light was last asked for, all over the world. Only call it for the counts, since it has to sweep lamps that are out of view. Queries and pictures are always up to date, which is why they take the world by `edit`. |
 
+`update`'s counts are of work, so a black lamp's pixels count, though none looks any different. If a lamp's place, radius, beam and mount are unchanged, each of its pixels counts once at most: those that it gained or lost, or with a new color, all that it reached before or reaches now. Otherwise it has moved, and counts the pixels that it reached before, plus those that it reaches now.
+
 ## How the light behaves
 - **Positions** are in pixels. Pixel (3, 5) has its center at (3.5, 5.5). A `Point` is rounded to the nearest sixteenth, and points that round to the same place are equal. Lamps and walls may be outside the world.
 - **Give `light_at_xy` your own x and y,** with no rounding. It answers for column x rounded down and row y rounded down, just when 0 <= x < width and 0 <= y < height. Any other number gives none, however large, and so does NaN.

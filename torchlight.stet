@@ -520,7 +520,7 @@ pub fn World.shade_view(edit self, edit scene: [u32], view: View) {
 // How much the light has changed. A lamp is swept if it was added, moved or resized, if its beam or
 // mount changed, or if a wall changed inside its radius. It's redrawn only where that made a
 // difference, or if its color changed. The pixels are counted all over the world, though only those
-// that are shown get painted.
+// that are shown get painted. A lamp that hasn't moved counts each of its pixels once at most.
 pub data Work { lamps_swept: Int = 0, lamps_redrawn: Int = 0, pixels_painted: Int = 0 }
 
 // Counts what has changed since the light was last asked for. That takes a sweep of every changed
@@ -562,8 +562,13 @@ fn Before.pixels_changed(self, lamp: Lamp, area: Stencil) -> Int {
   match self {
     :moved(count) => count + area.count_near(lamp)
     :rewalled(color, before) => {
-      repainted = if color == lamp.color { 0 } else { area.count_near(lamp) }
-      before.without(area).count_near(lamp) + area.without(before).count_near(lamp) + repainted
+      lost = before.without(area).count_near(lamp)
+      lost
+        + if color == lamp.color {
+          area.without(before).count_near(lamp)
+        } else {
+          area.count_near(lamp)
+        }
     }
     :recolored => area.count_near(lamp)
   }

@@ -1156,6 +1156,12 @@ test "a new color counts each pixel that a lamp reached before a wall changed, o
   expect world.update() == repaint_of(19_598)
 }
 
+test "the counts are of work, so a black lamp's pixels count" {
+  var world = World(8, 8)
+  _ = world.add_lamp(Lamp { ..torch, color: black })
+  expect world.update() == repaint_of(64)
+}
+
 // This doesn't use the model's counts. The lamp is so large that it shows on all that it reaches,
 // in one channel or the other.
 test "a lamp that stays put counts just the pixels that differ in its pictures" (seed: u64) {
