@@ -192,3 +192,59 @@ test "lamps that don't fit on top of a picture are still in it" {
 
   expect lighting.picture(View { left: 0, top: 0, width: 1, height: 1 }) == [0x80_00_00_00 + 89]
 }
+
+type Stir = swing | move | flicker
+
+// Returns the lamps that it changed.
+fn Lighting.stir(edit self, stir: Stir, movers: Int, door: Wall, frame: Int) -> List<Slot> {
+  if stir is :swing {
+    swung = Wall { ..door, to: Point(door.to.x(), door.to.y() + 1.0) }
+    if frame % 2 == 0 { @move_wall(door, swung) } else { @move_wall(swung, door) }
+    return @lamps_around(door).filter(slot => @lamps_around(swung).has(slot))
+  }
+
+  slots = List.filled_by(movers, slot => u32(slot))
+  for slot in slots {
+    var lamp = @lamp(slot)
+    if stir is :move {
+      lamp.at = Point(lamp.at.x() + 0.5, lamp.at.y())
+    } else {
+      lamp.color.red ^= 1
+    }
+
+    @put(slot, lamp)
+  }
+
+  slots
+}
+
+// Sweeping a lamp or painting it into the buffer can cost thousands of times what asking it does.
+// Some of the crowd or all of it keeps changing, and it may have been in the buffer beforehand.
+test "a few queries a frame sweep and paint no changing lamp that lists don't" (seed: u64) {
+  var rng = random.new(seed), asked = Lighting(width, height)
+  (count, stir) = (crowd / 2 + rng.below(2 * crowd), Stir.all[rng.below(3)])
+  for slot in 0..count {
+    at = model.any_point(edit rng, :halves, height)
+    asked.put(u32(slot), Lamp { ..torch, at, radius: 20 + rng.below(40) })
+  }
+
+  door = Wall { from: Point(F64(rng.below(width)), 20.25), to: Point(70.25, 30.25) }
+  asked.move_wall(none, door)
+  for _ in 0..rng.below(3) { _ = asked.picture(View { ..whole, height: 1 }) }
+  var listed = copy asked
+  movers = [1, count / 2, count][rng.below(3)]
+  for frame in 0..4 {
+    changed = asked.stir(stir, movers, door, frame)
+    _ = listed.stir(stir, movers, door, frame)
+    for _ in 0..10 {
+      (x, y) = (rng.below(width), rng.below(height))
+      expect asked.light_at(model.center(x, y))?.green
+        == u32(listed.lights_on(x, y).sum(lit => Int(lit.light.green)))
+    }
+
+    for slot in changed {
+      (one, other) = (asked.sources[slot], listed.sources[slot])
+      expect (one.is_swept, one.stage) == (other.is_swept, other.stage)
+    }
+  }
+}
