@@ -15,6 +15,7 @@
 9. The lights that are listed for a spot, and the ambient light, add up to exactly the light that the picture uses there.
 10. A mounted lamp adds nothing outside the half turn in front of it, and a wall that it's exactly on doesn't put it out. The rules above hold for mounted lamps, so pictures, queries and lists agree about them, and they never light both sides of a wall, or shine through their own.
 11. Mounts make no difference to the light of a lamp that has none, on a wall or off it.
+12. A few queries a frame cost about what their lists do, however many lamps there are, and whether doors or lamps move.
 
 ## Other rules
 - A wall whose two ends are the same point is allowed, and stops only the ray that passes exactly through it. It stops nothing from a lamp that's mounted on it.

@@ -120,7 +120,7 @@ What a frame pays for:
 - **A lamp that has just changed** is added on top of the buffer as the picture is shaded. If it's the same in the next picture, it goes into the buffer, and is then only painted where the camera uncovers new ground.
 - **Ground that the camera comes back to** may have left the buffer. It's painted again from the lamps' kept spans, with no new sweep, and that doesn't count as a redraw.
 - **A wall that changes** has the lamps in range swept again. Those in the buffer only paint the pixels that they gain or lose.
-- **A query** reads the buffer, or asks each lamp in range, whichever is less work. So it's slower among hundreds of overlapping lamps, if hundreds have changed or are out of view.
+- **A query** reads the buffer, or asks each lamp in range, whichever is less work. A few a frame cost about what their lists do, however many lamps there are, and whatever changes. Among 64 lamps or more, those that stay the same while queries keep asking about them go into the buffer, even out of view.
 - **A list of a spot's lamps** always asks each lamp in range, which takes about 0.15 µs among three. It's no slower with 100,000 more far away, inside the world or outside it.
 - **A world of over a billion pixels** finds nearby lamps and walls more slowly, to save memory. In the largest world, bench/stealth.stet's level takes about three times as long, and 200 MB.
 - **Sweeping and shading use every core.** Set `STET_CORES=1` to keep them on one. The answers are the same.
@@ -128,7 +128,7 @@ What a frame pays for:
 The slow cases:
 - **A lamp that covers a vast world.** It's swept over its whole circle, however little is in view. That takes about 0.1 s and 150 MB for each billion pixels of the world that it covers, again whenever a wall in range changes. Use `set_ambient` for daylight.
 - **Tens of thousands of walls outside the world,** or all in one spot. Adding 50,000 outside takes about 10 s, so make the world as large as the level.
-- **The first queries all over a vast crowd of lamps.** Among 200,000 of radius 60 in 8192 x 8192, the first million take 17 s.
+- **The first queries all over a vast crowd of lamps.** Among 200,000 of radius 60 in 8192 x 8192, the first million take about 6 s.
 - **Thousands of long walls that all cross around one lamp.** 2,000 of those take 0.2 s, and 10,000 take up to 10 s. bench/odd.stet times that kind of load, and other unusual ones.
 
 ## What's proved, and what's tested
@@ -161,6 +161,7 @@ Those cover the tuned code all the way down: the grids, the joining of walls, th
 **Only tested,** mostly against a slow version that checks every pixel against every wall (model.tests):
 - That only affected lamps are redrawn, and only where their light changed. The proofs show that no needed work is skipped, and not that none is wasted.
 - `update`'s counts, `brightness()`, the rounding and refusing of a `Point`, a `Beam` or a `Mount`, and that an id is never used again.
+- That a few queries a frame do no more for a changing lamp than lists do. test/crowds.stet times that at full size.
 - That the buffer lets go of ground that's out of view, however the camera moves.
 - That calls within the limits return, and don't panic.
 
@@ -172,7 +173,7 @@ Those cover the tuned code all the way down: the grids, the joining of walls, th
 | Files | What they do |
 |-|-|
 | torchlight.stet | Has the World, which notes changes and counts them. |
-| lighting.stet, changes.stet, queries.stet, pictures.stet | Decide what to sweep and paint, and answer queries. |
+| lighting.stet, changes.stet, queries.stet, crowds.stet, pictures.stet | Decide what to sweep and paint, and answer queries. |
 | sweep.stet, shadow.stet, hood.stet | Find a lamp's wedges of light. |
 | spans.stet, outline.stet, stencil.stet | Mark the ends of their spans, and fill those as runs of bits. |
 | lamp.stet, glow.stet, layers.stet | Have the fading curve, and get a lamp's light ready to paint. |

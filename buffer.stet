@@ -126,6 +126,11 @@ internal fn LightBuffer.may_hold(self, tiles: Rect) -> Bool {
   not @held.overlap(tiles).is_empty()
 }
 
+// It holds no more of these tiles than this.
+internal fn LightBuffer.most_held_of(self, tiles: Rect) -> Int {
+  if @may_hold(tiles) { @held.overlap(tiles).area() } else { 0 }
+}
+
 // Tiles that aren't shown are dropped once the pictures weigh as much as this many large screens.
 // Up to that many cameras can take turns and lose nothing.
 const patience = 8

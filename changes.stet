@@ -84,7 +84,7 @@ inline fn Source.change(
     if change.lamp.radius == 0 { glow = Glow.dark() }
   }
 
-  (@lamp, @is_listed) = (change.lamp, true)
+  (@lamp, @is_listed, @waits) = (change.lamp, true, 0)
 }
 
 fn refile(edit grid: Grid<Slot>, sources: [Source], changes: [Change]) {

@@ -322,3 +322,12 @@ internal inline fn Grid.count_at(self, point: Point) -> Int {
   for level in 0..@depth() { count += @items_at(level, point).size }
   count
 }
+
+// Whether any of those passes the test.
+internal inline fn Grid.has_any_at(self, point: Point, fits: fn(T) -> Bool) -> Bool {
+  for level in 0..@depth() {
+    if @items_at(level, point).any(item => fits(item)) { return true }
+  }
+
+  false
+}

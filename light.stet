@@ -48,6 +48,17 @@ internal fn Light.add(edit self, color: Color, share: u16) {
   @blue += faded(color.blue, share)
 }
 
+// Takes back what `add` gave.
+internal fn Light.subtract(edit self, color: Color, share: u16) {
+  claim every channel: Channel {
+    @level(channel) == (old self).level(channel) - color.faded(channel, share)
+  }
+
+  @red -= faded(color.red, share)
+  @green -= faded(color.green, share)
+  @blue -= faded(color.blue, share)
+}
+
 // Multiplies a 0xAARRGGBB pixel by this light, and leaves its alpha as it is.
 pub inline fn Light.shade(self, pixel: u32) -> u32 {
   claim every channel: Channel { is_shaded(pixel, result, channel, @level(channel)) }

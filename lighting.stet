@@ -24,7 +24,7 @@ import ./stencil { Stencil }
 import ./sweep { is_visible_area, visible_area }
 import ./wall_index { WallIndex }
 
-part changes, queries, pictures, ledger, proofs/lighting
+part changes, queries, crowds, pictures, ledger, proofs/lighting
 
 // Where a lamp is in the lists.
 internal type Slot = u32
@@ -35,12 +35,14 @@ internal type Slot = u32
 type Stage = changed | shown | settled
 
 // Unless `is_swept`, a lamp's glow is out of date, and `rays` counts the queries since it wasn't.
+// `waits` counts the times that queries in a crowd have passed it over, since it last changed.
 type Source {
   lamp: Lamp,
   stage: Stage = :changed,
   is_swept: Bool = false,
   rays: u8 = 0,
   is_listed: Bool = false,
+  waits: u32 = 0,
 }
 
 // Whether the buffer has all that this lamp gives, and nothing else.
@@ -57,7 +59,7 @@ internal type Lighting {
   sources: List<Source> = [],
   glows: List<Glow> = [],
   restless: List<Slot> = [],
-  crowded_queries: Int = 0,
+  dice: u64 = 0,  // This picks which queries tend to a crowd.
   // These two are scratch space for a query.
   swept_lamps: List<Slot> = [],
   unswept_lamps: List<Slot> = [],

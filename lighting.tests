@@ -77,6 +77,15 @@ test "queries among a crowd of lamps come to read the buffer, and still see each
   var lamps = List.filled_by(crowd + 6, n => Lamp { ..torch, at: Point(F64(n), 9), radius: 99 })
   for slot, lamp in lamps { lighting.put(u32(slot), lamp) }
   var walls = List<Wall>()
+
+  // The lamps only go into the buffer once queries have kept asking about them.
+  for x in 0..3 {
+    light = model.light(lamps, walls, black, 32 * x, 5)
+    for _ in 0..rays_for_a_sweep + 2 * queries_for_a_tile {
+      expect lighting.light_at(model.center(32 * x, 5)) == light
+    }
+  }
+
   for count in 0..60 {
     if count == 40 {
       expect lighting.restless.is_empty() and lighting.buffer.has_pixel(0, 0)
@@ -246,5 +255,37 @@ test "a few queries a frame sweep and paint no changing lamp that lists don't" (
       (one, other) = (asked.sources[slot], listed.sources[slot])
       expect (one.is_swept, one.stage) == (other.is_swept, other.stage)
     }
+  }
+}
+
+test "a still crowd comes to be read from the buffer, at each spot that's asked about in turn" {
+  var lighting = Lighting(width, height)
+  for slot in 0..crowd { lighting.put(u32(slot), Lamp { ..torch, radius: 200 }) }
+  spots = List.filled_by(each(1, 2, 4, 8, 10), n => (n % 4 * 32, n / 4 * 16))
+  for _ in 0..200 {
+    for (x, y) in spots { _ = lighting.light_at(model.center(x, y)) }
+  }
+
+  expect lighting.restless.is_empty() and spots.all(((x, y)) => lighting.buffer.has_pixel(x, y))
+}
+
+// Few enough lamps change that the buffer is still read, with their old light in it.
+test "the buffer and a ray to each changed lamp give the plain version's light" (seed: u64) {
+  var rng = random.new(seed), lighting = Lighting(32, 16)
+  var lamps = List.filled_by(6, _ => model.any_lamp(edit rng, :halves, 16))
+  lamps.extend([Lamp { ..torch, at: Point(16, -99), radius: 101 }; 7])
+  for slot, lamp in lamps { lighting.put(u32(slot), lamp) }
+  for _ in 0..2 {
+    _ = lighting.picture(View { ..whole, width: 32, height: 16 })
+  }
+
+  wall = Wall { from: Point(F64(rng.below(32)), 4), to: Point(F64(rng.below(32)), 16) }
+  lighting.move_wall(none, wall)
+  lamps[0].at = model.any_point(edit rng, :halves, 16)
+  lamps[1].color = torch.color
+  for slot in 0..2 { lighting.put(u32(slot), lamps[slot]) }
+  for _ in 0..2 * rays_for_a_sweep {
+    (x, y) = (rng.below(32), rng.below(16))
+    expect lighting.light_at(model.center(x, y)) == model.light(lamps, [wall], black, x, y)
   }
 }

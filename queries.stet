@@ -4,10 +4,6 @@ part of lighting
 // About this many rays cost as much as a sweep.
 const rays_for_a_sweep = 48
 
-// Among this many lamps, it pays to paint a tile just for queries, once in so many of them.
-const crowd = 64
-const queries_for_a_tile = 8
-
 // The light on the pixel that a spot is in, or none if it's outside the buffer.
 internal fn Lighting.light_at(edit self, spot: Point) -> Light? {
   claim @follows(old self)
@@ -27,13 +23,7 @@ internal fn Lighting.light_at(edit self, spot: Point) -> Light? {
   center = Point { fine_x: center_of(x), fine_y: center_of(y) }
   count = @grid.count_at(center)
   if @restless.size < count and @buffer.has_pixel(x, y) { return @light_from_buffer(x, y, center) }
-  if count >= crowd and not @buffer.has_pixel(x, y) {
-    @crowded_queries += 1
-    if @crowded_queries % queries_for_a_tile == 0 {
-      _ = @prepare(Rect { left: x, top: y, right: x + 1, bottom: y + 1 }.tiles())
-    }
-  }
-
+  @tend_crowd(x, y, count)
   proof light_stays(old self, self)
   @light_from_lamps(x, y, center)
 }
@@ -43,7 +33,7 @@ fn Lighting.light_from_buffer(edit self, x: Extent, y: Extent, center: Point) ->
 
   claim @follows(old self)
   claim every probe: Probe {
-    if probe.center() == center and (old self).is_all_fresh() and @has(probe) {
+    if probe.center() == center and @has(probe) {
       result.level(probe.channel) == (old self).light(probe)
     }
   }
@@ -54,8 +44,7 @@ fn Lighting.light_from_buffer(edit self, x: Extent, y: Extent, center: Point) ->
       == Int(source_at(@sources, slot).is_listed and @lamp_at(slot).reaches(center))
   }
 
-  if not near.is_empty() { @sweep(near) }
-  var light = @buffer.pixel(x, y) else panic("sweeping drops no tiles")
+  var light = @buffer.pixel(x, y) else panic("the caller found it held")
   for done, slot in near {
     invariant every probe: Probe {
       if probe.center() == center {
@@ -67,23 +56,20 @@ fn Lighting.light_from_buffer(edit self, x: Extent, y: Extent, center: Point) ->
     }
 
     source = @sources[slot]
-    prove every probe: Probe {
-      if probe.center() == center {
-        glow_light(@sources, @glows, slot, probe)
-          == if @glows[slot].area.covers(probe) {
-            source.lamp.color.faded(probe.channel, source.lamp.share_at(center))
-          } else {
-            0
-          }
-      }
-    } by {
-      circle_facts(source.lamp, probe)
-      light_by_area(@glows[slot], source.lamp, probe)
+    if source.is_at_rest() { continue }
+
+    // The buffer has a settled lamp's glow, even one that's out of date.
+    if source.stage is :settled {
+      light.subtract(source.lamp.color, @share_by_stencil(slot, x, y, center))
     }
 
-    if source.stage is not :settled and @glows[slot].area.has(x, y) {
-      light.add(source.lamp.color, source.lamp.share_at(center))
+    share = if source.is_swept {
+      @share_by_stencil(slot, x, y, center)
+    } else {
+      @share_by_ray(slot, center)
     }
+
+    light.add(source.lamp.color, share)
   }
 
   prove every probe: Probe {
@@ -97,7 +83,12 @@ fn Lighting.light_from_buffer(edit self, x: Extent, y: Extent, center: Point) ->
     buffer_and_extras(self, near, probe)
   }
 
-  proof light_stays(old self, self)
+  if not near.is_empty() {
+    @unswept_lamps = near.filter(slot => not @sources[slot].is_swept)
+    @count_rays(@unswept_lamps.size)
+    @tend_crowd(x, y, @grid.count_at(center))
+  }
+
   light
 }
 
@@ -216,13 +207,13 @@ inline fn Lighting.push_light(self, edit found: List<SlotLight>, slot: Slot, sha
 }
 
 inline fn Lighting.share_by_stencil(self, slot: Slot, x: Extent, y: Extent, center: Point) -> u16 {
-  proved require @is_swept(slot),
+  proved require @is_swept(slot) or source_at(@sources, slot).stage is :settled,
     center.fine_x == x * fine + fine / 2,
     center.fine_y == y * fine + fine / 2
 
   claim every probe: Probe {
     if probe.center() == center {
-      @lamp_at(slot).color.faded(probe.channel, result) == @light_from(slot, probe)
+      @lamp_at(slot).color.faded(probe.channel, result) == glow_light(@sources, @glows, slot, probe)
     }
   } by {
     light_by_area(@glows[slot], @lamp_at(slot), probe)
