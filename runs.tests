@@ -38,3 +38,18 @@ test "runs stop just what their walls do, however those come and go" (seed: u64)
 
   expect index.near(99_999, Point(0, 0)).is_empty()
 }
+
+// Otherwise a wall that slides along another would leave it in ever more pieces.
+test "however walls come and go, there are never more runs than walls" (seed: u64) {
+  var rng = random.new(seed), index = WallIndex(300, 300)
+  is_level = rng.chance(0.5)
+  var walls = List<Wall>()
+  for _ in 0..60 {
+    (a, b) = (rng.below(280), rng.below(280))
+    wall = if is_level { edge(a, 5, b, 5) } else { edge(5, a, 5, b) }
+    add(edit index, wall)
+    walls.push(wall)
+    if walls.size > 4 { remove(edit index, walls.swap_remove(rng.below(walls.size))) }
+    expect index.near(99_999, Point(0, 0)).size <= walls.size
+  }
+}
