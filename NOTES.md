@@ -16,6 +16,7 @@
 10. A mounted lamp adds nothing outside the half turn in front of it, and a wall that it's exactly on doesn't put it out. The rules above hold for mounted lamps, so pictures, queries and lists agree about them, and they never light both sides of a wall, or shine through their own.
 11. Mounts make no difference to the light of a lamp that has none, on a wall or off it.
 12. A few queries a frame cost about what their lists do, however many lamps there are, and whether doors or lamps move.
+13. A long game doesn't keep paying for ground that its lamps or its walls have left.
 
 ## Other rules
 - A wall whose two ends are the same point is allowed, and stops only the ray that passes exactly through it. It stops nothing from a lamp that's mounted on it.

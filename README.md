@@ -162,7 +162,7 @@ Those cover the tuned code all the way down: the grids, the joining of walls, th
 - That only affected lamps are redrawn, and only where their light changed. The proofs show that no needed work is skipped, and not that none is wasted.
 - `update`'s counts, `brightness()`, the rounding and refusing of a `Point`, a `Beam` or a `Mount`, and that an id is never used again.
 - That a few queries a frame do no more for a changing lamp than lists do. test/crowds.stet times that at full size.
-- That the buffer lets go of ground that's out of view, however the camera moves.
+- That the buffer lets go of ground that's out of view, however the camera moves, and that no memory is kept for where lamps and walls have been. slow/travel.stet measures that at full size.
 - That calls within the limits return, and don't panic.
 
 **Checked at run time, with a panic:** the limits above, and that a view is inside the world and its scene has its size. `Point.of(x, y)`, `Beam.of(facing, width)` and `Mount.of(facing)` return none instead of panicking.

@@ -105,6 +105,14 @@ inline fn file_in<T: Plain + Equal>(edit cell: List<T>, item: T, is_added: Bool)
 
   if is_added { return cell.push(item) }
   cell.swap_remove(cell.find(item) else panic("only an item that was added is removed"))
+  give_back_room(edit cell, cell.size + 1)
+}
+
+// A cell shrinks as it drops below each power of two, so it keeps no room for a crowd that's gone.
+inline fn give_back_room<T>(edit cell: List<T>, size_before: Int) {
+  claim identical(cell, old cell)
+
+  if cell.size.bit_width() < size_before.bit_width() { cell.shrink_to_fit() }
 }
 
 // Clears what's gone from the cells under the bounds. `cleared` has crowded cells that are clear.
@@ -154,7 +162,9 @@ inline fn drop_gone<T: Plain + Key>(edit cell: List<T>, gone: Set<T>) {
     cell.count_of(item) == if gone.has(item) { 0 } else { (old cell).count_of(item) }
   }
 
+  size = cell.size
   cell.retain(item => not gone.has(item))
+  give_back_room(edit cell, size)
 }
 
 // Lists the cells under the bounds that have any items.

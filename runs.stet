@@ -118,8 +118,10 @@ internal fn remove(edit index: WallIndex, wall: Wall) {
     }
 
     index.remove(run)
-    if is_before(run.from, rest.from) { index.add(Wall { from: run.from, to: rest.from }) }
-    if is_before(rest.to, run.to) { index.add(Wall { from: rest.to, to: run.to }) }
+
+    // What's left is joined again, or a wall that slid along another would leave it in pieces.
+    if is_before(run.from, rest.from) { add(edit index, Wall { from: run.from, to: rest.from }) }
+    if is_before(rest.to, run.to) { add(edit index, Wall { from: rest.to, to: run.to }) }
     if not is_before(run.to, rest.to) { return }
     rest.from = run.to
   }

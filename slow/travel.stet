@@ -38,4 +38,5 @@ fn main() {
   late = peak_megabytes()
   Console.print("{early} MB after 200 frames, and {late} MB after 2,000")
   if late > early + early / 4 { fail Wrong { what: "memory grows as the lamps travel" } }
+  if late >= 60 { fail Wrong { what: "it takes 60 MB or more" } }
 }
