@@ -20,6 +20,20 @@ internal fn Lighting.light_at(edit self, spot: Point) -> Light? {
 
   (x, y) = (spot.fine_x.floor_div(fine), spot.fine_y.floor_div(fine))
   if not (0 <= x < @buffer.width and 0 <= y < @buffer.height) { return none }
+  if @restless.is_empty() and @buffer.pixel(x, y) is some(light) {
+    prove every probe: Probe {
+      if probe.is_under(spot) { light.level(probe.channel) == @light(probe) }
+    } by {
+      prove every slot: Slot { @extra(slot, probe) == 0 } by {
+        dark_outside(@sources, @glows, slot, probe)
+      }
+
+      buffer_and_extras(self, [], probe)
+    }
+
+    return light
+  }
+
   center = Point { fine_x: center_of(x), fine_y: center_of(y) }
   count = @grid.count_at(center)
   if @restless.size < count and @buffer.has_pixel(x, y) { return @light_from_buffer(x, y, center) }
