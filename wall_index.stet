@@ -136,7 +136,7 @@ internal fn WallIndex.find_at(self, point: Point, fits: fn(Wall) -> Bool) -> Wal
 internal inline fn WallIndex.prefetch(self, bounds: Rect) { @grid.prefetch(bounds) }
 
 // Whether any wall touches the line between two points.
-internal fn WallIndex.blocks(self, from: Point, to: Point) -> Bool {
+internal inline fn WallIndex.blocks(self, from: Point, to: Point) -> Bool {
   claim result == @walls.any(wall => wall.stops(Wall { from, to }))
 
   ray = Wall { from, to }
