@@ -31,4 +31,5 @@
 - A wall that touches a lamp with no mount touches the tip of its beam, so the lamp lights nothing, whichever way it faces.
 - A mounted lamp's own wall stops a ray that runs along it, as any wall that's seen end on does. So centers that are on that wall stay dark, even on the half turn's included edge, or exactly at the lamp. That goes for a wall that ends at the lamp too.
 - A pillar's corner can't be told from a room's. So a torch there that's mounted along one face lights the pillar's inside.
+- A wall branches off to a side of a mount's line at any angle, even backward. One that crosses the line at the lamp branches to both sides, and one of no length to neither.
 - A spot's lamps are ordered by the whole number that `brightness()` gives for each one's own light, so different colors can tie.

@@ -92,7 +92,7 @@ demo/main.stet is a longer example, in which a guard's flashlight sweeps across 
 - **`Mount(facing)` takes degrees,** which are rounded, refused and read back by `facing()` as a beam's are. A mounted lamp lights the half turn in front of it, as `Beam(facing, 180)` would, on a wall or not. If it has a beam too, it lights only what's in both. `set_lamp` can give, turn or take away a mount.
 - **A wall that a mounted lamp is exactly on doesn't put it out,** but still hides what's behind it, and every center that's on it is dark, even the lamp's own. So a torch in a corner, or one that's mounted at an angle, lights only the room that its mount points into.
 - **A mount that points exactly along a wall that its lamp is on lights one side of that line.** If the walls that the lamp is on branch off to just one side, it's that side, so a torch in a room's corner lights the room. If they branch to both or neither, it's the side of the greater angles. On a pillar's corner, point the mount away from the pillar, and not along a face.
-- **A spot on a slanted wall may be rounded off that wall.** If it lands behind, the wall hides the room from the lamp, mounted or not. Then split the wall in two at the lamp's own `Point`, so that it's exactly on both, or move the lamp an eighth of a pixel out into the room. A spot on a wall that runs along a row or a column stays on it.
+- **A spot on a slanted wall may be rounded off that wall.** If it lands behind, the wall hides the room from the lamp, mounted or not, and the lamp may light the far side. Then split the wall in two at the lamp's own `Point`, so that it's exactly on both, or move the lamp an eighth of a pixel out into the room. A spot on a wall that runs along a row or a column stays on it.
 - **Keep a lamp with no mount at least an eighth of a pixel off any wall.** Any closer, and it may be rounded onto the wall or through it. Exactly on a wall, it lights nothing.
 - **To seal a joint, give both walls the same point, or let them cross.** An end that's meant to rest on the middle of a slanted wall may be rounded to just short of it, and let a few pixels' light through.
 - **Light fades** as (1 - d²/r²)², from the lamp's color at its center to nothing at its radius r.
@@ -123,12 +123,17 @@ What a frame pays for:
 - **A query** reads the buffer, or asks each lamp in range, whichever is less work. A few a frame cost about what their lists do, however many lamps there are, and whatever changes. Among 64 lamps or more, those that stay the same while queries keep asking about them go into the buffer, even out of view.
 - **A list of a spot's lamps** always asks each lamp in range, which takes about 0.15 µs among three. It's no slower with 100,000 more far away, inside the world or outside it.
 - **A world of over a billion pixels** finds nearby lamps and walls more slowly, to save memory. In the largest world, bench/stealth.stet's level takes about three times as long, and 200 MB.
+- **Mounts** cost the narrowest loops 2 to 3%, even in a game that has none.
 - **Sweeping and shading use every core.** Set `STET_CORES=1` to keep them on one. The answers are the same.
 
 The slow cases:
 - **A lamp that covers a vast world.** It's swept over its whole circle, however little is in view. That takes about 0.1 s and 150 MB for each billion pixels of the world that it covers, again whenever a wall in range changes. Use `set_ambient` for daylight.
 - **Tens of thousands of walls outside the world,** or all in one spot. Adding 50,000 outside takes about 10 s, so make the world as large as the level.
 - **The first queries all over a vast crowd of lamps.** Among 200,000 of radius 60 in 8192 x 8192, the first million take about 6 s.
+- **A camera that jumps to a new place in every frame of a vast world.** In the largest world, a 1920 x 1080 view then takes 32 ms a frame and 900 MB, against 2 ms and 35 MB in 32,768 x 32,768.
+- **Lamps that only move in every other frame, or a view that's shaded in two halves.** Either is over three times slower, since the lamps keep going into the buffer and coming out. 100 of radius 250 take 2 ms a frame, and not 0.6.
+- **A door that swings, among a great many lamps that were never in view.** A 640 x 360 frame takes 0.17 ms with 100,000 of them far away and 2.7 ms with a million, against 0.04 ms with none.
+- **Tens of thousands of short walls in front of as many long ones.** One lamp takes 4 s to sweep 20,000 of each, and 0.08 s for 2,000.
 - **Thousands of long walls that all cross around one lamp.** 2,000 of those take 0.2 s, and 10,000 take up to 10 s. bench/odd.stet times that kind of load, and other unusual ones.
 
 ## What's proved, and what's tested
@@ -167,7 +172,7 @@ Those cover the tuned code all the way down: the grids, the joining of walls, th
 
 **Checked at run time, with a panic:** the limits above, and that a view is inside the world and its scene has its size. `Point.of(x, y)`, `Beam.of(facing, width)` and `Mount.of(facing)` return none instead of panicking.
 
-`stet add` reports 8 calls of `panic`, about 140 unproved guards and 2 loops that may not end, since it doesn't use the claims. Both loops are proved to end. Four of the panics are limits. The other four check the package's own books, as that no pixel of the buffer goes below zero, and most of the guards check an index or a sum.
+`stet add` reports 8 calls of `panic`, about 150 unproved guards and 2 loops that may not end, since it doesn't use the claims. Both loops are proved to end. Four of the panics are limits. The other four check the package's own books, as that no pixel of the buffer goes below zero, and most of the guards check an index or a sum.
 
 ## Where things are
 | Files | What they do |
@@ -184,4 +189,5 @@ Those cover the tuned code all the way down: the grids, the joining of walls, th
 | sight.stet | Says which walls come between a lamp and a point, and what else a lamp asks of them. |
 | plain.stet, promises.stet, probe.stet | Say what the light should be, for the claims. Start here to review the proofs. |
 | proved.stet | Has the spec's rules, as laws about several calls. |
+| test/, slow/ | Have scripts that check time and memory at full size. |
 | ledger.stet, proofs/ | Have the inner claims' terms, and the lemmas. |

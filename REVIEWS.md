@@ -63,3 +63,6 @@ The worst is first.
 | **A wall that slides along another slows the game as it goes.** Eight walls of 16 pixels slide by up to 0.3 a frame along a floor of 32-pixel walls, under 16 lamps. A frame goes from 0.2 ms to about 0.7 ms over 4,000 frames, and stays there. With 32 such walls it reaches 0.6 ms, but stays at 0.2 ms if they're a sixteenth of a pixel off the floor. | Accept it, and name it in README.md. |
 | **A frame with a swinging door pays for lamps that were never in view.** With a million of them far away, a 640 x 360 frame takes 2.7 ms, against 0.04 ms with none. With 100,000 it takes 0.17 ms. | The same. |
 | **`update` counts a black lamp's pixels, though none change.** Adding one that covers `World(8, 8)` gives 1 lamp redrawn and 64 pixels painted. | Call these counts of work, as the last review suggests. |
+
+### Since settled
+The slow queries are fixed, and so are the corner torch, the torch on a pixel's center and the double count from the review before. Memory no longer grows as lamps travel, and a wall that slides along another no longer slows the game. The owner accepted the rest, and README.md names them.

@@ -1187,3 +1187,10 @@ test "a lamp that stays put counts just the pixels that differ in its pictures" 
     before = after
   }
 }
+
+test "a torch that's rounded behind a slanted wall may light the far side, as README.md warns" {
+  var world = World(320, 200)
+  _ = world.add_wall(Wall { from: Point(0, 10), to: Point(1000, 310) })
+  _ = world.add_lamp(Lamp { ..sconce(90), at: Point(53, 25.9) })
+  expect world.light_at_xy(80, 30)?.red == 238 and world.light_at_xy(53, 65) == unlit
+}
