@@ -261,7 +261,6 @@ pub proof fn a_center_on_a_wall_is_dark(wall: Wall, walls: [Wall], lamp: Lamp, p
   claim plain_light(lamp, walls, probe) == 0
 
   if wall.has(lamp.at) and probe.center() != lamp.at { is_on_an_arm(wall, lamp.at, probe.center()) }
-  prove sight_among(walls, lamp, probe).is_cut_by(wall)
 }
 
 // In its beam a lamp gives what it would with no beam, and elsewhere it gives nothing.
@@ -562,8 +561,6 @@ proof fn its_arm_branches(end: Point, at: Point, mount: Mount, walls: [Wall]) {
 
   claim turn >= 0 or branch_to(walls, at, mount, -1)
   claim turn <= 0 or branch_to(walls, at, mount, 1)
-
-  prove Wall { from: end, to: at }.has(at) and Wall { from: at, to: end }.has(at)
 }
 
 proof fn sees_past_its_arm(end: Point, lamp: Lamp, mount: Mount, walls: [Wall], probe: Probe) {

@@ -17,6 +17,7 @@ internal proof fn level_row_has_three_ways(stance: Stance, wall: Wall, at: Point
 
   claim stance.is_shaded_by(wall, at, offset) == stance.is_shaded_by(wall, at, signs_of(offset))
 
+  // The same goes for each arm.
   ways_length_is_ignored(stance, wall.from.seen_from(at), offset)
   ways_length_is_ignored(stance, wall.to.seen_from(at), offset)
 }
@@ -25,10 +26,6 @@ proof fn ways_length_is_ignored(stance: Stance, arm: Vector, offset: Vector) {
   require offset.y == 0
 
   claim stance.is_parted(arm, offset) == stance.is_parted(arm, signs_of(offset))
-
-  products_have_signs(arm.x, offset.x)
-  products_have_signs(arm.y, offset.x)
-  products_have_signs(stance.mount.ray().y, offset.x)
 }
 
 // Whether a direction is strictly between two arms, turning from the first to greater angles.
@@ -87,6 +84,7 @@ internal proof fn is_on_an_arm(wall: Wall, at: Point, point: Point) {
   claim a.cross(offset) == 0 and b.cross(offset) == 0
   claim a.dot(offset) > 0 or b.dot(offset) > 0
 
+  // All three are in line with the wall, so their signs say which arm it's on.
   along = wall.to.seen_from(wall.from)
   prove along.cross(a) == 0 and along.cross(b) == 0 and along.cross(offset) == 0
   are_in_line(along, offset, a)
@@ -134,11 +132,9 @@ internal proof fn keeps_to_its_stance(stance: Stance, arm: Vector, offset: Vecto
   claim stance.has(offset)
 
   out = stance.mount.ray()
-  are_in_line(out, arm, offset)
   if out.cross(offset) == 0 {
     never_looks_back(stance.mount, offset)
     are_in_line(arm, offset, out)
-    prove arm.dot(offset) * out.dot(out) == out.dot(arm) * out.dot(offset)
   }
 }
 

@@ -111,6 +111,7 @@ proof fn same_answer(walls: [Wall], others: [Wall], question: Question) {
   claim walls.any(wall => question.is_true_of(wall))
     == others.any(wall => question.is_true_of(wall))
 
+  // Each list has such a wall just if it has any hits.
   hits_give_the_answer(walls, question)
   hits_give_the_answer(others, question)
 }
