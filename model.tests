@@ -132,18 +132,21 @@ pub fn shaded(pixel: u32, light: Light) -> Int {
   bytes.load_be32(0)
 }
 
-// How a scene's points are chosen. On a coarse grid, walls often share ends, overlap, point at the
-// lamp or run through pixels' centers. `vast` mixes in points at the limits of the range.
-pub type Grid = coarse | centers | halves | finest | vast
+// How far apart a scene's points may be. If that's coarse, walls often share ends, overlap, point
+// at the lamp or run through pixels' centers. `vast` mixes in points at the limits of the range.
+pub type Spacing = coarse | centers | halves | finest | vast
 
 // A point in or near a buffer of about `size` pixels each way.
-pub fn any_point(edit rng: random.Rng, grid: Grid, size: Int) -> Point {
-  Point { fine_x: any_position(edit rng, grid, size), fine_y: any_position(edit rng, grid, size) }
+pub fn any_point(edit rng: random.Rng, spacing: Spacing, size: Int) -> Point {
+  Point {
+    fine_x: any_position(edit rng, spacing, size),
+    fine_y: any_position(edit rng, spacing, size),
+  }
 }
 
-fn any_position(edit rng: random.Rng, grid: Grid, size: Int) -> Int {
+fn any_position(edit rng: random.Rng, spacing: Spacing, size: Int) -> Int {
   near = rng.below((size + 6) * 16) - 3 * 16
-  match grid {
+  match spacing {
     :coarse => near.round_down(64) + 8
     :centers => near.round_down(16) + 8
     :halves => near.round_down(8)
@@ -170,10 +173,10 @@ pub fn any_coordinate(edit rng: random.Rng, size: Int) -> F64 {
 }
 
 // Short walls are favored, since a few long ones leave little to see.
-pub fn any_wall(edit rng: random.Rng, grid: Grid, size: Int) -> Wall {
-  from = any_point(edit rng, grid, size)
+pub fn any_wall(edit rng: random.Rng, spacing: Spacing, size: Int) -> Wall {
+  from = any_point(edit rng, spacing, size)
   var ends = List<Point>()
-  for _ in 0..=rng.below(8) { ends.push(any_point(edit rng, grid, size)) }
+  for _ in 0..=rng.below(8) { ends.push(any_point(edit rng, spacing, size)) }
   to = ends.min_by(end => (end.fine_x - from.fine_x).abs() + (end.fine_y - from.fine_y).abs())
   Wall { from, to: to else panic("there's at least one") }
 }
@@ -193,21 +196,21 @@ pub fn any_beam(edit rng: random.Rng) -> Beam {
 
 pub fn any_mount(edit rng: random.Rng) -> Mount { Mount(any_beam(edit rng).facing()) }
 
-pub fn any_lamp(edit rng: random.Rng, grid: Grid, size: Int) -> Lamp {
+pub fn any_lamp(edit rng: random.Rng, spacing: Spacing, size: Int) -> Lamp {
   Lamp {
-    at: any_point(edit rng, grid, size),
-    radius: if grid is :vast { (1 << 20) - rng.below(3) } else { rng.below(2 * size) },
+    at: any_point(edit rng, spacing, size),
+    radius: if spacing is :vast { (1 << 20) - rng.below(3) } else { rng.below(2 * size) },
     color: Color(u8(rng.below(256)), u8(rng.below(256)), u8(rng.below(256))),
   }
 }
 
-pub fn any_flashlight(edit rng: random.Rng, grid: Grid, size: Int) -> Lamp {
-  Lamp { ..any_lamp(edit rng, grid, size), beam: any_beam(edit rng) }
+pub fn any_flashlight(edit rng: random.Rng, spacing: Spacing, size: Int) -> Lamp {
+  Lamp { ..any_lamp(edit rng, spacing, size), beam: any_beam(edit rng) }
 }
 
 // A wall that ends at the point, or runs through it if there's room.
-pub fn any_wall_at(edit rng: random.Rng, grid: Grid, size: Int, at: Point) -> Wall {
-  var end = any_point(edit rng, grid, size)
+pub fn any_wall_at(edit rng: random.Rng, spacing: Spacing, size: Int, at: Point) -> Wall {
+  var end = any_point(edit rng, spacing, size)
   if rng.below(2) == 0 {
     if rng.below(2) == 0 { end.fine_x = at.fine_x } else { end.fine_y = at.fine_y }
   }

@@ -2,7 +2,7 @@ import math { tau }
 import random
 import ./geometry { Point }
 import ./lamp { black }
-import ./model { Grid }
+import ./model { Spacing }
 import ./spans { Span }
 
 fn lamp_at(x: F64, y: F64) -> Lamp { Lamp { at: Point(x, y), radius: 99, color: black } }
@@ -75,28 +75,31 @@ test "a lamp on a wall lights neither side" {
 }
 
 test "the sweep finds what testing each pixel against each wall finds" (seed: u64) {
-  grid = each(Grid.all)
-  var rng = random.stream(seed, Int(grid))
-  walls = List.filled_by(rng.below(24), _ => model.any_wall(edit rng, grid, 18))
-  lamp = model.any_lamp(edit rng, grid, 18)
+  spacing = each(Spacing.all)
+  var rng = random.stream(seed, Int(spacing))
+  walls = List.filled_by(rng.below(24), _ => model.any_wall(edit rng, spacing, 18))
+  lamp = model.any_lamp(edit rng, spacing, 18)
   expect visible_spans(lamp, walls, 19, 17) == plain_spans(lamp, walls, 19, 17)
 }
 
 test "the sweep of a beam finds what testing each pixel finds" (seed: u64) {
-  grid = each(Grid.all)
-  var rng = random.stream(seed, Int(grid))
-  walls = List.filled_by(rng.below(16), _ => model.any_wall(edit rng, grid, 18))
-  lamp = model.any_flashlight(edit rng, grid, 18)
+  spacing = each(Spacing.all)
+  var rng = random.stream(seed, Int(spacing))
+  walls = List.filled_by(rng.below(16), _ => model.any_wall(edit rng, spacing, 18))
+  lamp = model.any_flashlight(edit rng, spacing, 18)
   expect visible_spans(lamp, walls, 19, 17) == plain_spans(lamp, walls, 19, 17)
 }
 
 test "the sweep of a lamp that's mounted on walls finds what testing each pixel finds" (seed: u64) {
-  grid = each(Grid.all)
-  var rng = random.stream(seed, Int(grid))
-  var walls = List.filled_by(rng.below(8), _ => model.any_wall(edit rng, grid, 18))
-  var lamp = Lamp { ..model.any_lamp(edit rng, grid, 18), mount: model.any_mount(edit rng) }
+  spacing = each(Spacing.all)
+  var rng = random.stream(seed, Int(spacing))
+  var walls = List.filled_by(rng.below(8), _ => model.any_wall(edit rng, spacing, 18))
+  var lamp = Lamp { ..model.any_lamp(edit rng, spacing, 18), mount: model.any_mount(edit rng) }
   if rng.below(3) == 0 { lamp.beam = model.any_beam(edit rng) }
-  for _ in 0..=rng.below(3) { walls.push(model.any_wall_at(edit rng, grid, 18, lamp.at)) }
+  for _ in 0..=rng.below(3) {
+    walls.push(model.any_wall_at(edit rng, spacing, 18, lamp.at))
+  }
+
   expect visible_spans(lamp, walls, 19, 17) == plain_spans(lamp, walls, 19, 17)
 }
 

@@ -1,6 +1,6 @@
 import random
 import ./lamp as lamps { black }
-import ./model { Grid }
+import ./model { Spacing }
 
 const torch = Lamp { at: Point(5, 5), radius: 20, color: Color(255, 180, 90) }
 const shut = Wall { from: Point(10, 0), to: Point(10, 10) }
@@ -322,8 +322,8 @@ fn Trial.plain_lamps_at(self, x: F64, y: F64) -> List<LampLight>? {
   found
 }
 
-fn Trial.apply(edit self, step: Step, edit rng: random.Rng, grid: Grid) {
-  (lamp, wall) = (model.any_lamp(edit rng, grid, size), model.any_wall(edit rng, grid, size))
+fn Trial.apply(edit self, step: Step, edit rng: random.Rng, spacing: Spacing) {
+  (lamp, wall) = (model.any_lamp(edit rng, spacing, size), model.any_wall(edit rng, spacing, size))
   (lamp_id, wall_id) = (rng.choice(@lamps.keys()), rng.choice(@walls.keys()))
   match step {
     :add_lamp => {
@@ -355,7 +355,7 @@ fn Trial.apply(edit self, step: Step, edit rng: random.Rng, grid: Grid) {
       @changed_walls.push(wall)
     }
     :add_wall_at_lamp => if lamp_id is some(id) {
-      under = model.any_wall_at(edit rng, grid, size, @lamps[id].at)
+      under = model.any_wall_at(edit rng, spacing, size, @lamps[id].at)
       @walls.put(@world.add_wall(under), under)
       @changed_walls.push(under)
     }
@@ -417,14 +417,14 @@ fn Trial.check_view(edit self, view: View) {
 }
 
 test "after any changes, the light is what the plain version gives" (steps: List<Step>, seed: u64) {
-  grid = each(Grid.all)
+  spacing = each(Spacing.all)
   var rng = random.new(seed), trial = Trial { world: World(size, size) }
   for step in [Step.add_lamp, :add_lamp, :add_wall, :add_wall, :look] {
-    trial.apply(step, edit rng, grid)
+    trial.apply(step, edit rng, spacing)
   }
 
-  for step in steps { trial.apply(step, edit rng, grid) }
-  trial.apply(:look, edit rng, grid)
+  for step in steps { trial.apply(step, edit rng, spacing) }
+  trial.apply(:look, edit rng, spacing)
 
   for id, _ in trial.lamps { _ = trial.world.remove_lamp(id) }
   trial.world.set_ambient(black)
@@ -433,16 +433,16 @@ test "after any changes, the light is what the plain version gives" (steps: List
 }
 
 test "an update counts just the changes since the light was last asked for" (seed: u64) {
-  grid = each(Grid.coarse, :finest, :vast)
+  spacing = each(Spacing.coarse, :finest, :vast)
   var rng = random.new(seed), trial = Trial { world: World(size, size) }
   for _ in 0..4 {
-    for step in [Step.add_lamp, :add_wall] { trial.apply(step, edit rng, grid) }
-    trial.apply([Step.ask, :glance, :update][rng.below(3)], edit rng, grid)
+    for step in [Step.add_lamp, :add_wall] { trial.apply(step, edit rng, spacing) }
+    trial.apply([Step.ask, :glance, :update][rng.below(3)], edit rng, spacing)
     for _ in 0..3 {
-      trial.apply(Step.all[rng.below(Int(Step.look))], edit rng, grid)
+      trial.apply(Step.all[rng.below(Int(Step.look))], edit rng, spacing)
     }
 
-    trial.apply(:update, edit rng, grid)
+    trial.apply(:update, edit rng, spacing)
   }
 }
 
@@ -685,11 +685,11 @@ test "a beam of width 0 lights nothing" {
 
 // This doesn't use the model's light.
 test "however a full turn is cut into beams, no pixel is missed or lit twice" (seed: u64) {
-  grid = each(Grid.centers, :finest, :vast)
+  spacing = each(Spacing.centers, :finest, :vast)
   var rng = random.new(seed), whole = World(size, size)
-  for _ in 0..rng.below(4) { _ = whole.add_wall(model.any_wall(edit rng, grid, size)) }
+  for _ in 0..rng.below(4) { _ = whole.add_wall(model.any_wall(edit rng, spacing, size)) }
   var parts = copy whole
-  lamp = model.any_lamp(edit rng, grid, size)
+  lamp = model.any_lamp(edit rng, spacing, size)
   _ = whole.add_lamp(lamp)
 
   var edge = model.any_beam(edit rng).facing(), rest = 360.0
@@ -730,17 +730,20 @@ test "a wall along the edge that a beam leaves out doesn't redraw it" {
 }
 
 test "as beams turn and walls move, the light and the counts are the plain version's" (seed: u64) {
-  grid = each(Grid.coarse, :finest)
+  spacing = each(Spacing.coarse, :finest)
   var rng = random.new(seed), trial = Trial { world: World(size, size) }
-  for step in [Step.add_lamp, :aim_lamp, :add_wall, :add_wall] { trial.apply(step, edit rng, grid) }
+  for step in [Step.add_lamp, :aim_lamp, :add_wall, :add_wall] {
+    trial.apply(step, edit rng, spacing)
+  }
+
   for _ in 0..8 {
-    trial.apply([Step.aim_lamp, :move_wall, :recolor_lamp][rng.below(3)], edit rng, grid)
+    trial.apply([Step.aim_lamp, :move_wall, :recolor_lamp][rng.below(3)], edit rng, spacing)
     for _ in 0..3 {
-      trial.apply([Step.ask, :glance, :update][rng.below(3)], edit rng, grid)
+      trial.apply([Step.ask, :glance, :update][rng.below(3)], edit rng, spacing)
     }
   }
 
-  trial.apply(:look, edit rng, grid)
+  trial.apply(:look, edit rng, spacing)
 }
 
 fn listed(id: LampId, red: u32, green: u32, blue: u32) -> LampLight {
@@ -818,11 +821,11 @@ fn sconce(facing: F64) -> Lamp {
 }
 
 test "on no wall, a mounted lamp is like a beam of half a turn" (seed: u64) {
-  grid = each(Grid.centers, :finest, :vast)
+  spacing = each(Spacing.centers, :finest, :vast)
   var rng = random.new(seed), mounted = World(size, size)
-  (lamp, mount) = (model.any_lamp(edit rng, grid, size), model.any_mount(edit rng))
+  (lamp, mount) = (model.any_lamp(edit rng, spacing, size), model.any_mount(edit rng))
   for _ in 0..rng.below(4) {
-    wall = model.any_wall(edit rng, grid, size)
+    wall = model.any_wall(edit rng, spacing, size)
     if not wall.touches(lamp.at) { _ = mounted.add_wall(wall) }
   }
 
@@ -991,24 +994,24 @@ test "a lamp on walls that join and part has the plain version's light" (seed: u
 }
 
 test "as mounts and their walls change, every answer is the plain version's" (seed: u64) {
-  grid = each(Grid.coarse, :finest, :vast)
+  spacing = each(Spacing.coarse, :finest, :vast)
   var rng = random.new(seed), trial = Trial { world: World(size, size) }
   for step in [Step.add_lamp, :mount_lamp, :add_wall_at_lamp, :add_wall] {
-    trial.apply(step, edit rng, grid)
+    trial.apply(step, edit rng, spacing)
   }
 
   for _ in 0..8 {
     trial.apply(
       [Step.mount_lamp, :aim_lamp, :add_wall_at_lamp, :remove_wall][rng.below(4)],
       edit rng,
-      grid,
+      spacing,
     )
     for _ in 0..3 {
-      trial.apply([Step.ask, :ask_whose, :glance, :update][rng.below(4)], edit rng, grid)
+      trial.apply([Step.ask, :ask_whose, :glance, :update][rng.below(4)], edit rng, spacing)
     }
   }
 
-  trial.apply(:look, edit rng, grid)
+  trial.apply(:look, edit rng, spacing)
 }
 
 test "a torch that's rounded behind a slanted wall is mended by either of README.md's ways" {
@@ -1165,9 +1168,9 @@ test "the counts are of work, so a black lamp's pixels count" {
 // This doesn't use the model's counts. The lamp is so large that it shows on all that it reaches,
 // in one channel or the other.
 test "a lamp that stays put counts just the pixels that differ in its pictures" (seed: u64) {
-  grid = each(Grid.coarse, :finest)
+  spacing = each(Spacing.coarse, :finest)
   var rng = random.new(seed), trial = Trial { world: World(size, size) }
-  var lamp = Lamp { ..model.any_lamp(edit rng, grid, size), radius: 99, color: Color(255, 0, 0) }
+  var lamp = Lamp { ..model.any_lamp(edit rng, spacing, size), radius: 99, color: Color(255, 0, 0) }
   if rng.below(2) == 0 { lamp.beam = model.any_beam(edit rng) }
   if rng.below(2) == 0 { lamp.mount = model.any_mount(edit rng) }
   id = trial.world.add_lamp(lamp)
@@ -1176,7 +1179,7 @@ test "a lamp that stays put counts just the pixels that differ in its pictures" 
   for _ in 0..6 {
     for _ in 0..rng.below(3) {
       step = [Step.add_wall, :add_wall_at_lamp, :move_wall, :remove_wall][rng.below(4)]
-      trial.apply(step, edit rng, grid)
+      trial.apply(step, edit rng, spacing)
     }
 
     lamp.color = [Color(255, 0, 0), Color(0, 0, 255)][rng.below(2)]

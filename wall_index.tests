@@ -6,7 +6,7 @@ fn in_order(walls: [Wall]) -> List<Wall> {
 }
 
 test "the index finds what a search of every wall finds" (seed: u64) {
-  spacing = each(model.Grid.coarse, :finest, :vast)
+  spacing = each(model.Spacing.coarse, :finest, :vast)
   var rng = random.new(seed), index = WallIndex(rng.below(400), rng.below(400))
   var walls = List<Wall>()
   for _ in 0..100 {
