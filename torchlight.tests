@@ -1,6 +1,7 @@
 import random
 import ./lamp as lamps { black }
 import ./model { Spacing }
+import ./tests/trial as trials { Step, Trial, size }
 
 const torch = Lamp { at: Point(5, 5), radius: 20, color: Color(255, 180, 90) }
 const shut = Wall { from: Point(10, 0), to: Point(10, 10) }
@@ -244,181 +245,9 @@ test "a new wall only repaints its own shadow" {
   expect world.update() == Work { lamps_swept: 1, lamps_redrawn: 1, pixels_painted: 20 }
 }
 
-type Step =
-  | add_lamp
-  | move_lamp
-  | resize_lamp
-  | recolor_lamp
-  | aim_lamp
-  | mount_lamp
-  | remove_lamp
-  | add_wall
-  | add_wall_at_lamp
-  | move_wall
-  | remove_wall
-  | set_ambient
-  | look
-  | glance
-  | ask
-  | ask_whose
-  | update
-
-const size = 20
-
-// A world, beside plain lists of what should be in it.
-type Trial {
-  world: World,
-  lamps: Map<LampId, Lamp> = Map(),
-  walls: Map<WallId, Wall> = Map(),
-  ambient: Color = black,
-  arrivals: List<LampId> = [],
-  // What was there when the light was last asked for, and each wall that has come or gone since.
-  old_lamps: Map<LampId, Lamp> = Map(),
-  old_walls: List<Wall> = [],
-  changed_walls: List<Wall> = [],
-}
-
-// What `update` should report, counted pixel by pixel.
-fn Trial.plain_work(self) -> Work {
-  var work = Work {}
-  walls = @walls.values()
-  for id, before in @old_lamps {
-    now = @lamps.get(id) else Lamp { ..before, radius: 0 }
-    has_moved = Lamp { ..now, color: before.color } != before
-    var painted = 0
-    for index in 0..size * size {
-      was_lit = model.sees(before, @old_walls, index % size, index / size)
-      is_lit = model.sees(now, walls, index % size, index / size)
-      painted += if has_moved {
-        Int(was_lit) + Int(is_lit)
-      } else if now.color != before.color {
-        Int(was_lit or is_lit)
-      } else {
-        Int(was_lit != is_lit)
-      }
-    }
-
-    work.pixels_painted += painted
-    if not @lamps.has(id) { continue }
-    has_new_walls = @changed_walls.any(wall => wall.is_within(before.radius * 16, before.at))
-    work.lamps_swept += Int(has_moved or has_new_walls)
-    work.lamps_redrawn += Int(painted > 0)
-  }
-
-  work
-}
-
-// Each lamp in turn goes after all those that are at least as bright.
-fn Trial.plain_lamps_at(self, x: F64, y: F64) -> List<LampLight>? {
-  (column, row) = (try model.pixel_holding(x, size), try model.pixel_holding(y, size))
-  var found = List<LampLight>()
-  for id in @arrivals {
-    light = model.light([@lamps.get(id) else continue], @walls.values(), black, column, row)
-    if light.red + light.green + light.blue == 0 { continue }
-    place = found.count(other => other.light.brightness() >= light.brightness())
-    found.insert(place, LampLight { id, light })
-  }
-
-  found
-}
-
-fn Trial.apply(edit self, step: Step, edit rng: random.Rng, spacing: Spacing) {
-  (lamp, wall) = (model.any_lamp(edit rng, spacing, size), model.any_wall(edit rng, spacing, size))
-  (lamp_id, wall_id) = (rng.choice(@lamps.keys()), rng.choice(@walls.keys()))
-  match step {
-    :add_lamp => {
-      id = @world.add_lamp(lamp)
-      @lamps.put(id, lamp)
-      @arrivals.push(id)
-      @old_lamps.put(id, Lamp { ..lamp, radius: 0 })
-    }
-    :move_lamp | :resize_lamp | :recolor_lamp | :aim_lamp | :mount_lamp => if lamp_id is some(id) {
-      edit changed = @lamps.get(id) else panic("it was just listed")
-      if step is :move_lamp { changed.at = lamp.at }
-      if step is :resize_lamp { changed.radius = lamp.radius }
-      if step is :recolor_lamp { changed.color = lamp.color }
-      if step is :aim_lamp {
-        changed.beam = if rng.below(4) == 0 { none } else { model.any_beam(edit rng) }
-      }
-
-      if step is :mount_lamp {
-        changed.mount = if rng.below(4) == 0 { none } else { model.any_mount(edit rng) }
-      }
-
-      @world.set_lamp(id, changed)
-    }
-    :remove_lamp => if lamp_id is some(id) {
-      expect @world.remove_lamp(id) == @lamps.swap_remove(id)
-    }
-    :add_wall => {
-      @walls.put(@world.add_wall(wall), wall)
-      @changed_walls.push(wall)
-    }
-    :add_wall_at_lamp => if lamp_id is some(id) {
-      under = model.any_wall_at(edit rng, spacing, size, @lamps[id].at)
-      @walls.put(@world.add_wall(under), under)
-      @changed_walls.push(under)
-    }
-    :move_wall => if wall_id is some(id) {
-      @world.set_wall(id, wall)
-      if @walls[id] != wall { @changed_walls.extend([@walls[id], wall]) }
-      @walls[id] = wall
-    }
-    :remove_wall => if wall_id is some(id) {
-      @changed_walls.push(@walls[id])
-      expect @world.remove_wall(id) == @walls.swap_remove(id)
-    }
-    :set_ambient => {
-      @world.set_ambient(lamp.color)
-      @ambient = lamp.color
-    }
-    :look => {
-      (lamps, walls) = (@lamps.values(), @walls.values())
-      var scene = List.filled(size * size, u32(0xff_ff_80_20))
-      @world.shade(edit scene)
-      for index, pixel in scene {
-        light = model.light(lamps, walls, @ambient, index % size, index / size)
-        expect @world.light_at(model.center(index % size, index / size)) == light
-        expect pixel == model.shaded(0xff_ff_80_20, light)
-      }
-    }
-    :glance => {
-      (left, top) = (rng.below(size - 2), rng.below(size - 2))
-      @check_view(View { left, top, width: 3, height: 3 })
-    }
-    :ask => {
-      (x, y) = (rng.below(size), rng.below(size))
-      expect @world.light_at(model.center(x, y))
-        == model.light(@lamps.values(), @walls.values(), @ambient, x, y)
-    }
-    :ask_whose => {
-      (x, y) = (model.any_coordinate(edit rng, size), model.any_coordinate(edit rng, size))
-      expect @world.lamps_at_xy(x, y) == @plain_lamps_at(x, y)
-    }
-    :update => {
-      expected = @plain_work()
-      expect @world.update() == expected
-    }
-  }
-
-  if step is :look | :glance | :ask | :ask_whose | :update {
-    (@old_lamps, @old_walls, @changed_walls) = (@lamps, @walls.values(), [])
-  }
-}
-
-fn Trial.check_view(edit self, view: View) {
-  (lamps, walls) = (@lamps.values(), @walls.values())
-  var scene = List.filled(view.width * view.height, u32(0x7f_20_ff_80))
-  @world.shade_view(edit scene, view)
-  for index, pixel in scene {
-    (x, y) = (view.left + index % view.width, view.top + index / view.width)
-    expect pixel == model.shaded(0x7f_20_ff_80, model.light(lamps, walls, @ambient, x, y))
-  }
-}
-
 test "after any changes, the light is what the plain version gives" (steps: List<Step>, seed: u64) {
   spacing = each(Spacing.all)
-  var rng = random.new(seed), trial = Trial { world: World(size, size) }
+  var rng = random.new(seed), trial = Trial()
   for step in [Step.add_lamp, :add_lamp, :add_wall, :add_wall, :look] {
     trial.apply(step, edit rng, spacing)
   }
@@ -426,15 +255,15 @@ test "after any changes, the light is what the plain version gives" (steps: List
   for step in steps { trial.apply(step, edit rng, spacing) }
   trial.apply(:look, edit rng, spacing)
 
-  for id, _ in trial.lamps { _ = trial.world.remove_lamp(id) }
-  trial.world.set_ambient(black)
-  expect trial.world.light()
-    == List<Light?>.filled(size * size, Light { red: 0, green: 0, blue: 0 })
+  for id in trial.lamps.keys() { trial.remove_lamp(id) }
+  trial.set_ambient(black)
+  var emptied = copy trial.world
+  expect emptied.light() == List<Light?>.filled(size * size, Light { red: 0, green: 0, blue: 0 })
 }
 
 test "an update counts just the changes since the light was last asked for" (seed: u64) {
   spacing = each(Spacing.coarse, :finest, :vast)
-  var rng = random.new(seed), trial = Trial { world: World(size, size) }
+  var rng = random.new(seed), trial = Trial()
   for _ in 0..4 {
     for step in [Step.add_lamp, :add_wall] { trial.apply(step, edit rng, spacing) }
     trial.apply([Step.ask, :glance, :update][rng.below(3)], edit rng, spacing)
@@ -448,27 +277,23 @@ test "an update counts just the changes since the light was last asked for" (see
 
 // This is large enough for many cells of the index, and many bands and blocks of the buffer.
 test "in a large level, sampled pixels have the plain version's light" (seed: u64) {
-  var rng = random.new(seed), trial = Trial { world: World(300, 200) }
+  var rng = random.new(seed), trial = Trial(300, 200)
   for _ in 0..3 {
     for _ in 0..20 {
       wall = model.any_wall(edit rng, :halves, 300)
-      trial.walls.put(trial.world.add_wall(wall), wall)
+      trial.add_wall(wall)
     }
 
     for _ in 0..4 {
       lamp = Lamp { ..model.any_lamp(edit rng, :halves, 300), radius: rng.below(120) }
-      trial.lamps.put(trial.world.add_lamp(lamp), lamp)
+      _ = trial.add_lamp(lamp)
     }
 
     for step in [Step.remove_wall, :move_wall, :remove_lamp] {
       trial.apply(step, edit rng, :halves)
     }
 
-    (lamps, walls) = (trial.lamps.values(), trial.walls.values())
-    for _ in 0..500 {
-      (x, y) = (rng.below(300), rng.below(200))
-      expect trial.world.light_at(model.center(x, y)) == model.light(lamps, walls, black, x, y)
-    }
+    for _ in 0..500 { trial.check_query(rng.below(300), rng.below(200)) }
   }
 }
 
@@ -579,11 +404,11 @@ test "a map that's drawn a screen at a time doesn't all stay in the buffer" {
 
 test "the largest world is lit in its far corner" {
   far = geometry.max_pixels
-  var trial = Trial { world: World(far, far) }
+  var trial = Trial(far, far)
   lamp = Lamp { ..torch, at: model.center(far - 9, far - 9) }
   wall = Wall { from: model.center(far - 5, far - 12), to: model.center(far - 4, far - 3) }
-  trial.lamps.put(trial.world.add_lamp(lamp), lamp)
-  trial.walls.put(trial.world.add_wall(wall), wall)
+  _ = trial.add_lamp(lamp)
+  trial.add_wall(wall)
   for _ in 0..2 {
     trial.check_view(View { left: far - 20, top: far - 20, width: 20, height: 20 })
   }
@@ -731,7 +556,7 @@ test "a wall along the edge that a beam leaves out doesn't redraw it" {
 
 test "as beams turn and walls move, the light and the counts are the plain version's" (seed: u64) {
   spacing = each(Spacing.coarse, :finest)
-  var rng = random.new(seed), trial = Trial { world: World(size, size) }
+  var rng = random.new(seed), trial = Trial()
   for step in [Step.add_lamp, :aim_lamp, :add_wall, :add_wall] {
     trial.apply(step, edit rng, spacing)
   }
@@ -802,17 +627,13 @@ test "asking whose light it is starts an update's counts again, even outside the
 
 // These are so dim that most tie, though their colors differ.
 test "ties keep the order of adding, as a crowd of lamps comes and goes" (seed: u64) {
-  var rng = random.new(seed), trial = Trial { world: World(size, size) }
+  var rng = random.new(seed), trial = Trial()
   for _ in 0..60 {
     lamp = Lamp { ..spark, color: Color(u8(rng.below(3)), u8(rng.below(3)), u8(rng.below(3))) }
-    id = trial.world.add_lamp(lamp)
-    trial.lamps.put(id, lamp)
-    trial.arrivals.push(id)
+    _ = trial.add_lamp(lamp)
     trial.apply([Step.remove_lamp, :aim_lamp, :resize_lamp, :ask][rng.below(4)], edit rng, :centers)
-    if rng.below(8) == 0 { _ = trial.world.picture() }
-    if rng.below(4) == 0 {
-      expect trial.world.lamps_at_xy(0, 0) == trial.plain_lamps_at(0, 0)
-    }
+    if rng.below(8) == 0 { _ = trial.picture() }
+    if rng.below(4) == 0 { trial.check_list(0, 0) }
   }
 }
 
@@ -975,9 +796,9 @@ test "a mount that points along its wall lights just the side of the greater ang
 
 // The index joins these walls into runs, so the lamp's own wall isn't kept as it was given.
 test "a lamp on walls that join and part has the plain version's light" (seed: u64) {
-  var rng = random.new(seed), trial = Trial { world: World(size, size) }
+  var rng = random.new(seed), trial = Trial()
   lamp = Lamp { ..torch, at: model.center(8 + rng.below(2), 8), mount: model.any_mount(edit rng) }
-  trial.lamps.put(trial.world.add_lamp(lamp), lamp)
+  _ = trial.add_lamp(lamp)
   for _ in 0..12 {
     (from, to) = (2 * rng.below(9), 2 * rng.below(9))
     wall = if rng.below(3) == 0 {
@@ -986,7 +807,7 @@ test "a lamp on walls that join and part has the plain version's light" (seed: u
       Wall { from: model.center(from, 8), to: model.center(to, 8) }
     }
 
-    trial.walls.put(trial.world.add_wall(wall), wall)
+    trial.add_wall(wall)
     for _ in 0..rng.below(3) { trial.apply(:remove_wall, edit rng, :centers) }
     for _ in 0..10 { trial.apply(:ask, edit rng, :centers) }
     trial.check_view(View { left: 0, top: 7, width: size, height: 3 })
@@ -995,7 +816,7 @@ test "a lamp on walls that join and part has the plain version's light" (seed: u
 
 test "as mounts and their walls change, every answer is the plain version's" (seed: u64) {
   spacing = each(Spacing.coarse, :finest, :vast)
-  var rng = random.new(seed), trial = Trial { world: World(size, size) }
+  var rng = random.new(seed), trial = Trial()
   for step in [Step.add_lamp, :mount_lamp, :add_wall_at_lamp, :add_wall] {
     trial.apply(step, edit rng, spacing)
   }
@@ -1100,13 +921,11 @@ test "a torch that's mounted along its wall lights the side that another wall br
 // Every mount and wall is at a multiple of 45 degrees, so most mounts are along a wall. The lamp is
 // left alone, so it's the walls that have to change its side.
 test "as walls come and go at a joint, a lamp there lights the plain version's side" (seed: u64) {
-  var rng = random.new(seed), trial = Trial { world: World(size, size) }
+  var rng = random.new(seed), trial = Trial()
   middle = 10.0 + F64(rng.below(2)) / 2.0
   facing = rng.below(8)
   lamp = Lamp { ..torch, at: Point(middle, middle), mount: Mount(45.0 * F64(facing)) }
-  id = trial.world.add_lamp(lamp)
-  trial.lamps.put(id, lamp)
-  trial.arrivals.push(id)
+  _ = trial.add_lamp(lamp)
   trial.apply(:ask, edit rng, :centers)
   ways = [(1, 0), (1, 1), (0, 1), (-1, 1), (-1, 0), (-1, -1), (0, -1), (1, -1)]
   for _ in 0..8 {
@@ -1117,8 +936,7 @@ test "as walls come and go at a joint, a lamp there lights the plain version's s
 
     first = rng.below(2)
     wall = Wall { from: ends[first], to: ends[1 - first] }
-    trial.walls.put(trial.world.add_wall(wall), wall)
-    trial.changed_walls.push(wall)
+    trial.add_wall(wall)
     if rng.below(2) == 0 { trial.apply(:remove_wall, edit rng, :centers) }
     for _ in 0..8 {
       trial.apply([Step.ask, :ask_whose][rng.below(2)], edit rng, :centers)
@@ -1165,17 +983,16 @@ test "the counts are of work, so a black lamp's pixels count" {
   expect world.update() == repaint_of(64)
 }
 
-// This doesn't use the model's counts. The lamp is so large that it shows on all that it reaches,
-// in one channel or the other.
+// This would catch a mistake in the model's counts too. The lamp is so large that it shows on all
+// that it reaches, in one channel or the other.
 test "a lamp that stays put counts just the pixels that differ in its pictures" (seed: u64) {
   spacing = each(Spacing.coarse, :finest)
-  var rng = random.new(seed), trial = Trial { world: World(size, size) }
+  var rng = random.new(seed), trial = Trial()
   var lamp = Lamp { ..model.any_lamp(edit rng, spacing, size), radius: 99, color: Color(255, 0, 0) }
   if rng.below(2) == 0 { lamp.beam = model.any_beam(edit rng) }
   if rng.below(2) == 0 { lamp.mount = model.any_mount(edit rng) }
-  id = trial.world.add_lamp(lamp)
-  trial.lamps.put(id, lamp)
-  var before = trial.world.picture()
+  id = trial.add_lamp(lamp)
+  var before = trial.picture()
   for _ in 0..6 {
     for _ in 0..rng.below(3) {
       step = [Step.add_wall, :add_wall_at_lamp, :move_wall, :remove_wall][rng.below(4)]
@@ -1183,9 +1000,9 @@ test "a lamp that stays put counts just the pixels that differ in its pictures" 
     }
 
     lamp.color = [Color(255, 0, 0), Color(0, 0, 255)][rng.below(2)]
-    trial.world.set_lamp(id, lamp)
-    painted = trial.world.update().pixels_painted
-    after = trial.world.picture()
+    trial.set_lamp(id, lamp)
+    painted = trial.check_update().pixels_painted
+    after = trial.picture()
     expect painted == List.filled_by(after.size, n => Int(before[n] != after[n])).sum()
     before = after
   }
