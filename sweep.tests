@@ -4,6 +4,7 @@ import ./geometry { Point }
 import ./lamp { black }
 import ./model { Spacing }
 import ./spans { Span }
+import ./tests/scenes { closed_room }
 
 fn lamp_at(x: F64, y: F64) -> Lamp { Lamp { at: Point(x, y), radius: 99, color: black } }
 
@@ -123,10 +124,7 @@ test "a closed room keeps its light in, and other light out" (seed: u64, is_snap
     if is_snapped { Point(30.5 + x.round(), 30.5 + y.round()) } else { Point(30.5 + x, 30.5 + y) }
   })
 
-  walls = List.filled_by(count, index => {
-    Wall { from: corners[index], to: corners[(index + 1) % count] }
-  })
-
+  walls = closed_room(corners)
   inside = visible_spans(lamp_at(F64(rng.below(3)) + 29.5, 30.5), walls, 61, 61)
   expect not inside.is_empty()
   for span in inside {

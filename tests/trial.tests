@@ -3,6 +3,7 @@ import random
 import ../lamp as lamps { black }
 import ../model { Spacing }
 import ../torchlight { Color, Lamp, LampId, LampLight, Light, View, Wall, WallId, Work, World }
+import ./scenes
 
 // Only its own methods can change it, so the lists always match the world.
 pub type Trial {
@@ -69,10 +70,8 @@ fn Trial.restart_counts(edit self) {
 
 // This is the one answer that it leaves to its caller to check.
 pub fn Trial.picture(edit self) -> List<u32> {
-  var scene = List.filled(@world.width() * @world.height(), u32(0xff_ff_ff))
-  @world.shade(edit scene)
   @restart_counts()
-  scene
+  scenes.picture(edit @world)
 }
 
 pub fn Trial.check_query(edit self, x: Int, y: Int) {
