@@ -2,9 +2,9 @@ import random
 import ./lamp as lamps { black }
 import ./model { Spacing }
 import ./tests/scenes {
-  ajar, ambient_only, bright, check_spots, closed_room, dark, flashlight, is_lit, list_at, listed,
-  lit_pixels, long_wall, mounted_torch, picture, rgb, room, shut, small_lamp, spark, torch_at,
-  unmounted_torch, yard, yard_door,
+  ajar, ambient_only, back_to_back, bright, check_spots, closed_room, dark, flashlight, full_circle,
+  is_lit, list_at, listed, lit_pixels, long_wall, mounted_torch, patrol, picture, rgb, room, shut,
+  small_lamp, spark, torch_at, unmounted_torch, yard, yard_door,
 }
 import ./tests/trial as trials { Step, Trial, size }
 
@@ -171,65 +171,6 @@ test "any spot has the light that the picture gives its pixel" (seed: u64) {
   }
 }
 
-// Two rooms of 100 pixels. The first torch is in range of both, and the second only of its own.
-fn two_rooms() -> (World, LampId) {
-  var world = World(20, 10)
-  _ = world.add_wall(shut)
-  lamp = world.add_lamp(small_lamp)
-  _ = world.add_lamp(Lamp { ..small_lamp, at: Point(15.5, 5.5), radius: 2 })
-  expect world.update() == Work { lamps_swept: 2, lamps_redrawn: 2, pixels_painted: 109 }
-  (world, lamp)
-}
-
-test "nothing is redrawn if nothing has changed" {
-  var (world, lamp) = two_rooms()
-  expect world.update() == Work {}
-  world.set_lamp(lamp, Lamp { ..small_lamp, at: Point(1, 1) })
-  world.set_lamp(lamp, small_lamp)
-  _ = world.add_wall(Wall { from: Point(25, -50), to: Point(25, 50) })
-  expect world.update() == Work {}
-}
-
-test "either query starts an update's counts again, even outside the world" {
-  var (world, lamp) = two_rooms()
-  world.set_lamp(lamp, Lamp { ..small_lamp, at: Point(1, 1) })
-  x = each(5.0, -5.0)
-  _ = if each(true, false) { world.light_at_xy(x, 5) } else { world.light_at(Point(x, 5)) }
-  expect world.update() == Work {}
-}
-
-test "setting a door to where it already is sweeps no lamp" {
-  var (world, _) = two_rooms()
-  door = world.add_wall(ajar)
-  _ = world.update()
-  world.set_wall(door, ajar)
-  expect world.update() == Work {}
-}
-
-test "a lamp that moves twice in a frame is redrawn once, and by itself" {
-  var (world, lamp) = two_rooms()
-  for x in [1.0, 2.0] { world.set_lamp(lamp, Lamp { ..small_lamp, at: Point(x, 1) }) }
-  expect world.update() == Work { lamps_swept: 1, lamps_redrawn: 1, pixels_painted: 200 }
-}
-
-test "a flickering lamp isn't swept again" {
-  var (world, lamp) = two_rooms()
-  world.set_lamp(lamp, Lamp { ..small_lamp, color: Color(200, 150, 80) })
-  expect world.update() == Work { lamps_redrawn: 1, pixels_painted: 100 }
-}
-
-test "a wall that a lamp can't see doesn't redraw it" {
-  var (world, _) = two_rooms()
-  _ = world.add_wall(Wall { from: Point(12, 0), to: Point(12, 10) })
-  expect world.update() == Work { lamps_swept: 1 }
-}
-
-test "a new wall only repaints its own shadow" {
-  var (world, _) = two_rooms()
-  _ = world.add_wall(Wall { from: Point(8, 0), to: Point(8, 10) })
-  expect world.update() == Work { lamps_swept: 1, lamps_redrawn: 1, pixels_painted: 20 }
-}
-
 test "after any changes, the light is what the plain version gives" (steps: List<Step>, seed: u64) {
   spacing = each(Spacing.all)
   var rng = random.new(seed), trial = Trial()
@@ -245,20 +186,6 @@ test "after any changes, the light is what the plain version gives" (steps: List
   var emptied = copy trial.world
   expect buffer_of(edit emptied)
     == List<Light?>.filled(size * size, Light { red: 0, green: 0, blue: 0 })
-}
-
-test "an update counts just the changes since the light was last asked for" (seed: u64) {
-  spacing = each(Spacing.coarse, :finest, :vast)
-  var rng = random.new(seed), trial = Trial()
-  for _ in 0..4 {
-    for step in [Step.add_lamp, :add_wall] { trial.apply(step, edit rng, spacing) }
-    trial.apply([Step.ask, :glance, :update][rng.below(3)], edit rng, spacing)
-    for _ in 0..3 {
-      trial.apply(Step.all[rng.below(Int(Step.look))], edit rng, spacing)
-    }
-
-    trial.apply(:update, edit rng, spacing)
-  }
 }
 
 // This is large enough for many cells of the index, and many bands and blocks of the buffer.
@@ -428,8 +355,6 @@ test "a door stops a beam until it swings open" {
   check_spots(edit world, [(180, 100, rgb(190, 137, 84))])
 }
 
-const full_circle = [flashlight(45, 90), flashlight(100, 20), flashlight(235, 250)]
-
 test "three beams that make a full turn are like no beam, and so is one of width 360" {
   var (whole, _) = yard([Lamp { ..flashlight(0, 0), beam: none }])
   var (parts, _) = if each(true, false) { yard(full_circle) } else { yard([flashlight(17, 360)]) }
@@ -460,31 +385,6 @@ test "however a full turn is cut into beams, no pixel is missed or lit twice" (s
   }
 
   expect buffer_of(edit parts) == buffer_of(edit whole)
-}
-
-// A blue torch, and two flashlights that face each other.
-const patrol = [
-  Lamp { at: Point(160.5, 90.5), radius: 50, color: Color(60, 120, 255) },
-  flashlight(0, 90),
-  Lamp { ..flashlight(180, 30), at: Point(200.5, 100.5) },
-]
-
-test "turning a beam redraws just its lamp, and a wall behind it redraws none" {
-  var (world, ids) = yard(patrol)
-  _ = picture(edit world)
-  world.set_lamp(ids[1], flashlight(90, 90))
-  expect world.update() is Work { lamps_swept: 1, lamps_redrawn: 1, .. }
-  world.set_lamp(ids[1], flashlight(450, 90))
-  expect world.update() == Work {}
-  _ = world.add_wall(Wall { from: Point(60, 60), to: Point(100, 60) })
-  expect world.update() is Work { lamps_redrawn: 0, pixels_painted: 0, .. }
-}
-
-test "a wall along the edge that a beam leaves out doesn't redraw it" {
-  var (world, _) = yard([flashlight(0, 90)])
-  _ = picture(edit world)
-  _ = world.add_wall(Wall { from: Point(121, 101), to: Point(150, 130) })
-  expect world.update() == Work { lamps_swept: 1 }
 }
 
 test "as beams turn and walls move, the light and the counts are the plain version's" (seed: u64) {
@@ -545,13 +445,6 @@ test "a lamp is listed just if it adds something, and a spot outside the world h
   expect world.lamps_at_xy(bad, 100) is none and world.lamps_at_xy(100, bad) is none
 }
 
-test "asking whose light it is starts an update's counts again, even outside the world" {
-  var (world, lamp) = two_rooms()
-  world.set_lamp(lamp, Lamp { ..small_lamp, at: Point(1, 1) })
-  _ = world.lamps_at_xy(each(5.0, -5.0), 5)
-  expect world.update() == Work {}
-}
-
 // These are so dim that most tie, though their colors differ.
 test "ties keep the order of adding, as a crowd of lamps comes and goes" (seed: u64) {
   var rng = random.new(seed), trial = Trial()
@@ -577,17 +470,6 @@ test "on no wall, a mounted lamp is like a beam of half a turn" (seed: u64) {
   _ = mounted.add_lamp(Lamp { ..lamp, mount })
   _ = beamed.add_lamp(Lamp { ..lamp, beam: Beam(mount.facing(), 180) })
   expect buffer_of(edit mounted) == buffer_of(edit beamed)
-}
-
-test "giving, turning or taking away a mount counts as a move of just that lamp" {
-  var (world, ids) = yard([unmounted_torch, mounted_torch(0)])
-  half = world.update().pixels_painted / 3
-  for (mount, halves) in [(some(Mount(180)), 3), (some(Mount(0)), 2), (none, 3)] {
-    world.set_lamp(ids[0], Lamp { ..mounted_torch(0), mount })
-    expect world.lamp(ids[0])?.mount == mount
-    expect world.update()
-      == Work { lamps_swept: 1, lamps_redrawn: 1, pixels_painted: halves * half }
-  }
 }
 
 test "a torch on its wall lights the room, until its mount is taken away" {
@@ -646,8 +528,6 @@ test "a mounted lamp with a beam lights only what's in both" {
   ])
 }
 
-const back_to_back = [mounted_torch(180), Lamp { ..mounted_torch(0), color: Color(60, 120, 255) }]
-
 test "lamps on either side of a wall are each listed on their own side" {
   var (world, ids) = yard(back_to_back, [long_wall])
   for _ in 0..3 {
@@ -655,18 +535,6 @@ test "lamps on either side of a wall are each listed on their own side" {
     expect list_at(edit world, 160, 100) == [listed(ids[1], 60, 120, 255)]
     _ = picture(edit world)
   }
-}
-
-test "turning a mount redraws just its lamp, and removing its wall redraws none" {
-  var (world, ids) = yard(back_to_back)
-  wall = world.add_wall(long_wall)
-  _ = picture(edit world)
-  world.set_lamp(ids[0], mounted_torch(540))
-  expect world.update() == Work {}
-  _ = world.remove_wall(wall)
-  expect world.update() is Work { lamps_redrawn: 0, pixels_painted: 0, .. }
-  world.set_lamp(ids[0], mounted_torch(90))
-  expect world.update() is Work { lamps_swept: 1, lamps_redrawn: 1, .. }
 }
 
 // This doesn't use the model. Of the 13 x 13 pixels in view, 7 x 7 are strictly inside the room.
@@ -852,67 +720,6 @@ test "as walls come and go at a joint, a lamp there lights the plain version's s
     }
 
     trial.check_view(View { left: 8, top: 8, width: 5, height: 5 })
-  }
-}
-
-const blue_torch = Lamp { ..unmounted_torch, color: Color(60, 120, 255) }
-
-fn repaint_of(pixels: Int) -> Work {
-  Work { lamps_swept: 1, lamps_redrawn: 1, pixels_painted: pixels }
-}
-
-test "a lamp that comes off a wall as its color changes counts each pixel once" {
-  var (world, ids) = yard([unmounted_torch])
-  wall = world.add_wall(long_wall)
-  _ = world.update()
-  _ = world.remove_wall(wall)
-  world.set_lamp(ids[0], blue_torch)
-  expect world.update() == repaint_of(55_196)
-}
-
-test "a new color counts each pixel that a lamp reached before a wall changed, or reaches now" {
-  var (world, ids) = yard([unmounted_torch])
-  screen = Wall { from: Point(200, 0), to: Point(200, 200) }
-  first = world.add_wall(screen)
-  _ = world.update()
-  _ = world.remove_wall(first)
-  world.set_lamp(ids[0], blue_torch)
-  expect world.update() == repaint_of(55_196)
-  second = world.add_wall(screen)
-  world.set_lamp(ids[0], unmounted_torch)
-  expect world.update() == repaint_of(55_196)
-  _ = world.remove_wall(second)
-  expect world.update() == repaint_of(19_598)
-}
-
-test "the counts are of work, so a black lamp's pixels count" {
-  var world = World(8, 8)
-  _ = world.add_lamp(Lamp { ..small_lamp, color: black })
-  expect world.update() == repaint_of(64)
-}
-
-// This would catch a mistake in the model's counts too. The lamp is so large that it shows on all
-// that it reaches, in one channel or the other.
-test "a lamp that stays put counts just the pixels that differ in its pictures" (seed: u64) {
-  spacing = each(Spacing.coarse, :finest)
-  var rng = random.new(seed), trial = Trial()
-  var lamp = Lamp { ..model.any_lamp(edit rng, spacing, size), radius: 99, color: Color(255, 0, 0) }
-  if rng.below(2) == 0 { lamp.beam = model.any_beam(edit rng) }
-  if rng.below(2) == 0 { lamp.mount = model.any_mount(edit rng) }
-  id = trial.add_lamp(lamp)
-  var before = trial.picture()
-  for _ in 0..6 {
-    for _ in 0..rng.below(3) {
-      step = [Step.add_wall, :add_wall_at_lamp, :move_wall, :remove_wall][rng.below(4)]
-      trial.apply(step, edit rng, spacing)
-    }
-
-    lamp.color = [Color(255, 0, 0), Color(0, 0, 255)][rng.below(2)]
-    trial.set_lamp(id, lamp)
-    painted = trial.check_update().pixels_painted
-    after = trial.picture()
-    expect painted == List.filled_by(after.size, n => Int(before[n] != after[n])).sum()
-    before = after
   }
 }
 

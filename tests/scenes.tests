@@ -38,6 +38,22 @@ pub fn flashlight(facing: F64, width: F64) -> Lamp {
   Lamp { ..torch_at(120.5, 100.5), beam: Beam(facing, width) }
 }
 
+// Their beams meet edge to edge.
+pub const full_circle = [flashlight(45, 90), flashlight(100, 20), flashlight(235, 250)]
+
+// A blue torch, and two flashlights that face each other.
+pub const patrol = [
+  Lamp { at: Point(160.5, 90.5), radius: 50, color: Color(60, 120, 255) },
+  flashlight(0, 90),
+  Lamp { ..flashlight(180, 30), at: Point(200.5, 100.5) },
+]
+
+// A torch for each side of `long_wall`.
+pub const back_to_back = [
+  mounted_torch(180),
+  Lamp { ..mounted_torch(0), color: Color(60, 120, 255) },
+]
+
 pub const yard_door = Wall { from: Point(160, 60), to: Point(160, 140) }
 pub const long_wall = Wall { from: Point(160, 0), to: Point(160, 200) }
 pub const room = closed_room([Point(100, 50), Point(220, 50), Point(220, 150), Point(100, 150)])
