@@ -1,0 +1,65 @@
+// Walls stop the light, even at their corners.
+import ../model
+import ../torchlight { Color, Lamp, Light, Point, View, Wall, World }
+import ./scenes {
+  ajar, ambient_only, closed_room, is_lit, lit_pixels, shut, small_lamp, torch_at, yard, yard_door,
+}
+
+test "opening a door lets the light through" {
+  var world = World(20, 10)
+  door = world.add_wall(shut)
+  _ = world.add_lamp(small_lamp)
+  expect is_lit(edit world, 9, 5) and not is_lit(edit world, 10, 5)
+  world.set_wall(door, ajar)
+  expect is_lit(edit world, 10, 5) and not is_lit(edit world, 15, 0)
+  expect world.remove_wall(door) == ajar
+  expect is_lit(edit world, 15, 0)
+}
+
+test "a pixel whose center is on a wall is dark from both sides" {
+  wall = Wall { from: Point(160.5, 60), to: Point(160.5, 140) }
+  var (world, _) = yard([torch_at(each(120.0, 200.0), 100)], [wall])
+  expect world.light_at_xy(each(160.0, 160.5, 160.99), 100) == ambient_only
+}
+
+test "a lamp that's rounded onto a door lights neither side" {
+  var (world, _) = yard([torch_at(159.98, 100)], [yard_door])
+  expect world.light_at_xy(each(150.0, 170.0), 100) == ambient_only
+}
+
+// This doesn't use the model. Rays through the diamond's corners run along rows and columns of
+// pixels' centers, and those through the square's run along diagonals.
+test "no light gets through a room's corners, whichever way it's asked for" {
+  steps = each([(4, 0), (0, 4), (-4, 0), (0, -4)], [(4, 4), (-4, 4), (-4, -4), (4, -4)])
+  corners = steps.map(((x, y)) => model.center(30 + x, 14 + y))
+  var world = World(50, 30)
+  doors = closed_room(corners).map(wall => world.add_wall(wall))
+  lamp = Lamp { at: model.center(30, 14), radius: 99, color: Color(255, 255, 255) }
+  id = world.add_lamp(lamp)
+  for (x, y) in steps {
+    // Each query here is one of the first since the lamp moved, so it follows a ray.
+    world.set_lamp(id, Lamp { ..lamp, radius: 99 + x + 2 * y })
+    expect is_lit(edit world, 30 + x / 2, 14 + y / 2)
+      and not is_lit(edit world, 30 + 2 * x, 14 + 2 * y)
+  }
+
+  (view, asks_first) = (View { left: 22, top: 6, width: 17, height: 17 }, each(true, false))
+  for _ in 0..3 {
+    lit = lit_pixels(edit world, view, asks_first)
+    expect lit.size == if steps[0] == (4, 0) { 25 } else { 49 }
+    expect lit.all(((x, y)) => max((x - 30).abs(), (y - 14).abs()) < 4)
+  }
+
+  _ = world.remove_wall(doors[0])
+  expect lit_pixels(edit world, view, asks_first).has((33, 21))
+}
+
+test "ends that differ by a float's error make one corner, and a thief in it is lit" {
+  east = Wall { from: Point(160, 60), to: Point(160, 139.999999) }
+  south = Wall { from: Point(159.999999, 140.000001), to: Point(80, 140) }
+  expect east.to == south.from
+  var (world, _) = yard([torch_at(120.5, 100.5)], [east, south])
+  expect world.light_at_xy(170.5, 150.5) == ambient_only
+  cornered = world.light_at_xy(159.99, 139.99)
+  expect cornered == Light { red: 201, green: 145, blue: 88 } and cornered?.brightness() == 155
+}
