@@ -3,7 +3,7 @@
 import random
 import ./lamp as lamps { black }
 import ./model { Spacing }
-import ./tests/scenes { ajar, picture, shut, small_lamp }
+import ./tests/scenes { ajar, long_wall, picture, shut, small_lamp, unmounted_torch, yard }
 import ./tests/trial as trials { Step, Trial, size }
 
 // Every pixel of the light buffer, once all the lamps are in it.
@@ -23,6 +23,17 @@ test "a removed lamp or wall isn't mistaken for the one that takes its place" {
   expect world.set_lamp(lamp, small_lamp) fails Missing.lamp
   expect world.set_wall(door, shut) fails Missing.wall
   expect world.lamp(new_lamp) == small_lamp and world.wall(new_door) == ajar
+}
+
+test "setting a lamp or a wall that was removed says which is missing" {
+  var (world, ids) = yard([unmounted_torch], [], black)
+  wall = world.add_wall(long_wall)
+  _ = world.remove_lamp(ids[0])
+  _ = world.remove_wall(wall)
+  var messages = List<Text>()
+  world.set_lamp(ids[0], unmounted_torch) catch e { messages.push("{e}") }
+  world.set_wall(wall, long_wall) catch e { messages.push("{e}") }
+  expect messages == ["that lamp isn't in the world", "that wall isn't in the world"]
 }
 
 test "a lamp that's removed after its walls and color changed leaves the light as it was" {

@@ -2,10 +2,10 @@
 import random
 import ../lamp as lamps { black }
 import ../model { Spacing }
-import ../torchlight { Color, Lamp, LampId, Mount, Point, Wall, Work, World }
+import ../torchlight { Beam, Color, Lamp, LampId, Mount, Point, Wall, Work, World }
 import ./scenes {
-  ajar, back_to_back, flashlight, long_wall, mounted_torch, patrol, picture, shut, small_lamp,
-  unmounted_torch, yard,
+  ajar, ambient_only, back_to_back, flashlight, long_wall, mounted_torch, patrol, picture, shut,
+  small_lamp, unmounted_torch, yard,
 }
 import ./trial as trials { Step, Trial, size }
 
@@ -113,6 +113,18 @@ test "turning a mount redraws just its lamp, and removing its wall redraws none"
   expect world.update() is Work { lamps_redrawn: 0, pixels_painted: 0, .. }
   world.set_lamp(ids[0], mounted_torch(90))
   expect world.update() is Work { lamps_swept: 1, lamps_redrawn: 1, .. }
+}
+
+test "turning a beam of width 360 is a move, ambient light is no work, and a removal is no redraw" {
+  var (world, ids) = yard([Lamp { ..unmounted_torch, beam: Beam(0, 360) }], [], black)
+  expect world.update() == repaint_of(55_196)
+  world.set_lamp(ids[0], Lamp { ..unmounted_torch, beam: Beam(90, 360) })
+  expect world.update() == repaint_of(110_392)
+  world.set_ambient(Color(10, 10, 20))
+  expect world.update() == Work {}
+  _ = world.remove_lamp(ids[0])
+  expect world.update() == Work { pixels_painted: 55_196 }
+  expect world.light_at_xy(160, 100) == ambient_only
 }
 
 test "the counts are of work, so a black lamp's pixels count" {

@@ -9,10 +9,13 @@ import ./scenes {
 }
 import ./trial as trials { Step, Trial, size }
 
+// A torch gives this to a center that's 10.5 pixels away along each axis.
+const near_torch = rgb(250, 177, 89)
+
 // Of the four pixels that are on the diagonals from (100, 50), just this one is lit.
 fn check_quarter(edit world: World, lit: (Int, Int)) {
   check_spots(edit world, [(110, 60), (110, 39), (89, 60), (89, 39)].map(((x, y)) => {
-    (x, y, if (x, y) == lit { rgb(250, 177, 89) } else { dark })
+    (x, y, if (x, y) == lit { near_torch } else { dark })
   }))
 }
 
@@ -147,7 +150,7 @@ test "a torch in a room's corner lights the room, though it's mounted along one 
 
   for facing in [first_facing, first_facing + 90.0] {
     world.set_lamp(id, Lamp { ..mounted_torch(facing), at })
-    expect world.light_at_xy(F64(x), F64(y)) == rgb(250, 177, 89)
+    expect world.light_at_xy(F64(x), F64(y)) == near_torch
     expect world.light_at_xy(90, 60) == dark
     expect picture(edit world) == between_walls
   }
@@ -163,6 +166,20 @@ test "a lamp that's mounted on a pillar's corner lights its whole half turn, and
   expect buffer_of(edit world) == buffer_of(edit open)
   world.set_lamp(ids[0], mounted_torch(135))
   check_spots(edit world, [(120, 100, bright), (159, 139, bright), (160, 139, ambient_only)])
+}
+
+test "a mount that points straight away from a wall's end isn't along that wall" {
+  torch = Lamp { ..mounted_torch(180), at: Point(100, 50) }
+  var (world, _) = yard([torch], room, black)
+  var (open, _) = yard([torch], [], black)
+  check_spots(edit world, [
+    (89, 60, near_torch),
+    (89, 39, near_torch),
+    (110, 60, dark),
+    (110, 39, dark),
+  ])
+  expect picture(edit world) == picture(edit open)
+  expect picture(edit world).count(pixel => pixel != 0) == 18_278
 }
 
 // Pointing exactly along a wall
@@ -187,6 +204,29 @@ test "a torch that's mounted along its wall lights the side that another wall br
 
   _ = world.remove_wall(branch)
   check_quarter(edit world, (89, 60))
+}
+
+test "a wall may branch backward, and one that crosses the mount's line branches to both sides" {
+  (second, lit) = each(
+    (Wall { from: Point(0, 50), to: Point(220, 50) }, (89, 60)),
+    (Wall { from: Point(100, 50), to: Point(130, 20) }, (110, 60)),
+  )
+
+  walls = [Wall { from: Point(100, 0), to: Point(100, 200) }, second]
+  var (world, _) = yard([Lamp { ..mounted_torch(90), at: Point(100, 50) }], walls, black)
+  check_quarter(edit world, lit)
+}
+
+test "a torch that's mounted along a pillar's face lights its inside, as README.md warns" {
+  pillar = closed_room([Point(160, 100), Point(180, 100), Point(180, 120), Point(160, 120)])
+  var (world, ids) = yard([mounted_torch(0)], pillar, black)
+  check_spots(edit world, [(170, 110, near_torch), (170, 89, dark)])
+  for n, pixel in picture(edit world) {
+    expect (pixel != 0) == (160 <= n % 320 < 180 and 100 <= n / 320 < 120)
+  }
+
+  world.set_lamp(ids[0], mounted_torch(225))
+  check_spots(edit world, [(170, 110, dark), (149, 89, near_torch)])
 }
 
 // Every mount and wall is at a multiple of 45 degrees, so most mounts are along a wall. The lamp is

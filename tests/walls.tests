@@ -1,8 +1,10 @@
 // Walls stop the light, even at their corners.
+import ../lamp as lamps { black }
 import ../model
 import ../torchlight { Color, Lamp, Light, Point, View, Wall, World }
 import ./scenes {
-  ajar, ambient_only, closed_room, is_lit, lit_pixels, shut, small_lamp, torch_at, yard, yard_door,
+  ajar, ambient_only, check_spots, closed_room, dark, is_lit, lit_pixels, picture, rgb, shut,
+  small_lamp, torch_at, yard, yard_door,
 }
 
 test "opening a door lets the light through" {
@@ -25,6 +27,28 @@ test "a pixel whose center is on a wall is dark from both sides" {
 test "a lamp that's rounded onto a door lights neither side" {
   var (world, _) = yard([torch_at(159.98, 100)], [yard_door])
   expect world.light_at_xy(each(150.0, 170.0), 100) == ambient_only
+}
+
+test "a wall of no length stops just the ray that passes through it" {
+  (torch, post) = (torch_at(160.5, 100.5), Point(170.5, 110.5))
+  var (world, _) = yard([torch], [Wall { from: post, to: post }], black)
+  var (open, _) = yard([torch], [], black)
+  check_spots(edit world, [
+    (170, 110, dark),
+    (200, 140, dark),
+    (171, 110, rgb(250, 177, 89)),
+    (169, 109, rgb(252, 178, 89)),
+  ])
+  (shaded, unshaded) = (picture(edit world), picture(edit open))
+  differing = List.filled_by(shaded.size, n => n).filter(n => shaded[n] != unshaded[n])
+  expect differing.size == 90 and differing.all(n => n % 320 - 160 == n / 320 - 100)
+}
+
+test "a wall outside the world shades a lamp that's outside it too" {
+  var (world, _) =
+    yard([torch_at(-20, 100)], [Wall { from: Point(-10, 100), to: Point(-10, 200) }], black)
+  check_spots(edit world, [(0, 89, rgb(244, 172, 86)), (0, 110, dark)])
+  expect picture(edit world).count(pixel => pixel != 0) == 11_278
 }
 
 // This doesn't use the model. Rays through the diamond's corners run along rows and columns of
