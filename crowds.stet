@@ -13,20 +13,20 @@ const queries_for_a_tile = 8
 const dice_step: u64 = 0x9e37_79b9_7f4a_7c15
 
 // This is for a query that has some lamps to ask, of the `count` that are filed at its pixel.
-inline fn Lighting.tend_crowd(edit self, x: Extent, y: Extent, count: Int) {
+inline fn Lighting.tend_crowd(edit self, pixel: Pixel, count: Int) {
   claim @follows(old self)
 
   if count < crowd { return }
   @dice +%= dice_step
-  if @is_one_time_in(queries_for_a_tile) { @tend_tile(x, y, count) }
+  if @is_one_time_in(queries_for_a_tile) { @tend_tile(pixel, count) }
 }
 
 fn Lighting.is_one_time_in(self, times: Int) -> Bool { @dice <= u64.max_value() / u64(times) }
 
-fn Lighting.tend_tile(edit self, x: Extent, y: Extent, count: Int) {
+fn Lighting.tend_tile(edit self, pixel: Pixel, count: Int) {
   claim @follows(old self)
 
-  tile = Rect { left: x, top: y, right: x + 1, bottom: y + 1 }.tiles()
+  tile = Rect { left: pixel.x, top: pixel.y, right: pixel.x + 1, bottom: pixel.y + 1 }.tiles()
   ready = @count_waits(@waiting_near(diagonal_of(tile), count))
   if not ready.is_empty() {
     @sweep(ready)
@@ -35,7 +35,7 @@ fn Lighting.tend_tile(edit self, x: Extent, y: Extent, count: Int) {
 
   // The longer the list is, the less often it's worth going through.
   if @is_one_time_in(queries_for_a_tile * (1 + @restless.size / count)) { @unlist_resting() }
-  if @restless.size < count and not @buffer.has_pixel(x, y) { @take_in(tile) }
+  if @restless.size < count and not @buffer.has_pixel(pixel.x, pixel.y) { @take_in(tile) }
 }
 
 // The lamps that may reach a tile, and aren't at rest. A tile is inside one cell of each level.

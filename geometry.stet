@@ -37,6 +37,15 @@ fn to_position(pixels: F64) -> Position? { Position.of(try (pixels * F64(fine)).
 pub fn Point.x(self) -> F64 { F64(@fine_x) / F64(fine) }
 pub fn Point.y(self) -> F64 { F64(@fine_y) / F64(fine) }
 
+// A column or a row of pixels.
+internal type PixelIndex = Int where 0 <= it < max_pixels
+
+internal data Pixel { x: PixelIndex, y: PixelIndex }
+
+internal inline fn Pixel.center(self) -> Point {
+  Point { fine_x: center_of(@x), fine_y: center_of(@y) }
+}
+
 // The column or row that holds an x or a y in pixels, if that's among the first `count`.
 internal fn pixel_holding(pixels: F64, count: Extent) -> Extent? {
   claim never panics

@@ -245,11 +245,11 @@ internal spec fn times_listed(found: [SlotLight], slot: Slot) -> Int {
 }
 
 // Whether it has just those of these lamps that add anything to a pixel, each with what it adds.
-spec fn Lighting.has_listed(self, found: [SlotLight], slots: [Slot], center: Point) -> Bool {
+spec fn Lighting.has_listed(self, found: [SlotLight], slots: [Slot], pixel: Pixel) -> Bool {
   (every lit in found { lit.light != no_light and @lamp_at(lit.slot).radius > 0 })
     and (every slot: Slot { times_listed(found, slot) <= slots.count_of(slot) })
     and every probe: Probe {
-      if probe.center() == center {
+      if probe.is_at(pixel) {
         found.sum(lit => lit.light.level(probe.channel)) == @light_of(slots, probe)
           and (every lit in found {
             lit.light.level(probe.channel) == @light_from(lit.slot, probe)

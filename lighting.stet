@@ -5,7 +5,7 @@
 import parallel
 import ./buffer { LightBuffer, Stroke, View, change_by }
 import ./geometry {
-  Extent, Point, Wall, bounds_come_near, center_of, fine, is_inside_square, stopping_wall_is_near,
+  Extent, Pixel, Point, Wall, bounds_come_near, fine, is_inside_square, stopping_wall_is_near,
 }
 import ./glow { Glow }
 import ./grid { Grid, is_once_at_point, lacks_anywhere, owned_count }

@@ -68,7 +68,7 @@ test "a lamp that's out of view is only swept once queries keep asking about it"
   _ = lighting.picture(View { left: 70, top: 0, width: 9, height: 9 })
   for count in 0..rays_for_a_sweep + 2 {
     expect lighting.sources[0].is_swept == (count >= rays_for_a_sweep)
-    expect lighting.light_at(model.center(9, 9)) == model.light([torch], [], black, 9, 9)
+    expect lighting.light_at(Pixel { x: 9, y: 9 }) == model.light([torch], [], black, 9, 9)
   }
 }
 
@@ -82,7 +82,7 @@ test "queries among a crowd of lamps come to read the buffer, and still see each
   for x in 0..3 {
     light = model.light(lamps, walls, black, 32 * x, 5)
     for _ in 0..rays_for_a_sweep + 2 * queries_for_a_tile {
-      expect lighting.light_at(model.center(32 * x, 5)) == light
+      expect lighting.light_at(Pixel { x: 32 * x, y: 5 }) == light
     }
   }
 
@@ -99,7 +99,7 @@ test "queries among a crowd of lamps come to read the buffer, and still see each
     }
 
     x = count % 3 * 32 + count / 3
-    expect lighting.light_at(model.center(x, 5)) == model.light(lamps, walls, black, x, 5)
+    expect lighting.light_at(Pixel { x, y: 5 }) == model.light(lamps, walls, black, x, 5)
   }
 }
 
@@ -151,7 +151,7 @@ test "as a camera roams a changing level, pictures and queries are the plain ver
     (left, top) = (rng.below(width), rng.below(width - 20))
     view = View { left, top, width: 1 + rng.below(width - left), height: 1 + rng.below(20) }
     (x, y) = (rng.below(width), rng.below(width))
-    expect lighting.light_at(model.center(x, y)) == model.light(lamps, walls, black, x, y)
+    expect lighting.light_at(Pixel { x, y }) == model.light(lamps, walls, black, x, y)
 
     scene = lighting.picture(view)
     for _ in 0..20 {
@@ -159,7 +159,7 @@ test "as a camera roams a changing level, pictures and queries are the plain ver
       (column, row) = (left + at % view.width, top + at / view.width)
       light = model.light(lamps, walls, black, column, row)
       expect scene[at] == model.shaded(0x80_01_40_ff, light)
-      expect lighting.light_at(model.center(column, row)) == light
+      expect lighting.light_at(Pixel { x: column, y: row }) == light
     }
   }
 }
@@ -247,8 +247,8 @@ test "a few queries a frame sweep and paint no changing lamp that lists don't" (
     _ = listed.stir(stir, movers, door, frame)
     for _ in 0..10 {
       (x, y) = (rng.below(width), rng.below(height))
-      expect asked.light_at(model.center(x, y))?.green
-        == u32(listed.lights_on(x, y).sum(lit => Int(lit.light.green)))
+      expect asked.light_at(Pixel { x, y }).green
+        == u32(listed.lights_on(Pixel { x, y }).sum(lit => Int(lit.light.green)))
     }
 
     for slot in changed {
@@ -263,7 +263,7 @@ test "a still crowd comes to be read from the buffer, at each spot that's asked 
   for slot in 0..crowd { lighting.put(u32(slot), Lamp { ..torch, radius: 200 }) }
   spots = List.filled_by(each(1, 2, 4, 8, 10), n => (n % 4 * 32, n / 4 * 16))
   for _ in 0..200 {
-    for (x, y) in spots { _ = lighting.light_at(model.center(x, y)) }
+    for (x, y) in spots { _ = lighting.light_at(Pixel { x, y }) }
   }
 
   expect lighting.restless.is_empty() and spots.all(((x, y)) => lighting.buffer.has_pixel(x, y))
@@ -286,6 +286,6 @@ test "the buffer and a ray to each changed lamp give the plain version's light" 
   for slot in 0..2 { lighting.put(u32(slot), lamps[slot]) }
   for _ in 0..2 * rays_for_a_sweep {
     (x, y) = (rng.below(32), rng.below(16))
-    expect lighting.light_at(model.center(x, y)) == model.light(lamps, [wall], black, x, y)
+    expect lighting.light_at(Pixel { x, y }) == model.light(lamps, [wall], black, x, y)
   }
 }

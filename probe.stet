@@ -1,13 +1,13 @@
 // Claims about light are made for every probe, which is one channel of one pixel.
-import ./geometry { Point, fine, max_pixels }
+import ./geometry { Pixel, PixelIndex, Point, fine }
 import ./rect { Rect, tile_height, tile_width }
 
 // Red is 0, green is 1 and blue is 2.
 internal type Channel = Int where 0 <= it < 3
 
-type Pixel = Int where 0 <= it < max_pixels
+internal data Probe { x: PixelIndex, y: PixelIndex, channel: Channel }
 
-internal data Probe { x: Pixel, y: Pixel, channel: Channel }
+internal spec fn Probe.is_at(self, pixel: Pixel) -> Bool { @x == pixel.x and @y == pixel.y }
 
 // Which tile it's in.
 internal spec fn Probe.column(self) -> Int { @x / tile_width }

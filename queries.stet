@@ -4,25 +4,17 @@ part of lighting
 // About this many rays cost as much as a sweep.
 const rays_for_a_sweep = 48
 
-// The light on the pixel that a spot is in, or none if it's outside the buffer.
-internal fn Lighting.light_at(edit self, spot: Point) -> Light? {
+internal fn Lighting.light_at(edit self, pixel: Pixel) -> Light {
   claim @follows(old self)
-  claim (result is not none)
-    == (0 <= spot.fine_x < @buffer.width * fine and 0 <= spot.fine_y < @buffer.height * fine)
   claim every probe: Probe {
-    if probe.is_under(spot)
-        and (old self).is_all_fresh()
-        and @has(probe)
-        and result is some(light) {
-      light.level(probe.channel) == (old self).light(probe)
+    if probe.is_at(pixel) and (old self).is_all_fresh() and @has(probe) {
+      result.level(probe.channel) == (old self).light(probe)
     }
   }
 
-  (x, y) = (spot.fine_x.floor_div(fine), spot.fine_y.floor_div(fine))
-  if not (0 <= x < @buffer.width and 0 <= y < @buffer.height) { return none }
-  if @restless.is_empty() and @buffer.pixel(x, y) is some(light) {
+  if @restless.is_empty() and @buffer.pixel(pixel.x, pixel.y) is some(light) {
     prove every probe: Probe {
-      if probe.is_under(spot) { light.level(probe.channel) == @light(probe) }
+      if probe.is_at(pixel) { light.level(probe.channel) == @light(probe) }
     } by {
       prove every slot: Slot { @extra(slot, probe) == 0 } by {
         dark_outside(@sources, @glows, slot, probe)
@@ -34,34 +26,33 @@ internal fn Lighting.light_at(edit self, spot: Point) -> Light? {
     return light
   }
 
-  center = Point { fine_x: center_of(x), fine_y: center_of(y) }
-  count = @grid.count_at(center)
-  if @restless.size < count and @buffer.has_pixel(x, y) { return @light_from_buffer(x, y, center) }
-  @tend_crowd(x, y, count)
-  proof light_stays(old self, self)
-  @light_from_lamps(x, y, center)
-}
-
-fn Lighting.light_from_buffer(edit self, x: Extent, y: Extent, center: Point) -> Light {
-  proved require center.fine_x == x * fine + fine / 2, center.fine_y == y * fine + fine / 2
-
-  claim @follows(old self)
-  claim every probe: Probe {
-    if probe.center() == center and @has(probe) {
-      result.level(probe.channel) == (old self).light(probe)
-    }
+  count = @grid.count_at(pixel.center())
+  if @restless.size < count and @buffer.has_pixel(pixel.x, pixel.y) {
+    return @light_from_buffer(pixel)
   }
 
+  @tend_crowd(pixel, count)
+  proof light_stays(old self, self)
+  @light_from_lamps(pixel)
+}
+
+fn Lighting.light_from_buffer(edit self, pixel: Pixel) -> Light {
+  claim @follows(old self)
+  claim every probe: Probe {
+    if probe.is_at(pixel) and @has(probe) { result.level(probe.channel) == (old self).light(probe) }
+  }
+
+  center = pixel.center()
   near = @restless.filter(slot => @sources[slot].lamp.reaches(center))
   prove every slot: Slot {
     near.count_of(slot)
       == Int(source_at(@sources, slot).is_listed and @lamp_at(slot).reaches(center))
   }
 
-  var light = @buffer.pixel(x, y) else panic("the caller found it held")
+  var light = @buffer.pixel(pixel.x, pixel.y) else panic("the caller found it held")
   for done, slot in near {
     invariant every probe: Probe {
-      if probe.center() == center {
+      if probe.is_at(pixel) {
         light.level(probe.channel)
           == @buffer.level(probe)
             + @buffer.ambient.level(probe.channel)
@@ -74,20 +65,20 @@ fn Lighting.light_from_buffer(edit self, x: Extent, y: Extent, center: Point) ->
 
     // The buffer has a settled lamp's glow, even one that's out of date.
     if source.stage is :settled {
-      light.subtract(source.lamp.color, @share_by_stencil(slot, x, y, center))
+      light.subtract(source.lamp.color, @share_by_stencil(slot, pixel))
     }
 
     share = if source.is_swept {
-      @share_by_stencil(slot, x, y, center)
+      @share_by_stencil(slot, pixel)
     } else {
-      @share_by_ray(slot, center)
+      @share_by_ray(slot, pixel)
     }
 
     light.add(source.lamp.color, share)
   }
 
   prove every probe: Probe {
-    if probe.center() == center { light.level(probe.channel) == @light(probe) }
+    if probe.is_at(pixel) { light.level(probe.channel) == @light(probe) }
   } by {
     prove every slot: Slot { near.count_of(slot) == 1 or @extra(slot, probe) == 0 } by {
       circle_facts(@lamp_at(slot), probe)
@@ -100,21 +91,19 @@ fn Lighting.light_from_buffer(edit self, x: Extent, y: Extent, center: Point) ->
   if not near.is_empty() {
     @unswept_lamps = near.filter(slot => not @sources[slot].is_swept)
     @count_rays(@unswept_lamps.size)
-    @tend_crowd(x, y, @grid.count_at(center))
+    @tend_crowd(pixel, @grid.count_at(center))
   }
 
   light
 }
 
-fn Lighting.light_from_lamps(edit self, x: Extent, y: Extent, center: Point) -> Light {
-  proved require center.fine_x == x * fine + fine / 2, center.fine_y == y * fine + fine / 2
-
+fn Lighting.light_from_lamps(edit self, pixel: Pixel) -> Light {
   claim @follows(old self)
   claim every probe: Probe {
-    if probe.center() == center { result.level(probe.channel) == (old self).light(probe) }
+    if probe.is_at(pixel) { result.level(probe.channel) == (old self).light(probe) }
   }
 
-  ambient = @buffer.ambient
+  (center, ambient) = (pixel.center(), @buffer.ambient)
   var light = Light { red: ambient.red, green: ambient.green, blue: ambient.blue }
   @grid.prefetch(center.square(0))
   @walls.prefetch(center.square(0))
@@ -122,7 +111,10 @@ fn Lighting.light_from_lamps(edit self, x: Extent, y: Extent, center: Point) -> 
   (swept, unswept) = (@swept_lamps[..swept_count], @unswept_lamps[..unswept_count])
 
   // A query mostly waits for memory, so it asks for all that it can before it reads any.
-  for slot in swept { @glows[slot].area.prefetch(x / tile_width, y / tile_height) }
+  for slot in swept {
+    @glows[slot].area.prefetch(pixel.x / tile_width, pixel.y / tile_height)
+  }
+
   var rays = nowhere
   for slot in unswept {
     rays = rays.around(Wall { from: @sources[slot].lamp.at, to: center }.bounds())
@@ -131,18 +123,18 @@ fn Lighting.light_from_lamps(edit self, x: Extent, y: Extent, center: Point) -> 
   if not unswept.is_empty() { @walls.prefetch(rays) }
   for done, slot in swept {
     invariant every probe: Probe {
-      if probe.center() == center {
+      if probe.is_at(pixel) {
         light.level(probe.channel) == ambient.level(probe.channel) + @light_of(swept[..done], probe)
       }
     }
 
     proof count_of_positive(swept, slot)
-    light.add(@sources[slot].lamp.color, @share_by_stencil(slot, x, y, center))
+    light.add(@sources[slot].lamp.color, @share_by_stencil(slot, pixel))
   }
 
   for done, slot in unswept {
     invariant every probe: Probe {
-      if probe.center() == center {
+      if probe.is_at(pixel) {
         light.level(probe.channel)
           == ambient.level(probe.channel)
             + @light_of(swept, probe)
@@ -150,11 +142,11 @@ fn Lighting.light_from_lamps(edit self, x: Extent, y: Extent, center: Point) -> 
       }
     }
 
-    light.add(@sources[slot].lamp.color, @share_by_ray(slot, center))
+    light.add(@sources[slot].lamp.color, @share_by_ray(slot, pixel))
   }
 
   prove every probe: Probe {
-    if probe.center() == center { light.level(probe.channel) == (old self).light(probe) }
+    if probe.is_at(pixel) { light.level(probe.channel) == (old self).light(probe) }
   } by {
     lamps_on_pixel(self, swept, unswept, probe)
   }
@@ -168,7 +160,7 @@ internal data SlotLight { slot: Slot, light: Light }
 
 // The lamps that add anything to a pixel, in no particular order. The buffer can't tell them apart,
 // so this always asks each lamp in range.
-internal fn Lighting.lights_on(edit self, x: Extent, y: Extent) -> List<SlotLight> {
+internal fn Lighting.lights_on(edit self, pixel: Pixel) -> List<SlotLight> {
   claim @follows(old self)
   claim every lit in result {
     lit.light != no_light and (old self).lamp_at(lit.slot).radius > 0
@@ -176,30 +168,29 @@ internal fn Lighting.lights_on(edit self, x: Extent, y: Extent) -> List<SlotLigh
 
   claim every slot: Slot { times_listed(result, slot) <= 1 }
   claim every probe: Probe {
-    if probe.x == x and probe.y == y { (old self).lists_light(result, probe) }
+    if probe.is_at(pixel) { (old self).lists_light(result, probe) }
   }
 
-  center = Point { fine_x: center_of(x), fine_y: center_of(y) }
-  (swept_count, unswept_count) = @list_lamps_on(center)
+  (swept_count, unswept_count) = @list_lamps_on(pixel.center())
   (swept, unswept) = (@swept_lamps[..swept_count], @unswept_lamps[..unswept_count])
   var found = List<SlotLight>()
   for done, slot in swept {
-    invariant @has_listed(found, swept[..done], center)
+    invariant @has_listed(found, swept[..done], pixel)
 
     proof count_of_positive(swept, slot)
-    @push_light(edit found, slot, @share_by_stencil(slot, x, y, center))
+    @push_light(edit found, slot, @share_by_stencil(slot, pixel))
   }
 
   for done, slot in unswept {
-    invariant @has_listed(found, swept + unswept[..done], center)
+    invariant @has_listed(found, swept + unswept[..done], pixel)
 
     proof count_of_positive(unswept, slot)
-    @push_light(edit found, slot, @share_by_ray(slot, center))
+    @push_light(edit found, slot, @share_by_ray(slot, pixel))
   }
 
   prove every slot: Slot { times_listed(found, slot) <= 1 }
   prove every probe: Probe {
-    if probe.center() == center { (old self).lists_light(found, probe) }
+    if probe.is_at(pixel) { (old self).lists_light(found, probe) }
   } by {
     lamps_on_pixel(old self, swept, unswept, probe)
     prove every slot: Slot {
@@ -220,25 +211,23 @@ inline fn Lighting.push_light(self, edit found: List<SlotLight>, slot: Slot, sha
   if light != no_light { found.push(SlotLight { slot, light }) }
 }
 
-inline fn Lighting.share_by_stencil(self, slot: Slot, x: Extent, y: Extent, center: Point) -> u16 {
-  proved require @is_swept(slot) or source_at(@sources, slot).stage is :settled,
-    center.fine_x == x * fine + fine / 2,
-    center.fine_y == y * fine + fine / 2
+inline fn Lighting.share_by_stencil(self, slot: Slot, pixel: Pixel) -> u16 {
+  proved require @is_swept(slot) or source_at(@sources, slot).stage is :settled
 
   claim every probe: Probe {
-    if probe.center() == center {
+    if probe.is_at(pixel) {
       @lamp_at(slot).color.faded(probe.channel, result) == glow_light(@sources, @glows, slot, probe)
     }
   } by {
     light_by_area(@glows[slot], @lamp_at(slot), probe)
   }
 
-  @sources[slot].lamp.share_at(center) * u16(Int(@glows[slot].area.has(x, y)))
+  @sources[slot].lamp.share_at(pixel.center()) * u16(Int(@glows[slot].area.has(pixel.x, pixel.y)))
 }
 
-inline fn Lighting.share_by_ray(self, slot: Slot, center: Point) -> u16 {
+inline fn Lighting.share_by_ray(self, slot: Slot, pixel: Pixel) -> u16 {
   claim every probe: Probe {
-    if probe.center() == center {
+    if probe.is_at(pixel) {
       @lamp_at(slot).color.faded(probe.channel, result)
         == plain_light(@lamp_at(slot), @runs(), probe)
     }
@@ -246,7 +235,7 @@ inline fn Lighting.share_by_ray(self, slot: Slot, center: Point) -> u16 {
     circle_facts(@lamp_at(slot), probe)
   }
 
-  lamp = @sources[slot].lamp
+  (lamp, center) = (@sources[slot].lamp, pixel.center())
   ray = Wall { from: lamp.at, to: center }
   if not lamp.faces(center) or @walls.hides(ray, lamp.mount) { 0 } else { lamp.share_at(center) }
 }

@@ -11,7 +11,7 @@ import idmap { Id, IdMap }
 import parallel
 import ./beam as beams { Stance }
 import ./buffer
-import ./geometry { center_of, fine, pixel_holding }
+import ./geometry { Pixel, fine, pixel_holding }
 import ./lamp as lamps
 import ./light { no_light }
 import ./lighting {
@@ -431,8 +431,7 @@ pub fn World.light_at_xy(edit self, x: F64, y: F64) -> Light? {
 
   // Even a query outside the world starts `update`'s counts again.
   @catch_up()
-  (column, row) = (try pixel_holding(x, @width()), try pixel_holding(y, @height()))
-  @light_at(Point { fine_x: center_of(column), fine_y: center_of(row) })
+  @light_on(try @pixel_at_xy(x, y))
 }
 
 // Like `light_at_xy`, for a Point. Rounding may have moved that into the next pixel, so don't make
@@ -448,11 +447,28 @@ pub fn World.light_at(edit self, spot: Point) -> Light? {
   }
 
   @catch_up()
-  spec ready = self
-  found = @lighting.light_at(spot)
-  proof light_is_exact(ready)
+  @light_on(try @pixel_at(spot))
+}
 
-  found
+inline fn World.pixel_at_xy(self, x: F64, y: F64) -> Pixel? {
+  Pixel { x: try pixel_holding(x, @width()), y: try pixel_holding(y, @height()) }
+}
+
+inline fn World.pixel_at(self, spot: Point) -> Pixel? {
+  (x, y) = (spot.fine_x.floor_div(fine), spot.fine_y.floor_div(fine))
+  if 0 <= x < @width() and 0 <= y < @height() { Pixel { x, y } } else { none }
+}
+
+inline fn World.light_on(edit self, pixel: Pixel) -> Light {
+  proved require @is_caught_up(), pixel.x < @width(), pixel.y < @height()
+
+  claim @has_scene_of(old self)
+  claim every probe: Probe {
+    if probe.is_at(pixel) { result.level(probe.channel) == @exact_light(probe) }
+  }
+
+  proof light_is_exact(self)
+  @lighting.light_at(pixel)
 }
 
 // A lamp, and the light that it adds to a pixel.
@@ -476,14 +492,14 @@ pub fn World.lamps_at_xy(edit self, x: F64, y: F64) -> List<LampLight>? {
 
   @catch_up()
   spec ready = self
-  (column, row) = (try pixel_holding(x, @width()), try pixel_holding(y, @height()))
-  var found = @lighting.lights_on(column, row)
+  pixel = try @pixel_at_xy(x, y)
+  var found = @lighting.lights_on(pixel)
   found.sort_by(lit => (-lit.light.brightness(), @owners[lit.slot].arrival))
   listed = found.map(lit => LampLight { id: @owners[lit.slot].id, light: lit.light })
   prove ready.has_named(found, listed)
   proof names_differ(ready, found, listed)
   prove every probe: Probe {
-    if probe.x == column and probe.y == row {
+    if probe.is_at(pixel) {
       ready.lists_each_lamp(listed, probe)
         and ready.listed_light(listed, probe) == ready.exact_light(probe)
     }
