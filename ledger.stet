@@ -193,6 +193,11 @@ spec fn Lighting.has_lamps_of(self, before: Lighting) -> Bool {
     }
 }
 
+spec fn differ_only_in_rays(before: [Source], after: [Source]) -> Bool {
+  after.size == before.size
+    and every slot, source in after { source == Source { ..before[slot], rays: source.rays } }
+}
+
 spec fn glows_light(sources: [Source], glows: [Glow], slots: [Slot], probe: Probe) -> Int {
   slots.sum(slot => glow_light(sources, glows, slot, probe))
 }

@@ -60,7 +60,7 @@ internal type Lighting {
   glows: List<Glow> = [],
   restless: List<Slot> = [],
   dice: u64 = 0,  // This picks which queries tend to a crowd.
-  // These two are scratch space for a query.
+  // These two are where `list_lamps_on` puts its answer, so that a query needn't allocate.
   swept_lamps: List<Slot> = [],
   unswept_lamps: List<Slot> = [],
 }

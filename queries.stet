@@ -89,8 +89,8 @@ fn Lighting.light_from_buffer(edit self, pixel: Pixel) -> Light {
   }
 
   if not near.is_empty() {
-    @unswept_lamps = near.filter(slot => not @sources[slot].is_swept)
-    @count_rays(@unswept_lamps.size)
+    unswept = near.filter(slot => not @sources[slot].is_swept)
+    @sweep_popular(count_rays(edit @sources, unswept))
     @tend_crowd(pixel, @grid.count_at(center))
   }
 
@@ -151,7 +151,7 @@ fn Lighting.light_from_lamps(edit self, pixel: Pixel) -> Light {
     lamps_on_pixel(self, swept, unswept, probe)
   }
 
-  if unswept_count > 0 { @count_rays(unswept_count) }
+  @sweep_popular(count_rays(edit @sources, unswept))
   light
 }
 
@@ -201,7 +201,7 @@ internal fn Lighting.lights_on(edit self, pixel: Pixel) -> List<SlotLight> {
     }
   }
 
-  if unswept_count > 0 { @count_rays(unswept_count) }
+  @sweep_popular(count_rays(edit @sources, unswept))
   found
 }
 
@@ -240,23 +240,35 @@ inline fn Lighting.share_by_ray(self, slot: Slot, pixel: Pixel) -> u16 {
   if not lamp.faces(center) or @walls.hides(ray, lamp.mount) { 0 } else { lamp.share_at(center) }
 }
 
-// Counts a ray for each of the first few `unswept_lamps`, and sweeps any that have had enough.
-fn Lighting.count_rays(edit self, count: Size) {
-  proved require count <= @unswept_lamps.size, are_distinct(@unswept_lamps[..count])
+// Counts a ray for each of these lamps, and returns those that have had enough to be worth a sweep.
+// It's only given the sources, so that the slots can be borrowed from the same Lighting.
+inline fn count_rays(edit sources: List<Source>, slots: [Slot]) -> List<Slot> {
+  proved require are_distinct(slots)
+
+  claim are_distinct(result) and differ_only_in_rays(old sources, sources)
+  claim every buffer: LightBuffer, glows: List<Glow> {
+    if is_balanced(buffer, [], old sources, glows) { is_balanced(buffer, [], sources, glows) }
+  } by {
+    marks_dont_count(buffer, old sources, sources, glows)
+  }
+
+  var popular = List<Slot>()
+  for done, slot in slots {
+    invariant differ_only_in_rays(old sources, sources)
+    invariant every other: Slot { popular.count_of(other) <= slots[..done].count_of(other) }
+
+    sources[slot].rays += 1
+    if sources[slot].rays == rays_for_a_sweep { popular.push(slot) }
+  }
+
+  popular
+}
+
+inline fn Lighting.sweep_popular(edit self, popular: [Slot]) {
+  proved require are_distinct(popular)
 
   claim @follows(old self)
 
-  var popular = List<Slot>()
-  for done, slot in @unswept_lamps[..count] {
-    invariant every other: Slot {
-      popular.count_of(other) <= @unswept_lamps[..done].count_of(other)
-    }
-
-    @sources[slot].rays += 1
-    if @sources[slot].rays == rays_for_a_sweep { popular.push(slot) }
-  }
-
-  proof marks_dont_count(@buffer, old @sources, @sources, @glows)
   if not popular.is_empty() { @sweep(popular) }
 }
 
