@@ -35,14 +35,17 @@ fn Lighting.tend_tile(edit self, pixel: Pixel, count: Int) {
 
   // The longer the list is, the less often it's worth going through.
   if @is_one_time_in(queries_for_a_tile * (1 + @restless.size / count)) { @unlist_resting() }
-  if @restless.size < count and not @buffer.has_pixel(pixel.x, pixel.y) { @take_in(tile) }
+  if @has_fewer_restless_than(count) and not @buffer.has_pixel(pixel.x, pixel.y) { @take_in(tile) }
 }
 
 // The lamps that may reach a tile, and aren't at rest. A tile is inside one cell of each level.
 fn Lighting.waiting_near(self, diagonal: Wall, count: Int) -> List<Slot> {
   claim are_distinct(result)
 
-  if @restless.size < count { return @restless.filter(slot => @is_waiting(slot, diagonal)) }
+  if @has_fewer_restless_than(count) {
+    return @restless.filter(slot => @is_waiting(slot, diagonal))
+  }
+
   if not @grid.has_any_at(diagonal.from, slot => @is_waiting(slot, diagonal)) { return [] }
   @lamps_over(diagonal.from.square(0), _ => true).filter(slot => @is_waiting(slot, diagonal))
 }

@@ -206,6 +206,17 @@ spec fn Lighting.light_of(self, slots: [Slot], probe: Probe) -> Int {
   slots.sum(slot => @light_from(slot, probe))
 }
 
+// Whether the buffer holds the pixel, and has this light for it.
+spec fn Lighting.buffer_gives(self, pixel: Pixel, light: Light) -> Bool {
+  every probe: Probe {
+    if probe.is_at(pixel) {
+      @buffer.has(probe)
+        and light.level(probe.channel)
+          == @buffer.level(probe) + @buffer.ambient.level(probe.channel)
+    }
+  }
+}
+
 // What a lamp gives a probe, beyond what the buffer has from it.
 spec fn Lighting.extra(self, slot: Int, probe: Probe) -> Int {
   @light_from(slot, probe) - settled_part(@sources, @glows, slot, probe)

@@ -1,62 +1,82 @@
-// Finds the light on one pixel: from the buffer, or from each lamp's stencil or a ray to it.
+// Finds the light on one pixel.
+//
+// A query either reads the buffer and asks just the restless lamps, or asks every lamp in range. A
+// lamp answers by its stencil if it has been swept, and otherwise by a ray. With the answer in
+// hand, both routes do the same two things for later queries: they sweep any lamp that has had
+// enough rays, and then tend to a crowd.
 part of lighting
 
 // About this many rays cost as much as a sweep.
 const rays_for_a_sweep = 48
 
-internal fn Lighting.light_at(edit self, pixel: Pixel) -> Light {
+internal inline fn Lighting.light_at(edit self, pixel: Pixel) -> Light {
   claim @follows(old self)
   claim every probe: Probe {
-    if probe.is_at(pixel) and (old self).is_all_fresh() and @has(probe) {
-      result.level(probe.channel) == (old self).light(probe)
-    }
+    if probe.is_at(pixel) { result.level(probe.channel) == (old self).light(probe) }
   }
 
-  if @restless.is_empty() and @buffer.pixel(pixel.x, pixel.y) is some(light) {
-    prove every probe: Probe {
-      if probe.is_at(pixel) { light.level(probe.channel) == @light(probe) }
-    } by {
-      prove every slot: Slot { @extra(slot, probe) == 0 } by {
-        dark_outside(@sources, @glows, slot, probe)
-      }
-
-      buffer_and_extras(self, [], probe)
-    }
-
-    return light
+  if @is_buffer_quicker(pixel) and @buffer.pixel(pixel.x, pixel.y) is some(held) {
+    @ask_restless_lamps(pixel, held)
+  } else {
+    @ask_every_lamp(pixel)
   }
-
-  count = @grid.count_at(pixel.center())
-  if @restless.size < count and @buffer.has_pixel(pixel.x, pixel.y) {
-    return @light_from_buffer(pixel)
-  }
-
-  @tend_crowd(pixel, count)
-  proof light_stays(old self, self)
-  @light_from_lamps(pixel)
 }
 
-fn Lighting.light_from_buffer(edit self, pixel: Pixel) -> Light {
+// With no restless lamps there's nothing to compare, which saves a look at the grid.
+inline fn Lighting.is_buffer_quicker(self, pixel: Pixel) -> Bool {
+  @restless.is_empty()
+    or (@buffer.has_pixel(pixel.x, pixel.y)
+      and @has_fewer_restless_than(@grid.count_at(pixel.center())))
+}
+
+// Any search near a pixel can go through the restless list, or through the lamps that the grid has
+// filed there. It costs about the same for each lamp, so the shorter one wins.
+inline fn Lighting.has_fewer_restless_than(self, filed: Int) -> Bool { @restless.size < filed }
+
+// `held` is what the buffer has for the pixel.
+inline fn Lighting.ask_restless_lamps(edit self, pixel: Pixel, held: Light) -> Light {
+  proved require @buffer_gives(pixel, held)
+
   claim @follows(old self)
   claim every probe: Probe {
-    if probe.is_at(pixel) and @has(probe) { result.level(probe.channel) == (old self).light(probe) }
+    if probe.is_at(pixel) { result.level(probe.channel) == (old self).light(probe) }
   }
 
-  center = pixel.center()
-  near = @restless.filter(slot => @sources[slot].lamp.reaches(center))
-  prove every slot: Slot {
-    near.count_of(slot)
-      == Int(source_at(@sources, slot).is_listed and @lamp_at(slot).reaches(center))
+  near = @restless.filter(slot => @sources[slot].lamp.reaches(pixel.center()))
+  prove every probe: Probe {
+    if probe.is_at(pixel) {
+      @light(probe) == held.level(probe.channel) + @extra_of(near, probe)
+    }
+  } by {
+    prove every slot: Slot { near.count_of(slot) == 1 or @extra(slot, probe) == 0 } by {
+      circle_facts(@lamp_at(slot), probe)
+      dark_outside(@sources, @glows, slot, probe)
+    }
+
+    buffer_and_extras(self, near, probe)
   }
 
-  var light = @buffer.pixel(pixel.x, pixel.y) else panic("the caller found it held")
+  if near.is_empty() { return held }
+  light = @corrected(held, near, pixel)
+  unswept = near.filter(slot => not @sources[slot].is_swept)
+  @sweep_popular(count_rays(edit @sources, unswept))
+  @tend_crowd(pixel, @grid.count_at(pixel.center()))
+  light
+}
+
+// The buffer's light on a pixel, with what these lamps give now in place of what it has from them.
+fn Lighting.corrected(self, held: Light, near: [Slot], pixel: Pixel) -> Light {
+  claim every probe: Probe {
+    if probe.is_at(pixel) {
+      result.level(probe.channel) == held.level(probe.channel) + @extra_of(near, probe)
+    }
+  }
+
+  var light = held
   for done, slot in near {
     invariant every probe: Probe {
       if probe.is_at(pixel) {
-        light.level(probe.channel)
-          == @buffer.level(probe)
-            + @buffer.ambient.level(probe.channel)
-            + @extra_of(near[..done], probe)
+        light.level(probe.channel) == held.level(probe.channel) + @extra_of(near[..done], probe)
       }
     }
 
@@ -77,27 +97,10 @@ fn Lighting.light_from_buffer(edit self, pixel: Pixel) -> Light {
     light.add(source.lamp.color, share)
   }
 
-  prove every probe: Probe {
-    if probe.is_at(pixel) { light.level(probe.channel) == @light(probe) }
-  } by {
-    prove every slot: Slot { near.count_of(slot) == 1 or @extra(slot, probe) == 0 } by {
-      circle_facts(@lamp_at(slot), probe)
-      dark_outside(@sources, @glows, slot, probe)
-    }
-
-    buffer_and_extras(self, near, probe)
-  }
-
-  if not near.is_empty() {
-    unswept = near.filter(slot => not @sources[slot].is_swept)
-    @sweep_popular(count_rays(edit @sources, unswept))
-    @tend_crowd(pixel, @grid.count_at(center))
-  }
-
   light
 }
 
-fn Lighting.light_from_lamps(edit self, pixel: Pixel) -> Light {
+fn Lighting.ask_every_lamp(edit self, pixel: Pixel) -> Light {
   claim @follows(old self)
   claim every probe: Probe {
     if probe.is_at(pixel) { result.level(probe.channel) == (old self).light(probe) }
@@ -107,7 +110,7 @@ fn Lighting.light_from_lamps(edit self, pixel: Pixel) -> Light {
   var light = Light { red: ambient.red, green: ambient.green, blue: ambient.blue }
   @grid.prefetch(center.square(0))
   @walls.prefetch(center.square(0))
-  (swept_count, unswept_count) = @list_lamps_on(center)
+  (swept_count, unswept_count, filed) = @list_lamps_on(center)
   (swept, unswept) = (@swept_lamps[..swept_count], @unswept_lamps[..unswept_count])
 
   // A query mostly waits for memory, so it asks for all that it can before it reads any.
@@ -152,6 +155,7 @@ fn Lighting.light_from_lamps(edit self, pixel: Pixel) -> Light {
   }
 
   @sweep_popular(count_rays(edit @sources, unswept))
+  @tend_crowd(pixel, filed)
   light
 }
 
@@ -171,7 +175,7 @@ internal fn Lighting.lights_on(edit self, pixel: Pixel) -> List<SlotLight> {
     if probe.is_at(pixel) { (old self).lists_light(result, probe) }
   }
 
-  (swept_count, unswept_count) = @list_lamps_on(pixel.center())
+  (swept_count, unswept_count, _) = @list_lamps_on(pixel.center())
   (swept, unswept) = (@swept_lamps[..swept_count], @unswept_lamps[..unswept_count])
   var found = List<SlotLight>()
   for done, slot in swept {
@@ -273,8 +277,9 @@ inline fn Lighting.sweep_popular(edit self, popular: [Slot]) {
 }
 
 // Puts the lamps whose circles have the point at the start of `swept_lamps` and `unswept_lamps`,
-// and returns how many are in each. It counts where it might branch, since that can't be predicted.
-fn Lighting.list_lamps_on(edit self, point: Point) -> (Size, Size) {
+// and returns how many are in each, and how many the grid has filed there. It counts where it might
+// branch, since that can't be predicted.
+inline fn Lighting.list_lamps_on(edit self, point: Point) -> (Size, Size, Int) {
   claim identical(self, Lighting {
     ..old self,
     swept_lamps: @swept_lamps,
@@ -284,7 +289,7 @@ fn Lighting.list_lamps_on(edit self, point: Point) -> (Size, Size) {
   claim result.0 <= @swept_lamps.size and result.1 <= @unswept_lamps.size
   claim @lists_lamps_on(point, @swept_lamps[..result.0], @unswept_lamps[..result.1])
 
-  var swept: Size = 0, unswept: Size = 0
+  var swept: Size = 0, unswept: Size = 0, filed = 0
   for level in 0..@grid.depth() {
     invariant swept <= @swept_lamps.size and unswept <= @unswept_lamps.size
     invariant every slot: Slot {
@@ -298,6 +303,7 @@ fn Lighting.list_lamps_on(edit self, point: Point) -> (Size, Size) {
     }
 
     slots = @grid.items_at(level, point)
+    filed += slots.size
     spec listed = (@swept_lamps[..swept], @unswept_lamps[..unswept])
     @swept_lamps.grow_to(swept + slots.size, 0)
     @unswept_lamps.grow_to(unswept + slots.size, 0)
@@ -336,5 +342,5 @@ fn Lighting.list_lamps_on(edit self, point: Point) -> (Size, Size) {
     is_once_at_point(@grid, slot, lamp.bounds(), Int(lamp.radius > 0), point)
   }
 
-  (swept, unswept)
+  (swept, unswept, filed)
 }
