@@ -8,41 +8,50 @@ part of lighting
 const crowd = 64
 const queries_for_a_tile = 8
 
-// This is 2^64 over the golden ratio. A plain count would always pass over some of the spots that a
-// game asks about in turn.
+// A throw of the dice is the last one plus this, which is 2^64 over the golden ratio. That spreads
+// the throws evenly. A plain count would always pass over some of the spots that a game asks about
+// in turn.
 const dice_step: u64 = 0x9e37_79b9_7f4a_7c15
 
-// This is for a query that has some lamps to ask, of the `count` that are filed at its pixel.
-inline fn Lighting.tend_crowd(edit self, pixel: Pixel, count: Int) {
+// This is for a query that had some lamps to ask, of those that are `filed` at its pixel.
+inline fn Lighting.tend_crowd(edit self, pixel: Pixel, filed: Int) {
   claim @follows(old self)
 
-  if count < crowd { return }
+  if filed < crowd { return }
   @dice +%= dice_step
-  if @is_one_time_in(queries_for_a_tile) { @tend_tile(pixel, count) }
+  if is_in_lowest_part(@dice, queries_for_a_tile) { @tend_tile(pixel, filed, @dice) }
 }
 
-fn Lighting.is_one_time_in(self, times: Int) -> Bool { @dice <= u64.max_value() / u64(times) }
+// If all the throws that there can be were cut into equal parts, whether this one is in the first.
+fn is_in_lowest_part(throw: u64, parts: Int) -> Bool { throw <= u64.max_value() / u64(parts) }
 
-fn Lighting.tend_tile(edit self, pixel: Pixel, count: Int) {
+fn Lighting.tend_tile(edit self, pixel: Pixel, filed: Int, throw: u64) {
   claim @follows(old self)
 
   tile = Rect { left: pixel.x, top: pixel.y, right: pixel.x + 1, bottom: pixel.y + 1 }.tiles()
-  ready = @count_waits(@waiting_near(diagonal_of(tile), count))
+  ready = @count_waits(@waiting_near(diagonal_of(tile), filed))
   if not ready.is_empty() {
     @sweep(ready)
-    _ = @settle(ready)
+
+    // One that doesn't settle yet keeps its waits, so it's ready again the next time.
+    _ = @advance_stages(ready)
   }
 
-  // The longer the list is, the less often it's worth going through.
-  if @is_one_time_in(queries_for_a_tile * (1 + @restless.size / count)) { @unlist_resting() }
-  if @has_fewer_restless_than(count) and not @buffer.has_pixel(pixel.x, pixel.y) { @take_in(tile) }
+  // The longer the list is, the less often it's worth going through. That asks for a smaller part
+  // of the same throw. A new one would never be low, since it's a fixed step from one that was.
+  if is_in_lowest_part(throw, queries_for_a_tile * (1 + @restless.size / filed)) {
+    @unlist_resting()
+  }
+
+  // The tile is only worth painting once queries here would choose to read it.
+  if @has_fewer_restless_than(filed) and not @buffer.has_pixel(pixel.x, pixel.y) { @take_in(tile) }
 }
 
 // The lamps that may reach a tile, and aren't at rest. A tile is inside one cell of each level.
-fn Lighting.waiting_near(self, diagonal: Wall, count: Int) -> List<Slot> {
+fn Lighting.waiting_near(self, diagonal: Wall, filed: Int) -> List<Slot> {
   claim are_distinct(result)
 
-  if @has_fewer_restless_than(count) {
+  if @has_fewer_restless_than(filed) {
     return @restless.filter(slot => @is_waiting(slot, diagonal))
   }
 
@@ -65,7 +74,7 @@ fn Lighting.count_waits(edit self, slots: [Slot]) -> List<Slot> {
     invariant every other: Slot { ready.count_of(other) <= slots[..done].count_of(other) }
 
     @sources[slot].waits += 1
-    if @sources[slot].waits >= @waits_to_settle(@sources[slot].lamp) { ready.push(slot) }
+    if @sources[slot].waits >= @waits_to_advance(@sources[slot].lamp) { ready.push(slot) }
   }
 
   proof marks_dont_count(@buffer, old @sources, @sources, @glows)
@@ -76,7 +85,7 @@ fn Lighting.count_waits(edit self, slots: [Slot]) -> List<Slot> {
 const copied_for_a_wait = 128
 const painted_for_a_wait = 4
 
-fn Lighting.waits_to_settle(self, lamp: Lamp) -> Int {
+fn Lighting.waits_to_advance(self, lamp: Lamp) -> Int {
   world = Rect { left: 0, top: 0, right: @buffer.width, bottom: @buffer.height }
   pixels = lamp.pixels().overlap(world)
   tiles = if pixels.is_empty() { nowhere } else { pixels.tiles() }

@@ -30,9 +30,10 @@ part changes, queries, crowds, pictures, ledger, proofs/lighting
 internal type Slot = u32
 
 // A lamp that has just `changed` is likely to change again, so its next picture adds its light on
-// top of the buffer's, which leaves nothing to subtract. If it's still the same for the picture
-// after that, it's `settled`, and its glow is in every tile that the buffer holds.
-type Stage = changed | shown | settled
+// top of the buffer's, which leaves nothing to subtract. It moves on a stage for each picture that
+// shows it, and when queries in a crowd have waited long enough for it. Once it's `settled`, its
+// glow is in every tile that the buffer holds.
+type Stage = changed | steady | settled
 
 // Unless `is_swept`, a lamp's glow is out of date, and `rays` counts the queries since it wasn't.
 // `waits` counts the times that queries in a crowd have passed it over, since it last changed.
@@ -59,7 +60,7 @@ internal type Lighting {
   sources: List<Source> = [],
   glows: List<Glow> = [],
   restless: List<Slot> = [],
-  dice: u64 = 0,  // This picks which queries tend to a crowd.
+  dice: u64 = 0,  // This is the last throw, which picks the queries that tend to a crowd.
   // These two are where `list_lamps_on` puts its answer, so that a query needn't allocate.
   swept_lamps: List<Slot> = [],
   unswept_lamps: List<Slot> = [],

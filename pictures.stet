@@ -42,7 +42,7 @@ fn Lighting.prepare(edit self, tiles: Tiles) -> List<Slot> {
 
   near = @restless_near(tiles)
   @sweep(near)
-  on_top = @settle(near)
+  on_top = @advance_stages(near)
   prove @is_covered_by(on_top, tiles)
   if on_top.size < near.size or @restless.size <= tiles.area() { @unlist_resting() }
   @take_in(tiles)
@@ -61,7 +61,7 @@ fn Lighting.prepare(edit self, tiles: Tiles) -> List<Slot> {
 }
 
 // Moves these lamps on a stage, and paints those that settle. Returns the ones that don't.
-fn Lighting.settle(edit self, slots: [Slot]) -> List<Slot> {
+fn Lighting.advance_stages(edit self, slots: [Slot]) -> List<Slot> {
   proved require every slot: Slot { slots.count_of(slot) <= Int(@is_swept(slot)) }
 
   claim @has_lamps_of(old self)
@@ -94,7 +94,7 @@ fn Lighting.settle(edit self, slots: [Slot]) -> List<Slot> {
     edit source = @sources[slot]
     if source.stage is :changed and on_top.size < most_on_top {
       on_top.push(slot)
-      source.stage = :shown
+      source.stage = :steady
     } else if source.stage is not :settled {
       settling.push(Stroke { glow: @glows[slot], color: source.lamp.color, action: :add })
       source.stage = :settled
