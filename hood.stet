@@ -106,8 +106,8 @@ fn shadow_along(arm: Vector, side: Side) -> Shadow? {
 }
 
 // The cuts around the directions that are under half a turn past this one, turning one way.
-fn cuts_past(way: Vector, turn: Side, side: Side) -> (Cut, Cut) {
-  proved require turn != 0, side != 0, is_in_range(way)
+fn cuts_past(way: Vector, turn: Turn, side: Side) -> (Cut, Cut) {
+  proved require side != 0, is_in_range(way)
 
   claim not east.precedes(result.1)
   claim every point: Vector {

@@ -37,29 +37,31 @@ internal fn Mount.ray(self) -> Vector {
 // Toward greater angles is 1, and toward lesser ones is -1.
 internal type Turn = Int where it == 1 or it == -1
 
-// A mount, and the side of its line that it lights if it points exactly along a wall. The walls
-// that its lamp is on decide that side.
-internal data Stance { mount: Mount, side: Turn }
+// A mount that points exactly along a wall counts as leaning a hair off it, and lights only the
+// side that it leans to. The walls that its lamp is on decide which way that is.
+internal data Stance { mount: Mount, lean: Turn }
 
-// It's the side of the greater angles, unless the walls branch off to just the other.
+// It leans toward the greater angles, unless the walls only branch off toward the lesser.
 internal inline fn Mount.stance(self, has_branch: fn(Stance) -> Bool) -> Stance {
-  (lesser, greater) = (Stance { mount: self, side: -1 }, Stance { mount: self, side: 1 })
+  (lesser, greater) = (Stance { mount: self, lean: -1 }, Stance { mount: self, lean: 1 })
   if has_branch(lesser) and not has_branch(greater) { lesser } else { greater }
 }
 
-// Whether the lamp is on a wall that branches off to this side.
+// Whether the lamp is on a wall that branches off the way that this leans.
 internal inline fn Stance.has_branch(self, wall: Wall, at: Point) -> Bool {
-  claim result == (wall.has(at) and @takes_in_an_end(wall, at))
+  claim result == (wall.has(at) and @leans_toward_an_end(wall, at))
 
-  wall.touches(at) and @takes_in_an_end(wall, at)
+  wall.touches(at) and @leans_toward_an_end(wall, at)
 }
 
-internal fn Stance.takes_in_an_end(self, wall: Wall, at: Point) -> Bool {
-  @has(wall.from.seen_from(at)) or @has(wall.to.seen_from(at))
+internal fn Stance.leans_toward_an_end(self, wall: Wall, at: Point) -> Bool {
+  @leans_toward(wall.from.seen_from(at)) or @leans_toward(wall.to.seen_from(at))
 }
 
-// Whether an offset is on this side of the mount's line, and not on the line.
-internal fn Stance.has(self, offset: Vector) -> Bool { @mount.ray().cross(offset).sign() == @side }
+// This is false for an offset that's on the mount's line.
+internal fn Stance.leans_toward(self, offset: Vector) -> Bool {
+  @mount.ray().cross(offset).sign() == @lean
+}
 
 // Whether a wall that the lamp is on hides an offset.
 internal fn Stance.is_shaded_by(self, wall: Wall, at: Point, offset: Vector) -> Bool {
@@ -76,9 +78,9 @@ internal fn Stance.is_parted(self, arm: Vector, offset: Vector) -> Bool {
   arm.cross(offset).sign() == turn and @mount.ray().cross(offset).sign() == turn
 }
 
-// Which way the mount has to turn to face along an arm. One that's in line counts as just off to
-// the side that isn't lit.
+// Which way the mount has to turn to face along an arm. For one that's in line, it has to undo its
+// lean.
 internal fn Stance.turn_to(self, arm: Vector) -> Turn {
   turn = @mount.ray().cross(arm)
-  if turn == 0 { -@side } else { turn.sign() }
+  if turn == 0 { -@lean } else { turn.sign() }
 }

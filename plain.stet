@@ -11,13 +11,13 @@ internal spec fn sight_of(probe: Probe, at: Point, stance: Stance?) -> Sight {
   Sight { ray: ray_to(probe, at), stance }
 }
 
-// Whether any wall that's on the point branches off to one side of the mount's line.
-internal spec fn branch_to(walls: [Wall], at: Point, mount: Mount, side: Turn) -> Bool {
-  walls.any(wall => Stance { mount, side }.has_branch(wall, at))
+// Whether any wall that's on the point branches off this way from the mount's line.
+internal spec fn branch_to(walls: [Wall], at: Point, mount: Mount, lean: Turn) -> Bool {
+  walls.any(wall => Stance { mount, lean }.has_branch(wall, at))
 }
 
-// The side that a mount lights if it points exactly along a wall.
-internal spec fn side_taken(walls: [Wall], at: Point, mount: Mount) -> Turn {
+// Which way a mount leans, and so which side it lights if it points exactly along a wall.
+internal spec fn lean_among(walls: [Wall], at: Point, mount: Mount) -> Turn {
   opaque
 
   if branch_to(walls, at, mount, -1) and not branch_to(walls, at, mount, 1) { -1 } else { 1 }
@@ -25,7 +25,7 @@ internal spec fn side_taken(walls: [Wall], at: Point, mount: Mount) -> Turn {
 
 internal spec fn stance_among(walls: [Wall], at: Point, mount: Mount?) -> Stance? {
   given = try mount
-  Stance { mount: given, side: side_taken(walls, at, given) }
+  Stance { mount: given, lean: lean_among(walls, at, given) }
 }
 
 internal spec fn is_in_circle(probe: Probe, at: Point, radius: Radius) -> Bool {

@@ -2,7 +2,7 @@
 import ./beam as beams {
   Beam, Mount, Stance, are_in_line, spares_its_corner, a_full_turn_has_each_direction_once,
   full_turn, is_between_arms, is_on_an_arm, keeps_to_its_corner, keeps_to_its_side,
-  keeps_to_its_stance, side_only_matters_along_an_arm, meet_edge_to_edge, spares_its_own_side,
+  keeps_to_its_stance, lean_only_matters_along_an_arm, meet_edge_to_edge, spares_its_own_side,
 }
 import ./geometry {
   Distance, Point, Position, Wall, center_of, crossing_stops, fine, max_pixels, side_of,
@@ -10,7 +10,7 @@ import ./geometry {
 import ./lamp { Lamp, Radius, faded, loss, share_of, strength }
 import ./light { Light, is_shaded, shading_has_one_answer }
 import ./plain {
-  branch_to, is_behind, is_in_circle, plain_light, ray_to, side_taken, sight_of, stance_among,
+  branch_to, is_behind, is_in_circle, plain_light, ray_to, lean_among, sight_of, stance_among,
 }
 import ./probe { Channel, Probe }
 import ./shading { is_shaded_at }
@@ -221,7 +221,7 @@ spec fn sight_among(walls: [Wall], lamp: Lamp, probe: Probe) -> Sight {
 }
 
 spec fn stance_of(walls: [Wall], at: Point, mount: Mount) -> Stance {
-  Stance { mount, side: side_taken(walls, at, mount) }
+  Stance { mount, lean: lean_among(walls, at, mount) }
 }
 
 spec fn are_joined(walls: [Wall], a: Point, b: Point) -> Bool {
@@ -366,8 +366,8 @@ pub proof fn its_own_wall_doesnt_put_a_mounted_lamp_out(
     sight_of(probe, lamp.at, after).is_cut_by(other)
       == sight_of(probe, lamp.at, before).is_cut_by(other)
   } by {
-    side_only_matters_along_an_arm(before, after, other.from.seen_from(lamp.at), offset)
-    side_only_matters_along_an_arm(before, after, other.to.seen_from(lamp.at), offset)
+    lean_only_matters_along_an_arm(before, after, other.from.seen_from(lamp.at), offset)
+    lean_only_matters_along_an_arm(before, after, other.to.seen_from(lamp.at), offset)
   }
 }
 
@@ -391,7 +391,7 @@ pub proof fn a_mount_along_a_wall_lights_one_side(
 
   spec offset = probe.center().seen_from(lamp.at)
 
-  claim mount.ray().cross(offset).sign() == side_taken(walls, lamp.at, mount)
+  claim mount.ray().cross(offset).sign() == lean_among(walls, lamp.at, mount)
 
   prove not sight_among(walls, lamp, probe).is_cut_by(wall)
   end = if mount.is_along(wall.from.seen_from(lamp.at)) { wall.from } else { wall.to }
@@ -421,7 +421,7 @@ pub proof fn a_mounted_lamp_never_shines_through_its_wall(
     == if arm.cross(out) != 0 {
       arm.cross(out).sign()
     } else {
-      arm.dot(out).sign() * side_taken(walls, lamp.at, mount)
+      arm.dot(out).sign() * lean_among(walls, lamp.at, mount)
     }
 
   prove not sight_among(walls, lamp, probe).is_cut_by(wall)
@@ -449,7 +449,7 @@ pub proof fn a_mounted_lamp_never_shines_through_its_joint(
     == if a.cross(out) != 0 {
       a.cross(out).sign()
     } else {
-      a.dot(out).sign() * side_taken(walls, lamp.at, mount)
+      a.dot(out).sign() * lean_among(walls, lamp.at, mount)
     }
 
   sees_past_its_arm(first, lamp, mount, walls, probe)
@@ -477,7 +477,7 @@ pub proof fn a_mounted_lamp_never_shines_through_its_corner(
 
   claim is_between_arms(a, offset, b)
     == (a.cross(out) >= 0
-      and (out.cross(b) > 0 or (out.cross(b) == 0 and side_taken(walls, lamp.at, mount) < 0)))
+      and (out.cross(b) > 0 or (out.cross(b) == 0 and lean_among(walls, lamp.at, mount) < 0)))
 
   sees_past_its_arm(first, lamp, mount, walls, probe)
   sees_past_its_arm(last, lamp, mount, walls, probe)

@@ -5,7 +5,7 @@
 // of them. That's why walls may cross, though no crossing point is ever worked out or rounded.
 import masks
 import ./beam as beams {
-  Angle, Arc, Beam, Mount, Stance, edge_ray, half_turn, has_turned, level_row_has_three_ways,
+  Angle, Arc, Beam, Mount, Stance, Turn, edge_ray, half_turn, has_turned, level_row_has_three_ways,
 }
 import ./geometry {
   Extent, Point, Vector, Wall, by_sides, fine, is_inside_square, max_pixels, scaled, side_of, signs,
@@ -47,7 +47,7 @@ internal fn visible_area(lamp: Lamp, walls: [Wall], width: Extent, height: Exten
   }
 
   stance = lamp.mount.map(mount => {
-    mount.stance(side => walls.any(wall => side.has_branch(wall, lamp.at)))
+    mount.stance(leaning => walls.any(wall => leaning.has_branch(wall, lamp.at)))
   })
 
   var outline = Outline(pixels)

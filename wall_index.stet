@@ -167,7 +167,7 @@ fn WallIndex.hides_from_mount(self, ray: Wall, mount: Mount) -> Bool {
 
   away = Stance {
     mount,
-    side: if mount.ray().cross(ray.to.seen_from(ray.from)) > 0 { -1 } else { 1 },
+    lean: if mount.ray().cross(ray.to.seen_from(ray.from)) > 0 { -1 } else { 1 },
   }
 
   prove every wall in @walls {
@@ -176,7 +176,7 @@ fn WallIndex.hides_from_mount(self, ray: Wall, mount: Mount) -> Bool {
 
   found = @find_across(Sight { ray, stance: away }) else return false
   if not found.touches(ray.from) { return true }
-  stance = mount.stance(side => @has_branch(side, ray.from))
+  stance = mount.stance(leaning => @has_branch(leaning, ray.from))
   @find_across(Sight { ray, stance }) is not none
 }
 
@@ -197,7 +197,7 @@ fn WallIndex.find_across(self, sight: Sight) -> Wall? {
 }
 
 fn WallIndex.has_branch(self, stance: Stance, at: Point) -> Bool {
-  claim result == branch_to(@walls, at, stance.mount, stance.side)
+  claim result == branch_to(@walls, at, stance.mount, stance.lean)
 
   found = @grid.find(at.square(0), packed => stance.has_branch(packed.wall(), at))
   prove every wall in @walls { found is not none or not stance.has_branch(wall, at) } by {

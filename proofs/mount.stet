@@ -6,7 +6,7 @@ internal spec fn signs_of(way: Vector) -> Vector { Vector { x: way.x.sign(), y: 
 internal proof fn arms_length_is_ignored(stance: Stance, arm: Vector) {
   require arm.x == 0 or arm.y == 0
 
-  claim stance.has(arm) == stance.has(signs_of(arm))
+  claim stance.leans_toward(arm) == stance.leans_toward(signs_of(arm))
   claim every offset: Vector {
     stance.is_parted(arm, offset) == stance.is_parted(signs_of(arm), offset)
   }
@@ -111,7 +111,7 @@ internal spec fn Mount.is_along(self, arm: Vector) -> Bool {
   @ray().cross(arm) == 0 and @ray().dot(arm) > 0
 }
 
-internal proof fn side_only_matters_along_an_arm(
+internal proof fn lean_only_matters_along_an_arm(
   one: Stance,
   other: Stance,
   arm: Vector,
@@ -129,7 +129,7 @@ internal proof fn side_only_matters_along_an_arm(
 internal proof fn keeps_to_its_stance(stance: Stance, arm: Vector, offset: Vector) {
   require stance.mount.is_along(arm), stance.can_see(arm, offset)
 
-  claim stance.has(offset)
+  claim stance.leans_toward(offset)
 
   out = stance.mount.ray()
   if out.cross(offset) == 0 {
@@ -138,7 +138,7 @@ internal proof fn keeps_to_its_stance(stance: Stance, arm: Vector, offset: Vecto
   }
 }
 
-// The arms are opposite, and a mount that's along one goes with its stance's side.
+// The arms are opposite, and a mount that's along one goes with its lean.
 internal proof fn keeps_to_its_side(stance: Stance, first: Vector, last: Vector, offset: Vector) {
   require first.cross(last) == 0, first.dot(last) < 0
   require stance.can_see(first, offset), stance.can_see(last, offset)
@@ -149,7 +149,7 @@ internal proof fn keeps_to_its_side(stance: Stance, first: Vector, last: Vector,
     == if first.cross(out) != 0 {
       first.cross(out).sign()
     } else {
-      first.dot(out).sign() * stance.side
+      first.dot(out).sign() * stance.lean
     }
 
   are_in_line(first, last, out)

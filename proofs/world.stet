@@ -96,8 +96,8 @@ proof fn same_hits(walls: [Wall], others: [Wall], lamp: Lamp, probe: Probe) {
 
   if not is_in_circle(probe, lamp.at, lamp.radius) { return }
   if lamp.mount is some(mount) {
-    same_answer(walls, others, :branches(Stance { mount, side: -1 }, lamp.at))
-    same_answer(walls, others, :branches(Stance { mount, side: 1 }, lamp.at))
+    same_answer(walls, others, :branches(Stance { mount, lean: -1 }, lamp.at))
+    same_answer(walls, others, :branches(Stance { mount, lean: 1 }, lamp.at))
   }
 
   stance = stance_among(walls, lamp.at, lamp.mount)
