@@ -18,7 +18,7 @@ import ./rect { Rect }
 import ./spans { HalfPlane, Rows, Side, Span }
 import ./stencil { Outline, Stencil }
 
-part shadow, hood, proofs/shadow, proofs/order, proofs/sweep
+part shadow, hood, arms, level_row, proofs/shadow, proofs/order, proofs/sweep
 
 // The pixels of a buffer of this size that the lamp faces, and that no wall hides from it. It
 // says nothing about those outside the lamp's radius.
@@ -75,74 +75,6 @@ internal spec fn is_visible_area(
         == (is_faced(probe, at, beam, mount) and not is_behind(walls, at, mount, probe))
     }
   }
-}
-
-// A row that's level with the lamp is two rays, and only needs the walls that reach that level.
-fn add_level_row(edit outline: Outline, lamp: Lamp, stance: Stance?, walls: [Wall]) {
-  proved require can_shine(walls, lamp.at, stance),
-    stance == stance_among(walls, lamp.at, lamp.mount)
-
-  claim has_added_side(old outline, outline, lamp, walls, 0)
-
-  rows = Rows(lamp, 0, outline.pixels)
-  if rows.count == 0 { return }
-  var lit = [rows.span(0)]
-  if lamp.beam is some(beam) { clip_level_row(edit lit, rows, way => beam.has(way)) }
-  if lamp.mount is some(mount) {
-    clip_level_row(edit lit, rows, way => mount.front().has(way))
-  }
-
-  for done, wall in walls {
-    invariant lit[0].row == rows.first.row
-    invariant every probe: Probe {
-      if outline.pixels.has(probe.x, probe.y) and rows.has(probe.y) {
-        (lit[0].from <= probe.x < lit[0].to)
-          == (is_faced(probe, lamp.at, lamp.beam, lamp.mount)
-            and not walls[..done].any(past => sight_of(probe, lamp.at, stance).is_cut_by(past)))
-      }
-    }
-
-    if stance is some(given) and wall.touches(lamp.at) {
-      prove every probe: Probe {
-        if outline.pixels.has(probe.x, probe.y) and rows.has(probe.y) {
-          way = Vector { x: rows.across(probe).sign(), y: 0 }
-          sight_of(probe, lamp.at, stance).is_cut_by(wall) == given.is_shaded_by(wall, lamp.at, way)
-        }
-      } by {
-        level_row_has_three_ways(given, wall, lamp.at, probe.center().seen_from(lamp.at))
-      }
-
-      // The wall may darken just the lamp's own spot, but a mount never faces both sides of that.
-      clip_level_row(edit lit, rows, way => {
-        given.mount.front().has(way) and not given.is_shaded_by(wall, lamp.at, way)
-      })
-
-      continue
-    }
-
-    (a, b) = (wall.from.seen_from(lamp.at), wall.to.seen_from(lamp.at))
-    prove every probe: Probe {
-      if outline.pixels.has(probe.x, probe.y) and rows.has(probe.y) {
-        wall.stops(ray_to(probe, lamp.at))
-          == (has_zero(a.y, b.y) and not front_of(a, b).has(rows.across(probe), 0))
-      }
-    } by {
-      seen_from_lamp(wall, lamp.at, probe.center(), 0)
-      casts_level_shadow(a, b, mirrored(probe.center(), lamp.at, 0))
-    }
-
-    if min(a.y, b.y) <= 0 <= max(a.y, b.y) { rows.clip(edit lit, front_of(a, b)) }
-  }
-
-  prove every probe: Probe {
-    if outline.pixels.has(probe.x, probe.y) and rows.has(probe.y) {
-      (lit[0].from <= probe.x < lit[0].to)
-        == (is_faced(probe, lamp.at, lamp.beam, lamp.mount)
-          and not is_behind(walls, lamp.at, lamp.mount, probe))
-    }
-  }
-
-  outline.add_span(lit[0].row, lit[0].from, lit[0].to)
 }
 
 // Up to this many, it's quicker to count what precedes each shadow, in vectors, than to sort.
