@@ -1,7 +1,7 @@
 // Lights the row of pixels whose centers are level with the lamp, which neither side's sweep has.
+// Its light is one span, which the beam, the mount and the walls cut down in turn.
 part of sweep
 
-// A row that's level with the lamp is two rays, and only needs the walls that reach that level.
 fn add_level_row(edit outline: Outline, lamp: Lamp, stance: Stance?, walls: [Wall]) {
   proved require can_shine(walls, lamp.at, stance),
     stance == stance_among(walls, lamp.at, lamp.mount)
@@ -11,56 +11,12 @@ fn add_level_row(edit outline: Outline, lamp: Lamp, stance: Stance?, walls: [Wal
   rows = Rows(lamp, 0, outline.pixels)
   if rows.count == 0 { return }
   var lit = [rows.span(0)]
-  if lamp.beam is some(beam) { clip_level_row(edit lit, rows, way => beam.has(way)) }
-  if lamp.mount is some(mount) {
-    clip_level_row(edit lit, rows, way => mount.front().has(way))
-  }
-
-  for done, wall in walls {
-    invariant lit[0].row == rows.first.row
-    invariant every probe: Probe {
-      if outline.pixels.has(probe.x, probe.y) and rows.has(probe.y) {
-        (lit[0].from <= probe.x < lit[0].to)
-          == (is_faced(probe, lamp.at, lamp.beam, lamp.mount)
-            and not walls[..done].any(past => sight_of(probe, lamp.at, stance).is_cut_by(past)))
-      }
-    }
-
-    if stance is some(given) and wall.touches(lamp.at) {
-      prove every probe: Probe {
-        if outline.pixels.has(probe.x, probe.y) and rows.has(probe.y) {
-          way = Vector { x: rows.across(probe).sign(), y: 0 }
-          sight_of(probe, lamp.at, stance).is_cut_by(wall) == given.is_shaded_by(wall, lamp.at, way)
-        }
-      } by {
-        level_row_has_three_ways(given, wall, lamp.at, probe.center().seen_from(lamp.at))
-      }
-
-      // The wall may darken just the lamp's own spot, but a mount never faces both sides of that.
-      clip_level_row(edit lit, rows, way => {
-        given.mount.front().has(way) and not given.is_shaded_by(wall, lamp.at, way)
-      })
-
-      continue
-    }
-
-    (a, b) = (wall.from.seen_from(lamp.at), wall.to.seen_from(lamp.at))
-    prove every probe: Probe {
-      if outline.pixels.has(probe.x, probe.y) and rows.has(probe.y) {
-        wall.stops(ray_to(probe, lamp.at))
-          == (has_zero(a.y, b.y) and not front_of(a, b).has(rows.across(probe), 0))
-      }
-    } by {
-      seen_from_lamp(wall, lamp.at, probe.center(), 0)
-      casts_level_shadow(a, b, mirrored(probe.center(), lamp.at, 0))
-    }
-
-    if min(a.y, b.y) <= 0 <= max(a.y, b.y) { rows.clip(edit lit, front_of(a, b)) }
-  }
-
+  if lamp.beam is some(beam) { clip_to_ways(edit lit, rows, way => beam.has(way)) }
+  if stance is some(given) { clip_to_mount(edit lit, rows, lamp.at, given, walls) }
+  clip_at_other_walls(edit lit, rows, lamp.at, walls)
   prove every probe: Probe {
     if outline.pixels.has(probe.x, probe.y) and rows.has(probe.y) {
-      (lit[0].from <= probe.x < lit[0].to)
+      lit[0].has(probe.x)
         == (is_faced(probe, lamp.at, lamp.beam, lamp.mount)
           and not is_behind(walls, lamp.at, lamp.mount, probe))
     }
@@ -69,13 +25,90 @@ fn add_level_row(edit outline: Outline, lamp: Lamp, stance: Stance?, walls: [Wal
   outline.add_span(lit[0].row, lit[0].from, lit[0].to)
 }
 
-// The row that's level with a lamp has just the lamp's own spot, and a direction on either side.
+// Keeps what's in front of a mount, and isn't hidden by a wall that its lamp is on.
+//
+// Those two are one clip, because a wall alone may darken the lamp's own spot between two lit
+// directions, which no span could show. A mount never faces both.
+inline fn clip_to_mount(edit lit: [Span; 1], rows: Rows, at: Point, stance: Stance, walls: [Wall]) {
+  claim lit[0].row == (old lit)[0].row
+  claim every probe: Probe {
+    if is_level_with(probe, at, rows) {
+      lit[0].has(probe.x)
+        == ((old lit)[0].has(probe.x)
+          and stance.mount.front().has(probe.center().seen_from(at))
+          and not walls.any(wall => wall.has(at) and sight_of(probe, at, stance).is_cut_by(wall)))
+    }
+  }
+
+  own_walls = walls.filter(wall => wall.touches(at))
+  prove every probe: Probe, wall: Wall {
+    if is_level_with(probe, at, rows) and wall.has(at) {
+      way = Vector { x: rows.across(probe).sign(), y: 0 }
+      sight_of(probe, at, stance).is_cut_by(wall) == stance.is_shaded_by(wall, at, way)
+    }
+  } by {
+    level_row_has_three_ways(stance, wall, at, probe.center().seen_from(at))
+  }
+
+  clip_to_ways(edit lit, rows, way => {
+    stance.mount.front().has(way) and not own_walls.any(wall => stance.is_shaded_by(wall, at, way))
+  })
+}
+
+// Keeps what's in front of each wall that reaches the lamp's level, apart from those that it's on.
+inline fn clip_at_other_walls(edit lit: [Span; 1], rows: Rows, at: Point, walls: [Wall]) {
+  proved require lit[0].row == rows.first.row
+
+  claim lit[0].row == rows.first.row
+  claim every probe: Probe {
+    if is_level_with(probe, at, rows) {
+      lit[0].has(probe.x)
+        == ((old lit)[0].has(probe.x)
+          and not walls.any(wall => not wall.has(at) and wall.stops(ray_to(probe, at))))
+    }
+  }
+
+  for done, wall in walls {
+    invariant lit[0].row == rows.first.row
+    invariant every probe: Probe {
+      if is_level_with(probe, at, rows) {
+        lit[0].has(probe.x)
+          == ((old lit)[0].has(probe.x)
+            and not walls[..done].any(past => not past.has(at) and past.stops(ray_to(probe, at))))
+      }
+    }
+
+    (a, b) = (wall.from.seen_from(at), wall.to.seen_from(at))
+    prove every probe: Probe {
+      if is_level_with(probe, at, rows) and not wall.has(at) {
+        wall.stops(ray_to(probe, at))
+          == (has_zero(a.y, b.y) and not front_of(a, b).has(rows.across(probe), 0))
+      }
+    } by {
+      seen_from_lamp(wall, at, probe.center(), 0)
+      casts_level_shadow(a, b, mirrored(probe.center(), at, 0))
+    }
+
+    if min(a.y, b.y) <= 0 <= max(a.y, b.y) and not wall.touches(at) {
+      rows.clip(edit lit, front_of(a, b))
+    }
+  }
+}
+
+// Whether the probe is level with the lamp, and these rows place it rightly.
+spec fn is_level_with(probe: Probe, at: Point, rows: Rows) -> Bool {
+  offset = probe.center().seen_from(at)
+  offset.y == 0 and rows.y == 0 and rows.across(probe) == offset.x
+}
+
+// The row has just three ways to look: at the lamp's own spot, and in a direction on either side.
 const own_spot = Vector { x: 0, y: 0 }
 const due_east = Vector { x: 1, y: 0 }
 const due_west = Vector { x: -1, y: 0 }
 
-// What's lit has to be one span, so the spot can't be dark between two lit sides.
-fn clip_level_row(edit lit: [Span], rows: Rows, is_lit: fn(Vector) -> Bool) {
+// Keeps the ways that are lit. That has to leave one span, so the spot can't be dark between two
+// lit directions.
+fn clip_to_ways(edit lit: [Span], rows: Rows, is_lit: fn(Vector) -> Bool) {
   proved require is_lit(own_spot) or not is_lit(due_east) or not is_lit(due_west)
 
   claim every index, span in lit {

@@ -10,6 +10,8 @@ part proofs/spans
 // The pixels of one row, from column `from` up to but not including `to`.
 internal data Span { row: Coordinate, from: Int, to: Int }
 
+internal spec fn Span.has(self, column: Int) -> Bool { @from <= column < @to }
+
 // The points p, relative to the lamp, for which x * p.x + y * p.y < limit.
 internal data HalfPlane { x: Distance, y: Distance, limit: Limit }
 
