@@ -1,5 +1,5 @@
 // Which walls come between a lamp and a point. It's only a mounted lamp's own walls that need care.
-import ./beam as beams { Stance, arms_length_is_ignored, signs_of }
+import ./beam as beams { Mount, Stance, Turn, arms_length_is_ignored, signs_of }
 import ./geometry { Point, Wall, parts_stop_the_same, side_of, stops_either_way }
 
 part proofs/sight
@@ -27,6 +27,18 @@ internal inline fn Sight.meets(self, wall: Wall) -> Bool {
   if not wall.meets(@ray) { return false }
   stance = @stance else return true
   not wall.touches(@ray.from) or stance.is_shaded_by(wall, @ray.from, @ray.to.seen_from(@ray.from))
+}
+
+// The sight along a ray if the mount leans away from it. A mount along a wall only lights the side
+// that it leans to, so whatever cuts the ray with either lean cuts this.
+internal inline fn worst_sight(ray: Wall, mount: Mount) -> Sight {
+  claim result.ray == ray
+  claim every lean: Turn, wall: Wall {
+    if Sight { ray, stance: Stance { mount, lean } }.is_cut_by(wall) { result.is_cut_by(wall) }
+  }
+
+  turn_to_ray = mount.ray().cross(ray.to.seen_from(ray.from))
+  Sight { ray, stance: Stance { mount, lean: if turn_to_ray > 0 { -1 } else { 1 } } }
 }
 
 // A lamp's light depends only on whether any wall cuts each of its sights, and whether any branches

@@ -4,7 +4,7 @@ import ./geometry { Distance, Extent, Point, Vector, Wall, fine, max_pixels, sto
 import ./grid { Grid, count_fits, owned_count }
 import ./plain { branch_to, stance_among }
 import ./rect { Rect }
-import ./sight as sights { Sight }
+import ./sight as sights { Sight, worst_sight }
 
 const finest_cell = 128
 
@@ -135,18 +135,29 @@ internal fn WallIndex.find_at(self, point: Point, fits: fn(Wall) -> Bool) -> Wal
 
 internal inline fn WallIndex.prefetch(self, bounds: Rect) { @grid.prefetch(bounds) }
 
+// Any wall that passes the test. It may overlook those that don't touch the ray.
+inline fn WallIndex.find_along(self, ray: Wall, fits: fn(Wall) -> Bool) -> Wall? {
+  claim if result is some(wall) {
+    @walls.has(wall) and fits(wall)
+  } else {
+    every wall in @walls { not (wall.stops(ray) and fits(wall)) }
+  }
+
+  found = @grid.find(ray.bounds(), packed => fits(packed.wall()))
+  prove every wall in @walls { found is not none or not (wall.stops(ray) and fits(wall)) } by {
+    count_fits(@grid, Packed(wall), wall.bounds(), @walls.count_of(wall))
+    stops_within_bounds(wall, ray)
+  }
+
+  (try found).wall()
+}
+
 // Whether any wall touches the line between two points.
 internal inline fn WallIndex.blocks(self, from: Point, to: Point) -> Bool {
   claim result == @walls.any(wall => wall.stops(Wall { from, to }))
 
   ray = Wall { from, to }
-  found = @grid.find(ray.bounds(), packed => packed.wall().meets(ray))
-  prove every wall in @walls { found is not none or not wall.stops(ray) } by {
-    count_fits(@grid, Packed(wall), wall.bounds(), @walls.count_of(wall))
-    stops_within_bounds(wall, ray)
-  }
-
-  found is not none
+  @find_along(ray, wall => wall.meets(ray)) is not none
 }
 
 // The same for a lamp that may be mounted. One that isn't skips the test for its own walls.
@@ -158,24 +169,20 @@ internal inline fn WallIndex.hides(self, ray: Wall, mount: Mount?) -> Bool {
   if mount is some(given) { @hides_from_mount(ray, given) } else { @blocks(ray.from, ray.to) }
 }
 
-// Finding the stance takes more searches, so this first tries the one that hides more of the ray.
-// That settles it, unless the ray is cut by a wall that the lamp is on.
+// Finding which way the mount leans takes up to two more searches, and few rays depend on it. So
+// this starts by assuming the worse of the two leans.
 fn WallIndex.hides_from_mount(self, ray: Wall, mount: Mount) -> Bool {
   spec sight = Sight { ray, stance: stance_among(@walls, ray.from, mount) }
 
   claim result == @walls.any(wall => sight.is_cut_by(wall))
 
-  away = Stance {
-    mount,
-    lean: if mount.ray().cross(ray.to.seen_from(ray.from)) > 0 { -1 } else { 1 },
-  }
+  // A ray that's clear even then is clear whichever way the mount leans.
+  found = @find_across(worst_sight(ray, mount)) else return false
 
-  prove every wall in @walls {
-    if sight.is_cut_by(wall) { Sight { ray, stance: away }.is_cut_by(wall) }
-  }
-
-  found = @find_across(Sight { ray, stance: away }) else return false
+  // A wall that the lamp isn't on cuts the ray whichever way the mount leans.
   if not found.touches(ray.from) { return true }
+
+  // The lamp's own wall is in the way, which may only be because of the assumed lean.
   stance = mount.stance(leaning => @has_branch(leaning, ray.from))
   @find_across(Sight { ray, stance }) is not none
 }
@@ -187,22 +194,11 @@ fn WallIndex.find_across(self, sight: Sight) -> Wall? {
     not @walls.any(wall => sight.is_cut_by(wall))
   }
 
-  found = @grid.find(sight.ray.bounds(), packed => sight.meets(packed.wall()))
-  prove every wall in @walls { found is not none or not sight.is_cut_by(wall) } by {
-    count_fits(@grid, Packed(wall), wall.bounds(), @walls.count_of(wall))
-    stops_within_bounds(wall, sight.ray)
-  }
-
-  (try found).wall()
+  @find_along(sight.ray, wall => sight.meets(wall))
 }
 
 fn WallIndex.has_branch(self, stance: Stance, at: Point) -> Bool {
   claim result == branch_to(@walls, at, stance.mount, stance.lean)
 
-  found = @grid.find(at.square(0), packed => stance.has_branch(packed.wall(), at))
-  prove every wall in @walls { found is not none or not stance.has_branch(wall, at) } by {
-    count_fits(@grid, Packed(wall), wall.bounds(), @walls.count_of(wall))
-  }
-
-  found is not none
+  @find_along(Wall { from: at, to: at }, wall => stance.has_branch(wall, at)) is not none
 }
