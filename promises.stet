@@ -74,7 +74,7 @@ internal spec fn World.has_size_of(self, before: World) -> Bool {
 }
 
 // Whether all but the lamps are the same.
-internal spec fn World.has_stage_of(self, before: World) -> Bool {
+internal spec fn World.has_setting_of(self, before: World) -> Bool {
   @has_size_of(before) and @ambient() == before.ambient() and identical(@walls, before.walls)
 }
 
@@ -88,5 +88,5 @@ internal spec fn World.has_lamps_of(self, before: World) -> Bool {
 }
 
 internal spec fn World.has_scene_of(self, before: World) -> Bool {
-  @has_stage_of(before) and @has_lamps_of(before)
+  @has_setting_of(before) and @has_lamps_of(before)
 }

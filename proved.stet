@@ -1,6 +1,6 @@
 // Laws about several calls. This file is only here for its proofs, and users can't import it.
 import ./beam as beams {
-  Beam, Mount, Stance, are_in_line, spares_its_corner, a_full_turn_has_each_direction_once,
+  Beam, Mount, Stance, are_same_or_opposite, spares_its_corner, a_full_turn_has_each_direction_once,
   full_turn, is_between_arms, is_on_an_arm, keeps_to_its_corner, keeps_to_its_side,
   keeps_to_its_stance, lean_only_matters_along_an_arm, meet_edge_to_edge, spares_its_own_side,
 }
@@ -516,11 +516,11 @@ pub proof fn a_lamp_in_a_corner_lights_just_the_room(
   its_arm_branches(first, lamp.at, mount, walls)
   its_arm_branches(last, lamp.at, mount, walls)
   if mount.ray().cross(b) == 0 {
-    are_in_line(mount.ray(), b, a)
+    are_same_or_opposite(mount.ray(), b, a)
     prove not branch_to(walls, lamp.at, mount, 1)
   }
 
-  if mount.ray().cross(a) == 0 { are_in_line(mount.ray(), a, b) }
+  if mount.ray().cross(a) == 0 { are_same_or_opposite(mount.ray(), a, b) }
   prove stance.turn_to(a) < 0 < stance.turn_to(b)
   prove is_between_arms(a, offset, b) or plain_light(lamp, walls, probe) == 0 by {
     if plain_light(lamp, walls, probe) > 0 {

@@ -117,7 +117,7 @@ inline fn shade_whole_tile(
   claim shades_column(old scene, scene, pixels, column, tile, brushes, ambient)
 
   start = column * tile_width - pixels.left
-  rows = Rows(pixels, pixels.width())
+  rows = TileRows(pixels, pixels.width())
   shade_tile(edit scene[start..], rows, tile, coming, brushes, ambient)
   prove every probe: Probe {
     if pixels.has(probe.x, probe.y) and probe.column() == column {
@@ -156,7 +156,7 @@ inline fn shade_cut_tile(
   }
 
   spec unshaded = spare
-  rows = Rows(pixels, tile_width)
+  rows = TileRows(pixels, tile_width)
   shade_tile(edit spare, rows, tile, coming, brushes, ambient)
 
   for n in 0..pixels.height() {
@@ -176,16 +176,16 @@ inline fn shade_cut_tile(
 }
 
 // Which of a tile's rows are in the scene, and how far apart they are there.
-data Rows { first: Row, last: Row, stride: Extent }
+data TileRows { first: Row, last: Row, stride: Extent }
 
-inline fn Rows.new(pixels: Pixels, stride: Extent) -> Rows {
-  Rows { first: pixels.top % tile_height, last: (pixels.bottom - 1) % tile_height, stride }
+inline fn TileRows.new(pixels: Pixels, stride: Extent) -> TileRows {
+  TileRows { first: pixels.top % tile_height, last: (pixels.bottom - 1) % tile_height, stride }
 }
 
 // The scene starts at the tile's first pixel. `coming` is only fetched, for a later call.
 simd fn shade_tile(
   edit scene: [u32],
-  rows: Rows,
+  rows: TileRows,
   tile: Tile,
   coming: Digit,
   brushes: [Brush],
@@ -239,7 +239,12 @@ inline fn brushed(under: RowLight, brushes: [Brush], row: Row) -> RowLight {
   light
 }
 
-inline fn shade_rows(edit scene: [u32], rows: Rows, coming: Digit, light_on: fn(Row) -> RowLight) {
+inline fn shade_rows(
+  edit scene: [u32],
+  rows: TileRows,
+  coming: Digit,
+  light_on: fn(Row) -> RowLight,
+) {
   proved require rows.stride >= tile_width
 
   claim rows.keeps_the_rest(old scene, scene)

@@ -93,15 +93,15 @@ pub type World {
   claim every slot, owner in @owners {
     @request(slot).is_removed or (@slots.get(owner.id.id) is some(held) and held == slot)
   }
-  // `lighting` has the world's walls, apart from the changes that are waiting.
+  // `lighting` has the world's walls, apart from the changes that are pending.
   claim every id, change in @wall_changes { change.after == @walls.get(id) }
   claim every question: Question {
-    all_hits(@lighting.runs(), question) + waiting_hits(@wall_changes, question)
+    all_hits(@lighting.runs(), question) + pending_hits(@wall_changes, question)
       == all_hits(@walls.values, question)
   }
   // Those make no difference to a lamp that hasn't been noted for them.
   claim every slot: Slot, question: Question {
-    if @keeps_answer(slot, question) { waiting_hits(@wall_changes, question) == 0 }
+    if @keeps_answer(slot, question) { pending_hits(@wall_changes, question) == 0 }
   }
 
 // A dark, empty world, whose light buffer covers the pixels from (0, 0) to (width, height). Lamps
@@ -127,7 +127,7 @@ pub fn World.set_ambient(edit self, color: Color) {
 }
 
 pub fn World.add_lamp(edit self, lamp: Lamp) -> LampId {
-  claim @all_lamps() == (old self).all_lamps() + [lamp] and @has_stage_of(old self)
+  claim @all_lamps() == (old self).all_lamps() + [lamp] and @has_setting_of(old self)
   claim (old self).lamp(result) is none and @lamp(result) == lamp
   claim every other: LampId { other == result or @lamp(other) == (old self).lamp(other) }
   claim @keeps_order_of(old self)
@@ -156,7 +156,7 @@ pub fn World.lamp(self, id: LampId) -> Lamp? { @requests[try @slots.get(id.id)].
 
 // Moves, resizes or recolors a lamp, or changes its beam or its mount.
 pub fn World.set_lamp(edit self, id: LampId, lamp: Lamp) fails Missing {
-  claim fails == ((old self).lamp(id) is none) and @has_stage_of(old self)
+  claim fails == ((old self).lamp(id) is none) and @has_setting_of(old self)
   claim @keeps_order_of(old self)
   claim every other: LampId { other == id or @lamp(other) == (old self).lamp(other) }
   claim if succeeds {
@@ -173,7 +173,7 @@ pub fn World.set_lamp(edit self, id: LampId, lamp: Lamp) fails Missing {
 
 // Returns the lamp, or none if it had already been removed.
 pub fn World.remove_lamp(edit self, id: LampId) -> Lamp? {
-  claim result == (old self).lamp(id) and @lamp(id) is none and @has_stage_of(old self)
+  claim result == (old self).lamp(id) and @lamp(id) is none and @has_setting_of(old self)
   claim @keeps_order_of(old self)
   claim every other: LampId { other == id or @lamp(other) == (old self).lamp(other) }
   claim @all_lamps()
@@ -282,8 +282,8 @@ fn record(edit changes: Map<Id<Wall>, WallChange>, id: Id<Wall>, before: Wall?, 
   }
 
   claim every question: Question {
-    waiting_hits(changes, question)
-      == waiting_hits(old changes, question) + hits_gained(before, after, question)
+    pending_hits(changes, question)
+      == pending_hits(old changes, question) + hits_gained(before, after, question)
   }
 
   change = WallChange {
@@ -341,12 +341,12 @@ fn World.changes(self) -> List<Change> {
   for done, slot in @noted_slots {
     invariant every change in changes {
       change == @change_of(change.slot)
-        and @is_waiting(change.slot)
+        and @has_pending_change(change.slot)
         and @noted_slots[..done].count_of(change.slot) > 0
     }
 
     invariant every other: Slot {
-      if @noted_slots[..done].count_of(other) > 0 and @is_waiting(other) {
+      if @noted_slots[..done].count_of(other) > 0 and @has_pending_change(other) {
         is_changed(changes, other)
       }
     }
@@ -400,7 +400,7 @@ fn pass_on_walls(edit lighting: Lighting, take changes: Map<Id<Wall>, WallChange
   claim lighting.has_all_but_walls_of(old lighting)
   claim every question: Question {
     all_hits(lighting.runs(), question)
-      == all_hits((old lighting).runs(), question) + waiting_hits(changes, question)
+      == all_hits((old lighting).runs(), question) + pending_hits(changes, question)
   }
 
   all = changes.values()
@@ -533,14 +533,16 @@ pub fn World.shade_view(edit self, edit scene: [u32], view: View) {
   proof light_is_exact(self)
 }
 
-// How much the light has changed. A lamp is swept if it was added, moved or resized, if its beam or
-// mount changed, or if a wall changed inside its radius. It's redrawn only where that made a
-// difference, or if its color changed. The pixels are counted all over the world, though only those
-// that are shown get painted. A lamp that hasn't moved counts each of its pixels once at most.
+// The work that some changes call for, which may be more than shows: a black lamp's pixels count. A
+// lamp is swept if it was added, moved or resized, if its beam or mount changed, or if a wall
+// changed inside its radius. It's redrawn only where that made a difference, or if its color
+// changed. The pixels are counted all over the world, though only those that are shown get painted.
+// A lamp that hasn't moved counts each of its pixels once at most.
 pub data Work { lamps_swept: Int = 0, lamps_redrawn: Int = 0, pixels_painted: Int = 0 }
 
-// Counts what has changed since the light was last asked for. That takes a sweep of every changed
-// lamp, even out of view, so only call it for the counts. Queries and pictures are never stale.
+// Counts the work for the changes since the light was last asked for. That takes a sweep of every
+// changed lamp, even out of view, so only call it for the counts. Queries and pictures are never
+// stale.
 pub fn World.update(edit self) -> Work {
   claim @has_scene_of(old self)
 

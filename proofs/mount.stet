@@ -67,7 +67,7 @@ proof fn has_turned_just_to(offset: Vector, turned: Int, angle: Angle) {
 }
 
 // Two directions that are in line are the same or opposite, as seen from any other.
-internal proof fn are_in_line(a: Vector, b: Vector, other: Vector) {
+internal proof fn are_same_or_opposite(a: Vector, b: Vector, other: Vector) {
   require a.cross(b) == 0, a.x != 0 or a.y != 0, b.x != 0 or b.y != 0
 
   claim a.dot(b) != 0
@@ -87,8 +87,8 @@ internal proof fn is_on_an_arm(wall: Wall, at: Point, point: Point) {
   // All three are in line with the wall, so their signs say which arm it's on.
   along = wall.to.seen_from(wall.from)
   prove along.cross(a) == 0 and along.cross(b) == 0 and along.cross(offset) == 0
-  are_in_line(along, offset, a)
-  are_in_line(along, offset, b)
+  are_same_or_opposite(along, offset, a)
+  are_same_or_opposite(along, offset, b)
   products_have_signs(a.x, offset.x)
   products_have_signs(a.y, offset.y)
   products_have_signs(b.x, offset.x)
@@ -102,8 +102,8 @@ internal proof fn spares_its_own_side(stance: Stance, arm: Vector, along: Vector
   claim not stance.is_parted(arm, offset)
 
   if arm.x != 0 or arm.y != 0 {
-    are_in_line(along, arm, offset)
-    are_in_line(along, arm, stance.mount.ray())
+    are_same_or_opposite(along, arm, offset)
+    are_same_or_opposite(along, arm, stance.mount.ray())
   }
 }
 
@@ -122,7 +122,7 @@ internal proof fn lean_only_matters_along_an_arm(
   claim one.mount.is_along(arm) or one.is_parted(arm, offset) == other.is_parted(arm, offset)
 
   if one.mount.ray().cross(arm) == 0 and not arm.is_zero() {
-    are_in_line(one.mount.ray(), arm, offset)
+    are_same_or_opposite(one.mount.ray(), arm, offset)
   }
 }
 
@@ -134,7 +134,7 @@ internal proof fn keeps_to_its_stance(stance: Stance, arm: Vector, offset: Vecto
   out = stance.mount.ray()
   if out.cross(offset) == 0 {
     never_looks_back(stance.mount, offset)
-    are_in_line(arm, offset, out)
+    are_same_or_opposite(arm, offset, out)
   }
 }
 
@@ -152,13 +152,13 @@ internal proof fn keeps_to_its_side(stance: Stance, first: Vector, last: Vector,
       first.dot(out).sign() * stance.lean
     }
 
-  are_in_line(first, last, out)
-  are_in_line(first, last, offset)
+  are_same_or_opposite(first, last, out)
+  are_same_or_opposite(first, last, offset)
   if first.cross(offset) == 0 { opposites_have_both_ways(first, last, offset) }
-  if first.cross(out) == 0 { are_in_line(first, out, offset) }
+  if first.cross(out) == 0 { are_same_or_opposite(first, out, offset) }
   if out.cross(offset) == 0 {
     never_looks_back(stance.mount, offset)
-    are_in_line(out, offset, first)
+    are_same_or_opposite(out, offset, first)
   }
 }
 
@@ -189,11 +189,11 @@ internal proof fn keeps_to_its_corner(stance: Stance, first: Vector, last: Vecto
   products_have_signs(first.cross(offset), out.cross(last))
   products_have_signs(first.cross(last), out.cross(offset))
   products_have_signs(first.cross(out), offset.cross(last))
-  if first.cross(offset) == 0 { are_in_line(first, offset, last) }
-  if last.cross(offset) == 0 { are_in_line(last, offset, first) }
+  if first.cross(offset) == 0 { are_same_or_opposite(first, offset, last) }
+  if last.cross(offset) == 0 { are_same_or_opposite(last, offset, first) }
   if out.cross(offset) == 0 {
     never_looks_back(stance.mount, offset)
-    are_in_line(out, offset, first)
+    are_same_or_opposite(out, offset, first)
   }
 }
 

@@ -63,14 +63,14 @@ proof fn hits_if_true(wall: Wall, question: Question) {
   if is_run(wall) { run_hits_if_true(wall, question) }
 }
 
-spec fn are_in_line(a: Point, middle: Point, b: Point) -> Bool {
+spec fn make_one_run(a: Point, middle: Point, b: Point) -> Bool {
   is_run(Wall { from: a, to: middle })
     and is_run(Wall { from: middle, to: b })
     and is_run(Wall { from: a, to: b })
 }
 
 proof fn run_hits_add_up(a: Point, middle: Point, b: Point, question: Question) {
-  require are_in_line(a, middle, b)
+  require make_one_run(a, middle, b)
   decreases length_of(Wall { from: middle, to: b })
 
   claim run_hits(Wall { from: a, to: b }, question)
@@ -82,7 +82,7 @@ proof fn run_hits_add_up(a: Point, middle: Point, b: Point, question: Question) 
 }
 
 proof fn joins(a: Point, middle: Point, b: Point) {
-  require are_in_line(a, middle, b)
+  require make_one_run(a, middle, b)
 
   claim every question: Question {
     hits(Wall { from: a, to: b }, question)

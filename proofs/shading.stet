@@ -33,21 +33,23 @@ spec fn shades_column(
   }
 }
 
-spec fn Rows.index_of(self, probe: Probe) -> Int { (probe.row() - @first) * @stride + probe.lane() }
+spec fn TileRows.index_of(self, probe: Probe) -> Int {
+  (probe.row() - @first) * @stride + probe.lane()
+}
 
-spec fn Rows.shades(self, before: [u32], after: [u32], probe: Probe, light: Int) -> Bool {
+spec fn TileRows.shades(self, before: [u32], after: [u32], probe: Probe, light: Int) -> Bool {
   before.get(@index_of(probe)) is some(was)
     and after.get(@index_of(probe)) is some(now)
     and is_shaded(was, now, probe.channel, light)
 }
 
-spec fn Rows.keeps_the_rest(self, before: [u32], after: [u32]) -> Bool {
+spec fn TileRows.keeps_the_rest(self, before: [u32], after: [u32]) -> Bool {
   @stride > 0
     and after.size == before.size
     and every at in 0..after.size { at % @stride < tile_width or after[at] == before[at] }
 }
 
-proof fn capped_shades(rows: Rows, before: [u32], after: [u32], probe: Probe, light: Int) {
+proof fn capped_shades(rows: TileRows, before: [u32], after: [u32], probe: Probe, light: Int) {
   claim rows.shades(before, after, probe, capped(light)) == rows.shades(before, after, probe, light)
 }
 

@@ -7,13 +7,13 @@ spec fn World.request(self, slot: Int) -> Request {
 
 spec fn World.is_caught_up(self) -> Bool { @noted_slots.is_empty() and @wall_changes.is_empty() }
 
-spec fn World.is_waiting(self, slot: Slot) -> Bool {
+spec fn World.has_pending_change(self, slot: Slot) -> Bool {
   @request(slot).has_new_walls or @request(slot).lamp != @lighting.lamp_at(slot)
 }
 
 spec fn World.has_noted(self, slot: Slot) -> Bool {
   @noted_slots.count_of(slot) == Int(@request(slot).is_noted)
-    and (@request(slot).is_noted or not @is_waiting(slot))
+    and (@request(slot).is_noted or not @has_pending_change(slot))
 }
 
 // A slot has one id until its lamp is removed, and is free once that lamp's light is gone.
@@ -31,7 +31,7 @@ spec fn World.keeps_answer(self, slot: Slot, question: Question) -> Bool {
   not @request(slot).has_new_walls and question.is_within(lit.reach(), lit.at)
 }
 
-spec fn waiting_hits(changes: Map<Id<Wall>, WallChange>, question: Question) -> Int {
+spec fn pending_hits(changes: Map<Id<Wall>, WallChange>, question: Question) -> Int {
   changes.values().sum(change => hits_gained(change.before, change.after, question))
 }
 
@@ -42,9 +42,9 @@ spec fn World.change_of(self, slot: Slot) -> Change {
 spec fn World.has_changes(self, changes: [Change]) -> Bool {
   are_apart(changes)
     and (every change in changes {
-      change == @change_of(change.slot) and @is_waiting(change.slot)
+      change == @change_of(change.slot) and @has_pending_change(change.slot)
     })
-    and every slot: Slot { not @is_waiting(slot) or is_changed(changes, slot) }
+    and every slot: Slot { not @has_pending_change(slot) or is_changed(changes, slot) }
 }
 
 proof fn is_only_at(slots: [Slot], place: Int) {
@@ -67,7 +67,7 @@ proof fn stays_fresh(world: World, rewalled: Lighting, slot: Slot) {
   require not world.request(slot).has_new_walls, rewalled.has_all_but_walls_of(world.lighting)
   require every question: Question {
     all_hits(rewalled.runs(), question)
-      == all_hits(world.lighting.runs(), question) + waiting_hits(world.wall_changes, question)
+      == all_hits(world.lighting.runs(), question) + pending_hits(world.wall_changes, question)
   }
 
   claim rewalled.is_fresh(slot, rewalled.runs())
