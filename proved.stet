@@ -1,4 +1,9 @@
-// Laws about several calls. This file is only here for its proofs, and users can't import it.
+// The package's laws, by subject. Users can't import this file, which is only here to be proved.
+//
+// A law that takes a World makes real calls on it. The others are about one lamp's light, as
+// `plain_light` in plain.stet gives it, and a World's claims say that each pixel has the sum of
+// those. A law promises its `claim` lines, given its `require` lines. Its proof uses the lemmas in
+// proofs/laws.stet, and a reviewer needn't read it.
 import ./beam as beams {
   Beam, Mount, Stance, are_same_or_opposite, spares_its_corner, a_full_turn_has_each_direction_once,
   full_turn, is_between_arms, is_on_an_arm, keeps_to_its_corner, keeps_to_its_side,
@@ -16,6 +21,10 @@ import ./probe { Channel, Probe }
 import ./shading { is_shaded_at }
 import ./sight as sights { Sight }
 import ./torchlight { LampLight, View, World }
+
+part proofs/laws
+
+// ---- Queries agree with the picture ----
 
 // A query anywhere in a pixel gives the very light that shades it, before the picture or after.
 pub fn a_query_agrees_with_the_picture(
@@ -99,6 +108,8 @@ pub fn a_list_adds_up_to_the_picture(
   (if asks_first { early } else { world.lamps_at_xy(x, y) }, picture)
 }
 
+// ---- Removing a lamp ----
+
 // Whatever else is in the world, adding a lamp and removing it leaves each pixel's light as it was.
 // Any number of pictures may come between, so the lamp may have gone into the buffer.
 pub fn a_removed_lamp_leaves_no_trace(
@@ -127,6 +138,39 @@ pub fn a_removed_lamp_leaves_no_trace(
   after == before
 }
 
+// ---- Fading ----
+
+pub proof fn has_its_color_at_its_center(channel: u8, radius: Radius) {
+  require radius > 0
+
+  claim level(channel, 0, 0, radius) == channel
+}
+
+pub proof fn is_dark_from_its_radius_on(channel: u8, x: Distance, y: Distance, radius: Radius) {
+  require x * x + y * y >= (radius * fine) * (radius * fine)
+
+  claim level(channel, x, y, radius) == 0
+}
+
+pub proof fn never_brightens_further_out(
+  channel: u8,
+  x: Distance,
+  y: Distance,
+  far_x: Distance,
+  far_y: Distance,
+  radius: Radius,
+) {
+  require x.abs() <= far_x.abs(), y.abs() <= far_y.abs()
+
+  claim level(channel, far_x, far_y, radius) <= level(channel, x, y, radius)
+
+  // Neither loss gets smaller, so the strength gets no larger.
+  loss_grows(x, far_x, radius)
+  strength_shrinks(loss(x, radius), loss(y, radius), loss(far_x, radius), loss(far_y, radius))
+}
+
+// ---- Walls and corners stop the light ----
+
 // A new lamp makes no difference to a pixel if a wall is in the way, and it isn't mounted on that.
 pub fn a_lamp_adds_nothing_behind_a_wall(
   take world: World,
@@ -154,31 +198,51 @@ pub fn a_lamp_adds_nothing_behind_a_wall(
   after == before
 }
 
-fn center_near(spot: Point) -> Point? {
-  Point {
-    fine_x: try Position.of(center_of(spot.fine_x.floor_div(fine))),
-    fine_y: try Position.of(center_of(spot.fine_y.floor_div(fine))),
-  }
+// With no mount, any wall that touches the line to a pixel hides it, even at the lamp itself.
+pub proof fn a_lamp_with_no_mount_is_stopped_by_every_wall(
+  lamp: Lamp,
+  walls: [Wall],
+  probe: Probe,
+) {
+  require lamp.mount is none
+
+  spec is_lit = is_in_circle(probe, lamp.at, lamp.radius)
+    and (if lamp.beam is some(beam) { beam.has(probe.center().seen_from(lamp.at)) } else { true })
+    and not walls.any(wall => wall.stops(ray_to(probe, lamp.at)))
+
+  claim plain_light(lamp, walls, probe)
+    == if is_lit {
+      lamp.color.faded(probe.channel, share_of(lamp.at, lamp.radius, probe))
+    } else {
+      0
+    }
 }
 
-proof fn same_light_at(spot: Point, one: Light?, other: Light?) {
-  spec is_inside = 0 <= spot.fine_x < max_pixels * fine and 0 <= spot.fine_y < max_pixels * fine
+// A center that's on a wall is dark, wherever the lamp is. Only a lamp that's mounted on a wall of
+// no length can light one.
+pub proof fn a_center_on_a_wall_is_dark(wall: Wall, walls: [Wall], lamp: Lamp, probe: Probe) {
+  require walls.has(wall), wall.has(probe.center())
+  require wall.from != wall.to or lamp.mount is none or lamp.at != wall.from
 
-  require (one is none) == (other is none), one is none or is_inside
-  require every probe: Probe {
-    if probe.is_under(spot) and one is some(a) and other is some(b) {
-      a.level(probe.channel) == b.level(probe.channel)
-    }
+  claim plain_light(lamp, walls, probe) == 0
+
+  if wall.has(lamp.at) and probe.center() != lamp.at { is_on_an_arm(wall, lamp.at, probe.center()) }
+}
+
+// A pixel whose ray goes exactly through an end of a wall is dark, whichever way that wall points,
+// unless the lamp is mounted on that very end.
+pub proof fn no_light_passes_a_walls_end(wall: Wall, walls: [Wall], lamp: Lamp, probe: Probe) {
+  require walls.has(wall)
+  require any end in [wall.from, wall.to] {
+    ray_to(probe, lamp.at).has(end) and (lamp.mount is none or end != lamp.at)
   }
 
-  claim one == other
+  claim plain_light(lamp, walls, probe) == 0
 
-  if is_inside {
-    red = Probe { x: spot.fine_x / fine, y: spot.fine_y / fine, channel: 0 }
-    prove red.is_under(spot)
-      and Probe { ..red, channel: 1 }.is_under(spot)
-      and Probe { ..red, channel: 2 }.is_under(spot)
-  }
+  ray = ray_to(probe, lamp.at)
+  if ray.has(wall.from) and wall.from != lamp.at { runs_toward(ray, wall.from) }
+  if ray.has(wall.to) and wall.to != lamp.at { runs_toward(ray, wall.to) }
+  prove sight_among(walls, lamp, probe).is_cut_by(wall)
 }
 
 // Two walls share a corner, and a ray passes between their far ends, from in front of both to
@@ -216,52 +280,7 @@ pub proof fn no_light_slips_through_a_corner(
   crossing_stops(Wall { from: corner, to: last }, ray_to(probe, lamp.at))
 }
 
-spec fn sight_among(walls: [Wall], lamp: Lamp, probe: Probe) -> Sight {
-  sight_of(probe, lamp.at, stance_among(walls, lamp.at, lamp.mount))
-}
-
-spec fn stance_of(walls: [Wall], at: Point, mount: Mount) -> Stance {
-  Stance { mount, lean: lean_among(walls, at, mount) }
-}
-
-spec fn are_joined(walls: [Wall], a: Point, b: Point) -> Bool {
-  walls.has(Wall { from: a, to: b }) or walls.has(Wall { from: b, to: a })
-}
-
-// A pixel whose ray goes exactly through an end of a wall is dark, whichever way that wall points,
-// unless the lamp is mounted on that very end.
-pub proof fn no_light_passes_a_walls_end(wall: Wall, walls: [Wall], lamp: Lamp, probe: Probe) {
-  require walls.has(wall)
-  require any end in [wall.from, wall.to] {
-    ray_to(probe, lamp.at).has(end) and (lamp.mount is none or end != lamp.at)
-  }
-
-  claim plain_light(lamp, walls, probe) == 0
-
-  ray = ray_to(probe, lamp.at)
-  if ray.has(wall.from) and wall.from != lamp.at { runs_toward(ray, wall.from) }
-  if ray.has(wall.to) and wall.to != lamp.at { runs_toward(ray, wall.to) }
-  prove sight_among(walls, lamp, probe).is_cut_by(wall)
-}
-
-proof fn runs_toward(ray: Wall, point: Point) {
-  require ray.has(point), point != ray.from
-
-  spec (far, near) = (ray.to.seen_from(ray.from), point.seen_from(ray.from))
-
-  claim near.cross(far) == 0 and near.dot(far) > 0
-}
-
-// A center that's on a wall is dark, wherever the lamp is. Only a lamp that's mounted on a wall of
-// no length can light one.
-pub proof fn a_center_on_a_wall_is_dark(wall: Wall, walls: [Wall], lamp: Lamp, probe: Probe) {
-  require walls.has(wall), wall.has(probe.center())
-  require wall.from != wall.to or lamp.mount is none or lamp.at != wall.from
-
-  claim plain_light(lamp, walls, probe) == 0
-
-  if wall.has(lamp.at) and probe.center() != lamp.at { is_on_an_arm(wall, lamp.at, probe.center()) }
-}
+// ---- Beams ----
 
 // In its beam a lamp gives what it would with no beam, and elsewhere it gives nothing.
 pub proof fn a_beam_only_takes_light_away(lamp: Lamp, beam: Beam, walls: [Wall], probe: Probe) {
@@ -289,40 +308,7 @@ pub proof fn a_full_turn_of_beams_is_like_none(
   beams_add_up(lamp, parts, walls, probe)
 }
 
-proof fn beams_add_up(lamp: Lamp, parts: [Beam], walls: [Wall], probe: Probe) {
-  decreases parts.size
-
-  spec offset = probe.center().seen_from(lamp.at)
-
-  claim parts.sum(beam => plain_light(Lamp { ..lamp, beam }, walls, probe))
-    == parts.count(beam => beam.has(offset))
-      * plain_light(Lamp { ..lamp, beam: none }, walls, probe)
-
-  if parts.last() is some(last) {
-    beams_add_up(lamp, parts[..parts.size - 1], walls, probe)
-    a_beam_only_takes_light_away(lamp, last, walls, probe)
-  }
-}
-
-// With no mount, any wall that touches the line to a pixel hides it, even at the lamp itself.
-pub proof fn a_lamp_with_no_mount_is_stopped_by_every_wall(
-  lamp: Lamp,
-  walls: [Wall],
-  probe: Probe,
-) {
-  require lamp.mount is none
-
-  spec is_lit = is_in_circle(probe, lamp.at, lamp.radius)
-    and (if lamp.beam is some(beam) { beam.has(probe.center().seen_from(lamp.at)) } else { true })
-    and not walls.any(wall => wall.stops(ray_to(probe, lamp.at)))
-
-  claim plain_light(lamp, walls, probe)
-    == if is_lit {
-      lamp.color.faded(probe.channel, share_of(lamp.at, lamp.radius, probe))
-    } else {
-      0
-    }
-}
+// ---- What a mounted lamp lights ----
 
 // On no wall, a mount takes away just what's outside its half turn, whatever beam the lamp has.
 pub proof fn a_mount_is_like_a_second_beam(lamp: Lamp, mount: Mount, walls: [Wall], probe: Probe) {
@@ -371,11 +357,60 @@ pub proof fn its_own_wall_doesnt_put_a_mounted_lamp_out(
   }
 }
 
-// Whether the lamp is on the wall, and its mount points exactly at one of the ends.
-spec fn points_along(mount: Mount, wall: Wall, at: Point) -> Bool {
-  wall.has(at)
-    and (mount.is_along(wall.from.seen_from(at)) or mount.is_along(wall.to.seen_from(at)))
+// A lamp on a corner of just two walls is mounted into it, or along either of them. Those walls
+// take none of its light from the inside, and leave it none anywhere else.
+pub proof fn a_lamp_in_a_corner_lights_just_the_room(
+  first: Point,
+  last: Point,
+  lamp: Lamp,
+  mount: Mount,
+  walls: [Wall],
+  probe: Probe,
+) {
+  spec (a, b) = (first.seen_from(lamp.at), last.seen_from(lamp.at))
+  spec offset = probe.center().seen_from(lamp.at)
+
+  require are_joined(walls, first, lamp.at), are_joined(walls, lamp.at, last), a.cross(b) > 0
+  require every wall in walls {
+    not wall.has(lamp.at) or are_joined([wall], first, lamp.at) or are_joined([wall], lamp.at, last)
+  }
+
+  require lamp.mount == mount, a.cross(mount.ray()) >= 0, mount.ray().cross(b) >= 0
+
+  claim plain_light(lamp, walls, probe)
+    == if is_between_arms(a, offset, b) {
+      plain_light(lamp, walls.filter(wall => not wall.has(lamp.at)), probe)
+    } else {
+      0
+    }
+
+  stance = stance_of(walls, lamp.at, mount)
+  its_arm_branches(first, lamp.at, mount, walls)
+  its_arm_branches(last, lamp.at, mount, walls)
+  if mount.ray().cross(b) == 0 {
+    are_same_or_opposite(mount.ray(), b, a)
+    prove not branch_to(walls, lamp.at, mount, 1)
+  }
+
+  if mount.ray().cross(a) == 0 { are_same_or_opposite(mount.ray(), a, b) }
+  prove stance.turn_to(a) < 0 < stance.turn_to(b)
+  prove is_between_arms(a, offset, b) or plain_light(lamp, walls, probe) == 0 by {
+    if plain_light(lamp, walls, probe) > 0 {
+      a_mounted_lamp_never_shines_through_its_corner(first, last, lamp, mount, walls, probe)
+    }
+  }
+
+  if is_between_arms(a, offset, b) {
+    spares_its_corner(stance, a, b, offset)
+    prove every wall in walls {
+      not wall.has(lamp.at) or not sight_among(walls, lamp, probe).is_cut_by(wall)
+    }
+
+    own_walls_can_be_left_out(lamp, walls, probe)
+  }
 }
+
+// ---- A mounted lamp keeps to one side of its walls ----
 
 // A lamp that's mounted exactly along a wall lights one side of that line. It's the side of the
 // greater angles, unless its walls branch off to just the other.
@@ -485,102 +520,14 @@ pub proof fn a_mounted_lamp_never_shines_through_its_corner(
   keeps_to_its_corner(stance_of(walls, lamp.at, mount), a, b, offset)
 }
 
-// A lamp on a corner of just two walls is mounted into it, or along either of them. Those walls
-// take none of its light from the inside, and leave it none anywhere else.
-pub proof fn a_lamp_in_a_corner_lights_just_the_room(
-  first: Point,
-  last: Point,
-  lamp: Lamp,
-  mount: Mount,
-  walls: [Wall],
-  probe: Probe,
-) {
-  spec (a, b) = (first.seen_from(lamp.at), last.seen_from(lamp.at))
-  spec offset = probe.center().seen_from(lamp.at)
+// ---- The terms that the laws use ----
 
-  require are_joined(walls, first, lamp.at), are_joined(walls, lamp.at, last), a.cross(b) > 0
-  require every wall in walls {
-    not wall.has(lamp.at) or are_joined([wall], first, lamp.at) or are_joined([wall], lamp.at, last)
+// The center of the pixel that a spot is in.
+fn center_near(spot: Point) -> Point? {
+  Point {
+    fine_x: try Position.of(center_of(spot.fine_x.floor_div(fine))),
+    fine_y: try Position.of(center_of(spot.fine_y.floor_div(fine))),
   }
-
-  require lamp.mount == mount, a.cross(mount.ray()) >= 0, mount.ray().cross(b) >= 0
-
-  claim plain_light(lamp, walls, probe)
-    == if is_between_arms(a, offset, b) {
-      plain_light(lamp, walls.filter(wall => not wall.has(lamp.at)), probe)
-    } else {
-      0
-    }
-
-  stance = stance_of(walls, lamp.at, mount)
-  its_arm_branches(first, lamp.at, mount, walls)
-  its_arm_branches(last, lamp.at, mount, walls)
-  if mount.ray().cross(b) == 0 {
-    are_same_or_opposite(mount.ray(), b, a)
-    prove not branch_to(walls, lamp.at, mount, 1)
-  }
-
-  if mount.ray().cross(a) == 0 { are_same_or_opposite(mount.ray(), a, b) }
-  prove stance.turn_to(a) < 0 < stance.turn_to(b)
-  prove is_between_arms(a, offset, b) or plain_light(lamp, walls, probe) == 0 by {
-    if plain_light(lamp, walls, probe) > 0 {
-      a_mounted_lamp_never_shines_through_its_corner(first, last, lamp, mount, walls, probe)
-    }
-  }
-
-  if is_between_arms(a, offset, b) {
-    spares_its_corner(stance, a, b, offset)
-    prove every wall in walls {
-      not wall.has(lamp.at) or not sight_among(walls, lamp, probe).is_cut_by(wall)
-    }
-
-    own_walls_can_be_left_out(lamp, walls, probe)
-  }
-}
-
-proof fn own_walls_can_be_left_out(lamp: Lamp, walls: [Wall], probe: Probe) {
-  require every wall in walls {
-    not wall.has(lamp.at) or not sight_among(walls, lamp, probe).is_cut_by(wall)
-  }
-
-  spec others = walls.filter(wall => not wall.has(lamp.at))
-
-  claim is_behind(walls, lamp.at, lamp.mount, probe)
-    == is_behind(others, lamp.at, lamp.mount, probe)
-
-  prove every wall in others {
-    sight_among(walls, lamp, probe).is_cut_by(wall)
-      == sight_among(others, lamp, probe).is_cut_by(wall)
-  }
-}
-
-proof fn its_arm_branches(end: Point, at: Point, mount: Mount, walls: [Wall]) {
-  require are_joined(walls, end, at)
-
-  spec turn = mount.ray().cross(end.seen_from(at))
-
-  claim turn >= 0 or branch_to(walls, at, mount, -1)
-  claim turn <= 0 or branch_to(walls, at, mount, 1)
-}
-
-proof fn sees_past_its_arm(end: Point, lamp: Lamp, mount: Mount, walls: [Wall], probe: Probe) {
-  require are_joined(walls, end, lamp.at), lamp.mount == mount
-  require not is_behind(walls, lamp.at, lamp.mount, probe)
-
-  claim not stance_of(walls, lamp.at, mount)
-    .is_parted(end.seen_from(lamp.at), probe.center().seen_from(lamp.at))
-
-  sight = sight_among(walls, lamp, probe)
-  prove not sight.is_cut_by(Wall { from: end, to: lamp.at })
-    or not sight.is_cut_by(Wall { from: lamp.at, to: end })
-}
-
-proof fn has_opposite_arms(wall: Wall, at: Point) {
-  require wall.has(at), at != wall.from, at != wall.to
-
-  spec (a, b) = (wall.from.seen_from(at), wall.to.seen_from(at))
-
-  claim a.cross(b) == 0 and a.dot(b) < 0
 }
 
 // What a lamp adds to one channel of a pixel that it can see, x and y fine units away.
@@ -588,43 +535,13 @@ fn level(channel: u8, x: Distance, y: Distance, radius: Radius) -> u16 {
   faded(channel, strength(loss(x, radius), loss(y, radius)))
 }
 
-pub proof fn has_its_color_at_its_center(channel: u8, radius: Radius) {
-  require radius > 0
-
-  claim level(channel, 0, 0, radius) == channel
+// Whether a wall runs between two points, drawn either way.
+spec fn are_joined(walls: [Wall], a: Point, b: Point) -> Bool {
+  walls.has(Wall { from: a, to: b }) or walls.has(Wall { from: b, to: a })
 }
 
-pub proof fn is_dark_from_its_radius_on(channel: u8, x: Distance, y: Distance, radius: Radius) {
-  require x * x + y * y >= (radius * fine) * (radius * fine)
-
-  claim level(channel, x, y, radius) == 0
-}
-
-pub proof fn never_brightens_further_out(
-  channel: u8,
-  x: Distance,
-  y: Distance,
-  far_x: Distance,
-  far_y: Distance,
-  radius: Radius,
-) {
-  require x.abs() <= far_x.abs(), y.abs() <= far_y.abs()
-
-  claim level(channel, far_x, far_y, radius) <= level(channel, x, y, radius)
-
-  // Neither loss gets smaller, so the strength gets no larger.
-  loss_grows(x, far_x, radius)
-  strength_shrinks(loss(x, radius), loss(y, radius), loss(far_x, radius), loss(far_y, radius))
-}
-
-proof fn loss_grows(near: Distance, far: Distance, radius: Radius) {
-  require near.abs() <= far.abs()
-
-  claim loss(near, radius) <= loss(far, radius)
-}
-
-proof fn strength_shrinks(column: u16, row: u16, far_column: u16, far_row: u16) {
-  require column <= far_column, row <= far_row
-
-  claim strength(far_column, far_row) <= strength(column, row)
+// Whether the lamp is on the wall, and its mount points exactly at one of the ends.
+spec fn points_along(mount: Mount, wall: Wall, at: Point) -> Bool {
+  wall.has(at)
+    and (mount.is_along(wall.from.seen_from(at)) or mount.is_along(wall.to.seen_from(at)))
 }

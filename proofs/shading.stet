@@ -52,9 +52,3 @@ spec fn TileRows.keeps_the_rest(self, before: [u32], after: [u32]) -> Bool {
 proof fn capped_shades(rows: TileRows, before: [u32], after: [u32], probe: Probe, light: Int) {
   claim rows.shades(before, after, probe, capped(light)) == rows.shades(before, after, probe, light)
 }
-
-internal proof fn in_grid(width: Int, height: Int, x: Int, y: Int) {
-  require 0 <= x < width, 0 <= y < height
-
-  claim 0 <= y * width and y * width + x < width * height
-}
