@@ -10,7 +10,7 @@ import ./beam as beams {
   keeps_to_its_stance, lean_only_matters_along_an_arm, meet_edge_to_edge, spares_its_own_side,
 }
 import ./geometry {
-  Distance, Point, Position, Wall, center_of, crossing_stops, fine, max_pixels, side_of,
+  Distance, Point, Position, Vector, Wall, center_of, crossing_stops, fine, max_pixels, side_of,
 }
 import ./lamp { Lamp, Radius, faded, loss, share_of, strength }
 import ./light { Light, is_shaded, shading_has_one_answer }
@@ -337,24 +337,13 @@ pub proof fn its_own_wall_doesnt_put_a_mounted_lamp_out(
   require lamp.mount == mount, wall.has(lamp.at)
   require along.cross(mount.ray()) != 0,
     along.cross(offset).sign() == along.cross(mount.ray()).sign()
-
-  spec (before, after) =
-    (stance_of(walls, lamp.at, mount), stance_of(walls + [wall], lamp.at, mount))
-
-  require before == after or not walls.any(other => points_along(mount, other, lamp.at))
+  require lean_among(walls, lamp.at, mount) == lean_among(walls + [wall], lamp.at, mount)
+    or not walls.any(other => points_along(mount, other, lamp.at))
 
   claim plain_light(lamp, walls + [wall], probe) == plain_light(lamp, walls, probe)
 
-  spares_its_own_side(after, wall.from.seen_from(lamp.at), along, offset)
-  spares_its_own_side(after, wall.to.seen_from(lamp.at), along, offset)
-  prove not sight_of(probe, lamp.at, after).is_cut_by(wall)
-  prove every other in walls {
-    sight_of(probe, lamp.at, after).is_cut_by(other)
-      == sight_of(probe, lamp.at, before).is_cut_by(other)
-  } by {
-    lean_only_matters_along_an_arm(before, after, other.from.seen_from(lamp.at), offset)
-    lean_only_matters_along_an_arm(before, after, other.to.seen_from(lamp.at), offset)
-  }
+  own_wall_spares_the_mounts_side(stance_of(walls + [wall], lamp.at, mount), wall, lamp.at, probe)
+  lean_only_matters_along_a_wall(walls, walls + [wall], lamp.at, mount, probe)
 }
 
 // A lamp on a corner of just two walls is mounted into it, or along either of them. Those walls
@@ -384,29 +373,12 @@ pub proof fn a_lamp_in_a_corner_lights_just_the_room(
       0
     }
 
-  stance = stance_of(walls, lamp.at, mount)
-  its_arm_branches(first, lamp.at, mount, walls)
-  its_arm_branches(last, lamp.at, mount, walls)
-  if mount.ray().cross(b) == 0 {
-    are_same_or_opposite(mount.ray(), b, a)
-    prove not branch_to(walls, lamp.at, mount, 1)
-  }
-
-  if mount.ray().cross(a) == 0 { are_same_or_opposite(mount.ray(), a, b) }
-  prove stance.turn_to(a) < 0 < stance.turn_to(b)
-  prove is_between_arms(a, offset, b) or plain_light(lamp, walls, probe) == 0 by {
-    if plain_light(lamp, walls, probe) > 0 {
-      a_mounted_lamp_never_shines_through_its_corner(first, last, lamp, mount, walls, probe)
-    }
-  }
-
+  leans_into_its_corner(first, last, lamp.at, mount, walls)
   if is_between_arms(a, offset, b) {
-    spares_its_corner(stance, a, b, offset)
-    prove every wall in walls {
-      not wall.has(lamp.at) or not sight_among(walls, lamp, probe).is_cut_by(wall)
-    }
-
+    spares_its_corner(stance_of(walls, lamp.at, mount), a, b, offset)
     own_walls_can_be_left_out(lamp, walls, probe)
+  } else if plain_light(lamp, walls, probe) > 0 {
+    a_mounted_lamp_never_shines_through_its_corner(first, last, lamp, mount, walls, probe)
   }
 }
 
@@ -443,7 +415,6 @@ pub proof fn a_mounted_lamp_never_shines_through_its_wall(
   probe: Probe,
 ) {
   spec (arm, offset) = (wall.from.seen_from(lamp.at), probe.center().seen_from(lamp.at))
-  spec out = mount.ray()
 
   require lamp.mount == mount,
     walls.has(wall),
@@ -452,12 +423,7 @@ pub proof fn a_mounted_lamp_never_shines_through_its_wall(
     lamp.at != wall.to
   require plain_light(lamp, walls, probe) > 0
 
-  claim arm.cross(offset).sign()
-    == if arm.cross(out) != 0 {
-      arm.cross(out).sign()
-    } else {
-      arm.dot(out).sign() * lean_among(walls, lamp.at, mount)
-    }
+  claim arm.cross(offset).sign() == turn_to_light(arm, walls, lamp.at, mount)
 
   prove not sight_among(walls, lamp, probe).is_cut_by(wall)
   has_opposite_arms(wall, lamp.at)
@@ -474,18 +440,13 @@ pub proof fn a_mounted_lamp_never_shines_through_its_joint(
   probe: Probe,
 ) {
   spec (a, b) = (first.seen_from(lamp.at), last.seen_from(lamp.at))
-  spec (offset, out) = (probe.center().seen_from(lamp.at), mount.ray())
+  spec offset = probe.center().seen_from(lamp.at)
 
   require are_joined(walls, first, lamp.at), are_joined(walls, lamp.at, last)
   require a.cross(b) == 0, a.dot(b) < 0
   require lamp.mount == mount, plain_light(lamp, walls, probe) > 0
 
-  claim a.cross(offset).sign()
-    == if a.cross(out) != 0 {
-      a.cross(out).sign()
-    } else {
-      a.dot(out).sign() * lean_among(walls, lamp.at, mount)
-    }
+  claim a.cross(offset).sign() == turn_to_light(a, walls, lamp.at, mount)
 
   sees_past_its_arm(first, lamp, mount, walls, probe)
   sees_past_its_arm(last, lamp, mount, walls, probe)
@@ -544,4 +505,15 @@ spec fn are_joined(walls: [Wall], a: Point, b: Point) -> Bool {
 spec fn points_along(mount: Mount, wall: Wall, at: Point) -> Bool {
   wall.has(at)
     and (mount.is_along(wall.from.seen_from(at)) or mount.is_along(wall.to.seen_from(at)))
+}
+
+// Which way to turn from an arm of a straight wall to the side that a lamp on it may light. That's
+// the side that the mount points into, or if it's in line with the wall, the side that it leans to.
+spec fn turn_to_light(arm: Vector, walls: [Wall], at: Point, mount: Mount) -> Int {
+  out = mount.ray()
+  if arm.cross(out) != 0 {
+    arm.cross(out).sign()
+  } else {
+    arm.dot(out).sign() * lean_among(walls, at, mount)
+  }
 }

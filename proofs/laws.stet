@@ -64,6 +64,64 @@ spec fn stance_of(walls: [Wall], at: Point, mount: Mount) -> Stance {
   Stance { mount, lean: lean_among(walls, at, mount) }
 }
 
+proof fn own_wall_spares_the_mounts_side(stance: Stance, wall: Wall, at: Point, probe: Probe) {
+  spec (along, offset) = (wall.to.seen_from(wall.from), probe.center().seen_from(at))
+
+  require wall.has(at), along.cross(stance.mount.ray()) != 0
+  require along.cross(offset).sign() == along.cross(stance.mount.ray()).sign()
+
+  claim not sight_of(probe, at, stance).is_cut_by(wall)
+
+  spares_its_own_side(stance, wall.from.seen_from(at), along, offset)
+  spares_its_own_side(stance, wall.to.seen_from(at), along, offset)
+}
+
+proof fn lean_only_matters_along_a_wall(
+  walls: [Wall],
+  others: [Wall],
+  at: Point,
+  mount: Mount,
+  probe: Probe,
+) {
+  spec (one, other) = (stance_of(walls, at, mount), stance_of(others, at, mount))
+
+  claim every wall in walls {
+    points_along(mount, wall, at)
+      or sight_of(probe, at, one).is_cut_by(wall) == sight_of(probe, at, other).is_cut_by(wall)
+  } by {
+    lean_only_matters_along_an_arm(
+      one,
+      other,
+      wall.from.seen_from(at),
+      probe.center().seen_from(at),
+    )
+    lean_only_matters_along_an_arm(one, other, wall.to.seen_from(at), probe.center().seen_from(at))
+  }
+}
+
+// On a corner of just two walls, a mount that's along either counts as between them.
+proof fn leans_into_its_corner(first: Point, last: Point, at: Point, mount: Mount, walls: [Wall]) {
+  spec (a, b, stance) = (first.seen_from(at), last.seen_from(at), stance_of(walls, at, mount))
+
+  require are_joined(walls, first, at), are_joined(walls, at, last), a.cross(b) > 0
+  require every wall in walls {
+    not wall.has(at) or are_joined([wall], first, at) or are_joined([wall], at, last)
+  }
+
+  require a.cross(mount.ray()) >= 0, mount.ray().cross(b) >= 0
+
+  claim stance.turn_to(a) < 0 < stance.turn_to(b)
+
+  its_arm_branches(first, at, mount, walls)
+  its_arm_branches(last, at, mount, walls)
+  if mount.ray().cross(b) == 0 {
+    are_same_or_opposite(mount.ray(), b, a)
+    prove not branch_to(walls, at, mount, 1)
+  }
+
+  if mount.ray().cross(a) == 0 { are_same_or_opposite(mount.ray(), a, b) }
+}
+
 proof fn own_walls_can_be_left_out(lamp: Lamp, walls: [Wall], probe: Probe) {
   require every wall in walls {
     not wall.has(lamp.at) or not sight_among(walls, lamp, probe).is_cut_by(wall)
