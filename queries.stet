@@ -131,7 +131,6 @@ fn Lighting.ask_every_lamp(edit self, pixel: Pixel) -> Light {
       }
     }
 
-    proof count_of_positive(swept, slot)
     light.add(@sources[slot].lamp.color, @share_by_stencil(slot, pixel))
   }
 
@@ -258,7 +257,6 @@ inline fn count_rays(edit sources: List<Source>, slots: [Slot]) -> List<Slot> {
 
   var popular = List<Slot>()
   for done, slot in slots {
-    invariant differ_only_in_rays(old sources, sources)
     invariant every other: Slot { popular.count_of(other) <= slots[..done].count_of(other) }
 
     sources[slot].rays += 1

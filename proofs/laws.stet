@@ -112,6 +112,7 @@ proof fn leans_into_its_corner(first: Point, last: Point, at: Point, mount: Moun
 
   claim stance.turn_to(a) < 0 < stance.turn_to(b)
 
+  // If the mount is along one arm, the other is the only branch, so it leans that way.
   its_arm_branches(first, at, mount, walls)
   its_arm_branches(last, at, mount, walls)
   if mount.ray().cross(b) == 0 {
