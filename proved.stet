@@ -1,7 +1,7 @@
 // The package's laws, by subject. Users can't import this file, which is only here to be proved.
 //
-// A law that takes a World makes real calls on it. The others are about one lamp's light, as
-// `plain_light` in plain.stet gives it, and a World's claims say that each pixel has the sum of
+// A law that takes a World makes real calls on it. Most of the others are about one lamp's light,
+// as `plain_light` in plain.stet gives it, and a World's claims say that each pixel has the sum of
 // those. A law promises its `claim` lines, given its `require` lines. Its proof uses the lemmas in
 // proofs/laws.stet, and a reviewer needn't read it.
 import ./beam as beams {
@@ -15,7 +15,7 @@ import ./geometry {
 import ./lamp { Lamp, Radius, faded, loss, share_of, strength }
 import ./light { Light, is_shaded, shading_has_one_answer }
 import ./plain {
-  branch_to, is_behind, is_in_circle, plain_light, ray_to, lean_among, sight_of, stance_among,
+  branch_to, is_behind, is_in_circle, lean_among, plain_light, ray_to, sight_of, stance_among,
 }
 import ./probe { Channel, Probe }
 import ./shading { is_shaded_at }

@@ -16,7 +16,7 @@ import ./lamp as lamps
 import ./light { no_light }
 import ./lighting {
   Change, Lighting, Slot, SlotLight, are_apart, are_distinct, fresh_glow_is_plain, is_changed,
-  is_new, light_is_plain, light_stays, list_sum, slots_are_distinct, times_listed,
+  is_new, light_is_plain, list_sum, slots_are_distinct, times_listed,
 }
 import ./plain { circle_facts, is_behind, is_in_circle, plain_light, sight_of, stance_among }
 import ./probe { Probe }

@@ -328,22 +328,6 @@ internal proof fn light_is_plain(lighting: Lighting, probe: Probe) {
   }
 }
 
-// Sweeping more lamps doesn't change the light.
-internal proof fn light_stays(before: Lighting, after: Lighting) {
-  require after.follows(before)
-
-  claim if before.is_all_fresh() { after.is_all_fresh() }
-  claim every probe: Probe {
-    if before.is_all_fresh() and before.has(probe) { after.light(probe) == before.light(probe) }
-  } by {
-    prove every slot: Slot {
-      after.light_from(slot, probe) == before.light_from(slot, probe)
-    } by {
-      fresh_glow_is_plain(before, slot, probe)
-    }
-  }
-}
-
 internal proof fn slots_are_distinct(changes: [Change]) {
   require are_apart(changes)
   decreases changes.size
